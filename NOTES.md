@@ -1,0 +1,13 @@
+# Notes
+
+## Open questions
+- **Which console?** The spec names none, so the package has a small one of its own, with an assembler for its games. It doesn't wrap other emulators.
+- **How is a delay counted?** As the number of pictures that don't yet show the change. A game that reacts in the very frame of the press has a delay of 0, so a lead equal to the delay removes all of the lag and skips none of the reaction.
+- **Who picks the sample moments?** The caller does, as an interval in a recording or by asking during play. Play never samples by itself, since a sample costs far more than two frames.
+
+## Rules that must always hold
+1. Running ahead never changes my game: its memory and its sound are exactly those of ordinary play.
+2. Nothing that was only guessed is ever saved. I get the saves of ordinary play, in the same frames.
+3. The lead is never more than the shortest delay that was measured, and it's zero if no reaction was found.
+4. The picture that I see is the one that ordinary play would show after the lead, if I kept holding the same buttons. A wrong guess leaves no trace.
+5. While I hold the same buttons, a displayed frame costs at most two emulated frames. When I change them, only pages that changed are copied.
