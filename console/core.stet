@@ -1,0 +1,84 @@
+// The processor and its memory: everything that decides what a game does next. A core has no
+// speaker and nowhere to save, so running one has no effect on anything else.
+import ./buttons { Buttons }
+import ./cartridge { Cartridge, Program, register_count }
+import ./memory { Memory, screen_start }
+
+// A frame ends after this many instructions even if the game hasn't asked it to.
+pub const instructions_per_frame = 20_000
+
+// What the game wants the speaker to play. It's silent if either number is 0.
+pub data Tone { hertz: u16 = 0, volume: u8 = 0 }
+
+pub data Processor {
+  registers: [u16; register_count + 1] = [0; register_count + 1],
+  counter: u16 = 0,
+  tone: Tone = Tone {},
+}
+
+pub type Core {
+  program: Frozen<Program>,
+  pub readonly processor: Processor,
+  pub readonly memory: Memory,
+}
+
+// Why a frame ended. A game halts for good when it runs or jumps past its last instruction.
+pub type Ending = waited | asked_to_save | out_of_time | halted
+
+pub fn Core.new(take cartridge: Cartridge) -> Core {
+  Core { program: cartridge.program, processor: Processor {}, memory: cartridge.memory }
+}
+
+pub fn Core.picture(self) -> [u8] { @memory.bytes.value[screen_start..] }
+
+// Runs the game for one frame. Afterward `memory.written` has the pages that this frame wrote.
+pub fn Core.run_frame(edit self, buttons: Buttons) -> Ending {
+  @memory.forget_writes()
+  @processor.run(@program.value, edit @memory, buttons)
+}
+
+fn Processor.run(edit self, program: Program, edit memory: Memory, buttons: Buttons) -> Ending {
+  var counter = @counter, ending = Ending.out_of_time
+  for _ in 0..instructions_per_frame {
+    instruction = program.get(counter) else {
+      ending = :halted
+      break
+    }
+
+    counter += 1
+    operand = @registers[instruction.base] +% instruction.offset
+    edit register = @registers[instruction.register]
+    match instruction.operation {
+      :set => register = operand
+      :add => register = register +% operand
+      :sub => register = register -% operand
+      :mul => register = register *% operand
+      :band => register &= operand
+      :bor => register |= operand
+      :bxor => register ^= operand
+      :shl => register = if operand < 16 { register <<% operand } else { 0 }
+      :shr => register = if operand < 16 { register >> operand } else { 0 }
+      :load => register = memory.bytes.value[operand]
+      :store => memory.store(operand, u8.wrap(register))
+      :jump => counter = operand
+      :call => (register, counter) = (counter, operand)
+      :jeq => if register == operand { counter = instruction.target }
+      :jne => if register != operand { counter = instruction.target }
+      :jlt => if register < operand { counter = instruction.target }
+      :jge => if register >= operand { counter = instruction.target }
+      :input => register = buttons.bits
+      :tone => @tone = Tone { hertz: operand, volume: u8.wrap(register) }
+      :wait => {
+        ending = :waited
+        break
+      }
+      :save => {
+        ending = :asked_to_save
+        break
+      }
+    }
+  }
+
+  @counter = counter
+  ending
+}

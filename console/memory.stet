@@ -1,0 +1,33 @@
+// The console's 64 KiB of memory, which keeps track of the pages that are written.
+//
+//   0x0000 to 0xf6ff  free for the game
+//   0xf700 to 0xf7ff  the save page
+//   0xf800 to 0xffff  the screen, one byte for each pixel, row by row from the top
+
+pub const page_size = 256
+pub const page_count = 256
+pub const memory_size = page_size * page_count
+
+pub const save_start = 0xf700
+pub const save_size = page_size
+
+pub const screen_start = 0xf800
+pub const screen_width = 64
+pub const screen_height = 32
+
+// A flag for each page. They're bytes and not bits, so that marking a page is a single store.
+pub type PageFlags = [Bool; page_count]
+
+pub type Memory {
+  pub readonly bytes: Box<[u8; memory_size]> = Box.of([u8(0); memory_size]),
+  pub readonly written: PageFlags = [false; page_count],
+}
+
+pub fn Memory.new() -> Memory { Memory {} }
+
+pub fn Memory.store(edit self, address: u16, byte: u8) {
+  @bytes.value[address] = byte
+  @written[address / page_size] = true
+}
+
+pub fn Memory.forget_writes(edit self) { @written = [false; page_count] }
