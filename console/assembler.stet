@@ -1,0 +1,203 @@
+// Turns a game's source text into a cartridge. README.md describes the language.
+import ./buttons { Button }
+import ./cartridge { Base, Cartridge, Instruction, Operation, Register }
+import ./memory { Memory }
+
+pub type Problem =
+  | unknown_operation(Text)
+  | wrong_argument_count(Int)
+  | not_a_register(Text)
+  | not_a_value(Text)
+  | too_many_registers(Text)
+  | too_large(Text)
+  | bad_name(Text)
+  | defined_twice(Text)
+  | data_past_end
+  | program_too_long
+
+// Lines are counted from 1.
+pub data AssemblyError { line: Int, problem: Problem }
+
+AssemblyError is Shown {
+  fn text(self) -> Text {
+    reason = match @problem {
+      :unknown_operation(word) => "there's no operation called '{word}'"
+      :wrong_argument_count(count) => "this takes {count.with_noun("argument", "arguments")}"
+      :not_a_register(word) => "'{word}' isn't one of the registers r0 to r15"
+      :not_a_value(word) => "'{word}' isn't a number or a known name"
+      :too_many_registers(sum) => "'{sum}' has more than one register"
+      :too_large(sum) => "'{sum}' is too large"
+      :bad_name(name) => "'{name}' can't be used as a name"
+      :defined_twice(name) => "'{name}' is already defined"
+      :data_past_end => "the data runs past the end of memory"
+      :program_too_long => "a program has at most {cartridge.max_instructions} instructions"
+    }
+
+    "line {@line}: {reason}"
+  }
+}
+
+pub fn assemble(source: Str) -> Cartridge fails AssemblyError {
+  // Names are collected first, so that an instruction can use one that's defined below it.
+  var names = Names.built_in(), statements = List<Statement>(), instruction_count = u16(0)
+  for index, line in source.lines() {
+    statement = names.read_line(index + 1, line, instruction_count) catch problem {
+      fail AssemblyError { line: index + 1, problem }
+    }
+
+    if statement is some(found) {
+      statements.push(found)
+      if not found.is_data() { instruction_count += 1 }
+    }
+  }
+
+  var program = List<Instruction>(), contents = Memory.new()
+  for statement in statements {
+    {
+      if statement.is_data() {
+        names.store_data(statement.arguments, edit contents)
+      } else {
+        program.push(names.instruction(statement.word, statement.arguments))
+      }
+    } catch problem {
+      fail AssemblyError { line: statement.line, problem }
+    }
+  }
+
+  Cartridge { program: Frozen.of(program), memory: contents }
+}
+
+// An instruction or a `data` line.
+type Statement { line: Int, word: Str, arguments: List<Str> }
+
+fn Statement.parse(line: Int, code: Str) -> Statement {
+  word_size = code.find_in(blank) else code.size
+  rest = code[word_size..]
+  arguments: List<Str> = if rest.is_empty() { [] } else { rest.split(',').map(part => part.trim()) }
+  Statement { line, word: code[..word_size], arguments }
+}
+
+fn Statement.is_data(self) -> Bool { @word == "data" }
+
+const blank = ascii_set(" \t")
+
+// The values of labels and constants.
+type Names { values: Map<Text, u16> }
+
+fn Names.built_in() -> Names {
+  var values = Map<Text, u16>()
+  values["screen"] = memory.screen_start
+  values["save_page"] = memory.save_start
+  for button in Button.all { values["button_{button.name}"] = button.mask }
+  Names { values }
+}
+
+// Records the label or the constant that a line defines, and returns its statement if it has one.
+fn Names.read_line(edit self, number: Int, line: Str, position: u16) -> Statement? fails Problem {
+  from line
+
+  var code = line.cut(';').0.trim()
+  if code.cut(':') is (label, some(rest)) {
+    @define(label.trim(), position)
+    code = rest.trim()
+  }
+
+  if code.cut('=') is (name, some(sum)) {
+    @define(name.trim(), @constant(sum.trim()))
+    return none
+  }
+
+  if code.is_empty() { return none }
+  statement = Statement.parse(number, code)
+  if not statement.is_data() and position == cartridge.max_instructions { fail :program_too_long }
+  statement
+}
+
+fn Names.define(edit self, name: Str, value: u16) fails Problem {
+  if not is_name(name) { fail :bad_name(name) }
+  if @values.has(name) { fail :defined_twice(name) }
+  @values[name] = value
+}
+
+fn is_name(word: Str) -> Bool {
+  word.get(0) is some(first)
+    and not first.is_digit()
+    and parse_register(word) is none
+    and word.bytes.all(byte => byte.is_letter() or byte.is_digit() or byte == '_')
+}
+
+fn Names.store_data(self, arguments: [Str], edit contents: Memory) fails Problem {
+  start = @constant(arguments.first() else fail :not_a_value(""))
+  for offset, sum in arguments[1..] {
+    address = u16.of(offset + start) else fail :data_past_end
+    contents.store(address, u8.of(@constant(sum)) else fail :too_large(sum))
+  }
+}
+
+type Argument = register | operand | target
+
+fn arguments_of(operation: Operation) -> List<Argument> {
+  match operation {
+    :wait | :save => []
+    :input => [:register]
+    :jump => [:operand]
+    :jeq | :jne | :jlt | :jge => [:register, :operand, :target]
+    :set | :add | :sub | :mul | :band | :bor | :bxor | :shl | :shr => [:register, :operand]
+    :load | :store | :call | :tone => [:register, :operand]
+  }
+}
+
+fn Names.instruction(self, word: Str, arguments: [Str]) -> Instruction fails Problem {
+  operation = Operation.from_name(word) else fail :unknown_operation(word)
+  expected = arguments_of(operation)
+  if arguments.size != expected.size { fail :wrong_argument_count(expected.size) }
+
+  var instruction = Instruction { operation }
+  for index, text in arguments {
+    match expected[index] {
+      :register => instruction.register = parse_register(text) else fail :not_a_register(text)
+      :operand => (instruction.base, instruction.offset) = @operand(text)
+      :target => instruction.target = @constant(text)
+    }
+  }
+
+  instruction
+}
+
+// Reads a sum of numbers, names and at most one register.
+fn Names.operand(self, sum: Str) -> (Base, u16) fails Problem {
+  var base: Base = cartridge.zero_register, offset = u16(0)
+  for term in sum.split('+') {
+    if parse_register(term.trim()) is some(register) {
+      if base != cartridge.zero_register { fail :too_many_registers(sum) }
+      base = register
+    } else {
+      offset = offset.checked_add(@value(term.trim())) else fail :too_large(sum)
+    }
+  }
+
+  (base, offset)
+}
+
+fn Names.constant(self, sum: Str) -> u16 fails Problem {
+  (base, offset) = @operand(sum)
+  if base != cartridge.zero_register { fail :not_a_value(sum) }
+  offset
+}
+
+fn Names.value(self, term: Str) -> u16 fails Problem {
+  if @values.get(term) is some(value) { return value }
+  digits = if term.strip_prefix("0x") is some(hex) {
+    hex.parse_digits(16)
+  } else {
+    term.parse_digits(10)
+  }
+
+  number = digits else fail :not_a_value(term)
+  u16.of(number) else fail :too_large(term)
+}
+
+fn parse_register(word: Str) -> Register? {
+  number = try (try word.strip_prefix("r")).to_u64()
+  Register.of(try u8.of(number))
+}

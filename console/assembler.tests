@@ -1,0 +1,56 @@
+test "a source with every part of the language" {
+  game = assemble("""
+    ; A comment may hold anything: even = and ,
+    row = 0x40
+    second_row = screen + row
+    top:
+      input r15
+      jeq r15, button_start, done  ; This label comes later.
+      store\tr1,r2 + second_row + 1
+      data save_page + 1, 7, row
+      jump top
+    done: wait
+    """)
+
+  expect game.program.value == [
+    Instruction { operation: :input, register: 15 },
+    Instruction { operation: :jeq, register: 15, offset: 0x80, target: 4 },
+    Instruction { operation: :store, register: 1, base: 2, offset: 0xf841 },
+    Instruction { operation: :jump, offset: 0 },
+    Instruction { operation: :wait },
+  ]
+
+  expect game.memory.bytes.value[0xf700..0xf704] == [0, 7, 0x40, 0]
+}
+
+fn complaint(source: Str) -> Text {
+  _ = assemble(source) catch error { return "{error}" }
+  "accepted"
+}
+
+test complaint {
+  ""                   => "accepted"
+  "wait\n\nfly r0"     => "line 3: there's no operation called 'fly'"
+  "add r0"             => "line 1: this takes 2 arguments"
+  "wait 1"             => "line 1: this takes 0 arguments"
+  "set r16, 0"         => "line 1: 'r16' isn't one of the registers r0 to r15"
+  "jump nowhere"       => "line 1: 'nowhere' isn't a number or a known name"
+  "set r0, -1"         => "line 1: '-1' isn't a number or a known name"
+  "jeq r0, 0, r1"      => "line 1: 'r1' isn't a number or a known name"
+  "set r0, r1 + r2"    => "line 1: 'r1 + r2' has more than one register"
+  "set r0, 65536"      => "line 1: '65536' is too large"
+  "set r0, 0xffff + 1" => "line 1: '0xffff + 1' is too large"
+  "data 0, 256"        => "line 1: '256' is too large"
+  "data"               => "line 1: '' isn't a number or a known name"
+  "data 0xffff, 1"     => "accepted"
+  "data 0xffff, 1, 2"  => "line 1: the data runs past the end of memory"
+  "r3 = 1"             => "line 1: 'r3' can't be used as a name"
+  "9lives:"            => "line 1: '9lives' can't be used as a name"
+  "x:\nx = 1"          => "line 2: 'x' is already defined"
+}
+
+test "a program can be as long as the counter allows, and no longer" {
+  expect complaint("wait\n".repeat(65_535) + "end: data 0, 1") == "accepted"
+  expect complaint("wait\n".repeat(65_536))
+    == "line 65536: a program has at most 65535 instructions"
+}
