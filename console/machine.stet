@@ -1,0 +1,50 @@
+// A whole console, as it's used for ordinary play. Only a machine makes sound and gives out saves.
+import ./buttons { Buttons }
+import ./cartridge { Cartridge }
+import ./core { Core }
+import ./memory { save_size, save_start }
+import ./speaker { Speaker }
+
+// A copy of a machine is a complete snapshot of it.
+pub type Machine { pub readonly core: Core, speaker: Speaker, is_saving: Bool }
+
+// What one frame produced.
+pub data Frame {
+  // A byte for each pixel, row by row from the top, with its bits as RRRGGGBB.
+  picture: [u8],
+  sound: [i16],
+
+  // The save page, if the game saved in this frame. It's the caller's to store.
+  save: [u8]?,
+}
+
+pub data WrongSaveSize { size: Size }
+
+WrongSaveSize is Shown {
+  fn text(self) -> Text { "a save has {save_size} bytes, and this has {@size}" }
+}
+
+pub fn Machine.new(take cartridge: Cartridge) -> Machine {
+  Machine { core: Core.new(cartridge), speaker: Speaker.new(), is_saving: false }
+}
+
+// Switches the console on with a save that an earlier frame gave.
+pub fn Machine.with_save(take cartridge: Cartridge, save: [u8]) -> Machine fails WrongSaveSize {
+  if save.size != save_size { fail WrongSaveSize { size: save.size } }
+  for offset, byte in save { cartridge.memory.store(u16(save_start + offset), byte) }
+  Machine.new(cartridge)
+}
+
+// Plays one frame with these buttons held.
+pub fn Machine.advance(edit self, buttons: Buttons) {
+  @is_saving = @core.run_frame(buttons) == :asked_to_save
+  @speaker.play(@core.processor.tone)
+}
+
+// Returns what the latest frame produced.
+pub fn Machine.frame(self) -> Frame {
+  save: [u8]? = if @is_saving { @memory()[save_start..save_start + save_size] } else { none }
+  Frame { picture: @core.picture(), sound: @speaker.samples, save }
+}
+
+pub fn Machine.memory(self) -> [u8] { @core.memory.bytes.value }
