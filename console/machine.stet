@@ -6,7 +6,7 @@ import ./memory { save_size, save_start }
 import ./speaker { Speaker }
 
 // A copy of a machine is a complete snapshot of it.
-pub type Machine { pub readonly core: Core, speaker: Speaker, is_saving: Bool }
+pub type Machine { internal readonly core: Core, speaker: Speaker, is_saving: Bool }
 
 // What one frame produced.
 pub data Frame {

@@ -1,0 +1,36 @@
+import ./runahead { Button, Buttons, Machine }
+
+fn paddle_column(machine: Machine) -> Int? { machine.frame().picture[31 * 64..].find(0x1f) }
+
+test "the paddle starts to move once the delay is over, and stops at the wall" {
+  delay: u8 = each(0, 3, 255)
+  (button, step, wall) = each((Button.left, -1, 0), (Button.right, 1, 56))
+  var machine = Machine.new(star_catcher(delay))
+  for _ in 0..delay {
+    machine.advance(Buttons.of([button]))
+    expect paddle_column(machine) == 28
+  }
+
+  machine.advance(Buttons.of([button]))
+  expect paddle_column(machine) == 28 + step
+  for _ in 0..40 { machine.advance(Buttons.of([button])) }
+  expect paddle_column(machine) == wall
+}
+
+test "a catch chimes and saves the score, and a miss does neither" {
+  // The first star falls in column 20.
+  steps_left = each(7, 8, 15, 16)
+  var machine = Machine.new(star_catcher(0)), scores = List<u8>(), has_chimed = false
+  for number in 0..70 {
+    machine.advance(if number < steps_left { Buttons.of([:left]) } else { Buttons {} })
+    frame = machine.frame()
+    if frame.save is some(save) { scores.push(save[0]) }
+    if frame.sound[0] != 0 { has_chimed = true }
+  }
+
+  if 8 <= steps_left <= 15 {
+    expect scores == [1] and has_chimed
+  } else {
+    expect scores.is_empty() and not has_chimed
+  }
+}
