@@ -2,7 +2,7 @@
 // speaker and nowhere to save, so running one has no effect on anything else.
 import ./buttons { Buttons }
 import ./cartridge { Cartridge, Program, register_count }
-import ./memory { Memory, screen_start }
+import ./memory { Memory, PageCount, PageFlags, screen_start }
 
 // A frame ends after this many instructions even if the game hasn't asked it to.
 pub const instructions_per_frame = 20_000
@@ -35,6 +35,13 @@ pub fn Core.picture(self) -> [u8] { @memory.bytes.value[screen_start..] }
 pub fn Core.run_frame(edit self, buttons: Buttons) -> Ending {
   @memory.forget_writes()
   @processor.run(@program.value, edit @memory, buttons)
+}
+
+// Makes this equal to `source`, given that they run the same program and that only the suspect
+// pages can differ. Returns how many pages it copied.
+pub fn Core.resync(edit self, source: Core, suspect: PageFlags) -> PageCount {
+  @processor = source.processor
+  @memory.resync(source.memory, suspect)
 }
 
 fn Processor.run(edit self, program: Program, edit memory: Memory, buttons: Buttons) -> Ending {

@@ -18,6 +18,8 @@ pub const screen_height = 32
 // A flag for each page. They're bytes and not bits, so that marking a page is a single store.
 pub type PageFlags = [Bool; page_count]
 
+pub type PageCount = Int where 0 <= it <= page_count
+
 pub type Memory {
   pub readonly bytes: Box<[u8; memory_size]> = Box.of([u8(0); memory_size]),
   pub readonly written: PageFlags = [false; page_count],
@@ -31,3 +33,22 @@ pub fn Memory.store(edit self, address: u16, byte: u8) {
 }
 
 pub fn Memory.forget_writes(edit self) { @written = [false; page_count] }
+
+// Makes this equal to `source`, given that only the suspect pages can differ. Returns how many did.
+pub fn Memory.resync(edit self, source: Memory, suspect: PageFlags) -> PageCount {
+  var copied: PageCount = 0
+  for page in 0..page_count {
+    if not suspect[page] { continue }
+    start = page * page_size
+    wanted = source.bytes.value[start..start + page_size]
+
+    // Both sides mostly write the same bytes, so a suspect page often hasn't changed.
+    if @bytes.value[start..start + page_size] != wanted {
+      @bytes.value[start..start + page_size].copy_from(wanted)
+      copied += 1
+    }
+  }
+
+  @written = source.written
+  copied
+}

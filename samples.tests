@@ -1,0 +1,52 @@
+// Games and recordings for the other tests.
+import random
+import ./runahead { Button, Buttons, Machine, assemble }
+
+// A game of random instructions, which reads the buttons, draws, plays tones, saves, and loads and
+// stores all over memory. It only jumps forward until its end, which keeps its frames short.
+pub fn random_game(seed: u32) -> Machine {
+  var rng = random.new(seed), source = ""
+  for line in 0..40 {
+    a = "r{rng.below(4)}"
+    b = "r{rng.below(4)}"
+    choices: List<Text> = [
+      "input {a}",
+      "input {a}",
+      "add {a}, {b} + {rng.below(65_536)}",
+      "mul {a}, {b} + {rng.below(300)}",
+      "bxor {a}, {b}",
+      "band {a}, 255",
+      "load {a}, {b}",
+      "load {a}, {b} + screen",
+      "store {a}, {b}",
+      "store {a}, {b} + screen",
+      "store {a}, screen + {rng.below(2048)}",
+      "store {a}, save_page + {rng.below(256)}",
+      "jlt {a}, {b}, {min(line + 1 + rng.below(5), 40)}",
+      "tone {a}, {b}",
+      "wait",
+      "save",
+    ]
+
+    source.add("{choices[rng.below(choices.size)]}\n")
+  }
+
+  Machine.new(assemble("{source}wait\njump 0"))
+}
+
+// A player who presses or releases a button in about one frame of four.
+pub fn random_recording(seed: u32, frames: Size) -> List<Buttons> {
+  var rng = random.new(seed), held = Buttons {}, recording = List<Buttons>()
+  for _ in 0..frames {
+    if rng.below(4) == 0 { held = held.toggled(Button.all[rng.below(8)]) }
+    recording.push(held)
+  }
+
+  recording
+}
+
+// Returns a whole copy of the machine, after ordinary play with the same buttons in each frame.
+pub fn after_holding(take machine: Machine, buttons: Buttons, frames: Int) -> Machine {
+  for _ in 0..frames { machine.advance(buttons) }
+  machine
+}
