@@ -6,7 +6,12 @@ import ./memory { save_size, save_start }
 import ./speaker { Speaker }
 
 // A copy of a machine is a complete snapshot of it.
-pub type Machine { internal readonly core: Core, speaker: Speaker, is_saving: Bool }
+pub type Machine {
+  internal readonly core: Core,
+  speaker: Speaker,
+  is_saving: Bool,
+  pub readonly frames_played: Size,
+}
 
 // What one frame produced.
 pub data Frame {
@@ -25,7 +30,7 @@ WrongSaveSize is Shown {
 }
 
 pub fn Machine.new(take cartridge: Cartridge) -> Machine {
-  Machine { core: Core.new(cartridge), speaker: Speaker.new(), is_saving: false }
+  Machine { core: Core.new(cartridge), speaker: Speaker.new(), is_saving: false, frames_played: 0 }
 }
 
 // Switches the console on with a save that an earlier frame gave.
@@ -39,6 +44,7 @@ pub fn Machine.with_save(take cartridge: Cartridge, save: [u8]) -> Machine fails
 pub fn Machine.advance(edit self, buttons: Buttons) {
   @is_saving = @core.run_frame(buttons) == :asked_to_save
   @speaker.play(@core.processor.tone)
+  @frames_played += 1
 }
 
 // Returns what the latest frame produced.

@@ -1,0 +1,79 @@
+import ./games
+import ./runahead { assemble }
+import ./samples { after_holding, random_game, random_recording }
+
+fn idle_report(machine: Machine, frames: Size, sampling: Sampling = Sampling {}) -> LagReport {
+  LagReport { probes: probe_recording(machine, List.filled(frames, Buttons {}), sampling) }
+}
+
+fn measured(delay: u8, horizon: Size) -> Size? {
+  idle_report(Machine.new(games.star_catcher(delay)), 30, Sampling { horizon }).shortest_delay()
+}
+
+test measured {
+  0, 0     => none
+  0, 1     => 0
+  3, 16    => 3
+  15, 16   => 15
+  16, 16   => none
+  255, 256 => 255
+}
+
+test "a falling star isn't mistaken for a reaction" {
+  expect "{idle_report(Machine.new(games.star_catcher(3)), 60)}" == """
+    left    3 frames late in 3 of 3 probes
+    right   3 frames late in 3 of 3 probes
+    up      no reaction in 3 probes
+    down    no reaction in 3 probes
+    a       no reaction in 3 probes
+    b       no reaction in 3 probes
+    select  no reaction in 3 probes
+    start   no reaction in 3 probes
+    """
+}
+
+test "a change to memory, sound or a save isn't a reaction" {
+  game = assemble("input r0\nstore r0, 5\nstore r0, save_page\ntone r0, 440\nsave\njump 0")
+  expect idle_report(Machine.new(game), 30).shortest_delay() is none
+}
+
+test "a game that reads its buttons every third frame is sampled all through its cycle" {
+  game = assemble("wait\nwait\ninput r0\nstore r0, 0xffff\nwait\njump 0")
+  report = idle_report(Machine.new(game), 60)
+  expect report.shortest_delay() == 0
+  expect report.summary(:start) == "0 to 2 frames late in 3 of 3 probes"
+}
+
+test "an empty recording measures nothing" {
+  expect idle_report(Machine.new(games.star_catcher(3)), 0).probes.is_empty()
+}
+
+// Runs two whole machines side by side.
+fn plain_delay(take first: Machine, held: Buttons, changed: Buttons, horizon: Size) -> Size? {
+  var second = copy first
+  for delay in 0..horizon {
+    first.advance(held)
+    second.advance(changed)
+    if first.frame().picture != second.frame().picture { return delay }
+  }
+
+  none
+}
+
+test "probes agree with ordinary play on whole copies" (seed: u32) {
+  recording = random_recording(seed, 15)
+  var machine = after_holding(random_game(seed), Buttons {}, 2), expected = List<Probe>()
+  probes = probe_recording(machine, recording, Sampling { interval: 7, horizon: 6 })
+  for number, held in recording {
+    if number is 0 | 7 | 14 {
+      for button in Button.all {
+        delay = plain_delay(machine, held, held.toggled(button), 6)
+        expected.push(Probe { frame: 2 + number, button, is_release: held.has(button), delay })
+      }
+    }
+
+    machine.advance(held)
+  }
+
+  expect probes == expected
+}
