@@ -1,4 +1,5 @@
-// A small game console.
+// A small game console that hides a game's input lag. A Session measures how many frames the game
+// takes to react, and then shows the picture of a speculative copy that's that far ahead.
 
 pub module
 
@@ -8,6 +9,10 @@ import ./console/cartridge
 import ./console/machine
 import ./console/memory
 import ./console/speaker
+import ./lag
+import ./session
+
+pub type Interval = lag.Interval
 
 pub const screen_width = memory.screen_width
 pub const screen_height = memory.screen_height
@@ -24,6 +29,12 @@ pub type AssemblyProblem = assembler.Problem
 pub type Machine = machine.Machine
 pub type Frame = machine.Frame
 pub type WrongSaveSize = machine.WrongSaveSize
+
+pub type Session = session.Session
+pub type Cost = session.Cost
+pub type Sampling = lag.Sampling
+pub type LagReport = lag.LagReport
+pub type Probe = lag.Probe
 
 // Makes a cartridge from a game's source, in the language that README.md describes.
 pub fn assemble(source: Str) -> Cartridge fails AssemblyError { assembler.assemble(source) }

@@ -1,0 +1,89 @@
+// Play with the lag removed: a true machine gives the sound and the saves, and a fork that runs
+// ahead of it gives the picture.
+import ./console/buttons { Buttons }
+import ./console/fork { Fork }
+import ./console/machine { Frame, Machine }
+import ./lag { LagReport, Probe, Sampling }
+
+pub type Session {
+  // The true machine, which is played just as it would be without a session.
+  pub readonly machine: Machine,
+  pub readonly report: LagReport = LagReport {},
+
+  // How many frames the picture is ahead of the true machine.
+  pub readonly lead: Size = 0,
+  pub readonly cost: Cost = Cost {},
+  max_lead: Size?,
+  ahead: Fork,
+  guess: Guess? = none,
+}
+
+// Where the fork is: at the true machine's state after `frames` more frames of these buttons.
+data Guess { buttons: Buttons, frames: Size }
+
+// The work that play has taken so far. Measuring isn't counted.
+pub data Cost {
+  displayed_frames: Int = 0,
+  emulated_frames: Int = 0,
+  resyncs: Int = 0,
+  pages_copied: Int = 0,
+}
+
+// The lead is 0 until a reaction has been measured. A change of buttons costs a frame for each
+// frame of lead, and makes the picture skip as far, so a caller may want to limit it.
+pub fn Session.new(take machine: Machine, max_lead: Size? = none) -> Session {
+  Session { ahead: Fork.of(machine), machine, max_lead }
+}
+
+// Measures the lag in a recording of what a player might do from here, and sets the lead by all
+// that has been measured so far. The game itself stays where it is.
+pub fn Session.measure(edit self, recording: [Buttons], sampling: Sampling = Sampling {}) {
+  @add_probes(lag.probe_recording(@machine, recording, sampling))
+}
+
+// Like `measure`, for just the present moment. It suits a new scene, which may react sooner.
+pub fn Session.measure_now(edit self, held: Buttons, horizon: Size = lag.default_horizon) {
+  @add_probes(lag.probe_moment(@machine, held, horizon))
+}
+
+fn Session.add_probes(edit self, take probes: List<Probe>) {
+  @report.probes.append(probes)
+  @lead = choose_lead(@report, @max_lead)
+}
+
+// Any longer lead would skip the start of the quickest reaction.
+fn choose_lead(report: LagReport, max_lead: Size?) -> Size {
+  shortest = report.shortest_delay() else return 0
+  min(shortest, max_lead else shortest)
+}
+
+// Plays one frame with these buttons held.
+pub fn Session.advance(edit self, buttons: Buttons) {
+  @machine.advance(buttons)
+  @ahead.note_frame(@machine)
+  @cost.displayed_frames += 1
+  @cost.emulated_frames += 1
+  if @lead == 0 {
+    @guess = none
+    return
+  }
+
+  // If the last guess was right, the fork has already played this frame, and needs just one more.
+  guess = Guess { buttons, frames: @lead }
+  var frames_to_run = 1
+  if @guess != guess {
+    @cost.pages_copied += @ahead.resync(@machine)
+    @cost.resyncs += 1
+    @guess = guess
+    frames_to_run = @lead
+  }
+
+  for _ in 0..frames_to_run { @ahead.advance(buttons) }
+  @cost.emulated_frames += frames_to_run
+}
+
+// Returns the true machine's latest sound and save, with the picture from ahead.
+pub fn Session.frame(self) -> Frame {
+  frame = @machine.frame()
+  if @guess is none { frame } else { Frame { ..frame, picture: @ahead.picture() } }
+}

@@ -1,0 +1,168 @@
+import ./games
+import ./runahead { assemble }
+import ./samples { after_holding, random_game, random_recording }
+
+fn measured_session(take machine: Machine, max_lead: Size? = none) -> Session {
+  var session = Session.new(machine, max_lead)
+  session.measure_now(Buttons {})
+  session
+}
+
+fn lead_for(delay: u8, max_lead: Size?) -> Size {
+  measured_session(Machine.new(games.star_catcher(delay)), max_lead).lead
+}
+
+test lead_for {
+  0, none => 0
+  3, none => 3
+  3, 2    => 2
+  3, 0    => 0
+  3, 9    => 3
+  200, 9  => 0
+}
+
+test "a game that's three frames late shows a press at once" {
+  var session = measured_session(Machine.new(games.star_catcher(3)))
+  idle = Buttons {}
+  for (buttons, column) in [(idle, 28), (idle, 28), (Buttons.of([:left]), 27), (idle, 27)] {
+    session.advance(buttons)
+    expect session.frame().picture[31 * 64..].find(0x1f) == column
+  }
+}
+
+test "steady buttons cost two frames, and a change costs the lead and one more" {
+  var session = measured_session(Machine.new(games.star_catcher(3)))
+  for buttons in [Buttons {}, Buttons.of([:left])] {
+    for _ in 0..50 { session.advance(buttons) }
+  }
+
+  expect session.cost is Cost { displayed_frames: 100, emulated_frames: 204, resyncs: 2, .. }
+  expect 0 < session.cost.pages_copied <= 4
+}
+
+// Holding A for three frames in a row wipes the save, with a beep and a flash.
+const wipe_on_hold = """
+  top:
+    input r0
+    jeq r0, button_a, held
+    set r1, 0
+    jump rest
+  held:
+    add r1, 1
+    jeq r1, 3, wipe
+  rest:
+    wait
+    jump top
+  wipe:
+    store r0, screen
+    tone r0, 440
+    save
+  """
+
+test "a save that was only guessed is neither written nor heard" {
+  var session = measured_session(Machine.new(assemble(wipe_on_hold)))
+  expect session.lead == 2
+  for (buttons, pixel) in [(Buttons.of([:a]), 0x10), (Buttons.of([:a]), 0x10), (Buttons {}, 0)] {
+    session.advance(buttons)
+    frame = session.frame()
+    expect frame.picture[0] == pixel
+    expect frame.save is none and frame.sound.all(sample => sample == 0)
+  }
+
+  for count in 1..=4 {
+    session.advance(Buttons.of([:a]))
+    expect (session.frame().save is not none) == (count == 3)
+  }
+}
+
+// It ignores the buttons for 20 frames, then is two frames late, then one, and then reacts at once.
+const quickening = """
+  title:
+    wait
+    add r1, 1
+    jlt r1, 20, title
+    input r0
+    wait
+    wait
+    store r0, screen
+    wait
+    input r0
+    wait
+    store r0, screen
+    wait
+    input r0
+    store r0, screen
+  """
+
+test "measuring during play starts a lead, and after that can only shorten it" {
+  var session = Session.new(Machine.new(assemble(quickening))), leads = List<Size>()
+  for frames in [0, 20, 3, 2, 1] {
+    for _ in 0..frames { session.advance(Buttons {}) }
+    session.measure_now(Buttons {})
+    leads.push(session.lead)
+  }
+
+  expect leads == [0, 2, 1, 0, 0]
+}
+
+fn probe_with(delay: Size?) -> Probe { Probe { frame: 0, button: :a, is_release: false, delay } }
+
+test "the lead is the least of the delays, in any order" (delays: List<Size?>) {
+  var session = Session.new(Machine.new(assemble(""))), found = List<Size>()
+  for delay in delays {
+    session.add_probes([probe_with(delay)])
+    if delay is some(frames) { found.push(frames) }
+    expect session.lead == (found.sorted().first() else 0)
+  }
+}
+
+// Plays a frame on both, and compares the session with ordinary play and a whole copy run ahead.
+fn expect_same_frame(edit session: Session, edit ordinary: Machine, buttons: Buttons) {
+  ordinary.advance(buttons)
+  future = after_holding(ordinary, buttons, session.lead)
+  session.advance(buttons)
+  frame = session.frame()
+  expect frame.picture == future.frame().picture
+  expect frame.sound == ordinary.frame().sound and frame.save == ordinary.frame().save
+  expect session.machine == ordinary
+}
+
+// Random games mostly react at once, so this makes up its delays, to try each lead and each change.
+test "any game plays as it ordinarily would, with the picture ahead" (seed: u32) {
+  var ordinary = random_game(seed), session = Session.new(ordinary), previous: Buttons? = none
+  for number, buttons in random_recording(seed, 70) {
+    if number > 0 and number % 10 == 0 {
+      session.add_probes([probe_with(6 - number / 10)])
+      previous = none
+    }
+
+    before = session.cost.emulated_frames
+    expect_same_frame(edit session, edit ordinary, buttons)
+    extra = if previous == buttons { min(session.lead, 1) } else { session.lead }
+    expect session.cost.emulated_frames == before + 1 + extra
+    previous = buttons
+  }
+}
+
+test "measuring doesn't disturb play" (seed: u32) {
+  var ordinary = Machine.new(games.star_catcher(2)), session = Session.new(ordinary)
+  recording = random_recording(seed, 20)
+  for number, buttons in recording {
+    if number == 5 { session.measure(recording, Sampling { horizon: 4 }) }
+    if number == 12 { session.measure_now(buttons, 4) }
+    expect_same_frame(edit session, edit ordinary, buttons)
+  }
+
+  expect session.lead == 2 and session.report.probes.size == 16
+}
+
+test "a game that never waits, and writes every page in each frame, still runs ahead" {
+  game = assemble("input r0\nadd r1, r0 + 1\nstore r1, r2\nadd r2, 37\njump 0")
+  var ordinary = Machine.new(game), session = Session.new(ordinary)
+  session.add_probes([probe_with(2)])
+  for bits in [u8(0), 0, 1, 1, 2] {
+    expect_same_frame(edit session, edit ordinary, Buttons { bits })
+  }
+
+  expect session.cost.pages_copied == 3 * 256
+}
