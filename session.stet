@@ -17,6 +17,12 @@ pub type Session {
   ahead: Fork,
   guess: Guess? = none,
 }
+  // The lead never skips part of a reaction that was measured, and there's none without a reaction.
+  claim every probe in @report.probes {
+    if probe.delay is some(delay) { @lead <= delay }
+  }
+  claim if @report.probes.all(probe => probe.delay is none) { @lead == 0 }
+  claim if @max_lead is some(limit) { @lead <= limit }
 
 // Where the fork is: at the true machine's state after `frames` more frames of these buttons.
 data Guess { buttons: Buttons, frames: Size }
@@ -32,33 +38,57 @@ pub data Cost {
 // The lead is 0 until a reaction has been measured. A change of buttons costs a frame for each
 // frame of lead, and makes the picture skip as far, so a caller may want to limit it.
 pub fn Session.new(take machine: Machine, max_lead: Size? = none) -> Session {
+  claim identical(result.machine, old machine)
+
   Session { ahead: Fork.of(machine), machine, max_lead }
 }
 
 // Measures the lag in a recording of what a player might do from here, and sets the lead by all
 // that has been measured so far. The game itself stays where it is.
 pub fn Session.measure(edit self, recording: [Buttons], sampling: Sampling = Sampling {}) {
+  claim identical(@machine, old @machine)
+
   @add_probes(lag.probe_recording(@machine, recording, sampling))
 }
 
 // Like `measure`, for just the present moment. It suits a new scene, which may react sooner.
 pub fn Session.measure_now(edit self, held: Buttons, horizon: Size = lag.default_horizon) {
+  claim identical(@machine, old @machine)
+
   @add_probes(lag.probe_moment(@machine, held, horizon))
 }
 
 fn Session.add_probes(edit self, take probes: List<Probe>) {
+  claim @report.probes == old @report.probes + old probes
+
   @report.probes.append(probes)
   @lead = choose_lead(@report, @max_lead)
 }
 
 // Any longer lead would skip the start of the quickest reaction.
 fn choose_lead(report: LagReport, max_lead: Size?) -> Size {
+  claim every probe in report.probes {
+    if probe.delay is some(delay) { result <= delay }
+  }
+
+  claim if max_lead is some(limit) { result <= limit }
+  claim if report.probes.all(probe => probe.delay is none) {
+    result == 0
+  } else {
+    max_lead == result or report.probes.any(probe => probe.delay == result)
+  }
+
   shortest = report.shortest_delay() else return 0
   min(shortest, max_lead else shortest)
 }
 
 // Plays one frame with these buttons held.
 pub fn Session.advance(edit self, buttons: Buttons) {
+  claim @cost.emulated_frames - old @cost.emulated_frames
+    == Machine.advance.calls.size + Fork.advance.calls.size
+  claim @cost.emulated_frames - old @cost.emulated_frames <= 1 + @lead
+  claim never allocates
+
   @machine.advance(buttons)
   @ahead.note_frame(@machine)
   @cost.displayed_frames += 1
