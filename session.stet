@@ -24,6 +24,9 @@ pub type Session {
   claim if @report.probes.all(probe => probe.delay is none) { @lead == 0 }
   claim if @max_lead is some(limit) { @lead <= limit }
 
+  // No write goes unnoticed, so a resync leaves no trace of a wrong guess.
+  claim @ahead.tracks(@machine)
+
 // Where the fork is: at the true machine's state after `frames` more frames of these buttons.
 data Guess { buttons: Buttons, frames: Size }
 

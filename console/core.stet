@@ -33,6 +33,8 @@ pub fn Core.picture(self) -> [u8] { @memory.bytes.value[screen_start..] }
 
 // Runs the game for one frame. Afterward `memory.written` has the pages that this frame wrote.
 pub fn Core.run_frame(edit self, buttons: Buttons) -> Ending {
+  claim @memory.matches_outside(old @memory, @memory.written)
+
   @memory.forget_writes()
   @processor.run(@program.value, edit @memory, buttons)
 }
@@ -45,8 +47,12 @@ pub fn Core.resync(edit self, source: Core, suspect: PageFlags) -> PageCount {
 }
 
 fn Processor.run(edit self, program: Program, edit memory: Memory, buttons: Buttons) -> Ending {
+  claim memory.matches_outside(old memory, memory.written)
+
   var counter = @counter, ending = Ending.out_of_time
   for _ in 0..instructions_per_frame {
+    invariant memory.matches_outside(old memory, memory.written)
+
     instruction = program.get(counter) else {
       ending = :halted
       break

@@ -9,6 +9,11 @@ import ./memory { PageCount, PageFlags, page_count }
 // A page is suspect if the fork or its machine has written it since they were last equal.
 pub type Fork { core: Core, suspect: PageFlags = [false; page_count] }
 
+// Whether every page in which the two differ is suspect.
+pub spec fn Fork.tracks(self, machine: Machine) -> Bool {
+  @core.memory.matches_outside(machine.core.memory, @suspect)
+}
+
 pub fn Fork.of(machine: Machine) -> Fork { Fork { core: machine.core } }
 
 pub fn Fork.picture(self) -> [u8] { @core.picture() }
@@ -25,11 +30,17 @@ pub fn Fork.note_frame(edit self, machine: Machine) {
 
 // Makes the fork equal to its machine again, and returns how many pages that copied.
 pub fn Fork.resync(edit self, machine: Machine) -> PageCount {
+  proved require @tracks(machine)
+
+  claim @core.memory == machine.core.memory and @core.processor == machine.core.processor
+
   copied = @core.resync(machine.core, @suspect)
   @suspect = [false; page_count]
   copied
 }
 
 fn add_pages(edit pages: PageFlags, more: PageFlags) {
+  claim every page in 0..page_count { pages[page] == ((old pages)[page] or more[page]) }
+
   for page in 0..page_count { pages[page] = pages[page] | more[page] }
 }

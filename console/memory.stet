@@ -34,10 +34,24 @@ pub fn Memory.store(edit self, address: u16, byte: u8) {
 
 pub fn Memory.forget_writes(edit self) { @written = [false; page_count] }
 
+// Whether two memories hold the same bytes, apart from those in the flagged pages.
+pub spec fn Memory.matches_outside(self, other: Memory, pages: PageFlags) -> Bool {
+  every at in 0..memory_size {
+    pages[at / page_size] or @bytes.value[at] == other.bytes.value[at]
+  }
+}
+
 // Makes this equal to `source`, given that only the suspect pages can differ. Returns how many did.
 pub fn Memory.resync(edit self, source: Memory, suspect: PageFlags) -> PageCount {
+  claim if (old self).matches_outside(source, suspect) { self == source }
+
   var copied: PageCount = 0
   for page in 0..page_count {
+    invariant every at in 0..memory_size {
+      is_done = at < page * page_size and suspect[at / page_size]
+      @bytes.value[at] == if is_done { source.bytes.value[at] } else { (old self).bytes.value[at] }
+    }
+
     if not suspect[page] { continue }
     start = page * page_size
     wanted = source.bytes.value[start..start + page_size]
