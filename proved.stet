@@ -1,4 +1,5 @@
 // Rules about several calls. This file is only here for its proofs, and users can't import it.
+import ./console/fork { Fork }
 import ./runahead { Buttons, Session }
 
 // Whatever a session has guessed so far, its next frame has the state, sound and save of ordinary
@@ -12,6 +13,21 @@ pub fn plays_as_usual(take session: Session, buttons: Buttons) -> Bool {
   session.machine == ordinary
     and session.frame().sound == ordinary.frame().sound
     and session.frame().save == ordinary.frame().save
+}
+
+// Its picture is the one that ordinary play would show after the lead, with the same buttons held.
+pub fn shows_the_future(take session: Session, buttons: Buttons) -> Bool {
+  claim result
+
+  session.advance(buttons)
+  var ordinary = copy session.machine
+  for done in 0..session.lead {
+    invariant Fork.of(ordinary).is_ahead_of(session.machine, buttons, done)
+
+    ordinary.advance(buttons)
+  }
+
+  session.frame().picture == ordinary.frame().picture
 }
 
 // Returns how many frames are emulated to display one whose buttons are the same as the last one's.

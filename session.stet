@@ -26,6 +26,7 @@ pub type Session {
 
   // No write goes unnoticed, so a resync leaves no trace of a wrong guess.
   claim @ahead.tracks(@machine)
+  claim if @guess is some(guess) { @ahead.is_ahead_of(@machine, guess.buttons, guess.frames) }
 
 // Where the fork is: at the true machine's state after `frames` more frames of these buttons.
 data Guess { buttons: Buttons, frames: Size }
@@ -90,8 +91,10 @@ pub fn Session.advance(edit self, buttons: Buttons) {
   claim @cost.emulated_frames - old @cost.emulated_frames
     == Machine.advance.calls.size + Fork.advance.calls.size
   claim @cost.emulated_frames - old @cost.emulated_frames <= 1 + @lead
+  claim if @lead == 0 { @guess is none } else { @guess == Guess { buttons, frames: @lead } }
   claim never allocates
 
+  proof fork.right_guess(@machine, buttons, @lead)
   @machine.advance(buttons)
   @ahead.note_frame(@machine)
   @cost.displayed_frames += 1
@@ -111,7 +114,13 @@ pub fn Session.advance(edit self, buttons: Buttons) {
     frames_to_run = @lead
   }
 
-  for _ in 0..frames_to_run { @ahead.advance(buttons) }
+  for done in 0..frames_to_run {
+    invariant @ahead.tracks(@machine)
+    invariant @ahead.is_ahead_of(@machine, buttons, @lead - frames_to_run + done)
+
+    @ahead.advance(buttons)
+  }
+
   @cost.emulated_frames += frames_to_run
 }
 

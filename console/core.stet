@@ -17,7 +17,7 @@ pub data Processor {
 }
 
 pub type Core {
-  program: Frozen<Program>,
+  pub readonly program: Frozen<Program>,
   pub readonly processor: Processor,
   pub readonly memory: Memory,
 }
@@ -37,6 +37,12 @@ pub fn Core.run_frame(edit self, buttons: Buttons) -> Ending {
 
   @memory.forget_writes()
   @processor.run(@program.value, edit @memory, buttons)
+}
+
+// This is `run_frame` in a form that a claim can call.
+pub fn after_frame(take core: Core, buttons: Buttons) -> Core {
+  _ = core.run_frame(buttons)
+  core
 }
 
 // Makes this equal to `source`, given that they run the same program and that only the suspect

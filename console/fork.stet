@@ -2,16 +2,40 @@
 //
 // It holds only a core, so it makes no sound, and it gives out nothing but its picture.
 import ./buttons { Buttons }
-import ./core { Core }
+import ./core { Core, after_frame }
 import ./machine { Machine }
 import ./memory { PageCount, PageFlags, page_count }
 
 // A page is suspect if the fork or its machine has written it since they were last equal.
 pub type Fork { core: Core, suspect: PageFlags = [false; page_count] }
 
-// Whether every page in which the two differ is suspect.
+// Whether the two run the same program, and every page in which they differ is suspect.
 pub spec fn Fork.tracks(self, machine: Machine) -> Bool {
-  @core.memory.matches_outside(machine.core.memory, @suspect)
+  identical(@core.program, machine.core.program)
+    and @core.memory.matches_outside(machine.core.memory, @suspect)
+}
+
+// Whether the fork is where the machine will be once it has held these buttons for so many frames.
+pub spec fn Fork.is_ahead_of(self, machine: Machine, buttons: Buttons, frames: Int) -> Bool {
+  identical(@core, after_frames(machine.core, buttons, frames))
+}
+
+spec fn after_frames(core: Core, buttons: Buttons, frames: Int) -> Core {
+  if frames <= 0 {
+    core
+  } else {
+    after_frame(after_frames(core, buttons, frames - 1), buttons)
+  }
+}
+
+// A machine that plays the frame that was guessed is one frame closer to the same future.
+pub proof fn right_guess(machine: Machine, buttons: Buttons, frames: Size) {
+  claim identical(
+    after_frames(after_frame(machine.core, buttons), buttons, frames),
+    after_frames(machine.core, buttons, frames + 1),
+  )
+
+  if frames > 0 { right_guess(machine, buttons, frames - 1) }
 }
 
 pub fn Fork.of(machine: Machine) -> Fork { Fork { core: machine.core } }
@@ -32,7 +56,7 @@ pub fn Fork.note_frame(edit self, machine: Machine) {
 pub fn Fork.resync(edit self, machine: Machine) -> PageCount {
   proved require @tracks(machine)
 
-  claim @core.memory == machine.core.memory and @core.processor == machine.core.processor
+  claim identical(@core, machine.core)
 
   copied = @core.resync(machine.core, @suspect)
   @suspect = [false; page_count]

@@ -1,7 +1,7 @@
 // A whole console, as it's used for ordinary play. Only a machine makes sound and gives out saves.
 import ./buttons { Buttons }
 import ./cartridge { Cartridge }
-import ./core { Core }
+import ./core { Core, after_frame }
 import ./memory { save_size, save_start }
 import ./speaker { Speaker }
 
@@ -42,6 +42,8 @@ pub fn Machine.with_save(take cartridge: Cartridge, save: [u8]) -> Machine fails
 
 // Plays one frame with these buttons held.
 pub fn Machine.advance(edit self, buttons: Buttons) {
+  claim identical(@core, after_frame(old @core, buttons))
+
   @is_saving = @core.run_frame(buttons) == :asked_to_save
   @speaker.play(@core.processor.tone)
   @frames_played += 1
