@@ -91,6 +91,13 @@ pub fn Session.advance(edit self, buttons: Buttons) {
   claim @cost.emulated_frames - old @cost.emulated_frames
     == Machine.advance.calls.size + Fork.advance.calls.size
   claim @cost.emulated_frames - old @cost.emulated_frames <= 1 + @lead
+  claim if @lead == 0 {
+    @cost.emulated_frames == old @cost.emulated_frames + 1
+  } else if @guess == old @guess {
+    @cost.emulated_frames == old @cost.emulated_frames + 2
+  }
+
+  claim @lead == old @lead
   claim if @lead == 0 { @guess is none } else { @guess == Guess { buttons, frames: @lead } }
   claim never allocates
 
