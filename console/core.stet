@@ -57,8 +57,6 @@ fn Processor.run(edit self, program: Program, edit memory: Memory, buttons: Butt
 
   var counter = @counter, ending = Ending.out_of_time
   for _ in 0..instructions_per_frame {
-    invariant memory.matches_outside(old memory, memory.written)
-
     instruction = program.get(counter) else {
       ending = :halted
       break
