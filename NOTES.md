@@ -11,3 +11,11 @@
 3. The lead is never more than the shortest delay that was measured, and it's zero if no reaction was found.
 4. The picture that I see is the one that ordinary play would show after the lead, if I kept holding the same buttons. A wrong guess leaves no trace.
 5. While I hold the same buttons, a displayed frame costs at most two emulated frames. When I change them, only pages that changed are copied.
+
+## Other rules
+- Only a change in the picture is a reaction. A change in sound, memory or a save isn't.
+- A probe changes one button and keeps it that way. A reaction that needs a tap or two buttons is only found if the recording holds the first part at a sample moment.
+- A session keeps every probe, so once a reaction has been found, its lead can only get shorter. To measure afresh, start a new session from `session.machine`.
+- A new lead takes effect at the next `advance`.
+- Measuring holds 2 KiB for each frame of its horizon, which has no limit.
+- Star catcher's score is one byte, and starts again after 255.
