@@ -2,7 +2,8 @@
 // ahead of it gives the picture.
 import ./console/buttons { Buttons }
 import ./console/fork { Fork }
-import ./console/machine { Frame, Machine }
+import ./console/journal { Journal }
+import ./console/machine { Frame, Machine, catch_up }
 import ./lag { LagReport, Probe, Sampling }
 
 pub type Session {
@@ -16,6 +17,9 @@ pub type Session {
   max_lead: Size?,
   ahead: Fork,
   guess: Guess? = none,
+
+  // The frames between the true machine and the fork, if the guess is for the present lead.
+  journal: Journal = Journal.new(0),
 }
   // The lead never skips part of a reaction that was measured, and there's none without a reaction.
   claim every probe in @report.probes {
@@ -25,13 +29,16 @@ pub type Session {
   claim if @max_lead is some(limit) { @lead <= limit }
 
   // No write goes unnoticed, so a resync leaves no trace of a wrong guess.
-  claim @ahead.tracks(@machine)
-  claim if @guess is some(guess) { @ahead.is_ahead_of(@machine, guess.buttons, guess.frames) }
+  tested claim @ahead.tracks(@machine)
+  tested claim if @guess is some(guess) {
+    @ahead.is_ahead_of(@machine, guess.buttons, guess.frames)
+  }
 
 // Where the fork is: at the true machine's state after `frames` more frames of these buttons.
 data Guess { buttons: Buttons, frames: Size }
 
-// The work that play has taken so far. Measuring isn't counted.
+// The work that play has taken so far. Measuring isn't counted. An emulated frame is one that
+// either machine has played, even if the true machine took its result from the fork.
 pub data Cost {
   displayed_frames: Int = 0,
   emulated_frames: Int = 0,
@@ -66,7 +73,8 @@ fn Session.add_probes(edit self, take probes: List<Probe>) {
   claim @report.probes == old @report.probes + old probes
 
   @report.probes.append(probes)
-  @lead = choose_lead(@report, @max_lead)
+  lead = choose_lead(@report, @max_lead)
+  if lead != @lead { (@lead, @journal) = (lead, Journal.new(lead)) }
 }
 
 // Any longer lead would skip the start of the quickest reaction.
@@ -89,7 +97,7 @@ fn choose_lead(report: LagReport, max_lead: Size?) -> Size {
 // Plays one frame with these buttons held.
 pub fn Session.advance(edit self, buttons: Buttons) {
   claim @cost.emulated_frames - old @cost.emulated_frames
-    == Machine.advance.calls.size + Fork.advance.calls.size
+    == Machine.advance.calls.size + catch_up.calls.size + Fork.advance_noting.calls.size
   claim @cost.emulated_frames - old @cost.emulated_frames <= 1 + @lead
   claim if @lead == 0 {
     @cost.emulated_frames == old @cost.emulated_frames + 1
@@ -101,34 +109,29 @@ pub fn Session.advance(edit self, buttons: Buttons) {
   claim if @lead == 0 { @guess is none } else { @guess == Guess { buttons, frames: @lead } }
   claim never allocates
 
-  proof fork.right_guess(@machine, buttons, @lead)
+  @cost.displayed_frames += 1
+
+  // If the last guess was right, the fork has already played this frame, and needs just one more.
+  guess = Guess { buttons, frames: @lead }
+  if @guess == guess {
+    catch_up(edit @machine, @journal, buttons)
+    @ahead.advance_noting(buttons, edit @journal)
+    @cost.emulated_frames += 2
+    return
+  }
+
   @machine.advance(buttons)
   @ahead.note_frame(@machine)
-  @cost.displayed_frames += 1
-  @cost.emulated_frames += 1
+  @cost.emulated_frames += 1 + @lead
   if @lead == 0 {
     @guess = none
     return
   }
 
-  // If the last guess was right, the fork has already played this frame, and needs just one more.
-  guess = Guess { buttons, frames: @lead }
-  var frames_to_run = 1
-  if @guess != guess {
-    @cost.pages_copied += @ahead.resync(@machine)
-    @cost.resyncs += 1
-    @guess = guess
-    frames_to_run = @lead
-  }
-
-  for done in 0..frames_to_run {
-    invariant @ahead.tracks(@machine)
-    invariant @ahead.is_ahead_of(@machine, buttons, @lead - frames_to_run + done)
-
-    @ahead.advance(buttons)
-  }
-
-  @cost.emulated_frames += frames_to_run
+  @cost.pages_copied += @ahead.resync(@machine)
+  @cost.resyncs += 1
+  @guess = guess
+  for _ in 0..@lead { @ahead.advance_noting(buttons, edit @journal) }
 }
 
 // Returns the true machine's latest sound and save, with the picture from ahead.

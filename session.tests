@@ -166,3 +166,35 @@ test "a game that never waits, and writes every page in each frame, still runs a
 
   expect session.cost.pages_copied == 3 * 256
 }
+
+test "a frame that doesn't fit in the journal is run again" {
+  // It writes 200 pages in every third frame, and at a lead of 8 a frame has room for 128.
+  game = assemble("""
+    top:
+      input r0
+      add r1, r0 + 1
+      set r2, 0
+    next_page:
+      store r1, r2
+      add r2, 256
+      jlt r2, 0xc800, next_page
+      store r1, screen
+      save
+      store r1, 5
+      wait
+      wait
+      jump top
+    """)
+
+  var ordinary = Machine.new(game), session = Session.new(ordinary)
+  session.add_probes([probe_with(8)])
+  for number in 0..24 {
+    expect_same_frame(edit session, edit ordinary, Buttons { bits: u8(number / 20) })
+  }
+}
+
+test "a lead that's too long for any journal still plays" {
+  var ordinary = random_game(1), session = Session.new(ordinary)
+  session.add_probes([probe_with(1025)])
+  for _ in 0..2 { expect_same_frame(edit session, edit ordinary, Buttons {}) }
+}

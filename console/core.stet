@@ -52,6 +52,13 @@ pub fn Core.resync(edit self, source: Core, suspect: PageFlags) -> PageCount {
   @memory.resync(source.memory, suspect)
 }
 
+// Puts this where a frame left another core, given that the two were equal before it. `packed` has
+// the pages that the frame wrote.
+pub fn Core.restore(edit self, processor: Processor, written: PageFlags, packed: [u8]) {
+  @processor = processor
+  @memory.import_written(written, packed)
+}
+
 fn Processor.run(edit self, program: Program, edit memory: Memory, buttons: Buttons) -> Ending {
   claim memory.matches_outside(old memory, memory.written)
 

@@ -3,6 +3,7 @@
 // It holds only a core, so it makes no sound, and it gives out nothing but its picture.
 import ./buttons { Buttons }
 import ./core { Core, after_frame }
+import ./journal { Journal }
 import ./machine { Machine }
 import ./memory { PageCount, PageFlags, page_count }
 
@@ -47,7 +48,15 @@ pub fn Fork.advance(edit self, buttons: Buttons) {
   add_pages(edit @suspect, @core.memory.written)
 }
 
-// This has to be called after each frame that the machine plays, or `resync` would miss its writes.
+// Like `advance`, and notes the frame in case the machine comes to play it too.
+pub fn Fork.advance_noting(edit self, buttons: Buttons, edit journal: Journal) {
+  ending = @core.run_frame(buttons)
+  journal.record(@core, ending)
+  add_pages(edit @suspect, @core.memory.written)
+}
+
+// This has to be called after each frame that the machine plays and the fork didn't, or `resync`
+// would miss its writes.
 pub fn Fork.note_frame(edit self, machine: Machine) {
   add_pages(edit @suspect, machine.core.memory.written)
 }

@@ -1,7 +1,8 @@
 // A whole console, as it's used for ordinary play. Only a machine makes sound and gives out saves.
 import ./buttons { Buttons }
 import ./cartridge { Cartridge }
-import ./core { Core, after_frame }
+import ./core { Core, Ending, after_frame }
+import ./journal { Journal }
 import ./memory { save_size, save_start }
 import ./speaker { Speaker }
 
@@ -44,7 +45,18 @@ pub fn Machine.with_save(take cartridge: Cartridge, save: [u8]) -> Machine fails
 pub fn Machine.advance(edit self, buttons: Buttons) {
   claim identical(@core, after_frame(old @core, buttons))
 
-  @is_saving = @core.run_frame(buttons) == :asked_to_save
+  @finish_frame(@core.run_frame(buttons))
+}
+
+// Plays the journal's oldest frame, given that it began in the machine's state and with these
+// buttons. It isn't a method, since the package's callers could call that.
+pub fn catch_up(edit machine: Machine, journal: Journal, buttons: Buttons) {
+  ending = journal.replay_oldest(edit machine.core) else machine.core.run_frame(buttons)
+  machine.finish_frame(ending)
+}
+
+fn Machine.finish_frame(edit self, ending: Ending) {
+  @is_saving = ending == :asked_to_save
   @speaker.play(@core.processor.tone)
   @frames_played += 1
 }

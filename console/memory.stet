@@ -3,6 +3,8 @@
 //   0x0000 to 0xf6ff  free for the game
 //   0xf700 to 0xf7ff  the save page
 //   0xf800 to 0xffff  the screen, one byte for each pixel, row by row from the top
+import masks
+import cpu/simd512
 
 pub const page_size = 256
 pub const page_count = 256
@@ -33,6 +35,60 @@ pub fn Memory.store(edit self, address: u16, byte: u8) {
 }
 
 pub fn Memory.forget_writes(edit self) { @written = [false; page_count] }
+
+// Copies the written pages into `packed`, one after another. Returns false if they don't fit.
+pub simd fn Memory.export_written(self, edit packed: [u8]) -> Bool {
+  simd512.enable()
+  if count_pages(@written) * page_size > packed.size { return false }
+  var at = 0
+  each_page(@written, start => {
+    copy_page(edit packed[at..at + page_size], @bytes.value[start..start + page_size])
+    at += page_size
+  })
+
+  true
+}
+
+// Takes the writes that `export_written` gave out, as those of a new frame.
+pub simd fn Memory.import_written(edit self, written: PageFlags, packed: [u8]) {
+  simd512.enable()
+  var at = 0
+  each_page(written, start => {
+    copy_page(edit @bytes.value[start..start + page_size], packed[at..at + page_size])
+    at += page_size
+  })
+
+  @written = written
+}
+
+inline fn count_pages(pages: PageFlags) -> Int {
+  var count = 0
+  for group in 0..page_count / 64 { count += page_bits(pages, group).count_ones() }
+  count
+}
+
+// Calls `visit` with the first address of each flagged page, in order.
+inline fn each_page(pages: PageFlags, visit: fn(Int)) {
+  for group in 0..page_count / 64 {
+    var left = page_bits(pages, group)
+    while left != 0 {
+      visit((group * 64 + masks.first_set_bit(left)) * page_size)
+      left = masks.clear_first_set_bit(left)
+    }
+  }
+}
+
+inline fn page_bits(pages: PageFlags, group: Int) -> u64 {
+  require 0 <= group < page_count / 64
+
+  masks.bitmask_x64(page => pages[group * 64 + page])
+}
+
+inline fn copy_page(edit to: [u8], from: [u8]) {
+  require to.size == page_size, from.size == page_size
+
+  for at in 0..page_size { to[at] = from[at] }
+}
 
 // Whether two memories hold the same bytes, apart from those in the flagged pages.
 pub spec fn Memory.matches_outside(self, other: Memory, pages: PageFlags) -> Bool {
