@@ -1,5 +1,6 @@
 // The processor and its memory: everything that decides what a game does next. A core has no
 // speaker and nowhere to save, so running one has no effect on anything else.
+import ../engine/engine { Engine }
 import ./buttons { Buttons }
 import ./cartridge { Cartridge, Program, register_count }
 import ./memory { Memory, PageCount, PageFlags, screen_start }
@@ -36,7 +37,13 @@ pub fn Core.run_frame(edit self, buttons: Buttons) -> Ending {
   claim @memory.matches_outside(old @memory, @memory.written)
 
   @memory.forget_writes()
-  @processor.run(@program.value, edit @memory, buttons)
+  @processor.run(@program.value, edit @memory, buttons, instructions_per_frame)
+}
+
+// Does just what `run_frame` does, but faster. The engine has to be one for this core's program.
+pub fn Core.run_frame_on(edit self, edit engine: Engine, buttons: Buttons) -> Ending {
+  @memory.forget_writes()
+  engine.run(edit @processor, @program.value, edit @memory, buttons)
 }
 
 // This is `run_frame` in a form that a claim can call.
@@ -59,11 +66,18 @@ pub fn Core.restore(edit self, processor: Processor, written: PageFlags, packed:
   @memory.import_written(written, packed)
 }
 
-fn Processor.run(edit self, program: Program, edit memory: Memory, buttons: Buttons) -> Ending {
+// The plain interpreter, which says what each instruction means. It runs at most `limit` of them.
+pub fn Processor.run(
+  edit self,
+  program: Program,
+  edit memory: Memory,
+  buttons: Buttons,
+  limit: Int,
+) -> Ending {
   claim memory.matches_outside(old memory, memory.written)
 
   var counter = @counter, ending = Ending.out_of_time
-  for _ in 0..instructions_per_frame {
+  for _ in 0..limit {
     instruction = program.get(counter) else {
       ending = :halted
       break

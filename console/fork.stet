@@ -1,6 +1,8 @@
 // A speculative copy of a machine, which can be rewound to it cheaply.
 //
-// It holds only a core, so it makes no sound, and it gives out nothing but its picture.
+// It holds only a core and an engine to run it, so it makes no sound, and it gives out nothing but
+// its picture.
+import ../engine/engine { Engine }
 import ./buttons { Buttons }
 import ./core { Core, after_frame }
 import ./journal { Journal }
@@ -8,7 +10,7 @@ import ./machine { Machine }
 import ./memory { PageCount, PageFlags, page_count }
 
 // A page is suspect if the fork or its machine has written it since they were last equal.
-pub type Fork { core: Core, suspect: PageFlags = [false; page_count] }
+pub type Fork { core: Core, engine: Engine, suspect: PageFlags = [false; page_count] }
 
 // Whether the two run the same program, and every page in which they differ is suspect.
 pub spec fn Fork.tracks(self, machine: Machine) -> Bool {
@@ -39,18 +41,18 @@ pub proof fn right_guess(machine: Machine, buttons: Buttons, frames: Size) {
   if frames > 0 { right_guess(machine, buttons, frames - 1) }
 }
 
-pub fn Fork.of(machine: Machine) -> Fork { Fork { core: machine.core } }
+pub fn Fork.of(machine: Machine) -> Fork { Fork { core: machine.core, engine: machine.engine } }
 
 pub fn Fork.picture(self) -> [u8] { @core.picture() }
 
 pub fn Fork.advance(edit self, buttons: Buttons) {
-  _ = @core.run_frame(buttons)  // If the game asks to save, the request ends here.
+  _ = @core.run_frame_on(edit @engine, buttons)  // If the game asks to save, the request ends here.
   add_pages(edit @suspect, @core.memory.written)
 }
 
 // Like `advance`, and notes the frame in case the machine comes to play it too.
 pub fn Fork.advance_noting(edit self, buttons: Buttons, edit journal: Journal) {
-  ending = @core.run_frame(buttons)
+  ending = @core.run_frame_on(edit @engine, buttons)
   journal.record(@core, ending)
   add_pages(edit @suspect, @core.memory.written)
 }

@@ -1,4 +1,5 @@
 // A whole console, as it's used for ordinary play. Only a machine makes sound and gives out saves.
+import ../engine/engine { Engine }
 import ./buttons { Buttons }
 import ./cartridge { Cartridge }
 import ./core { Core, Ending, after_frame }
@@ -9,10 +10,12 @@ import ./speaker { Speaker }
 // A copy of a machine is a complete snapshot of it.
 pub type Machine {
   internal readonly core: Core,
+  internal readonly engine: Engine,
   speaker: Speaker,
   is_saving: Bool,
   pub readonly frames_played: Size,
 }
+  tested claim @engine.is_for(@core.program.value)
 
 // What one frame produced.
 pub data Frame {
@@ -31,7 +34,13 @@ WrongSaveSize is Shown {
 }
 
 pub fn Machine.new(take cartridge: Cartridge) -> Machine {
-  Machine { core: Core.new(cartridge), speaker: Speaker.new(), is_saving: false, frames_played: 0 }
+  Machine {
+    engine: Engine.new(cartridge.program.value),
+    core: Core.new(cartridge),
+    speaker: Speaker.new(),
+    is_saving: false,
+    frames_played: 0,
+  }
 }
 
 // Switches the console on with a save that an earlier frame gave.
@@ -43,15 +52,16 @@ pub fn Machine.with_save(take cartridge: Cartridge, save: [u8]) -> Machine fails
 
 // Plays one frame with these buttons held.
 pub fn Machine.advance(edit self, buttons: Buttons) {
-  claim identical(@core, after_frame(old @core, buttons))
+  tested claim identical(@core, after_frame(old @core, buttons))
 
-  @finish_frame(@core.run_frame(buttons))
+  @finish_frame(@core.run_frame_on(edit @engine, buttons))
 }
 
 // Plays the journal's oldest frame, given that it began in the machine's state and with these
 // buttons. It isn't a method, since the package's callers could call that.
 pub fn catch_up(edit machine: Machine, journal: Journal, buttons: Buttons) {
-  ending = journal.replay_oldest(edit machine.core) else machine.core.run_frame(buttons)
+  ending = journal.replay_oldest(edit machine.core)
+    else machine.core.run_frame_on(edit machine.engine, buttons)
   machine.finish_frame(ending)
 }
 

@@ -29,7 +29,9 @@ pub type Memory {
 
 pub fn Memory.new() -> Memory { Memory {} }
 
-pub fn Memory.store(edit self, address: u16, byte: u8) {
+pub inline fn Memory.load(self, address: u16) -> u8 { @bytes.value[address] }
+
+pub inline fn Memory.store(edit self, address: u16, byte: u8) {
   @bytes.value[address] = byte
   @written[address / page_size] = true
 }

@@ -1,0 +1,54 @@
+import ../bench/sources
+import ../console/assembler { assemble }
+import ../console/core { Core }
+import ../games
+import ../runahead { Cartridge }
+import ../samples { random_recording }
+import ./programs
+
+// Plays on an engine and on the plain interpreter, and compares all of their state after each
+// frame.
+pub fn expect_plain_results(cartridge: Cartridge, recording: [Buttons]) {
+  var plain = Core.new(cartridge), fast = copy plain, engine = Engine.new(plain.program.value)
+  for buttons in recording {
+    expect fast.run_frame_on(edit engine, buttons) == plain.run_frame(buttons)
+    expect fast.processor == plain.processor
+    expect fast.memory.written == plain.memory.written
+    expect fast.memory.bytes.value[..] == plain.memory.bytes.value[..]
+  }
+}
+
+test "whole games play as they do on the plain interpreter" {
+  cartridge = match each(0..4) {
+    0 => games.star_catcher(3)
+    1 => assemble(sources.caves())
+    2 => assemble(sources.swarm())
+    else => assemble(sources.garden())
+  }
+
+  expect_plain_results(cartridge, random_recording(1, 60))
+}
+
+test "any instructions at all do what they plainly do" (seed: u32) {
+  expect_plain_results(assemble(programs.jumble(seed)), random_recording(seed, 3))
+}
+
+test "any arithmetic does what it plainly does" (seed: u32) {
+  expect_plain_results(assemble(programs.arithmetic(seed)), random_recording(seed, 2))
+}
+
+test "a frame runs out at just the same instruction, wherever that falls" {
+  padding = "add r5, 1\n".repeat(each(0..9))
+  body = each(
+    "top: add r0, 1\nshl r0, 1\nadd r0, r1\njlt r0, 99, top\ncall r15, sub\njump top\nsub: jump r15",
+    "top: jeq r0, 6665, out\nadd r0, 1\njump top\nout: add r1, 1\nwait\nadd r1, 1",
+    "top: add r0, 1\njlt r0, 9997, top\njump 0xffff",
+  )
+
+  expect_plain_results(assemble(padding + body), random_recording(1, 4))
+}
+
+test "the longest program runs, whether it jumps or not" {
+  source = each("add r0, r1 + 1\n", "jeq r0, 1, 0\n").repeat(65_535)
+  expect_plain_results(assemble(source), random_recording(1, 5))
+}

@@ -1,0 +1,195 @@
+// Runs operations one at a time.
+import hint
+import ../console/buttons { Buttons }
+import ../console/core { Tone }
+import ../console/memory { Memory }
+import ./blocks { BlockId, Test }
+import ./ops { Branch, Jump, Layout }
+import ./steps { Field, Operands, Register, register_count }
+
+// Each holds 16 bits, but a processor reads back a word that it has just stored sooner than a half.
+pub type Registers = [u32; register_count]
+
+pub data State {
+  registers: Registers = [0; register_count],
+  tone: Tone = Tone {},
+  buttons: Buttons = Buttons {},
+
+  // How many more instructions the frame may run.
+  fuel: Int = 0,
+}
+
+pub inline fn State.get(self, register: Register) -> u16 { u16.wrap(@registers[register]) }
+
+pub inline fn State.put(edit self, register: Register, value: u16) { @registers[register] = value }
+
+// Where the operations stopped, which is at the top of a block or at some other instruction.
+pub type Stop = block(BlockId) | instruction(u16)
+
+// Starts at the top of a block whose run the fuel covers, and goes on until it comes to something
+// that it can't do.
+pub fn run(layout: Layout, start: u16, edit state: State, edit memory: Memory) -> Stop {
+  hint.no_inline()
+  ops = layout.ops[..]
+  landing = layout.landings[start]
+  var cursor = Cursor { at: landing.op, fuel: state.fuel - landing.run_length }
+  loop {
+    op = ops[cursor.at]
+    cursor.at += 1
+    match op {
+      :sum(a) => state.sum(a)
+      :load(a) => state.load(a, memory)
+      :store(a) => state.store(a, edit memory)
+      :field(a) => state.field(a)
+      :lookup(a) => state.put(a.register, memory.load(state.field_value(a)))
+      :binary(binary, a) => {
+        state.put(a.register, binary.value(state.get(a.first), state.get(a.second) +% a.offset))
+      }
+      :input(register) => state.put(register, state.buttons.bits)
+      :tone(a) => state.tone = Tone {
+        hertz: state.total(a),
+        volume: u8.wrap(state.get(a.register)),
+      }
+      :branch(b) => if not cursor.branch(b, state) { break }
+      :jump(b) => if not cursor.jump(b) { break }
+      :computed(jump) => {
+        counter = state.get(jump.base) +% jump.offset
+        state.put(jump.link, jump.return_to)
+        if layout.landings.get(counter) is some(to) and 0 < to.run_length <= cursor.fuel {
+          (cursor.at, cursor.fuel) = (to.op, cursor.fuel - to.run_length)
+        } else {
+          state.fuel = cursor.fuel
+          return :instruction(counter)
+        }
+      }
+      :plain(block) => {
+        cursor.stopped_at = block
+        break
+      }
+      :sum_sum(a, b) => {
+        state.sum(a)
+        state.sum(b)
+      }
+      :sum_load(a, b) => {
+        state.sum(a)
+        state.load(b, memory)
+      }
+      :sum_store(a, b) => {
+        state.sum(a)
+        state.store(b, edit memory)
+      }
+      :sum_field(a, b) => {
+        state.sum(a)
+        state.field(b)
+      }
+      :sum_branch(a, b) => {
+        state.sum(a)
+        if not cursor.branch(b, state) { break }
+      }
+      :sum_jump(a, b) => {
+        state.sum(a)
+        if not cursor.jump(b) { break }
+      }
+      :load_sum(a, b) => {
+        state.load(a, memory)
+        state.sum(b)
+      }
+      :load_load(a, b) => {
+        state.load(a, memory)
+        state.load(b, memory)
+      }
+      :load_store(a, b) => {
+        state.load(a, memory)
+        state.store(b, edit memory)
+      }
+      :load_field(a, b) => {
+        state.load(a, memory)
+        state.field(b)
+      }
+      :load_branch(a, b) => {
+        state.load(a, memory)
+        if not cursor.branch(b, state) { break }
+      }
+      :store_sum(a, b) => {
+        state.store(a, edit memory)
+        state.sum(b)
+      }
+      :store_load(a, b) => {
+        state.store(a, edit memory)
+        state.load(b, memory)
+      }
+      :store_store(a, b) => {
+        state.store(a, edit memory)
+        state.store(b, edit memory)
+      }
+      :store_field(a, b) => {
+        state.store(a, edit memory)
+        state.field(b)
+      }
+      :field_sum(a, b) => {
+        state.field(a)
+        state.sum(b)
+      }
+      :field_load(a, b) => {
+        state.field(a)
+        state.load(b, memory)
+      }
+      :field_store(a, b) => {
+        state.field(a)
+        state.store(b, edit memory)
+      }
+      :field_field(a, b) => {
+        state.field(a)
+        state.field(b)
+      }
+      :field_branch(a, b) => {
+        state.field(a)
+        if not cursor.branch(b, state) { break }
+      }
+    }
+  }
+
+  state.fuel = cursor.fuel
+  :block(cursor.stopped_at)
+}
+
+// The present run has already been taken from the fuel.
+data Cursor { at: Int, fuel: Int, stopped_at: BlockId = 0 }
+
+// Each of these returns false if the operations have to stop.
+inline fn Cursor.branch(edit self, branch: Branch, state: State) -> Bool {
+  not state.passes(branch.test) or @jump(branch.jump)
+}
+
+inline fn Cursor.jump(edit self, jump: Jump) -> Bool {
+  (@at, @fuel) = (jump.target, @fuel - jump.cost)
+  if @fuel >= 0 { return true }
+  @stopped_at = jump.block
+  false
+}
+
+inline fn State.passes(self, test: Test) -> Bool {
+  // The high half of the difference is only set if it's negative.
+  difference = @registers[test.register] -% u32(@get(test.base) +% test.offset)
+  (difference >> (Int(test.is_ordered) * 16) != 0) != test.is_inverted
+}
+
+pub inline fn State.total(self, operands: Operands) -> u16 {
+  @get(operands.first) +% @get(operands.second) +% operands.offset
+}
+
+inline fn State.field_value(self, field: Field) -> u16 {
+  field.value(@get(field.source), @get(field.plus))
+}
+
+inline fn State.sum(edit self, operands: Operands) { @put(operands.register, @total(operands)) }
+
+inline fn State.field(edit self, field: Field) { @put(field.register, @field_value(field)) }
+
+inline fn State.load(edit self, operands: Operands, memory: Memory) {
+  @put(operands.register, memory.load(@total(operands)))
+}
+
+inline fn State.store(self, operands: Operands, edit memory: Memory) {
+  memory.store(@get(operands.first) +% operands.offset, u8.wrap(@get(operands.register)))
+}

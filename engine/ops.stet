@@ -1,0 +1,146 @@
+// Lays a program's blocks out as one list of operations. Choosing the next operation costs more
+// than most steps do, so the commonest steps go in pairs.
+import ./blocks { Block, BlockId, ComputedJump, Exit, Graph, Test }
+import ./steps { Binary, Field, Operands, Register, Step }
+
+// `cost` is what the target's run takes from the frame, less what's left unused of this run.
+pub data Jump { target: u32, cost: i16, block: BlockId }
+
+pub data Branch { jump: Jump, test: Test }
+
+pub type Op =
+  | sum(Operands)
+  | load(Operands)
+  | store(Operands)
+  | field(Field)
+  | lookup(Field)
+  | binary(Binary, Operands)
+  | input(Register)
+  | tone(Operands)
+  | branch(Branch)
+  | jump(Jump)
+  | computed(ComputedJump)
+  | plain(BlockId)
+  | sum_sum(Operands, Operands)
+  | sum_load(Operands, Operands)
+  | sum_store(Operands, Operands)
+  | sum_field(Operands, Field)
+  | sum_branch(Operands, Branch)
+  | sum_jump(Operands, Jump)
+  | load_sum(Operands, Operands)
+  | load_load(Operands, Operands)
+  | load_store(Operands, Operands)
+  | load_field(Operands, Field)
+  | load_branch(Operands, Branch)
+  | store_sum(Operands, Operands)
+  | store_load(Operands, Operands)
+  | store_store(Operands, Operands)
+  | store_field(Operands, Field)
+  | field_sum(Field, Operands)
+  | field_load(Field, Operands)
+  | field_store(Field, Operands)
+  | field_field(Field, Field)
+  | field_branch(Field, Branch)
+
+// Where a jump to an instruction lands. The first two are 0 unless it's the start of its block.
+pub data Landing { op: u32, run_length: u16, block: BlockId }
+
+// There's a landing for each instruction, and for the program's end.
+pub data Layout { ops: List<Op>, landings: List<Landing> }
+
+pub fn Layout.of(graph: Graph) -> Layout {
+  // A jump needs its target's place, which isn't known until the blocks have been laid out once.
+  var places = List.filled(graph.blocks.size, u32(0)), ops = List<Op>()
+  for _ in 0..2 {
+    ops.clear()
+    for id in 0..graph.blocks.size {
+      places[id] = u32(ops.size)
+      add_block(edit ops, graph, u16(id), places)
+    }
+  }
+
+  var landings = List<Landing>()
+  for id, block in graph.blocks {
+    landings.push(Landing { op: places[id], run_length: block.run_length, block: u16(id) })
+    for _ in Int(block.start) + 1..block.end {
+      landings.push(Landing { op: 0, run_length: 0, block: u16(id) })
+    }
+  }
+
+  Layout { ops, landings }
+}
+
+fn add_block(edit ops: List<Op>, graph: Graph, id: BlockId, places: [u32]) {
+  // Pairs are made from the bottom up, so that a branch gets a partner.
+  first = ops.size
+  var held = exit_op(graph, id, places)
+  for step in reverse graph.steps_in(graph.blocks[id]) {
+    if held is some(next) and paired(step, next) is some(pair) {
+      ops.push(pair)
+      held = none
+    } else {
+      if held is some(next) { ops.push(next) }
+      held = single(step)
+    }
+  }
+
+  if held is some(op) { ops.push(op) }
+  ops[first..].reverse()
+}
+
+fn exit_op(graph: Graph, id: BlockId, places: [u32]) -> Op? {
+  block = graph.blocks[id]
+  match block.exit {
+    :fall_through => none
+    :branch(test, target) => {
+      unused = graph.blocks[id + 1].run_length
+      :branch(Branch { jump: jump_to(graph, target, places, unused), test })
+    }
+    :jump(target) | :call(target) => :jump(jump_to(graph, target, places, unused: 0))
+    :computed(jump) => :computed(jump)
+    :plain => :plain(id)
+  }
+}
+
+fn jump_to(graph: Graph, block: BlockId, places: [u32], unused: u16) -> Jump {
+  Jump { target: places[block], cost: i16(Int(graph.blocks[block].run_length) - unused), block }
+}
+
+fn single(step: Step) -> Op {
+  match step {
+    :sum(a) => :sum(a)
+    :load(a) => :load(a)
+    :store(a) => :store(a)
+    :field(a) => :field(a)
+    :lookup(a) => :lookup(a)
+    :binary(binary, a) => :binary(binary, a)
+    :input(register) => :input(register)
+    :tone(a) => :tone(a)
+  }
+}
+
+fn paired(first: Step, second: Op) -> Op? {
+  match (first, second) {
+    (:sum(a), :sum(b)) => :sum_sum(a, b)
+    (:sum(a), :load(b)) => :sum_load(a, b)
+    (:sum(a), :store(b)) => :sum_store(a, b)
+    (:sum(a), :field(b)) => :sum_field(a, b)
+    (:sum(a), :branch(b)) => :sum_branch(a, b)
+    (:sum(a), :jump(b)) => :sum_jump(a, b)
+    (:load(a), :sum(b)) => :load_sum(a, b)
+    (:load(a), :load(b)) => :load_load(a, b)
+    (:load(a), :store(b)) => :load_store(a, b)
+    (:load(a), :field(b)) => :load_field(a, b)
+    (:load(a), :branch(b)) => :load_branch(a, b)
+    (:store(a), :sum(b)) => :store_sum(a, b)
+    (:store(a), :load(b)) => :store_load(a, b)
+    (:store(a), :store(b)) => :store_store(a, b)
+    (:store(a), :field(b)) => :store_field(a, b)
+    (:field(a), :sum(b)) => :field_sum(a, b)
+    (:field(a), :load(b)) => :field_load(a, b)
+    (:field(a), :store(b)) => :field_store(a, b)
+    (:field(a), :field(b)) => :field_field(a, b)
+    (:field(a), :branch(b)) => :field_branch(a, b)
+    else => none
+  }
+}
