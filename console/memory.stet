@@ -22,6 +22,8 @@ pub type PageFlags = [Bool; page_count]
 
 pub type PageCount = Int where 0 <= it <= page_count
 
+pub type SpanSize = Int where 1 <= it <= memory_size
+
 pub type Memory {
   pub readonly bytes: Box<[u8; memory_size]> = Box.of([u8(0); memory_size]),
   pub readonly written: PageFlags = [false; page_count],
@@ -34,6 +36,64 @@ pub inline fn Memory.load(self, address: u16) -> u8 { @bytes.value[address] }
 pub inline fn Memory.store(edit self, address: u16, byte: u8) {
   @bytes.value[address] = byte
   @written[address / page_size] = true
+}
+
+// Stores a byte at each of `count` addresses, which wrap around.
+pub inline fn Memory.fill(edit self, to: u16, count: SpanSize, byte: u8) {
+  if to + count > memory_size {
+    for at in 0..count { @store(to +% u16(at), byte) }
+    return
+  }
+
+  edit span = @bytes.value[to..to + count]
+  word = u64(byte) * 0x0101_0101_0101_0101
+  if count > 16 {
+    span.fill(byte)
+  } else if count >= 8 {
+    span.store_le64(0, word)
+    span.store_le64(count - 8, word)
+  } else if count >= 4 {
+    span.store_le32(0, u32.wrap(word))
+    span.store_le32(count - 4, u32.wrap(word))
+  } else {
+    (span[0], span[count / 2], span[count - 1]) = (byte, byte, byte)
+  }
+
+  @mark_span(to, count)
+}
+
+// Copies as a loop would, a byte at a time from the lowest, with addresses that wrap around.
+pub inline fn Memory.copy_span(edit self, from: u16, to: u16, count: SpanSize) {
+  if max(from, to) + count > memory_size or to -% from < count {
+    for at in 0..count { @store(to +% u16(at), @load(from +% u16(at))) }
+    return
+  }
+
+  edit bytes = @bytes.value
+  if count > 16 {
+    bytes.copy_items(from, to, count)
+  } else if count >= 8 {
+    (head, tail) = (bytes.load_le64(from), bytes.load_le64(from + count - 8))
+    bytes.store_le64(to, head)
+    bytes.store_le64(to + count - 8, tail)
+  } else if count >= 4 {
+    (head, tail) = (bytes.load_le32(from), bytes.load_le32(from + count - 4))
+    bytes.store_le32(to, head)
+    bytes.store_le32(to + count - 4, tail)
+  } else {
+    (head, middle, tail) = (bytes[from], bytes[from + count / 2], bytes[from + count - 1])
+    (bytes[to], bytes[to + count / 2], bytes[to + count - 1]) = (head, middle, tail)
+  }
+
+  @mark_span(to, count)
+}
+
+inline fn Memory.mark_span(edit self, start: u16, count: SpanSize) {
+  require start + count <= memory_size
+
+  (first, last) = (Int(start) >> 8, (start + count - 1) >> 8)
+  (@written[first], @written[last]) = (true, true)
+  if count > page_size { @written[first..last].fill(true) }
 }
 
 pub fn Memory.forget_writes(edit self) { @written = [false; page_count] }

@@ -1,6 +1,7 @@
 // Cuts a program into blocks, which are only entered at the top and left at the bottom.
 import ../console/cartridge { Instruction, Operation, Program, zero_register }
 import ../console/core { instructions_per_frame }
+import ./bulk { Bulk }
 import ./steps { Operands, Register, Step, spare_register, steps_of }
 
 // The last block is an empty one just past the program's end, so there are at most 65,536.
@@ -15,6 +16,10 @@ pub data Test {
   // The test is < if it's ordered, and otherwise ≠. Inverted, those are ≥ and =.
   is_ordered: Bool,
   is_inverted: Bool,
+}
+
+pub inline fn Test.holds(self, left: u16, right: u16) -> Bool {
+  (if @is_ordered { left < right } else { left != right }) != @is_inverted
 }
 
 // Goes to base + offset, and puts the place to return to in `link`.
@@ -39,6 +44,9 @@ pub data Block {
   end_step: u16,
   exit: Exit,
 
+  // If it's a loop that fills or copies, where that's described in the graph's list.
+  bulk: u16? = none,
+
   // How many instructions it takes from the frame's allowance.
   length: u16,
 
@@ -47,11 +55,11 @@ pub data Block {
   run_length: u16 = 0,
 }
 
-pub data Graph { blocks: List<Block>, steps: List<Step> }
+pub data Graph { blocks: List<Block>, steps: List<Step>, bulks: List<Bulk> }
 
 pub fn Graph.of(program: Program) -> Graph {
   starts = block_starts(program)
-  var graph = Graph { blocks: [], steps: [] }
+  var graph = Graph { blocks: [], steps: [], bulks: [] }
   for id, start in starts {
     graph.add_block(program, starts, start, starts.get(id + 1) else start)
   }
@@ -111,7 +119,15 @@ fn Graph.add_block(edit self, program: Program, starts: [u16], start: u16, end: 
     }
   }
 
-  @blocks.push(Block { start, end, first_step, end_step: u16(@steps.size), exit, length })
+  var block = Block { start, end, first_step, end_step: u16(@steps.size), exit, length }
+  if exit is :branch(test, target)
+      and target == @blocks.size
+      and Bulk.of(code[..code.size - 1], test, length) is some(found) {
+    block.bulk = u16(@bulks.size)
+    @bulks.push(found)
+  }
+
+  @blocks.push(block)
 }
 
 fn exit_of(instruction: Instruction, starts: [u16], next: u16) -> Exit {

@@ -62,7 +62,13 @@ fn Engine.run_translated(
   if not @translation.covers(processor.counter, fuel) { return fuel }
   var state = State { tone: processor.tone, buttons, fuel }
   for register in 0..register_count { state.registers[register] = processor.registers[register] }
-  match narrow.run(@translation.layout, processor.counter, edit state, edit memory) {
+  match narrow.run(
+    @translation.layout,
+    @translation.graph.bulks,
+    processor.counter,
+    edit state,
+    edit memory,
+  ) {
     :instruction(counter) => processor.counter = counter
     :block(id) => {
       block = @translation.graph.blocks[id]

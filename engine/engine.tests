@@ -37,12 +37,28 @@ test "any arithmetic does what it plainly does" (seed: u32) {
   expect_plain_results(assemble(programs.arithmetic(seed)), random_recording(seed, 2))
 }
 
+test "fills and copies do what they plainly do" (seed: u32) {
+  expect_plain_results(assemble(programs.spans(seed)), random_recording(seed, 3))
+}
+
+test "a loop that fills or copies is found, in each of its usual shapes" {
+  source = each(
+    "top: store r0, r1\nadd r1, 1\njlt r1, r2 + 64, top",
+    "top: set r0, 7\nstore r0, r1\nstore r0, r1 + 1\nadd r1, 2\njne r1, 0, top",
+    "top: load r0, r1\nstore r0, r2\nadd r1, 1\nadd r2, 1\nsub r3, 1\njge r3, 1, top",
+    "top: jge r3, 8, 6\nset r1, r3\nadd r1, r4\nstore r0, r1\nadd r3, 1\njump top",
+  )
+
+  expect Translation.of(Core.new(assemble(source)).program.value).graph.bulks.size == 1
+}
+
 test "a frame runs out at just the same instruction, wherever that falls" {
   padding = "add r5, 1\n".repeat(each(0..9))
   body = each(
     "top: add r0, 1\nshl r0, 1\nadd r0, r1\njlt r0, 99, top\ncall r15, sub\njump top\nsub: jump r15",
     "top: jeq r0, 6665, out\nadd r0, 1\njump top\nout: add r1, 1\nwait\nadd r1, 1",
     "top: add r0, 1\njlt r0, 9997, top\njump 0xffff",
+    "top: store r5, r0\nadd r0, 1\njlt r0, 6665, top\nset r0, 0\nadd r5, 1\njump top",
   )
 
   expect_plain_results(assemble(padding + body), random_recording(1, 4))

@@ -2,8 +2,9 @@
 import hint
 import ../console/buttons { Buttons }
 import ../console/core { Tone }
-import ../console/memory { Memory }
+import ../console/memory { Memory, SpanSize }
 import ./blocks { BlockId, Test }
+import ./bulk { Bulk }
 import ./ops { Branch, Jump, Layout }
 import ./steps { Field, Operands, Register, register_count }
 
@@ -28,7 +29,13 @@ pub type Stop = block(BlockId) | instruction(u16)
 
 // Starts at the top of a block whose run the fuel covers, and goes on until it comes to something
 // that it can't do.
-pub fn run(layout: Layout, start: u16, edit state: State, edit memory: Memory) -> Stop {
+pub fn run(
+  layout: Layout,
+  bulks: [Bulk],
+  start: u16,
+  edit state: State,
+  edit memory: Memory,
+) -> Stop {
   hint.no_inline()
   ops = layout.ops[..]
   landing = layout.landings[start]
@@ -44,6 +51,11 @@ pub fn run(layout: Layout, start: u16, edit state: State, edit memory: Memory) -
       :lookup(a) => state.put(a.register, memory.load(state.field_value(a)))
       :binary(binary, a) => {
         state.put(a.register, binary.value(state.get(a.first), state.get(a.second) +% a.offset))
+      }
+      :fill(to, count) => state.fill(to, count, edit memory)
+      :copy_run(from, to, count) => state.copy_span(from, to, count, edit memory)
+      :bulk(bulk, after) => if state.bulk(bulks[bulk], cursor.fuel, edit memory) is some(cost) {
+        (cursor.at, cursor.fuel) = (after, cursor.fuel - cost)
       }
       :input(register) => state.put(register, state.buttons.bits)
       :tone(a) => state.tone = Tone {
@@ -192,4 +204,42 @@ inline fn State.load(edit self, operands: Operands, memory: Memory) {
 
 inline fn State.store(self, operands: Operands, edit memory: Memory) {
   memory.store(@get(operands.first) +% operands.offset, u8.wrap(@get(operands.register)))
+}
+
+fn State.fill(self, to: Operands, count: SpanSize, edit memory: Memory) {
+  hint.no_inline()
+  memory.fill(@total(to), count, u8.wrap(@get(to.register)))
+}
+
+fn State.copy_span(edit self, from: Operands, to: Operands, count: SpanSize, edit memory: Memory) {
+  hint.no_inline()
+  start = @total(from)
+  memory.copy_span(start, @total(to), count)
+  @put(from.register, memory.load(start +% u16(count - 1)))
+}
+
+// Does all of a loop's passes, and returns what those after the first cost. Returns none, and does
+// nothing, if they can't be counted or the fuel wouldn't cover them.
+fn State.bulk(edit self, bulk: Bulk, fuel: Int, edit memory: Memory) -> Int? {
+  hint.no_inline()
+  (left, right) = (@total(bulk.count.left.first_pass), @total(bulk.count.right.first_pass))
+  extra = bulk.count.extra_passes(left, right)
+  cost = Int(extra) * bulk.length
+  if cost > fuel or not bulk.count.ends_after(extra, left, right) { return none }
+
+  // Each byte takes an instruction, so the fuel keeps this within a span's size.
+  count: SpanSize = (Int(extra) + 1) * bulk.width
+  (source, to) = (@total(bulk.source), @total(bulk.to))
+  if bulk.is_copy {
+    memory.copy_span(source, to, count)
+    @put(bulk.source.register, memory.load(source +% u16(count - 1)))
+  } else {
+    memory.fill(to, count, u8.wrap(source))
+  }
+
+  for update in bulk.updates[..bulk.update_count] {
+    @put(update.first_pass.register, update.after(extra, @total(update.first_pass)))
+  }
+
+  cost
 }

@@ -1,7 +1,7 @@
 // Lays a program's blocks out as one list of operations. Choosing the next operation costs more
 // than most steps do, so the commonest steps go in pairs.
 import ./blocks { Block, BlockId, ComputedJump, Exit, Graph, Test }
-import ./steps { Binary, Field, Operands, Register, Step }
+import ./steps { Binary, Field, Operands, Register, RunSize, Step }
 
 // `cost` is what the target's run takes from the frame, less what's left unused of this run.
 pub data Jump { target: u32, cost: i16, block: BlockId }
@@ -15,12 +15,16 @@ pub type Op =
   | field(Field)
   | lookup(Field)
   | binary(Binary, Operands)
+  | fill(Operands, RunSize)
+  | copy_run(Operands, Operands, RunSize)
   | input(Register)
   | tone(Operands)
   | branch(Branch)
   | jump(Jump)
   | computed(ComputedJump)
   | plain(BlockId)
+  // Does the whole loop that follows, if it can, and then goes to the operation after that.
+  | bulk(u16, u32)
   | sum_sum(Operands, Operands)
   | sum_load(Operands, Operands)
   | sum_store(Operands, Operands)
@@ -71,6 +75,8 @@ pub fn Layout.of(graph: Graph) -> Layout {
 }
 
 fn add_block(edit ops: List<Op>, graph: Graph, id: BlockId, places: [u32]) {
+  if graph.blocks[id].bulk is some(bulk) { ops.push(:bulk(bulk, places[id + 1])) }
+
   // Pairs are made from the bottom up, so that a branch gets a partner.
   first = ops.size
   var held = exit_op(graph, id, places)
@@ -114,6 +120,8 @@ fn single(step: Step) -> Op {
     :field(a) => :field(a)
     :lookup(a) => :lookup(a)
     :binary(binary, a) => :binary(binary, a)
+    :fill(to, count) => :fill(to, count)
+    :copy_run(from, to, count) => :copy_run(from, to, count)
     :input(register) => :input(register)
     :tone(a) => :tone(a)
   }

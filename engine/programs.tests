@@ -38,6 +38,54 @@ pub fn arithmetic(seed: u32) -> Text {
   source + "wait\njump 0"
 }
 
+// Loops and unrolled runs that fill or copy, or that nearly do. Their spans may overlap or wrap.
+pub fn spans(seed: u32) -> Text {
+  var rng = random.new(seed), source = noise(edit rng, 0, 128) + noise(edit rng, 0xff80, 128)
+  for part in 0..8 {
+    source.add("set r1, {near_zero(edit rng)}\nset r2, {near_zero(edit rng)}\n")
+    source.add("set r4, {rng.below(3)}\nset r5, {rng.below(256)}\n")
+    source.add(span_loop(edit rng, "span_{part}"))
+    source.add("add r10, r0\nadd r11, r1\nadd r12, r2\nadd r13, r3\nadd r14, r7\n")
+  }
+
+  source + "wait\njump 0"
+}
+
+// Goes from r1, or fills with r5, to r2. It uses r0, r3, r6 and r7 as well.
+fn span_loop(edit rng: Rng, label: Str) -> Text {
+  width = [1, 1, 1, 2, 3, 4, 8, 20][rng.below(8)]
+  (is_copy, is_indexed) = (rng.below(2) == 0, rng.below(4) == 0)
+  var lines: List<Text> = if is_indexed { ["set r7, r2", "add r7, r4"] } else { [] }
+  to = if is_indexed { "r7" } else { "r2" }
+  for at in 0..width {
+    if is_copy { lines.push("load r0, r1 + {at}") }
+    lines.push("store {if is_copy { "r0" } else { "r5" }}, {to} + {at}")
+  }
+
+  lines.push("add r1, {width}")
+  lines.push("add {if is_indexed { "r4" } else { "r2" }}, {width}")
+  if rng.below(4) == 0 {
+    lines.insert(rng.below(lines.size), calculation(edit rng, register(edit rng)))
+  }
+
+  if rng.below(8) == 0 { lines.swap(rng.below(lines.size), rng.below(lines.size)) }
+
+  body = lines.join("\n")
+  (passes, speed) = ([0, 1, 2, 7, 8, 40, 300][rng.below(7)], [1, 1, 2, 3, 4][rng.below(5)])
+  limit = passes * speed + Int(rng.below(12) == 0)
+  match rng.below(7) {
+    0 => "set r3, 0\n{label}: {body}\nadd r3, {speed}\njlt r3, {limit}, {label}\n"
+    1 => "set r3, {limit + speed}\n{label}: {body}\nsub r3, {speed}\njne r3, 0, {label}\n"
+    2 => "set r3, {limit + 4}\n{label}: {body}\nsub r3, {speed}\njge r3, {rng.below(6)}, {label}\n"
+    3 => "set r6, r1 + {passes * width}\n{label}: {body}\njlt r1, r6, {label}\n"
+    4 => "set r6, r1 + {passes * width}\n{label}: {body}\njge r6, r1 + 1, {label}\n"
+    5 => "set r3, 0\n{label}: jge r3, {limit}, {label}_end\n{body}\nadd r3, {speed}\njump {label}\n{label}_end:\n"
+    else => "{body}\n"
+  }
+}
+
+fn near_zero(edit rng: Rng) -> Int { (rng.below(200) - 100).floor_mod(65_536) }
+
 fn calculation(edit rng: Rng, result: Str) -> Text {
   word = pick(edit rng, ["set", "add", "add", "sub", "mul", "band", "bor", "bxor", "shl", "shr"])
   match rng.below(12) {

@@ -32,6 +32,9 @@ pub data Field {
 
 pub type Binary = mul | band | bor | bxor | shl | shr
 
+// A shorter run is as quick without a step of its own, and a longer one is cut up.
+pub type RunSize = u8 where it >= 3
+
 pub type Step =
   // first + second + offset
   | sum(Operands)
@@ -44,15 +47,20 @@ pub type Step =
   | lookup(Field)
   // Combines first with second + offset.
   | binary(Binary, Operands)
+  // So many stores, at rising addresses.
+  | fill(Operands, RunSize)
+  // So many pairs of a load and a store of the same register, at rising addresses.
+  | copy_run(Operands, Operands, RunSize)
   | input(Register)
   // Plays first + offset hertz, with the volume in `register`.
   | tone(Operands)
 
 // None of the instructions may jump or end the frame.
 pub fn steps_of(instructions: [Instruction]) -> List<Step> {
-  var steps = List<Step>()
-  for instruction in instructions {
-    step = step_of(instruction)
+  var steps = List<Step>(), at = 0
+  while at < instructions.size {
+    (step, size) = run_at_start(instructions[at..]) else (step_of(instructions[at]), 1)
+    at += size
     if steps.last() is some(previous) and merged(previous, step) is some(both) {
       steps[steps.size - 1] = both
     } else {
@@ -61,6 +69,35 @@ pub fn steps_of(instructions: [Instruction]) -> List<Step> {
   }
 
   steps
+}
+
+// Returns the step for an unrolled fill or copy, and how many instructions that covers.
+fn run_at_start(instructions: [Instruction]) -> (Step, Int)? {
+  [first, second, ..] = instructions else return none
+  match (step_of(first), step_of(second)) {
+    (:store(to), _) => {
+      count = try RunSize.of(repeats(instructions, period: 1))
+      (Step.fill(to, count), Int(count))
+    }
+    (:load(from), :store(to)) if from.register == to.register => {
+      if from.register == from.first or to.register == to.first { return none }
+      count = try RunSize.of(repeats(instructions, period: 2))
+      (Step.copy_run(from, to, count), 2 * Int(count))
+    }
+    else => none
+  }
+}
+
+// Counts how often the first `period` instructions come in a row, with offsets that rise by 1.
+fn repeats(instructions: [Instruction], period: Size) -> u8 {
+  var at = period
+  while at < min(instructions.size, 255 * period) {
+    earlier = instructions[at - period]
+    if instructions[at] != (Instruction { ..earlier, offset: earlier.offset +% 1 }) { break }
+    at += 1
+  }
+
+  u8(at / period)
 }
 
 fn step_of(instruction: Instruction) -> Step {
@@ -92,7 +129,7 @@ fn step_of(instruction: Instruction) -> Step {
   }
 }
 
-// Returns one step that does both, if there is one. `next` is the step of a single instruction.
+// Returns one step that does both, if there is one. `next` hasn't been merged with any other.
 fn merged(previous: Step, next: Step) -> Step? {
   match previous {
     :sum(sum) => after_sum(sum, next)
