@@ -88,6 +88,44 @@ pub inline fn Memory.copy_span(edit self, from: u16, to: u16, count: SpanSize) {
   @mark_span(to, count)
 }
 
+// Stores the low byte of `values[at]` at start + at, for each bit `at` of `chosen`.
+pub inline fn Memory.store_row(edit self, start: Int, values: [u16; 64], chosen: u64) {
+  require 0 <= start <= memory_size - 64, chosen != 0
+
+  var row = [u8(0); 64]
+  for at in 0..64 { row[at] = @bytes.value[start + at] }
+  for at in 0..64 {
+    row[at] = if (chosen >> at) & 1 != 0 { u8.wrap(values[at]) } else { row[at] }
+  }
+
+  for at in 0..64 { @bytes.value[start + at] = row[at] }
+  @mark_row(start, 1, chosen)
+}
+
+// The same, at start + 2 * at.
+pub inline fn Memory.store_alternate(edit self, start: Int, values: [u16; 64], chosen: u64) {
+  require 0 <= start <= memory_size - 128, chosen != 0
+
+  // Starting on an even address lets the store of the other bytes read this one straight back.
+  (even, shift) = (start & ~1, (start & 1) * 8)
+  kept = u16(0xff00) >> shift
+  var pairs = [u16(0); 64]
+  for at in 0..64 { pairs[at] = @bytes.value.load_le16(even + 2 * at) }
+  for at in 0..64 {
+    changed = (pairs[at] & kept) | ((values[at] <<% shift) & ~kept)
+    pairs[at] = if (chosen >> at) & 1 != 0 { changed } else { pairs[at] }
+  }
+
+  for at in 0..64 { @bytes.value.store_le16(even + 2 * at, pairs[at]) }
+  @mark_row(start, 2, chosen)
+}
+
+// A row is shorter than a page, so its ends are in all the pages that it writes.
+inline fn Memory.mark_row(edit self, start: Int, stride: Int, chosen: u64) {
+  @written[(start + stride * chosen.trailing_zeros()) >> 8] = true
+  @written[(start + stride * (63 - chosen.leading_zeros())) >> 8] = true
+}
+
 inline fn Memory.mark_span(edit self, start: u16, count: SpanSize) {
   require start + count <= memory_size
 

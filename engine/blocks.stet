@@ -34,6 +34,16 @@ pub type Exit =
   // The block is one instruction that can end the frame, and is left to the plain interpreter.
   | plain
 
+// A bit for each of the game's registers.
+pub type RegisterSet = u16
+
+// Adding to a register changes it, but neither reads nor defines it. So a total that a loop only
+// adds to doesn't make one pass depend on another.
+pub data Usage { read: RegisterSet = 0, defined: RegisterSet = 0, changed: RegisterSet = 0 }
+
+// The blocks from one that's jumped back to, as far as the last that does so.
+pub data Loop { head: BlockId, last: BlockId, registers: RegisterSet }
+
 pub data Block {
   // Where its instructions are in the program.
   start: u16,
@@ -47,6 +57,10 @@ pub data Block {
   // If it's a loop that fills or copies, where that's described in the graph's list.
   bulk: u16? = none,
 
+  // The same, if it's the head of a loop of any kind.
+  loop_id: u16? = none,
+  usage: Usage,
+
   // How many instructions it takes from the frame's allowance.
   length: u16,
 
@@ -55,11 +69,11 @@ pub data Block {
   run_length: u16 = 0,
 }
 
-pub data Graph { blocks: List<Block>, steps: List<Step>, bulks: List<Bulk> }
+pub data Graph { blocks: List<Block>, steps: List<Step>, bulks: List<Bulk>, loops: List<Loop> }
 
 pub fn Graph.of(program: Program) -> Graph {
   starts = block_starts(program)
-  var graph = Graph { blocks: [], steps: [], bulks: [] }
+  var graph = Graph { blocks: [], steps: [], bulks: [], loops: [] }
   for id, start in starts {
     graph.add_block(program, starts, start, starts.get(id + 1) else start)
   }
@@ -72,7 +86,64 @@ pub fn Graph.of(program: Program) -> Graph {
     block.run_length = u16(following)
   }
 
+  graph.find_loops()
   graph
+}
+
+fn Graph.find_loops(edit self) {
+  for last in reverse 0..@blocks.size {
+    head = @blocks[last].backward_target(last) else continue
+    if @blocks[head].loop_id is not none or @blocks[head].exit is :plain { continue }
+    var registers = RegisterSet(0)
+    for block in @blocks[head..last + 1] {
+      registers |= block.usage.read | block.usage.changed
+      if block.exit is :call(_) | :computed(_) { registers = 0xffff }
+    }
+
+    @blocks[head].loop_id = u16(@loops.size)
+    @loops.push(Loop { head, last: u16(last), registers })
+  }
+}
+
+pub fn Block.backward_target(self, id: Int) -> BlockId? {
+  match @exit {
+    :branch(_, target) | :jump(target) if target <= id => target
+    else => none
+  }
+}
+
+fn usage_of(instructions: [Instruction], exit: Exit) -> Usage {
+  var usage = Usage {}
+  for instruction in instructions {
+    usage.note_read(instruction.base)
+    register = u16(1) << instruction.register
+    match instruction.operation {
+      :add | :sub => usage.changed |= register
+      :set | :load | :input | :call => usage.note_defined(register)
+      :mul | :band | :bor | :bxor | :shl | :shr => {
+        usage.note_read(instruction.register)
+        usage.note_defined(register)
+      }
+      :store | :tone => usage.note_read(instruction.register)
+      :jump | :jeq | :jne | :jlt | :jge | :wait | :save => {}
+    }
+  }
+
+  if exit is :branch(test, _) {
+    usage.note_read(test.register)
+    usage.note_read(test.base)
+  }
+
+  usage
+}
+
+fn Usage.note_read(edit self, register: Register) {
+  if register < zero_register { @read |= (u16(1) << register) & ~@defined }
+}
+
+fn Usage.note_defined(edit self, registers: RegisterSet) {
+  @defined |= registers
+  @changed |= registers
 }
 
 pub fn Graph.steps_in(self, block: Block) -> [Step] { @steps[block.first_step..block.end_step] }
@@ -119,7 +190,16 @@ fn Graph.add_block(edit self, program: Program, starts: [u16], start: u16, end: 
     }
   }
 
-  var block = Block { start, end, first_step, end_step: u16(@steps.size), exit, length }
+  var block = Block {
+    start,
+    end,
+    first_step,
+    end_step: u16(@steps.size),
+    exit,
+    length,
+    usage: usage_of(code, exit),
+  }
+
   if exit is :branch(test, target)
       and target == @blocks.size
       and Bulk.of(code[..code.size - 1], test, length) is some(found) {

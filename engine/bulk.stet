@@ -39,20 +39,19 @@ pub data Count {
   left: Moving,
   right: Moving,
   test: Test,
-  is_left_ahead: Bool,
+
+  // 1 if the left side starts behind, and otherwise -1.
+  direction: u16,
   shift: Shift,
   rounding: u16,
 }
 
-// How many passes follow the first, given the test's two sides in that one. The answer is only
-// right if `ends_after` agrees, which it doesn't if the counter would wrap or step over its limit.
+// How many passes follow the first, given the test's two sides in that one, and that it holds. The
+// answer is only right if the test then fails in the last, and it doesn't if the counter would wrap
+// or step over its limit.
 pub inline fn Count.extra_passes(self, left: u16, right: u16) -> u16 {
-  gap = if @is_left_ahead { left -% right } else { right -% left }
-  if @test.holds(left, right) { (gap +% @rounding) >> @shift } else { 0 }
-}
-
-pub inline fn Count.ends_after(self, extra: u16, left: u16, right: u16) -> Bool {
-  not @test.holds(@left.after(extra, left), @right.after(extra, right))
+  gap = (right -% left) *% @direction
+  (gap +% @rounding) >> @shift
 }
 
 pub inline fn Moving.after(self, extra_passes: u16, first_value: u16) -> u16 {
@@ -204,5 +203,6 @@ fn Pass.count(self, test: Test) -> Count? {
     else => return none
   }
 
-  Count { left, right, test, is_left_ahead, shift: u8(speed.trailing_zeros()), rounding }
+  direction: u16 = if is_left_ahead { 0xffff } else { 1 }
+  Count { left, right, test, direction, shift: u8(speed.trailing_zeros()), rounding }
 }

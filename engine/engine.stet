@@ -5,14 +5,27 @@ import ../console/buttons { Buttons }
 import ../console/cartridge { Program, register_count }
 import ../console/core { Ending, Processor, instructions_per_frame }
 import ../console/memory { Memory }
-import ./blocks { Graph }
+import ./blocks { Block, BlockId, Graph }
 import ./narrow { State }
 import ./ops { Layout }
+import ./pacing { Pacer }
+import ./rows { lane_count }
+import ./wide { Wide }
 
 // Every copy of a console shares this.
 data Translation { graph: Graph, layout: Layout }
 
-pub type Engine { translation: Frozen<Translation> }
+pub type Engine {
+  translation: Frozen<Translation>,
+  wide: Box<Wide>,
+
+  // One for each loop.
+  pacers: List<Pacer>,
+
+  // For each block that heads a loop, the passes to run one at a time before asking its pacer.
+  waits: List<u16>,
+  frame: Int = 0,
+}
 
 // An engine only changes how soon a frame is done, so it's no part of a machine's value.
 Engine is Equal {
@@ -20,11 +33,19 @@ Engine is Equal {
 }
 
 pub fn Engine.new(program: Program) -> Engine {
-  Engine { translation: Frozen.of(Translation.of(program)) }
+  translation = Translation.of(program)
+  Engine {
+    wide: Box.of(Wide.new()),
+    pacers: List.filled(translation.graph.loops.size, Pacer.new()),
+    waits: List.filled(translation.graph.blocks.size, u16(0)),
+    translation: Frozen.of(translation),
+  }
 }
 
 pub spec fn Engine.is_for(self, program: Program) -> Bool {
   @translation.value == Translation.of(program)
+    and @pacers.size == @translation.graph.loops.size
+    and @waits.size == @translation.graph.blocks.size
 }
 
 fn Translation.of(program: Program) -> Translation {
@@ -40,6 +61,7 @@ pub fn Engine.run(
   edit memory: Memory,
   buttons: Buttons,
 ) -> Ending {
+  @frame += 1
   var fuel = instructions_per_frame
   loop {
     fuel = @run_translated(edit processor, edit memory, buttons, fuel)
@@ -62,24 +84,74 @@ fn Engine.run_translated(
   if not @translation.covers(processor.counter, fuel) { return fuel }
   var state = State { tone: processor.tone, buttons, fuel }
   for register in 0..register_count { state.registers[register] = processor.registers[register] }
-  match narrow.run(
-    @translation.layout,
-    @translation.graph.bulks,
-    processor.counter,
-    edit state,
-    edit memory,
-  ) {
-    :instruction(counter) => processor.counter = counter
-    :block(id) => {
-      block = @translation.graph.blocks[id]
-      processor.counter = block.start
-      state.fuel += block.run_length
-    }
-  }
-
+  processor.counter = @run_from(processor.counter, edit state, edit memory)
   for register in 0..register_count { processor.registers[register] = state.get(u8(register)) }
   processor.tone = state.tone
   state.fuel
+}
+
+// Returns the instruction that it stopped at.
+fn Engine.run_from(edit self, start: u16, edit state: State, edit memory: Memory) -> u16 {
+  var counter = start
+  while @translation.covers(counter, state.fuel) {
+    stop = narrow.run(
+      @translation.layout,
+      @translation.graph.bulks,
+      counter,
+      edit @waits,
+      edit state,
+      edit memory,
+    )
+    id = match stop {
+      :block(id) => id
+      :instruction(next) => return next
+    }
+
+    Block { start: top, run_length, loop_id, .. } = @translation.graph.blocks[id]
+    state.fuel += run_length
+    if run_length > state.fuel { return top }
+    resume = @run_loop(loop_id else return top, edit state, edit memory)
+    counter = @translation.graph.blocks[resume].start
+  }
+
+  counter
+}
+
+// Runs as many of a loop's passes side by side as seem worth it, and returns the block to go on
+// from.
+fn Engine.run_loop(edit self, id: u16, edit state: State, edit memory: Memory) -> BlockId {
+  graph = @translation.graph
+  the_loop = graph.loops[id]
+  edit pacer = @pacers[id]
+  edit wait = @waits[the_loop.head]
+  loop {
+    plan = pacer.plan(@frame, state, forecast => match graph.blocks[the_loop.last].exit {
+      :branch(test, _) => wide.passes_left(test, forecast, state)
+      else => lane_count
+    })
+
+    match plan {
+      :wait(passes) => {
+        wait = passes
+        return the_loop.head
+      }
+      :run(passes) => {
+        outcome = @wide.value.run(
+          graph,
+          @translation.layout.landings,
+          the_loop,
+          pacer.forecast,
+          passes,
+          edit state,
+          edit memory,
+        )
+        wait = pacer.score(outcome.gain)
+        if wait > 0 or outcome.resume != the_loop.head or outcome.passes < passes {
+          return outcome.resume
+        }
+      }
+    }
+  }
 }
 
 fn Translation.covers(self, counter: u16, fuel: Int) -> Bool {

@@ -4,6 +4,7 @@ import ../console/core { Core }
 import ../games
 import ../runahead { Cartridge }
 import ../samples { random_recording }
+import ./loops
 import ./programs
 
 // Plays on an engine and on the plain interpreter, and compares all of their state after each
@@ -50,6 +51,37 @@ test "a loop that fills or copies is found, in each of its usual shapes" {
   )
 
   expect Translation.of(Core.new(assemble(source)).program.value).graph.bulks.size == 1
+}
+
+test "loops whose passes may depend on each other do what they plainly do" (seed: u32) {
+  expect_plain_results(assemble(loops.program(seed)), random_recording(seed, 4))
+}
+
+// The share of a frame's instructions that the engine reckons it saved, once it has settled.
+fn percent_saved(source: Str) -> Int {
+  var core = Core.new(assemble(source)), engine = Engine.new(core.program.value)
+  for _ in 0..3 { _ = core.run_frame_on(edit engine, Buttons {}) }
+  var state = State { fuel: instructions_per_frame }, memory = core.memory
+  engine.frame += 1
+  _ = engine.run_from(0, edit state, edit memory)
+  100 * state.saved / (instructions_per_frame - state.fuel)
+}
+
+test "independent passes are run side by side" {
+  body = each(
+    "load r0, r1\nadd r0, r1\nstore r0, r1",
+    "load r0, r1\njeq r0, 0, skip\nadd r2, 1\nskip: store r1, r1 + screen",
+    "store r1, 5\nload r0, 5\nstore r0, r1 + screen\nset r3, r0",
+    "call r15, 8\nstore r0, r1 + screen\nmul r0, r0",
+  )
+
+  tail = "add r1, 1\njlt r1, 1000, 1\nwait\njump 0\nset r0, r1\njump r15"
+  expect percent_saved("set r1, 0\n{body}\n{tail}") > 60
+}
+
+test "a loop whose passes all depend on each other is soon left alone" {
+  body = each("mul r0, 5\nadd r0, 1\nstore r0, r1", "load r0, r1\nadd r0, 1\nstore r0, r1 + 1")
+  expect percent_saved("set r1, 0\n{body}\nadd r1, 1\njlt r1, 3000, 1\nwait\njump 0") >= -2
 }
 
 test "a frame runs out at just the same instruction, wherever that falls" {

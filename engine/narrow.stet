@@ -4,7 +4,7 @@ import ../console/buttons { Buttons }
 import ../console/core { Tone }
 import ../console/memory { Memory, SpanSize }
 import ./blocks { BlockId, Test }
-import ./bulk { Bulk }
+import ./bulk { Bulk, Count }
 import ./ops { Branch, Jump, Layout }
 import ./steps { Field, Operands, Register, register_count }
 
@@ -18,6 +18,10 @@ pub data State {
 
   // How many more instructions the frame may run.
   fuel: Int = 0,
+
+  // Roughly the time that fills, copies and passes side by side have saved, counted in
+  // instructions.
+  saved: Int = 0,
 }
 
 pub inline fn State.get(self, register: Register) -> u16 { u16.wrap(@registers[register]) }
@@ -28,11 +32,13 @@ pub inline fn State.put(edit self, register: Register, value: u16) { @registers[
 pub type Stop = block(BlockId) | instruction(u16)
 
 // Starts at the top of a block whose run the fuel covers, and goes on until it comes to something
-// that it can't do.
+// that it can't do. It also stops on jumping back to a loop's head, once it has done that as many
+// times as `waits` has for that block.
 pub fn run(
   layout: Layout,
   bulks: [Bulk],
   start: u16,
+  edit waits: [u16],
   edit state: State,
   edit memory: Memory,
 ) -> Stop {
@@ -64,6 +70,8 @@ pub fn run(
       }
       :branch(b) => if not cursor.branch(b, state) { break }
       :jump(b) => if not cursor.jump(b) { break }
+      :repeat(b) => if state.passes(b.test) and not cursor.repeat(b.jump, edit waits) { break }
+      :repeat_always(b) => if not cursor.repeat(b, edit waits) { break }
       :computed(jump) => {
         counter = state.get(jump.base) +% jump.offset
         state.put(jump.link, jump.return_to)
@@ -97,6 +105,10 @@ pub fn run(
       :sum_branch(a, b) => {
         state.sum(a)
         if not cursor.branch(b, state) { break }
+      }
+      :sum_repeat(a, b) => {
+        state.sum(a)
+        if state.passes(b.test) and not cursor.repeat(b.jump, edit waits) { break }
       }
       :sum_jump(a, b) => {
         state.sum(a)
@@ -180,6 +192,17 @@ inline fn Cursor.jump(edit self, jump: Jump) -> Bool {
   false
 }
 
+inline fn Cursor.repeat(edit self, jump: Jump, edit waits: [u16]) -> Bool {
+  if not @jump(jump) { return false }
+  if waits[jump.block] == 0 {
+    @stopped_at = jump.block
+    return false
+  }
+
+  waits[jump.block] -= 1
+  true
+}
+
 inline fn State.passes(self, test: Test) -> Bool {
   // The high half of the difference is only set if it's negative.
   difference = @registers[test.register] -% u32(@get(test.base) +% test.offset)
@@ -206,9 +229,10 @@ inline fn State.store(self, operands: Operands, edit memory: Memory) {
   memory.store(@get(operands.first) +% operands.offset, u8.wrap(@get(operands.register)))
 }
 
-fn State.fill(self, to: Operands, count: SpanSize, edit memory: Memory) {
+fn State.fill(edit self, to: Operands, count: SpanSize, edit memory: Memory) {
   hint.no_inline()
   memory.fill(@total(to), count, u8.wrap(@get(to.register)))
+  @saved += count - 3
 }
 
 fn State.copy_span(edit self, from: Operands, to: Operands, count: SpanSize, edit memory: Memory) {
@@ -216,16 +240,25 @@ fn State.copy_span(edit self, from: Operands, to: Operands, count: SpanSize, edi
   start = @total(from)
   memory.copy_span(start, @total(to), count)
   @put(from.register, memory.load(start +% u16(count - 1)))
+  @saved += 2 * count - 4
 }
 
 // Does all of a loop's passes, and returns what those after the first cost. Returns none, and does
 // nothing, if they can't be counted or the fuel wouldn't cover them.
 fn State.bulk(edit self, bulk: Bulk, fuel: Int, edit memory: Memory) -> Int? {
   hint.no_inline()
-  (left, right) = (@total(bulk.count.left.first_pass), @total(bulk.count.right.first_pass))
-  extra = bulk.count.extra_passes(left, right)
+  Count { left, right, test, .. } = bulk.count
+  (first_left, first_right) = (@total(left.first_pass), @total(right.first_pass))
+  extra = if test.holds(first_left, first_right) {
+    bulk.count.extra_passes(first_left, first_right)
+  } else {
+    0
+  }
+
   cost = Int(extra) * bulk.length
-  if cost > fuel or not bulk.count.ends_after(extra, left, right) { return none }
+  if cost > fuel or test.holds(left.after(extra, first_left), right.after(extra, first_right)) {
+    return none
+  }
 
   // Each byte takes an instruction, so the fuel keeps this within a span's size.
   count: SpanSize = (Int(extra) + 1) * bulk.width
@@ -241,5 +274,6 @@ fn State.bulk(edit self, bulk: Bulk, fuel: Int, edit memory: Memory) -> Int? {
     @put(update.first_pass.register, update.after(extra, @total(update.first_pass)))
   }
 
+  @saved += cost + bulk.length - 10
   cost
 }

@@ -21,6 +21,9 @@ pub type Op =
   | tone(Operands)
   | branch(Branch)
   | jump(Jump)
+  // These two go back to the top of a loop.
+  | repeat(Branch)
+  | repeat_always(Jump)
   | computed(ComputedJump)
   | plain(BlockId)
   // Does the whole loop that follows, if it can, and then goes to the operation after that.
@@ -30,6 +33,7 @@ pub type Op =
   | sum_store(Operands, Operands)
   | sum_field(Operands, Field)
   | sum_branch(Operands, Branch)
+  | sum_repeat(Operands, Branch)
   | sum_jump(Operands, Jump)
   | load_sum(Operands, Operands)
   | load_load(Operands, Operands)
@@ -96,12 +100,15 @@ fn add_block(edit ops: List<Op>, graph: Graph, id: BlockId, places: [u32]) {
 
 fn exit_op(graph: Graph, id: BlockId, places: [u32]) -> Op? {
   block = graph.blocks[id]
+  is_repeat = block.backward_target(id) is some(head) and graph.blocks[head].loop_id is not none
   match block.exit {
     :fall_through => none
     :branch(test, target) => {
       unused = graph.blocks[id + 1].run_length
-      :branch(Branch { jump: jump_to(graph, target, places, unused), test })
+      branch = Branch { jump: jump_to(graph, target, places, unused), test }
+      if is_repeat { :repeat(branch) } else { :branch(branch) }
     }
+    :jump(target) if is_repeat => :repeat_always(jump_to(graph, target, places, unused: 0))
     :jump(target) | :call(target) => :jump(jump_to(graph, target, places, unused: 0))
     :computed(jump) => :computed(jump)
     :plain => :plain(id)
@@ -134,6 +141,7 @@ fn paired(first: Step, second: Op) -> Op? {
     (:sum(a), :store(b)) => :sum_store(a, b)
     (:sum(a), :field(b)) => :sum_field(a, b)
     (:sum(a), :branch(b)) => :sum_branch(a, b)
+    (:sum(a), :repeat(b)) => :sum_repeat(a, b)
     (:sum(a), :jump(b)) => :sum_jump(a, b)
     (:load(a), :sum(b)) => :load_sum(a, b)
     (:load(a), :load(b)) => :load_load(a, b)

@@ -52,7 +52,7 @@ pub fn spans(seed: u32) -> Text {
 }
 
 // Goes from r1, or fills with r5, to r2. It uses r0, r3, r6 and r7 as well.
-fn span_loop(edit rng: Rng, label: Str) -> Text {
+pub fn span_loop(edit rng: Rng, label: Str) -> Text {
   width = [1, 1, 1, 2, 3, 4, 8, 20][rng.below(8)]
   (is_copy, is_indexed) = (rng.below(2) == 0, rng.below(4) == 0)
   var lines: List<Text> = if is_indexed { ["set r7, r2", "add r7, r4"] } else { [] }
@@ -86,7 +86,7 @@ fn span_loop(edit rng: Rng, label: Str) -> Text {
 
 fn near_zero(edit rng: Rng) -> Int { (rng.below(200) - 100).floor_mod(65_536) }
 
-fn calculation(edit rng: Rng, result: Str) -> Text {
+pub fn calculation(edit rng: Rng, result: Str) -> Text {
   word = pick(edit rng, ["set", "add", "add", "sub", "mul", "band", "bor", "bxor", "shl", "shr"])
   match rng.below(12) {
     0 => "input {result}"
@@ -97,15 +97,15 @@ fn calculation(edit rng: Rng, result: Str) -> Text {
 }
 
 // Fills some memory with bytes, of which many are 0.
-fn noise(edit rng: Rng, start: Int, size: Int) -> Text {
+pub fn noise(edit rng: Rng, start: Int, size: Int) -> Text {
   var line = "data {start}"
   for _ in 0..size { line.add(", {rng.below(256) * min(rng.below(3), 1)}") }
   line + "\n"
 }
 
-fn test_word(edit rng: Rng) -> Text { pick(edit rng, ["jeq", "jne", "jlt", "jge"]) }
+pub fn test_word(edit rng: Rng) -> Text { pick(edit rng, ["jeq", "jne", "jlt", "jge"]) }
 
-fn register(edit rng: Rng) -> Text { "r{rng.below(4)}" }
+pub fn register(edit rng: Rng) -> Text { "r{rng.below(4)}" }
 
 fn operand(edit rng: Rng) -> Text {
   match rng.below(4) {
@@ -124,4 +124,4 @@ fn number(edit rng: Rng) -> Int {
   }
 }
 
-fn pick(edit rng: Rng, choices: [Text]) -> Text { choices[rng.below(choices.size)] }
+pub fn pick(edit rng: Rng, choices: [Text]) -> Text { choices[rng.below(choices.size)] }
