@@ -5,8 +5,8 @@ import hint
 import cpu/simd512
 import ../console/memory { Memory, memory_size }
 import ./rows {
-  Lane, LaneCount, Lanes, Row, blend, each_lane, first_lane, first_lanes, has_lane, lane_count,
-  lanes_where, last_lane, ramp, row_of,
+  Lane, LaneCount, Lanes, Line, Row, blend, each_lane, first_lane, first_lanes, has_lane,
+  lane_count, lanes_where, last_lane, row_of,
 }
 
 // A pass that needs more room than this isn't run side by side.
@@ -15,6 +15,10 @@ const max_stores = 64
 
 pub type Log {
   stores: [Store; max_stores] = [Store {}; max_stores],
+
+  // The access that's being made.
+  addresses: Row = [0; lane_count],
+  gathered: [u8; lane_count] = [0; lane_count],
 
   // Each access's lowest and highest address, and the low bits that all its addresses share. They
   // rule out most pairs of accesses, 64 at a time.
@@ -70,27 +74,63 @@ pub inline fn Log.has_room(self) -> Bool {
   @count + 2 <= max_accesses and @store_count < max_stores
 }
 
-// Loads a byte into each of these lanes of `target`.
-pub simd fn Log.load(edit self, memory: Memory, addresses: Row, lanes: Lanes, edit target: Row) {
-  simd512.enable()
-  at = @count
-  access = @note(addresses, lanes, is_store: false)
-  (low, high) = (@lows[at], @highs[at])
-  bytes = memory.bytes.value
-  if low == high {
-    target = blend(lanes, [u16(bytes[low]); lane_count], target)
-  } else if access.is_in_a_row(1) {
-    window = bytes[access.base..access.base + lane_count]
-    target = blend(lanes, row_of(lane => window[lane]), target)
-  } else if high - low < 16 * lanes.count_ones() {
-    target = blend(lanes, look_up(bytes, addresses, low, high), target)
-    @effort += 1 + (high - low) / 64
-  } else {
-    each_lane(lanes, lane => { target[lane] = bytes[addresses[lane]] })
-    @effort += 4 + lanes.count_ones() / 3
+// Loads a byte into each of these lanes of `target`, and returns what's known of the result.
+pub inline fn Log.load(
+  edit self,
+  memory: Memory,
+  addresses: Row,
+  line: Line,
+  lanes: Lanes,
+  edit target: Row,
+) -> Line {
+  if Access.along(line, lanes) is some(access) and @stored_bases & access.base_bit() == 0 {
+    if access.stride == 0 {
+      @add_regular(access)
+      byte = u16(memory.load(line.start))
+      target = blend(lanes, [byte; lane_count], target)
+      return Line { lanes, start: byte }
+    }
+
+    if access.is_in_a_row(1) {
+      @add_regular(access)
+      window = memory.bytes.value[access.base..access.base + lane_count]
+      target = blend(lanes, row_of(lane => window[lane]), target)
+      return Line {}
+    }
   }
 
-  if access.is_regular and @stored_bases & access.base_bit() != 0 { @forward(at, edit target) }
+  @addresses = addresses
+  @gather(memory, line, lanes, edit target)
+  Line {}
+}
+
+simd fn Log.gather(edit self, memory: Memory, line: Line, lanes: Lanes, edit target: Row) {
+  simd512.enable()
+  hint.no_inline()
+  at = @count
+  @note(line, lanes, is_store: false)
+  (low, high, count) = (@lows[at], @highs[at], lanes.count_ones())
+  (first, last) = (first_lane(lanes), last_lane(lanes))
+  bytes = memory.bytes.value
+  if high - low < 12 * count {
+    target = blend(lanes, look_up(bytes, @addresses, low, high), target)
+    @effort += 2 + (high - low) / 64
+  } else if 2 * count > last - first + 8 {
+    // Any address can be read, so it's quicker not to skip the other lanes.
+    for group in first / 8..=last / 8 {
+      for lane in 0..8 {
+        @gathered[group * 8 + lane] = bytes[@addresses[group * 8 + lane]]
+      }
+    }
+
+    target = blend(lanes, row_of(lane => @gathered[lane]), target)
+    @effort += 6 + count / 4
+  } else {
+    each_lane(lanes, lane => { target[lane] = bytes[@addresses[lane]] })
+    @effort += 6 + count / 2
+  }
+
+  if @stored_bases & @accesses[at].base_bit() != 0 { @forward(at, edit target) }
 }
 
 // Picks the bytes out of each 64 in turn, which is quicker than loading each if they're close.
@@ -125,11 +165,20 @@ simd fn Log.forward(edit self, load: Int, edit target: Row) {
   @effort += @store_count
 }
 
-pub simd fn Log.store(edit self, addresses: Row, values: Row, lanes: Lanes) {
-  simd512.enable()
+pub inline fn Log.store(edit self, addresses: Row, line: Line, values: Row, lanes: Lanes) {
   @add_store(:byte, addresses, values, lanes)
-  access = @note(addresses, lanes, is_store: true)
-  if access.is_regular { @stored_bases |= access.base_bit() }
+  if Access.along(line, lanes) is some(access) {
+    @add_regular(Access { ..access, is_store: true })
+  } else {
+    @note_last_store(lanes)
+  }
+}
+
+simd fn Log.note_last_store(edit self, lanes: Lanes) {
+  simd512.enable()
+  hint.no_inline()
+  @addresses = @stores[@store_count - 1].addresses
+  @note(Line {}, lanes, is_store: true)
 }
 
 // Notes a fill or a copy. Each size is from 1 to 255.
@@ -168,31 +217,39 @@ inline fn Log.add_store(edit self, kind: StoreKind, addresses: Row, values: Row,
   @store_count += 1
 }
 
-inline fn Log.note(edit self, addresses: Row, lanes: Lanes, is_store: Bool) -> Access {
-  (first, last) = (first_lane(lanes), last_lane(lanes))
-  stride = i16.wrap(addresses[min(first + 1, lane_count - 1)] -% addresses[first])
-  base = Int(addresses[first]) - stride * first
-  expected = ramp(u16.wrap(base), u16.wrap(stride))
-  is_regular = lanes_where(lane => addresses[lane] != expected[lane]) & lanes == 0
-    and base + stride * last == addresses[last]
-  access = Access { lanes, is_regular, is_store, base: i32(base), stride }
-  if is_regular {
-    (one_end, other_end) = (addresses[first], addresses[last])
-    spacing = if first == last { u16(0) } else { u16.wrap(stride) }
-    @add(access, min(one_end, other_end), max(one_end, other_end), ~spacing & (spacing -% 1))
+// Notes an access at `addresses`, which may lie along a line even if none is known.
+inline fn Log.note(edit self, line: Line, lanes: Lanes, is_store: Bool) {
+  known = if line.covers(lanes) { line } else { Line.fitted(@addresses, lanes) }
+  if Access.along(known, lanes) is some(access) {
+    @add_regular(Access { ..access, is_store })
   } else {
-    @add(access, rows.lowest(addresses, lanes), rows.highest(addresses, lanes), 0)
-    @effort += 3
+    (low, high) = (rows.lowest(@addresses, lanes), rows.highest(@addresses, lanes))
+    @add(Access { lanes, is_store }, low, high, 0)
+    @effort += 6
   }
+}
 
-  access
+// Returns none unless it's regular.
+inline fn Access.along(line: Line, lanes: Lanes) -> Access? {
+  if not line.covers(lanes) { return none }
+  stride = i16.wrap(line.step)
+  base = Int(line.at(first_lane(lanes))) - stride * first_lane(lanes)
+  if not (0 <= base + stride * last_lane(lanes) < memory_size) { return none }
+  Access { lanes, is_regular: true, base: i32(base), stride }
+}
+
+inline fn Log.add_regular(edit self, access: Access) {
+  one_end = u16.wrap(access.base + access.stride * first_lane(access.lanes))
+  other_end = u16.wrap(access.base + access.stride * last_lane(access.lanes))
+  spacing = if one_end == other_end { u16(0) } else { u16.wrap(access.stride) }
+  @add(access, min(one_end, other_end), max(one_end, other_end), ~spacing & (spacing -% 1))
+  if access.is_store { @stored_bases |= access.base_bit() }
 }
 
 inline fn Log.add(edit self, access: Access, low: u16, high: u16, shared_bits: u16) {
   @accesses[@count] = access
   (@lows[@count], @highs[@count], @shared_bits[@count]) = (low, high, shared_bits)
   @count += 1
-  @effort += 5
 }
 
 // Whether all 64 lanes would be inside memory at this stride.
@@ -210,6 +267,7 @@ inline fn Access.base_bit(self) -> u64 { u64(1) << ((u32.wrap(@base) *% 0x9e37_7
 // of them are certainly right.
 pub simd fn Log.find_stale_lanes(edit self) -> Lanes {
   simd512.enable()
+  @effort += 3 * @count + 3 * @store_count
   var stale = Lanes(0)
   for index in 0..@store_count {
     at = Int(@stores[index].access)

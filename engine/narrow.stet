@@ -32,8 +32,8 @@ pub inline fn State.put(edit self, register: Register, value: u16) { @registers[
 pub type Stop = block(BlockId) | instruction(u16)
 
 // Starts at the top of a block whose run the fuel covers, and goes on until it comes to something
-// that it can't do. It also stops on jumping back to a loop's head, once it has done that as many
-// times as `waits` has for that block.
+// that it can't do. It also stops at the top of a loop if that block's count in `waits` is 0, and
+// takes 1 from that count each time that it jumps back there.
 pub fn run(
   layout: Layout,
   bulks: [Bulk],
@@ -70,6 +70,10 @@ pub fn run(
       }
       :branch(b) => if not cursor.branch(b, state) { break }
       :jump(b) => if not cursor.jump(b) { break }
+      :enter(block) => if waits[block] == 0 {
+        cursor.stopped_at = block
+        break
+      }
       :repeat(b) => if state.passes(b.test) and not cursor.repeat(b.jump, edit waits) { break }
       :repeat_always(b) => if not cursor.repeat(b, edit waits) { break }
       :computed(jump) => {

@@ -21,6 +21,8 @@ pub type Op =
   | tone(Operands)
   | branch(Branch)
   | jump(Jump)
+  // Comes just before the top of a loop, for what falls into it.
+  | enter(BlockId)
   // These two go back to the top of a loop.
   | repeat(Branch)
   | repeat_always(Jump)
@@ -62,6 +64,10 @@ pub fn Layout.of(graph: Graph) -> Layout {
   for _ in 0..2 {
     ops.clear()
     for id in 0..graph.blocks.size {
+      if graph.blocks[id] is Block { loop_id: some(_), bulk: none, .. } {
+        ops.push(:enter(u16(id)))
+      }
+
       places[id] = u32(ops.size)
       add_block(edit ops, graph, u16(id), places)
     }

@@ -11,6 +11,23 @@ pub type Row = [u16; lane_count]
 // A set of lanes, with a bit for each.
 pub type Lanes = u64
 
+// Says that a row has start + step * lane in these lanes. Most addresses in a loop are like that,
+// and knowing it is much quicker than finding it out from the row.
+pub data Line { lanes: Lanes = 0, start: u16 = 0, step: u16 = 0 }
+
+pub inline fn Line.covers(self, lanes: Lanes) -> Bool { lanes & ~@lanes == 0 }
+
+pub inline fn Line.at(self, lane: Lane) -> u16 { @start +% (@step *% u16(lane)) }
+
+// The line through the first of these lanes and the one after it.
+pub inline fn Line.fitted(row: Row, lanes: Lanes) -> Line {
+  first = first_lane(lanes)
+  step = row[min(first + 1, lane_count - 1)] -% row[first]
+  start = row[first] -% (step *% u16(first))
+  expected = ramp(start, step)
+  Line { lanes: lanes_where(lane => row[lane] == expected[lane]), start, step }
+}
+
 pub inline fn row_of(value: fn(Lane) -> u16) -> Row {
   var row = [u16(0); lane_count]
   for lane in 0..lane_count { row[lane] = value(lane) }

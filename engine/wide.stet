@@ -13,7 +13,7 @@ import ./bulk { Bulk }
 import ./narrow { State }
 import ./ops { Landing }
 import ./rows {
-  LaneCount, Lanes, Row, blend, each_lane, first_lane, first_lanes, lane_count, lanes_where,
+  LaneCount, Lanes, Line, Row, blend, each_lane, first_lane, first_lanes, lane_count, lanes_where,
   last_lane, ramp, row_of,
 }
 import ./steps { Binary, Field, Operands, Register, Step }
@@ -35,14 +35,12 @@ pub data Outcome { passes: LaneCount, resume: BlockId, gain: Int }
 pub type Wide {
   registers: [Row; steps.register_count] = [[0; lane_count]; steps.register_count],
 
-  // The addresses of the access that's being made.
-  addresses: Row = [0; lane_count],
-
-  // For each lane, the registers that it has set, those that it read before that, and the number of
-  // instructions that it has run.
-  defined: Row = [0; lane_count],
-  exposed: Row = [0; lane_count],
+  // The number of instructions that each lane has run.
   lengths: Row = [0; lane_count],
+  lines: [Line; steps.register_count] = [Line {}; steps.register_count],
+
+  // For each register that's in a run's `partly_defined`, the lanes that have set it.
+  setters: [Lanes; cartridge.register_count] = [0; cartridge.register_count],
   log: Log = Log.new(),
 
   // The lanes that have yet to run a block, in the reverse of the order in which they will.
@@ -51,7 +49,7 @@ pub type Wide {
 
 // The turn is the block's number, counted from just after the loop. So what the loop calls comes
 // first, and lanes that skip ahead wait for the others.
-data Group { turn: u16 = 0, lanes: Lanes = 0 }
+data Group { lanes: Lanes = 0, turn: u16 = 0 }
 
 // The state of one run.
 data Run {
@@ -62,7 +60,13 @@ data Run {
   passes: LaneCount,
   resume: BlockId,
   queued: LaneCount = 0,
+
+  // The registers that any lane has changed, that every lane has set, that some have set, and that
+  // some lane read before it set them.
   changed: RegisterSet = 0,
+  defined: RegisterSet = 0,
+  partly_defined: RegisterSet = 0,
+  exposed: RegisterSet = 0,
   instructions: Int = 0,
   effort: Int = 40,
 }
@@ -96,33 +100,36 @@ pub simd fn Wide.run(
 ) -> Outcome {
   simd512.enable()
   each_register(the_loop.registers, register => {
-    @registers[register] = ramp(state.get(register), forecast.steps[register])
+    line = Line { lanes: ~u64(0), start: state.get(register), step: forecast.steps[register] }
+    @lines[register] = line
+    @registers[register] = ramp(line.start, line.step)
   })
 
-  @defined = [0; lane_count]
-  @exposed = [0; lane_count]
+  @lines[cartridge.zero_register] = Line { lanes: ~u64(0) }
   @lengths = [0; lane_count]
   @log.clear()
 
   var run = Run { head: the_loop.head, last: the_loop.last, passes, resume: the_loop.head }
-  var id = run.head, lanes = first_lanes(passes)
-  loop {
-    @run_block(graph, landings, id, lanes, state, memory, edit run)
-    is_losing = run.effort + @log.effort > worst_loss + run.instructions * forecast.rate / 256
-    if is_losing or run.instructions > 2 * instructions_per_frame {
-      for group in @queue[..run.queued] { run.give_up(group.lanes) }
+  var group = Group { lanes: first_lanes(passes), turn: run.turn_of(run.head) }
+  while group.lanes != 0 {
+    turn = group.turn
+    group = @next_group(@run_block(graph, landings, group, state, memory, edit run), edit run)
+
+    // Lanes that go round for ever have to go back at some point.
+    if group.turn <= turn and run.is_hopeless(@log.effort, forecast) {
+      run.give_up(group.lanes)
+      for waiting in @queue[..run.queued] { run.give_up(waiting.lanes) }
       break
     }
-
-    (id, lanes) = @next_group(edit run) else break
   }
 
   run.give_up(@log.find_stale_lanes())
-  exposed = @check_guesses(forecast, state, edit run)
-  length = @fit_to_fuel(state.fuel, edit run)
+  @check_guesses(forecast, state, edit run)
+  is_whole = run.passes == passes and run.instructions <= state.fuel
+  length = if is_whole { run.instructions } else { @fit_to_fuel(state.fuel, edit run) }
   if run.passes > 0 {
     @log.commit(run.passes, edit memory)
-    @keep_registers(run, exposed, forecast, edit state)
+    @keep_registers(run, forecast, edit state)
     state.fuel -= length
   }
 
@@ -132,58 +139,84 @@ pub simd fn Wide.run(
   Outcome { passes: run.passes, resume: run.resume, gain }
 }
 
+inline fn Run.is_hopeless(self, log_effort: Int, forecast: Forecast) -> Bool {
+  @effort + log_effort > worst_loss + @instructions * forecast.rate / 256
+    or @instructions > 2 * instructions_per_frame
+}
+
+// Returns where the lanes go next. If they part, the others join the queue.
 inline fn Wide.run_block(
   edit self,
   graph: Graph,
   landings: [Landing],
-  id: BlockId,
-  lanes: Lanes,
+  group: Group,
   state: State,
   memory: Memory,
   edit run: Run,
-) {
+) -> Group {
+  (id, lanes) = (group.turn +% run.last +% 1, group.lanes)
   block = graph.blocks[id]
   @count(block, lanes, edit run)
   if block.bulk is some(bulk) {
-    if @run_bulk(graph.bulks[bulk], lanes, memory, edit run) {
-      @go_to(id, id + 1, lanes, edit run)
-    } else {
-      run.give_up(lanes)
+    if @run_bulk(graph.bulks[bulk], lanes, memory) is some(instructions) {
+      run.instructions += instructions
+      run.effort += 25
+      return run.go_to(id, id + 1, lanes)
     }
 
-    return
+    run.give_up(lanes)
+    return Group {}
   }
 
   for step in graph.steps_in(block) {
     if not @run_step(step, lanes, state, memory) {
       run.give_up(lanes)
-      return
+      return Group {}
     }
   }
 
-  run.effort += 2 * (block.end_step - block.first_step)
   match block.exit {
-    :fall_through => @go_to(id, id + 1, lanes, edit run)
+    :fall_through => return run.go_to(id, id + 1, lanes)
     :branch(test, target) => {
       taken = lanes & holding(test, @registers[test.register], @plus(test.base, test.offset))
-      if taken != 0 { @go_to(id, target, taken, edit run) }
-      if taken != lanes { @go_to(id, id + 1, lanes & ~taken, edit run) }
+      if taken == 0 { return run.go_to(id, id + 1, lanes) }
+      jumping = run.go_to(id, target, taken)
+      if taken == lanes { return jumping }
+      @enqueue(jumping, edit run)
+      return run.go_to(id, id + 1, lanes & ~taken)
     }
-    :jump(target) => @go_to(id, target, lanes, edit run)
-    :call(target) => @enqueue(target, lanes, edit run)
+    :jump(target) => return run.go_to(id, target, lanes)
+    :call(target) => return run.group_at(target, lanes)
     :computed(jump) => @jump_apart(jump, landings, lanes, edit run)
     :plain => run.give_up(lanes)
   }
+
+  Group {}
 }
 
 inline fn Wide.count(edit self, block: Block, lanes: Lanes, edit run: Run) {
   usage = block.usage
-  @exposed = blend(lanes, row_of(lane => @exposed[lane] | (usage.read & ~@defined[lane])), @exposed)
-  @defined = blend(lanes, row_of(lane => @defined[lane] | usage.defined), @defined)
+  unsure = usage.read & ~run.defined
+  run.exposed |= unsure & ~run.partly_defined
+  each_register(unsure & ~run.exposed, register => {
+    if lanes & ~@setters[register] != 0 { run.exposed |= u16(1) << register }
+  })
+
+  if lanes == first_lanes(run.passes) {
+    run.defined |= usage.defined
+  } else {
+    each_register(usage.defined & ~run.defined, register => {
+      earlier = if run.partly_defined & (u16(1) << register) != 0 { @setters[register] } else { 0 }
+      @setters[register] = earlier | lanes
+    })
+
+    run.partly_defined |= usage.defined & ~run.defined
+  }
+
   @add_lengths([block.length; lane_count], lanes)
   run.changed |= usage.changed
   run.instructions += block.length * lanes.count_ones()
-  run.effort += 6
+  run.effort += 5 + 2 * (block.end_step - block.first_step)
 }
 
 // A length that reaches the top of its range is far more than a frame has, so it's never kept.
@@ -194,31 +227,43 @@ inline fn Wide.add_lengths(edit self, more: Row, lanes: Lanes) {
 // Returns false if the step can't be run side by side.
 inline fn Wide.run_step(edit self, step: Step, lanes: Lanes, state: State, memory: Memory) -> Bool {
   match step {
-    :sum(a) => @put(a.register, @total(a), lanes)
-    :field(a) => @put(a.register, @field_value(a), lanes)
+    :sum(a) => @put(a.register, @total(a), @total_line(a, lanes), lanes)
+    :field(a) => @put(a.register, @field_value(a), @field_line(a, lanes), lanes)
     :binary(binary, a) => {
-      @put(a.register, combined(binary, @registers[a.first], @plus(a.second, a.offset)), lanes)
+      values = combined(binary, @registers[a.first], @plus(a.second, a.offset))
+      @put(a.register, values, Line {}, lanes)
     }
-    :input(register) => @put(register, [u16(state.buttons.bits); lane_count], lanes)
+    :input(register) => @put_constant(register, state.buttons.bits, lanes)
     :tone(_) => return false
-    _ if not @log.has_room() => return false
-    :load(a) => @load(a.register, @total(a), lanes, memory)
-    :lookup(a) => @load(a.register, @field_value(a), lanes, memory)
+    :load(a) => {
+      if not @log.has_room() { return false }
+      @load(a.register, @total(a), @total_line(a, lanes), lanes, memory)
+    }
+    :lookup(a) => {
+      if not @log.has_room() { return false }
+      @load(a.register, @field_value(a), @field_line(a, lanes), lanes, memory)
+    }
     :store(a) => {
-      @addresses = @total(a)
-      @log.store(@addresses, @registers[a.register], lanes)
+      if not @log.has_room() { return false }
+      line = Line { ..@lines[a.first], start: @lines[a.first].start +% a.offset }
+      @log.store(@plus(a.first, a.offset), line, @registers[a.register], lanes)
     }
     :fill(to, size) => {
+      if not @log.has_room() { return false }
       @log.store_spans(:fill, @total(to), @registers[to.register], [u16(size); lane_count], lanes)
     }
-    :copy_run(from, to, size) => @copy_spans(from, to, [u16(size); lane_count], lanes, memory)
+    :copy_run(from, to, size) => {
+      if not @log.has_room() { return false }
+      @copy_spans(from, to, [u16(size); lane_count], lanes, memory)
+    }
   }
 
   true
 }
 
-// Returns false, and does nothing, unless every lane has a span that the log can hold.
-simd fn Wide.run_bulk(edit self, bulk: Bulk, lanes: Lanes, memory: Memory, edit run: Run) -> Bool {
+// Returns the instructions that the passes after the first took. Returns none, and does nothing,
+// unless every lane has a span that the log can hold.
+simd fn Wide.run_bulk(edit self, bulk: Bulk, lanes: Lanes, memory: Memory) -> Int? {
   simd512.enable()
   count = bulk.count
   (left, right) = (@total(count.left.first_pass), @total(count.right.first_pass))
@@ -232,8 +277,8 @@ simd fn Wide.run_bulk(edit self, bulk: Bulk, lanes: Lanes, memory: Memory, edit 
   last_right = row_of(lane => count.right.after(extra[lane], right[lane]))
   most_passes = u16(255) / max(bulk.width, bulk.length / 128 + 1)
   too_long = lanes_where(lane => extra[lane] >= most_passes)
-  if (holding(count.test, last_left, last_right) | too_long) & lanes != 0 { return false }
-  if not @log.has_room() { return false }
+  if (holding(count.test, last_left, last_right) | too_long) & lanes != 0 { return none }
+  if not @log.has_room() { return none }
 
   sizes = row_of(lane => (extra[lane] +% 1) *% bulk.width)
   if bulk.is_copy {
@@ -245,13 +290,11 @@ simd fn Wide.run_bulk(edit self, bulk: Bulk, lanes: Lanes, memory: Memory, edit 
   for update in bulk.updates[..bulk.update_count] {
     first_values = @total(update.first_pass)
     values = row_of(lane => update.after(extra[lane], first_values[lane]))
-    @put(update.first_pass.register, values, lanes)
+    @put(update.first_pass.register, values, Line {}, lanes)
   }
 
   @add_lengths(row_of(lane => extra[lane] *% bulk.length), lanes)
-  run.instructions += Int(rows.total(extra, lanes)) * bulk.length
-  run.effort += 20
-  true
+  Int(rows.total(extra, lanes)) * bulk.length
 }
 
 inline fn Wide.copy_spans(
@@ -264,16 +307,46 @@ inline fn Wide.copy_spans(
 ) {
   sources = @total(from)
   @log.store_spans(:copy_span, @total(to), sources, sizes, lanes)
-  @load(from.register, row_of(lane => sources[lane] +% sizes[lane] -% 1), lanes, memory)
+  @load(from.register, row_of(lane => sources[lane] +% sizes[lane] -% 1), Line {}, lanes, memory)
 }
 
-inline fn Wide.load(edit self, register: Register, addresses: Row, lanes: Lanes, memory: Memory) {
-  @addresses = addresses
-  @log.load(memory, @addresses, lanes, edit @registers[register])
+inline fn Wide.load(
+  edit self,
+  register: Register,
+  addresses: Row,
+  line: Line,
+  lanes: Lanes,
+  memory: Memory,
+) {
+  @lines[register] = @log.load(memory, addresses, line, lanes, edit @registers[register])
 }
 
-inline fn Wide.put(edit self, register: Register, values: Row, lanes: Lanes) {
+inline fn Wide.put(edit self, register: Register, values: Row, line: Line, lanes: Lanes) {
   @registers[register] = blend(lanes, values, @registers[register])
+  @lines[register] = line
+}
+
+inline fn Wide.put_constant(edit self, register: Register, value: u16, lanes: Lanes) {
+  @put(register, [value; lane_count], Line { lanes, start: value }, lanes)
+}
+
+inline fn Wide.total_line(self, a: Operands, lanes: Lanes) -> Line {
+  (first, second) = (@lines[a.first], @lines[a.second])
+  Line {
+    lanes: lanes & first.lanes & second.lanes,
+    start: first.start +% second.start +% a.offset,
+    step: first.step +% second.step,
+  }
+}
+
+inline fn Wide.field_line(self, field: Field, lanes: Lanes) -> Line {
+  (source, plus) = (@lines[field.source], @lines[field.plus])
+  is_straight = (source.step == 0) | ((field.shift == 0) & (field.mask == 0xffff))
+  Line {
+    lanes: if is_straight { lanes & source.lanes & plus.lanes } else { 0 },
+    start: field.value(source.start, plus.start),
+    step: (source.step *% field.factor) +% plus.step,
+  }
 }
 
 inline fn Wide.plus(self, register: Register, offset: u16) -> Row {
@@ -318,57 +391,73 @@ inline fn Wide.jump_apart(
   lanes: Lanes,
   edit run: Run,
 ) {
-  @addresses = @plus(jump.base, jump.offset)
-  @put(jump.link, [jump.return_to; lane_count], lanes)
+  targets = @plus(jump.base, jump.offset)
+  @put_constant(jump.link, jump.return_to, lanes)
   var left = lanes
   while left != 0 {
-    target = @addresses[first_lane(left)]
-    alike = left & lanes_where(lane => @addresses[lane] == target)
+    target = targets[first_lane(left)]
+    alike = left & lanes_where(lane => targets[lane] == target)
     left &= ~alike
     run.effort += 6
     if landings.get(target) is some(landing) and landing.run_length > 0 {
-      @enqueue(landing.block, alike, edit run)
+      @enqueue(run.group_at(landing.block, alike), edit run)
     } else {
       run.give_up(alike)
     }
   }
 }
 
-// A lane that jumps out of the loop has made its last pass.
-inline fn Wide.go_to(edit self, from: BlockId, to: BlockId, lanes: Lanes, edit run: Run) {
-  if run.head <= to <= run.last or not (run.head <= from <= run.last) {
-    @enqueue(to, lanes, edit run)
-  } else if first_lane(lanes) < run.passes {
-    (run.passes, run.resume) = (first_lane(lanes) + 1, to)
-  }
+// A lane that jumps out of the loop has made its last pass, and goes into no group.
+inline fn Run.go_to(edit self, from: BlockId, to: BlockId, lanes: Lanes) -> Group {
+  if @head <= to <= @last or not (@head <= from <= @last) { return @group_at(to, lanes) }
+  if first_lane(lanes) < @passes { (@passes, @resume) = (first_lane(lanes) + 1, to) }
+  Group {}
 }
 
-// A lane that comes back to the top has finished its pass.
-inline fn Wide.enqueue(edit self, block: BlockId, lanes: Lanes, edit run: Run) {
-  if block == run.head { return }
-  turn = block -% run.last -% 1
+// Nor does one that has come back to the top.
+inline fn Run.group_at(self, block: BlockId, lanes: Lanes) -> Group {
+  if block == @head { Group {} } else { Group { lanes, turn: @turn_of(block) } }
+}
+
+inline fn Run.turn_of(self, block: BlockId) -> u16 { block -% @last -% 1 }
+
+inline fn Wide.enqueue(edit self, group: Group, edit run: Run) {
+  if group.lanes == 0 { return }
   var at: Int = run.queued
-  while at > 0 and @queue[at - 1].turn < turn { at -= 1 }
-  if at > 0 and @queue[at - 1].turn == turn {
-    @queue[at - 1].lanes |= lanes
+  while at > 0 and @queue[at - 1].turn < group.turn { at -= 1 }
+  if at > 0 and @queue[at - 1].turn == group.turn {
+    @queue[at - 1].lanes |= group.lanes
     return
   }
 
   // No lane is in two groups, so there's room.
-  var moved = Group { turn, lanes }
-  run.queued += 1
-  for edit group in @queue[at..run.queued] { moved = replace(edit group, moved) }
-}
-
-inline fn Wide.next_group(self, edit run: Run) -> (BlockId, Lanes)? {
-  while run.queued > 0 {
-    run.queued -= 1
-    group = @queue[run.queued]
-    lanes = group.lanes & first_lanes(run.passes)
-    if lanes != 0 { return (group.turn +% run.last +% 1, lanes) }
+  var to: Int = run.queued
+  while to > at {
+    @queue[to] = @queue[to - 1]
+    to -= 1
   }
 
-  none
+  @queue[at] = group
+  run.queued += 1
+}
+
+// Returns whichever group's turn it is, of this one and those in the queue. It's empty at the end.
+inline fn Wide.next_group(edit self, ready: Group, edit run: Run) -> Group {
+  var group = Group { ..ready, lanes: ready.lanes & first_lanes(run.passes) }
+  while run.queued > 0 {
+    top = @queue[run.queued - 1]
+    if group.lanes != 0 and group.turn < top.turn { break }
+    run.queued -= 1
+    waiting = top.lanes & first_lanes(run.passes)
+    if group.turn == top.turn {
+      group.lanes |= waiting
+    } else {
+      @enqueue(group, edit run)
+      group = Group { ..top, lanes: waiting }
+    }
+  }
+
+  group
 }
 
 // Leaves the first of these lanes' passes, and all after it, to be run again.
@@ -377,18 +466,15 @@ inline fn Run.give_up(edit self, lanes: Lanes) {
 }
 
 // A guess is right if the pass before ended with it. It only matters for a register that some pass
-// read before setting it, and this returns those.
-inline fn Wide.check_guesses(self, forecast: Forecast, state: State, edit run: Run) -> RegisterSet {
-  var exposed = RegisterSet(0), wrong = Lanes(0)
-  for registers in @exposed { exposed |= registers }
-  each_register(exposed & (run.changed | forecast.moving), register => {
-    step = forecast.steps[register]
-    expected = ramp(state.get(register) +% step, step)
-    wrong |= lanes_where(lane => @registers[register][lane] != expected[lane])
+// read before setting it.
+inline fn Wide.check_guesses(self, forecast: Forecast, state: State, edit run: Run) {
+  each_register(run.exposed & (run.changed | forecast.moving), register => {
+    (line, step) = (@lines[register], forecast.steps[register])
+    start = state.get(register) +% step
+    if line.covers(first_lanes(run.passes)) and line.start == start and line.step == step { return }
+    expected = ramp(start, step)
+    run.give_up(lanes_where(lane => @registers[register][lane] != expected[lane]) <<% 1)
   })
-
-  run.give_up(wrong <<% 1)
-  exposed
 }
 
 // Gives up the passes that wouldn't end within the frame, and returns the length of the rest.
@@ -402,15 +488,9 @@ inline fn Wide.fit_to_fuel(self, fuel: Int, edit run: Run) -> Int {
   length
 }
 
-inline fn Wide.keep_registers(
-  self,
-  run: Run,
-  exposed: RegisterSet,
-  forecast: Forecast,
-  edit state: State,
-) {
+inline fn Wide.keep_registers(self, run: Run, forecast: Forecast, edit state: State) {
   last = run.passes - 1
-  settled = exposed | @defined[last]
+  settled = run.exposed | run.defined
   each_register(run.changed & settled, register => state.put(register, @registers[register][last]))
 
   // The others have what the last pass to set them left, plus what each later pass added to its
@@ -419,14 +499,22 @@ inline fn Wide.keep_registers(
     row = @registers[register]
     var value = state.get(register), adders = first_lanes(run.passes)
     guesses = ramp(value, forecast.steps[register])
-    setters = adders & lanes_where(lane => @defined[lane] & (u16(1) << register) != 0)
+    setters = if run.partly_defined & (u16(1) << register) != 0 {
+      adders & @setters[register]
+    } else {
+      0
+    }
+
     if setters != 0 {
       value = row[last_lane(setters)]
       adders &= ~first_lanes(last_lane(setters) + 1)
     }
 
-    added = rows.total(row_of(lane => row[lane] -% guesses[lane]), adders)
-    state.put(register, value +% u16.wrap(added))
+    if adders != 0 {
+      value = value +% u16.wrap(rows.total(row_of(lane => row[lane] -% guesses[lane]), adders))
+    }
+
+    state.put(register, value)
   })
 }
 
