@@ -3,9 +3,9 @@ import hint
 import ../console/buttons { Buttons }
 import ../console/core { Tone }
 import ../console/memory { Memory, SpanSize }
-import ./blocks { BlockId, Test }
+import ./blocks { BlockId }
 import ./bulk { Bulk, Count }
-import ./ops { Branch, Jump, Layout }
+import ./ops { Branch, Comparison, Jump, Layout }
 import ./steps { Field, Operands, Register, register_count }
 
 // Each holds 16 bits, but a processor reads back a word that it has just stored sooner than a half.
@@ -34,7 +34,7 @@ pub type Stop = block(BlockId) | instruction(u16)
 // Starts at the top of a block whose run the fuel covers, and goes on until it comes to something
 // that it can't do. It also stops at the top of a loop if that block's count in `waits` is 0, and
 // takes 1 from that count each time that it jumps back there.
-pub fn run(
+pub simd fn run(
   layout: Layout,
   bulks: [Bulk],
   start: u16,
@@ -69,12 +69,13 @@ pub fn run(
         volume: u8.wrap(state.get(a.register)),
       }
       :branch(b) => if not cursor.branch(b, state) { break }
+      :compare(b) => if state.passes(b) and not cursor.jump(b.jump) { break }
       :jump(b) => if not cursor.jump(b) { break }
       :enter(block) => if waits[block] == 0 {
         cursor.stopped_at = block
         break
       }
-      :repeat(b) => if state.passes(b.test) and not cursor.repeat(b.jump, edit waits) { break }
+      :repeat(b) => if state.passes(b) and not cursor.repeat(b.jump, edit waits) { break }
       :repeat_always(b) => if not cursor.repeat(b, edit waits) { break }
       :computed(jump) => {
         counter = state.get(jump.base) +% jump.offset
@@ -110,9 +111,13 @@ pub fn run(
         state.sum(a)
         if not cursor.branch(b, state) { break }
       }
+      :sum_compare(a, b) => {
+        state.sum(a)
+        if state.passes(b) and not cursor.jump(b.jump) { break }
+      }
       :sum_repeat(a, b) => {
         state.sum(a)
-        if state.passes(b.test) and not cursor.repeat(b.jump, edit waits) { break }
+        if state.passes(b) and not cursor.repeat(b.jump, edit waits) { break }
       }
       :sum_jump(a, b) => {
         state.sum(a)
@@ -137,6 +142,10 @@ pub fn run(
       :load_branch(a, b) => {
         state.load(a, memory)
         if not cursor.branch(b, state) { break }
+      }
+      :load_compare(a, b) => {
+        state.load(a, memory)
+        if state.passes(b) and not cursor.jump(b.jump) { break }
       }
       :store_sum(a, b) => {
         state.store(a, edit memory)
@@ -186,7 +195,7 @@ data Cursor { at: Int, fuel: Int, stopped_at: BlockId = 0 }
 
 // Each of these returns false if the operations have to stop.
 inline fn Cursor.branch(edit self, branch: Branch, state: State) -> Bool {
-  not state.passes(branch.test) or @jump(branch.jump)
+  state.get(branch.register) -% branch.low > branch.span or @jump(branch.jump)
 }
 
 inline fn Cursor.jump(edit self, jump: Jump) -> Bool {
@@ -207,10 +216,8 @@ inline fn Cursor.repeat(edit self, jump: Jump, edit waits: [u16]) -> Bool {
   true
 }
 
-inline fn State.passes(self, test: Test) -> Bool {
-  // The high half of the difference is only set if it's negative.
-  difference = @registers[test.register] -% u32(@get(test.base) +% test.offset)
-  (difference >> (Int(test.is_ordered) * 16) != 0) != test.is_inverted
+inline fn State.passes(self, test: Comparison) -> Bool {
+  @registers[test.register] -% u32(@get(test.base) +% test.offset) -% test.low <= test.span
 }
 
 pub inline fn State.total(self, operands: Operands) -> u16 {
@@ -226,7 +233,7 @@ inline fn State.sum(edit self, operands: Operands) { @put(operands.register, @to
 inline fn State.field(edit self, field: Field) { @put(field.register, @field_value(field)) }
 
 inline fn State.load(edit self, operands: Operands, memory: Memory) {
-  @put(operands.register, memory.load(@total(operands)))
+  @put(operands.register, memory.load(@get(operands.first) +% operands.offset))
 }
 
 inline fn State.store(self, operands: Operands, edit memory: Memory) {

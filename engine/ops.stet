@@ -1,12 +1,25 @@
 // Lays a program's blocks out as one list of operations. Choosing the next operation costs more
 // than most steps do, so the commonest steps go in pairs.
+import ../console/cartridge { zero_register }
 import ./blocks { Block, BlockId, ComputedJump, Exit, Graph, Test }
 import ./steps { Binary, Field, Operands, Register, RunSize, Step }
 
 // `cost` is what the target's run takes from the frame, less what's left unused of this run.
 pub data Jump { target: u32, cost: i16, block: BlockId }
 
-pub data Branch { jump: Jump, test: Test }
+// Jumps if `register - low`, modulo 2^16, is at most `span`. Any test against a constant is one of
+// these, unless it never holds.
+pub data Branch { jump: Jump, register: Register, low: u16, span: u16 }
+
+// The same for the difference between `register` and base + offset, modulo 2^32.
+pub data Comparison {
+  jump: Jump,
+  register: Register,
+  base: Register,
+  offset: u16,
+  low: u32,
+  span: u32,
+}
 
 pub type Op =
   | sum(Operands)
@@ -20,11 +33,12 @@ pub type Op =
   | input(Register)
   | tone(Operands)
   | branch(Branch)
+  | compare(Comparison)
   | jump(Jump)
   // Comes just before the top of a loop, for what falls into it.
   | enter(BlockId)
   // These two go back to the top of a loop.
-  | repeat(Branch)
+  | repeat(Comparison)
   | repeat_always(Jump)
   | computed(ComputedJump)
   | plain(BlockId)
@@ -35,13 +49,15 @@ pub type Op =
   | sum_store(Operands, Operands)
   | sum_field(Operands, Field)
   | sum_branch(Operands, Branch)
-  | sum_repeat(Operands, Branch)
+  | sum_compare(Operands, Comparison)
+  | sum_repeat(Operands, Comparison)
   | sum_jump(Operands, Jump)
   | load_sum(Operands, Operands)
   | load_load(Operands, Operands)
   | load_store(Operands, Operands)
   | load_field(Operands, Field)
   | load_branch(Operands, Branch)
+  | load_compare(Operands, Comparison)
   | store_sum(Operands, Operands)
   | store_load(Operands, Operands)
   | store_store(Operands, Operands)
@@ -110,15 +126,43 @@ fn exit_op(graph: Graph, id: BlockId, places: [u32]) -> Op? {
   match block.exit {
     :fall_through => none
     :branch(test, target) => {
-      unused = graph.blocks[id + 1].run_length
-      branch = Branch { jump: jump_to(graph, target, places, unused), test }
-      if is_repeat { :repeat(branch) } else { :branch(branch) }
+      jump = jump_to(graph, target, places, unused: graph.blocks[id + 1].run_length)
+      if is_repeat {
+        :repeat(comparison_of(test, jump))
+      } else if branch_of(test, jump) is some(branch) {
+        :branch(branch)
+      } else {
+        :compare(comparison_of(test, jump))
+      }
     }
     :jump(target) if is_repeat => :repeat_always(jump_to(graph, target, places, unused: 0))
     :jump(target) | :call(target) => :jump(jump_to(graph, target, places, unused: 0))
     :computed(jump) => :computed(jump)
     :plain => :plain(id)
   }
+}
+
+fn branch_of(test: Test, jump: Jump) -> Branch? {
+  if test.base != zero_register { return none }
+  (low, span) = match (test.is_ordered, test.is_inverted) {
+    (false, false) => (test.offset +% 1, u16(0xfffe))
+    (false, true) => (test.offset, u16(0))
+    (true, false) => (u16(0), try test.offset.checked_sub(1))
+    (true, true) => (test.offset, 0xffff - test.offset)
+  }
+
+  Branch { jump, register: test.register, low, span }
+}
+
+fn comparison_of(test: Test, jump: Jump) -> Comparison {
+  (low, span) = match (test.is_ordered, test.is_inverted) {
+    (false, false) => (u32(1), u32(0xffff_fffe))
+    (false, true) => (u32(0), u32(0))
+    (true, false) => (u32(0xffff_0000), u32(0xffff))
+    (true, true) => (u32(0), u32(0xffff))
+  }
+
+  Comparison { jump, register: test.register, base: test.base, offset: test.offset, low, span }
 }
 
 fn jump_to(graph: Graph, block: BlockId, places: [u32], unused: u16) -> Jump {
@@ -147,6 +191,7 @@ fn paired(first: Step, second: Op) -> Op? {
     (:sum(a), :store(b)) => :sum_store(a, b)
     (:sum(a), :field(b)) => :sum_field(a, b)
     (:sum(a), :branch(b)) => :sum_branch(a, b)
+    (:sum(a), :compare(b)) => :sum_compare(a, b)
     (:sum(a), :repeat(b)) => :sum_repeat(a, b)
     (:sum(a), :jump(b)) => :sum_jump(a, b)
     (:load(a), :sum(b)) => :load_sum(a, b)
@@ -154,6 +199,7 @@ fn paired(first: Step, second: Op) -> Op? {
     (:load(a), :store(b)) => :load_store(a, b)
     (:load(a), :field(b)) => :load_field(a, b)
     (:load(a), :branch(b)) => :load_branch(a, b)
+    (:load(a), :compare(b)) => :load_compare(a, b)
     (:store(a), :sum(b)) => :store_sum(a, b)
     (:store(a), :load(b)) => :store_load(a, b)
     (:store(a), :store(b)) => :store_store(a, b)

@@ -38,7 +38,7 @@ pub type RunSize = u8 where it >= 3
 pub type Step =
   // first + second + offset
   | sum(Operands)
-  // The byte at first + second + offset.
+  // The byte at first + offset.
   | load(Operands)
   // Stores `register` at first + offset.
   | store(Operands)
@@ -147,7 +147,12 @@ fn after_sum(sum: Operands, next: Step) -> Step? {
       :sum(Operands { ..sum, second, offset: sum.offset +% more.offset })
     }
     :load(address) if address.continues(register) => {
-      :load(Operands { ..sum, offset: sum.offset +% address.offset })
+      offset = sum.offset +% address.offset
+      if has_one_term {
+        :load(Operands { ..sum, offset })
+      } else {
+        :lookup(Field { register, source: sum.first, plus: sum.second, after: offset })
+      }
     }
     :binary(binary, more) if more.continues(register) and has_one_term and sum.offset == 0 => {
       :binary(binary, Operands { ..more, first: sum.first })

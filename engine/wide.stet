@@ -237,7 +237,7 @@ inline fn Wide.run_step(edit self, step: Step, lanes: Lanes, state: State, memor
     :tone(_) => return false
     :load(a) => {
       if not @log.has_room() { return false }
-      @load(a.register, @total(a), @total_line(a, lanes), lanes, memory)
+      @load(a.register, @plus(a.first, a.offset), @plus_line(a.first, a.offset), lanes, memory)
     }
     :lookup(a) => {
       if not @log.has_room() { return false }
@@ -245,7 +245,7 @@ inline fn Wide.run_step(edit self, step: Step, lanes: Lanes, state: State, memor
     }
     :store(a) => {
       if not @log.has_room() { return false }
-      line = Line { ..@lines[a.first], start: @lines[a.first].start +% a.offset }
+      line = @plus_line(a.first, a.offset)
       @log.store(@plus(a.first, a.offset), line, @registers[a.register], lanes)
     }
     :fill(to, size) => {
@@ -328,6 +328,10 @@ inline fn Wide.put(edit self, register: Register, values: Row, line: Line, lanes
 
 inline fn Wide.put_constant(edit self, register: Register, value: u16, lanes: Lanes) {
   @put(register, [value; lane_count], Line { lanes, start: value }, lanes)
+}
+
+inline fn Wide.plus_line(self, register: Register, offset: u16) -> Line {
+  Line { ..@lines[register], start: @lines[register].start +% offset }
 }
 
 inline fn Wide.total_line(self, a: Operands, lanes: Lanes) -> Line {
