@@ -1,7 +1,10 @@
 // Measures how long a game takes to show that a button has changed.
+import parallel
 import ./console/buttons { Button, Buttons }
+import ./console/core { Core }
 import ./console/fork { Fork }
 import ./console/machine { Machine }
+import ./console/memory { every_page, screen_size }
 
 // This is about a quarter of a second. Anything slower is likelier to be an animation than lag.
 pub const default_horizon = 16
@@ -49,43 +52,98 @@ fn LagReport.summary(self, button: Button) -> Text {
   "{low}{longest.with_noun("frame", "frames")} late in {delays.size} of {tried}"
 }
 
+// The moments that are probed at once, each on a core if there's one. Probing them takes about as
+// long as playing on to the next ones, so more would only take memory.
+const moments_at_once = 6
+
 // Plays a recording on a copy of the machine, and probes before its first frame and at each
 // interval.
 pub fn probe_recording(start: Machine, recording: [Buttons], sampling: Sampling) -> List<Probe> {
-  var machine = copy start, probes = List<Probe>()
-  for number, held in recording {
-    if number % sampling.interval == 0 {
-      probes.append(probe_moment(machine, held, sampling.horizon))
-    }
+  if recording.is_empty() { return [] }
+  count = (recording.size - 1) / sampling.interval + 1
+  var probers = List.filled_by(min(count, moments_at_once), _ => Prober.of(start))
+  var scout = Scout { fork: Fork.of(start), first_frame: start.frames_played }
+  var moments = List<SampleMoment>(), coming = List<SampleMoment>(), probes = List<Probe>()
+  probes.reserve(count * Button.all.size)
+  scout.play_on(recording, sampling.interval, edit moments)
+  while not moments.is_empty() {
+    probers.truncate(moments.size)
+    _ = parallel.both_complete(
+      () => scout.play_on(recording, sampling.interval, edit coming),
+      () => probers.parallel_each((at, edit prober) => prober.probe(moments[at], sampling.horizon)),
+    )
 
-    machine.advance(held)
+    for prober in probers { probes.extend(prober.probes) }
+    swap(edit moments, edit coming)
   }
 
   probes
 }
+
+pub fn probe_moment(machine: Machine, held: Buttons, horizon: Size) -> List<Probe> {
+  probe_recording(machine, [held], Sampling { horizon })
+}
+
+// The state before a frame, and the buttons that the recording holds in it.
+data SampleMoment { core: Core, frame: Size, held: Buttons }
+
+// Plays the recording. It has played `played` frames, and its next moment is at `next`.
+type Scout { fork: Fork, first_frame: Size, played: Size = 0, next: Size = 0 }
+
+// Replaces `moments` with the next few, reusing their memory.
+fn Scout.play_on(
+  edit self,
+  recording: [Buttons],
+  interval: Interval,
+  edit moments: List<SampleMoment>,
+) {
+  var found = 0
+  while found < moments_at_once and @next < recording.size {
+    for held in recording[@played..@next] { @fork.advance(held) }
+    (frame, held) = (@first_frame + @next, recording[@next])
+    if edit moments.get(found) is some(moment) {
+      _ = moment.core.resync(@fork.core, every_page)
+      (moment.frame, moment.held) = (frame, held)
+    } else {
+      moments.push(SampleMoment { core: @fork.core, frame, held })
+    }
+
+    found += 1
+    @played = @next
+    @next += min(interval, recording.size - @next)
+  }
+
+  moments.truncate(found)
+}
+
+// It's kept from one moment to the next, so that its engine doesn't have to learn the game again.
+type Prober { fork: Fork, undisturbed: List<u8> = [], probes: List<Probe> = [] }
+
+fn Prober.of(machine: Machine) -> Prober { Prober { fork: Fork.of(machine) } }
 
 // Probes each button, by comparing a future in which it changes with one in which nothing does. So
 // whatever moves by itself is in both, and isn't mistaken for a reaction.
-pub fn probe_moment(machine: Machine, held: Buttons, horizon: Size) -> List<Probe> {
-  var fork = Fork.of(machine), undisturbed = List<List<u8>>(), probes = List<Probe>()
+fn Prober.probe(edit self, moment: SampleMoment, horizon: Size) {
+  SampleMoment { core, frame, held } = moment
+  @undisturbed.clear()
+  @probes.clear()
+  @fork.move_to(core)
   for _ in 0..horizon {
-    fork.advance(held)
-    undisturbed.push(fork.picture())
+    @fork.advance(held)
+    @undisturbed.extend(@fork.picture())
   }
 
   for button in Button.all {
-    _ = fork.resync(machine)
-    delay = first_difference(edit fork, held.toggled(button), undisturbed)
-    probes.push(Probe { frame: machine.frames_played, button, is_release: held.has(button), delay })
+    @fork.rewind_to(core)
+    delay = first_difference(edit @fork, held.toggled(button), @undisturbed)
+    @probes.push(Probe { frame, button, is_release: held.has(button), delay })
   }
-
-  probes
 }
 
-fn first_difference(edit fork: Fork, held: Buttons, pictures: [List<u8>]) -> Size? {
-  for delay, picture in pictures {
+fn first_difference(edit fork: Fork, held: Buttons, pictures: [u8]) -> Size? {
+  for delay in 0..pictures.size / screen_size {
     fork.advance(held)
-    if fork.picture() != picture { return delay }
+    if fork.picture() != pictures.chunk(delay, screen_size) { return delay }
   }
 
   none

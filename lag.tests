@@ -60,6 +60,19 @@ fn plain_delay(take first: Machine, held: Buttons, changed: Buttons, horizon: Si
   none
 }
 
+test "a long recording is probed at each moment, in order, just as each would be alone" {
+  (frames, interval) = each((6, 1), (7, 1), (25, 2), (40, 3), (5, Int.max_value()))
+  recording = random_recording(3, frames)
+  var machine = after_holding(random_game(3), Buttons {}, 1), expected = List<Probe>()
+  probes = probe_recording(machine, recording, Sampling { interval, horizon: 4 })
+  for number, held in recording {
+    if number % interval == 0 { expected.append(probe_moment(machine, held, 4)) }
+    machine.advance(held)
+  }
+
+  expect probes == expected
+}
+
 test "probes agree with ordinary play on whole copies" (seed: u32) {
   recording = random_recording(seed, 15)
   var machine = after_holding(random_game(seed), Buttons {}, 2), expected = List<Probe>()

@@ -1,16 +1,15 @@
 // A speculative copy of a machine, which can be rewound to it cheaply.
 //
-// It holds only a core and an engine to run it, so it makes no sound, and it gives out nothing but
-// its picture.
+// It holds only a core and an engine to run it, so it makes no sound and gives out no save.
 import ../engine/engine { Engine }
 import ./buttons { Buttons }
 import ./core { Core, after_frame }
 import ./journal { Journal }
 import ./machine { Machine }
-import ./memory { PageCount, PageFlags, page_count }
+import ./memory { PageCount, PageFlags, every_page, page_count }
 
 // A page is suspect if the fork or its machine has written it since they were last equal.
-pub type Fork { core: Core, engine: Engine, suspect: PageFlags = [false; page_count] }
+pub type Fork { pub readonly core: Core, engine: Engine, suspect: PageFlags = [false; page_count] }
 
 // Whether the two run the same program, and every page in which they differ is suspect.
 pub spec fn Fork.tracks(self, machine: Machine) -> Bool {
@@ -72,6 +71,18 @@ pub fn Fork.resync(edit self, machine: Machine) -> PageCount {
   copied = @core.resync(machine.core, @suspect)
   @suspect = [false; page_count]
   copied
+}
+
+// Makes the fork equal to any core that runs the same program.
+pub fn Fork.move_to(edit self, core: Core) {
+  @suspect = every_page
+  @rewind_to(core)
+}
+
+// The same, for a core that hasn't changed since the fork was last equal to it.
+pub fn Fork.rewind_to(edit self, core: Core) {
+  _ = @core.resync(core, @suspect)
+  @suspect = [false; page_count]
 }
 
 fn add_pages(edit pages: PageFlags, more: PageFlags) {

@@ -16,9 +16,12 @@ pub const save_size = page_size
 pub const screen_start = 0xf800
 pub const screen_width = 64
 pub const screen_height = 32
+pub const screen_size = screen_width * screen_height
 
 // A flag for each page. They're bytes and not bits, so that marking a page is a single store.
 pub type PageFlags = [Bool; page_count]
+
+pub const every_page: PageFlags = [true; page_count]
 
 pub type PageCount = Int where 0 <= it <= page_count
 
