@@ -30,6 +30,13 @@ test "whole games play as they do on the plain interpreter" {
   expect_plain_results(cartridge, random_recording(1, 60))
 }
 
+const styles = embed "../bench/styles/"
+
+test "programs in other styles do too" {
+  (_, source) = styles[each(0..styles.size)]
+  expect_plain_results(assemble(source.utf8_lossy()), random_recording(1, 30))
+}
+
 test "any instructions at all do what they plainly do" (seed: u32) {
   expect_plain_results(assemble(programs.jumble(seed)), random_recording(seed, 3))
 }
