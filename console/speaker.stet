@@ -1,4 +1,5 @@
 // The console's one voice, a square wave.
+import cpu/simd512
 import ./core { Tone }
 
 pub const frames_per_second = 60
@@ -20,6 +21,7 @@ pub fn Speaker.new() -> Speaker { Speaker {} }
 
 // Replaces the samples with those of the next frame.
 pub simd fn Speaker.play(edit self, tone: Tone) {
+  simd512.enable()
   step = u32.wrap((Int(tone.hertz) << 32) / sample_rate)
   level = if tone.hertz == 0 { i16(0) } else { i16(tone.volume) * level_per_volume }
   var phase = @phase

@@ -5,8 +5,8 @@ import hint
 import cpu/simd512
 import ../console/memory { Memory, memory_size }
 import ./rows {
-  Lane, LaneCount, Lanes, Line, Row, blend, each_lane, first_lane, first_lanes, has_lane,
-  lane_count, lanes_where, last_lane, row_of,
+  Lane, LaneCount, Lanes, Line, Row, each_lane, first_lane, first_lanes, has_lane, lane_count,
+  lanes_where, last_lane, merge, row_of,
 }
 
 // A pass that needs more room than this isn't run side by side.
@@ -18,7 +18,6 @@ pub type Log {
 
   // The access that's being made.
   addresses: Row = [0; lane_count],
-  gathered: [u8; lane_count] = [0; lane_count],
 
   // Each access's lowest and highest address, and the low bits that all its addresses share. They
   // rule out most pairs of accesses, 64 at a time.
@@ -83,19 +82,22 @@ pub inline fn Log.load(
   lanes: Lanes,
   edit target: Row,
 ) -> Line {
-  if Access.along(line, lanes) is some(access) and @stored_bases & access.base_bit() == 0 {
-    if access.stride == 0 {
-      @add_regular(access)
-      byte = u16(memory.load(line.start))
-      target = blend(lanes, [byte; lane_count], target)
-      return Line { lanes, start: byte }
+  start = line.start
+  if line.covers(lanes) and @stored_bases & base_bit(start) == 0 {
+    access = Access { lanes, is_regular: true, base: start }
+    if line.step == 1 and start <= memory_size - lane_count {
+      (low, high) = (start + u16(first_lane(lanes)), start + u16(last_lane(lanes)))
+      @add(Access { ..access, stride: 1 }, low, high, 0)
+      window = memory.bytes.value[start..Int(start) + lane_count]
+      merge(edit target, lanes, row_of(lane => window[lane]))
+      return Line {}
     }
 
-    if access.is_in_a_row(1) {
-      @add_regular(access)
-      window = memory.bytes.value[access.base..access.base + lane_count]
-      target = blend(lanes, row_of(lane => window[lane]), target)
-      return Line {}
+    if line.step == 0 {
+      @add(access, start, start, 0xffff)
+      byte = u16(memory.load(start))
+      merge(edit target, lanes, [byte; lane_count])
+      return Line { lanes, start: byte }
     }
   }
 
@@ -110,27 +112,32 @@ simd fn Log.gather(edit self, memory: Memory, line: Line, lanes: Lanes, edit tar
   at = @count
   @note(line, lanes, is_store: false)
   (low, high, count) = (@lows[at], @highs[at], lanes.count_ones())
-  (first, last) = (first_lane(lanes), last_lane(lanes))
+  last = last_lane(lanes)
   bytes = memory.bytes.value
   if high - low < 12 * count {
-    target = blend(lanes, look_up(bytes, @addresses, low, high), target)
+    merge(edit target, lanes, look_up(bytes, @addresses, low, high))
     @effort += 2 + (high - low) / 64
-  } else if 2 * count > last - first + 8 {
+  } else if count > 8 + last / 4 {
     // Any address can be read, so it's quicker not to skip the other lanes.
-    for group in first / 8..=last / 8 {
-      for lane in 0..8 {
-        @gathered[group * 8 + lane] = bytes[@addresses[group * 8 + lane]]
-      }
+    if last < lane_count / 2 {
+      merge(edit target, lanes, bytes_at(bytes, @addresses, lane_count / 2))
+    } else {
+      merge(edit target, lanes, bytes_at(bytes, @addresses, lane_count))
     }
 
-    target = blend(lanes, row_of(lane => @gathered[lane]), target)
     @effort += 6 + count / 4
   } else {
     each_lane(lanes, lane => { target[lane] = bytes[@addresses[lane]] })
     @effort += 6 + count / 2
   }
 
-  if @stored_bases & @accesses[at].base_bit() != 0 { @forward(at, edit target) }
+  if @stored_bases & base_bit(@accesses[at].base) != 0 { @forward(at, edit target) }
+}
+
+inline fn bytes_at(bytes: [u8; memory_size], addresses: Row, count: LaneCount) -> Row {
+  var found = [u8(0); lane_count]
+  for lane in 0..count { found[lane] = bytes[addresses[lane]] }
+  row_of(lane => found[lane])
 }
 
 // Picks the bytes out of each 64 in turn, which is quicker than loading each if they're close.
@@ -157,7 +164,7 @@ simd fn Log.forward(edit self, load: Int, edit target: Row) {
   for store in @stores[..@store_count] {
     if @accesses[store.access].has_addresses_of(@accesses[load]) {
       lanes = store.lanes & @accesses[load].lanes
-      target = blend(lanes, row_of(lane => store.values[lane] & 0xff), target)
+      merge(edit target, lanes, row_of(lane => store.values[lane] & 0xff))
       @accesses[load].forwarded |= lanes
     }
   }
@@ -243,7 +250,7 @@ inline fn Log.add_regular(edit self, access: Access) {
   other_end = u16.wrap(access.base + access.stride * last_lane(access.lanes))
   spacing = if one_end == other_end { u16(0) } else { u16.wrap(access.stride) }
   @add(access, min(one_end, other_end), max(one_end, other_end), ~spacing & (spacing -% 1))
-  if access.is_store { @stored_bases |= access.base_bit() }
+  if access.is_store { @stored_bases |= base_bit(access.base) }
 }
 
 inline fn Log.add(edit self, access: Access, low: u16, high: u16, shared_bits: u16) {
@@ -261,7 +268,7 @@ inline fn Access.has_addresses_of(self, other: Access) -> Bool {
   @is_regular and other.is_regular and @base == other.base and @stride == other.stride
 }
 
-inline fn Access.base_bit(self) -> u64 { u64(1) << ((u32.wrap(@base) *% 0x9e37_79b1) >> 26) }
+inline fn base_bit(base: i32) -> u64 { u64(1) << ((u32.wrap(base) *% 0x9e37_79b1) >> 26) }
 
 // Returns lanes that may have loaded a byte which had been stored to by then. Those below the first
 // of them are certainly right.

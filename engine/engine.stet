@@ -9,7 +9,6 @@ import ./blocks { Block, BlockId, Graph }
 import ./narrow { State }
 import ./ops { Layout }
 import ./pacing { Pacer }
-import ./rows { lane_count }
 import ./wide { Wide }
 
 // Every copy of a console shares this.
@@ -124,13 +123,9 @@ fn Engine.run_loop(edit self, id: u16, edit state: State, edit memory: Memory) -
   the_loop = graph.loops[id]
   edit pacer = @pacers[id]
   edit wait = @waits[the_loop.head]
+  test = if graph.blocks[the_loop.last].exit is :branch(found, _) { some(found) } else { none }
   loop {
-    plan = pacer.plan(@frame, state, forecast => match graph.blocks[the_loop.last].exit {
-      :branch(test, _) => wide.passes_left(test, forecast, state)
-      else => lane_count
-    })
-
-    match plan {
+    match pacer.plan(@frame, state, test) {
       :wait(passes) => {
         wait = passes
         return the_loop.head

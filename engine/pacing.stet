@@ -1,6 +1,7 @@
 // Decides which loops to run side by side, by trying each and keeping count of what that gains.
 // These choices only change how long a frame takes.
 import ../console/cartridge { register_count }
+import ./blocks { Test }
 import ./narrow { State }
 import ./rows { LaneCount, lane_count }
 import ./wide { Forecast }
@@ -16,6 +17,8 @@ pub type Pacer {
   pub readonly forecast: Forecast = Forecast {},
   pass_length: Int = 1,
   stage: Stage = :new,
+  last_gap: u16? = none,
+  last_passes: LaneCount = 0,
   credit: Int = 0,
   rest: u16 = first_rest,
 }
@@ -32,18 +35,23 @@ pub type Plan =
 
 pub fn Pacer.new() -> Pacer { Pacer {} }
 
-// This is asked at the top of the loop. `passes_left` guesses that number from a forecast.
-pub inline fn Pacer.plan(
-  edit self,
-  frame: Int,
-  state: State,
-  passes_left: fn(Forecast) -> LaneCount,
-) -> Plan {
+// This is asked at the top of the loop. `test` is the one at its bottom, if it has one.
+pub inline fn Pacer.plan(edit self, frame: Int, state: State, test: Test?) -> Plan {
   if @stage is not :ready and @watch(frame, state) is some(wait) { return :wait(wait) }
-  var passes = passes_left(@forecast)
+  var passes = if test is some(found) { @passes_left(found, state) } else { lane_count }
   if passes * @pass_length > state.fuel { passes = state.fuel / @pass_length }
   if passes >= 4 and passes * @pass_length * @forecast.rate >= 100 * 256 { return :run(passes) }
   :wait(max(@score(-15), u16(max(passes - 1, 0))))
+}
+
+// An inner loop mostly has as far to go as it did last time.
+inline fn Pacer.passes_left(edit self, test: Test, state: State) -> LaneCount {
+  gap = state.get(test.base) -% state.get(test.register)
+  if @last_gap != gap {
+    (@last_gap, @last_passes) = (gap, wide.passes_left(test, @forecast, state))
+  }
+
+  @last_passes
 }
 
 // Returns the passes to wait, or none once there's a forecast.
@@ -64,7 +72,7 @@ fn Pacer.watch(edit self, frame: Int, state: State) -> u16? {
     if forecast.steps[register] != 0 { forecast.moving |= u16(1) << register }
   }
 
-  (@forecast, @pass_length, @stage) = (forecast, length, :ready)
+  (@forecast, @pass_length, @stage, @last_gap) = (forecast, length, :ready, none)
   none
 }
 

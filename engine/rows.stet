@@ -43,6 +43,12 @@ pub inline fn blend(lanes: Lanes, chosen: Row, other: Row) -> Row {
   row_of(lane => if has_lane(lanes, lane) { chosen[lane] } else { other[lane] })
 }
 
+pub inline fn merge(edit row: Row, lanes: Lanes, chosen: Row) {
+  for lane in 0..lane_count {
+    row[lane] = if has_lane(lanes, lane) { chosen[lane] } else { row[lane] }
+  }
+}
+
 pub inline fn lowest(row: Row, lanes: Lanes) -> u16 {
   var least = u16(0xffff)
   for value in blend(lanes, row, [0xffff; lane_count]) { least = min(least, value) }

@@ -14,7 +14,7 @@ import ./narrow { State }
 import ./ops { Landing }
 import ./rows {
   LaneCount, Lanes, Line, Row, blend, each_lane, first_lane, first_lanes, lane_count, lanes_where,
-  last_lane, ramp, row_of,
+  last_lane, merge, ramp, row_of,
 }
 import ./steps { Binary, Field, Operands, Register, Step }
 
@@ -221,7 +221,8 @@ inline fn Wide.count(edit self, block: Block, lanes: Lanes, edit run: Run) {
 
 // A length that reaches the top of its range is far more than a frame has, so it's never kept.
 inline fn Wide.add_lengths(edit self, more: Row, lanes: Lanes) {
-  @lengths = blend(lanes, row_of(lane => @lengths[lane].saturating_add(more[lane])), @lengths)
+  longer = row_of(lane => @lengths[lane].saturating_add(more[lane]))
+  merge(edit @lengths, lanes, longer)
 }
 
 // Returns false if the step can't be run side by side.
@@ -322,7 +323,7 @@ inline fn Wide.load(
 }
 
 inline fn Wide.put(edit self, register: Register, values: Row, line: Line, lanes: Lanes) {
-  @registers[register] = blend(lanes, values, @registers[register])
+  merge(edit @registers[register], lanes, values)
   @lines[register] = line
 }
 
