@@ -1,10 +1,9 @@
 // Measures how long a game takes to show that a button has changed.
 import parallel
 import ./console/buttons { Button, Buttons }
-import ./console/core { Core }
-import ./console/fork { Fork }
+import ./console/fork { Fork, Snapshot }
 import ./console/machine { Machine }
-import ./console/memory { every_page, screen_size }
+import ./console/memory { screen_size }
 
 // This is about a quarter of a second. Anything slower is likelier to be an animation than lag.
 pub const default_horizon = 16
@@ -52,9 +51,9 @@ fn LagReport.summary(self, button: Button) -> Text {
   "{low}{longest.with_noun("frame", "frames")} late in {delays.size} of {tried}"
 }
 
-// The moments that are probed at once, each on a core if there's one. Probing them takes about as
-// long as playing on to the next ones, so more would only take memory.
-const moments_at_once = 6
+// The moments that are probed at once. Playing on to the next ones takes a core for nearly as long,
+// so this fills four cores, and more would gain little for their memory.
+const moments_at_once = 3
 
 // Plays a recording on a copy of the machine, and probes before its first frame and at each
 // interval.
@@ -70,7 +69,9 @@ pub fn probe_recording(start: Machine, recording: [Buttons], sampling: Sampling)
     probers.truncate(moments.size)
     _ = parallel.both_complete(
       () => scout.play_on(recording, sampling.interval, edit coming),
-      () => probers.parallel_each((at, edit prober) => prober.probe(moments[at], sampling.horizon)),
+      () => probers.parallel_each(
+        (at, edit prober) => prober.probe(start, moments[at], sampling.horizon)
+      ),
     )
 
     for prober in probers { probes.extend(prober.probes) }
@@ -85,7 +86,7 @@ pub fn probe_moment(machine: Machine, held: Buttons, horizon: Size) -> List<Prob
 }
 
 // The state before a frame, and the buttons that the recording holds in it.
-data SampleMoment { core: Core, frame: Size, held: Buttons }
+data SampleMoment { state: Snapshot = Snapshot.new(), frame: Size = 0, held: Buttons = Buttons {} }
 
 // Plays the recording. It has played `played` frames, and its next moment is at `next`.
 type Scout { fork: Fork, first_frame: Size, played: Size = 0, next: Size = 0 }
@@ -100,14 +101,10 @@ fn Scout.play_on(
   var found = 0
   while found < moments_at_once and @next < recording.size {
     for held in recording[@played..@next] { @fork.advance(held) }
-    (frame, held) = (@first_frame + @next, recording[@next])
-    if edit moments.get(found) is some(moment) {
-      _ = moment.core.resync(@fork.core, every_page)
-      (moment.frame, moment.held) = (frame, held)
-    } else {
-      moments.push(SampleMoment { core: @fork.core, frame, held })
-    }
-
+    if found == moments.size { moments.push(SampleMoment {}) }
+    edit moment = moments[found]
+    @fork.save_to(edit moment.state)
+    (moment.frame, moment.held) = (@first_frame + @next, recording[@next])
     found += 1
     @played = @next
     @next += min(interval, recording.size - @next)
@@ -119,22 +116,28 @@ fn Scout.play_on(
 // It's kept from one moment to the next, so that its engine doesn't have to learn the game again.
 type Prober { fork: Fork, undisturbed: List<u8> = [], probes: List<Probe> = [] }
 
-fn Prober.of(machine: Machine) -> Prober { Prober { fork: Fork.of(machine) } }
+// Making room here, and not on each thread as it goes, leaves less memory in use.
+fn Prober.of(machine: Machine) -> Prober {
+  var prober = Prober { fork: Fork.of(machine) }
+  prober.undisturbed.reserve(default_horizon * screen_size)
+  prober.probes.reserve(Button.all.size)
+  prober
+}
 
 // Probes each button, by comparing a future in which it changes with one in which nothing does. So
 // whatever moves by itself is in both, and isn't mistaken for a reaction.
-fn Prober.probe(edit self, moment: SampleMoment, horizon: Size) {
-  SampleMoment { core, frame, held } = moment
+fn Prober.probe(edit self, start: Machine, moment: SampleMoment, horizon: Size) {
+  SampleMoment { state, frame, held } = moment
   @undisturbed.clear()
   @probes.clear()
-  @fork.move_to(core)
+  @fork.load(start, state)
   for _ in 0..horizon {
     @fork.advance(held)
     @undisturbed.extend(@fork.picture())
   }
 
   for button in Button.all {
-    @fork.rewind_to(core)
+    @fork.load(start, state)
     delay = first_difference(edit @fork, held.toggled(button), @undisturbed)
     @probes.push(Probe { frame, button, is_release: held.has(button), delay })
   }

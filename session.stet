@@ -72,7 +72,8 @@ pub fn Session.measure_now(edit self, held: Buttons, horizon: Size = lag.default
 fn Session.add_probes(edit self, take probes: List<Probe>) {
   claim @report.probes == old @report.probes + old probes
 
-  @report.probes.append(probes)
+  // Taking over the first list, which is usually the long one, saves holding it twice.
+  if @report.probes.is_empty() { @report.probes = probes } else { @report.probes.append(probes) }
   lead = choose_lead(@report, @max_lead)
   if lead != @lead { (@lead, @journal) = (lead, Journal.new(lead)) }
 }

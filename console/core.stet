@@ -59,8 +59,8 @@ pub fn Core.resync(edit self, source: Core, suspect: PageFlags) -> PageCount {
   @memory.resync(source.memory, suspect)
 }
 
-// Puts this where a frame left another core, given that the two were equal before it. `packed` has
-// the pages that the frame wrote.
+// Puts this where another core was, given that the two only differ in the `written` pages. `packed`
+// has that core's copies of them.
 pub fn Core.restore(edit self, processor: Processor, written: PageFlags, packed: [u8]) {
   @processor = processor
   @memory.import_written(written, packed)

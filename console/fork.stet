@@ -3,13 +3,13 @@
 // It holds only a core and an engine to run it, so it makes no sound and gives out no save.
 import ../engine/engine { Engine }
 import ./buttons { Buttons }
-import ./core { Core, after_frame }
+import ./core { Core, Processor, after_frame }
 import ./journal { Journal }
 import ./machine { Machine }
-import ./memory { PageCount, PageFlags, every_page, page_count }
+import ./memory { PageCount, PageFlags, page_count }
 
 // A page is suspect if the fork or its machine has written it since they were last equal.
-pub type Fork { pub readonly core: Core, engine: Engine, suspect: PageFlags = [false; page_count] }
+pub type Fork { core: Core, engine: Engine, suspect: PageFlags = [false; page_count] }
 
 // Whether the two run the same program, and every page in which they differ is suspect.
 pub spec fn Fork.tracks(self, machine: Machine) -> Bool {
@@ -73,16 +73,28 @@ pub fn Fork.resync(edit self, machine: Machine) -> PageCount {
   copied
 }
 
-// Makes the fork equal to any core that runs the same program.
-pub fn Fork.move_to(edit self, core: Core) {
-  @suspect = every_page
-  @rewind_to(core)
+// A fork's state, as the pages in which it may differ from its machine. That's usually a small part
+// of memory.
+pub type Snapshot {
+  processor: Processor = Processor {},
+  pages: PageFlags = [false; page_count],
+  packed: List<u8> = [],
 }
 
-// The same, for a core that hasn't changed since the fork was last equal to it.
-pub fn Fork.rewind_to(edit self, core: Core) {
-  _ = @core.resync(core, @suspect)
-  @suspect = [false; page_count]
+pub fn Snapshot.new() -> Snapshot { Snapshot {} }
+
+pub fn Fork.save_to(self, edit snapshot: Snapshot) {
+  (snapshot.processor, snapshot.pages) = (@core.processor, @suspect)
+  snapshot.packed.grow_to(memory.count_pages(@suspect) * memory.page_size, 0)
+  @core.memory.export_pages(@suspect, edit snapshot.packed)
+}
+
+// Goes to a snapshot of any fork of this machine, which mustn't have played since.
+pub fn Fork.load(edit self, machine: Machine, snapshot: Snapshot) {
+  for page in 0..page_count { @suspect[page] = @suspect[page] & (not snapshot.pages[page]) }
+  _ = @core.resync(machine.core, @suspect)
+  @core.restore(snapshot.processor, snapshot.pages, snapshot.packed)
+  @suspect = snapshot.pages
 }
 
 fn add_pages(edit pages: PageFlags, more: PageFlags) {

@@ -41,3 +41,21 @@ test "a resync copies exactly the pages that differ" (seed: u32, steps: List<Ste
     }
   }
 }
+
+test "any fork of a machine can go to another's snapshot" (
+  seed: u32,
+  first: List<Buttons>,
+  second: List<Buttons>,
+) {
+  machine = random_game(seed)
+  var saver = Fork.of(machine), loader = Fork.of(machine), snapshot = Snapshot.new()
+  for buttons in first { saver.advance(buttons) }
+  for buttons in second { loader.advance(buttons) }
+  saver.save_to(edit snapshot)
+  loader.load(machine, snapshot)
+  expect loader.core.processor == saver.core.processor
+  expect loader.core.memory.bytes == saver.core.memory.bytes
+
+  _ = loader.resync(machine)
+  expect loader.core == machine.core
+}

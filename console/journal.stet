@@ -1,7 +1,7 @@
 // What the fork's latest frames did. When a guess turns out right, the true machine has just the
 // same frame to play, so it takes the result from here and doesn't run the instructions again.
 import ./core { Core, Ending, Processor }
-import ./memory { PageFlags, page_count, page_size }
+import ./memory { PageFlags, count_pages, page_count, page_size }
 
 // The journal's room, which its frames share equally. Room that's never used is never touched, and
 // a frame that writes more than its share is simply run again.
@@ -36,11 +36,12 @@ pub fn Journal.new(frames: Size) -> Journal {
 pub fn Journal.record(edit self, core: Core, ending: Ending) {
   if @entries.is_empty() { return }
   share = @pages_per_frame * page_size
-  does_fit = core.memory.export_written(edit @pages.chunk(@oldest, share))
-  @entries[@oldest] = if does_fit {
-    Entry { processor: core.processor, written: core.memory.written, ending }
+  written = core.memory.written
+  if count_pages(written) <= @pages_per_frame {
+    core.memory.export_pages(written, edit @pages.chunk(@oldest, share))
+    @entries[@oldest] = Entry { processor: core.processor, written, ending }
   } else {
-    none
+    @entries[@oldest] = none
   }
 
   @oldest = if @oldest + 1 == @entries.size { 0 } else { @oldest + 1 }

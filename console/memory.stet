@@ -21,8 +21,6 @@ pub const screen_size = screen_width * screen_height
 // A flag for each page. They're bytes and not bits, so that marking a page is a single store.
 pub type PageFlags = [Bool; page_count]
 
-pub const every_page: PageFlags = [true; page_count]
-
 pub type PageCount = Int where 0 <= it <= page_count
 
 pub type SpanSize = Int where 1 <= it <= memory_size
@@ -139,20 +137,17 @@ inline fn Memory.mark_span(edit self, start: u16, count: SpanSize) {
 
 pub fn Memory.forget_writes(edit self) { @written = [false; page_count] }
 
-// Copies the written pages into `packed`, one after another. Returns false if they don't fit.
-pub simd fn Memory.export_written(self, edit packed: [u8]) -> Bool {
+// Copies these pages into `packed`, one after another.
+pub simd fn Memory.export_pages(self, pages: PageFlags, edit packed: [u8]) {
   simd512.enable()
-  if count_pages(@written) * page_size > packed.size { return false }
   var at = 0
-  each_page(@written, start => {
+  each_page(pages, start => {
     copy_page(edit packed[at..at + page_size], @bytes.value[start..start + page_size])
     at += page_size
   })
-
-  true
 }
 
-// Takes the writes that `export_written` gave out, as those of a new frame.
+// Takes the pages that `export_pages` gave out, as the writes of a new frame.
 pub simd fn Memory.import_written(edit self, written: PageFlags, packed: [u8]) {
   simd512.enable()
   var at = 0
@@ -164,7 +159,7 @@ pub simd fn Memory.import_written(edit self, written: PageFlags, packed: [u8]) {
   @written = written
 }
 
-inline fn count_pages(pages: PageFlags) -> Int {
+pub simd fn count_pages(pages: PageFlags) -> Int {
   var count = 0
   for group in 0..page_count / 64 { count += page_bits(pages, group).count_ones() }
   count
