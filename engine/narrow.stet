@@ -50,10 +50,10 @@ pub simd fn run(
     op = ops[cursor.at]
     cursor.at += 1
     match op {
-      :sum(a) => state.sum(a)
-      :load(a) => state.load(a, memory)
+      :sum(a) => _ = state.sum(a)
+      :load(a) => _ = state.load(a, memory)
       :store(a) => state.store(a, edit memory)
-      :field(a) => state.field(a)
+      :field(a) => _ = state.field(a)
       :lookup(a) => state.put(a.register, memory.load(state.field_value(a)))
       :binary(binary, a) => {
         state.put(a.register, binary.value(state.get(a.first), state.get(a.second) +% a.offset))
@@ -68,14 +68,17 @@ pub simd fn run(
         hertz: state.total(a),
         volume: u8.wrap(state.get(a.register)),
       }
-      :branch(b) => if not cursor.branch(b, state) { break }
-      :compare(b) => if state.passes(b) and not cursor.jump(b.jump) { break }
+      :branch(b) => if not cursor.branch(b, state.get(b.register)) { break }
+      :compare(b) => if state.passes(b, state.get(b.register)) and not cursor.jump(b.jump) { break }
       :jump(b) => if not cursor.jump(b) { break }
       :enter(block) => if waits[block] == 0 {
         cursor.stopped_at = block
         break
       }
-      :repeat(b) => if state.passes(b) and not cursor.repeat(b.jump, edit waits) { break }
+      :repeat(b) => if state.passes(b, state.get(b.register))
+          and not cursor.repeat(b.jump, edit waits) {
+        break
+      }
       :repeat_always(b) => if not cursor.repeat(b, edit waits) { break }
       :computed(jump) => {
         counter = state.get(jump.base) +% jump.offset
@@ -92,68 +95,68 @@ pub simd fn run(
         break
       }
       :sum_sum(a, b) => {
-        state.sum(a)
-        state.sum(b)
+        _ = state.sum(a)
+        _ = state.sum(b)
       }
       :sum_load(a, b) => {
-        state.sum(a)
-        state.load(b, memory)
+        _ = state.sum(a)
+        _ = state.load(b, memory)
       }
       :sum_store(a, b) => {
-        state.sum(a)
+        _ = state.sum(a)
         state.store(b, edit memory)
       }
       :sum_field(a, b) => {
-        state.sum(a)
-        state.field(b)
+        _ = state.sum(a)
+        _ = state.field(b)
       }
       :sum_branch(a, b) => {
-        state.sum(a)
-        if not cursor.branch(b, state) { break }
+        value = state.sum(a)
+        if not cursor.branch(b, value) { break }
       }
       :sum_compare(a, b) => {
-        state.sum(a)
-        if state.passes(b) and not cursor.jump(b.jump) { break }
+        value = state.sum(a)
+        if state.passes(b, value) and not cursor.jump(b.jump) { break }
       }
       :sum_repeat(a, b) => {
-        state.sum(a)
-        if state.passes(b) and not cursor.repeat(b.jump, edit waits) { break }
+        value = state.sum(a)
+        if state.passes(b, value) and not cursor.repeat(b.jump, edit waits) { break }
       }
       :sum_jump(a, b) => {
-        state.sum(a)
+        _ = state.sum(a)
         if not cursor.jump(b) { break }
       }
       :load_sum(a, b) => {
-        state.load(a, memory)
-        state.sum(b)
+        _ = state.load(a, memory)
+        _ = state.sum(b)
       }
       :load_load(a, b) => {
-        state.load(a, memory)
-        state.load(b, memory)
+        _ = state.load(a, memory)
+        _ = state.load(b, memory)
       }
       :load_store(a, b) => {
-        state.load(a, memory)
+        _ = state.load(a, memory)
         state.store(b, edit memory)
       }
       :load_field(a, b) => {
-        state.load(a, memory)
-        state.field(b)
+        _ = state.load(a, memory)
+        _ = state.field(b)
       }
       :load_branch(a, b) => {
-        state.load(a, memory)
-        if not cursor.branch(b, state) { break }
+        value = state.load(a, memory)
+        if not cursor.branch(b, value) { break }
       }
       :load_compare(a, b) => {
-        state.load(a, memory)
-        if state.passes(b) and not cursor.jump(b.jump) { break }
+        value = state.load(a, memory)
+        if state.passes(b, value) and not cursor.jump(b.jump) { break }
       }
       :store_sum(a, b) => {
         state.store(a, edit memory)
-        state.sum(b)
+        _ = state.sum(b)
       }
       :store_load(a, b) => {
         state.store(a, edit memory)
-        state.load(b, memory)
+        _ = state.load(b, memory)
       }
       :store_store(a, b) => {
         state.store(a, edit memory)
@@ -161,27 +164,27 @@ pub simd fn run(
       }
       :store_field(a, b) => {
         state.store(a, edit memory)
-        state.field(b)
+        _ = state.field(b)
       }
       :field_sum(a, b) => {
-        state.field(a)
-        state.sum(b)
+        _ = state.field(a)
+        _ = state.sum(b)
       }
       :field_load(a, b) => {
-        state.field(a)
-        state.load(b, memory)
+        _ = state.field(a)
+        _ = state.load(b, memory)
       }
       :field_store(a, b) => {
-        state.field(a)
+        _ = state.field(a)
         state.store(b, edit memory)
       }
       :field_field(a, b) => {
-        state.field(a)
-        state.field(b)
+        _ = state.field(a)
+        _ = state.field(b)
       }
       :field_branch(a, b) => {
-        state.field(a)
-        if not cursor.branch(b, state) { break }
+        value = state.field(a)
+        if not cursor.branch(b, value) { break }
       }
     }
   }
@@ -194,15 +197,20 @@ pub simd fn run(
 data Cursor { at: Int, fuel: Int, stopped_at: BlockId = 0 }
 
 // Each of these returns false if the operations have to stop.
-inline fn Cursor.branch(edit self, branch: Branch, state: State) -> Bool {
-  state.get(branch.register) -% branch.low > branch.span or @jump(branch.jump)
+inline fn Cursor.branch(edit self, branch: Branch, value: u16) -> Bool {
+  value -% branch.low > branch.span or @jump(branch.jump)
 }
 
 inline fn Cursor.jump(edit self, jump: Jump) -> Bool {
-  (@at, @fuel) = (jump.target, @fuel - jump.cost)
-  if @fuel >= 0 { return true }
-  @stopped_at = jump.block
-  false
+  @fuel -= jump.cost
+  if @fuel < 0 {
+    @stopped_at = jump.block
+    return false
+  }
+
+  // With this last, each jump gets its own copy of the dispatch, which is predicted better.
+  @at = jump.target
+  true
 }
 
 inline fn Cursor.repeat(edit self, jump: Jump, edit waits: [u16]) -> Bool {
@@ -216,8 +224,8 @@ inline fn Cursor.repeat(edit self, jump: Jump, edit waits: [u16]) -> Bool {
   true
 }
 
-inline fn State.passes(self, test: Comparison) -> Bool {
-  @registers[test.register] -% u32(@get(test.base) +% test.offset) -% test.low <= test.span
+inline fn State.passes(self, test: Comparison, value: u16) -> Bool {
+  u32(value) -% u32(@get(test.base) +% test.offset) -% test.low <= test.span
 }
 
 pub inline fn State.total(self, operands: Operands) -> u16 {
@@ -228,12 +236,20 @@ inline fn State.field_value(self, field: Field) -> u16 {
   field.value(@get(field.source), @get(field.plus))
 }
 
-inline fn State.sum(edit self, operands: Operands) { @put(operands.register, @total(operands)) }
+// These three also return the register's new value, for a test that follows.
+inline fn State.sum(edit self, operands: Operands) -> u16 {
+  @keep(operands.register, @total(operands))
+}
 
-inline fn State.field(edit self, field: Field) { @put(field.register, @field_value(field)) }
+inline fn State.field(edit self, field: Field) -> u16 { @keep(field.register, @field_value(field)) }
 
-inline fn State.load(edit self, operands: Operands, memory: Memory) {
-  @put(operands.register, memory.load(@get(operands.first) +% operands.offset))
+inline fn State.load(edit self, operands: Operands, memory: Memory) -> u16 {
+  @keep(operands.register, memory.load(@get(operands.first) +% operands.offset))
+}
+
+inline fn State.keep(edit self, register: Register, value: u16) -> u16 {
+  @put(register, value)
+  value
 }
 
 inline fn State.store(self, operands: Operands, edit memory: Memory) {

@@ -184,22 +184,23 @@ fn single(step: Step) -> Op {
   }
 }
 
+// A test only pairs with the step that sets its register, and takes the value straight from that.
 fn paired(first: Step, second: Op) -> Op? {
   match (first, second) {
     (:sum(a), :sum(b)) => :sum_sum(a, b)
     (:sum(a), :load(b)) => :sum_load(a, b)
     (:sum(a), :store(b)) => :sum_store(a, b)
     (:sum(a), :field(b)) => :sum_field(a, b)
-    (:sum(a), :branch(b)) => :sum_branch(a, b)
-    (:sum(a), :compare(b)) => :sum_compare(a, b)
-    (:sum(a), :repeat(b)) => :sum_repeat(a, b)
+    (:sum(a), :branch(b)) if a.register == b.register => :sum_branch(a, b)
+    (:sum(a), :compare(b)) if a.register == b.register => :sum_compare(a, b)
+    (:sum(a), :repeat(b)) if a.register == b.register => :sum_repeat(a, b)
     (:sum(a), :jump(b)) => :sum_jump(a, b)
     (:load(a), :sum(b)) => :load_sum(a, b)
     (:load(a), :load(b)) => :load_load(a, b)
     (:load(a), :store(b)) => :load_store(a, b)
     (:load(a), :field(b)) => :load_field(a, b)
-    (:load(a), :branch(b)) => :load_branch(a, b)
-    (:load(a), :compare(b)) => :load_compare(a, b)
+    (:load(a), :branch(b)) if a.register == b.register => :load_branch(a, b)
+    (:load(a), :compare(b)) if a.register == b.register => :load_compare(a, b)
     (:store(a), :sum(b)) => :store_sum(a, b)
     (:store(a), :load(b)) => :store_load(a, b)
     (:store(a), :store(b)) => :store_store(a, b)
@@ -208,7 +209,7 @@ fn paired(first: Step, second: Op) -> Op? {
     (:field(a), :load(b)) => :field_load(a, b)
     (:field(a), :store(b)) => :field_store(a, b)
     (:field(a), :field(b)) => :field_field(a, b)
-    (:field(a), :branch(b)) => :field_branch(a, b)
+    (:field(a), :branch(b)) if a.register == b.register => :field_branch(a, b)
     else => none
   }
 }
