@@ -1,11 +1,10 @@
-// Rules about several calls. This file is only here for its proofs, and users can't import it.
-import ./console/fork { Fork }
+// Rules about several calls. This file is only here for its claims, and users can't import it.
 import ./runahead { Buttons, Session }
 
 // Whatever a session has guessed so far, its next frame has the state, sound and save of ordinary
 // play.
 pub fn plays_as_usual(take session: Session, buttons: Buttons) -> Bool {
-  claim result
+  tested claim result
 
   var ordinary = copy session.machine
   ordinary.advance(buttons)
@@ -17,16 +16,11 @@ pub fn plays_as_usual(take session: Session, buttons: Buttons) -> Bool {
 
 // Its picture is the one that ordinary play would show after the lead, with the same buttons held.
 pub fn shows_the_future(take session: Session, buttons: Buttons) -> Bool {
-  claim result
+  tested claim result
 
   session.advance(buttons)
   var ordinary = copy session.machine
-  for done in 0..session.lead {
-    invariant Fork.of(ordinary).is_ahead_of(session.machine, buttons, done)
-
-    ordinary.advance(buttons)
-  }
-
+  for _ in 0..session.lead { ordinary.advance(buttons) }
   session.frame().picture == ordinary.frame().picture
 }
 

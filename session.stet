@@ -28,6 +28,9 @@ pub type Session {
   claim if @report.probes.all(probe => probe.delay is none) { @lead == 0 }
   claim if @max_lead is some(limit) { @lead <= limit }
 
+  // There's only a guess if there was a lead.
+  claim if @guess is some(guess) { guess.frames > 0 }
+
   // No write goes unnoticed, so a resync leaves no trace of a wrong guess.
   tested claim @ahead.tracks(@machine)
   tested claim if @guess is some(guess) {

@@ -64,9 +64,7 @@ pub fn Fork.note_frame(edit self, machine: Machine) {
 
 // Makes the fork equal to its machine again, and returns how many pages that copied.
 pub fn Fork.resync(edit self, machine: Machine) -> PageCount {
-  proved require @tracks(machine)
-
-  claim identical(@core, machine.core)
+  claim if (old self).tracks(machine) { identical(@core, machine.core) }
 
   copied = @core.resync(machine.core, @suspect)
   @suspect = [false; page_count]

@@ -15,7 +15,7 @@ pub type Machine {
   is_saving: Bool,
   pub readonly frames_played: Size,
 }
-  tested claim @engine.is_for(@core.program.value)
+  claim @engine.is_for(@core.program.value)
 
 // What one frame produced.
 pub data Frame {
