@@ -94,15 +94,22 @@ fn Graph.find_loops(edit self) {
   for last in reverse 0..@blocks.size {
     head = @blocks[last].backward_target(last) else continue
     if @blocks[head].loop_id is not none or @blocks[head].exit is :plain { continue }
-    var registers = RegisterSet(0)
-    for block in @blocks[head..last + 1] {
-      registers |= block.usage.read | block.usage.changed
-      if block.exit is :call(_) | :computed(_) { registers = 0xffff }
-    }
-
+    registers = registers_in(@blocks[head..last + 1])
     @blocks[head].loop_id = u16(@loops.size)
     @loops.push(Loop { head, last: u16(last), registers })
   }
+}
+
+// All that a loop may use. A long one is taken to use them all, so that a program with thousands of
+// loops inside each other doesn't take long to translate.
+fn registers_in(blocks: [Block]) -> RegisterSet {
+  if blocks.size > 100 or blocks.any(block => block.exit is :call(_) | :computed(_)) {
+    return 0xffff
+  }
+
+  var registers = RegisterSet(0)
+  for block in blocks { registers |= block.usage.read | block.usage.changed }
+  registers
 }
 
 pub fn Block.backward_target(self, id: Int) -> BlockId? {

@@ -14,6 +14,11 @@ import ./wide { Wide }
 // Every copy of a console shares this.
 data Translation { graph: Graph, layout: Layout }
 
+// Changing over takes time. So if the translation stops again within a few instructions, the plain
+// interpreter gets a good many.
+const short_stay = 32
+const long_stay = 500
+
 pub type Engine {
   translation: Frozen<Translation>,
   wide: Box<Wide>,
@@ -63,8 +68,14 @@ pub fn Engine.run(
   @frame += 1
   var fuel = instructions_per_frame
   loop {
+    before = fuel
     fuel = @run_translated(edit processor, edit memory, buttons, fuel)
-    limit = @plain_stretch(processor.counter, fuel)
+    limit = if 0 < before - fuel < short_stay {
+      min(long_stay, fuel)
+    } else {
+      @plain_stretch(processor.counter, fuel)
+    }
+
     ending = processor.run(program, edit memory, buttons, limit)
     fuel -= limit
     if ending is not :out_of_time or fuel == 0 { return ending }

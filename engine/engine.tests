@@ -60,6 +60,31 @@ test "a loop that fills or copies is found, in each of its usual shapes" {
   expect Translation.of(Core.new(assemble(source)).program.value).graph.bulks.size == 1
 }
 
+test "a loop that only looks like a fill is run as it is" {
+  body = each(
+    "set r4, r1\nadd r4, r2\nadd r4, r3\nstore r3, r4",
+    "store r3, r1\nsub r2, 1",
+    "store r3, r1\nadd r4, 1\nadd r5, 2\nadd r6, 3\nadd r7, 4\nadd r8, 5",
+    "store r3, r1\n" + "add r4, 1\n".repeat(20_000),
+  )
+
+  cartridge = assemble("set r2, 90\nset r3, 7\ntop: {body}\nadd r1, 1\njlt r1, r2, top")
+  expect Translation.of(Core.new(cartridge).program.value).graph.bulks.is_empty()
+  expect_plain_results(cartridge, random_recording(1, 3))
+}
+
+test "a loop of many blocks, and a pass with more loads or stores than the log holds" {
+  kind = each(0..3)
+  lines = List.filled_by(300, at => match kind {
+    0 => "jeq r1, {at % 20}, {2 * at + 2}\nadd r2, r1"
+    1 => "load r0, r1 + {at}\nadd r2, r0 + 1"
+    else => "store r1, r1 + {at * 32}"
+  })
+
+  source = lines.join("\n") + "\nadd r1, 1\njlt r1, 20, 0\nset r1, 0\nwait\njump 0"
+  expect_plain_results(assemble(source), random_recording(1, 4))
+}
+
 test "loops whose passes may depend on each other do what they plainly do" (seed: u32) {
   expect_plain_results(assemble(loops.program(seed)), random_recording(seed, 4))
 }
