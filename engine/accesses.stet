@@ -1,7 +1,6 @@
 // The loads and stores of passes that run side by side, one in each lane. A store is only noted, so
 // every load sees memory as it was before the first pass. Afterward the log tells which lanes
 // that was right for, and makes their stores.
-import hint
 import cpu/simd512
 import ../console/memory { Memory, memory_size }
 import ./rows {
@@ -108,7 +107,6 @@ pub inline fn Log.load(
 
 simd fn Log.gather(edit self, memory: Memory, line: Line, lanes: Lanes, edit target: Row) {
   simd512.enable()
-  hint.no_inline()
   at = @count
   @note(line, lanes, is_store: false)
   (low, high, count) = (@lows[at], @highs[at], lanes.count_ones())
@@ -160,7 +158,6 @@ inline fn look_up(bytes: [u8; memory_size], addresses: Row, low: u16, high: u16)
 // Gives a load the bytes that its own lanes have stored at the same addresses.
 simd fn Log.forward(edit self, load: Int, edit target: Row) {
   simd512.enable()
-  hint.no_inline()
   for store in @stores[..@store_count] {
     if @accesses[store.access].has_addresses_of(@accesses[load]) {
       lanes = store.lanes & @accesses[load].lanes
@@ -183,7 +180,6 @@ pub inline fn Log.store(edit self, addresses: Row, line: Line, values: Row, lane
 
 simd fn Log.note_last_store(edit self, lanes: Lanes) {
   simd512.enable()
-  hint.no_inline()
   @addresses = @stores[@store_count - 1].addresses
   @note(Line {}, lanes, is_store: true)
 }
