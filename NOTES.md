@@ -4,6 +4,7 @@
 - **Which console?** The spec names none, so the package has a small one of its own, with an assembler for its games. It doesn't wrap other emulators.
 - **How is a delay counted?** As the number of pictures that don't yet show the change. A game that reacts in the very frame of the press has a delay of 0, so a lead equal to the delay removes all of the lag and skips none of the reaction.
 - **Who picks the sample moments?** The caller does, as an interval in a recording or by asking during play. Play never samples by itself, since a sample costs far more than two frames.
+- **Must the true machine run each frame's instructions itself?** The spec says "two emulated frames per displayed frame", which is taken as a limit. After a right guess the true machine takes that frame's result from the copy, and still makes the sound and gives out the save itself. `cost.emulated_frames` counts such a frame like any other.
 
 ## Rules that must always hold
 1. Running ahead never changes my game: its memory and its sound are exactly those of ordinary play.
@@ -17,5 +18,5 @@
 - A probe changes one button and keeps it that way. A reaction that needs a tap or two buttons is only found if the recording holds the first part at a sample moment.
 - A session keeps every probe, so once a reaction has been found, its lead can only get shorter. To measure afresh, start a new session from `session.machine`.
 - A new lead takes effect at the next `advance`.
-- Measuring holds 2 KiB for each frame of its horizon, which has no limit.
+- Measuring holds 2 KiB for each frame of its horizon, which has no limit, for each of up to three moments at once. It uses other cores if there are any, and its report is the same without them.
 - Star catcher's score is one byte, and starts again after 255.

@@ -38,20 +38,28 @@ For a fuller example, run `stet build demo/main.stet -o tmp/demo && tmp/demo`.
 | `session.measure_now(held, horizon)` | Measures just the present moment, as you might on entering a new scene. |
 | `session.advance(buttons)` | Plays a frame. |
 | `session.frame()` | Lends that frame's `picture` (64 by 32 bytes, RRRGGGBB), `sound` (800 samples at 48 kHz) and `save` (256 bytes, or none). |
-| `session.report`, `.lead`, `.cost`, `.machine` | Every probe so far, the lead in frames, the work that play has taken, and the true machine. |
+| `session.report`, `.lead`, `.cost`, `.machine` | Every probe so far, the lead in frames, the frames and resyncs that play has taken, and the true machine. |
 
 ## How it works
 
-**Measuring.** At a sample moment the console is forked, and run on with the buttons as they are. It's then run again with each button pressed or released. That probe's delay is the number of pictures that stay the same. The lead is the shortest delay of all, and only covers the scenes that you measured.
+**Measuring.** At a sample moment the console is forked, and run on with the buttons as they are. It's then run again with each button pressed or released. That probe's delay is the number of pictures that stay the same. The lead is the shortest delay of all, and only covers the scenes that you measured. Three moments of a recording are probed at once, on separate cores if there are any.
 
-**Playing.** The copy guesses that the buttons will stay as they are. While they do, each machine runs one frame. When they change, the copy is resynchronized and runs the whole lead again. Both machines mark the pages that they write, and only the marked pages that really differ are copied. A wrong guess can be on the screen until the buttons change, but it's never heard or saved.
+**Playing.** The copy guesses that the buttons will stay as they are. While they do, each machine plays one frame. The copy has already played the true machine's, so the true machine takes the pages that it wrote from a journal, and runs no instructions. When the buttons change, the true machine runs its own frame, and the copy is resynchronized and runs the whole lead again. Both machines mark the pages that they write, and only the marked pages that really differ are copied. A wrong guess can be on the screen until the buttons change, but it's never heard or saved.
 
-bench/main.stet gave these times for a displayed frame, with a lead of 3 and four changes of buttons a second. That comes to 2.13 emulated frames for each one displayed.
+**Running a frame.** console/core.stet has a plain interpreter, which says what each instruction means. Machines get the same results sooner from engine/, which translates the program when the console is switched on. It merges instructions, and does a loop that fills or copies in one go. It runs up to 64 passes of any other loop side by side in vector lanes, and keeps those that turn out not to depend on each other. It learns as it plays which loops are worth that.
 
-| Game | Ordinary play | A session | A new copy run ahead in each frame |
+## Speed
+
+bench/load.stet measures a ten-minute recording and then plays an hour, with four changes of buttons a second. These times are from four cores with AVX-512, and are about a fifth longer with just AVX2. The whole run peaks at 3.2 MB.
+
+| Game | Lead | Measuring | A displayed frame |
 |-|-:|-:|-:|
-| Star catcher | 0.6 µs | 1.2 µs | 3.2 µs |
-| One that uses every instruction and page | 23 µs | 46 µs | 86 µs |
+| Star catcher | 3 | 0.02 s | 0.4 µs |
+| A scrolling tile map | 4 | 0.17 s | 4 µs |
+| 48 colliding sprites | 2 | 0.41 s | 10 µs |
+| A board of Life | 6 | 0.28 s | 8 µs |
+
+A game whose loops can't be run side by side, because each pass needs the one before, takes about 1 ns for each instruction. bench/styles.stet times some of those, and bench/main.stet compares a session with ordinary play and with making a new copy in each frame.
 
 ## Writing a game
 
@@ -92,13 +100,15 @@ games/star_catcher.asm is a whole game.
 ## What's proved
 
 These hold for every game and any buttons, in calls that return (session.stet and proved.stet):
-- The true machine's memory, sound and saves are exactly those of ordinary play, so nothing that was only guessed is saved. Measuring doesn't change the true machine.
+- Measuring doesn't change the true machine.
 - The lead is never more than any delay in the report, or than `max_lead`. It's zero if the report has no reaction.
-- The picture is the one that ordinary play would show after the lead, with the same buttons held.
 - If the buttons and the lead are the same as in the last frame, a frame costs two emulated frames, or one if there's no lead. It never costs more than the lead plus one, and never allocates.
 
 ## What's only tested
 
+- That the true machine's memory, sound and saves are exactly those of ordinary play, so nothing that was only guessed is saved.
+- That the picture is the one that ordinary play would show after the lead, with the same buttons held.
+- That the engine does just what the plain interpreter does. The two are compared on whole games and on random programs.
 - That the report's delays are right. They're compared with whole machines run side by side, on random games.
 - That a resync copies no page that's already equal.
 - What ordinary play does: the instructions, the sound, loading and giving out saves, and the assembler.
