@@ -28,6 +28,12 @@ pub type Session {
   claim if @report.probes.all(probe => probe.delay is none) { @lead == 0 }
   claim if @max_lead is some(limit) { @lead <= limit }
 
+  // It's as long as those rules allow, so it's either the limit or the shortest delay.
+  claim if @report.probes.any(probe => probe.delay is not none) {
+    @max_lead == @lead or @report.probes.any(probe => probe.delay == @lead)
+  }
+  claim every method { @max_lead == old @max_lead }
+
   // There's only a guess if there was a lead.
   claim if @guess is some(guess) { guess.frames > 0 }
 
@@ -53,6 +59,7 @@ pub data Cost {
 // frame of lead, and makes the picture skip as far, so a caller may want to limit it.
 pub fn Session.new(take machine: Machine, max_lead: Size? = none) -> Session {
   claim identical(result.machine, old machine)
+  claim result.max_lead == max_lead and result.report.probes.is_empty()
 
   Session { ahead: Fork.of(machine), machine, max_lead }
 }
@@ -109,7 +116,7 @@ pub fn Session.advance(edit self, buttons: Buttons) {
     @cost.emulated_frames == old @cost.emulated_frames + 2
   }
 
-  claim @lead == old @lead
+  claim @lead == old @lead and @report == old @report
   claim if @lead == 0 { @guess is none } else { @guess == Guess { buttons, frames: @lead } }
   claim never allocates
 
