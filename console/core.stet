@@ -42,6 +42,8 @@ pub fn Core.run_frame(edit self, buttons: Buttons) -> Ending {
 
 // Does just what `run_frame` does, but faster. The engine has to be one for this core's program.
 pub fn Core.run_frame_on(edit self, edit engine: Engine, buttons: Buttons) -> Ending {
+  claim @memory.matches_outside(old @memory, @memory.written)
+
   @memory.forget_writes()
   engine.run(edit @processor, @program.value, edit @memory, buttons)
 }
@@ -74,7 +76,7 @@ pub fn Processor.run(
   buttons: Buttons,
   limit: Int,
 ) -> Ending {
-  claim memory.matches_outside(old memory, memory.written)
+  claim memory.follows(old memory)
 
   var counter = @counter, ending = Ending.out_of_time
   for _ in 0..limit {

@@ -30,17 +30,41 @@ pub type Memory {
   pub readonly written: PageFlags = [false; page_count],
 }
 
+// Whether every change since `earlier` is in a marked page, and no mark has been lost.
+pub spec fn Memory.follows(self, earlier: Memory) -> Bool {
+  opaque
+  @matches_outside(earlier, @written) and has_pages(@written, earlier.written)
+}
+
+pub spec fn has_pages(pages: PageFlags, others: PageFlags) -> Bool {
+  every page in 0..page_count { pages[page] or not others[page] }
+}
+
+proof fn follows_itself(memory: Memory) {
+  about memory.follows(memory)
+  claim memory.follows(memory)
+}
+
+proof fn follows_in_turn(first: Memory, second: Memory, third: Memory) {
+  about second.follows(first), third.follows(second)
+  claim if second.follows(first) and third.follows(second) { third.follows(first) }
+}
+
 pub fn Memory.new() -> Memory { Memory {} }
 
 pub inline fn Memory.load(self, address: u16) -> u8 { @bytes.value[address] }
 
 pub inline fn Memory.store(edit self, address: u16, byte: u8) {
+  claim @follows(old self)
+
   @bytes.value[address] = byte
   @written[address / page_size] = true
 }
 
 // Stores a byte at each of `count` addresses, which wrap around.
 pub inline fn Memory.fill(edit self, to: u16, count: SpanSize, byte: u8) {
+  claim @follows(old self)
+
   if to + count > memory_size {
     for at in 0..count { @store(to +% u16(at), byte) }
     return
@@ -65,6 +89,8 @@ pub inline fn Memory.fill(edit self, to: u16, count: SpanSize, byte: u8) {
 
 // Copies as a loop would, a byte at a time from the lowest, with addresses that wrap around.
 pub inline fn Memory.copy_span(edit self, from: u16, to: u16, count: SpanSize) {
+  claim @follows(old self)
+
   if max(from, to) + count > memory_size or to -% from < count {
     for at in 0..count { @store(to +% u16(at), @load(from +% u16(at))) }
     return
@@ -92,6 +118,7 @@ pub inline fn Memory.copy_span(edit self, from: u16, to: u16, count: SpanSize) {
 // Stores the low byte of `values[at]` at start + at, for each bit `at` of `chosen`.
 pub inline fn Memory.store_row(edit self, start: Int, values: [u16; 64], chosen: u64) {
   require 0 <= start <= memory_size - 64, chosen != 0
+  claim @follows(old self)
 
   var row = [u8(0); 64]
   for at in 0..64 { row[at] = @bytes.value[start + at] }
@@ -106,6 +133,7 @@ pub inline fn Memory.store_row(edit self, start: Int, values: [u16; 64], chosen:
 // The same, at start + 2 * at.
 pub inline fn Memory.store_alternate(edit self, start: Int, values: [u16; 64], chosen: u64) {
   require 0 <= start <= memory_size - 128, chosen != 0
+  claim @follows(old self)
 
   // Starting on an even address lets the store of the other bytes read this one straight back.
   (even, shift) = (start & ~1, (start & 1) * 8)

@@ -338,6 +338,8 @@ inline fn lane_distance(first: Access, second: Access) -> Int? {
 
 // Makes the stores of the first lanes, with the result that they'd have had in order.
 pub simd fn Log.commit(edit self, count: LaneCount, edit memory: Memory) {
+  claim memory.follows(old memory)
+
   simd512.enable()
   stores = @stores[..@store_count]
   var effort = 0
@@ -364,6 +366,8 @@ pub simd fn Log.commit(edit self, count: LaneCount, edit memory: Memory) {
 }
 
 inline fn Store.make(self, lane: Lane, edit memory: Memory) {
+  claim memory.follows(old memory)
+
   (address, value) = (@addresses[lane], @values[lane])
   match @kind {
     :byte => memory.store(address, u8.wrap(value))
@@ -374,6 +378,8 @@ inline fn Store.make(self, lane: Lane, edit memory: Memory) {
 
 // Returns the effort that it took.
 inline fn Store.make_all(self, access: Access, lanes: Lanes, edit memory: Memory) -> Int {
+  claim memory.follows(old memory)
+
   if @kind is not :byte {
     each_lane(lanes, lane => @make(lane, edit memory))
     return 3 * lanes.count_ones()

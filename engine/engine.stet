@@ -65,6 +65,8 @@ pub fn Engine.run(
   edit memory: Memory,
   buttons: Buttons,
 ) -> Ending {
+  claim memory.follows(old memory)
+
   @frame += 1
   var fuel = instructions_per_frame
   loop {
@@ -91,6 +93,8 @@ fn Engine.run_translated(
   buttons: Buttons,
   fuel: Int,
 ) -> Int {
+  claim memory.follows(old memory)
+
   if not @translation.covers(processor.counter, fuel) { return fuel }
   var state = State { tone: processor.tone, buttons, fuel }
   for register in 0..register_count { state.registers[register] = processor.registers[register] }
@@ -102,6 +106,8 @@ fn Engine.run_translated(
 
 // Returns the instruction that it stopped at.
 fn Engine.run_from(edit self, start: u16, edit state: State, edit memory: Memory) -> u16 {
+  claim memory.follows(old memory)
+
   var counter = start
   while @translation.covers(counter, state.fuel) {
     stop = narrow.run(
@@ -130,6 +136,8 @@ fn Engine.run_from(edit self, start: u16, edit state: State, edit memory: Memory
 // Runs as many of a loop's passes side by side as seem worth it, and returns the block to go on
 // from.
 fn Engine.run_loop(edit self, id: u16, edit state: State, edit memory: Memory) -> BlockId {
+  claim memory.follows(old memory)
+
   graph = @translation.graph
   the_loop = graph.loops[id]
   edit pacer = @pacers[id]

@@ -41,6 +41,8 @@ pub simd fn run(
   edit state: State,
   edit memory: Memory,
 ) -> Stop {
+  claim memory.follows(old memory)
+
   ops = layout.ops[..]
   landing = layout.landings[start]
   var cursor = Cursor { at: landing.op, fuel: state.fuel - landing.run_length }
@@ -255,11 +257,15 @@ inline fn State.store(self, operands: Operands, edit memory: Memory) {
 }
 
 fn State.fill(edit self, to: Operands, count: SpanSize, edit memory: Memory) {
+  claim memory.follows(old memory)
+
   memory.fill(@total(to), count, u8.wrap(@get(to.register)))
   @saved += count - 3
 }
 
 fn State.copy_span(edit self, from: Operands, to: Operands, count: SpanSize, edit memory: Memory) {
+  claim memory.follows(old memory)
+
   start = @total(from)
   memory.copy_span(start, @total(to), count)
   @put(from.register, memory.load(start +% u16(count - 1)))
@@ -269,6 +275,8 @@ fn State.copy_span(edit self, from: Operands, to: Operands, count: SpanSize, edi
 // Does all of a loop's passes, and returns what those after the first cost. Returns none, and does
 // nothing, if they can't be counted or the fuel wouldn't cover them.
 fn State.bulk(edit self, bulk: Bulk, fuel: Int, edit memory: Memory) -> Int? {
+  claim memory.follows(old memory)
+
   Count { left, right, test, .. } = bulk.count
   (first_left, first_right) = (@total(left.first_pass), @total(right.first_pass))
   extra = if test.holds(first_left, first_right) {

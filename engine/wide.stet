@@ -98,6 +98,8 @@ pub simd fn Wide.run(
   edit state: State,
   edit memory: Memory,
 ) -> Outcome {
+  claim memory.follows(old memory)
+
   simd512.enable()
   each_register(the_loop.registers, register => {
     line = Line { lanes: ~u64(0), start: state.get(register), step: forecast.steps[register] }
