@@ -3,7 +3,7 @@
 import ../engine/engine { Engine }
 import ./buttons { Buttons }
 import ./cartridge { Cartridge, Program, register_count }
-import ./memory { Memory, PageCount, PageFlags, screen_start }
+import ./memory { Memory, PageCount, PageFlags, packed_size, screen_start }
 
 // A frame ends after this many instructions even if the game hasn't asked it to.
 pub const instructions_per_frame = 20_000
@@ -61,9 +61,28 @@ pub fn Core.resync(edit self, source: Core, suspect: PageFlags) -> PageCount {
   @memory.resync(source.memory, suspect)
 }
 
-// Puts this where another core was, given that the two only differ in the `written` pages. `packed`
-// has that core's copies of them.
+// Whether the two will do the same from here on. They may differ in which pages are marked.
+pub spec fn Core.is_like(self, other: Core) -> Bool {
+  identical(@program, other.program)
+    and @processor == other.processor
+    and @memory.bytes == other.memory.bytes
+}
+
+// Whether the two run the same program, and only differ in these pages and in their processors.
+pub spec fn Core.is_near(self, other: Core, pages: PageFlags) -> Bool {
+  identical(@program, other.program) and @memory.matches_outside(other.memory, pages)
+}
+
+// Puts this where another core was. `packed` has that core's copies of the `written` pages.
 pub fn Core.restore(edit self, processor: Processor, written: PageFlags, packed: [u8]) {
+  proved require packed_size(written) <= packed.size
+  claim @is_near(old self, written) and @memory.written == written and @processor == processor
+  claim every other: Core {
+    if other.is_near(old self, written) and other.memory.is_packed_in(written, packed) {
+      @memory.bytes == other.memory.bytes
+    }
+  }
+
   @processor = processor
   @memory.import_written(written, packed)
 }

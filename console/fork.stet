@@ -12,10 +12,7 @@ import ./memory { PageCount, PageFlags, page_count }
 pub type Fork { core: Core, engine: Engine, suspect: PageFlags = [false; page_count] }
 
 // Whether the two run the same program, and every page in which they differ is suspect.
-pub spec fn Fork.tracks(self, machine: Machine) -> Bool {
-  identical(@core.program, machine.core.program)
-    and @core.memory.matches_outside(machine.core.memory, @suspect)
-}
+pub spec fn Fork.tracks(self, machine: Machine) -> Bool { @core.is_near(machine.core, @suspect) }
 
 // Whether the fork is where the machine will be once it has held these buttons for so many frames.
 pub spec fn Fork.is_ahead_of(self, machine: Machine, buttons: Buttons, frames: Int) -> Bool {
@@ -78,10 +75,22 @@ pub type Snapshot {
   pages: PageFlags = [false; page_count],
   packed: List<u8> = [],
 }
+  claim memory.packed_size(@pages) <= @packed.size
+
+// Whether this has all that differs between the core and the machine.
+pub spec fn Snapshot.holds(self, machine: Machine, core: Core) -> Bool {
+  @processor == core.processor
+    and core.is_near(machine.core, @pages)
+    and core.memory.is_packed_in(@pages, @packed)
+}
 
 pub fn Snapshot.new() -> Snapshot { Snapshot {} }
 
 pub fn Fork.save_to(self, edit snapshot: Snapshot) {
+  claim every machine: Machine {
+    if @tracks(machine) { snapshot.holds(machine, @core) }
+  }
+
   (snapshot.processor, snapshot.pages) = (@core.processor, @suspect)
   snapshot.packed.grow_to(memory.count_pages(@suspect) * memory.page_size, 0)
   @core.memory.export_pages(@suspect, edit snapshot.packed)
@@ -89,6 +98,12 @@ pub fn Fork.save_to(self, edit snapshot: Snapshot) {
 
 // Goes to a snapshot of any fork of this machine, which mustn't have played since.
 pub fn Fork.load(edit self, machine: Machine, snapshot: Snapshot) {
+  claim if (old self).tracks(machine) {
+    @tracks(machine) and every core: Core {
+      if snapshot.holds(machine, core) { @core.is_like(core) }
+    }
+  }
+
   for page in 0..page_count { @suspect[page] = @suspect[page] & (not snapshot.pages[page]) }
   _ = @core.resync(machine.core, @suspect)
   @core.restore(snapshot.processor, snapshot.pages, snapshot.packed)

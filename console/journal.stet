@@ -1,7 +1,7 @@
 // What the fork's latest frames did. When a guess turns out right, the true machine has just the
 // same frame to play, so it takes the result from here and doesn't run the instructions again.
 import ./core { Core, Ending, Processor }
-import ./memory { PageFlags, count_pages, page_count, page_size }
+import ./memory { PageFlags, count_pages, packed_size, page_count, page_size }
 
 // The journal's room, which its frames share equally. Room that's never used is never touched, and
 // a frame that writes more than its share is simply run again.
@@ -15,6 +15,12 @@ pub type Journal {
   // The entries are a ring, so this is both the oldest one and the next to be written.
   oldest: Size = 0,
 }
+  claim @oldest < max(@entries.size, 1) and @entries.size <= total_pages
+  claim @pages_per_frame <= page_count
+    and @pages.size == @entries.size * @pages_per_frame * page_size
+  claim every entry in @entries {
+    if entry is some(kept) { packed_size(kept.written) <= @pages_per_frame * page_size }
+  }
 
 // How a frame left a core. The contents of the written pages are in the frame's share of `pages`.
 pub data Entry { processor: Processor, written: PageFlags, ending: Ending }

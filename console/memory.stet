@@ -165,53 +165,156 @@ inline fn Memory.mark_span(edit self, start: u16, count: SpanSize) {
 
 pub fn Memory.forget_writes(edit self) { @written = [false; page_count] }
 
+// How many of the pages below `end` are flagged.
+pub spec fn pages_below(pages: PageFlags, end: Int) -> Int {
+  require 0 <= end <= page_count
+  claim 0 <= result <= end
+  claim every page in 0..end { not pages[page] or pages_below(pages, page) < result }
+
+  if end == 0 { 0 } else { pages_below(pages, end - 1) + Int(pages[end - 1]) }
+}
+
+pub spec fn packed_size(pages: PageFlags) -> Int { pages_below(pages, page_count) * page_size }
+
+// Where an address's byte is, when the flagged pages are put one after another.
+spec fn packed_at(pages: PageFlags, address: Int) -> Int {
+  require 0 <= address < memory_size
+
+  pages_below(pages, address / page_size) * page_size + address % page_size
+}
+
+// Whether `packed` has this memory's flagged pages.
+pub spec fn Memory.is_packed_in(self, pages: PageFlags, packed: [u8]) -> Bool {
+  opaque
+  packed_size(pages) <= packed.size and every at in 0..memory_size {
+    if pages[at / page_size] { packed[packed_at(pages, at)] == @bytes.value[at] }
+  }
+}
+
 // Copies these pages into `packed`, one after another.
 pub simd fn Memory.export_pages(self, pages: PageFlags, edit packed: [u8]) {
+  proved require packed_size(pages) <= packed.size
+  claim @is_packed_in(pages, packed)
+
   simd512.enable()
-  var at = 0
-  each_page(pages, start => {
+  each_page(pages, (start, at) => {
+    invariant every address in 0..memory_size {
+      if pages[address / page_size] and packed_at(pages, address) < at {
+        packed[packed_at(pages, address)] == @bytes.value[address]
+      }
+    }
+
     copy_page(edit packed[at..at + page_size], @bytes.value[start..start + page_size])
-    at += page_size
   })
 }
 
 // Takes the pages that `export_pages` gave out, as the writes of a new frame.
 pub simd fn Memory.import_written(edit self, written: PageFlags, packed: [u8]) {
+  proved require packed_size(written) <= packed.size
+  claim @written == written
+  claim every at in 0..memory_size {
+    @bytes.value[at]
+      == if written[at / page_size] {
+        packed[packed_at(written, at)]
+      } else {
+        (old self).bytes.value[at]
+      }
+  }
+
   simd512.enable()
-  var at = 0
-  each_page(written, start => {
+  each_page(written, (start, at) => {
+    invariant every address in 0..memory_size {
+      @bytes.value[address]
+        == if written[address / page_size] and packed_at(written, address) < at {
+          packed[packed_at(written, address)]
+        } else {
+          (old self).bytes.value[address]
+        }
+    }
+
     copy_page(edit @bytes.value[start..start + page_size], packed[at..at + page_size])
-    at += page_size
   })
 
   @written = written
 }
 
-pub simd fn count_pages(pages: PageFlags) -> Int {
+pub simd fn count_pages(pages: PageFlags) -> PageCount {
+  claim result == pages_below(pages, page_count)
+
   var count = 0
-  for group in 0..page_count / 64 { count += page_bits(pages, group).count_ones() }
+  for group in 0..page_count / 64 {
+    invariant count == pages_below(pages, group * 64)
+
+    bits = page_bits(pages, group)
+    proof ones_are_pages(pages, group, bits, 64)
+    count += bits.count_ones()
+  }
+
   count
 }
 
-// Calls `visit` with the first address of each flagged page, in order.
-inline fn each_page(pages: PageFlags, visit: fn(Int)) {
+proof fn ones_are_pages(pages: PageFlags, group: Int, bits: u64, end: Int) {
+  require 0 <= group < page_count / 64, 0 <= end <= 64
+  require every bit in 0..64 {
+    has_bit(bits, bit) == (bit < end and pages[group * 64 + bit])
+  }
+
+  decreases end
+  claim pages_below(pages, group * 64 + end) == pages_below(pages, group * 64) + bits.count_ones()
+
+  if end == 0 {
+    prove bits == 0
+  } else {
+    rest = bits & ~(u64(1) <<% (end - 1))
+    prove bits.count_ones() == rest.count_ones() + Int(has_bit(bits, end - 1)) by bits
+    ones_are_pages(pages, group, rest, end - 1)
+  }
+}
+
+// Calls `visit` with the first address of each flagged page, and where that is once they're packed.
+inline fn each_page(pages: PageFlags, visit: fn(Int, Int)) {
+  var at = 0
   for group in 0..page_count / 64 {
+    invariant at == pages_below(pages, group * 64) * page_size
+
     var left = page_bits(pages, group)
+    spec var from = 0
     while left != 0 {
-      visit((group * 64 + masks.first_set_bit(left)) * page_size)
+      invariant 0 <= from <= 64 and at == pages_below(pages, group * 64 + from) * page_size
+      invariant every bit in 0..64 {
+        has_bit(left, bit) == (bit >= from and pages[group * 64 + bit])
+      }
+
+      first = masks.first_set_bit(left)
+      proof skip_pages(pages, group, from, first)
+      visit((group * 64 + first) * page_size, at)
+      at += page_size
+      spec from = first + 1
       left = masks.clear_first_set_bit(left)
     }
+
+    proof skip_pages(pages, group, from, 64)
   }
+}
+
+proof fn skip_pages(pages: PageFlags, group: Int, from: Int, to: Int) {
+  require 0 <= group < page_count / 64, 0 <= from <= to <= 64
+  require every bit in from..to { not pages[group * 64 + bit] }
+  claim pages_below(pages, group * 64 + to) == pages_below(pages, group * 64 + from)
+
+  if from < to { skip_pages(pages, group, from, to - 1) }
 }
 
 inline fn page_bits(pages: PageFlags, group: Int) -> u64 {
   require 0 <= group < page_count / 64
+  claim every bit in 0..64 { has_bit(result, bit) == pages[group * 64 + bit] }
 
   masks.bitmask_x64(page => pages[group * 64 + page])
 }
 
 inline fn copy_page(edit to: [u8], from: [u8]) {
   require to.size == page_size, from.size == page_size
+  claim to == from
 
   for at in 0..page_size { to[at] = from[at] }
 }
@@ -226,6 +329,10 @@ pub spec fn Memory.matches_outside(self, other: Memory, pages: PageFlags) -> Boo
 // Makes this equal to `source`, given that only the suspect pages can differ. Returns how many did.
 pub fn Memory.resync(edit self, source: Memory, suspect: PageFlags) -> PageCount {
   claim if (old self).matches_outside(source, suspect) { self == source }
+  claim every at in 0..memory_size {
+    @bytes.value[at]
+      == if suspect[at / page_size] { source.bytes.value[at] } else { (old self).bytes.value[at] }
+  }
 
   var copied: PageCount = 0
   for page in 0..page_count {
