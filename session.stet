@@ -38,7 +38,7 @@ pub type Session {
   claim if @guess is some(guess) { guess.frames > 0 }
 
   // No write goes unnoticed, so a resync leaves no trace of a wrong guess.
-  tested claim @ahead.tracks(@machine)
+  claim @ahead.tracks(@machine)
   tested claim if @guess is some(guess) {
     @ahead.is_ahead_of(@machine, guess.buttons, guess.frames)
   }
@@ -126,6 +126,7 @@ pub fn Session.advance(edit self, buttons: Buttons) {
   guess = Guess { buttons, frames: @lead }
   if @guess == guess {
     catch_up(edit @machine, @journal, buttons)
+    @ahead.note_frame(@machine)
     @ahead.advance_noting(buttons, edit @journal)
     @cost.emulated_frames += 2
     return

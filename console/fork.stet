@@ -42,26 +42,35 @@ pub fn Fork.of(machine: Machine) -> Fork { Fork { core: machine.core, engine: ma
 pub fn Fork.picture(self) -> [u8] { @core.picture() }
 
 pub fn Fork.advance(edit self, buttons: Buttons) {
+  claim every machine: Machine {
+    if (old self).tracks(machine) { @tracks(machine) }
+  }
+
   _ = @core.run_frame_on(edit @engine, buttons)  // If the game asks to save, the request ends here.
   add_pages(edit @suspect, @core.memory.written)
 }
 
 // Like `advance`, and notes the frame in case the machine comes to play it too.
 pub fn Fork.advance_noting(edit self, buttons: Buttons, edit journal: Journal) {
+  claim every machine: Machine {
+    if (old self).tracks(machine) { @tracks(machine) }
+  }
+
   ending = @core.run_frame_on(edit @engine, buttons)
   journal.record(@core, ending)
   add_pages(edit @suspect, @core.memory.written)
 }
 
-// This has to be called after each frame that the machine plays and the fork didn't, or `resync`
-// would miss its writes.
+// This has to be called after each frame that the machine plays, or `resync` would miss its writes.
 pub fn Fork.note_frame(edit self, machine: Machine) {
   add_pages(edit @suspect, machine.core.memory.written)
 }
 
 // Makes the fork equal to its machine again, and returns how many pages that copied.
 pub fn Fork.resync(edit self, machine: Machine) -> PageCount {
-  claim if (old self).tracks(machine) { identical(@core, machine.core) }
+  proved require @tracks(machine)
+
+  claim identical(@core, machine.core)
 
   copied = @core.resync(machine.core, @suspect)
   @suspect = [false; page_count]

@@ -52,6 +52,7 @@ pub fn Machine.with_save(take cartridge: Cartridge, save: [u8]) -> Machine fails
 
 // Plays one frame with these buttons held.
 pub fn Machine.advance(edit self, buttons: Buttons) {
+  claim @core.is_near(old @core, @core.memory.written)
   tested claim identical(@core, after_frame(old @core, buttons))
 
   @finish_frame(@core.run_frame_on(edit @engine, buttons))
@@ -60,6 +61,8 @@ pub fn Machine.advance(edit self, buttons: Buttons) {
 // Plays the journal's oldest frame, given that it began in the machine's state and with these
 // buttons. It isn't a method, since the package's callers could call that.
 pub fn catch_up(edit machine: Machine, journal: Journal, buttons: Buttons) {
+  claim machine.core.is_near(old machine.core, machine.core.memory.written)
+
   ending = journal.replay_oldest(edit machine.core)
     else machine.core.run_frame_on(edit machine.engine, buttons)
   machine.finish_frame(ending)
