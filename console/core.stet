@@ -2,7 +2,7 @@
 // speaker and nowhere to save, so running one has no effect on anything else.
 import ../engine/engine { Engine }
 import ./buttons { Buttons }
-import ./cartridge { Cartridge, Program, register_count }
+import ./cartridge { Cartridge, Program, register_count, zero_register }
 import ./memory { Memory, PageCount, PageFlags, packed_size, screen_start }
 
 // A frame ends after this many instructions even if the game hasn't asked it to.
@@ -15,7 +15,7 @@ pub data Processor {
   registers: [u16; register_count + 1] = [0; register_count + 1],
   counter: u16 = 0,
   tone: Tone = Tone {},
-}
+} where registers[zero_register] == 0
 
 pub type Core {
   pub readonly program: Frozen<Program>,

@@ -3,6 +3,7 @@
 // that was right for, and makes their stores.
 import cpu/simd512
 import ../console/memory { Memory, memory_size }
+import ./effort { Effort, add_effort }
 import ./rows {
   Lane, LaneCount, Lanes, Line, Row, each_lane, first_lane, first_lanes, has_lane, lane_count,
   lanes_where, last_lane, merge, row_of,
@@ -33,8 +34,8 @@ pub type Log {
   // Whether the stores have to be made a lane at a time, and not each for all its lanes.
   is_order_needed: Bool = false,
 
-  // Roughly how long all this has taken, counted in instructions that are run one at a time.
-  pub readonly effort: Int = 0,
+  // How long all this has taken.
+  pub readonly effort: Effort = 0,
 }
 
 // If it's regular, a lane's address is base + stride * lane, with no wrapping.
@@ -114,7 +115,7 @@ simd fn Log.gather(edit self, memory: Memory, line: Line, lanes: Lanes, edit tar
   bytes = memory.bytes.value
   if high - low < 12 * count {
     merge(edit target, lanes, look_up(bytes, @addresses, low, high))
-    @effort += 2 + (high - low) / 64
+    add_effort(edit @effort, 2 + (high - low) / 64)
   } else if count > 8 + last / 4 {
     // Any address can be read, so it's quicker not to skip the other lanes.
     if last < lane_count / 2 {
@@ -123,10 +124,10 @@ simd fn Log.gather(edit self, memory: Memory, line: Line, lanes: Lanes, edit tar
       merge(edit target, lanes, bytes_at(bytes, @addresses, lane_count))
     }
 
-    @effort += 6 + count / 4
+    add_effort(edit @effort, 6 + count / 4)
   } else {
     each_lane(lanes, lane => { target[lane] = bytes[@addresses[lane]] })
-    @effort += 6 + count / 2
+    add_effort(edit @effort, 6 + count / 2)
   }
 
   if @stored_bases & base_bit(@accesses[at].base) != 0 { @forward(at, edit target) }
@@ -166,7 +167,7 @@ simd fn Log.forward(edit self, load: Int, edit target: Row) {
     }
   }
 
-  @effort += @store_count
+  add_effort(edit @effort, @store_count)
 }
 
 pub inline fn Log.store(edit self, addresses: Row, line: Line, values: Row, lanes: Lanes) {
@@ -228,7 +229,7 @@ inline fn Log.note(edit self, line: Line, lanes: Lanes, is_store: Bool) {
   } else {
     (low, high) = (rows.lowest(@addresses, lanes), rows.highest(@addresses, lanes))
     @add(Access { lanes, is_store }, low, high, 0)
-    @effort += 6
+    add_effort(edit @effort, 6)
   }
 }
 
@@ -270,7 +271,7 @@ inline fn base_bit(base: i32) -> u64 { u64(1) << ((u32.wrap(base) *% 0x9e37_79b1
 // of them are certainly right.
 pub simd fn Log.find_stale_lanes(edit self) -> Lanes {
   simd512.enable()
-  @effort += 3 * @count + 3 * @store_count
+  add_effort(edit @effort, 3 * @count + 3 * @store_count)
   var stale = Lanes(0)
   for index in 0..@store_count {
     at = Int(@stores[index].access)
@@ -283,7 +284,7 @@ pub simd fn Log.find_stale_lanes(edit self) -> Lanes {
           @is_order_needed = is_overtaken(@accesses[at], @accesses[other])
         }
 
-        @effort += 1
+        add_effort(edit @effort, 1)
       })
     }
   }
@@ -351,18 +352,18 @@ pub simd fn Log.commit(edit self, count: LaneCount, edit memory: Memory) {
     }
 
     for store in stores {
-      effort += if store.kind is :byte { count } else { 3 * count }
+      add_effort(edit effort, if store.kind is :byte { count } else { 3 * count })
     }
   } else {
     for store in stores {
       lanes = store.lanes & first_lanes(count)
       if lanes != 0 {
-        effort += store.make_all(@accesses[store.access], lanes, edit memory)
+        add_effort(edit effort, store.make_all(@accesses[store.access], lanes, edit memory))
       }
     }
   }
 
-  @effort += effort
+  add_effort(edit @effort, effort)
 }
 
 inline fn Store.make(self, lane: Lane, edit memory: Memory) {

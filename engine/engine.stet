@@ -28,6 +28,8 @@ pub type Engine {
 
   // For each block that heads a loop, the passes to run one at a time before asking its pacer.
   waits: List<u16>,
+
+  // It's only compared with an earlier value, so it may wrap.
   frame: Int = 0,
 }
 
@@ -67,7 +69,7 @@ pub fn Engine.run(
 ) -> Ending {
   claim memory.follows(old memory)
 
-  @frame += 1
+  @frame = @frame +% 1
   var fuel = instructions_per_frame
   loop {
     before = fuel
@@ -112,7 +114,7 @@ fn Engine.run_from(edit self, start: u16, edit state: State, edit memory: Memory
   while @translation.covers(counter, state.fuel) {
     stop = narrow.run(
       @translation.layout,
-      @translation.graph.bulks,
+      @translation.graph,
       counter,
       edit @waits,
       edit state,
@@ -124,7 +126,6 @@ fn Engine.run_from(edit self, start: u16, edit state: State, edit memory: Memory
     }
 
     Block { start: top, run_length, loop_id, .. } = @translation.graph.blocks[id]
-    state.fuel += run_length
     if run_length > state.fuel { return top }
     resume = @run_loop(loop_id else return top, edit state, edit memory)
     counter = @translation.graph.blocks[resume].start

@@ -10,13 +10,36 @@ import ./programs
 // Plays on an engine and on the plain interpreter, and compares all of their state after each
 // frame.
 pub fn expect_plain_results(cartridge: Cartridge, recording: [Buttons]) {
-  var plain = Core.new(cartridge), fast = copy plain, engine = Engine.new(plain.program.value)
+  core = Core.new(cartridge)
+  expect_same_frames(core, Engine.new(core.program.value), recording)
+}
+
+fn expect_same_frames(take plain: Core, take engine: Engine, recording: [Buttons]) {
+  var fast = copy plain
   for buttons in recording {
     expect fast.run_frame_on(edit engine, buttons) == plain.run_frame(buttons)
     expect fast.processor == plain.processor
     expect fast.memory.written == plain.memory.written
     expect fast.memory.bytes.value[..] == plain.memory.bytes.value[..]
   }
+}
+
+// What an engine has learned, and whatever is left in its scratch space, may only change its speed.
+test "an engine in any state does what the plain interpreter does" (
+  seed: u32,
+  wide: Wide,
+  pacers: [Pacer; 3],
+  waits: [u16; 3],
+  frame: Int,
+  processor: Processor,
+) {
+  source = if seed % 4 == 0 { programs.jumble(seed) } else { loops.program(seed) }
+  var plain = Core.new(assemble(source)), engine = Engine.new(plain.program.value)
+  plain.restore(Processor { ..processor, counter: processor.counter % 40 }, [false; 256], [])
+  (engine.wide, engine.frame) = (Box.of(wide), frame)
+  for at, edit pacer in engine.pacers { pacer = pacers[at % 3] }
+  for at, edit wait in engine.waits { wait = waits[at % 3] % 4 }
+  expect_same_frames(plain, engine, random_recording(seed, 2))
 }
 
 test "whole games play as they do on the plain interpreter" {

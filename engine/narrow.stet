@@ -1,14 +1,17 @@
 // Runs operations one at a time.
 import ../console/buttons { Buttons }
-import ../console/core { Tone }
+import ../console/core { Tone, instructions_per_frame }
 import ../console/memory { Memory, SpanSize }
-import ./blocks { BlockId }
+import ./blocks { BlockId, Graph }
 import ./bulk { Bulk, Count }
+import ./effort { Effort, add_effort }
 import ./ops { Branch, Comparison, Jump, Layout }
 import ./steps { Field, Operands, Register, register_count }
 
 // Each holds 16 bits, but a processor reads back a word that it has just stored sooner than a half.
 pub type Registers = [u32; register_count]
+
+pub type Fuel = Int where 0 <= it <= instructions_per_frame
 
 pub data State {
   registers: Registers = [0; register_count],
@@ -16,11 +19,10 @@ pub data State {
   buttons: Buttons = Buttons {},
 
   // How many more instructions the frame may run.
-  fuel: Int = 0,
+  fuel: Fuel = 0,
 
-  // Roughly the time that fills, copies and passes side by side have saved, counted in
-  // instructions.
-  saved: Int = 0,
+  // What fills, copies and passes side by side have saved.
+  saved: Effort = 0,
 }
 
 pub inline fn State.get(self, register: Register) -> u16 { u16.wrap(@registers[register]) }
@@ -35,7 +37,7 @@ pub type Stop = block(BlockId) | instruction(u16)
 // takes 1 from that count each time that it jumps back there.
 pub simd fn run(
   layout: Layout,
-  bulks: [Bulk],
+  graph: Graph,
   start: u16,
   edit waits: [u16],
   edit state: State,
@@ -43,7 +45,7 @@ pub simd fn run(
 ) -> Stop {
   claim memory.follows(old memory)
 
-  ops = layout.ops[..]
+  (ops, bulks) = (layout.ops[..], graph.bulks[..])
   landing = layout.landings[start]
   var cursor = Cursor { at: landing.op, fuel: state.fuel - landing.run_length }
   loop {
@@ -189,7 +191,7 @@ pub simd fn run(
     }
   }
 
-  state.fuel = cursor.fuel
+  state.fuel = cursor.fuel + graph.blocks[cursor.stopped_at].run_length
   :block(cursor.stopped_at)
 }
 
@@ -260,7 +262,7 @@ fn State.fill(edit self, to: Operands, count: SpanSize, edit memory: Memory) {
   claim memory.follows(old memory)
 
   memory.fill(@total(to), count, u8.wrap(@get(to.register)))
-  @saved += count - 3
+  add_effort(edit @saved, count - 3)
 }
 
 fn State.copy_span(edit self, from: Operands, to: Operands, count: SpanSize, edit memory: Memory) {
@@ -269,7 +271,7 @@ fn State.copy_span(edit self, from: Operands, to: Operands, count: SpanSize, edi
   start = @total(from)
   memory.copy_span(start, @total(to), count)
   @put(from.register, memory.load(start +% u16(count - 1)))
-  @saved += 2 * count - 4
+  add_effort(edit @saved, 2 * count - 4)
 }
 
 // Does all of a loop's passes, and returns what those after the first cost. Returns none, and does
@@ -304,6 +306,6 @@ fn State.bulk(edit self, bulk: Bulk, fuel: Int, edit memory: Memory) -> Int? {
     @put(update.first_pass.register, update.after(extra, @total(update.first_pass)))
   }
 
-  @saved += cost + bulk.length - 10
+  add_effort(edit @saved, cost + bulk.length - 10)
   cost
 }

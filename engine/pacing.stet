@@ -2,7 +2,8 @@
 // These choices only change how long a frame takes.
 import ../console/cartridge { register_count }
 import ./blocks { Test }
-import ./narrow { State }
+import ./effort { Effort }
+import ./narrow { Fuel, State }
 import ./rows { LaneCount, lane_count }
 import ./wide { Forecast }
 
@@ -13,20 +14,23 @@ const max_credit = 2000
 const first_rest = 37
 const longest_rest = 20_011
 
+type Credit = Int where 0 <= it <= max_credit
+type PassLength = Fuel where it >= 1
+
 pub type Pacer {
-  pub readonly forecast: Forecast = Forecast {},
-  pass_length: Int = 1,
+  pub readonly forecast: Forecast = Forecast.still(),
+  pass_length: PassLength = 1,
   stage: Stage = :new,
   last_gap: u16? = none,
   last_passes: LaneCount = 0,
-  credit: Int = 0,
+  credit: Credit = 0,
   rest: u16 = first_rest,
 }
 
 // One pass is watched, to see what it adds to each register.
 type Stage = new | watching(Mark) | ready
 
-data Mark { registers: [u16; register_count], frame: Int, fuel: Int, saved: Int }
+data Mark { registers: [u16; register_count], frame: Int, fuel: Fuel, saved: Effort }
 
 pub type Plan =
   // Run this many passes one at a time, after the present one, before asking again.
@@ -40,7 +44,7 @@ pub inline fn Pacer.plan(edit self, frame: Int, state: State, test: Test?) -> Pl
   if @stage is not :ready and @watch(frame, state) is some(wait) { return :wait(wait) }
   var passes = if test is some(found) { @passes_left(found, state) } else { lane_count }
   if passes * @pass_length > state.fuel { passes = state.fuel / @pass_length }
-  if passes >= 4 and passes * @pass_length * @forecast.rate >= 100 * 256 { return :run(passes) }
+  if passes >= 4 and @forecast.effort_of(passes * @pass_length) >= 100 { return :run(passes) }
   :wait(max(@score(-15), u16(max(passes - 1, 0))))
 }
 
@@ -65,22 +69,23 @@ fn Pacer.watch(edit self, frame: Int, state: State) -> u16? {
 
   // A pass that takes in the end of a frame can't be run side by side.
   if mark.frame != frame { return @start_rest() }
-  length = mark.fuel - state.fuel
-  var forecast = Forecast { rate: max(length - (state.saved - mark.saved), 0) * 256 / length }
+  length = PassLength.of(mark.fuel - state.fuel) else return @start_rest()
+  taken = max(length -% (state.saved -% mark.saved), 0)
+  var steps = [u16(0); register_count]
   for register in 0..register_count {
-    forecast.steps[register] = registers[register] -% mark.registers[register]
-    if forecast.steps[register] != 0 { forecast.moving |= u16(1) << register }
+    steps[register] = registers[register] -% mark.registers[register]
   }
 
-  (@forecast, @pass_length, @stage, @last_gap) = (forecast, length, :ready, none)
+  @forecast = Forecast.new(steps, rate: (taken *% 256) / length)
+  (@pass_length, @stage, @last_gap) = (length, :ready, none)
   none
 }
 
 // Takes what a try gained, and returns the passes to wait before the next.
-pub inline fn Pacer.score(edit self, gain: Int) -> u16 {
-  @credit = min(@credit + gain, max_credit)
+pub inline fn Pacer.score(edit self, gain: Effort) -> u16 {
+  @credit = Credit.of(min(@credit +% gain, max_credit)) else return @start_rest()
   if @credit == max_credit { @rest = first_rest }
-  if @credit < 0 { @start_rest() } else { 0 }
+  0
 }
 
 fn Pacer.start_rest(edit self) -> u16 {

@@ -10,6 +10,7 @@ import ../console/memory { Memory }
 import ./accesses { Log }
 import ./blocks { Block, BlockId, ComputedJump, Graph, Loop, RegisterSet, Test }
 import ./bulk { Bulk }
+import ./effort { Effort, add_effort }
 import ./narrow { State }
 import ./ops { Landing }
 import ./rows {
@@ -19,17 +20,37 @@ import ./rows {
 import ./steps { Binary, Field, Operands, Register, Step }
 
 // What a pass is expected to add to each register, and what its instructions cost one at a time.
-pub data Forecast {
+pub type Forecast {
   steps: [u16; cartridge.register_count] = [0; cartridge.register_count],
   moving: RegisterSet = 0,
 
   // In 256ths of an ordinary instruction's time. It's less if the pass has fills or loops of its
   // own that are already quick.
-  rate: Int = 256,
+  pub readonly rate: Int = 256,
+}
+  // A wrong step is only caught if its register is listed as moving.
+  claim every register, step in @steps { step == 0 or has_bit(@moving, register) }
+
+pub fn Forecast.still() -> Forecast { Forecast {} }
+
+pub fn Forecast.new(steps: [u16; cartridge.register_count], rate: Int) -> Forecast {
+  var moving = RegisterSet(0)
+  for register, step in steps {
+    invariant every done in 0..register { steps[done] == 0 or has_bit(moving, done) }
+
+    if step != 0 { moving |= u16(1) << register }
+  }
+
+  Forecast { steps, moving, rate }
 }
 
-// `gain` is roughly the time that it saved, counted in instructions, and may be negative.
-pub data Outcome { passes: LaneCount, resume: BlockId, gain: Int }
+// How long so many of the loop's instructions take, one pass at a time.
+pub inline fn Forecast.effort_of(self, instructions: Int) -> Effort {
+  (instructions *% @rate) / 256
+}
+
+// `gain` is the time that it saved, and may be negative.
+pub data Outcome { passes: LaneCount, resume: BlockId, gain: Effort }
 
 // Room to work in. Nothing in it matters from one run to the next.
 pub type Wide {
@@ -68,7 +89,7 @@ data Run {
   partly_defined: RegisterSet = 0,
   exposed: RegisterSet = 0,
   instructions: Int = 0,
-  effort: Int = 40,
+  effort: Effort = 40,
 }
 
 // A run is given up once it's this far behind running one pass at a time.
@@ -108,6 +129,7 @@ pub simd fn Wide.run(
   })
 
   @lines[cartridge.zero_register] = Line { lanes: ~u64(0) }
+  @registers[cartridge.zero_register] = [0; lane_count]
   @lengths = [0; lane_count]
   @log.clear()
 
@@ -135,14 +157,14 @@ pub simd fn Wide.run(
     state.fuel -= length
   }
 
-  effort = run.effort + @log.effort
-  state.saved += length - effort
-  gain = length * forecast.rate / 256 - effort
+  effort = run.effort +% @log.effort
+  add_effort(edit state.saved, length -% effort)
+  gain = forecast.effort_of(length) -% effort
   Outcome { passes: run.passes, resume: run.resume, gain }
 }
 
-inline fn Run.is_hopeless(self, log_effort: Int, forecast: Forecast) -> Bool {
-  @effort + log_effort > worst_loss + @instructions * forecast.rate / 256
+inline fn Run.is_hopeless(self, log_effort: Effort, forecast: Forecast) -> Bool {
+  @effort +% log_effort > worst_loss + forecast.effort_of(@instructions)
     or @instructions > 2 * instructions_per_frame
 }
 
@@ -162,7 +184,7 @@ inline fn Wide.run_block(
   if block.bulk is some(bulk) {
     if @run_bulk(graph.bulks[bulk], lanes, memory) is some(instructions) {
       run.instructions += instructions
-      run.effort += 25
+      add_effort(edit run.effort, 25)
       return run.go_to(id, id + 1, lanes)
     }
 
@@ -218,7 +240,7 @@ inline fn Wide.count(edit self, block: Block, lanes: Lanes, edit run: Run) {
   @add_lengths([block.length; lane_count], lanes)
   run.changed |= usage.changed
   run.instructions += block.length * lanes.count_ones()
-  run.effort += 5 + 2 * (block.end_step - block.first_step)
+  add_effort(edit run.effort, 5 + 2 * (block.end_step - block.first_step))
 }
 
 // A length that reaches the top of its range is far more than a frame has, so it's never kept.
@@ -405,7 +427,7 @@ inline fn Wide.jump_apart(
     target = targets[first_lane(left)]
     alike = left & lanes_where(lane => targets[lane] == target)
     left &= ~alike
-    run.effort += 6
+    add_effort(edit run.effort, 6)
     if landings.get(target) is some(landing) and landing.run_length > 0 {
       @enqueue(run.group_at(landing.block, alike), edit run)
     } else {
