@@ -1,6 +1,6 @@
 // The processor and its memory: everything that decides what a game does next. A core has no
 // speaker and nowhere to save, so running one has no effect on anything else.
-import ../engine/engine { Engine }
+import ../engine/engine { Engine, engine_is_exact }
 import ./buttons { Buttons }
 import ./cartridge { Cartridge, Program, register_count, zero_register }
 import ./memory { Memory, PageCount, PageFlags, packed_size, screen_start }
@@ -40,19 +40,26 @@ pub fn Core.run_frame(edit self, buttons: Buttons) -> Ending {
   @processor.run(@program.value, edit @memory, buttons, instructions_per_frame)
 }
 
-// Does just what `run_frame` does, but faster. The engine has to be one for this core's program.
+// Does just what `run_frame` does, but faster.
 pub fn Core.run_frame_on(edit self, edit engine: Engine, buttons: Buttons) -> Ending {
-  claim @memory.matches_outside(old @memory, @memory.written)
+  proved require engine.is_for(@program.value)
+
+  claim engine.is_for(@program.value) and @is_near(old self, @memory.written)
+  claim if engine_is_exact() {
+    identical(self, after_frame(old self, buttons)) and result == ending_of(old self, buttons)
+  }
 
   @memory.forget_writes()
   engine.run(edit @processor, @program.value, edit @memory, buttons)
 }
 
-// This is `run_frame` in a form that a claim can call.
+// These two are `run_frame` in forms that a claim can call.
 pub fn after_frame(take core: Core, buttons: Buttons) -> Core {
   _ = core.run_frame(buttons)
   core
 }
+
+pub fn ending_of(take core: Core, buttons: Buttons) -> Ending { core.run_frame(buttons) }
 
 // Makes this equal to `source`, given that they run the same program and that only the suspect
 // pages can differ. Returns how many pages it copied.

@@ -1,7 +1,7 @@
 // A speculative copy of a machine, which can be rewound to it cheaply.
 //
 // It holds only a core and an engine to run it, so it makes no sound and gives out no save.
-import ../engine/engine { Engine }
+import ../engine/engine { Engine, engine_is_exact }
 import ./buttons { Buttons }
 import ./core { Core, Processor, after_frame }
 import ./journal { Journal }
@@ -10,6 +10,7 @@ import ./memory { PageCount, PageFlags, page_count }
 
 // A page is suspect if the fork or its machine has written it since they were last equal.
 pub type Fork { core: Core, engine: Engine, suspect: PageFlags = [false; page_count] }
+  claim @engine.is_for(@core.program.value)
 
 // Whether the two run the same program, and every page in which they differ is suspect.
 pub spec fn Fork.tracks(self, machine: Machine) -> Bool { @core.is_near(machine.core, @suspect) }
@@ -46,6 +47,8 @@ pub fn Fork.advance(edit self, buttons: Buttons) {
     if (old self).tracks(machine) { @tracks(machine) }
   }
 
+  claim if engine_is_exact() { identical(@core, after_frame(old @core, buttons)) }
+
   _ = @core.run_frame_on(edit @engine, buttons)  // If the game asks to save, the request ends here.
   add_pages(edit @suspect, @core.memory.written)
 }
@@ -55,6 +58,8 @@ pub fn Fork.advance_noting(edit self, buttons: Buttons, edit journal: Journal) {
   claim every machine: Machine {
     if (old self).tracks(machine) { @tracks(machine) }
   }
+
+  claim if engine_is_exact() { identical(@core, after_frame(old @core, buttons)) }
 
   ending = @core.run_frame_on(edit @engine, buttons)
   journal.record(@core, ending)

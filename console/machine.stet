@@ -1,8 +1,8 @@
 // A whole console, as it's used for ordinary play. Only a machine makes sound and gives out saves.
-import ../engine/engine { Engine }
+import ../engine/engine { Engine, engine_is_exact }
 import ./buttons { Buttons }
 import ./cartridge { Cartridge }
-import ./core { Core, Ending, after_frame }
+import ./core { Core, Ending, after_frame, ending_of }
 import ./journal { Journal }
 import ./memory { save_size, save_start }
 import ./speaker { Speaker }
@@ -50,10 +50,18 @@ pub fn Machine.with_save(take cartridge: Cartridge, save: [u8]) -> Machine fails
   Machine.new(cartridge)
 }
 
+// Whether this is `earlier` after one frame of the plain interpreter, with its sound and its save.
+pub spec fn Machine.has_played(self, earlier: Machine, buttons: Buttons) -> Bool {
+  identical(@core, after_frame(earlier.core, buttons))
+    and @speaker == earlier.speaker.after_playing(@core.processor.tone)
+    and @is_saving == (ending_of(earlier.core, buttons) == :asked_to_save)
+    and @frames_played == earlier.frames_played + 1
+}
+
 // Plays one frame with these buttons held.
 pub fn Machine.advance(edit self, buttons: Buttons) {
   claim @core.is_near(old @core, @core.memory.written)
-  tested claim identical(@core, after_frame(old @core, buttons))
+  claim if engine_is_exact() { @has_played(old self, buttons) }
 
   @finish_frame(@core.run_frame_on(edit @engine, buttons))
 }

@@ -32,3 +32,9 @@ pub simd fn Speaker.play(edit self, tone: Tone) {
 
   @phase = phase
 }
+
+// This is `play` in a form that a claim can call.
+pub fn Speaker.after_playing(take self, tone: Tone) -> Speaker {
+  @play(tone)
+  self
+}

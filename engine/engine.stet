@@ -54,6 +54,44 @@ pub spec fn Engine.is_for(self, program: Program) -> Bool {
     and @waits.size == @translation.graph.blocks.size
 }
 
+// The one thing that's left to tests, and that other claims have as their condition. In any state,
+// an engine runs a frame of its program just as the plain interpreter does.
+pub spec fn engine_is_exact() -> Bool {
+  opaque
+  every engine: Engine, processor: Processor, program: Program, memory: Memory, buttons: Buttons {
+    if engine.is_for(program) {
+      engine.result_of(processor, program, memory, buttons)
+        == plain_result(processor, program, memory, buttons)
+    }
+  }
+}
+
+pub data FrameResult { processor: Processor, memory: Memory, ending: Ending }
+
+// These two are `run` in forms that a claim can call.
+pub fn Engine.result_of(
+  take self,
+  take processor: Processor,
+  program: Program,
+  take memory: Memory,
+  buttons: Buttons,
+) -> FrameResult {
+  proved require @is_for(program)
+
+  ending = @run(edit processor, program, edit memory, buttons)
+  FrameResult { processor, memory, ending }
+}
+
+pub fn plain_result(
+  take processor: Processor,
+  program: Program,
+  take memory: Memory,
+  buttons: Buttons,
+) -> FrameResult {
+  ending = processor.run(program, edit memory, buttons, instructions_per_frame)
+  FrameResult { processor, memory, ending }
+}
+
 fn Translation.of(program: Program) -> Translation {
   graph = Graph.of(program)
   Translation { layout: Layout.of(graph), graph }
@@ -67,7 +105,11 @@ pub fn Engine.run(
   edit memory: Memory,
   buttons: Buttons,
 ) -> Ending {
-  claim memory.follows(old memory)
+  proved require @is_for(program)
+
+  claim @is_for(program) and memory.follows(old memory)
+  tested claim FrameResult { processor, memory, ending: result }
+    == plain_result(old processor, program, old memory, buttons)
 
   @frame = @frame +% 1
   var fuel = instructions_per_frame
