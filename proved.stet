@@ -1,10 +1,13 @@
 // Rules about several calls. This file is only here for its claims, and users can't import it.
+import ./console/core { after_frames }
+import ./console/machine { core_of }
+import ./engine/engine { engine_is_exact }
 import ./runahead { Buttons, Session }
 
 // Whatever a session has guessed so far, its next frame has the state, sound and save of ordinary
 // play.
 pub fn plays_as_usual(take session: Session, buttons: Buttons) -> Bool {
-  tested claim result
+  claim if engine_is_exact() { result }
 
   var ordinary = copy session.machine
   ordinary.advance(buttons)
@@ -16,11 +19,18 @@ pub fn plays_as_usual(take session: Session, buttons: Buttons) -> Bool {
 
 // Its picture is the one that ordinary play would show after the lead, with the same buttons held.
 pub fn shows_the_future(take session: Session, buttons: Buttons) -> Bool {
-  tested claim result
+  claim if engine_is_exact() { result }
 
   session.advance(buttons)
   var ordinary = copy session.machine
-  for _ in 0..session.lead { ordinary.advance(buttons) }
+  for done in 0..session.lead {
+    invariant if engine_is_exact() {
+      identical(core_of(ordinary), after_frames(core_of(session.machine), buttons, done))
+    }
+
+    ordinary.advance(buttons)
+  }
+
   session.frame().picture == ordinary.frame().picture
 }
 

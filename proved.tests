@@ -2,7 +2,7 @@ import ./games
 import ./runahead { Machine }
 import ./samples { random_recording }
 
-// No session can be generated, so the claims that are only tested need real ones.
+// The claims suppose that the engine is exact, and this doesn't.
 test "the rules hold after any play" (seed: u32) {
   var session = Session.new(Machine.new(games.star_catcher(3)))
   session.measure_now(Buttons {}, horizon: 4)

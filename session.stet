@@ -2,8 +2,10 @@
 // ahead of it gives the picture.
 import ./console/buttons { Buttons }
 import ./console/fork { Fork }
-import ./console/journal { Journal }
-import ./console/machine { Frame, Machine, catch_up }
+import ./console/core { right_guess }
+import ./console/journal { Journal, oldest_is_next }
+import ./engine/engine { engine_is_exact }
+import ./console/machine { Frame, Machine, catch_up, core_of }
 import ./lag { LagReport, Probe, Sampling }
 
 pub type Session {
@@ -39,8 +41,12 @@ pub type Session {
 
   // No write goes unnoticed, so a resync leaves no trace of a wrong guess.
   claim @ahead.tracks(@machine)
-  tested claim if @guess is some(guess) {
+
+  // The fork is where the guess says, and the journal has the frames that lead there.
+  claim @journal.is_sized_for(@lead)
+  claim if engine_is_exact() and @guess is some(guess) {
     @ahead.is_ahead_of(@machine, guess.buttons, guess.frames)
+      and @journal.ends_with(core_of(@machine), guess.buttons, guess.frames)
   }
 
 // Where the fork is: at the true machine's state after `frames` more frames of these buttons.
@@ -107,6 +113,7 @@ fn choose_lead(report: LagReport, max_lead: Size?) -> Size {
 
 // Plays one frame with these buttons held.
 pub fn Session.advance(edit self, buttons: Buttons) {
+  claim if engine_is_exact() { @machine.has_played(old @machine, buttons) }
   claim @cost.emulated_frames - old @cost.emulated_frames
     == Machine.advance.calls.size + catch_up.calls.size + Fork.advance_noting.calls.size
   claim @cost.emulated_frames - old @cost.emulated_frames <= 1 + @lead
@@ -125,6 +132,11 @@ pub fn Session.advance(edit self, buttons: Buttons) {
   // If the last guess was right, the fork has already played this frame, and needs just one more.
   guess = Guess { buttons, frames: @lead }
   if @guess == guess {
+    proof if engine_is_exact() {
+      oldest_is_next(@journal, core_of(@machine), buttons, @lead)
+      right_guess(core_of(@machine), buttons, @lead - 1)
+    }
+
     catch_up(edit @machine, @journal, buttons)
     @ahead.note_frame(@machine)
     @ahead.advance_noting(buttons, edit @journal)
@@ -143,7 +155,15 @@ pub fn Session.advance(edit self, buttons: Buttons) {
   @cost.pages_copied += @ahead.resync(@machine)
   @cost.resyncs += 1
   @guess = guess
-  for _ in 0..@lead { @ahead.advance_noting(buttons, edit @journal) }
+  for done in 0..@lead {
+    invariant @ahead.tracks(@machine) and @journal.is_sized_for(@lead)
+    invariant if engine_is_exact() {
+      @ahead.is_ahead_of(@machine, buttons, done)
+        and @journal.ends_with(core_of(@machine), buttons, done)
+    }
+
+    @ahead.advance_noting(buttons, edit @journal)
+  }
 }
 
 // Returns the true machine's latest sound and save, with the picture from ahead.

@@ -61,6 +61,24 @@ pub fn after_frame(take core: Core, buttons: Buttons) -> Core {
 
 pub fn ending_of(take core: Core, buttons: Buttons) -> Ending { core.run_frame(buttons) }
 
+pub spec fn after_frames(core: Core, buttons: Buttons, frames: Int) -> Core {
+  if frames <= 0 {
+    core
+  } else {
+    after_frame(after_frames(core, buttons, frames - 1), buttons)
+  }
+}
+
+// A core that plays the frame that was guessed is one frame closer to the same future.
+pub proof fn right_guess(core: Core, buttons: Buttons, frames: Size) {
+  claim identical(
+    after_frames(after_frame(core, buttons), buttons, frames),
+    after_frames(core, buttons, frames + 1),
+  )
+
+  if frames > 0 { right_guess(core, buttons, frames - 1) }
+}
+
 // Makes this equal to `source`, given that they run the same program and that only the suspect
 // pages can differ. Returns how many pages it copied.
 pub fn Core.resync(edit self, source: Core, suspect: PageFlags) -> PageCount {

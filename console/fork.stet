@@ -3,7 +3,7 @@
 // It holds only a core and an engine to run it, so it makes no sound and gives out no save.
 import ../engine/engine { Engine, engine_is_exact }
 import ./buttons { Buttons }
-import ./core { Core, Processor, after_frame }
+import ./core { Core, Processor, after_frame, after_frames }
 import ./journal { Journal }
 import ./machine { Machine }
 import ./memory { PageCount, PageFlags, page_count }
@@ -18,24 +18,6 @@ pub spec fn Fork.tracks(self, machine: Machine) -> Bool { @core.is_near(machine.
 // Whether the fork is where the machine will be once it has held these buttons for so many frames.
 pub spec fn Fork.is_ahead_of(self, machine: Machine, buttons: Buttons, frames: Int) -> Bool {
   identical(@core, after_frames(machine.core, buttons, frames))
-}
-
-spec fn after_frames(core: Core, buttons: Buttons, frames: Int) -> Core {
-  if frames <= 0 {
-    core
-  } else {
-    after_frame(after_frames(core, buttons, frames - 1), buttons)
-  }
-}
-
-// A machine that plays the frame that was guessed is one frame closer to the same future.
-pub proof fn right_guess(machine: Machine, buttons: Buttons, frames: Size) {
-  claim identical(
-    after_frames(after_frame(machine.core, buttons), buttons, frames),
-    after_frames(machine.core, buttons, frames + 1),
-  )
-
-  if frames > 0 { right_guess(machine, buttons, frames - 1) }
 }
 
 pub fn Fork.of(machine: Machine) -> Fork { Fork { core: machine.core, engine: machine.engine } }
@@ -57,6 +39,18 @@ pub fn Fork.advance(edit self, buttons: Buttons) {
 pub fn Fork.advance_noting(edit self, buttons: Buttons, edit journal: Journal) {
   claim every machine: Machine {
     if (old self).tracks(machine) { @tracks(machine) }
+  }
+
+  claim every frames: Size {
+    journal.is_sized_for(frames) == (old journal).is_sized_for(frames)
+  }
+
+  claim every start: Core, done: Size {
+    if engine_is_exact()
+        and identical(old @core, after_frames(start, buttons, done))
+        and (old journal).ends_with(start, buttons, done) {
+      journal.ends_with(start, buttons, done + 1)
+    }
   }
 
   claim if engine_is_exact() { identical(@core, after_frame(old @core, buttons)) }

@@ -17,6 +17,9 @@ pub type Machine {
 }
   claim @engine.is_for(@core.program.value)
 
+// The core, for claims outside this folder.
+pub spec fn core_of(machine: Machine) -> Core { machine.core }
+
 // What one frame produced.
 pub data Frame {
   // A byte for each pixel, row by row from the top, with its bits as RRRGGGBB.
@@ -66,10 +69,13 @@ pub fn Machine.advance(edit self, buttons: Buttons) {
   @finish_frame(@core.run_frame_on(edit @engine, buttons))
 }
 
-// Plays the journal's oldest frame, given that it began in the machine's state and with these
-// buttons. It isn't a method, since the package's callers could call that.
+// Does what `advance` does, by replaying the journal's oldest frame if it was kept. It isn't a
+// method, since the package's callers could call that.
 pub fn catch_up(edit machine: Machine, journal: Journal, buttons: Buttons) {
+  proved require if engine_is_exact() { journal.has_frame(0, machine.core, buttons) }
+
   claim machine.core.is_near(old machine.core, machine.core.memory.written)
+  claim if engine_is_exact() { machine.has_played(old machine, buttons) }
 
   ending = journal.replay_oldest(edit machine.core)
     else machine.core.run_frame_on(edit machine.engine, buttons)
