@@ -1,9 +1,11 @@
 // Measures how long a game takes to show that a button has changed.
 import parallel
 import ./console/buttons { Button, Buttons }
+import ./console/core { Core, after_frames, after_recording }
 import ./console/fork { Fork, Snapshot }
-import ./console/machine { Machine }
+import ./console/machine { Machine, core_of }
 import ./console/memory { screen_size }
+import ./engine/engine { engine_is_exact }
 
 // This is about a quarter of a second. Anything slower is likelier to be an animation than lag.
 pub const default_horizon = 16
@@ -28,6 +30,70 @@ pub data Probe {
 
   // How many pictures stayed the same, or none if they all did.
   delay: Size?,
+}
+
+// What the plain interpreter would show next, after `earlier` other pictures with these buttons.
+pub spec fn picture_after(core: Core, held: Buttons, earlier: Int) -> [u8] {
+  after_frames(core, held, earlier + 1).picture()
+}
+
+// Whether it's the number of pictures that are the same with either set of buttons.
+pub spec fn is_delay(
+  delay: Size?,
+  core: Core,
+  held: Buttons,
+  changed: Buttons,
+  horizon: Size,
+) -> Bool {
+  opaque
+  (every same in 0..(delay else horizon) {
+    picture_after(core, changed, same) == picture_after(core, held, same)
+  })
+    and if delay is some(first) {
+      first < horizon and picture_after(core, changed, first) != picture_after(core, held, first)
+    }
+}
+
+// Whether this is what changing the button shows, after so many frames of the recording.
+spec fn Probe.is_right(
+  self,
+  button: Button,
+  start: Machine,
+  recording: [Buttons],
+  played: Int,
+  horizon: Size,
+) -> Bool {
+  opaque
+  held = recording.get(played) else return false
+  core = after_recording(core_of(start), recording, played)
+  @frame == start.frames_played + played
+    and @button == button
+    and @is_release == held.has(button)
+    and is_delay(@delay, core, held, held.toggled(button), horizon)
+}
+
+// Whether these are right for each button in turn, at each sample moment in turn.
+spec fn are_right(
+  probes: [Probe],
+  start: Machine,
+  recording: [Buttons],
+  sampling: Sampling,
+) -> Bool {
+  every at, probe in probes {
+    played = at / Button.all.size * sampling.interval
+    probe.is_right(Button.all[at % Button.all.size], start, recording, played, sampling.horizon)
+  }
+}
+
+// Whether these are right, and none is missing.
+pub spec fn are_probes_of(
+  probes: [Probe],
+  start: Machine,
+  recording: [Buttons],
+  sampling: Sampling,
+) -> Bool {
+  probes.size == recording.size.ceil_div(sampling.interval) * Button.all.size
+    and are_right(probes, start, recording, sampling)
 }
 
 pub data LagReport { probes: List<Probe> = [] }
@@ -58,63 +124,183 @@ const moments_at_once = 3
 // Plays a recording on a copy of the machine, and probes before its first frame and at each
 // interval.
 pub fn probe_recording(start: Machine, recording: [Buttons], sampling: Sampling) -> List<Probe> {
+  claim if engine_is_exact() { are_probes_of(result, start, recording, sampling) }
+
   if recording.is_empty() { return [] }
-  count = (recording.size - 1) / sampling.interval + 1
+  Sampling { interval, horizon } = sampling
+  count = (recording.size - 1) / interval + 1
   var probers = List.filled_by(min(count, moments_at_once), _ => Prober.of(start))
-  var scout = Scout { fork: Fork.of(start), first_frame: start.frames_played }
+  var scout = Scout { fork: Fork.of(start) }
   var moments = List<SampleMoment>(), coming = List<SampleMoment>(), probes = List<Probe>()
   probes.reserve(count * Button.all.size)
-  scout.play_on(recording, sampling.interval, edit moments)
+  scout.play_on(start, recording, interval, edit moments)
   while not moments.is_empty() {
+    invariant scout.is_on_course(start, recording, interval)
+    invariant scout.has_just_found(moments, start, recording, interval)
+    invariant moments.size <= probers.size and every prober in probers { prober.fork.tracks(start) }
+    invariant probes.size == (scout.found - moments.size) * Button.all.size
+    invariant if engine_is_exact() { are_right(probes, start, recording, sampling) }
+    decreases count * Button.all.size - probes.size
+
+    spec done = scout.found - moments.size
     probers.truncate(moments.size)
     _ = parallel.both_complete(
-      () => scout.play_on(recording, sampling.interval, edit coming),
-      () => probers.parallel_each(
-        (at, edit prober) => prober.probe(start, moments[at], sampling.horizon)
-      ),
+      () => scout.play_on(start, recording, interval, edit coming),
+      () => probe_each(edit probers, start, moments, horizon),
     )
 
-    for prober in probers { probes.extend(prober.probes) }
+    for at, prober in probers {
+      invariant probes.size == (done + at) * Button.all.size
+      invariant if engine_is_exact() { are_right(probes, start, recording, sampling) }
+
+      prove if engine_is_exact() {
+        every number, probe in prober.probes {
+          probe.is_right(Button.all[number], start, recording, (done + at) * interval, horizon)
+        }
+      }
+
+      probes.extend(prober.probes)
+    }
+
     swap(edit moments, edit coming)
   }
 
   probes
 }
 
+fn probe_each(edit probers: [Prober], start: Machine, moments: [SampleMoment], horizon: Size) {
+  require probers.size == moments.size
+  proved require every prober in probers { prober.fork.tracks(start) }
+
+  claim every at, prober in probers { prober.has_probed(start, moments[at], horizon) }
+
+  probers.parallel_each((at, edit prober) => {
+    invariant every other in 0..probers.size {
+      probers[other].fork.tracks(start)
+        and if other < at { probers[other].has_probed(start, moments[other], horizon) }
+    }
+
+    prober.probe(start, moments[at], horizon)
+  })
+}
+
 pub fn probe_moment(machine: Machine, held: Buttons, horizon: Size) -> List<Probe> {
+  claim if engine_is_exact() { are_probes_of(result, machine, [held], Sampling { horizon }) }
+
   probe_recording(machine, [held], Sampling { horizon })
 }
 
 // The state before a frame, and the buttons that the recording holds in it.
 data SampleMoment { state: Snapshot = Snapshot.new(), frame: Size = 0, held: Buttons = Buttons {} }
 
-// Plays the recording. It has played `played` frames, and its next moment is at `next`.
-type Scout { fork: Fork, first_frame: Size, played: Size = 0, next: Size = 0 }
+spec fn SampleMoment.is_after(self, start: Machine, recording: [Buttons], played: Int) -> Bool {
+  opaque
+  recording.get(played) == @held
+    and @frame == start.frames_played + played
+    and if engine_is_exact() {
+      @state.holds(start, after_recording(core_of(start), recording, played))
+    }
+}
+
+// Plays the recording. It has played `played` frames and found `found` moments, and its next one is
+// at `next`.
+type Scout { fork: Fork, played: Size = 0, next: Size = 0, found: Size = 0 }
+
+spec fn Scout.is_on_course(self, start: Machine, recording: [Buttons], interval: Interval) -> Bool {
+  @fork.tracks(start)
+    and @played <= @next
+    and @next == min(@found * interval, recording.size)
+    and (@found - 1) * interval < recording.size
+    and if engine_is_exact() {
+      @fork.is_at(after_recording(core_of(start), recording, @played))
+    }
+}
+
+// Whether these are its latest moments, and only the recording's end has made them fewer.
+spec fn Scout.has_just_found(
+  self,
+  moments: [SampleMoment],
+  start: Machine,
+  recording: [Buttons],
+  interval: Interval,
+) -> Bool {
+  moments.size <= min(@found, moments_at_once)
+    and (moments.size == moments_at_once or @next == recording.size)
+    and every at, moment in moments {
+      moment.is_after(start, recording, (@found - moments.size + at) * interval)
+    }
+}
 
 // Replaces `moments` with the next few, reusing their memory.
 fn Scout.play_on(
   edit self,
+  start: Machine,
   recording: [Buttons],
   interval: Interval,
   edit moments: List<SampleMoment>,
 ) {
-  var found = 0
-  while found < moments_at_once and @next < recording.size {
-    for held in recording[@played..@next] { @fork.advance(held) }
-    if found == moments.size { moments.push(SampleMoment {}) }
-    edit moment = moments[found]
+  proved require @is_on_course(start, recording, interval)
+
+  claim @is_on_course(start, recording, interval) and @found == old @found + moments.size
+  claim @has_just_found(moments, start, recording, interval)
+
+  var count = 0
+  while count < moments_at_once and @next < recording.size {
+    invariant @is_on_course(start, recording, interval) and @found == old @found + count
+    invariant count <= moments.size and every at in 0..count {
+      moments[at].is_after(start, recording, (old @found + at) * interval)
+    }
+
+    for frame in @played..@next {
+      invariant @fork.tracks(start)
+      invariant if engine_is_exact() {
+        @fork.is_at(after_recording(core_of(start), recording, frame))
+      }
+
+      @fork.advance(recording[frame])
+    }
+
+    if count == moments.size { moments.push(SampleMoment {}) }
+    edit moment = moments[count]
     @fork.save_to(edit moment.state)
-    (moment.frame, moment.held) = (@first_frame + @next, recording[@next])
-    found += 1
+    (moment.frame, moment.held) = (start.frames_played + @next, recording[@next])
+    prove moment.is_after(start, recording, @found * interval)
+    count += 1
+    @found += 1
     @played = @next
     @next += min(interval, recording.size - @next)
   }
 
-  moments.truncate(found)
+  moments.truncate(count)
 }
 
 // It's kept from one moment to the next, so that its engine doesn't have to learn the game again.
 type Prober { fork: Fork, undisturbed: List<u8> = [], probes: List<Probe> = [] }
+
+spec fn Prober.has_probed(self, start: Machine, moment: SampleMoment, horizon: Size) -> Bool {
+  @fork.tracks(start)
+    and @probes.size == Button.all.size
+    and every at, probe in @probes { probe.is_of(Button.all[at], start, moment, horizon) }
+}
+
+// Whether this is what changing the button shows, in the state that the moment holds.
+spec fn Probe.is_of(
+  self,
+  button: Button,
+  start: Machine,
+  moment: SampleMoment,
+  horizon: Size,
+) -> Bool {
+  opaque
+  @frame == moment.frame
+    and @button == button
+    and @is_release == moment.held.has(button)
+    and every core: Core {
+      if engine_is_exact() and moment.state.holds(start, core) {
+        is_delay(@delay, core, moment.held, moment.held.toggled(button), horizon)
+      }
+    }
+}
 
 // Making room here, and not on each thread as it goes, leaves less memory in use.
 fn Prober.of(machine: Machine) -> Prober {
@@ -127,25 +313,70 @@ fn Prober.of(machine: Machine) -> Prober {
 // Probes each button, by comparing a future in which it changes with one in which nothing does. So
 // whatever moves by itself is in both, and isn't mistaken for a reaction.
 fn Prober.probe(edit self, start: Machine, moment: SampleMoment, horizon: Size) {
+  proved require @fork.tracks(start)
+
+  claim @has_probed(start, moment, horizon)
+
   SampleMoment { state, frame, held } = moment
-  @undisturbed.clear()
   @probes.clear()
   @fork.load(start, state)
-  for _ in 0..horizon {
-    @fork.advance(held)
-    @undisturbed.extend(@fork.picture())
-  }
+  film(edit @fork, held, horizon, edit @undisturbed)
+  for done, button in Button.all {
+    invariant @fork.tracks(start) and @probes.size == done
+    invariant every at, probe in @probes { probe.is_of(Button.all[at], start, moment, horizon) }
 
-  for button in Button.all {
     @fork.load(start, state)
     delay = first_difference(edit @fork, held.toggled(button), @undisturbed)
     @probes.push(Probe { frame, button, is_release: held.has(button), delay })
   }
 }
 
-fn first_difference(edit fork: Fork, held: Buttons, pictures: [u8]) -> Size? {
-  for delay in 0..pictures.size / screen_size {
+// Whether these are the pictures that the core would show next, one after another.
+spec fn is_film_of(pictures: [u8], core: Core, held: Buttons) -> Bool {
+  every at in 0..pictures.size / screen_size {
+    pictures.chunk(at, screen_size) == picture_after(core, held, at)
+  }
+}
+
+fn film(edit fork: Fork, held: Buttons, frames: Size, edit pictures: List<u8>) {
+  claim pictures.size == frames * screen_size and fork.tracks_all_of(old fork)
+  claim every core: Core {
+    if engine_is_exact() and (old fork).is_at(core) { is_film_of(pictures, core, held) }
+  }
+
+  pictures.clear()
+  for done in 0..frames {
+    invariant pictures.size == done * screen_size and fork.tracks_all_of(old fork)
+    invariant every core: Core {
+      if engine_is_exact() and (old fork).is_at(core) {
+        fork.is_at(after_frames(core, held, done)) and is_film_of(pictures, core, held)
+      }
+    }
+
     fork.advance(held)
+    pictures.extend(fork.picture())
+  }
+}
+
+fn first_difference(edit fork: Fork, changed: Buttons, pictures: [u8]) -> Size? {
+  claim fork.tracks_all_of(old fork)
+  claim every core: Core, held: Buttons {
+    if engine_is_exact() and (old fork).is_at(core) and is_film_of(pictures, core, held) {
+      is_delay(result, core, held, changed, pictures.size / screen_size)
+    }
+  }
+
+  for delay in 0..pictures.size / screen_size {
+    invariant fork.tracks_all_of(old fork)
+    invariant every core: Core {
+      if engine_is_exact() and (old fork).is_at(core) {
+        fork.is_at(after_frames(core, changed, delay)) and every same in 0..delay {
+          picture_after(core, changed, same) == pictures.chunk(same, screen_size)
+        }
+      }
+    }
+
+    fork.advance(changed)
     if fork.picture() != pictures.chunk(delay, screen_size) { return delay }
   }
 

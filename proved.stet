@@ -2,7 +2,8 @@
 import ./console/core { after_frames }
 import ./console/machine { core_of }
 import ./engine/engine { engine_is_exact }
-import ./runahead { Buttons, Session }
+import ./lag { is_delay, picture_after }
+import ./runahead { Button, Buttons, Session }
 
 // Whatever a session has guessed so far, its next frame has the state, sound and save of ordinary
 // play.
@@ -32,6 +33,43 @@ pub fn shows_the_future(take session: Session, buttons: Buttons) -> Bool {
   }
 
   session.frame().picture == ordinary.frame().picture
+}
+
+// Where a session has just measured, no button changes any of the pictures that its lead skips, as
+// far as the horizon.
+pub fn skips_no_reaction(
+  take session: Session,
+  held: Buttons,
+  button: Button,
+  horizon: Size,
+) -> Bool {
+  claim if engine_is_exact() { result }
+
+  spec at = session.report.probes.size + Int(button)
+  session.measure_now(held, horizon)
+  changed = held.toggled(button)
+  spec core = core_of(session.machine)
+  prove if engine_is_exact() {
+    is_delay(session.report.probes[at].delay, core, held, changed, horizon)
+  }
+
+  var steady = copy session.machine, disturbed = copy session.machine
+  for done in 0..min(session.lead, horizon) {
+    invariant if engine_is_exact() {
+      identical(core_of(steady), after_frames(core, held, done))
+        and identical(core_of(disturbed), after_frames(core, changed, done))
+    }
+
+    prove if engine_is_exact() {
+      picture_after(core, changed, done) == picture_after(core, held, done)
+    }
+
+    steady.advance(held)
+    disturbed.advance(changed)
+    if steady.frame().picture != disturbed.frame().picture { return false }
+  }
+
+  true
 }
 
 // Returns how many frames are emulated to display one whose buttons are the same as the last one's.

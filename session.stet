@@ -6,7 +6,7 @@ import ./console/core { right_guess }
 import ./console/journal { Journal, oldest_is_next }
 import ./engine/engine { engine_is_exact }
 import ./console/machine { Frame, Machine, catch_up, core_of }
-import ./lag { LagReport, Probe, Sampling }
+import ./lag { LagReport, Probe, Sampling, are_probes_of }
 
 pub type Session {
   // The true machine, which is played just as it would be without a session.
@@ -73,14 +73,20 @@ pub fn Session.new(take machine: Machine, max_lead: Size? = none) -> Session {
 // Measures the lag in a recording of what a player might do from here, and sets the lead by all
 // that has been measured so far. The game itself stays where it is.
 pub fn Session.measure(edit self, recording: [Buttons], sampling: Sampling = Sampling {}) {
-  claim identical(@machine, old @machine)
+  claim identical(@machine, old @machine) and (old @report.probes).is_prefix_of(@report.probes)
+  claim if engine_is_exact() {
+    are_probes_of(@report.probes[old @report.probes.size..], @machine, recording, sampling)
+  }
 
   @add_probes(lag.probe_recording(@machine, recording, sampling))
 }
 
 // Like `measure`, for just the present moment. It suits a new scene, which may react sooner.
 pub fn Session.measure_now(edit self, held: Buttons, horizon: Size = lag.default_horizon) {
-  claim identical(@machine, old @machine)
+  claim identical(@machine, old @machine) and (old @report.probes).is_prefix_of(@report.probes)
+  claim if engine_is_exact() {
+    are_probes_of(@report.probes[old @report.probes.size..], @machine, [held], Sampling { horizon })
+  }
 
   @add_probes(lag.probe_moment(@machine, held, horizon))
 }

@@ -3,7 +3,7 @@
 // It holds only a core and an engine to run it, so it makes no sound and gives out no save.
 import ../engine/engine { Engine, engine_is_exact }
 import ./buttons { Buttons }
-import ./core { Core, Processor, after_frame, after_frames }
+import ./core { Core, Processor, after_frame, after_frames, marks_are_ignored }
 import ./journal { Journal }
 import ./machine { Machine }
 import ./memory { PageCount, PageFlags, page_count }
@@ -15,21 +15,32 @@ pub type Fork { core: Core, engine: Engine, suspect: PageFlags = [false; page_co
 // Whether the two run the same program, and every page in which they differ is suspect.
 pub spec fn Fork.tracks(self, machine: Machine) -> Bool { @core.is_near(machine.core, @suspect) }
 
+// Whether it still tracks any machine that it did.
+pub spec fn Fork.tracks_all_of(self, earlier: Fork) -> Bool {
+  every machine: Machine {
+    if earlier.tracks(machine) { @tracks(machine) }
+  }
+}
+
 // Whether the fork is where the machine will be once it has held these buttons for so many frames.
 pub spec fn Fork.is_ahead_of(self, machine: Machine, buttons: Buttons, frames: Int) -> Bool {
   identical(@core, after_frames(machine.core, buttons, frames))
 }
+
+pub spec fn Fork.is_at(self, core: Core) -> Bool { @core.is_like(core) }
 
 pub fn Fork.of(machine: Machine) -> Fork { Fork { core: machine.core, engine: machine.engine } }
 
 pub fn Fork.picture(self) -> [u8] { @core.picture() }
 
 pub fn Fork.advance(edit self, buttons: Buttons) {
-  claim every machine: Machine {
-    if (old self).tracks(machine) { @tracks(machine) }
-  }
-
+  claim @tracks_all_of(old self)
   claim if engine_is_exact() { identical(@core, after_frame(old @core, buttons)) }
+  claim every core: Core {
+    if engine_is_exact() and (old self).is_at(core) { @is_at(after_frame(core, buttons)) }
+  } by {
+    marks_are_ignored(old @core, core, buttons)
+  }
 
   _ = @core.run_frame_on(edit @engine, buttons)  // If the game asks to save, the request ends here.
   add_pages(edit @suspect, @core.memory.written)
@@ -37,10 +48,7 @@ pub fn Fork.advance(edit self, buttons: Buttons) {
 
 // Like `advance`, and notes the frame in case the machine comes to play it too.
 pub fn Fork.advance_noting(edit self, buttons: Buttons, edit journal: Journal) {
-  claim every machine: Machine {
-    if (old self).tracks(machine) { @tracks(machine) }
-  }
-
+  claim @tracks_all_of(old self)
   claim every frames: Size {
     journal.is_sized_for(frames) == (old journal).is_sized_for(frames)
   }
