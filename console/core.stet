@@ -4,6 +4,7 @@ import ../engine/engine { Engine, engine_is_exact }
 import ./buttons { Buttons }
 import ./cartridge { Cartridge, Program, register_count, zero_register }
 import ./memory { Memory, PageCount, PageFlags, packed_size, screen_start }
+import ./world { Finish, World }
 
 // A frame ends after this many instructions even if the game hasn't asked it to.
 pub const instructions_per_frame = 20_000
@@ -135,18 +136,39 @@ pub fn Processor.run(
   program: Program,
   edit memory: Memory,
   buttons: Buttons,
-  limit: Int,
+  limit: Size,
 ) -> Ending {
+  spec start = World.of(old self, old memory, buttons)
+
   claim memory.follows(old memory)
+  claim every more in 0..=instructions_per_frame {
+    world = World.of(self, memory, buttons)
+    start.finish(program, old @counter, limit + more)
+      == if result is :out_of_time {
+        world.finish(program, @counter, more)
+      } else {
+        Finish { world, counter: @counter, ending: result }
+      }
+  }
 
   var counter = @counter, ending = Ending.out_of_time
-  for _ in 0..limit {
+  for done in 0..limit {
+    spec world = World.of(self, memory, buttons)
+
+    invariant memory.follows(old memory) and ending is :out_of_time
+    invariant every more in 0..=instructions_per_frame {
+      start.finish(program, old @counter, limit + more)
+        == world.finish(program, counter, limit + more - done)
+    }
+
+    spec before = World.of(self, memory, buttons)
     instruction = program.get(counter) else {
       ending = :halted
       break
     }
 
     counter += 1
+    spec next = counter
     operand = @registers[instruction.base] +% instruction.offset
     edit register = @registers[instruction.register]
     match instruction.operation {
@@ -178,6 +200,12 @@ pub fn Processor.run(
         break
       }
     }
+
+    prove World.of(self, memory, buttons) == before.after_instruction(instruction, next) by {
+      cases instruction.operation
+    }
+
+    prove counter == before.destination(instruction, next)
   }
 
   @counter = counter

@@ -3,6 +3,8 @@
 //   0x0000 to 0xf6ff  free for the game
 //   0xf700 to 0xf7ff  the save page
 //   0xf800 to 0xffff  the screen, one byte for each pixel, row by row from the top
+part proofs/memory
+
 import masks
 import cpu/simd512
 
@@ -40,16 +42,6 @@ pub spec fn has_pages(pages: PageFlags, others: PageFlags) -> Bool {
   every page in 0..page_count { pages[page] or not others[page] }
 }
 
-proof fn follows_itself(memory: Memory) {
-  about memory.follows(memory)
-  claim memory.follows(memory)
-}
-
-proof fn follows_in_turn(first: Memory, second: Memory, third: Memory) {
-  about second.follows(first), third.follows(second)
-  claim if second.follows(first) and third.follows(second) { third.follows(first) }
-}
-
 pub fn Memory.new() -> Memory { Memory {} }
 
 pub inline fn Memory.load(self, address: u16) -> u8 { @bytes.value[address] }
@@ -61,12 +53,63 @@ pub inline fn Memory.store(edit self, address: u16, byte: u8) {
   @written[address / page_size] = true
 }
 
+pub spec fn Memory.after_store(self, address: u16, byte: u8) -> Memory {
+  var memory = self
+  memory.store(address, byte)
+  memory
+}
+
+// Whether an address is one of the `count` from `start`, which wrap around.
+pub spec fn is_in_span(address: Int, start: u16, count: Int) -> Bool {
+  start <= address < start + count or address + memory_size < start + count
+}
+
+// Whether this differs from `earlier` just as storing to each address of the span would make it.
+pub spec fn Memory.has_written(self, earlier: Memory, start: u16, count: Int) -> Bool {
+  (every at in 0..memory_size {
+    is_in_span(at, start, count) or @bytes.value[at] == earlier.bytes.value[at]
+  })
+    and every page in 0..page_count {
+      is_reached =
+        (count > 0 and page == start / page_size) or is_in_span(page * page_size, start, count)
+      @written[page] == (earlier.written[page] or is_reached)
+    }
+}
+
+pub spec fn Memory.after_fill(self, to: u16, count: Int, byte: u8) -> Memory {
+  opaque
+
+  claim result.has_written(self, to, count)
+  claim every at in 0..memory_size {
+    not is_in_span(at, to, count) or result.bytes.value[at] == byte
+  }
+
+  if count <= 0 { return self }
+  @after_fill(to, count - 1, byte).after_store(u16.wrap(to + count - 1), byte)
+}
+
+pub spec fn Memory.after_copy(self, from: u16, to: u16, count: Int) -> Memory {
+  opaque
+
+  claim result.has_written(self, to, count)
+
+  if count <= 0 { return self }
+  earlier = @after_copy(from, to, count - 1)
+  earlier.after_store(u16.wrap(to + count - 1), earlier.load(u16.wrap(from + count - 1)))
+}
+
 // Stores a byte at each of `count` addresses, which wrap around.
 pub inline fn Memory.fill(edit self, to: u16, count: SpanSize, byte: u8) {
   claim @follows(old self)
+  claim self == (old self).after_fill(to, count, byte)
 
   if to + count > memory_size {
-    for at in 0..count { @store(to +% u16(at), byte) }
+    for at in 0..count {
+      invariant self == (old self).after_fill(to, at, byte)
+
+      @store(to +% u16(at), byte)
+    }
+
     return
   }
 
@@ -90,12 +133,19 @@ pub inline fn Memory.fill(edit self, to: u16, count: SpanSize, byte: u8) {
 // Copies as a loop would, a byte at a time from the lowest, with addresses that wrap around.
 pub inline fn Memory.copy_span(edit self, from: u16, to: u16, count: SpanSize) {
   claim @follows(old self)
+  claim self == (old self).after_copy(from, to, count)
 
   if max(from, to) + count > memory_size or to -% from < count {
-    for at in 0..count { @store(to +% u16(at), @load(from +% u16(at))) }
+    for at in 0..count {
+      invariant self == (old self).after_copy(from, to, at)
+
+      @store(to +% u16(at), @load(from +% u16(at)))
+    }
+
     return
   }
 
+  proof copies_at_once(self, from, to, count)
   edit bytes = @bytes.value
   if count > 16 {
     bytes.copy_items(from, to, count)
@@ -115,10 +165,34 @@ pub inline fn Memory.copy_span(edit self, from: u16, to: u16, count: SpanSize) {
   @mark_span(to, count)
 }
 
+// Whether this is `earlier` with a store at start + stride * at, for each bit `at` of `chosen`.
+pub spec fn Memory.has_stored_row(
+  self,
+  earlier: Memory,
+  start: Int,
+  stride: Int,
+  values: [u16; 64],
+  chosen: u64,
+) -> Bool {
+  (every address in 0..memory_size {
+    at = if stride == 1 { address - start } else { (address - start) / 2 }
+    is_stored = has_bit(chosen, at) and address == start + stride * at
+    @bytes.value[address]
+      == if is_stored { u8.wrap(values[at]) } else { earlier.bytes.value[address] }
+  })
+    and every page in 0..page_count {
+      @written[page]
+        == (earlier.written[page] or any at in 0..64 {
+          has_bit(chosen, at) and (start + stride * at) / page_size == page
+        })
+    }
+}
+
 // Stores the low byte of `values[at]` at start + at, for each bit `at` of `chosen`.
 pub inline fn Memory.store_row(edit self, start: Int, values: [u16; 64], chosen: u64) {
   require 0 <= start <= memory_size - 64, chosen != 0
   claim @follows(old self)
+  claim @has_stored_row(old self, start, 1, values, chosen)
 
   var row = [u8(0); 64]
   for at in 0..64 { row[at] = @bytes.value[start + at] }
@@ -134,6 +208,7 @@ pub inline fn Memory.store_row(edit self, start: Int, values: [u16; 64], chosen:
 pub inline fn Memory.store_alternate(edit self, start: Int, values: [u16; 64], chosen: u64) {
   require 0 <= start <= memory_size - 128, chosen != 0
   claim @follows(old self)
+  claim @has_stored_row(old self, start, 2, values, chosen)
 
   // Starting on an even address lets the store of the other bytes read this one straight back.
   (even, shift) = (start & ~1, (start & 1) * 8)
@@ -145,14 +220,52 @@ pub inline fn Memory.store_alternate(edit self, start: Int, values: [u16; 64], c
     pairs[at] = if (chosen >> at) & 1 != 0 { changed } else { pairs[at] }
   }
 
-  for at in 0..64 { @bytes.value.store_le16(even + 2 * at, pairs[at]) }
+  prove every at in 0..64, half in 0..2 {
+    u8.wrap(pairs[at] >> (8 * half))
+      == if has_bit(chosen, at) and half == start % 2 {
+        u8.wrap(values[at])
+      } else {
+        @bytes.value[even + 2 * at + half]
+      }
+  } by {
+    cases half, start % 2
+  }
+
+  for at in 0..64 {
+    invariant every address in 0..memory_size {
+      lane = (address - start) / 2
+      is_stored = lane < at and has_bit(chosen, lane) and address == start + 2 * lane
+      @bytes.value[address]
+        == if is_stored { u8.wrap(values[lane]) } else { (old self).bytes.value[address] }
+    }
+
+    @bytes.value.store_le16(even + 2 * at, pairs[at])
+    prove every half in 0..2 {
+      @bytes.value[even + 2 * at + half] == u8.wrap(pairs[at] >> (8 * half))
+    }
+  }
+
   @mark_row(start, 2, chosen)
 }
 
 // A row is shorter than a page, so its ends are in all the pages that it writes.
 inline fn Memory.mark_row(edit self, start: Int, stride: Int, chosen: u64) {
-  @written[(start + stride * chosen.trailing_zeros()) >> 8] = true
-  @written[(start + stride * (63 - chosen.leading_zeros())) >> 8] = true
+  proved require 1 <= stride <= 2, 0 <= start <= memory_size - 64 * stride, chosen != 0
+
+  claim every page in 0..page_count {
+    @written[page]
+      == ((old @written)[page] or any at in 0..64 {
+        has_bit(chosen, at) and (start + stride * at) / page_size == page
+      })
+  } by {
+    cases stride
+  }
+
+  (first, last) = (chosen.trailing_zeros(), 63 - chosen.leading_zeros())
+  prove has_bit(chosen, first) and has_bit(chosen, last)
+  prove every at in 0..64 { not has_bit(chosen, at) or first <= at <= last }
+  @written[(start + stride * first) >> 8] = true
+  @written[(start + stride * last) >> 8] = true
 }
 
 inline fn Memory.mark_span(edit self, start: u16, count: SpanSize) {
@@ -253,24 +366,6 @@ pub simd fn count_pages(pages: PageFlags) -> PageCount {
   count
 }
 
-proof fn ones_are_pages(pages: PageFlags, group: Int, bits: u64, end: Int) {
-  require 0 <= group < page_count / 64, 0 <= end <= 64
-  require every bit in 0..64 {
-    has_bit(bits, bit) == (bit < end and pages[group * 64 + bit])
-  }
-
-  decreases end
-  claim pages_below(pages, group * 64 + end) == pages_below(pages, group * 64) + bits.count_ones()
-
-  if end == 0 {
-    prove bits == 0
-  } else {
-    rest = bits & ~(u64(1) <<% (end - 1))
-    prove bits.count_ones() == rest.count_ones() + Int(has_bit(bits, end - 1)) by bits
-    ones_are_pages(pages, group, rest, end - 1)
-  }
-}
-
 // Calls `visit` with the first address of each flagged page, and where that is once they're packed.
 inline fn each_page(pages: PageFlags, visit: fn(Int, Int)) {
   var at = 0
@@ -295,14 +390,6 @@ inline fn each_page(pages: PageFlags, visit: fn(Int, Int)) {
 
     proof skip_pages(pages, group, from, 64)
   }
-}
-
-proof fn skip_pages(pages: PageFlags, group: Int, from: Int, to: Int) {
-  require 0 <= group < page_count / 64, 0 <= from <= to <= 64
-  require every bit in from..to { not pages[group * 64 + bit] }
-  claim pages_below(pages, group * 64 + to) == pages_below(pages, group * 64 + from)
-
-  if from < to { skip_pages(pages, group, from, to - 1) }
 }
 
 inline fn page_bits(pages: PageFlags, group: Int) -> u64 {
