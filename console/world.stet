@@ -35,6 +35,20 @@ pub spec fn World.put(self, register: u8, value: u16) -> World {
   World { ..self, registers }
 }
 
+pub spec fn World.after_store(self, address: u16, value: u16) -> World {
+  World { ..self, memory: @memory.after_store(address, u8.wrap(value)) }
+}
+
+pub spec fn World.after_fill(self, to: u16, count: Int, value: u16) -> World {
+  World { ..self, memory: @memory.after_fill(to, count, u8.wrap(value)) }
+}
+
+// A copy leaves its last byte in the register that carried it.
+pub spec fn World.after_copy(self, from: u16, to: u16, count: Int, carrier: u8) -> World {
+  memory = @memory.after_copy(from, to, count)
+  World { ..self, memory }.put(carrier, memory.load(u16.wrap(from + count - 1)))
+}
+
 // `next` is the place of the instruction that follows this one.
 pub spec fn World.after_instruction(self, instruction: Instruction, next: u16) -> World {
   opaque
@@ -51,12 +65,19 @@ pub spec fn World.after_instruction(self, instruction: Instruction, next: u16) -
     :shl => @put(register, if operand < 16 { value <<% operand } else { 0 })
     :shr => @put(register, if operand < 16 { value >> operand } else { 0 })
     :load => @put(register, @memory.load(operand))
-    :store => World { ..self, memory: @memory.after_store(operand, u8.wrap(value)) }
+    :store => @after_store(operand, value)
     :call => @put(register, next)
     :input => @put(register, @buttons.bits)
     :tone => World { ..self, tone: Tone { hertz: operand, volume: u8.wrap(value) } }
     :jump | :jeq | :jne | :jlt | :jge | :wait | :save => self
   }
+}
+
+// This is for code that doesn't jump.
+pub spec fn World.after_code(self, code: [Instruction]) -> World {
+  opaque
+  last = code.last() else return self
+  @after_code(code[..code.size - 1]).after_instruction(last, 0)
 }
 
 pub spec fn World.destination(self, instruction: Instruction, next: u16) -> u16 {

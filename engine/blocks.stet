@@ -1,16 +1,20 @@
 // Cuts a program into blocks, which are only entered at the top and left at the bottom.
-import ../console/cartridge { Instruction, Operation, Program, zero_register }
+import ../console/cartridge { Base, Instruction, Program, zero_register }
 import ../console/core { instructions_per_frame }
+import ../console/world { World }
 import ./bulk { Bulk }
-import ./steps { Operands, Register, Step, spare_register, steps_of }
+import ./proofs/pieces { Piece, Source, runs_straight }
+import ./steps {
+  Operands, Register, Step, after_steps, are_straight, is_straight, spare_register, steps_of,
+}
 
 // The last block is an empty one just past the program's end, so there are at most 65,536.
 pub type BlockId = u16
 
 // Compares `register` with base + offset.
 pub data Test {
-  register: Register,
-  base: Register,
+  register: cartridge.Register,
+  base: Base,
   offset: u16,
 
   // The test is < if it's ordered, and otherwise ≠. Inverted, those are ≥ and =.
@@ -22,8 +26,14 @@ pub inline fn Test.holds(self, left: u16, right: u16) -> Bool {
   (if @is_ordered { left < right } else { left != right }) != @is_inverted
 }
 
+pub spec fn Test.holds_in(self, world: World) -> Bool {
+  @holds(world.get(@register), world.get(@base) +% @offset)
+}
+
 // Goes to base + offset, and puts the place to return to in `link`.
-pub data ComputedJump { link: Register, base: Register, offset: u16, return_to: u16 }
+pub data ComputedJump { link: Link, base: Base, offset: u16, return_to: u16 }
+
+pub type Link = Register where it != zero_register
 
 pub type Exit =
   | fall_through
@@ -66,32 +76,135 @@ pub data Block {
 
   // The same for this block and all that it can fall through to, or just over a frame's if that's
   // less. Paying for all of those on entry means that only a taken jump has any counting to do.
-  run_length: u16 = 0,
+  run_length: RunLength = 0,
 }
 
-pub data Graph { blocks: List<Block>, steps: List<Step>, bulks: List<Bulk>, loops: List<Loop> }
+pub type RunLength = u16 where it <= instructions_per_frame + 1
+
+pub data Graph {
+  blocks: List<Block> = [],
+  steps: List<Step> = [],
+  bulks: List<Bulk> = [],
+  loops: List<Loop> = [],
+  source: ProofOnly<Source>,
+}
+
+// What a block does, with its parts looked up.
+spec fn piece_of(block: Block, steps: [Step], bulks: [Bulk]) -> Piece {
+  Block { start, end, first_step, end_step, exit, usage, length, .. } = block
+  bulk = if block.bulk is some(at) { bulks.get(at) } else { none }
+  own: [Step] = if first_step <= end_step <= steps.size { steps[first_step..end_step] } else { [] }
+  Piece { start, end, steps: own, exit, bulk, usage, length }
+}
+
+pub spec fn Graph.piece(self, id: Int) -> Piece {
+  require 0 <= id < @blocks.size
+
+  piece_of(@blocks[id], @steps, @bulks)
+}
+
+// Whether each block so far does what its instructions do.
+spec fn Graph.has_right_blocks(self) -> Bool {
+  every id, block in @blocks {
+    block.first_step <= block.end_step <= @steps.size
+      and (if block.bulk is some(at) { at < @bulks.size })
+      and @piece(id).is_right(@source, id)
+  }
+}
+
+spec fn has_run_length(blocks: [Block], id: Int) -> Bool {
+  require 0 <= id < blocks.size
+
+  can_fall = blocks[id].exit is :fall_through | :branch(_, _)
+  following = if can_fall and id + 1 < blocks.size { Int(blocks[id + 1].run_length) } else { 0 }
+  blocks[id].run_length == min(blocks[id].length + following, instructions_per_frame + 1)
+}
+
+spec fn Graph.has_its_loops(self) -> Bool {
+  (every block in @blocks {
+    if block.loop_id is some(id) { id < @loops.size and block.exit is not :plain }
+  }) and every found in @loops { found.head <= found.last < @blocks.size }
+}
+
+pub spec fn Graph.is_right(self) -> Bool {
+  opaque
+  1 <= @blocks.size <= 0x1_0000
+    and @blocks.size == @source.starts.size
+    and @source.starts[0] == 0
+    and @steps.size <= 0xffff
+    and @has_right_blocks()
+    and @has_its_loops()
+    and every id in 0..@blocks.size { has_run_length(@blocks, id) }
+}
+
+// What `is_right` says of one block.
+pub proof fn block_is_right(graph: Graph, id: Int) {
+  require graph.is_right(), 0 <= id < graph.blocks.size
+
+  spec block = graph.blocks[id]
+  claim graph.blocks.size == graph.source.starts.size and graph.blocks.size <= 0x1_0000
+  claim graph.piece(id).is_right(graph.source, id) and graph.piece(id).fits(graph.source, id)
+  claim block.first_step <= block.end_step <= graph.steps.size and has_run_length(graph.blocks, id)
+  claim if block.bulk is some(at) { at < graph.bulks.size }
+  claim if block.loop_id is some(at) { at < graph.loops.size and block.exit is not :plain }
+}
 
 pub fn Graph.of(program: Program) -> Graph {
+  claim result.is_right() and result.source.program == program
+
   starts = block_starts(program)
-  var graph = Graph { blocks: [], steps: [], bulks: [], loops: [] }
+  var graph = Graph { source: proof_only(Source { program, starts }) }
   for id, start in starts {
+    invariant graph.source == Source { program, starts } and graph.blocks.size == id
+    invariant graph.steps.size <= starts[min(id, starts.size - 1)] and graph.bulks.size <= id
+    invariant graph.has_right_blocks() and graph.has_its_loops() and graph.loops.is_empty()
+
     graph.add_block(program, starts, start, starts.get(id + 1) else start)
   }
 
+  spec first = graph
+  add_run_lengths(edit graph.blocks)
+  graph.find_loops()
+  prove every id in 0..starts.size { graph.piece(id) == first.piece(id) }
+  graph
+}
+
+fn add_run_lengths(edit blocks: [Block]) {
+  claim every id, block in blocks {
+    block == Block { ..(old blocks)[id], run_length: block.run_length }
+      and has_run_length(blocks, id)
+  }
+
   var following = 0
-  for id in reverse 0..starts.size {
-    edit block = graph.blocks[id]
+  for id in reverse 0..blocks.size {
+    invariant following == if id < blocks.size { Int(blocks[id].run_length) } else { 0 }
+    invariant every at, block in blocks {
+      block == Block { ..(old blocks)[at], run_length: block.run_length }
+        and (at < id or has_run_length(blocks, at))
+    }
+
+    edit block = blocks[id]
     if block.exit is not (:fall_through | :branch(_, _)) { following = 0 }
     following = min(following + block.length, instructions_per_frame + 1)
     block.run_length = u16(following)
   }
-
-  graph.find_loops()
-  graph
 }
 
 fn Graph.find_loops(edit self) {
+  require @blocks.size <= 0x1_0000
+  proved require @has_its_loops() and @loops.is_empty()
+
+  claim @has_its_loops() and @blocks.size == old @blocks.size
+  claim every id, block in @blocks {
+    block == Block { ..(old @blocks)[id], loop_id: block.loop_id }
+  }
+
   for last in reverse 0..@blocks.size {
+    invariant @has_its_loops() and @loops.size + last <= @blocks.size
+    invariant every id, block in @blocks {
+      block == Block { ..(old @blocks)[id], loop_id: block.loop_id }
+    }
+
     head = @blocks[last].backward_target(last) else continue
     if @blocks[head].loop_id is not none or @blocks[head].exit is :plain { continue }
     registers = registers_in(@blocks[head..last + 1])
@@ -155,9 +268,37 @@ fn Usage.note_defined(edit self, registers: RegisterSet) {
 
 pub fn Graph.steps_in(self, block: Block) -> [Step] { @steps[block.first_step..block.end_step] }
 
+// Whether a block starts wherever this instruction needs one to.
+spec fn is_cut_for(starts: [u16], program: Program, at: Int) -> Bool {
+  require 0 <= at < program.size
+
+  is_straight(program[at].operation)
+    or (starts.has(u16(at + 1))
+      and if is_plain(program, program[at]) {
+        starts.has(u16(at))
+      } else if fixed_target(program[at]) is some(target) {
+        starts.has(target)
+      })
+}
+
+spec fn are_starts_of(starts: [u16], program: Program) -> Bool {
+  opaque
+  1 <= starts.size <= 0x1_0000
+    and starts[0] == 0
+    and starts[starts.size - 1] == program.size
+    and (every later in 0..starts.size, earlier in 0..later { starts[earlier] < starts[later] })
+    and every at in 0..program.size { is_cut_for(starts, program, at) }
+}
+
 fn block_starts(program: Program) -> List<u16> {
+  claim are_starts_of(result, program)
+
   var starts: List<u16> = [0, u16(program.size)]
   for at, instruction in program {
+    invariant starts.has(0) and starts.has(u16(program.size))
+    invariant every start in starts { start <= program.size }
+    invariant every done in 0..at { is_cut_for(starts, program, done) }
+
     if is_straight(instruction.operation) { continue }
     starts.push(u16(at + 1))
     if is_plain(program, instruction) {
@@ -167,36 +308,31 @@ fn block_starts(program: Program) -> List<u16> {
     }
   }
 
+  spec found = starts
   starts.sort()
   starts.dedup()
+  prove every start: u16 { starts.has(start) == found.has(start) }
+  prove every later in 0..starts.size, earlier in 0..later { starts[earlier] < starts[later] }
+  prove every id in 0..starts.size { id <= starts[id] }
+  prove every start in starts { start <= program.size }
   starts
 }
 
 fn Graph.add_block(edit self, program: Program, starts: [u16], start: u16, end: u16) {
+  proved require are_starts_of(starts, program) and @source == Source { program, starts }
+  proved require starts.get(@blocks.size) == start
+    and end == (starts.get(@blocks.size + 1) else start)
+  proved require @has_right_blocks() and @steps.size <= start and @bulks.size <= @blocks.size
+
+  claim @has_right_blocks() and @steps.size <= end and @bulks.size <= @blocks.size
+  claim @blocks.size == old @blocks.size + 1 and (old @blocks).is_prefix_of(@blocks)
+  claim @blocks[@blocks.size - 1].loop_id is none
+
   first_step = u16(@steps.size)
   code = program[start..end]
-  var length = end - start, exit = Exit.fall_through
-  if code.all(instruction => is_plain(program, instruction)) {
-    (length, exit) = (0, :plain)
-  } else if is_straight(program[end - 1].operation) {
-    @steps.append(steps_of(code))
-  } else {
-    last = program[end - 1]
-    @steps.append(steps_of(code[..code.size - 1]))
-    exit = exit_of(last, starts, end)
-    if exit is :call(_) {
-      @steps.push(:sum(Operands { register: last.register, offset: end }))
-    }
-
-    // A loop that jumps back to a test at its top can make that test itself.
-    if exit is :jump(_) and last.offset < start and is_test_for(program[last.offset], end) {
-      test = test_of(program[last.offset])
-      body = block_at(starts, last.offset + 1)
-      (length, exit) =
-        (length + 1, :branch(Test { ..test, is_inverted: not test.is_inverted }, body))
-    }
-  }
-
+  (steps, exit, length) = translate(program, starts, start, end, proof_only(@blocks.size))
+  spec own = steps
+  @steps.append(steps)
   var block = Block {
     start,
     end,
@@ -215,12 +351,87 @@ fn Graph.add_block(edit self, program: Program, starts: [u16], start: u16, end: 
   }
 
   @blocks.push(block)
+  prove @piece(@blocks.size - 1).steps == own
+  prove @piece(@blocks.size - 1).is_right(@source, @blocks.size - 1)
+  prove every id in 0..@blocks.size - 1 { @piece(id) == (old self).piece(id) }
+}
+
+// Returns a block's steps, its exit and its length.
+fn translate(
+  program: Program,
+  starts: [u16],
+  start: u16,
+  end: u16,
+  id: ProofOnly<Size>,
+) -> (List<Step>, Exit, u16) {
+  proved require are_starts_of(starts, program)
+  proved require starts.get(id) == start and end == (starts.get(id + 1) else start)
+  spec source = Source { program, starts }
+
+  claim start + result.0.size <= end <= program.size
+  claim Piece { start, end, steps: result.0, exit: result.1, length: result.2 }.fits(source, id)
+  claim source.is_played_by(start, end, result.0, result.1, result.2)
+
+  code = program[start..end]
+  if code.all(instruction => is_plain(program, instruction)) { return ([], :plain, 0) }
+  prove every at in start + 1..end { not starts.has(u16(at)) }
+  prove every at in start..end - 1 {
+    is_cut_for(starts, program, at) and is_straight(program[at].operation)
+  }
+
+  last = program[end - 1]
+  if is_straight(last.operation) {
+    proof runs_straight(program, start, end)
+    return (steps_of(code), :fall_through, end - start)
+  }
+
+  prove is_cut_for(starts, program, end - 1) and not is_plain(program, last)
+  proof runs_straight(program, start, end - 1)
+  var steps = steps_of(program[start..end - 1])
+  exit = exit_of(last, starts, end)
+  if exit is :call(_) {
+    spec body = steps
+    steps.push(:sum(Operands { register: last.register, offset: end }))
+    prove every world: World {
+      after_steps(world, steps) == after_steps(world, body).put(last.register, end)
+    }
+
+    return (steps, exit, end - start)
+  }
+
+  // A loop that jumps back to a test at its top can make that test itself.
+  if exit is :jump(_) and last.offset < start and is_test_for(program[last.offset], end) {
+    prove is_cut_for(starts, program, last.offset)
+    test = test_of(program[last.offset])
+    prove every world: World, fuel: Int {
+      next = if test.holds_in(world) { end } else { last.offset +% 1 }
+      fuel < 2 or world.finish(program, end -% 1, fuel) == world.finish(program, next, fuel - 2)
+    } by {
+      unfold world.finish(program, end -% 1, fuel) 2
+    }
+
+    body = block_at(starts, last.offset + 1)
+    return (
+      steps,
+      :branch(Test { ..test, is_inverted: not test.is_inverted }, body),
+      end - start + 1,
+    )
+  }
+
+  (steps, exit, end - start)
 }
 
 fn exit_of(instruction: Instruction, starts: [u16], next: u16) -> Exit {
+  proved require starts.size <= 0x1_0000
+  proved require every later in 0..starts.size, earlier in 0..later {
+    starts[earlier] < starts[later]
+  }
+
+  proved require if fixed_target(instruction) is some(target) { starts.has(target) }
+
   Instruction { operation, register, base, offset, .. } = instruction
   target = fixed_target(instruction) else {
-    link: Register = if operation is :call { register } else { spare_register }
+    link: Link = if operation is :call { register } else { spare_register }
     return :computed(ComputedJump { link, base, offset, return_to: next })
   }
 
@@ -231,7 +442,16 @@ fn exit_of(instruction: Instruction, starts: [u16], next: u16) -> Exit {
   }
 }
 
-fn block_at(starts: [u16], start: u16) -> BlockId { u16(starts.partition_point(at => at < start)) }
+fn block_at(starts: [u16], start: u16) -> BlockId {
+  proved require starts.size <= 0x1_0000 and starts.has(start)
+  proved require every later in 0..starts.size, earlier in 0..later {
+    starts[earlier] < starts[later]
+  }
+
+  claim starts.get(result) == start
+
+  u16(starts.partition_point(at => at < start))
+}
 
 fn test_of(instruction: Instruction) -> Test {
   Instruction { operation, register, base, offset, .. } = instruction
@@ -254,10 +474,6 @@ fn fixed_target(instruction: Instruction) -> u16? {
     :jump | :call if instruction.base == zero_register => instruction.offset
     else => none
   }
-}
-
-fn is_straight(operation: Operation) -> Bool {
-  operation is not (:jump | :call | :jeq | :jne | :jlt | :jge | :wait | :save)
 }
 
 fn is_plain(program: Program, instruction: Instruction) -> Bool {

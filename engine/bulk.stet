@@ -90,7 +90,7 @@ pub fn Bulk.of(body: [Instruction], test: Test, length: u16) -> Bulk? {
     width,
     length,
     to: to.first_pass,
-    source: Operands { ..source.first_pass, register: pass.carrier else steps.spare_register },
+    source: Operands { ..source.first_pass, register: pass.carrier else 0 },
     is_copy,
     updates,
     update_count: u8(found.size),

@@ -2,20 +2,20 @@
 // than most steps do, so the commonest steps go in pairs.
 import ../console/cartridge { zero_register }
 import ./blocks { Block, BlockId, ComputedJump, Exit, Graph, Test }
-import ./steps { Binary, Field, Operands, Register, RunSize, Step }
+import ./steps { Binary, Field, Operands, RunSize, Step }
 
 // `cost` is what the target's run takes from the frame, less what's left unused of this run.
 pub data Jump { target: u32, cost: i16, block: BlockId }
 
 // Jumps if `register - low`, modulo 2^16, is at most `span`. Any test against a constant is one of
 // these, unless it never holds.
-pub data Branch { jump: Jump, register: Register, low: u16, span: u16 }
+pub data Branch { jump: Jump, register: cartridge.Register, low: u16, span: u16 }
 
 // The same for the difference between `register` and base + offset, modulo 2^32.
 pub data Comparison {
   jump: Jump,
-  register: Register,
-  base: Register,
+  register: cartridge.Register,
+  base: cartridge.Base,
   offset: u16,
   low: u32,
   span: u32,
@@ -30,7 +30,7 @@ pub type Op =
   | binary(Binary, Operands)
   | fill(Operands, RunSize)
   | copy_run(Operands, Operands, RunSize)
-  | input(Register)
+  | input(cartridge.Register)
   | tone(Operands)
   | branch(Branch)
   | compare(Comparison)

@@ -1,5 +1,9 @@
 // Rewrites straight-line code as steps, each of which does the work of one or more instructions.
-import ../console/cartridge { Instruction, zero_register }
+part proofs/steps
+
+import ../console/cartridge { Base, Instruction, Operation, zero_register }
+import ../console/core { Tone }
+import ../console/world { World }
 
 // The game's registers are followed by the one that's always 0, and then one that nothing reads.
 pub const register_count = 32
@@ -9,9 +13,9 @@ pub type Register = u8 where it < register_count
 
 // Most steps work out something from `first`, `second` and `offset`, and put it in `register`.
 pub data Operands {
-  register: Register,
-  first: Register = zero_register,
-  second: Register = zero_register,
+  register: cartridge.Register,
+  first: Base = zero_register,
+  second: Base = zero_register,
   offset: u16 = 0,
 }
 
@@ -20,9 +24,9 @@ pub type Shift = u8 where it < 16
 // Stands for (((source + before) >> shift) & mask) * factor + plus + after. That covers most of the
 // arithmetic that finds a tile or a pixel.
 pub data Field {
-  register: Register,
-  source: Register,
-  plus: Register = zero_register,
+  register: cartridge.Register,
+  source: Base,
+  plus: Base = zero_register,
   shift: Shift = 0,
   before: u16 = 0,
   mask: u16 = 0xffff,
@@ -51,15 +55,78 @@ pub type Step =
   | fill(Operands, RunSize)
   // So many pairs of a load and a store of the same register, at rising addresses.
   | copy_run(Operands, Operands, RunSize)
-  | input(Register)
+  | input(cartridge.Register)
   // Plays first + offset hertz, with the volume in `register`.
   | tone(Operands)
 
-// None of the instructions may jump or end the frame.
+pub spec fn Operands.total_in(self, world: World) -> u16 {
+  world.get(@first) +% world.get(@second) +% @offset
+}
+
+pub spec fn Field.value_in(self, world: World) -> u16 {
+  @value(world.get(@source), world.get(@plus))
+}
+
+pub spec fn after_step(world: World, step: Step) -> World {
+  opaque
+  match step {
+    :sum(a) => world.put(a.register, a.total_in(world))
+    :load(a) => world.put(a.register, world.memory.load(world.get(a.first) +% a.offset))
+    :store(a) => world.after_store(world.get(a.first) +% a.offset, world.get(a.register))
+    :field(a) => world.put(a.register, a.value_in(world))
+    :lookup(a) => world.put(a.register, world.memory.load(a.value_in(world)))
+    :binary(binary, a) => {
+      world.put(a.register, binary.value(world.get(a.first), world.get(a.second) +% a.offset))
+    }
+    :fill(to, count) => world.after_fill(to.total_in(world), count, world.get(to.register))
+    :copy_run(from, to, count) => {
+      world.after_copy(from.total_in(world), to.total_in(world), count, from.register)
+    }
+    :input(register) => world.put(register, world.buttons.bits)
+    :tone(a) => {
+      World {
+        ..world,
+        tone: Tone { hertz: a.total_in(world), volume: u8.wrap(world.get(a.register)) },
+      }
+    }
+  }
+}
+
+pub spec fn after_steps(world: World, steps: [Step]) -> World {
+  opaque
+  last = steps.last() else return world
+  after_step(after_steps(world, steps[..steps.size - 1]), last)
+}
+
+// Whether it neither jumps nor ends the frame.
+pub fn is_straight(operation: Operation) -> Bool {
+  operation is not (:jump | :call | :jeq | :jne | :jlt | :jge | :wait | :save)
+}
+
+pub spec fn are_straight(code: [Instruction]) -> Bool {
+  every instruction in code { is_straight(instruction.operation) }
+}
+
 pub fn steps_of(instructions: [Instruction]) -> List<Step> {
+  proved require are_straight(instructions)
+
+  claim result.size <= instructions.size
+  claim every world: World { after_steps(world, result) == world.after_code(instructions) }
+
   var steps = List<Step>(), at = 0
   while at < instructions.size {
+    invariant steps.size <= at <= instructions.size
+    invariant every world: World {
+      after_steps(world, steps) == world.after_code(instructions[..at])
+    }
+
     (step, size) = run_at_start(instructions[at..]) else (step_of(instructions[at]), 1)
+    prove every world: World {
+      after_step(after_steps(world, steps), step) == world.after_code(instructions[..at + size])
+    } by {
+      code_in_parts(world, instructions, at, at + size)
+    }
+
     at += size
     if steps.last() is some(previous) and merged(previous, step) is some(both) {
       steps[steps.size - 1] = both
@@ -73,23 +140,54 @@ pub fn steps_of(instructions: [Instruction]) -> List<Step> {
 
 // Returns the step for an unrolled fill or copy, and how many instructions that covers.
 fn run_at_start(instructions: [Instruction]) -> (Step, Int)? {
+  proved require are_straight(instructions)
+
+  claim if result is some((step, size)) {
+    1 <= size <= instructions.size and is_simple(step) and every world: World {
+      after_step(world, step) == world.after_code(instructions[..size])
+    }
+  }
+
   [first, second, ..] = instructions else return none
   match (step_of(first), step_of(second)) {
     (:store(to), _) => {
       count = try RunSize.of(repeats(instructions, period: 1))
+      prove every world: World {
+        after_step(world, :fill(to, count)) == world.after_code(instructions[..count])
+      } by {
+        stores_are_a_fill(world, instructions, count)
+      }
+
       (Step.fill(to, count), Int(count))
     }
     (:load(from), :store(to)) if from.register == to.register => {
       if from.register == from.first or to.register == to.first { return none }
       count = try RunSize.of(repeats(instructions, period: 2))
+      prove every world: World {
+        after_step(world, :copy_run(from, to, count)) == world.after_code(instructions[..2 * count])
+      } by {
+        pairs_are_a_copy(world, instructions, count)
+      }
+
       (Step.copy_run(from, to, count), 2 * Int(count))
     }
     else => none
   }
 }
 
+spec fn is_rising(code: [Instruction], period: Int, end: Int) -> Bool {
+  require period >= 0, end <= code.size
+
+  every at in period..end {
+    code[at] == Instruction { ..code[at - period], offset: code[at - period].offset +% 1 }
+  }
+}
+
 // Counts how often the first `period` instructions come in a row, with offsets that rise by 1.
 fn repeats(instructions: [Instruction], period: Size) -> u8 {
+  require 1 <= period <= 2, instructions.size >= 2
+  claim result * period <= instructions.size and is_rising(instructions, period, result * period)
+
   var at = period
   while at < min(instructions.size, 255 * period) {
     earlier = instructions[at - period]
@@ -101,6 +199,13 @@ fn repeats(instructions: [Instruction], period: Size) -> u8 {
 }
 
 fn step_of(instruction: Instruction) -> Step {
+  proved require is_straight(instruction.operation)
+
+  claim is_simple(result)
+  claim every world: World {
+    after_step(world, result) == world.after_instruction(instruction, 0)
+  }
+
   Instruction { operation, register, base, offset, .. } = instruction
   operand = Operands { register, first: base, offset }
   both = Operands { register, first: register, second: base, offset }
@@ -129,8 +234,27 @@ fn step_of(instruction: Instruction) -> Step {
   }
 }
 
-// Returns one step that does both, if there is one. `next` hasn't been merged with any other.
+// Whether it's as `step_of` or `run_at_start` made it, and hasn't been merged with another.
+spec fn is_simple(step: Step) -> Bool {
+  :field(a) = step else return true
+  is_scaling = a.shift == 0 and a.mask == 0xffff
+  a.after == 0 and (a.plus != zero_register or (a.before == 0 and (is_scaling or a.factor == 1)))
+}
+
+spec fn does_both(both: Step?, first: Step, second: Step) -> Bool {
+  if both is some(step) {
+    every world: World {
+      after_step(world, step) == after_step(after_step(world, first), second)
+    }
+  }
+}
+
+// Returns one step that does both, if there is one.
 fn merged(previous: Step, next: Step) -> Step? {
+  proved require is_simple(next)
+
+  claim does_both(result, previous, next)
+
   match previous {
     :sum(sum) => after_sum(sum, next)
     :field(field) => after_field(field, next)
@@ -139,6 +263,10 @@ fn merged(previous: Step, next: Step) -> Step? {
 }
 
 fn after_sum(sum: Operands, next: Step) -> Step? {
+  proved require is_simple(next)
+
+  claim does_both(result, :sum(sum), next)
+
   register = sum.register
   has_one_term = sum.second == zero_register
   match next {
@@ -168,6 +296,10 @@ fn after_sum(sum: Operands, next: Step) -> Step? {
 }
 
 fn after_field(field: Field, next: Step) -> Step? {
+  proved require is_simple(next)
+
+  claim does_both(result, :field(field), next)
+
   register = field.register
   has_no_plus = field.plus == zero_register
   match next {
@@ -185,6 +317,12 @@ fn after_field(field: Field, next: Step) -> Step? {
 
 // Follows a field that has no `plus` with a shift, a mask or a factor.
 fn Field.then(self, more: Field) -> Field? {
+  proved require is_simple(:field(more)) and more.plus == zero_register
+
+  claim if result is some(both) {
+    every source: u16 { both.value(source, 0) == more.value(@value(source, 0), 0) }
+  }
+
   if more.shift == 0 and more.mask == 0xffff {
     return Field { ..self, factor: @factor *% more.factor, after: @after *% more.factor }
   }

@@ -1,0 +1,102 @@
+// What it means for a block to be a right translation of its instructions.
+import ../../console/cartridge { Program }
+import ../../console/world { Finish, World }
+import ../blocks { Exit, Usage }
+import ../bulk { Bulk }
+import ../steps { Step, after_steps, are_straight }
+
+// A program, and where each of its blocks starts.
+pub spec data Source { program: Program, starts: List<u16> }
+
+// A block, with its own steps in place of their positions.
+pub spec data Piece {
+  start: u16,
+  end: u16,
+  steps: List<Step>,
+  exit: Exit,
+  length: u16,
+  bulk: Bulk? = none,
+  usage: Usage = Usage {},
+}
+
+// How the frame ends from the top of a block.
+pub spec fn Source.finish(self, id: Int, world: World, fuel: Int) -> Finish {
+  world.finish(@program, @starts.get(id) else 0, fuel)
+}
+
+// The same, from the bottom of the one that has the instructions in start..end.
+pub spec fn Source.leave(
+  self,
+  start: u16,
+  end: u16,
+  exit: Exit,
+  world: World,
+  fuel: Int,
+) -> Finish {
+  match exit {
+    :branch(test, target) if test.holds_in(world) => @finish(target, world, fuel)
+    :fall_through | :branch(_, _) => world.finish(@program, end, fuel)
+    :jump(target) | :call(target) => @finish(target, world, fuel)
+    :computed(jump) => {
+      world.put(jump.link, jump.return_to)
+        .finish(@program, world.get(jump.base) +% jump.offset, fuel)
+    }
+    :plain => world.finish(@program, start, fuel)
+  }
+}
+
+pub spec fn Source.is_played_by(
+  self,
+  start: u16,
+  end: u16,
+  steps: [Step],
+  exit: Exit,
+  length: u16,
+) -> Bool {
+  opaque
+  every world: World, fuel: Int {
+    if fuel >= length {
+      world.finish(@program, start, fuel)
+        == @leave(start, end, exit, after_steps(world, steps), fuel - length)
+    }
+  }
+}
+
+// Whether it's in its place among the blocks, and only leads to others of them.
+pub spec fn Piece.fits(self, source: Source, id: Int) -> Bool {
+  count = source.starts.size
+  is_inner = id + 1 < count and @length >= 1
+  source.starts.get(id) == @start
+    and @end == (source.starts.get(id + 1) else @start)
+    and (@start < @end or id + 1 == count)
+    and match @exit {
+      :fall_through => is_inner and not @steps.is_empty()
+      :branch(_, target) | :jump(target) | :call(target) => is_inner and target < count
+      :computed(_) => is_inner
+      :plain => @length == 0 and @steps.is_empty()
+    }
+}
+
+pub spec fn Piece.is_right(self, source: Source, id: Int) -> Bool {
+  opaque
+  @fits(source, id) and source.is_played_by(@start, @end, @steps, @exit, @length)
+}
+
+pub proof fn runs_straight(program: Program, start: u16, end: u16) {
+  require start <= end <= program.size, are_straight(program[start..end])
+  decreases end
+  claim every world: World, fuel: Int {
+    if fuel >= end - start {
+      world.finish(program, start, fuel)
+        == world.after_code(program[start..end]).finish(program, end, fuel - (end - start))
+    }
+  }
+
+  if start < end {
+    runs_straight(program, start, end - 1)
+    prove every world: World {
+      world.after_code(program[start..end])
+        == world.after_code(program[start..end - 1]).after_instruction(program[end - 1], end)
+    }
+  }
+}
