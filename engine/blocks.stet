@@ -345,7 +345,7 @@ fn Graph.add_block(edit self, program: Program, starts: [u16], start: u16, end: 
 
   if exit is :branch(test, target)
       and target == @blocks.size
-      and Bulk.of(code[..code.size - 1], test, length) is some(found) {
+      and Bulk.of(program[start..end - 1], test, length) is some(found) {
     block.bulk = u16(@bulks.size)
     @bulks.push(found)
   }
@@ -371,6 +371,11 @@ fn translate(
   claim start + result.0.size <= end <= program.size
   claim Piece { start, end, steps: result.0, exit: result.1, length: result.2 }.fits(source, id)
   claim source.is_played_by(start, end, result.0, result.1, result.2)
+  claim if result.1 is :branch(_, _) {
+    start < end <= start + result.2 and every world: World {
+      after_steps(world, result.0) == world.after_code(program[start..end - 1])
+    }
+  }
 
   code = program[start..end]
   if code.all(instruction => is_plain(program, instruction)) { return ([], :plain, 0) }

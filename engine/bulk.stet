@@ -1,9 +1,13 @@
 // Finds the loops that only fill or copy a span of memory, so that all their passes can be done at
 // once.
-import ../console/cartridge { Instruction, zero_register }
+part proofs/bulk
+
+import ../console/cartridge { Base, Instruction, Register, zero_register }
 import ../console/core { instructions_per_frame }
+import ../console/memory { Memory }
+import ../console/world { World }
 import ./blocks { Test }
-import ./steps { Operands, Register, Shift }
+import ./steps { Operands, Shift }
 
 // A value in a loop's first pass, as a sum of the registers on entry, and what each pass adds to
 // it.
@@ -29,7 +33,7 @@ pub data Bulk {
   // What a pass leaves in each other register that it changes. None reads one that's set before it.
   updates: [Moving; max_updates],
   update_count: UpdateCount,
-}
+} where 1 <= width <= length <= instructions_per_frame
 
 type UpdateCount = u8 where it <= max_updates
 
@@ -58,39 +62,138 @@ pub inline fn Moving.after(self, extra_passes: u16, first_value: u16) -> u16 {
   first_value +% (extra_passes *% @step)
 }
 
+pub spec fn Moving.value_in(self, world: World, extra: u16) -> u16 {
+  @moved(extra, @first_pass.total_in(world))
+}
+
+// This is `after`, with its product kept out of the proofs that don't need it.
+pub spec fn Moving.moved(self, extra: u16, first_value: u16) -> u16 {
+  opaque
+  @after(extra, first_value)
+}
+
+// How many passes follow the first, if the test fails after those.
+pub spec fn Count.extra_for(self, left: u16, right: u16) -> u16 {
+  opaque
+  if @test.holds(left, right) { @extra_passes(left, right) } else { 0 }
+}
+
+pub spec fn Count.holds_after(self, world: World, extra: u16) -> Bool {
+  @test.holds(@left.value_in(world, extra), @right.value_in(world, extra))
+}
+
+// Whether the loop really goes round as often as `extra_passes` says.
+pub spec fn Count.is_never_over(self) -> Bool {
+  opaque
+  every left: u16, right: u16, extra: u16 {
+    if extra < @extra_for(left, right) {
+      @test.holds(@left.moved(extra, left), @right.moved(extra, right))
+    }
+  }
+}
+
+pub spec fn Bulk.after_span(self, world: World, size: Int) -> World {
+  (source, to) = (@source.total_in(world), @to.total_in(world))
+  if @is_copy {
+    world.after_copy(source, to, size, @source.register)
+  } else {
+    world.after_fill(to, size, source)
+  }
+}
+
+pub spec fn after_updates(world: World, updates: [Moving], extra: u16) -> World {
+  opaque
+  last = updates.last() else return world
+  earlier = after_updates(world, updates[..updates.size - 1], extra)
+  earlier.put(last.first_pass.register, last.value_in(earlier, extra))
+}
+
+// What it leaves after its first pass and so many more.
+pub spec fn Bulk.after(self, world: World, extra: u16) -> World {
+  opaque
+  after_updates(@after_span(world, (extra + 1) * @width), @updates[..@update_count], extra)
+}
+
+pub spec fn Bulk.is_sound_at(self, world: World, extra: u16) -> Bool {
+  @count.test.holds_in(@after(world, extra)) == @count.holds_after(world, extra)
+    and (extra == 0 or @after(world, extra) == @after(@after(world, extra -% 1), 0))
+}
+
+// Whether doing many passes at once is the same as doing them one at a time.
+pub spec fn Bulk.is_sound(self) -> Bool {
+  opaque
+  @count.is_never_over() and every world: World, extra: u16 { @is_sound_at(world, extra) }
+}
+
 // `body` is all of a loop but its test, and doesn't jump.
 pub fn Bulk.of(body: [Instruction], test: Test, length: u16) -> Bulk? {
+  require body.size <= length
+  claim if result is some(bulk) {
+    bulk.is_sound()
+      and bulk.count.test == test
+      and bulk.length == length
+      and every world: World { bulk.after(world, 0) == world.after_code(body) }
+  }
+
   if length > instructions_per_frame { return none }
-  var pass = Pass { values: List.filled_by(zero_register + 1, at => itself(u8(at))) }
-  for instruction in body {
+  pass = try Pass.of(body)
+  bulk = try pass.bulk(test, length)
+  proof bulk_is_sound(pass, bulk, body)
+  bulk
+}
+
+fn Pass.of(body: [Instruction]) -> Pass? {
+  claim if result is some(pass) {
+    pass.is_tidy() and pass.is_of(body) and pass.stores.size <= body.size
+  }
+
+  var pass = Pass {}
+  for register in 0..=zero_register { pass.values[register] = itself(u8(register)) }
+  for done, instruction in body {
+    invariant pass.is_tidy() and pass.is_of(body[..done]) and pass.stores.size <= done
+
     if not pass.follow(instruction) { return none }
   }
 
-  to = try pass.moving(try pass.stores.first())
-  width = u16(pass.stores.size)
-  if to.step != width or not is_span(pass.stores) { return none }
+  pass
+}
 
-  is_copy = not pass.loads.is_empty()
-  source = try pass.moving(try (if is_copy { pass.loads } else { pass.stored_values }).first())
+fn Pass.bulk(self, test: Test, length: u16) -> Bulk? {
+  require @stores.size <= length <= instructions_per_frame
+  proved require @is_tidy()
+
+  claim if result is some(bulk) {
+    @has_spans(bulk)
+      and @has_count(bulk.count)
+      and @has_updates(bulk.updates[..bulk.update_count])
+      and bulk.count.is_never_over()
+      and bulk.count.test == test
+      and bulk.length == length
+  }
+
+  to = try @moving(try @stores.first())
+  width = u16(@stores.size)
+  if to.step != width or not is_span(@stores) { return none }
+
+  is_copy = not @loads.is_empty()
+  source = try @moving(try (if is_copy { @loads } else { @stored_values }).first())
   is_simple = if is_copy {
-    source.step == width
-      and pass.loads.size == width
-      and is_span(pass.loads)
-      and pass.stored_values.is_empty()
+    source.step == width and @loads.size == width and is_span(@loads) and @stored_values.is_empty()
   } else {
-    source.step == 0 and pass.stored_values.all(value => value == source.first_pass)
+    source.step == 0 and @stored_values.all(value => value == source.first_pass)
   }
 
   if not is_simple { return none }
-  found = try pass.updates()
+  found = try @updates()
   var updates = [source; max_updates]
   for at, update in found { updates[at] = update }
+  prove updates[..found.size] == found
   Bulk {
-    count: try pass.count(test),
+    count: try @count(test),
     width,
     length,
     to: to.first_pass,
-    source: Operands { ..source.first_pass, register: pass.carrier else 0 },
+    source: Operands { ..source.first_pass, register: @carrier else 0 },
     is_copy,
     updates,
     update_count: u8(found.size),
@@ -100,7 +203,7 @@ pub fn Bulk.of(body: [Instruction], test: Test, length: u16) -> Bulk? {
 // One pass, worked out in terms of the registers as it begins.
 type Pass {
   // None stands for a byte that was loaded.
-  values: List<Operands?>,
+  values: [Operands?; zero_register + 1] = [none; zero_register + 1],
   loads: List<Operands> = [],
   stores: List<Operands> = [],
 
@@ -111,10 +214,19 @@ type Pass {
   carrier: Register? = none,
 }
 
-fn itself(register: Register) -> Operands { Operands { register: 0, first: register } }
+fn itself(register: Base) -> Operands { Operands { register: 0, first: register } }
 
 // Returns false if a fill or a copy has no place for this instruction.
 fn Pass.follow(edit self, instruction: Instruction) -> Bool {
+  proved require @is_tidy()
+
+  claim if result { @is_tidy() and @stores.size <= old @stores.size + 1 }
+  claim every start: World, now: World, span: Span {
+    if result and (old self).describes(start, now, span) {
+      @describes(start, now.after_instruction(instruction, 0), span)
+    }
+  }
+
   Instruction { operation, register, base, offset, .. } = instruction
   some(term) = @values[base] else return false
   operand = Operands { ..term, offset: term.offset +% offset }
@@ -141,6 +253,12 @@ fn Pass.follow(edit self, instruction: Instruction) -> Bool {
 
 // A sum can have at most two registers.
 fn added(left: Operands, right: Operands) -> Operands? {
+  claim if result is some(sum) {
+    is_tidy(sum) and every world: World {
+      sum.total_in(world) == left.total_in(world) +% right.total_in(world)
+    }
+  }
+
   terms = [left.first, left.second, right.first, right.second].filter(term => term != zero_register)
   if terms.size > 2 { return none }
   Operands {
@@ -152,8 +270,10 @@ fn added(left: Operands, right: Operands) -> Operands? {
 }
 
 fn is_span(addresses: [Operands]) -> Bool {
+  claim if result and addresses.first() is some(first) { rises_by_one(addresses, first) }
+
   for at, address in addresses {
-    if address != (Operands { ..addresses[0], offset: addresses[0].offset +% u16(at) }) {
+    if address != (Operands { ..addresses[0], offset: addresses[0].offset +% u16.wrap(at) }) {
       return false
     }
   }
@@ -162,7 +282,7 @@ fn is_span(addresses: [Operands]) -> Bool {
 }
 
 // Returns none unless each pass adds a constant to the register.
-fn Pass.step_of(self, register: Register) -> u16? {
+fn Pass.step_of(self, register: Base) -> u16? {
   value = try @values[register]
   if value.first == register and value.second == zero_register { value.offset } else { none }
 }
@@ -172,10 +292,33 @@ fn Pass.moving(self, sum: Operands) -> Moving? {
 }
 
 fn Pass.updates(self) -> List<Moving>? {
+  claim if result is some(updates) { updates.size <= max_updates and @has_updates(updates) }
+
   var derived = List<Moving>(), counters = List<Moving>()
-  for at, value in @values {
+  for at in 0..zero_register {
+    invariant if @carrier is some(carrier) and carrier < at { @values[carrier] is none }
+    invariant every update in derived {
+      @is_updated_by(update) and @step_of(update.first_pass.register) is none
+    }
+
+    invariant every update in counters {
+      sum = update.first_pass
+      @is_updated_by(update)
+        and sum.register < at
+        and sum.first == sum.register
+        and sum.second == zero_register
+    }
+
+    invariant are_in_order(counters)
+    invariant every done in 0..at {
+      @values[done] is none
+        or @values[done] == itself(u8(done))
+        or sets_register(derived, done)
+        or sets_register(counters, done)
+    }
+
     register: Register = u8(at)
-    some(sum) = value else continue
+    some(sum) = @values[at] else continue
     if register == @carrier { return none }
     if sum == itself(register) { continue }
     update = try @moving(Operands { ..sum, register })
@@ -186,6 +329,10 @@ fn Pass.updates(self) -> List<Moving>? {
 }
 
 fn Pass.count(self, test: Test) -> Count? {
+  claim if result is some(count) {
+    count.test == test and @has_count(count) and count.is_never_over()
+  }
+
   left = try @moving(try @values[test.register])
   limit = try @values[test.base]
   right = try @moving(Operands { ..limit, offset: limit.offset +% test.offset })
@@ -204,5 +351,14 @@ fn Pass.count(self, test: Test) -> Count? {
   }
 
   direction: u16 = if is_left_ahead { 0xffff } else { 1 }
-  Count { left, right, test, direction, shift: u8(speed.trailing_zeros()), rounding }
+  count = Count { left, right, test, direction, shift: u8(speed.trailing_zeros()), rounding }
+  prove every first: u16, second: u16, extra: u16 {
+    if extra < count.extra_for(first, second) {
+      test.holds(left.moved(extra, first), right.moved(extra, second))
+    }
+  } by {
+    gap_stays_open(count, first, second, extra)
+  }
+
+  count
 }

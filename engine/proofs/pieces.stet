@@ -79,7 +79,56 @@ pub spec fn Piece.fits(self, source: Source, id: Int) -> Bool {
 
 pub spec fn Piece.is_right(self, source: Source, id: Int) -> Bool {
   opaque
-  @fits(source, id) and source.is_played_by(@start, @end, @steps, @exit, @length)
+  @fits(source, id)
+    and source.is_played_by(@start, @end, @steps, @exit, @length)
+    and if @bulk is some(bulk) { @is_done_by(bulk, id) }
+}
+
+// Whether the block jumps back to itself, and one of the bulk's passes does what it does.
+pub spec fn Piece.is_done_by(self, bulk: Bulk, id: Int) -> Bool {
+  @exit is :branch(test, target)
+    and target == id
+    and test == bulk.count.test
+    and @length == bulk.length
+    and bulk.is_sound()
+    and every world: World { bulk.after(world, 0) == after_steps(world, @steps) }
+}
+
+pub spec fn extra_passes(bulk: Bulk, world: World) -> u16 {
+  count = bulk.count
+  count.extra_for(count.left.first_pass.total_in(world), count.right.first_pass.total_in(world))
+}
+
+pub proof fn runs_in_bulk(
+  piece: Piece,
+  source: Source,
+  id: Int,
+  bulk: Bulk,
+  world: World,
+  extra: u16,
+  fuel: Size,
+) {
+  require piece.is_right(source, id), piece.bulk == bulk
+  require extra <= extra_passes(bulk, world), (extra + 1) * piece.length <= fuel
+  decreases extra
+  claim source.finish(id, world, fuel) == source.leave(
+    piece.start,
+    piece.end,
+    piece.exit,
+    bulk.after(world, extra),
+    fuel - (extra + 1) * piece.length,
+  )
+
+  prove piece.fits(source, id) and piece.is_done_by(bulk, id)
+
+  if extra > 0 {
+    runs_in_bulk(piece, source, id, bulk, world, extra -% 1, fuel)
+    prove bulk.is_sound_at(world, extra) and bulk.is_sound_at(world, extra -% 1)
+    prove bulk.count.is_never_over()
+    prove bulk.count.holds_after(world, extra -% 1)
+    prove source.finish(id, world, fuel)
+      == source.finish(id, bulk.after(world, extra -% 1), fuel - extra * piece.length)
+  }
 }
 
 pub proof fn runs_straight(program: Program, start: u16, end: u16) {
