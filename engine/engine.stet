@@ -49,7 +49,8 @@ pub fn Engine.new(program: Program) -> Engine {
 }
 
 pub spec fn Engine.is_for(self, program: Program) -> Bool {
-  @translation.value == Translation.of(program)
+  @translation.layout.is_for(@translation.graph)
+    and @translation.graph.source.program == program
     and @pacers.size == @translation.graph.loops.size
     and @waits.size == @translation.graph.blocks.size
 }
@@ -138,6 +139,7 @@ fn Engine.run_translated(
   fuel: Int,
 ) -> Int {
   claim memory.follows(old memory)
+  proved require @is_for(@translation.graph.source.program)
 
   if not @translation.covers(processor.counter, fuel) { return fuel }
   var state = State { tone: processor.tone, buttons, fuel }
@@ -151,6 +153,7 @@ fn Engine.run_translated(
 // Returns the instruction that it stopped at.
 fn Engine.run_from(edit self, start: u16, edit state: State, edit memory: Memory) -> u16 {
   claim memory.follows(old memory)
+  proved require @is_for(@translation.graph.source.program)
 
   var counter = start
   while @translation.covers(counter, state.fuel) {

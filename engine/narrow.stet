@@ -1,12 +1,15 @@
 // Runs operations one at a time.
 import ../console/buttons { Buttons }
+import ../console/cartridge { zero_register }
 import ../console/core { Tone, instructions_per_frame }
 import ../console/memory { Memory, SpanSize }
-import ./blocks { BlockId, Graph }
-import ./bulk { Bulk, Count }
+import ../console/world { World }
+import ./blocks { BlockId, Graph, Link }
+import ./bulk { Bulk, Count, after_updates }
 import ./effort { Effort, add_effort }
-import ./ops { Branch, Comparison, Jump, Layout }
-import ./steps { Field, Operands, Register, register_count }
+import ./ops { Branch, Comparison, Jump, Layout, landing_is_right, op_is_right }
+import ./proofs/pieces { bulk_cost, extra_passes }
+import ./steps { Field, Operands, Register, RunSize, after_step, few_steps, register_count }
 
 // Each holds 16 bits, but a processor reads back a word that it has just stored sooner than a half.
 pub type Registers = [u32; register_count]
@@ -23,11 +26,31 @@ pub data State {
 
   // What fills, copies and passes side by side have saved.
   saved: Effort = 0,
+} where registers[zero_register] == 0
+
+pub spec fn State.world(self, memory: Memory) -> World {
+  World { registers: narrowed(@registers), tone: @tone, memory, buttons: @buttons }
+}
+
+spec fn narrowed(words: Registers) -> [u16; cartridge.register_count] {
+  opaque
+
+  claim every at, value in result { value == u16.wrap(words[at]) }
+
+  var registers = [u16(0); cartridge.register_count]
+  for at in 0..cartridge.register_count { registers[at] = u16.wrap(words[at]) }
+  registers
 }
 
 pub inline fn State.get(self, register: Register) -> u16 { u16.wrap(@registers[register]) }
 
-pub inline fn State.put(edit self, register: Register, value: u16) { @registers[register] = value }
+pub inline fn State.put(edit self, register: Link, value: u16) {
+  claim every memory: Memory {
+    @world(memory) == (old self).world(memory).put(register, value)
+  }
+
+  @registers[register] = value
+}
 
 // Where the operations stopped, which is at the top of a block or at some other instruction.
 pub type Stop = block(BlockId) | instruction(u16)
@@ -43,13 +66,32 @@ pub simd fn run(
   edit state: State,
   edit memory: Memory,
 ) -> Stop {
-  claim memory.follows(old memory)
+  proved require layout.is_for(graph) and waits.size == graph.blocks.size
+  proved require layout.landings.get(start) is some(top) and 0 < top.run_length <= state.fuel
+  spec program = graph.source.program
+  spec goal = (old state).world(old memory).finish(program, start, old state.fuel)
 
+  claim memory.follows(old memory) and state.fuel <= old state.fuel
+  claim match result {
+    :instruction(counter) => state.world(memory).finish(program, counter, state.fuel) == goal
+    :block(id) => graph.blocks.get(id) is some(block)
+      and (block.exit is :plain or state.fuel < old state.fuel)
+      and graph.source.finish(id, state.world(memory), state.fuel) == goal
+  }
+
+  proof landing_is_right(layout, graph, start, state.world(memory), state.fuel)
   (ops, bulks) = (layout.ops[..], graph.bulks[..])
   landing = layout.landings[start]
   var cursor = Cursor { at: landing.op, fuel: state.fuel - landing.run_length }
   loop {
-    op = ops[cursor.at]
+    invariant memory.follows(old memory)
+    invariant layout.finish(graph, cursor.at, state.world(memory), cursor.fuel) == goal
+    invariant cursor.fuel + layout.paid_at(graph, cursor.at) <= old state.fuel
+    decreases (cursor.fuel + layout.paid_at(graph, cursor.at), ops.size - cursor.at)
+
+    op = ops[cursor.at].op
+    proof op_is_right(layout, graph, cursor.at, state.world(memory), cursor.fuel, goal)
+    proof few_steps(state.world(memory), op.steps())
     cursor.at += 1
     match op {
       :sum(a) => _ = state.sum(a)
@@ -85,6 +127,7 @@ pub simd fn run(
       :computed(jump) => {
         counter = state.get(jump.base) +% jump.offset
         state.put(jump.link, jump.return_to)
+        proof landing_is_right(layout, graph, counter, state.world(memory), cursor.fuel)
         if layout.landings.get(counter) is some(to) and 0 < to.run_length <= cursor.fuel {
           (cursor.at, cursor.fuel) = (to.op, cursor.fuel - to.run_length)
         } else {
@@ -240,12 +283,27 @@ inline fn State.field_value(self, field: Field) -> u16 {
 
 // These three also return the register's new value, for a test that follows.
 inline fn State.sum(edit self, operands: Operands) -> u16 {
+  claim result == @get(operands.register)
+  claim every memory: Memory {
+    @world(memory) == after_step((old self).world(memory), :sum(operands))
+  }
+
   @keep(operands.register, @total(operands))
 }
 
-inline fn State.field(edit self, field: Field) -> u16 { @keep(field.register, @field_value(field)) }
+inline fn State.field(edit self, field: Field) -> u16 {
+  claim result == @get(field.register)
+  claim every memory: Memory {
+    @world(memory) == after_step((old self).world(memory), :field(field))
+  }
+
+  @keep(field.register, @field_value(field))
+}
 
 inline fn State.load(edit self, operands: Operands, memory: Memory) -> u16 {
+  claim result == @get(operands.register)
+  claim @world(memory) == after_step((old self).world(memory), :load(operands))
+
   @keep(operands.register, memory.load(@get(operands.first) +% operands.offset))
 }
 
@@ -255,29 +313,41 @@ inline fn State.keep(edit self, register: Register, value: u16) -> u16 {
 }
 
 inline fn State.store(self, operands: Operands, edit memory: Memory) {
+  claim @world(memory) == after_step(@world(old memory), :store(operands))
+
   memory.store(@get(operands.first) +% operands.offset, u8.wrap(@get(operands.register)))
 }
 
-fn State.fill(edit self, to: Operands, count: SpanSize, edit memory: Memory) {
+fn State.fill(edit self, to: Operands, count: RunSize, edit memory: Memory) {
   claim memory.follows(old memory)
+  claim @world(memory) == after_step((old self).world(old memory), :fill(to, count))
 
   memory.fill(@total(to), count, u8.wrap(@get(to.register)))
-  add_effort(edit @saved, count - 3)
+  add_effort(edit @saved, Int(count) - 3)
 }
 
-fn State.copy_span(edit self, from: Operands, to: Operands, count: SpanSize, edit memory: Memory) {
+fn State.copy_span(edit self, from: Operands, to: Operands, count: RunSize, edit memory: Memory) {
   claim memory.follows(old memory)
+  claim @world(memory) == after_step((old self).world(old memory), :copy_run(from, to, count))
 
   start = @total(from)
   memory.copy_span(start, @total(to), count)
   @put(from.register, memory.load(start +% u16(count - 1)))
-  add_effort(edit @saved, 2 * count - 4)
+  add_effort(edit @saved, 2 * Int(count) - 4)
 }
 
 // Does all of a loop's passes, and returns what those after the first cost. Returns none, and does
 // nothing, if they can't be counted or the fuel wouldn't cover them.
-fn State.bulk(edit self, bulk: Bulk, fuel: Int, edit memory: Memory) -> Int? {
+fn State.bulk(edit self, bulk: Bulk, fuel: Fuel, edit memory: Memory) -> Int? {
   claim memory.follows(old memory)
+  spec world = (old self).world(old memory)
+  claim if result is some(cost) {
+    cost <= fuel
+      and bulk_cost(bulk, world) == cost
+      and @world(memory) == bulk.after(world, extra_passes(bulk, world))
+  } else {
+    @world(memory) == world
+  }
 
   Count { left, right, test, .. } = bulk.count
   (first_left, first_right) = (@total(left.first_pass), @total(right.first_pass))
@@ -292,6 +362,11 @@ fn State.bulk(edit self, bulk: Bulk, fuel: Int, edit memory: Memory) -> Int? {
     return none
   }
 
+  prove first_left == left.first_pass.total_in(world)
+    and first_right == right.first_pass.total_in(world)
+  prove extra == extra_passes(bulk, world)
+  prove not bulk.count.holds_after(world, extra)
+
   // Each byte takes an instruction, so the fuel keeps this within a span's size.
   count: SpanSize = (Int(extra) + 1) * bulk.width
   (source, to) = (@total(bulk.source), @total(bulk.to))
@@ -302,7 +377,10 @@ fn State.bulk(edit self, bulk: Bulk, fuel: Int, edit memory: Memory) -> Int? {
     memory.fill(to, count, u8.wrap(source))
   }
 
-  for update in bulk.updates[..bulk.update_count] {
+  spec stored = bulk.after_span(world, count)
+  for done, update in bulk.updates[..bulk.update_count] {
+    invariant @world(memory) == after_updates(stored, bulk.updates[..done], extra)
+
     @put(update.first_pass.register, update.after(extra, @total(update.first_pass)))
   }
 

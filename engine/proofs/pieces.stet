@@ -69,6 +69,7 @@ pub spec fn Piece.fits(self, source: Source, id: Int) -> Bool {
   source.starts.get(id) == @start
     and @end == (source.starts.get(id + 1) else @start)
     and (@start < @end or id + 1 == count)
+    and @start + @steps.size <= @end
     and match @exit {
       :fall_through => is_inner and not @steps.is_empty()
       :branch(_, target) | :jump(target) | :call(target) => is_inner and target < count
@@ -99,7 +100,7 @@ pub spec fn extra_passes(bulk: Bulk, world: World) -> u16 {
   count.extra_for(count.left.first_pass.total_in(world), count.right.first_pass.total_in(world))
 }
 
-pub proof fn runs_in_bulk(
+proof fn runs_in_bulk(
   piece: Piece,
   source: Source,
   id: Int,
@@ -147,5 +148,41 @@ pub proof fn runs_straight(program: Program, start: u16, end: u16) {
       world.after_code(program[start..end])
         == world.after_code(program[start..end - 1]).after_instruction(program[end - 1], end)
     }
+  }
+}
+
+// What the passes after the first cost, or none if they can't be counted.
+pub spec fn bulk_cost(bulk: Bulk, world: World) -> Int? {
+  opaque
+
+  claim if result is some(cost) { cost >= 0 }
+
+  extra = extra_passes(bulk, world)
+  if bulk.count.holds_after(world, extra) { none } else { Int(extra) * bulk.length }
+}
+
+pub proof fn bulk_is_right(
+  piece: Piece,
+  source: Source,
+  id: Int,
+  bulk: Bulk,
+  world: World,
+  fuel: Size,
+) {
+  require piece.is_right(source, id), piece.bulk == bulk
+  claim piece.exit is :branch(_, _)
+  claim if bulk_cost(bulk, world) is some(cost) and cost + piece.length <= fuel {
+    source.finish(id, world, fuel) == source.finish(
+      id + 1,
+      bulk.after(world, extra_passes(bulk, world)),
+      fuel - cost - piece.length,
+    )
+  }
+
+  extra = extra_passes(bulk, world)
+  prove piece.fits(source, id) and piece.is_done_by(bulk, id)
+  prove bulk.is_sound_at(world, extra)
+  if (extra + 1) * piece.length <= fuel {
+    runs_in_bulk(piece, source, id, bulk, world, extra, fuel)
   }
 }

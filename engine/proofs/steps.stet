@@ -47,3 +47,21 @@ proof fn pairs_are_a_copy(world: World, code: [Instruction], count: Int) {
   prove before.memory == world.memory.after_copy(from, to, count - 1)
   prove loaded == before.put(load.register, before.memory.load(u16.wrap(from + count - 1)))
 }
+
+pub proof fn steps_in_parts(world: World, steps: [Step], from: Int, at: Int, end: Int) {
+  require 0 <= from <= at <= end <= steps.size
+  decreases end
+  claim after_steps(world, steps[from..end])
+    == after_steps(after_steps(world, steps[from..at]), steps[at..end])
+
+  if at < end { steps_in_parts(world, steps, from, at, end - 1) }
+}
+
+pub proof fn few_steps(world: World, steps: [Step]) {
+  claim steps.size != 0 or after_steps(world, steps) == world
+  claim steps.size != 1 or after_steps(world, steps) == after_step(world, steps[0])
+  claim steps.size != 2
+    or after_steps(world, steps) == after_step(after_step(world, steps[0]), steps[1])
+
+  unfold after_steps(world, steps) 3
+}
