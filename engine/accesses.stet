@@ -1,8 +1,10 @@
 // The loads and stores of passes that run side by side, one in each lane. A store is only noted, so
 // every load sees memory as it was before the first pass. Afterward the log tells which lanes
 // that was right for, and makes their stores.
+part proofs/accesses, proofs/stores
+
 import cpu/simd512
-import ../console/memory { Memory, memory_size }
+import ../console/memory { Memory, is_in_span, memory_size }
 import ./effort { Effort, add_effort }
 import ./rows {
   Lane, LaneCount, Lanes, Line, Row, each_lane, first_lane, first_lanes, has_lane, lane_count,
@@ -12,6 +14,12 @@ import ./rows {
 // A pass that needs more room than this isn't run side by side.
 const max_accesses = 256
 const max_stores = 64
+
+type AccessCount = Int where 0 <= it <= max_accesses
+type StoreCount = Int where 0 <= it <= max_stores
+
+// Where lane 0 would be, which can be outside memory if that lane isn't in use.
+type Origin = i32 where -0x40_0000 <= it <= 0x40_0000
 
 pub type Log {
   stores: [Store; max_stores] = [Store {}; max_stores],
@@ -25,8 +33,9 @@ pub type Log {
   highs: [u16; max_accesses] = [0; max_accesses],
   shared_bits: [u16; max_accesses] = [0; max_accesses],
   accesses: [Access; max_accesses] = [Access {}; max_accesses],
-  count: Int = 0,
-  store_count: Int = 0,
+  count: AccessCount = 0,
+  store_count: StoreCount = 0,
+  loads: ProofOnly<List<Load>> = proof_only([]),
 
   // A bit for the hash of each regular store's base.
   stored_bases: u64 = 0,
@@ -43,7 +52,7 @@ data Access {
   lanes: Lanes = 0,
   is_regular: Bool = false,
   is_store: Bool = false,
-  base: i32 = 0,
+  base: Origin = 0,
   stride: i16 = 0,
 
   // The lanes of a load that took their byte from a store of their own with the same addresses.
@@ -60,12 +69,17 @@ data Store {
   lanes: Lanes = 0,
   access: u8 = 0,
   kind: StoreKind = :byte,
+  summary: ProofOnly<Summary> = proof_only(Summary {}),
 }
 
 pub fn Log.new() -> Log { Log {} }
 
 pub inline fn Log.clear(edit self) {
+  claim every memory: Memory { @is_of(memory) }
+  claim every lane: Lane, start: Memory { @memory_for(lane, start) == start }
+
   (@count, @store_count, @stored_bases, @is_order_needed, @effort) = (0, 0, 0, false, 0)
+  @loads = proof_only([])
 }
 
 // Whether there's room for a store and a load.
@@ -82,10 +96,61 @@ pub inline fn Log.load(
   lanes: Lanes,
   edit target: Row,
 ) -> Line {
+  proved require @is_of(memory)
+    and @count < max_accesses
+    and lanes != 0
+    and line.describes(addresses)
+
+  claim @is_of(memory)
+    and result.describes(target)
+    and rows.matches_outside(target, old target, lanes)
+  claim every lane: Lane, start: Memory {
+    @memory_for(lane, start) == (old self).memory_for(lane, start)
+      and if @loads_hold(lane, start) {
+        (old self).loads_hold(lane, start)
+          and (not has_bit(lanes, lane)
+            or target[lane] == @memory_for(lane, start).load(addresses[lane]))
+      }
+  }
+
+  known = @fetch(memory, addresses, line, lanes, edit target)
+  spec latest = @latest_load(addresses, target)
+  @loads = proof_only(@loads + [latest])
+  prove (old self).has_its_stores()
+  prove every index in 0..@store_count { (old self).has_store(index) and @has_store(index) }
+  prove @has_its_stores() and @has_load(latest, memory) and @loads[@loads.size - 1] == latest
+  prove every load in old @loads {
+    (old self).has_load(load, memory) and @has_load(load, memory)
+  }
+
+  known
+}
+
+inline fn Log.fetch(
+  edit self,
+  memory: Memory,
+  addresses: Row,
+  line: Line,
+  lanes: Lanes,
+  edit target: Row,
+) -> Line {
+  proved require @has_its_stores()
+    and @count < max_accesses
+    and lanes != 0
+    and line.describes(addresses)
+
+  claim @has_fetched(old self, memory, addresses, target, lanes)
+  claim result.describes(target) and rows.matches_outside(target, old target, lanes)
+
   start = line.start
   if line.covers(lanes) and @stored_bases & base_bit(start) == 0 {
     access = Access { lanes, is_regular: true, base: start }
     if line.step == 1 and start <= memory_size - lane_count {
+      prove every lane in 0..lane_count {
+        not has_bit(lanes, lane) or addresses[lane] == start + lane
+      }
+
+      proof none_is_forwarded(self, Access { ..access, stride: 1 })
       (low, high) = (start + u16(first_lane(lanes)), start + u16(last_lane(lanes)))
       @add(Access { ..access, stride: 1 }, low, high, 0)
       window = memory.bytes.value[start..Int(start) + lane_count]
@@ -94,6 +159,8 @@ pub inline fn Log.load(
     }
 
     if line.step == 0 {
+      prove every lane in 0..lane_count { not has_bit(lanes, lane) or addresses[lane] == start }
+      proof none_is_forwarded(self, access)
       @add(access, start, start, 0xffff)
       byte = u16(memory.load(start))
       merge(edit target, lanes, [byte; lane_count])
@@ -107,12 +174,19 @@ pub inline fn Log.load(
 }
 
 simd fn Log.gather(edit self, memory: Memory, line: Line, lanes: Lanes, edit target: Row) {
+  require @count < max_accesses, lanes != 0
+  proved require @has_its_stores() and line.describes(@addresses)
+
+  claim @has_fetched(old self, memory, @addresses, target, lanes)
+    and rows.matches_outside(target, old target, lanes)
+
   simd512.enable()
   at = @count
   @note(line, lanes, is_store: false)
   (low, high, count) = (@lows[at], @highs[at], lanes.count_ones())
   last = last_lane(lanes)
   bytes = memory.bytes.value
+  prove every lane in 0..lane_count { not has_bit(lanes, lane) or low <= @addresses[lane] <= high }
   if high - low < 12 * count {
     merge(edit target, lanes, look_up(bytes, @addresses, low, high))
     add_effort(edit @effort, 2 + (high - low) / 64)
@@ -126,14 +200,37 @@ simd fn Log.gather(edit self, memory: Memory, line: Line, lanes: Lanes, edit tar
 
     add_effort(edit @effort, 6 + count / 4)
   } else {
-    each_lane(lanes, lane => { target[lane] = bytes[@addresses[lane]] })
+    each_lane(lanes, (lane, done) => {
+      invariant every other in 0..lane_count {
+        is_loaded = other < done and has_bit(lanes, other)
+        target[other] == if is_loaded { u16(bytes[@addresses[other]]) } else { (old target)[other] }
+      }
+
+      target[lane] = bytes[@addresses[lane]]
+    })
+
     add_effort(edit @effort, 6 + count / 2)
   }
 
-  if @stored_bases & base_bit(@accesses[at].base) != 0 { @forward(at, edit target) }
+  prove rows.matches_outside(target, old target, lanes) and every lane in 0..lane_count {
+    not has_bit(lanes, lane) or target[lane] == memory.load(@addresses[lane])
+  }
+
+  spec access = @accesses[at]
+  prove every index in 0..@store_count { (old self).has_store(index) }
+  if @stored_bases & base_bit(@accesses[at].base) != 0 {
+    @accesses[at].forwarded = @forward(@accesses[at], edit target)
+    add_effort(edit @effort, @store_count)
+  } else {
+    proof none_is_forwarded(old self, access)
+  }
+
+  prove Access { ..@accesses[at], forwarded: 0 } == access
 }
 
 inline fn bytes_at(bytes: [u8; memory_size], addresses: Row, count: LaneCount) -> Row {
+  claim every lane in 0..count { result[lane] == bytes[addresses[lane]] }
+
   var found = [u8(0); lane_count]
   for lane in 0..count { found[lane] = bytes[addresses[lane]] }
   row_of(lane => found[lane])
@@ -141,9 +238,17 @@ inline fn bytes_at(bytes: [u8; memory_size], addresses: Row, count: LaneCount) -
 
 // Picks the bytes out of each 64 in turn, which is quicker than loading each if they're close.
 inline fn look_up(bytes: [u8; memory_size], addresses: Row, low: u16, high: u16) -> Row {
+  claim every lane in 0..lane_count {
+    not (low <= addresses[lane] <= high) or result[lane] == bytes[addresses[lane]]
+  }
+
   var places = [u8(0); lane_count], found = [u8(0); lane_count]
   for lane in 0..lane_count { places[lane] = u8.wrap(addresses[lane]) }
-  for part in Int(low) / 64..=Int(high) / 64 {
+  for part in Int(low) / 64..Int(high) / 64 + 1 {
+    invariant every lane in 0..lane_count {
+      not (low <= addresses[lane] < part * 64) or found[lane] == bytes[addresses[lane]]
+    }
+
     var window = [u8(0); 64], picked = [u8(0); lane_count]
     for at in 0..64 { window[at] = bytes[part * 64 + at] }
     for lane in 0..lane_count { picked[lane] = window[Int(places[lane] & 63)] }
@@ -156,61 +261,130 @@ inline fn look_up(bytes: [u8; memory_size], addresses: Row, low: u16, high: u16)
   row_of(lane => found[lane])
 }
 
-// Gives a load the bytes that its own lanes have stored at the same addresses.
-simd fn Log.forward(edit self, load: Int, edit target: Row) {
+// Gives a load the bytes that its own lanes have stored at the same addresses, and returns those
+// lanes.
+simd fn Log.forward(self, load: Access, edit target: Row) -> Lanes {
+  proved require every index in 0..@store_count {
+    @stores[index].summary.access == @accesses[@stores[index].access]
+  }
+
+  claim has_forwarded(@stores[..@store_count], load, old target, target, result)
+
   simd512.enable()
-  for store in @stores[..@store_count] {
-    if @accesses[store.access].has_addresses_of(@accesses[load]) {
-      lanes = store.lanes & @accesses[load].lanes
+  var forwarded = Lanes(0)
+  for done, store in @stores[..@store_count] {
+    invariant has_forwarded(@stores[..done], load, old target, target, forwarded)
+
+    if @accesses[store.access].has_addresses_of(load) {
+      lanes = store.lanes & load.lanes
       merge(edit target, lanes, row_of(lane => store.values[lane] & 0xff))
-      @accesses[load].forwarded |= lanes
+      forwarded |= lanes
     }
   }
 
-  add_effort(edit @effort, @store_count)
+  forwarded
 }
 
-pub inline fn Log.store(edit self, addresses: Row, line: Line, values: Row, lanes: Lanes) {
+pub inline fn Log.store(
+  edit self,
+  memory: ProofOnly<Memory>,
+  addresses: Row,
+  line: Line,
+  values: Row,
+  lanes: Lanes,
+) {
+  proved require @is_of(memory) and @has_room() and lanes != 0 and line.describes(addresses)
+
+  claim @is_of(memory)
+  claim every lane: Lane, start: Memory {
+    before = (old self).memory_for(lane, start)
+    after = if has_bit(lanes, lane) {
+      before.after_store(addresses[lane], u8.wrap(values[lane]))
+    } else {
+      before
+    }
+
+    @memory_for(lane, start) == after
+      and ((old self).loads_hold(lane, start) or not @loads_hold(lane, start))
+  }
+
   @add_store(:byte, addresses, values, lanes)
-  if Access.along(line, lanes) is some(access) {
-    @add_regular(Access { ..access, is_store: true })
+  if Access.along(line, lanes, proof_only(addresses)) is some(access) {
+    @add_regular(Access { ..access, is_store: true }, proof_only(addresses))
   } else {
     @note_last_store(lanes)
   }
+
+  @stores[@store_count - 1].summary = proof_only(@summary(@count - 1))
+  proof store_is_added(old self, self, lanes, memory)
 }
 
 simd fn Log.note_last_store(edit self, lanes: Lanes) {
+  require @store_count > 0, @count < max_accesses, lanes != 0
+  claim @has_one_more(old self, lanes, is_store: true)
+  claim @summary(old @count).is_of(@stores[@store_count - 1].addresses)
+
   simd512.enable()
   @addresses = @stores[@store_count - 1].addresses
   @note(Line {}, lanes, is_store: true)
 }
 
-// Notes a fill or a copy. Each size is from 1 to 255.
+// Notes a fill or a copy.
 pub simd fn Log.store_spans(
   edit self,
+  memory: ProofOnly<Memory>,
   kind: StoreKind,
   addresses: Row,
   values: Row,
   sizes: Row,
   lanes: Lanes,
 ) {
-  simd512.enable()
-  for lane in 0..lane_count { @stores[@store_count].sizes[lane] = u8.wrap(sizes[lane]) }
-  @add_store(kind, addresses, values, lanes)
-  ends = row_of(lane => addresses[lane] +% sizes[lane] -% 1)
-  if lanes_where(lane => ends[lane] < addresses[lane]) & lanes != 0 {
-    @add(Access { lanes, is_store: true }, 0, 0xffff, 0)
-  } else {
-    @add(
-      Access { lanes, is_store: true },
-      rows.lowest(addresses, lanes),
-      rows.highest(ends, lanes),
-      0,
-    )
+  require @has_room()
+  proved require @is_of(memory) and lanes != 0 and kind is not :byte
+  proved require every lane in 0..lane_count { not has_bit(lanes, lane) or 1 <= sizes[lane] <= 255 }
+
+  claim @is_of(memory) and @count < max_accesses
+  claim every lane: Lane, start: Memory {
+    before = (old self).memory_for(lane, start)
+    after = if not has_bit(lanes, lane) {
+      before
+    } else if kind is :fill {
+      before.after_fill(addresses[lane], sizes[lane], u8.wrap(values[lane]))
+    } else {
+      before.after_copy(values[lane], addresses[lane], sizes[lane])
+    }
+
+    @memory_for(lane, start) == after
+      and ((old self).loads_hold(lane, start) or not @loads_hold(lane, start))
   }
+
+  simd512.enable()
+  var bytes = [u8(0); lane_count]
+  for lane in 0..lane_count { bytes[lane] = u8.wrap(sizes[lane]) }
+  @stores[@store_count].sizes = bytes
+  @add_store(kind, addresses, values, lanes)
+  (low, high) = bounds_of(addresses, sizes, lanes)
+  @add(Access { lanes, is_store: true }, low, high, 0)
 
   // A copy reads its bytes as it's made, so every store before it has to have been made.
   if kind is :copy_span { @is_order_needed = true }
+  @stores[@store_count - 1].summary = proof_only(@summary(@count - 1))
+  prove @stores[@store_count - 1].has_right_spans()
+  proof store_is_added(old self, self, lanes, memory)
+}
+
+// The lowest and the highest address in these lanes' spans.
+inline fn bounds_of(addresses: Row, sizes: Row, lanes: Lanes) -> (u16, u16) {
+  claim every lane in 0..lane_count, address: u16 {
+    if has_bit(lanes, lane) and is_in_span(address, addresses[lane], sizes[lane]) {
+      result.0 <= address <= result.1
+    }
+  }
+
+  ends = row_of(lane => addresses[lane] +% sizes[lane] -% 1)
+  if lanes_where(lane => ends[lane] < addresses[lane]) & lanes != 0 { return (0, 0xffff) }
+  prove every lane in 0..lane_count { not has_bit(lanes, lane) or ends[lane] >= addresses[lane] }
+  (rows.lowest(addresses, lanes), rows.highest(ends, lanes))
 }
 
 inline fn Log.add_store(edit self, kind: StoreKind, addresses: Row, values: Row, lanes: Lanes) {
@@ -223,9 +397,14 @@ inline fn Log.add_store(edit self, kind: StoreKind, addresses: Row, values: Row,
 
 // Notes an access at `addresses`, which may lie along a line even if none is known.
 inline fn Log.note(edit self, line: Line, lanes: Lanes, is_store: Bool) {
+  proved require @count < max_accesses and lanes != 0 and line.describes(@addresses)
+
+  claim @has_one_more(old self, lanes, is_store) and @accesses[old @count].forwarded == 0
+  claim @summary(old @count).is_of(@addresses)
+
   known = if line.covers(lanes) { line } else { Line.fitted(@addresses, lanes) }
-  if Access.along(known, lanes) is some(access) {
-    @add_regular(Access { ..access, is_store })
+  if Access.along(known, lanes, proof_only(@addresses)) is some(access) {
+    @add_regular(Access { ..access, is_store }, proof_only(@addresses))
   } else {
     (low, high) = (rows.lowest(@addresses, lanes), rows.highest(@addresses, lanes))
     @add(Access { lanes, is_store }, low, high, 0)
@@ -234,20 +413,54 @@ inline fn Log.note(edit self, line: Line, lanes: Lanes, is_store: Bool) {
 }
 
 // Returns none unless it's regular.
-inline fn Access.along(line: Line, lanes: Lanes) -> Access? {
+inline fn Access.along(line: Line, lanes: Lanes, addresses: ProofOnly<Row>) -> Access? {
+  proved require lanes != 0 and line.describes(addresses)
+
+  claim if result is some(access) {
+    access.lanes == lanes
+      and access.is_regular
+      and access.forwarded == 0
+      and access.is_along(addresses)
+  }
+
   if not line.covers(lanes) { return none }
   stride = i16.wrap(line.step)
   base = Int(line.at(first_lane(lanes))) - stride * first_lane(lanes)
   if not (0 <= base + stride * last_lane(lanes) < memory_size) { return none }
+  prove every lane in 0..lane_count {
+    if has_bit(lanes, lane) { addresses[lane] == address_at(base, stride, lane) }
+  } by {
+    stays_on_line(line, base, first_lane(lanes), lane, last_lane(lanes))
+  }
+
   Access { lanes, is_regular: true, base: i32(base), stride }
 }
 
-inline fn Log.add_regular(edit self, access: Access) {
+inline fn Log.add_regular(edit self, access: Access, addresses: ProofOnly<Row>) {
+  proved require @count < max_accesses
+    and access.lanes != 0
+    and access.is_regular
+    and access.is_along(addresses)
+
+  claim @has_one_more(old self, access.lanes, access.is_store) and @accesses[old @count] == access
+  claim @summary(old @count).is_of(addresses)
+
   one_end = u16.wrap(access.base + access.stride * first_lane(access.lanes))
   other_end = u16.wrap(access.base + access.stride * last_lane(access.lanes))
   spacing = if one_end == other_end { u16(0) } else { u16.wrap(access.stride) }
   @add(access, min(one_end, other_end), max(one_end, other_end), ~spacing & (spacing -% 1))
   if access.is_store { @stored_bases |= base_bit(access.base) }
+  spec first = first_lane(access.lanes)
+  spec last = last_lane(access.lanes)
+  prove one_end == addresses[first] and other_end == addresses[last]
+  prove every lane in 0..lane_count {
+    if has_bit(access.lanes, lane) { @summary(@count - 1).allows(addresses[lane]) }
+  } by {
+    lies_between(access.base, access.stride, first, lane, last)
+    keeps_low_bits(access.base, access.stride, first)
+    keeps_low_bits(access.base, access.stride, lane)
+    keeps_low_bits(access.base, access.stride, last)
+  }
 }
 
 inline fn Log.add(edit self, access: Access, low: u16, high: u16, shared_bits: u16) {
@@ -269,31 +482,83 @@ inline fn base_bit(base: i32) -> u64 { u64(1) << ((u32.wrap(base) *% 0x9e37_79b1
 
 // Returns lanes that may have loaded a byte which had been stored to by then. Those below the first
 // of them are certainly right.
-pub simd fn Log.find_stale_lanes(edit self) -> Lanes {
+pub simd fn Log.find_stale_lanes(edit self, memory: ProofOnly<Memory>) -> Lanes {
+  proved require @is_of(memory)
+
+  claim @is_of(memory) and @is_checked(result)
+  claim every lane: Lane, start: Memory {
+    @memory_for(lane, start) == (old self).memory_for(lane, start)
+      and @loads_hold(lane, start) == (old self).loads_hold(lane, start)
+  }
+
+  prove @has_its_stores()
+  prove every index in 0..@store_count { @has_store(index) }
   simd512.enable()
   add_effort(edit @effort, 3 * @count + 3 * @store_count)
   var stale = Lanes(0)
   for index in 0..@store_count {
-    at = Int(@stores[index].access)
-    for start in 0..@count by lane_count {
-      each_lane(@neighbors(at, start), lane => {
-        other = start + lane
-        if not @accesses[other].is_store {
-          stale |= stale_lanes(@accesses[at], @accesses[other], is_store_first: at < other)
-        } else if at < other and not @is_order_needed {
-          @is_order_needed = is_overtaken(@accesses[at], @accesses[other])
-        }
+    invariant @is_order_needed or not old @is_order_needed
+    invariant every done in 0..index { @has_checked(@stores[done].access, @count, stale) }
 
-        add_effort(edit @effort, 1)
-      })
-    }
+    spec before = (stale, @is_order_needed)
+    @check_store(@stores[index].access, edit stale)
+    proof stays_checked(before.0, stale, before.1, @is_order_needed)
   }
 
+  prove every index in 0..@store_count { (old self).has_store(index) and @has_store(index) }
   stale
 }
 
+inline fn Log.check_store(edit self, at: u8, edit stale: Lanes) {
+  proved require at < @count and every other in 0..@count { @accesses[other].lanes != 0 }
+
+  claim @has_checked(at, @count, stale)
+    and old stale & ~stale == 0
+    and (@is_order_needed or not old @is_order_needed)
+
+  for group in 0..(@count + lane_count - 1) / lane_count {
+    invariant @has_checked(at, min(group * lane_count, @count), stale)
+    invariant old stale & ~stale == 0 and (@is_order_needed or not old @is_order_needed)
+
+    start = group * lane_count
+    near = @neighbors(at, start)
+    each_lane(near, (lane, done) => {
+      invariant old stale & ~stale == 0 and (@is_order_needed or not old @is_order_needed)
+      invariant every other in 0..start + done {
+        if other < start or has_bit(near, other - start) {
+          is_checked(@summary(at), @summary(other), at < other, stale, @is_order_needed)
+        }
+      }
+
+      spec before = (stale, @is_order_needed)
+      @check_pair(at, u8(start + lane), edit stale)
+      proof stays_checked(before.0, stale, before.1, @is_order_needed)
+    })
+  }
+}
+
+inline fn Log.check_pair(edit self, at: u8, other: u8, edit stale: Lanes) {
+  proved require @accesses[at].lanes != 0 and @accesses[other].lanes != 0
+
+  claim is_checked(@summary(at), @summary(other), at < other, stale, @is_order_needed)
+  claim old stale & ~stale == 0 and (@is_order_needed or not old @is_order_needed)
+
+  if not @accesses[other].is_store {
+    stale |= stale_lanes(@accesses[at], @accesses[other], is_store_first: at < other)
+  } else if at < other and not @is_order_needed {
+    @is_order_needed = is_overtaken(@accesses[at], @accesses[other])
+  }
+
+  add_effort(edit @effort, 1)
+}
+
 // Which of the 64 accesses from `start` might share a byte with this one.
-inline fn Log.neighbors(self, at: Int, start: Int) -> Lanes {
+inline fn Log.neighbors(self, at: u8, start: Int) -> Lanes {
+  require 0 <= start <= max_accesses - lane_count, start <= @count
+  claim every other in start..start + lane_count {
+    has_bit(result, other - start) == (other < @count and @summary(at).is_near(@summary(other)))
+  }
+
   (low, high, bits) = (@lows[at], @highs[at], @shared_bits[at])
   end = start + lane_count
   (lows, highs, shared_bits) = (@lows[start..end], @highs[start..end], @shared_bits[start..end])
@@ -338,15 +603,24 @@ inline fn lane_distance(first: Access, second: Access) -> Int? {
 }
 
 // Makes the stores of the first lanes, with the result that they'd have had in order.
-pub simd fn Log.commit(edit self, count: LaneCount, edit memory: Memory) {
-  claim memory.follows(old memory)
+pub simd fn Log.commit(edit self, count: LaneCount, stale: ProofOnly<Lanes>, edit memory: Memory) {
+  proved require @is_of(memory) and @is_checked(stale)
+
+  claim memory.follows(old memory) and memory == (old self).memory_after(count, old memory)
 
   simd512.enable()
+  prove @has_its_stores()
+  prove every index in 0..@store_count { @has_store(index) }
   stores = @stores[..@store_count]
   var effort = 0
   if @is_order_needed {
     for lane in 0..count {
-      for store in stores {
+      invariant memory.follows(old memory) and memory == after_lanes(stores, lane, old memory)
+
+      spec start = memory
+      for done, store in stores {
+        invariant memory.follows(old memory) and memory == after_stores(stores[..done], lane, start)
+
         if has_lane(store.lanes, lane) { store.make(lane, edit memory) }
       }
     }
@@ -355,11 +629,18 @@ pub simd fn Log.commit(edit self, count: LaneCount, edit memory: Memory) {
       add_effort(edit effort, if store.kind is :byte { count } else { 3 * count })
     }
   } else {
-    for store in stores {
-      lanes = store.lanes & first_lanes(count)
-      if lanes != 0 {
-        add_effort(edit effort, store.make_all(@accesses[store.access], lanes, edit memory))
+    proof no_stores(count, memory)
+    for done, store in stores {
+      invariant memory.follows(old memory)
+        and memory == after_lanes(stores[..done], count, old memory)
+
+      proof {
+        checked_stores_swap(self, stale, done)
+        store_can_wait(stores[..done], store, count, old memory)
+        prove stores[..done] + [store] == stores[..done + 1]
       }
+
+      add_effort(edit effort, store.make_all(@accesses[store.access], count, edit memory))
     }
   }
 
@@ -368,6 +649,8 @@ pub simd fn Log.commit(edit self, count: LaneCount, edit memory: Memory) {
 
 inline fn Store.make(self, lane: Lane, edit memory: Memory) {
   claim memory.follows(old memory)
+  proved require @is_right() and has_bit(@lanes, lane)
+  claim memory == @after(lane, old memory)
 
   (address, value) = (@addresses[lane], @values[lane])
   match @kind {
@@ -378,20 +661,47 @@ inline fn Store.make(self, lane: Lane, edit memory: Memory) {
 }
 
 // Returns the effort that it took.
-inline fn Store.make_all(self, access: Access, lanes: Lanes, edit memory: Memory) -> Int {
-  claim memory.follows(old memory)
+inline fn Store.make_all(self, access: Access, count: LaneCount, edit memory: Memory) -> Effort {
+  proved require @is_right() and access == @summary.access
 
+  claim memory.follows(old memory) and memory == @after_all(count, old memory)
+
+  lanes = @lanes & first_lanes(count)
+  if lanes == 0 {
+    proof skip_lanes(self, 0, count, memory)
+    return 0
+  }
+
+  proof skip_lanes(self, last_lane(lanes) + 1, count, memory)
   if @kind is not :byte {
-    each_lane(lanes, lane => @make(lane, edit memory))
+    each_lane(lanes, (lane, done) => {
+      invariant memory.follows(old memory)
+        and done <= last_lane(lanes) + 1
+        and memory == @after_all(done, old memory)
+
+      proof skip_lanes(self, done, lane, old memory)
+      @make(lane, edit memory)
+    })
+
     return 3 * lanes.count_ones()
   }
 
   if access.is_in_a_row(1) {
+    proof stores_a_row(self, 1, count, memory)
     memory.store_row(access.base, @values, lanes)
   } else if access.is_in_a_row(2) {
+    proof stores_a_row(self, 2, count, memory)
     memory.store_alternate(access.base, @values, lanes)
   } else {
-    each_lane(lanes, lane => memory.store(@addresses[lane], u8.wrap(@values[lane])))
+    each_lane(lanes, (lane, done) => {
+      invariant memory.follows(old memory)
+        and done <= last_lane(lanes) + 1
+        and memory == @after_all(done, old memory)
+
+      proof skip_lanes(self, done, lane, old memory)
+      memory.store(@addresses[lane], u8.wrap(@values[lane]))
+    })
+
     return 2 + lanes.count_ones() / 2
   }
 

@@ -147,12 +147,12 @@ pub simd fn Wide.run(
     }
   }
 
-  run.give_up(@log.find_stale_lanes())
+  run.give_up(@log.find_stale_lanes(proof_only(memory)))
   @check_guesses(forecast, state, edit run)
   is_whole = run.passes == passes and run.instructions <= state.fuel
   length = if is_whole { run.instructions } else { @fit_to_fuel(state.fuel, edit run) }
   if run.passes > 0 {
-    @log.commit(run.passes, edit memory)
+    @log.commit(run.passes, proof_only(0), edit memory)
     @keep_registers(run, forecast, edit state)
     state.fuel -= length
   }
@@ -271,11 +271,18 @@ inline fn Wide.run_step(edit self, step: Step, lanes: Lanes, state: State, memor
     :store(a) => {
       if not @log.has_room() { return false }
       line = @plus_line(a.first, a.offset)
-      @log.store(@plus(a.first, a.offset), line, @registers[a.register], lanes)
+      @log.store(proof_only(memory), @plus(a.first, a.offset), line, @registers[a.register], lanes)
     }
     :fill(to, size) => {
       if not @log.has_room() { return false }
-      @log.store_spans(:fill, @total(to), @registers[to.register], [u16(size); lane_count], lanes)
+      @log.store_spans(
+        proof_only(memory),
+        :fill,
+        @total(to),
+        @registers[to.register],
+        [u16(size); lane_count],
+        lanes,
+      )
     }
     :copy_run(from, to, size) => {
       if not @log.has_room() { return false }
@@ -309,7 +316,7 @@ simd fn Wide.run_bulk(edit self, bulk: Bulk, lanes: Lanes, memory: Memory) -> In
   if bulk.is_copy {
     @copy_spans(bulk.source, bulk.to, sizes, lanes, memory)
   } else {
-    @log.store_spans(:fill, @total(bulk.to), @total(bulk.source), sizes, lanes)
+    @log.store_spans(proof_only(memory), :fill, @total(bulk.to), @total(bulk.source), sizes, lanes)
   }
 
   for update in bulk.updates[..bulk.update_count] {
@@ -331,7 +338,7 @@ inline fn Wide.copy_spans(
   memory: Memory,
 ) {
   sources = @total(from)
-  @log.store_spans(:copy_span, @total(to), sources, sizes, lanes)
+  @log.store_spans(proof_only(memory), :copy_span, @total(to), sources, sizes, lanes)
   @load(from.register, row_of(lane => sources[lane] +% sizes[lane] -% 1), Line {}, lanes, memory)
 }
 
