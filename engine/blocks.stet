@@ -4,6 +4,9 @@ import ../console/core { instructions_per_frame }
 import ../console/world { World }
 import ./bulk { Bulk }
 import ./proofs/pieces { Piece, Source, runs_straight }
+import ./proofs/guesses {
+  after_link, are_alike, carries, goes_alike, has_usage, has_usage_for, keeps,
+}
 import ./steps {
   Operands, Register, Step, after_steps, are_straight, is_straight, spare_register, steps_of,
 }
@@ -232,21 +235,44 @@ pub fn Block.backward_target(self, id: Int) -> BlockId? {
   }
 }
 
-fn usage_of(instructions: [Instruction], exit: Exit) -> Usage {
-  var usage = Usage {}
-  for instruction in instructions {
-    usage.note_read(instruction.base)
-    register = u16(1) << instruction.register
-    match instruction.operation {
-      :add | :sub => usage.changed |= register
-      :set | :load | :input | :call => usage.note_defined(register)
-      :mul | :band | :bor | :bxor | :shl | :shr => {
-        usage.note_read(instruction.register)
-        usage.note_defined(register)
-      }
-      :store | :tone => usage.note_read(instruction.register)
-      :jump | :jeq | :jne | :jlt | :jge | :wait | :save => {}
+spec fn Usage.is_of(
+  self,
+  real: World,
+  guess: World,
+  real_after: World,
+  guess_after: World,
+) -> Bool {
+  opaque
+  keeps(self, guess, guess_after)
+    and (not are_alike(real, guess, @read) or carries(self, real, guess, real_after, guess_after))
+}
+
+fn usage_of(code: [Instruction], exit: Exit) -> Usage {
+  claim every real: World, guess: World, next: u16 {
+    if code.last() is some(last) {
+      (real_after, guess_after) =
+        (real.after_code(code[..code.size - 1]), guess.after_code(code[..code.size - 1]))
+      result.is_of(
+        real,
+        guess,
+        real_after.after_instruction(last, next),
+        guess_after.after_instruction(last, next),
+      )
+        and if are_alike(real, guess, result.read) {
+          real_after.get(last.base) == guess_after.get(last.base)
+            and (exit is :computed(_) or goes_alike(exit, real_after, guess_after))
+        }
     }
+  }
+
+  var usage = Usage {}
+  last = code.last() else return usage
+  for done, instruction in code[..code.size - 1] {
+    invariant every real: World, guess: World {
+      usage.is_of(real, guess, real.after_code(code[..done]), guess.after_code(code[..done]))
+    }
+
+    usage.note(instruction)
   }
 
   if exit is :branch(test, _) {
@@ -254,10 +280,54 @@ fn usage_of(instructions: [Instruction], exit: Exit) -> Usage {
     usage.note_read(test.base)
   }
 
+  usage.note(last)
   usage
 }
 
+fn Usage.note(edit self, instruction: Instruction) {
+  claim every at in 0..zero_register { has_bit(@read, at) or not has_bit(old @read, at) }
+  claim every real: World, guess: World, real_now: World, guess_now: World, next: u16 {
+    if (old self).is_of(real, guess, real_now, guess_now) {
+      @is_of(
+        real,
+        guess,
+        real_now.after_instruction(instruction, next),
+        guess_now.after_instruction(instruction, next),
+      )
+        and (not are_alike(real, guess, @read)
+          or real_now.get(instruction.base) == guess_now.get(instruction.base))
+    }
+  } by {
+    cases instruction.operation
+  }
+
+  @note_read(instruction.base)
+  register = u16(1) << instruction.register
+  prove every at in 0..zero_register { has_bit(register, at) == (at == instruction.register) }
+  match instruction.operation {
+    :add | :sub => @changed |= register
+    :set | :load | :input | :call => @note_defined(register)
+    :mul | :band | :bor | :bxor | :shl | :shr => {
+      @note_read(instruction.register)
+      @note_defined(register)
+    }
+    :store | :tone => @note_read(instruction.register)
+    :jump | :jeq | :jne | :jlt | :jge | :wait | :save => {}
+  }
+}
+
 fn Usage.note_read(edit self, register: Register) {
+  claim every at in 0..zero_register {
+    has_bit(@read, at) == (has_bit(old @read, at) or (at == register and not has_bit(@defined, at)))
+  }
+
+  claim every real: World, guess: World, real_now: World, guess_now: World {
+    if (old self).is_of(real, guess, real_now, guess_now) {
+      @is_of(real, guess, real_now, guess_now)
+        and (not are_alike(real, guess, @read) or real_now.get(register) == guess_now.get(register))
+    }
+  }
+
   if register < zero_register { @read |= (u16(1) << register) & ~@defined }
 }
 
@@ -352,6 +422,12 @@ fn Graph.add_block(edit self, program: Program, starts: [u16], start: u16, end: 
 
   @blocks.push(block)
   prove @piece(@blocks.size - 1).steps == own
+  prove exit is :plain or code[..code.size - 1] == program[start..end - 1]
+  prove every real: World, guess: World {
+    exit is :plain or has_usage_for(@piece(@blocks.size - 1), real, guess)
+  }
+
+  prove exit is :plain or has_usage(@piece(@blocks.size - 1))
   prove @piece(@blocks.size - 1).is_right(@source, @blocks.size - 1)
   prove every id in 0..@blocks.size - 1 { @piece(id) == (old self).piece(id) }
 }
@@ -371,6 +447,17 @@ fn translate(
   claim start + result.0.size <= end <= program.size
   claim Piece { start, end, steps: result.0, exit: result.1, length: result.2 }.fits(source, id)
   claim source.is_played_by(start, end, result.0, result.1, result.2)
+  claim if result.1 is not :plain {
+    start < end and every world: World {
+      before = world.after_code(program[start..end - 1])
+      after_link(result.1, after_steps(world, result.0))
+          == before.after_instruction(program[end - 1], end)
+        and if result.1 is :computed(jump) {
+          jump.base == program[end - 1].base and after_steps(world, result.0) == before
+        }
+    }
+  }
+
   claim if result.1 is :branch(_, _) {
     start < end <= start + result.2 and every world: World {
       after_steps(world, result.0) == world.after_code(program[start..end - 1])

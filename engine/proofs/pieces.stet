@@ -4,6 +4,7 @@ import ../../console/world { Finish, World }
 import ../blocks { Exit, Usage }
 import ../bulk { Bulk }
 import ../steps { Step, after_steps, are_straight }
+import ./guesses { has_usage }
 
 // A program, and where each of its blocks starts.
 pub spec data Source { program: Program, starts: List<u16> }
@@ -82,6 +83,7 @@ pub spec fn Piece.is_right(self, source: Source, id: Int) -> Bool {
   opaque
   @fits(source, id)
     and source.is_played_by(@start, @end, @steps, @exit, @length)
+    and (@exit is :plain or has_usage(self))
     and if @bulk is some(bulk) { @is_done_by(bulk, id) }
 }
 
