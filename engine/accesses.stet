@@ -87,6 +87,8 @@ pub inline fn Log.has_room(self) -> Bool {
   @count + 2 <= max_accesses and @store_count < max_stores
 }
 
+pub spec fn Log.can_load(self) -> Bool { @count < max_accesses }
+
 // Loads a byte into each of these lanes of `target`, and returns what's known of the result.
 pub inline fn Log.load(
   edit self,
@@ -486,6 +488,10 @@ pub simd fn Log.find_stale_lanes(edit self, memory: ProofOnly<Memory>) -> Lanes 
   proved require @is_of(memory)
 
   claim @is_of(memory) and @is_checked(result)
+  claim every passes: LaneCount {
+    @memory_after(passes, memory) == (old self).memory_after(passes, memory)
+  }
+
   claim every lane: Lane, start: Memory {
     @memory_for(lane, start) == (old self).memory_for(lane, start)
       and @loads_hold(lane, start) == (old self).loads_hold(lane, start)
@@ -538,8 +544,6 @@ inline fn Log.check_store(edit self, at: u8, edit stale: Lanes) {
 }
 
 inline fn Log.check_pair(edit self, at: u8, other: u8, edit stale: Lanes) {
-  proved require @accesses[at].lanes != 0 and @accesses[other].lanes != 0
-
   claim is_checked(@summary(at), @summary(other), at < other, stale, @is_order_needed)
   claim old stale & ~stale == 0 and (@is_order_needed or not old @is_order_needed)
 
@@ -649,8 +653,7 @@ pub simd fn Log.commit(edit self, count: LaneCount, stale: ProofOnly<Lanes>, edi
 
 inline fn Store.make(self, lane: Lane, edit memory: Memory) {
   claim memory.follows(old memory)
-  proved require @is_right() and has_bit(@lanes, lane)
-  claim memory == @after(lane, old memory)
+  claim if has_bit(@lanes, lane) { memory == @after(lane, old memory) }
 
   (address, value) = (@addresses[lane], @values[lane])
   match @kind {

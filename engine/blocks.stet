@@ -124,8 +124,10 @@ spec fn has_run_length(blocks: [Block], id: Int) -> Bool {
 }
 
 spec fn Graph.has_its_loops(self) -> Bool {
-  (every block in @blocks {
-    if block.loop_id is some(id) { id < @loops.size and block.exit is not :plain }
+  (every id, block in @blocks {
+    if block.loop_id is some(at) {
+      at < @loops.size and @loops[at].head == id and block.exit is not :plain
+    }
   }) and every found in @loops { found.head <= found.last < @blocks.size }
 }
 
@@ -149,7 +151,9 @@ pub proof fn block_is_right(graph: Graph, id: Int) {
   claim graph.piece(id).is_right(graph.source, id) and graph.piece(id).fits(graph.source, id)
   claim block.first_step <= block.end_step <= graph.steps.size and has_run_length(graph.blocks, id)
   claim if block.bulk is some(at) { at < graph.bulks.size }
-  claim if block.loop_id is some(at) { at < graph.loops.size and block.exit is not :plain }
+  claim if block.loop_id is some(at) {
+    at < graph.loops.size and graph.loops[at].head == id and block.exit is not :plain
+  }
 }
 
 pub fn Graph.of(program: Program) -> Graph {

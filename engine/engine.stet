@@ -5,8 +5,9 @@ import ../console/buttons { Buttons }
 import ../console/cartridge { Program, register_count }
 import ../console/core { Ending, Processor, instructions_per_frame }
 import ../console/memory { Memory }
-import ./blocks { Block, BlockId, Graph }
-import ./narrow { State }
+import ../console/world { World }
+import ./blocks { Block, BlockId, Graph, block_is_right }
+import ./narrow { Fuel, State }
 import ./ops { Layout }
 import ./pacing { Pacer }
 import ./wide { Wide }
@@ -48,9 +49,14 @@ pub fn Engine.new(program: Program) -> Engine {
   }
 }
 
-pub spec fn Engine.is_for(self, program: Program) -> Bool {
+pub spec fn Engine.is_for(self, program: Program) -> Bool { @is_sound() and @program() == program }
+
+spec fn Engine.program(self) -> Program { @translation.graph.source.program }
+
+spec fn Engine.is_sound(self) -> Bool {
   @translation.layout.is_for(@translation.graph)
-    and @translation.graph.source.program == program
+    and @translation.graph.is_right()
+    and wide.are_for(@translation.layout.landings, @translation.graph)
     and @pacers.size == @translation.graph.loops.size
     and @waits.size == @translation.graph.blocks.size
 }
@@ -109,12 +115,18 @@ pub fn Engine.run(
   proved require @is_for(program)
 
   claim @is_for(program) and memory.follows(old memory)
-  tested claim FrameResult { processor, memory, ending: result }
+  claim FrameResult { processor, memory, ending: result }
     == plain_result(old processor, program, old memory, buttons)
 
   @frame = @frame +% 1
-  var fuel = instructions_per_frame
+  spec goal =
+    World.of(processor, memory, buttons).finish(program, processor.counter, instructions_per_frame)
+  var fuel: Fuel = instructions_per_frame
   loop {
+    invariant @is_for(program) and memory.follows(old memory)
+    invariant World.of(processor, memory, buttons).finish(program, processor.counter, fuel) == goal
+    decreases fuel
+
     before = fuel
     fuel = @run_translated(edit processor, edit memory, buttons, fuel)
     limit = if 0 < before - fuel < short_stay {
@@ -136,27 +148,39 @@ fn Engine.run_translated(
   edit processor: Processor,
   edit memory: Memory,
   buttons: Buttons,
-  fuel: Int,
-) -> Int {
-  claim memory.follows(old memory)
-  proved require @is_for(@translation.graph.source.program)
+  fuel: Fuel,
+) -> Fuel {
+  proved require @is_sound()
+
+  claim @is_sound() and memory.follows(old memory) and result <= fuel
+  claim World.of(processor, memory, buttons).finish(@program(), processor.counter, result)
+    == World.of(old processor, old memory, buttons).finish(@program(), old processor.counter, fuel)
 
   if not @translation.covers(processor.counter, fuel) { return fuel }
   var state = State { tone: processor.tone, buttons, fuel }
   for register in 0..register_count { state.registers[register] = processor.registers[register] }
+  prove state.world(memory) == World.of(processor, memory, buttons)
   processor.counter = @run_from(processor.counter, edit state, edit memory)
   for register in 0..register_count { processor.registers[register] = state.get(u8(register)) }
   processor.tone = state.tone
+  prove state.world(memory) == World.of(processor, memory, state.buttons)
   state.fuel
 }
 
 // Returns the instruction that it stopped at.
 fn Engine.run_from(edit self, start: u16, edit state: State, edit memory: Memory) -> u16 {
-  claim memory.follows(old memory)
-  proved require @is_for(@translation.graph.source.program)
+  proved require @is_sound()
+  spec goal = (old state).world(old memory).finish((old self).program(), start, old state.fuel)
+
+  claim @is_sound() and memory.follows(old memory) and state.fuel <= old state.fuel
+  claim state.world(memory).finish(@program(), result, state.fuel) == goal
 
   var counter = start
   while @translation.covers(counter, state.fuel) {
+    invariant @is_sound() and memory.follows(old memory) and state.fuel <= old state.fuel
+    invariant state.world(memory).finish(@program(), counter, state.fuel) == goal
+    decreases state.fuel
+
     stop = narrow.run(
       @translation.layout,
       @translation.graph,
@@ -170,9 +194,11 @@ fn Engine.run_from(edit self, start: u16, edit state: State, edit memory: Memory
       :instruction(next) => return next
     }
 
+    proof block_is_right(@translation.graph, id)
     Block { start: top, run_length, loop_id, .. } = @translation.graph.blocks[id]
     if run_length > state.fuel { return top }
     resume = @run_loop(loop_id else return top, edit state, edit memory)
+    proof block_is_right(@translation.graph, resume)
     counter = @translation.graph.blocks[resume].start
   }
 
@@ -182,7 +208,17 @@ fn Engine.run_from(edit self, start: u16, edit state: State, edit memory: Memory
 // Runs as many of a loop's passes side by side as seem worth it, and returns the block to go on
 // from.
 fn Engine.run_loop(edit self, id: u16, edit state: State, edit memory: Memory) -> BlockId {
-  claim memory.follows(old memory)
+  proved require @is_sound() and id < @translation.graph.loops.size
+  spec source = old @translation.graph.source
+  spec goal = source.finish(
+    (old @translation.graph.loops)[id].head,
+    (old state).world(old memory),
+    old state.fuel,
+  )
+
+  claim @is_sound() and memory.follows(old memory) and state.fuel <= old state.fuel
+  claim result < @translation.graph.blocks.size
+    and source.finish(result, state.world(memory), state.fuel) == goal
 
   graph = @translation.graph
   the_loop = graph.loops[id]
@@ -190,6 +226,11 @@ fn Engine.run_loop(edit self, id: u16, edit state: State, edit memory: Memory) -
   edit wait = @waits[the_loop.head]
   test = if graph.blocks[the_loop.last].exit is :branch(found, _) { some(found) } else { none }
   loop {
+    invariant memory.follows(old memory) and state.fuel <= old state.fuel
+    invariant source.finish(the_loop.head, state.world(memory), state.fuel) == goal
+    decreases state.fuel
+
+    fuel = state.fuel
     match pacer.plan(@frame, state, test) {
       :wait(passes) => {
         wait = passes
@@ -206,7 +247,10 @@ fn Engine.run_loop(edit self, id: u16, edit state: State, edit memory: Memory) -
           edit memory,
         )
         wait = pacer.score(outcome.gain)
-        if wait > 0 or outcome.resume != the_loop.head or outcome.passes < passes {
+        if wait > 0
+            or outcome.resume != the_loop.head
+            or outcome.passes < passes
+            or state.fuel == fuel {
           return outcome.resume
         }
       }
@@ -220,7 +264,11 @@ fn Translation.covers(self, counter: u16, fuel: Int) -> Bool {
 
 // How many instructions to run plainly. That's the rest of the block if it was entered partway or
 // is a plain one, and otherwise the frame is about to end.
-fn Engine.plain_stretch(self, counter: u16, fuel: Int) -> Int {
+fn Engine.plain_stretch(self, counter: u16, fuel: Fuel) -> Fuel {
+  proved require @is_sound()
+
+  claim min(fuel, 1) <= result <= fuel
+
   landing = @translation.layout.landings.get(counter) else return fuel
   rest = @translation.graph.blocks[landing.block].end - counter
   if landing.run_length == 0 and rest > 0 { min(Int(rest), fuel) } else { fuel }
