@@ -5,7 +5,6 @@ import ./console/core { Core, after_frames, after_recording }
 import ./console/fork { Fork, Snapshot }
 import ./console/machine { Machine, core_of }
 import ./console/memory { screen_size }
-import ./engine/engine { engine_is_exact }
 
 // This is about a quarter of a second. Anything slower is likelier to be an animation than lag.
 pub const default_horizon = 16
@@ -124,7 +123,7 @@ const moments_at_once = 3
 // Plays a recording on a copy of the machine, and probes before its first frame and at each
 // interval.
 pub fn probe_recording(start: Machine, recording: [Buttons], sampling: Sampling) -> List<Probe> {
-  claim if engine_is_exact() { are_probes_of(result, start, recording, sampling) }
+  claim are_probes_of(result, start, recording, sampling)
 
   if recording.is_empty() { return [] }
   Sampling { interval, horizon } = sampling
@@ -139,7 +138,7 @@ pub fn probe_recording(start: Machine, recording: [Buttons], sampling: Sampling)
     invariant scout.has_just_found(moments, start, recording, interval)
     invariant moments.size <= probers.size and every prober in probers { prober.fork.tracks(start) }
     invariant probes.size == (scout.found - moments.size) * Button.all.size
-    invariant if engine_is_exact() { are_right(probes, start, recording, sampling) }
+    invariant are_right(probes, start, recording, sampling)
     decreases count * Button.all.size - probes.size
 
     spec done = scout.found - moments.size
@@ -151,12 +150,10 @@ pub fn probe_recording(start: Machine, recording: [Buttons], sampling: Sampling)
 
     for at, prober in probers {
       invariant probes.size == (done + at) * Button.all.size
-      invariant if engine_is_exact() { are_right(probes, start, recording, sampling) }
+      invariant are_right(probes, start, recording, sampling)
 
-      prove if engine_is_exact() {
-        every number, probe in prober.probes {
-          probe.is_right(Button.all[number], start, recording, (done + at) * interval, horizon)
-        }
+      prove every number, probe in prober.probes {
+        probe.is_right(Button.all[number], start, recording, (done + at) * interval, horizon)
       }
 
       probes.extend(prober.probes)
@@ -185,7 +182,7 @@ fn probe_each(edit probers: [Prober], start: Machine, moments: [SampleMoment], h
 }
 
 pub fn probe_moment(machine: Machine, held: Buttons, horizon: Size) -> List<Probe> {
-  claim if engine_is_exact() { are_probes_of(result, machine, [held], Sampling { horizon }) }
+  claim are_probes_of(result, machine, [held], Sampling { horizon })
 
   probe_recording(machine, [held], Sampling { horizon })
 }
@@ -197,9 +194,7 @@ spec fn SampleMoment.is_after(self, start: Machine, recording: [Buttons], played
   opaque
   recording.get(played) == @held
     and @frame == start.frames_played + played
-    and if engine_is_exact() {
-      @state.holds(start, after_recording(core_of(start), recording, played))
-    }
+    and @state.holds(start, after_recording(core_of(start), recording, played))
 }
 
 // Plays the recording. It has played `played` frames and found `found` moments, and its next one is
@@ -211,9 +206,7 @@ spec fn Scout.is_on_course(self, start: Machine, recording: [Buttons], interval:
     and @played <= @next
     and @next == min(@found * interval, recording.size)
     and (@found - 1) * interval < recording.size
-    and if engine_is_exact() {
-      @fork.is_at(after_recording(core_of(start), recording, @played))
-    }
+    and @fork.is_at(after_recording(core_of(start), recording, @played))
 }
 
 // Whether these are its latest moments, and only the recording's end has made them fewer.
@@ -253,9 +246,7 @@ fn Scout.play_on(
 
     for frame in @played..@next {
       invariant @fork.tracks(start)
-      invariant if engine_is_exact() {
-        @fork.is_at(after_recording(core_of(start), recording, frame))
-      }
+      invariant @fork.is_at(after_recording(core_of(start), recording, frame))
 
       @fork.advance(recording[frame])
     }
@@ -296,7 +287,7 @@ spec fn Probe.is_of(
     and @button == button
     and @is_release == moment.held.has(button)
     and every core: Core {
-      if engine_is_exact() and moment.state.holds(start, core) {
+      if moment.state.holds(start, core) {
         is_delay(@delay, core, moment.held, moment.held.toggled(button), horizon)
       }
     }
@@ -341,14 +332,14 @@ spec fn is_film_of(pictures: [u8], core: Core, held: Buttons) -> Bool {
 fn film(edit fork: Fork, held: Buttons, frames: Size, edit pictures: List<u8>) {
   claim pictures.size == frames * screen_size and fork.tracks_all_of(old fork)
   claim every core: Core {
-    if engine_is_exact() and (old fork).is_at(core) { is_film_of(pictures, core, held) }
+    if (old fork).is_at(core) { is_film_of(pictures, core, held) }
   }
 
   pictures.clear()
   for done in 0..frames {
     invariant pictures.size == done * screen_size and fork.tracks_all_of(old fork)
     invariant every core: Core {
-      if engine_is_exact() and (old fork).is_at(core) {
+      if (old fork).is_at(core) {
         fork.is_at(after_frames(core, held, done)) and is_film_of(pictures, core, held)
       }
     }
@@ -361,7 +352,7 @@ fn film(edit fork: Fork, held: Buttons, frames: Size, edit pictures: List<u8>) {
 fn first_difference(edit fork: Fork, changed: Buttons, pictures: [u8]) -> Size? {
   claim fork.tracks_all_of(old fork)
   claim every core: Core, held: Buttons {
-    if engine_is_exact() and (old fork).is_at(core) and is_film_of(pictures, core, held) {
+    if (old fork).is_at(core) and is_film_of(pictures, core, held) {
       is_delay(result, core, held, changed, pictures.size / screen_size)
     }
   }
@@ -369,7 +360,7 @@ fn first_difference(edit fork: Fork, changed: Buttons, pictures: [u8]) -> Size? 
   for delay in 0..pictures.size / screen_size {
     invariant fork.tracks_all_of(old fork)
     invariant every core: Core {
-      if engine_is_exact() and (old fork).is_at(core) {
+      if (old fork).is_at(core) {
         fork.is_at(after_frames(core, changed, delay)) and every same in 0..delay {
           picture_after(core, changed, same) == pictures.chunk(same, screen_size)
         }

@@ -1,14 +1,13 @@
 // Rules about several calls. This file is only here for its claims, and users can't import it.
 import ./console/core { after_frames }
 import ./console/machine { core_of }
-import ./engine/engine { engine_is_exact }
 import ./lag { is_delay, picture_after }
 import ./runahead { Button, Buttons, Session }
 
 // Whatever a session has guessed so far, its next frame has the state, sound and save of ordinary
 // play.
 pub fn plays_as_usual(take session: Session, buttons: Buttons) -> Bool {
-  claim if engine_is_exact() { result }
+  claim result
 
   var ordinary = copy session.machine
   ordinary.advance(buttons)
@@ -20,14 +19,12 @@ pub fn plays_as_usual(take session: Session, buttons: Buttons) -> Bool {
 
 // Its picture is the one that ordinary play would show after the lead, with the same buttons held.
 pub fn shows_the_future(take session: Session, buttons: Buttons) -> Bool {
-  claim if engine_is_exact() { result }
+  claim result
 
   session.advance(buttons)
   var ordinary = copy session.machine
   for done in 0..session.lead {
-    invariant if engine_is_exact() {
-      identical(core_of(ordinary), after_frames(core_of(session.machine), buttons, done))
-    }
+    invariant identical(core_of(ordinary), after_frames(core_of(session.machine), buttons, done))
 
     ordinary.advance(buttons)
   }
@@ -43,26 +40,20 @@ pub fn skips_no_reaction(
   button: Button,
   horizon: Size,
 ) -> Bool {
-  claim if engine_is_exact() { result }
+  claim result
 
   spec at = session.report.probes.size + Int(button)
   session.measure_now(held, horizon)
   changed = held.toggled(button)
   spec core = core_of(session.machine)
-  prove if engine_is_exact() {
-    is_delay(session.report.probes[at].delay, core, held, changed, horizon)
-  }
+  prove is_delay(session.report.probes[at].delay, core, held, changed, horizon)
 
   var steady = copy session.machine, disturbed = copy session.machine
   for done in 0..min(session.lead, horizon) {
-    invariant if engine_is_exact() {
-      identical(core_of(steady), after_frames(core, held, done))
-        and identical(core_of(disturbed), after_frames(core, changed, done))
-    }
+    invariant identical(core_of(steady), after_frames(core, held, done))
+      and identical(core_of(disturbed), after_frames(core, changed, done))
 
-    prove if engine_is_exact() {
-      picture_after(core, changed, done) == picture_after(core, held, done)
-    }
+    prove picture_after(core, changed, done) == picture_after(core, held, done)
 
     steady.advance(held)
     disturbed.advance(changed)

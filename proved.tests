@@ -2,7 +2,6 @@ import ./games
 import ./runahead { Machine }
 import ./samples { random_recording }
 
-// The claims suppose that the engine is exact, and this doesn't.
 test "the rules hold after any play" (seed: u32) {
   var session = Session.new(Machine.new(games.star_catcher(3)))
   session.measure_now(Buttons {}, horizon: 4)

@@ -4,7 +4,6 @@ import ./console/buttons { Buttons }
 import ./console/fork { Fork }
 import ./console/core { right_guess }
 import ./console/journal { Journal, oldest_is_next }
-import ./engine/engine { engine_is_exact }
 import ./console/machine { Frame, Machine, catch_up, core_of }
 import ./lag { LagReport, Probe, Sampling, are_probes_of }
 
@@ -44,7 +43,7 @@ pub type Session {
 
   // The fork is where the guess says, and the journal has the frames that lead there.
   claim @journal.is_sized_for(@lead)
-  claim if engine_is_exact() and @guess is some(guess) {
+  claim if @guess is some(guess) {
     @ahead.is_ahead_of(@machine, guess.buttons, guess.frames)
       and @journal.ends_with(core_of(@machine), guess.buttons, guess.frames)
   }
@@ -74,9 +73,7 @@ pub fn Session.new(take machine: Machine, max_lead: Size? = none) -> Session {
 // that has been measured so far. The game itself stays where it is.
 pub fn Session.measure(edit self, recording: [Buttons], sampling: Sampling = Sampling {}) {
   claim identical(@machine, old @machine) and (old @report.probes).is_prefix_of(@report.probes)
-  claim if engine_is_exact() {
-    are_probes_of(@report.probes[old @report.probes.size..], @machine, recording, sampling)
-  }
+  claim are_probes_of(@report.probes[old @report.probes.size..], @machine, recording, sampling)
 
   @add_probes(lag.probe_recording(@machine, recording, sampling))
 }
@@ -84,9 +81,9 @@ pub fn Session.measure(edit self, recording: [Buttons], sampling: Sampling = Sam
 // Like `measure`, for just the present moment. It suits a new scene, which may react sooner.
 pub fn Session.measure_now(edit self, held: Buttons, horizon: Size = lag.default_horizon) {
   claim identical(@machine, old @machine) and (old @report.probes).is_prefix_of(@report.probes)
-  claim if engine_is_exact() {
-    are_probes_of(@report.probes[old @report.probes.size..], @machine, [held], Sampling { horizon })
-  }
+  claim are_probes_of(@report.probes[old @report.probes.size..], @machine, [held], Sampling {
+    horizon,
+  })
 
   @add_probes(lag.probe_moment(@machine, held, horizon))
 }
@@ -119,7 +116,7 @@ fn choose_lead(report: LagReport, max_lead: Size?) -> Size {
 
 // Plays one frame with these buttons held.
 pub fn Session.advance(edit self, buttons: Buttons) {
-  claim if engine_is_exact() { @machine.has_played(old @machine, buttons) }
+  claim @machine.has_played(old @machine, buttons)
   claim @cost.emulated_frames - old @cost.emulated_frames
     == Machine.advance.calls.size + catch_up.calls.size + Fork.advance_noting.calls.size
   claim @cost.emulated_frames - old @cost.emulated_frames <= 1 + @lead
@@ -138,10 +135,8 @@ pub fn Session.advance(edit self, buttons: Buttons) {
   // If the last guess was right, the fork has already played this frame, and needs just one more.
   guess = Guess { buttons, frames: @lead }
   if @guess == guess {
-    proof if engine_is_exact() {
-      oldest_is_next(@journal, core_of(@machine), buttons, @lead)
-      right_guess(core_of(@machine), buttons, @lead - 1)
-    }
+    proof oldest_is_next(@journal, core_of(@machine), buttons, @lead)
+    proof right_guess(core_of(@machine), buttons, @lead - 1)
 
     catch_up(edit @machine, @journal, buttons)
     @ahead.note_frame(@machine)
@@ -163,10 +158,8 @@ pub fn Session.advance(edit self, buttons: Buttons) {
   @guess = guess
   for done in 0..@lead {
     invariant @ahead.tracks(@machine) and @journal.is_sized_for(@lead)
-    invariant if engine_is_exact() {
-      @ahead.is_ahead_of(@machine, buttons, done)
-        and @journal.ends_with(core_of(@machine), buttons, done)
-    }
+    invariant @ahead.is_ahead_of(@machine, buttons, done)
+      and @journal.ends_with(core_of(@machine), buttons, done)
 
     @ahead.advance_noting(buttons, edit @journal)
   }

@@ -1,6 +1,6 @@
 // The processor and its memory: everything that decides what a game does next. A core has no
 // speaker and nowhere to save, so running one has no effect on anything else.
-import ../engine/engine { Engine, engine_is_exact }
+import ../engine/engine { Engine }
 import ./buttons { Buttons }
 import ./cartridge { Cartridge, Program, register_count, zero_register }
 import ./memory { Memory, PageCount, PageFlags, packed_size, screen_start }
@@ -46,9 +46,7 @@ pub fn Core.run_frame_on(edit self, edit engine: Engine, buttons: Buttons) -> En
   proved require engine.is_for(@program.value)
 
   claim engine.is_for(@program.value) and @is_near(old self, @memory.written)
-  claim if engine_is_exact() {
-    identical(self, after_frame(old self, buttons)) and result == ending_of(old self, buttons)
-  }
+  claim identical(self, after_frame(old self, buttons)) and result == ending_of(old self, buttons)
 
   @memory.forget_writes()
   engine.run(edit @processor, @program.value, edit @memory, buttons)

@@ -1,7 +1,7 @@
 // A speculative copy of a machine, which can be rewound to it cheaply.
 //
 // It holds only a core and an engine to run it, so it makes no sound and gives out no save.
-import ../engine/engine { Engine, engine_is_exact }
+import ../engine/engine { Engine }
 import ./buttons { Buttons }
 import ./core { Core, Processor, after_frame, after_frames, marks_are_ignored }
 import ./journal { Journal }
@@ -35,9 +35,9 @@ pub fn Fork.picture(self) -> [u8] { @core.picture() }
 
 pub fn Fork.advance(edit self, buttons: Buttons) {
   claim @tracks_all_of(old self)
-  claim if engine_is_exact() { identical(@core, after_frame(old @core, buttons)) }
+  claim identical(@core, after_frame(old @core, buttons))
   claim every core: Core {
-    if engine_is_exact() and (old self).is_at(core) { @is_at(after_frame(core, buttons)) }
+    if (old self).is_at(core) { @is_at(after_frame(core, buttons)) }
   } by {
     marks_are_ignored(old @core, core, buttons)
   }
@@ -54,14 +54,13 @@ pub fn Fork.advance_noting(edit self, buttons: Buttons, edit journal: Journal) {
   }
 
   claim every start: Core, done: Size {
-    if engine_is_exact()
-        and identical(old @core, after_frames(start, buttons, done))
+    if identical(old @core, after_frames(start, buttons, done))
         and (old journal).ends_with(start, buttons, done) {
       journal.ends_with(start, buttons, done + 1)
     }
   }
 
-  claim if engine_is_exact() { identical(@core, after_frame(old @core, buttons)) }
+  claim identical(@core, after_frame(old @core, buttons))
 
   ending = @core.run_frame_on(edit @engine, buttons)
   journal.record(@core, ending)

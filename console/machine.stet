@@ -1,5 +1,5 @@
 // A whole console, as it's used for ordinary play. Only a machine makes sound and gives out saves.
-import ../engine/engine { Engine, engine_is_exact }
+import ../engine/engine { Engine }
 import ./buttons { Buttons }
 import ./cartridge { Cartridge }
 import ./core { Core, Ending, after_frame, ending_of }
@@ -64,7 +64,7 @@ pub spec fn Machine.has_played(self, earlier: Machine, buttons: Buttons) -> Bool
 // Plays one frame with these buttons held.
 pub fn Machine.advance(edit self, buttons: Buttons) {
   claim @core.is_near(old @core, @core.memory.written)
-  claim if engine_is_exact() { @has_played(old self, buttons) }
+  claim @has_played(old self, buttons)
 
   @finish_frame(@core.run_frame_on(edit @engine, buttons))
 }
@@ -72,10 +72,10 @@ pub fn Machine.advance(edit self, buttons: Buttons) {
 // Does what `advance` does, by replaying the journal's oldest frame if it was kept. It isn't a
 // method, since the package's callers could call that.
 pub fn catch_up(edit machine: Machine, journal: Journal, buttons: Buttons) {
-  proved require if engine_is_exact() { journal.has_frame(0, machine.core, buttons) }
+  proved require journal.has_frame(0, machine.core, buttons)
 
   claim machine.core.is_near(old machine.core, machine.core.memory.written)
-  claim if engine_is_exact() { machine.has_played(old machine, buttons) }
+  claim machine.has_played(old machine, buttons)
 
   ending = journal.replay_oldest(edit machine.core)
     else machine.core.run_frame_on(edit machine.engine, buttons)

@@ -100,7 +100,6 @@ pub spec fn Memory.after_copy(self, from: u16, to: u16, count: Int) -> Memory {
 
 // Stores a byte at each of `count` addresses, which wrap around.
 pub inline fn Memory.fill(edit self, to: u16, count: SpanSize, byte: u8) {
-  claim @follows(old self)
   claim self == (old self).after_fill(to, count, byte)
 
   if to + count > memory_size {
@@ -132,7 +131,6 @@ pub inline fn Memory.fill(edit self, to: u16, count: SpanSize, byte: u8) {
 
 // Copies as a loop would, a byte at a time from the lowest, with addresses that wrap around.
 pub inline fn Memory.copy_span(edit self, from: u16, to: u16, count: SpanSize) {
-  claim @follows(old self)
   claim self == (old self).after_copy(from, to, count)
 
   if max(from, to) + count > memory_size or to -% from < count {
@@ -191,7 +189,6 @@ pub spec fn Memory.has_stored_row(
 // Stores the low byte of `values[at]` at start + at, for each bit `at` of `chosen`.
 pub inline fn Memory.store_row(edit self, start: Int, values: [u16; 64], chosen: u64) {
   require 0 <= start <= memory_size - 64, chosen != 0
-  claim @follows(old self)
   claim @has_stored_row(old self, start, 1, values, chosen)
 
   var row = [u8(0); 64]
@@ -207,7 +204,6 @@ pub inline fn Memory.store_row(edit self, start: Int, values: [u16; 64], chosen:
 // The same, at start + 2 * at.
 pub inline fn Memory.store_alternate(edit self, start: Int, values: [u16; 64], chosen: u64) {
   require 0 <= start <= memory_size - 128, chosen != 0
-  claim @follows(old self)
   claim @has_stored_row(old self, start, 2, values, chosen)
 
   // Starting on an even address lets the store of the other bytes read this one straight back.

@@ -52,6 +52,9 @@ pub spec fn World.after_copy(self, from: u16, to: u16, count: Int, carrier: u8) 
 // `next` is the place of the instruction that follows this one.
 pub spec fn World.after_instruction(self, instruction: Instruction, next: u16) -> World {
   opaque
+
+  claim result.memory.follows(@memory)
+
   register = instruction.register
   (value, operand) = (@get(register), @get(instruction.base) +% instruction.offset)
   match instruction.operation {
@@ -100,6 +103,9 @@ pub spec fn World.finish(self, program: Program, counter: u16, fuel: Int) -> Fin
   opaque
 
   decreases fuel
+
+  // Every page that a frame changes is marked.
+  claim result.world.memory.follows(@memory)
 
   if fuel <= 0 { return Finish { world: self, counter, ending: :out_of_time } }
   instruction = program.get(counter) else return Finish { world: self, counter, ending: :halted }

@@ -610,7 +610,7 @@ inline fn lane_distance(first: Access, second: Access) -> Int? {
 pub simd fn Log.commit(edit self, count: LaneCount, stale: ProofOnly<Lanes>, edit memory: Memory) {
   proved require @is_of(memory) and @is_checked(stale)
 
-  claim memory.follows(old memory) and memory == (old self).memory_after(count, old memory)
+  claim memory == (old self).memory_after(count, old memory)
 
   simd512.enable()
   prove @has_its_stores()
@@ -619,11 +619,11 @@ pub simd fn Log.commit(edit self, count: LaneCount, stale: ProofOnly<Lanes>, edi
   var effort = 0
   if @is_order_needed {
     for lane in 0..count {
-      invariant memory.follows(old memory) and memory == after_lanes(stores, lane, old memory)
+      invariant memory == after_lanes(stores, lane, old memory)
 
       spec start = memory
       for done, store in stores {
-        invariant memory.follows(old memory) and memory == after_stores(stores[..done], lane, start)
+        invariant memory == after_stores(stores[..done], lane, start)
 
         if has_lane(store.lanes, lane) { store.make(lane, edit memory) }
       }
@@ -635,8 +635,7 @@ pub simd fn Log.commit(edit self, count: LaneCount, stale: ProofOnly<Lanes>, edi
   } else {
     proof no_stores(count, memory)
     for done, store in stores {
-      invariant memory.follows(old memory)
-        and memory == after_lanes(stores[..done], count, old memory)
+      invariant memory == after_lanes(stores[..done], count, old memory)
 
       proof {
         checked_stores_swap(self, stale, done)
@@ -652,7 +651,6 @@ pub simd fn Log.commit(edit self, count: LaneCount, stale: ProofOnly<Lanes>, edi
 }
 
 inline fn Store.make(self, lane: Lane, edit memory: Memory) {
-  claim memory.follows(old memory)
   claim if has_bit(@lanes, lane) { memory == @after(lane, old memory) }
 
   (address, value) = (@addresses[lane], @values[lane])
@@ -667,7 +665,7 @@ inline fn Store.make(self, lane: Lane, edit memory: Memory) {
 inline fn Store.make_all(self, access: Access, count: LaneCount, edit memory: Memory) -> Effort {
   proved require @is_right() and access == @summary.access
 
-  claim memory.follows(old memory) and memory == @after_all(count, old memory)
+  claim memory == @after_all(count, old memory)
 
   lanes = @lanes & first_lanes(count)
   if lanes == 0 {
@@ -678,9 +676,7 @@ inline fn Store.make_all(self, access: Access, count: LaneCount, edit memory: Me
   proof skip_lanes(self, last_lane(lanes) + 1, count, memory)
   if @kind is not :byte {
     each_lane(lanes, (lane, done) => {
-      invariant memory.follows(old memory)
-        and done <= last_lane(lanes) + 1
-        and memory == @after_all(done, old memory)
+      invariant done <= last_lane(lanes) + 1 and memory == @after_all(done, old memory)
 
       proof skip_lanes(self, done, lane, old memory)
       @make(lane, edit memory)
@@ -697,9 +693,7 @@ inline fn Store.make_all(self, access: Access, count: LaneCount, edit memory: Me
     memory.store_alternate(access.base, @values, lanes)
   } else {
     each_lane(lanes, (lane, done) => {
-      invariant memory.follows(old memory)
-        and done <= last_lane(lanes) + 1
-        and memory == @after_all(done, old memory)
+      invariant done <= last_lane(lanes) + 1 and memory == @after_all(done, old memory)
 
       proof skip_lanes(self, done, lane, old memory)
       memory.store(@addresses[lane], u8.wrap(@values[lane]))

@@ -5,7 +5,7 @@ import ../console/buttons { Buttons }
 import ../console/cartridge { Program, register_count }
 import ../console/core { Ending, Processor, instructions_per_frame }
 import ../console/memory { Memory }
-import ../console/world { World }
+import ../console/world { Finish, World }
 import ./blocks { Block, BlockId, Graph, block_is_right }
 import ./narrow { Fuel, State }
 import ./ops { Layout }
@@ -61,44 +61,6 @@ spec fn Engine.is_sound(self) -> Bool {
     and @waits.size == @translation.graph.blocks.size
 }
 
-// The one thing that's left to tests, and that other claims have as their condition. In any state,
-// an engine runs a frame of its program just as the plain interpreter does.
-pub spec fn engine_is_exact() -> Bool {
-  opaque
-  every engine: Engine, processor: Processor, program: Program, memory: Memory, buttons: Buttons {
-    if engine.is_for(program) {
-      engine.result_of(processor, program, memory, buttons)
-        == plain_result(processor, program, memory, buttons)
-    }
-  }
-}
-
-pub data FrameResult { processor: Processor, memory: Memory, ending: Ending }
-
-// These two are `run` in forms that a claim can call.
-pub fn Engine.result_of(
-  take self,
-  take processor: Processor,
-  program: Program,
-  take memory: Memory,
-  buttons: Buttons,
-) -> FrameResult {
-  proved require @is_for(program)
-
-  ending = @run(edit processor, program, edit memory, buttons)
-  FrameResult { processor, memory, ending }
-}
-
-pub fn plain_result(
-  take processor: Processor,
-  program: Program,
-  take memory: Memory,
-  buttons: Buttons,
-) -> FrameResult {
-  ending = processor.run(program, edit memory, buttons, instructions_per_frame)
-  FrameResult { processor, memory, ending }
-}
-
 fn Translation.of(program: Program) -> Translation {
   graph = Graph.of(program)
   Translation { layout: Layout.of(graph), graph }
@@ -113,17 +75,20 @@ pub fn Engine.run(
   buttons: Buttons,
 ) -> Ending {
   proved require @is_for(program)
+  spec start = World.of(old processor, old memory, buttons)
+  spec goal = start.finish(program, old processor.counter, instructions_per_frame)
 
-  claim @is_for(program) and memory.follows(old memory)
-  claim FrameResult { processor, memory, ending: result }
-    == plain_result(old processor, program, old memory, buttons)
+  claim @is_for(program)
+  claim Finish {
+    world: World.of(processor, memory, buttons),
+    counter: processor.counter,
+    ending: result,
+  } == goal
 
   @frame = @frame +% 1
-  spec goal =
-    World.of(processor, memory, buttons).finish(program, processor.counter, instructions_per_frame)
   var fuel: Fuel = instructions_per_frame
   loop {
-    invariant @is_for(program) and memory.follows(old memory)
+    invariant @is_for(program)
     invariant World.of(processor, memory, buttons).finish(program, processor.counter, fuel) == goal
     decreases fuel
 
@@ -152,7 +117,7 @@ fn Engine.run_translated(
 ) -> Fuel {
   proved require @is_sound()
 
-  claim @is_sound() and memory.follows(old memory) and result <= fuel
+  claim @is_sound() and result <= fuel
   claim World.of(processor, memory, buttons).finish(@program(), processor.counter, result)
     == World.of(old processor, old memory, buttons).finish(@program(), old processor.counter, fuel)
 
@@ -172,12 +137,12 @@ fn Engine.run_from(edit self, start: u16, edit state: State, edit memory: Memory
   proved require @is_sound()
   spec goal = (old state).world(old memory).finish((old self).program(), start, old state.fuel)
 
-  claim @is_sound() and memory.follows(old memory) and state.fuel <= old state.fuel
+  claim @is_sound() and state.fuel <= old state.fuel
   claim state.world(memory).finish(@program(), result, state.fuel) == goal
 
   var counter = start
   while @translation.covers(counter, state.fuel) {
-    invariant @is_sound() and memory.follows(old memory) and state.fuel <= old state.fuel
+    invariant @is_sound() and state.fuel <= old state.fuel
     invariant state.world(memory).finish(@program(), counter, state.fuel) == goal
     decreases state.fuel
 
@@ -216,7 +181,7 @@ fn Engine.run_loop(edit self, id: u16, edit state: State, edit memory: Memory) -
     old state.fuel,
   )
 
-  claim @is_sound() and memory.follows(old memory) and state.fuel <= old state.fuel
+  claim @is_sound() and state.fuel <= old state.fuel
   claim result < @translation.graph.blocks.size
     and source.finish(result, state.world(memory), state.fuel) == goal
 
@@ -226,7 +191,7 @@ fn Engine.run_loop(edit self, id: u16, edit state: State, edit memory: Memory) -
   edit wait = @waits[the_loop.head]
   test = if graph.blocks[the_loop.last].exit is :branch(found, _) { some(found) } else { none }
   loop {
-    invariant memory.follows(old memory) and state.fuel <= old state.fuel
+    invariant state.fuel <= old state.fuel
     invariant source.finish(the_loop.head, state.world(memory), state.fuel) == goal
     decreases state.fuel
 

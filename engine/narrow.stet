@@ -71,7 +71,7 @@ pub simd fn run(
   spec program = graph.source.program
   spec goal = (old state).world(old memory).finish(program, start, old state.fuel)
 
-  claim memory.follows(old memory) and state.fuel <= old state.fuel
+  claim state.fuel <= old state.fuel
   claim match result {
     :instruction(counter) => state.world(memory).finish(program, counter, state.fuel) == goal
     :block(id) => graph.blocks.get(id) is some(block)
@@ -84,7 +84,6 @@ pub simd fn run(
   landing = layout.landings[start]
   var cursor = Cursor { at: landing.op, fuel: state.fuel - landing.run_length }
   loop {
-    invariant memory.follows(old memory)
     invariant layout.finish(graph, cursor.at, state.world(memory), cursor.fuel) == goal
     invariant cursor.fuel + layout.paid_at(graph, cursor.at) <= old state.fuel
     decreases (cursor.fuel + layout.paid_at(graph, cursor.at), ops.size - cursor.at)
@@ -319,7 +318,6 @@ inline fn State.store(self, operands: Operands, edit memory: Memory) {
 }
 
 fn State.fill(edit self, to: Operands, count: RunSize, edit memory: Memory) {
-  claim memory.follows(old memory)
   claim @world(memory) == after_step((old self).world(old memory), :fill(to, count))
 
   memory.fill(@total(to), count, u8.wrap(@get(to.register)))
@@ -327,7 +325,6 @@ fn State.fill(edit self, to: Operands, count: RunSize, edit memory: Memory) {
 }
 
 fn State.copy_span(edit self, from: Operands, to: Operands, count: RunSize, edit memory: Memory) {
-  claim memory.follows(old memory)
   claim @world(memory) == after_step((old self).world(old memory), :copy_run(from, to, count))
 
   start = @total(from)
@@ -339,7 +336,6 @@ fn State.copy_span(edit self, from: Operands, to: Operands, count: RunSize, edit
 // Does all of a loop's passes, and returns what those after the first cost. Returns none, and does
 // nothing, if they can't be counted or the fuel wouldn't cover them.
 fn State.bulk(edit self, bulk: Bulk, fuel: Fuel, edit memory: Memory) -> Int? {
-  claim memory.follows(old memory)
   spec world = (old self).world(old memory)
   claim if result is some(cost) {
     cost <= fuel

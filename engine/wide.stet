@@ -140,9 +140,7 @@ pub simd fn Wide.run(
 ) -> Outcome {
   proved require graph.is_right() and are_for(landings, graph) and the_loop.head < graph.blocks.size
 
-  claim memory.follows(old memory)
-    and state.fuel <= old state.fuel
-    and result.resume < graph.blocks.size
+  claim state.fuel <= old state.fuel and result.resume < graph.blocks.size
   claim graph.source.finish(result.resume, state.world(memory), state.fuel)
     == graph.source.finish(the_loop.head, (old state).world(old memory), old state.fuel)
 
@@ -288,9 +286,7 @@ inline fn Wide.keep_right_passes(
     and run.accounts_for(0)
     and run.has_given_up(run.waiting)
 
-  claim memory.follows(old memory)
-    and state.fuel <= old state.fuel
-    and run.resume < origin.source.starts.size
+  claim state.fuel <= old state.fuel and run.resume < origin.source.starts.size
   claim origin.source.finish(run.resume, state.world(memory), state.fuel)
     == origin.source.finish(origin.head, origin.world, old state.fuel)
 
