@@ -2,6 +2,7 @@
 import parallel
 import ./console/buttons { Button, Buttons }
 import ./console/core { Core, after_frames, after_recording }
+import ./console/counts { frames_after }
 import ./console/fork { Fork, Snapshot }
 import ./console/machine { Machine, core_of }
 import ./console/memory { screen_size }
@@ -124,8 +125,21 @@ const moments_at_once = 3
 // interval.
 pub fn probe_recording(start: Machine, recording: [Buttons], sampling: Sampling) -> List<Probe> {
   claim are_probes_of(result, start, recording, sampling)
+  claim terminates
 
   if recording.is_empty() { return [] }
+  _ = frames_after(start.frames_played, recording.size - 1)  // Each probe's frame has to fit.
+  probe_in_batches(start, recording, sampling)
+}
+
+fn probe_in_batches(start: Machine, recording: [Buttons], sampling: Sampling) -> List<Probe> {
+  proved require recording.size > 0
+    and Size.of(start.frames_played + recording.size - 1) is not none
+
+  claim are_probes_of(result, start, recording, sampling)
+  claim never panics
+  claim terminates
+
   Sampling { interval, horizon } = sampling
   count = (recording.size - 1) / interval + 1
   var probers = List.filled_by(min(count, moments_at_once), _ => Prober.of(start))

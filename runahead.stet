@@ -3,6 +3,8 @@
 
 pub module
 
+must be proved
+
 import ./console/assembler
 import ./console/buttons
 import ./console/cartridge

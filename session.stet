@@ -1,6 +1,7 @@
 // Play with the lag removed: a true machine gives the sound and the saves, and a fork that runs
 // ahead of it gives the picture.
 import ./console/buttons { Buttons }
+import ./console/counts { count_is_full, count_on }
 import ./console/fork { Fork }
 import ./console/core { right_guess }
 import ./console/journal { Journal, oldest_is_next }
@@ -72,6 +73,8 @@ pub fn Session.new(take machine: Machine, max_lead: Size? = none) -> Session {
 // Measures the lag in a recording of what a player might do from here, and sets the lead by all
 // that has been measured so far. The game itself stays where it is.
 pub fn Session.measure(edit self, recording: [Buttons], sampling: Sampling = Sampling {}) {
+  claim never panics except [count_is_full]
+  claim terminates
   claim identical(@machine, old @machine) and (old @report.probes).is_prefix_of(@report.probes)
   claim are_probes_of(@report.probes[old @report.probes.size..], @machine, recording, sampling)
 
@@ -84,6 +87,9 @@ pub fn Session.measure_now(edit self, held: Buttons, horizon: Size = lag.default
   claim are_probes_of(@report.probes[old @report.probes.size..], @machine, [held], Sampling {
     horizon,
   })
+
+  claim never panics except [count_is_full]
+  claim terminates
 
   @add_probes(lag.probe_moment(@machine, held, horizon))
 }
@@ -126,11 +132,14 @@ pub fn Session.advance(edit self, buttons: Buttons) {
     @cost.emulated_frames == old @cost.emulated_frames + 2
   }
 
+  claim never panics except [count_is_full]
+  claim terminates
+
   claim @lead == old @lead and @report == old @report
   claim if @lead == 0 { @guess is none } else { @guess == Guess { buttons, frames: @lead } }
   claim never allocates
 
-  @cost.displayed_frames += 1
+  @cost.displayed_frames = count_on(@cost.displayed_frames, 1)
 
   // If the last guess was right, the fork has already played this frame, and needs just one more.
   guess = Guess { buttons, frames: @lead }
@@ -141,20 +150,20 @@ pub fn Session.advance(edit self, buttons: Buttons) {
     catch_up(edit @machine, @journal, buttons)
     @ahead.note_frame(@machine)
     @ahead.advance_noting(buttons, edit @journal)
-    @cost.emulated_frames += 2
+    @cost.emulated_frames = count_on(@cost.emulated_frames, 2)
     return
   }
 
   @machine.advance(buttons)
   @ahead.note_frame(@machine)
-  @cost.emulated_frames += 1 + @lead
+  @cost.emulated_frames = count_on(@cost.emulated_frames, 1 + @lead)
   if @lead == 0 {
     @guess = none
     return
   }
 
-  @cost.pages_copied += @ahead.resync(@machine)
-  @cost.resyncs += 1
+  @cost.pages_copied = count_on(@cost.pages_copied, @ahead.resync(@machine))
+  @cost.resyncs = count_on(@cost.resyncs, 1)
   @guess = guess
   for done in 0..@lead {
     invariant @ahead.tracks(@machine) and @journal.is_sized_for(@lead)

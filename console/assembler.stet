@@ -38,9 +38,14 @@ AssemblyError is Shown {
 }
 
 pub fn assemble(source: Str) -> Cartridge fails AssemblyError {
+  claim never panics
+  claim terminates
+
   // Names are collected first, so that an instruction can use one that's defined below it.
   var names = Names.built_in(), statements = List<Statement>(), instruction_count = u16(0)
   for index, line in source.lines() {
+    invariant instruction_count == statements.count(statement => not statement.is_data())
+
     statement = names.read_line(index + 1, line, instruction_count) catch problem {
       fail AssemblyError { line: index + 1, problem }
     }
@@ -52,7 +57,9 @@ pub fn assemble(source: Str) -> Cartridge fails AssemblyError {
   }
 
   var program = List<Instruction>(), contents = Memory.new()
-  for statement in statements {
+  for done, statement in statements {
+    invariant program.size == statements[..done].count(earlier => not earlier.is_data())
+
     {
       if statement.is_data() {
         names.store_data(statement.arguments, edit contents)

@@ -3,6 +3,7 @@ import ../engine/engine { Engine }
 import ./buttons { Buttons }
 import ./cartridge { Cartridge }
 import ./core { Core, Ending, after_frame, ending_of }
+import ./counts { count_is_full, frames_after }
 import ./journal { Journal }
 import ./memory { save_size, save_start }
 import ./speaker { Speaker }
@@ -37,6 +38,9 @@ WrongSaveSize is Shown {
 }
 
 pub fn Machine.new(take cartridge: Cartridge) -> Machine {
+  claim never panics
+  claim terminates
+
   Machine {
     engine: Engine.new(cartridge.program.value),
     core: Core.new(cartridge),
@@ -48,6 +52,9 @@ pub fn Machine.new(take cartridge: Cartridge) -> Machine {
 
 // Switches the console on with a save that an earlier frame gave.
 pub fn Machine.with_save(take cartridge: Cartridge, save: [u8]) -> Machine fails WrongSaveSize {
+  claim never panics
+  claim terminates
+
   if save.size != save_size { fail WrongSaveSize { size: save.size } }
   for offset, byte in save { cartridge.memory.store(u16(save_start + offset), byte) }
   Machine.new(cartridge)
@@ -65,6 +72,8 @@ pub spec fn Machine.has_played(self, earlier: Machine, buttons: Buttons) -> Bool
 pub fn Machine.advance(edit self, buttons: Buttons) {
   claim @core.is_near(old @core, @core.memory.written)
   claim @has_played(old self, buttons)
+  claim never panics except [count_is_full]
+  claim terminates
 
   @finish_frame(@core.run_frame_on(edit @engine, buttons))
 }
@@ -85,7 +94,7 @@ pub fn catch_up(edit machine: Machine, journal: Journal, buttons: Buttons) {
 fn Machine.finish_frame(edit self, ending: Ending) {
   @is_saving = ending == :asked_to_save
   @speaker.play(@core.processor.tone)
-  @frames_played += 1
+  @frames_played = frames_after(@frames_played, 1)
 }
 
 // Returns what the latest frame produced.

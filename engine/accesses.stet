@@ -517,6 +517,7 @@ pub simd fn Log.find_stale_lanes(edit self, memory: ProofOnly<Memory>) -> Lanes 
 
 inline fn Log.check_store(edit self, at: u8, edit stale: Lanes) {
   proved require at < @count and every other in 0..@count { @accesses[other].lanes != 0 }
+  claim never panics
 
   claim @has_checked(at, @count, stale)
     and old stale & ~stale == 0
@@ -544,6 +545,7 @@ inline fn Log.check_store(edit self, at: u8, edit stale: Lanes) {
 }
 
 inline fn Log.check_pair(edit self, at: u8, other: u8, edit stale: Lanes) {
+  require @accesses[at].lanes != 0, @accesses[other].lanes != 0
   claim is_checked(@summary(at), @summary(other), at < other, stale, @is_order_needed)
   claim old stale & ~stale == 0 and (@is_order_needed or not old @is_order_needed)
 
@@ -651,6 +653,7 @@ pub simd fn Log.commit(edit self, count: LaneCount, stale: ProofOnly<Lanes>, edi
 }
 
 inline fn Store.make(self, lane: Lane, edit memory: Memory) {
+  require @kind is :byte or @sizes[lane] > 0
   claim if has_bit(@lanes, lane) { memory == @after(lane, old memory) }
 
   (address, value) = (@addresses[lane], @values[lane])
@@ -664,6 +667,7 @@ inline fn Store.make(self, lane: Lane, edit memory: Memory) {
 // Returns the effort that it took.
 inline fn Store.make_all(self, access: Access, count: LaneCount, edit memory: Memory) -> Effort {
   proved require @is_right() and access == @summary.access
+  claim never panics
 
   claim memory == @after_all(count, old memory)
 

@@ -340,7 +340,11 @@ fn Usage.note_defined(edit self, registers: RegisterSet) {
   @changed |= registers
 }
 
-pub fn Graph.steps_in(self, block: Block) -> [Step] { @steps[block.first_step..block.end_step] }
+pub fn Graph.steps_in(self, block: Block) -> [Step] {
+  proved require block.first_step <= block.end_step <= @steps.size
+
+  @steps[block.first_step..block.end_step]
+}
 
 // Whether a block starts wherever this instruction needs one to.
 spec fn is_cut_for(starts: [u16], program: Program, at: Int) -> Bool {

@@ -77,6 +77,7 @@ pub fn Engine.run(
   proved require @is_for(program)
   spec start = World.of(old processor, old memory, buttons)
   spec goal = start.finish(program, old processor.counter, instructions_per_frame)
+  claim terminates
 
   claim @is_for(program)
   claim Finish {
@@ -136,6 +137,7 @@ fn Engine.run_translated(
 fn Engine.run_from(edit self, start: u16, edit state: State, edit memory: Memory) -> u16 {
   proved require @is_sound()
   spec goal = (old state).world(old memory).finish((old self).program(), start, old state.fuel)
+  claim terminates
 
   claim @is_sound() and state.fuel <= old state.fuel
   claim state.world(memory).finish(@program(), result, state.fuel) == goal

@@ -7,9 +7,11 @@ import ../console/world { World }
 import ./blocks { BlockId, Graph, Link }
 import ./bulk { Bulk, Count, after_updates }
 import ./effort { Effort, add_effort }
-import ./ops { Branch, Comparison, Jump, Layout, landing_is_right, op_is_right }
+import ./ops { Branch, Comparison, Jump, Landing, Layout, Op, landing_is_right, op_is_right }
 import ./proofs/pieces { bulk_cost, extra_passes }
-import ./steps { Field, Operands, Register, RunSize, after_step, few_steps, register_count }
+import ./steps {
+  Field, Operands, Register, RunSize, after_step, after_steps, few_steps, register_count,
+}
 
 // Each holds 16 bits, but a processor reads back a word that it has just stored sooner than a half.
 pub type Registers = [u32; register_count]
@@ -71,6 +73,8 @@ pub simd fn run(
   spec program = graph.source.program
   spec goal = (old state).world(old memory).finish(program, start, old state.fuel)
 
+  claim never panics
+  claim terminates
   claim state.fuel <= old state.fuel
   claim match result {
     :instruction(counter) => state.world(memory).finish(program, counter, state.fuel) == goal
@@ -80,7 +84,7 @@ pub simd fn run(
   }
 
   proof landing_is_right(layout, graph, start, state.world(memory), state.fuel)
-  (ops, bulks) = (layout.ops[..], graph.bulks[..])
+  (ops, landings, bulks) = (layout.ops[..], layout.landings[..], graph.bulks[..])
   landing = layout.landings[start]
   var cursor = Cursor { at: landing.op, fuel: state.fuel - landing.run_length }
   loop {
@@ -89,156 +93,226 @@ pub simd fn run(
     decreases (cursor.fuel + layout.paid_at(graph, cursor.at), ops.size - cursor.at)
 
     op = ops[cursor.at].op
+    spec after = after_steps(state.world(memory), op.steps())
     proof op_is_right(layout, graph, cursor.at, state.world(memory), cursor.fuel, goal)
-    proof few_steps(state.world(memory), op.steps())
     cursor.at += 1
-    match op {
-      :sum(a) => _ = state.sum(a)
-      :load(a) => _ = state.load(a, memory)
-      :store(a) => state.store(a, edit memory)
-      :field(a) => _ = state.field(a)
-      :lookup(a) => state.put(a.register, memory.load(state.field_value(a)))
-      :binary(binary, a) => {
-        state.put(a.register, binary.value(state.get(a.first), state.get(a.second) +% a.offset))
+    is_going = run_op(op, landings, bulks, edit cursor, edit waits, edit state, edit memory)
+    proof if op.control() is :computed(jump) {
+      landing_is_right(
+        layout,
+        graph,
+        after.get(jump.base) +% jump.offset,
+        state.world(memory),
+        cursor.fuel,
+      )
+    }
+
+    if not is_going { break }
+  }
+
+  unspent = if cursor.stop is :block(id) { graph.blocks[id].run_length } else { 0 }
+  state.fuel = cursor.fuel + unspent
+  cursor.stop
+}
+
+// The cursor is already at the next operation. Returns false if the operations have to stop.
+inline fn run_op(
+  op: Op,
+  landings: [Landing],
+  bulks: [Bulk],
+  edit cursor: Cursor,
+  edit waits: [u16],
+  edit state: State,
+  edit memory: Memory,
+) -> Bool {
+  proved require 0 <= cursor.fuel <= instructions_per_frame and op.is_well_paired()
+  proved require match op.control() {
+    :jump(jump, _) => jump.block < waits.size
+    :enter(block) => block < waits.size
+    :bulk(bulk, _) => bulk < bulks.size
+    else => true
+  }
+
+  spec after = after_steps((old state).world(old memory), op.steps())
+  spec fuel = old cursor.fuel
+
+  claim never panics
+  claim terminates
+  claim match op.control() {
+    :jump(jump, condition) if condition.holds_in(after) => state.world(memory) == after
+      and cursor.fuel == fuel - jump.cost
+      and if result { cursor.at == jump.target } else { cursor.stop == :block(jump.block) }
+    :next | :jump(_, _) => state.world(memory) == after and result and cursor == old cursor
+    :enter(block) | :plain(block) => state.world(memory) == after
+      and if result {
+        op.control() is :enter(_) and cursor == old cursor
+      } else {
+        cursor.fuel == fuel and cursor.stop == :block(block)
       }
-      :fill(to, count) => state.fill(to, count, edit memory)
-      :copy_run(from, to, count) => state.copy_span(from, to, count, edit memory)
-      :bulk(bulk, after) => if state.bulk(bulks[bulk], cursor.fuel, edit memory) is some(cost) {
-        (cursor.at, cursor.fuel) = (after, cursor.fuel - cost)
-      }
-      :input(register) => state.put(register, state.buttons.bits)
-      :tone(a) => state.tone = Tone {
-        hertz: state.total(a),
-        volume: u8.wrap(state.get(a.register)),
-      }
-      :branch(b) => if not cursor.branch(b, state.get(b.register)) { break }
-      :compare(b) => if state.passes(b, state.get(b.register)) and not cursor.jump(b.jump) { break }
-      :jump(b) => if not cursor.jump(b) { break }
-      :enter(block) => if waits[block] == 0 {
-        cursor.stopped_at = block
-        break
-      }
-      :repeat(b) => if state.passes(b, state.get(b.register))
-          and not cursor.repeat(b.jump, edit waits) {
-        break
-      }
-      :repeat_always(b) => if not cursor.repeat(b, edit waits) { break }
-      :computed(jump) => {
-        counter = state.get(jump.base) +% jump.offset
-        state.put(jump.link, jump.return_to)
-        proof landing_is_right(layout, graph, counter, state.world(memory), cursor.fuel)
-        if layout.landings.get(counter) is some(to) and 0 < to.run_length <= cursor.fuel {
-          (cursor.at, cursor.fuel) = (to.op, cursor.fuel - to.run_length)
+    :bulk(id, next) => result
+      and ((state.world(memory) == after and cursor == old cursor)
+        or (state.world(memory) == bulks[id].after(after, extra_passes(bulks[id], after))
+          and bulk_cost(bulks[id], after) == fuel - cursor.fuel
+          and cursor.fuel >= 0
+          and cursor.at == next))
+    :computed(jump) => {
+      counter = after.get(jump.base) +% jump.offset
+      state.world(memory) == after.put(jump.link, jump.return_to)
+        and if result {
+          landings.get(counter) is some(to)
+            and 0 < to.run_length <= fuel
+            and cursor.at == to.op
+            and cursor.fuel == fuel - to.run_length
         } else {
-          state.fuel = cursor.fuel
-          return :instruction(counter)
+          cursor.fuel == fuel and cursor.stop == :instruction(counter)
         }
-      }
-      :plain(block) => {
-        cursor.stopped_at = block
-        break
-      }
-      :sum_sum(a, b) => {
-        _ = state.sum(a)
-        _ = state.sum(b)
-      }
-      :sum_load(a, b) => {
-        _ = state.sum(a)
-        _ = state.load(b, memory)
-      }
-      :sum_store(a, b) => {
-        _ = state.sum(a)
-        state.store(b, edit memory)
-      }
-      :sum_field(a, b) => {
-        _ = state.sum(a)
-        _ = state.field(b)
-      }
-      :sum_branch(a, b) => {
-        value = state.sum(a)
-        if not cursor.branch(b, value) { break }
-      }
-      :sum_compare(a, b) => {
-        value = state.sum(a)
-        if state.passes(b, value) and not cursor.jump(b.jump) { break }
-      }
-      :sum_repeat(a, b) => {
-        value = state.sum(a)
-        if state.passes(b, value) and not cursor.repeat(b.jump, edit waits) { break }
-      }
-      :sum_jump(a, b) => {
-        _ = state.sum(a)
-        if not cursor.jump(b) { break }
-      }
-      :load_sum(a, b) => {
-        _ = state.load(a, memory)
-        _ = state.sum(b)
-      }
-      :load_load(a, b) => {
-        _ = state.load(a, memory)
-        _ = state.load(b, memory)
-      }
-      :load_store(a, b) => {
-        _ = state.load(a, memory)
-        state.store(b, edit memory)
-      }
-      :load_field(a, b) => {
-        _ = state.load(a, memory)
-        _ = state.field(b)
-      }
-      :load_branch(a, b) => {
-        value = state.load(a, memory)
-        if not cursor.branch(b, value) { break }
-      }
-      :load_compare(a, b) => {
-        value = state.load(a, memory)
-        if state.passes(b, value) and not cursor.jump(b.jump) { break }
-      }
-      :store_sum(a, b) => {
-        state.store(a, edit memory)
-        _ = state.sum(b)
-      }
-      :store_load(a, b) => {
-        state.store(a, edit memory)
-        _ = state.load(b, memory)
-      }
-      :store_store(a, b) => {
-        state.store(a, edit memory)
-        state.store(b, edit memory)
-      }
-      :store_field(a, b) => {
-        state.store(a, edit memory)
-        _ = state.field(b)
-      }
-      :field_sum(a, b) => {
-        _ = state.field(a)
-        _ = state.sum(b)
-      }
-      :field_load(a, b) => {
-        _ = state.field(a)
-        _ = state.load(b, memory)
-      }
-      :field_store(a, b) => {
-        _ = state.field(a)
-        state.store(b, edit memory)
-      }
-      :field_field(a, b) => {
-        _ = state.field(a)
-        _ = state.field(b)
-      }
-      :field_branch(a, b) => {
-        value = state.field(a)
-        if not cursor.branch(b, value) { break }
-      }
     }
   }
 
-  state.fuel = cursor.fuel + graph.blocks[cursor.stopped_at].run_length
-  :block(cursor.stopped_at)
+  proof few_steps(state.world(memory), op.steps())
+  match op {
+    :sum(a) => _ = state.sum(a)
+    :load(a) => _ = state.load(a, memory)
+    :store(a) => state.store(a, edit memory)
+    :field(a) => _ = state.field(a)
+    :lookup(a) => state.put(a.register, memory.load(state.field_value(a)))
+    :binary(binary, a) => {
+      state.put(a.register, binary.value(state.get(a.first), state.get(a.second) +% a.offset))
+    }
+    :fill(to, count) => state.fill(to, count, edit memory)
+    :copy_run(from, to, count) => state.copy_span(from, to, count, edit memory)
+    :bulk(bulk, after) => if state.bulk(bulks[bulk], cursor.fuel, edit memory) is some(cost) {
+      (cursor.at, cursor.fuel) = (after, cursor.fuel - cost)
+    }
+    :input(register) => state.put(register, state.buttons.bits)
+    :tone(a) => state.tone = Tone { hertz: state.total(a), volume: u8.wrap(state.get(a.register)) }
+    :branch(b) => if not cursor.branch(b, state.get(b.register)) { return false }
+    :compare(b) => if state.passes(b, state.get(b.register)) and not cursor.jump(b.jump) {
+      return false
+    }
+    :jump(b) => if not cursor.jump(b) { return false }
+    :enter(block) => if waits[block] == 0 {
+      cursor.stop = :block(block)
+      return false
+    }
+    :repeat(b) => if state.passes(b, state.get(b.register))
+        and not cursor.repeat(b.jump, edit waits) {
+      return false
+    }
+    :repeat_always(b) => if not cursor.repeat(b, edit waits) { return false }
+    :computed(jump) => {
+      counter = state.get(jump.base) +% jump.offset
+      state.put(jump.link, jump.return_to)
+      if landings.get(counter) is some(to) and 0 < to.run_length <= cursor.fuel {
+        (cursor.at, cursor.fuel) = (to.op, cursor.fuel - to.run_length)
+      } else {
+        cursor.stop = :instruction(counter)
+        return false
+      }
+    }
+    :plain(block) => {
+      cursor.stop = :block(block)
+      return false
+    }
+    :sum_sum(a, b) => {
+      _ = state.sum(a)
+      _ = state.sum(b)
+    }
+    :sum_load(a, b) => {
+      _ = state.sum(a)
+      _ = state.load(b, memory)
+    }
+    :sum_store(a, b) => {
+      _ = state.sum(a)
+      state.store(b, edit memory)
+    }
+    :sum_field(a, b) => {
+      _ = state.sum(a)
+      _ = state.field(b)
+    }
+    :sum_branch(a, b) => {
+      value = state.sum(a)
+      if not cursor.branch(b, value) { return false }
+    }
+    :sum_compare(a, b) => {
+      value = state.sum(a)
+      if state.passes(b, value) and not cursor.jump(b.jump) { return false }
+    }
+    :sum_repeat(a, b) => {
+      value = state.sum(a)
+      if state.passes(b, value) and not cursor.repeat(b.jump, edit waits) { return false }
+    }
+    :sum_jump(a, b) => {
+      _ = state.sum(a)
+      if not cursor.jump(b) { return false }
+    }
+    :load_sum(a, b) => {
+      _ = state.load(a, memory)
+      _ = state.sum(b)
+    }
+    :load_load(a, b) => {
+      _ = state.load(a, memory)
+      _ = state.load(b, memory)
+    }
+    :load_store(a, b) => {
+      _ = state.load(a, memory)
+      state.store(b, edit memory)
+    }
+    :load_field(a, b) => {
+      _ = state.load(a, memory)
+      _ = state.field(b)
+    }
+    :load_branch(a, b) => {
+      value = state.load(a, memory)
+      if not cursor.branch(b, value) { return false }
+    }
+    :load_compare(a, b) => {
+      value = state.load(a, memory)
+      if state.passes(b, value) and not cursor.jump(b.jump) { return false }
+    }
+    :store_sum(a, b) => {
+      state.store(a, edit memory)
+      _ = state.sum(b)
+    }
+    :store_load(a, b) => {
+      state.store(a, edit memory)
+      _ = state.load(b, memory)
+    }
+    :store_store(a, b) => {
+      state.store(a, edit memory)
+      state.store(b, edit memory)
+    }
+    :store_field(a, b) => {
+      state.store(a, edit memory)
+      _ = state.field(b)
+    }
+    :field_sum(a, b) => {
+      _ = state.field(a)
+      _ = state.sum(b)
+    }
+    :field_load(a, b) => {
+      _ = state.field(a)
+      _ = state.load(b, memory)
+    }
+    :field_store(a, b) => {
+      _ = state.field(a)
+      state.store(b, edit memory)
+    }
+    :field_field(a, b) => {
+      _ = state.field(a)
+      _ = state.field(b)
+    }
+    :field_branch(a, b) => {
+      value = state.field(a)
+      if not cursor.branch(b, value) { return false }
+    }
+  }
+
+  true
 }
 
 // The present run has already been taken from the fuel.
-data Cursor { at: Int, fuel: Int, stopped_at: BlockId = 0 }
+data Cursor { at: Int, fuel: Int, stop: Stop = :block(0) }
 
 // Each of these returns false if the operations have to stop.
 inline fn Cursor.branch(edit self, branch: Branch, value: u16) -> Bool {
@@ -248,7 +322,7 @@ inline fn Cursor.branch(edit self, branch: Branch, value: u16) -> Bool {
 inline fn Cursor.jump(edit self, jump: Jump) -> Bool {
   @fuel -= jump.cost
   if @fuel < 0 {
-    @stopped_at = jump.block
+    @stop = :block(jump.block)
     return false
   }
 
@@ -260,7 +334,7 @@ inline fn Cursor.jump(edit self, jump: Jump) -> Bool {
 inline fn Cursor.repeat(edit self, jump: Jump, edit waits: [u16]) -> Bool {
   if not @jump(jump) { return false }
   if waits[jump.block] == 0 {
-    @stopped_at = jump.block
+    @stop = :block(jump.block)
     return false
   }
 

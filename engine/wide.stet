@@ -230,6 +230,7 @@ inline fn Wide.run_lanes(
   proved require run.origin.source == graph.source and run.origin.world.buttons == state.buttons
   proved require @is_tidy(memory) and @follows_program(run) and run.instructions == 0
   proved require @is_ready(run, run.first_group())
+  claim terminates
 
   claim @is_tidy(memory)
     and @follows_program(run)
@@ -342,6 +343,8 @@ inline fn Wide.run_block(
   proved require group.lanes != 0
     and run.may_keep(group.lanes)
     and 0 <= run.instructions <= most_instructions
+  claim never panics
+  claim terminates
 
   claim @is_tidy(memory) and @follows_program(run) and @is_ready(run, result)
   claim run.instructions >= old run.instructions and run.passes <= old run.passes

@@ -376,7 +376,7 @@ pub proof fn op_is_right(
 
   spec op = layout.ops[at].op
   spec after = after_steps(world, op.steps())
-  claim op.is_well_paired()
+  claim op.is_well_paired() and if op.control() is :jump(jump, _) { jump.block < graph.blocks.size }
   claim layout.goes_on(graph, at, op.control(), after, fuel, goal) by { cases op.control() }
 
   Site { block: id, from, to, is_last } = layout.ops[at].site
