@@ -3,6 +3,8 @@
 
 pub module
 
+must only panic explicitly
+must terminate
 must be proved
 
 import ./console/assembler

@@ -3,6 +3,7 @@
 // that was right for, and makes their stores.
 part proofs/accesses, proofs/stores
 
+import masks
 import cpu/simd512
 import ../console/memory { Memory, is_in_span, memory_size }
 import ./effort { Effort, add_effort }
@@ -528,24 +529,26 @@ inline fn Log.check_store(edit self, at: u8, edit stale: Lanes) {
     invariant old stale & ~stale == 0 and (@is_order_needed or not old @is_order_needed)
 
     start = group * lane_count
-    near = @neighbors(at, start)
-    each_lane(near, (lane, done) => {
+    var left = @neighbors(at, start)
+    while left != 0 {
       invariant old stale & ~stale == 0 and (@is_order_needed or not old @is_order_needed)
-      invariant every other in 0..start + done {
-        if other < start or has_bit(near, other - start) {
-          is_checked(@summary(at), @summary(other), at < other, stale, @is_order_needed)
-        }
+      invariant every lane in 0..lane_count { not has_bit(left, lane) or start + lane < @count }
+      invariant every other in 0..min(start + lane_count, @count) {
+        has_bit(left, other - start)
+          or is_checked(@summary(at), @summary(other), at < other, stale, @is_order_needed)
       }
 
       spec before = (stale, @is_order_needed)
-      @check_pair(at, u8(start + lane), edit stale)
+      @check_pair(at, u8(start + first_lane(left)), edit stale)
       proof stays_checked(before.0, stale, before.1, @is_order_needed)
-    })
+      left = masks.clear_first_set_bit(left)
+    }
   }
 }
 
 inline fn Log.check_pair(edit self, at: u8, other: u8, edit stale: Lanes) {
-  require @accesses[at].lanes != 0, @accesses[other].lanes != 0
+  proved require @accesses[at].lanes != 0 and @accesses[other].lanes != 0
+
   claim is_checked(@summary(at), @summary(other), at < other, stale, @is_order_needed)
   claim old stale & ~stale == 0 and (@is_order_needed or not old @is_order_needed)
 
@@ -653,8 +656,9 @@ pub simd fn Log.commit(edit self, count: LaneCount, stale: ProofOnly<Lanes>, edi
 }
 
 inline fn Store.make(self, lane: Lane, edit memory: Memory) {
-  require @kind is :byte or @sizes[lane] > 0
-  claim if has_bit(@lanes, lane) { memory == @after(lane, old memory) }
+  proved require @is_right() and has_bit(@lanes, lane)
+
+  claim memory == @after(lane, old memory)
 
   (address, value) = (@addresses[lane], @values[lane])
   match @kind {
@@ -679,12 +683,19 @@ inline fn Store.make_all(self, access: Access, count: LaneCount, edit memory: Me
 
   proof skip_lanes(self, last_lane(lanes) + 1, count, memory)
   if @kind is not :byte {
-    each_lane(lanes, (lane, done) => {
-      invariant done <= last_lane(lanes) + 1 and memory == @after_all(done, old memory)
+    var left = lanes
+    spec var done = 0
+    while left != 0 {
+      invariant 0 <= done <= last_lane(lanes) + 1 and memory == @after_all(done, old memory)
+      invariant every lane in 0..lane_count {
+        has_bit(left, lane) == (lane >= done and has_bit(lanes, lane))
+      }
 
-      proof skip_lanes(self, done, lane, old memory)
-      @make(lane, edit memory)
-    })
+      proof skip_lanes(self, done, first_lane(left), old memory)
+      @make(first_lane(left), edit memory)
+      spec done = first_lane(left) + 1
+      left = masks.clear_first_set_bit(left)
+    }
 
     return 3 * lanes.count_ones()
   }

@@ -3,7 +3,10 @@ import ../console/cartridge { Base, Instruction, Program, zero_register }
 import ../console/core { instructions_per_frame }
 import ../console/world { World }
 import ./bulk { Bulk }
-import ./proofs/pieces { Piece, Source, runs_straight }
+import ./proofs/pieces {
+  Piece, Source, is_exit_for, is_test_of, jumps_once, plays_to_its_exit, runs_straight,
+  tests_at_the_top,
+}
 import ./proofs/guesses {
   after_link, are_alike, carries, goes_alike, has_usage, has_usage_for, keeps,
 }
@@ -486,39 +489,56 @@ fn translate(
   }
 
   prove is_cut_for(starts, program, end - 1) and not is_plain(program, last)
-  proof runs_straight(program, start, end - 1)
   var steps = steps_of(program[start..end - 1])
-  exit = exit_of(last, starts, end)
+  spec body = steps
+  (exit, count) = ending_of(program, starts, start, end)
   if exit is :call(_) {
-    spec body = steps
     steps.push(:sum(Operands { register: last.register, offset: end }))
-    prove every world: World {
-      after_steps(world, steps) == after_steps(world, body).put(last.register, end)
-    }
-
-    return (steps, exit, end - start)
   }
+
+  prove every world: World {
+    after_steps(world, steps) == source.before_exit(end, exit, after_steps(world, body))
+  }
+
+  proof plays_to_its_exit(source, start, end, steps, exit, count)
+  (steps, exit, end - 1 - start + count)
+}
+
+// Returns the exit of a block that ends in a jump, and how many instructions that stands for.
+fn ending_of(program: Program, starts: [u16], start: u16, end: u16) -> (Exit, u16) {
+  proved require are_starts_of(starts, program) and start < end <= program.size
+  proved require not is_straight(program[end - 1].operation)
+    and not is_plain(program, program[end - 1])
+
+  claim Source { program, starts }.is_ended_by(start, end, result.0, result.1)
+  claim result.1 == 1 or (result.1 == 2 and start > 0)
+  claim match result.0 {
+    :branch(_, target) | :jump(target) | :call(target) => target < starts.size
+    :computed(jump) => jump.base == program[end - 1].base
+    :fall_through | :plain => false
+  }
+
+  claim every world: World {
+    after_link(result.0, Source { program, starts }.before_exit(end, result.0, world))
+      == world.after_instruction(program[end - 1], end)
+  }
+
+  last = program[end - 1]
+  prove is_cut_for(starts, program, end - 1)
 
   // A loop that jumps back to a test at its top can make that test itself.
-  if exit is :jump(_) and last.offset < start and is_test_for(program[last.offset], end) {
-    prove is_cut_for(starts, program, last.offset)
-    test = test_of(program[last.offset])
-    prove every world: World, fuel: Int {
-      next = if test.holds_in(world) { end } else { last.offset +% 1 }
-      fuel < 2 or world.finish(program, end -% 1, fuel) == world.finish(program, next, fuel - 2)
-    } by {
-      unfold world.finish(program, end -% 1, fuel) 2
-    }
-
-    body = block_at(starts, last.offset + 1)
-    return (
-      steps,
-      :branch(Test { ..test, is_inverted: not test.is_inverted }, body),
-      end - start + 1,
-    )
+  if last is Instruction { operation: :jump, base: cartridge.zero_register, offset: top, .. }
+      and top < start
+      and is_test_for(program[top], end) {
+    prove is_cut_for(starts, program, top)
+    (test, body) = (test_of(program[top]), block_at(starts, top + 1))
+    proof tests_at_the_top(Source { program, starts }, start, end, top, test, body)
+    return (:branch(Test { ..test, is_inverted: not test.is_inverted }, body), 2)
   }
 
-  (steps, exit, end - start)
+  exit = exit_of(last, starts, end)
+  proof jumps_once(Source { program, starts }, start, end, exit)
+  (exit, 1)
 }
 
 fn exit_of(instruction: Instruction, starts: [u16], next: u16) -> Exit {
@@ -526,6 +546,10 @@ fn exit_of(instruction: Instruction, starts: [u16], next: u16) -> Exit {
   proved require every later in 0..starts.size, earlier in 0..later {
     starts[earlier] < starts[later]
   }
+
+  proved require instruction.operation is :jump | :call | :jeq | :jne | :jlt | :jge
+
+  claim is_exit_for(result, instruction, starts, next)
 
   proved require if fixed_target(instruction) is some(target) { starts.has(target) }
 
@@ -554,6 +578,8 @@ fn block_at(starts: [u16], start: u16) -> BlockId {
 }
 
 fn test_of(instruction: Instruction) -> Test {
+  claim if instruction.operation is :jeq | :jne | :jlt | :jge { is_test_of(result, instruction) }
+
   Instruction { operation, register, base, offset, .. } = instruction
   Test {
     register,

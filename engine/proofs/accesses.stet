@@ -267,11 +267,21 @@ proof fn keeps_low_bits(base: Int, stride: i16, lane: Lane) {
     keeps_low_bits(base, stride, lane - 1)
     before = u16.wrap(address_at(base, stride, lane - 1))
     prove address_at(base, stride, lane) == address_at(base, stride, lane - 1) + stride
-    prove u16.wrap(address_at(base, stride, lane)) == before +% u16.wrap(stride)
-    prove every value: u16, step: u16 {
-      (value +% step) & (~step & (step -% 1)) == value & (~step & (step -% 1))
-    }
+    step_keeps_low_bits(
+      before,
+      u16.wrap(stride),
+      u16.wrap(address_at(base, stride, lane)),
+      u16.wrap(base),
+    )
   }
+}
+
+proof fn step_keeps_low_bits(before: u16, step: u16, after: u16, first: u16) {
+  spec bits = ~step & (step -% 1)
+
+  require after == before +% step, before & bits == first & bits
+
+  claim after & bits == first & bits
 }
 
 // Whether a store has been compared with another access.

@@ -1,7 +1,7 @@
 // What it means for a block to be a right translation of its instructions.
-import ../../console/cartridge { Program }
+import ../../console/cartridge { Instruction, Program, zero_register }
 import ../../console/world { Finish, World }
-import ../blocks { Exit, Usage }
+import ../blocks { BlockId, Exit, Test, Usage }
 import ../bulk { Bulk }
 import ../steps { Step, after_steps, are_straight }
 import ./guesses { has_usage }
@@ -151,6 +151,108 @@ pub proof fn runs_straight(program: Program, start: u16, end: u16) {
         == world.after_code(program[start..end - 1]).after_instruction(program[end - 1], end)
     }
   }
+}
+
+// A call's link is the last of its block's steps.
+pub spec fn Source.before_exit(self, end: u16, exit: Exit, world: World) -> World {
+  if exit is :call(_) and @program.get(end - 1) is some(last) {
+    world.put(last.register, end)
+  } else {
+    world
+  }
+}
+
+// Whether the exit does what so many instructions do, from its block's last.
+pub spec fn Source.is_ended_by(self, start: u16, end: u16, exit: Exit, count: u16) -> Bool {
+  opaque
+  every world: World, fuel: Int {
+    fuel < count
+      or world.finish(@program, end -% 1, fuel)
+        == @leave(start, end, exit, @before_exit(end, exit, world), fuel - count)
+  }
+}
+
+pub spec fn is_test_of(test: Test, instruction: Instruction) -> Bool {
+  instruction.operation is :jeq | :jne | :jlt | :jge and every world: World, next: u16 {
+    world.destination(instruction, next)
+      == if test.holds_in(world) { instruction.target } else { next }
+  }
+}
+
+pub spec fn is_exit_for(exit: Exit, instruction: Instruction, starts: [u16], next: u16) -> Bool {
+  Instruction { operation, register, base, offset, .. } = instruction
+  match exit {
+    :branch(test, target) =>
+      is_test_of(test, instruction) and starts.get(target) == instruction.target
+    :jump(target) => operation is :jump and base == zero_register and starts.get(target) == offset
+    :call(target) => operation is :call and base == zero_register and starts.get(target) == offset
+    :computed(jump) => (jump.base, jump.offset, jump.return_to) == (base, offset, next)
+      and if operation is :call {
+        jump.link == register
+      } else {
+        operation is :jump and jump.link > zero_register
+      }
+    :fall_through | :plain => false
+  }
+}
+
+pub proof fn jumps_once(source: Source, start: u16, end: u16, exit: Exit) {
+  require 0 < end <= source.program.size,
+    is_exit_for(exit, source.program[end - 1], source.starts, end)
+  claim source.is_ended_by(start, end, exit, 1) by { cases exit }
+}
+
+pub proof fn tests_at_the_top(
+  source: Source,
+  start: u16,
+  end: u16,
+  top: u16,
+  test: Test,
+  body: BlockId,
+) {
+  spec program = source.program
+
+  require top < end <= program.size, source.starts.get(body) == top +% 1
+  require program[end - 1] is Instruction { operation: :jump, base: cartridge.zero_register, .. }
+  require program[end - 1].offset == top, is_test_of(test, program[top]), program[top].target == end
+
+  claim source.is_ended_by(
+    start,
+    end,
+    :branch(Test { ..test, is_inverted: not test.is_inverted }, body),
+    2,
+  )
+
+  // First the jump, and then the test.
+  prove every world: World, fuel: Int {
+    fuel < 2
+      or world.finish(program, end -% 1, fuel)
+        == world.finish(program, world.destination(program[top], top +% 1), fuel - 2)
+  } by {
+    prove fuel < 2 or world.finish(program, end -% 1, fuel) == world.finish(program, top, fuel - 1)
+  }
+}
+
+pub proof fn plays_to_its_exit(
+  source: Source,
+  start: u16,
+  end: u16,
+  steps: [Step],
+  exit: Exit,
+  count: u16,
+) {
+  spec program = source.program
+
+  require start < end <= program.size, end - 1 - start + count <= 0xffff
+  require are_straight(program[start..end - 1]), source.is_ended_by(start, end, exit, count)
+  require every world: World {
+    after_steps(world, steps)
+      == source.before_exit(end, exit, world.after_code(program[start..end - 1]))
+  }
+
+  claim source.is_played_by(start, end, steps, exit, u16(end - 1 - start + count)) by { cases exit }
+
+  runs_straight(program, start, end -% 1)
 }
 
 // What the passes after the first cost, or none if they can't be counted.
