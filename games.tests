@@ -17,6 +17,12 @@ test "the paddle starts to move once the delay is over, and stops at the wall" {
   expect paddle_column(machine) == wall
 }
 
+test "it assembles with every delay" {
+  for delay in 0..=255 {
+    expect Machine.new(star_catcher(u8(delay))).frames_played == 0
+  }
+}
+
 test "a catch chimes and saves the score, and a miss does neither" {
   // The first star falls in column 20.
   steps_left = each(7, 8, 15, 16)

@@ -193,6 +193,19 @@ test "a frame that doesn't fit in the journal is run again" {
   }
 }
 
+test "each save that's taken from the journal is the one of its own frame" {
+  game = assemble("input r0\nadd r1, r0 + 1\nstore r1, save_page + 255\nsave\njump 0")
+  var session = Session.new(Machine.new(game)), saved = List<u8>()
+  session.add_probes([probe_with(each(1, 2, 3, 5))])
+  for number, bits in [u8(0), 0, 0, 0, 0, 0, 0, 9, 9, 9, 9, 0] {
+    if number == 9 { session.add_probes([probe_with(2)]) }
+    session.advance(Buttons { bits })
+    saved.push((try session.frame().save)[255])
+  }
+
+  expect saved == [1, 2, 3, 4, 5, 6, 7, 17, 27, 37, 47, 48]
+}
+
 test "a lead that's too long for any journal still plays" {
   var ordinary = random_game(1), session = Session.new(ordinary)
   session.add_probes([probe_with(1025)])

@@ -1,5 +1,6 @@
-// Adds to a count of frames or pages. Filling one takes 2^56 frames, or 2^55 that each copy every
-// page, which is centuries even at full speed.
+// Counts of frames and pages. Filling one takes at least 2^55 frames, which is centuries even at
+// full speed. That's the one way in which measuring or playing can panic.
+
 pub inline fn count_on(count: Int, more: Int) -> Int {
   count.checked_add(more) else count_is_full()
 }

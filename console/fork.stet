@@ -77,6 +77,7 @@ pub fn Fork.resync(edit self, machine: Machine) -> PageCount {
   proved require @tracks(machine)
 
   claim identical(@core, machine.core)
+  claim result == (old @core.memory).pages_unlike(machine.core.memory, page_count)
 
   copied = @core.resync(machine.core, @suspect)
   @suspect = [false; page_count]

@@ -409,9 +409,22 @@ pub spec fn Memory.matches_outside(self, other: Memory, pages: PageFlags) -> Boo
   }
 }
 
+// How many of the pages below `end` don't hold the same bytes in both.
+pub spec fn Memory.pages_unlike(self, other: Memory, end: PageCount) -> Int {
+  if end == 0 { return 0 }
+  start = (end - 1) * page_size
+  is_unlike = @bytes.value[start..start + page_size] != other.bytes.value[start..start + page_size]
+  @pages_unlike(other, end - 1) + Int(is_unlike)
+}
+
 // Makes this equal to `source`, given that only the suspect pages can differ. Returns how many did.
 pub fn Memory.resync(edit self, source: Memory, suspect: PageFlags) -> PageCount {
-  claim if (old self).matches_outside(source, suspect) { self == source }
+  spec is_tracked = (old self).matches_outside(source, suspect)
+
+  claim if is_tracked {
+    self == source and result == (old self).pages_unlike(source, page_count)
+  }
+
   claim every at in 0..memory_size {
     @bytes.value[at]
       == if suspect[at / page_size] { source.bytes.value[at] } else { (old self).bytes.value[at] }
@@ -423,6 +436,8 @@ pub fn Memory.resync(edit self, source: Memory, suspect: PageFlags) -> PageCount
       is_done = at < page * page_size and suspect[at / page_size]
       @bytes.value[at] == if is_done { source.bytes.value[at] } else { (old self).bytes.value[at] }
     }
+
+    invariant if is_tracked { copied == (old self).pages_unlike(source, page) }
 
     if not suspect[page] { continue }
     start = page * page_size
