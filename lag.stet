@@ -164,7 +164,6 @@ fn probe_in_batches(start: Machine, recording: [Buttons], sampling: Sampling) ->
 
     for at, prober in probers {
       invariant probes.size == (done + at) * Button.all.size
-      invariant are_right(probes, start, recording, sampling)
 
       prove every number, probe in prober.probes {
         probe.is_right(Button.all[number], start, recording, (done + at) * interval, horizon)
@@ -185,14 +184,7 @@ fn probe_each(edit probers: [Prober], start: Machine, moments: [SampleMoment], h
 
   claim every at, prober in probers { prober.has_probed(start, moments[at], horizon) }
 
-  probers.parallel_each((at, edit prober) => {
-    invariant every other in 0..probers.size {
-      probers[other].fork.tracks(start)
-        and if other < at { probers[other].has_probed(start, moments[other], horizon) }
-    }
-
-    prober.probe(start, moments[at], horizon)
-  })
+  probers.parallel_each((at, edit prober) => prober.probe(start, moments[at], horizon))
 }
 
 pub fn probe_moment(machine: Machine, held: Buttons, horizon: Size) -> List<Probe> {
@@ -372,7 +364,6 @@ fn first_difference(edit fork: Fork, changed: Buttons, pictures: [u8]) -> Size? 
   }
 
   for delay in 0..pictures.size / screen_size {
-    invariant fork.tracks_all_of(old fork)
     invariant every core: Core {
       if (old fork).is_at(core) {
         fork.is_at(after_frames(core, changed, delay)) and every same in 0..delay {

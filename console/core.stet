@@ -78,13 +78,6 @@ pub spec fn after_recording(core: Core, recording: [Buttons], frames: Int) -> Co
   }
 }
 
-// A frame begins by forgetting the marks.
-pub proof fn marks_are_ignored(core: Core, other: Core, buttons: Buttons) {
-  claim if core.is_like(other) {
-    identical(after_frame(core, buttons), after_frame(other, buttons))
-  }
-}
-
 // A core that plays the frame that was guessed is one frame closer to the same future.
 pub proof fn right_guess(core: Core, buttons: Buttons, frames: Size) {
   claim identical(

@@ -3,7 +3,7 @@
 // It holds only a core and an engine to run it, so it makes no sound and gives out no save.
 import ../engine/engine { Engine }
 import ./buttons { Buttons }
-import ./core { Core, Processor, after_frame, after_frames, marks_are_ignored }
+import ./core { Core, Processor, after_frame, after_frames }
 import ./journal { Journal }
 import ./machine { Machine }
 import ./memory { PageCount, PageFlags, page_count }
@@ -38,8 +38,6 @@ pub fn Fork.advance(edit self, buttons: Buttons) {
   claim identical(@core, after_frame(old @core, buttons))
   claim every core: Core {
     if (old self).is_at(core) { @is_at(after_frame(core, buttons)) }
-  } by {
-    marks_are_ignored(old @core, core, buttons)
   }
 
   _ = @core.run_frame_on(edit @engine, buttons)  // If the game asks to save, the request ends here.

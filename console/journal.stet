@@ -65,7 +65,6 @@ pub proof fn oldest_is_next(journal: Journal, start: Core, buttons: Buttons, fra
   claim journal.has_frame(0, start, buttons)
   claim journal.ends_with(after_frame(start, buttons), buttons, frames - 1)
 
-  prove identical(after_frames(start, buttons, 0), start)
   prove every done in 0..frames - 1 {
     journal.has_frame(
       journal.entries.size - (frames - 1) + done,
@@ -115,8 +114,6 @@ pub fn Journal.record(edit self, core: Core, ending: Ending) {
 
   prove every slot in 0..@entries.size {
     slot == @oldest or @pages.chunk(slot, share) == (old @pages).chunk(slot, share)
-  } by {
-    cases slot < @oldest
   }
 
   @oldest = if @oldest + 1 == @entries.size { 0 } else { @oldest + 1 }

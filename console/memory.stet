@@ -103,11 +103,7 @@ pub inline fn Memory.fill(edit self, to: u16, count: SpanSize, byte: u8) {
   claim self == (old self).after_fill(to, count, byte)
 
   if to + count > memory_size {
-    for at in 0..count {
-      invariant self == (old self).after_fill(to, at, byte)
-
-      @store(to +% u16(at), byte)
-    }
+    for at in 0..count { @store(to +% u16(at), byte) }
 
     return
   }
@@ -134,11 +130,7 @@ pub inline fn Memory.copy_span(edit self, from: u16, to: u16, count: SpanSize) {
   claim self == (old self).after_copy(from, to, count)
 
   if max(from, to) + count > memory_size or to -% from < count {
-    for at in 0..count {
-      invariant self == (old self).after_copy(from, to, at)
-
-      @store(to +% u16(at), @load(from +% u16(at)))
-    }
+    for at in 0..count { @store(to +% u16(at), @load(from +% u16(at))) }
 
     return
   }
@@ -253,8 +245,6 @@ inline fn Memory.mark_row(edit self, start: Int, stride: Int, chosen: u64) {
       == ((old @written)[page] or any at in 0..64 {
         has_bit(chosen, at) and (start + stride * at) / page_size == page
       })
-  } by {
-    cases stride
   }
 
   (first, last) = (chosen.trailing_zeros(), 63 - chosen.leading_zeros())
@@ -352,8 +342,6 @@ pub simd fn count_pages(pages: PageFlags) -> PageCount {
 
   var count = 0
   for group in 0..page_count / 64 {
-    invariant count == pages_below(pages, group * 64)
-
     bits = page_bits(pages, group)
     proof ones_are_pages(pages, group, bits, 64)
     count += bits.count_ones()
@@ -436,8 +424,6 @@ pub fn Memory.resync(edit self, source: Memory, suspect: PageFlags) -> PageCount
       is_done = at < page * page_size and suspect[at / page_size]
       @bytes.value[at] == if is_done { source.bytes.value[at] } else { (old self).bytes.value[at] }
     }
-
-    invariant if is_tracked { copied == (old self).pages_unlike(source, page) }
 
     if not suspect[page] { continue }
     start = page * page_size

@@ -119,12 +119,6 @@ pub inline fn Log.load(
   known = @fetch(memory, addresses, line, lanes, edit target)
   spec latest = @latest_load(addresses, target)
   @loads = proof_only(@loads + [latest])
-  prove (old self).has_its_stores()
-  prove every index in 0..@store_count { (old self).has_store(index) and @has_store(index) }
-  prove @has_its_stores() and @has_load(latest, memory) and @loads[@loads.size - 1] == latest
-  prove every load in old @loads {
-    (old self).has_load(load, memory) and @has_load(load, memory)
-  }
 
   known
 }
@@ -386,7 +380,6 @@ inline fn bounds_of(addresses: Row, sizes: Row, lanes: Lanes) -> (u16, u16) {
 
   ends = row_of(lane => addresses[lane] +% sizes[lane] -% 1)
   if lanes_where(lane => ends[lane] < addresses[lane]) & lanes != 0 { return (0, 0xffff) }
-  prove every lane in 0..lane_count { not has_bit(lanes, lane) or ends[lane] >= addresses[lane] }
   (rows.lowest(addresses, lanes), rows.highest(ends, lanes))
 }
 
@@ -498,13 +491,11 @@ pub simd fn Log.find_stale_lanes(edit self, memory: ProofOnly<Memory>) -> Lanes 
       and @loads_hold(lane, start) == (old self).loads_hold(lane, start)
   }
 
-  prove @has_its_stores()
   prove every index in 0..@store_count { @has_store(index) }
   simd512.enable()
   add_effort(edit @effort, 3 * @count + 3 * @store_count)
   var stale = Lanes(0)
   for index in 0..@store_count {
-    invariant @is_order_needed or not old @is_order_needed
     invariant every done in 0..index { @has_checked(@stores[done].access, @count, stale) }
 
     spec before = (stale, @is_order_needed)
@@ -512,7 +503,6 @@ pub simd fn Log.find_stale_lanes(edit self, memory: ProofOnly<Memory>) -> Lanes 
     proof stays_checked(before.0, stale, before.1, @is_order_needed)
   }
 
-  prove every index in 0..@store_count { (old self).has_store(index) and @has_store(index) }
   stale
 }
 
@@ -526,13 +516,10 @@ inline fn Log.check_store(edit self, at: u8, edit stale: Lanes) {
 
   for group in 0..(@count + lane_count - 1) / lane_count {
     invariant @has_checked(at, min(group * lane_count, @count), stale)
-    invariant old stale & ~stale == 0 and (@is_order_needed or not old @is_order_needed)
 
     start = group * lane_count
     var left = @neighbors(at, start)
     while left != 0 {
-      invariant old stale & ~stale == 0 and (@is_order_needed or not old @is_order_needed)
-      invariant every lane in 0..lane_count { not has_bit(left, lane) or start + lane < @count }
       invariant every other in 0..min(start + lane_count, @count) {
         has_bit(left, other - start)
           or is_checked(@summary(at), @summary(other), at < other, stale, @is_order_needed)
@@ -618,8 +605,6 @@ pub simd fn Log.commit(edit self, count: LaneCount, stale: ProofOnly<Lanes>, edi
   claim memory == (old self).memory_after(count, old memory)
 
   simd512.enable()
-  prove @has_its_stores()
-  prove every index in 0..@store_count { @has_store(index) }
   stores = @stores[..@store_count]
   var effort = 0
   if @is_order_needed {
@@ -638,14 +623,12 @@ pub simd fn Log.commit(edit self, count: LaneCount, stale: ProofOnly<Lanes>, edi
       add_effort(edit effort, if store.kind is :byte { count } else { 3 * count })
     }
   } else {
-    proof no_stores(count, memory)
     for done, store in stores {
       invariant memory == after_lanes(stores[..done], count, old memory)
 
       proof {
         checked_stores_swap(self, stale, done)
         store_can_wait(stores[..done], store, count, old memory)
-        prove stores[..done] + [store] == stores[..done + 1]
       }
 
       add_effort(edit effort, store.make_all(@accesses[store.access], count, edit memory))

@@ -167,15 +167,12 @@ pub fn Graph.of(program: Program) -> Graph {
   for id, start in starts {
     invariant graph.source == Source { program, starts } and graph.blocks.size == id
     invariant graph.steps.size <= starts[min(id, starts.size - 1)] and graph.bulks.size <= id
-    invariant graph.has_right_blocks() and graph.has_its_loops() and graph.loops.is_empty()
 
     graph.add_block(program, starts, start, starts.get(id + 1) else start)
   }
 
-  spec first = graph
   add_run_lengths(edit graph.blocks)
   graph.find_loops()
-  prove every id in 0..starts.size { graph.piece(id) == first.piece(id) }
   graph
 }
 
@@ -188,10 +185,6 @@ fn add_run_lengths(edit blocks: [Block]) {
   var following = 0
   for id in reverse 0..blocks.size {
     invariant following == if id < blocks.size { Int(blocks[id].run_length) } else { 0 }
-    invariant every at, block in blocks {
-      block == Block { ..(old blocks)[at], run_length: block.run_length }
-        and (at < id or has_run_length(blocks, at))
-    }
 
     edit block = blocks[id]
     if block.exit is not (:fall_through | :branch(_, _)) { following = 0 }
@@ -210,11 +203,6 @@ fn Graph.find_loops(edit self) {
   }
 
   for last in reverse 0..@blocks.size {
-    invariant @has_its_loops() and @loops.size + last <= @blocks.size
-    invariant every id, block in @blocks {
-      block == Block { ..(old @blocks)[id], loop_id: block.loop_id }
-    }
-
     head = @blocks[last].backward_target(last) else continue
     if @blocks[head].loop_id is not none or @blocks[head].exit is :plain { continue }
     registers = registers_in(@blocks[head..last + 1])
@@ -304,13 +292,10 @@ fn Usage.note(edit self, instruction: Instruction) {
         and (not are_alike(real, guess, @read)
           or real_now.get(instruction.base) == guess_now.get(instruction.base))
     }
-  } by {
-    cases instruction.operation
   }
 
   @note_read(instruction.base)
   register = u16(1) << instruction.register
-  prove every at in 0..zero_register { has_bit(register, at) == (at == instruction.register) }
   match instruction.operation {
     :add | :sub => @changed |= register
     :set | :load | :input | :call => @note_defined(register)
@@ -395,7 +380,6 @@ fn block_starts(program: Program) -> List<u16> {
   prove every start: u16 { starts.has(start) == found.has(start) }
   prove every later in 0..starts.size, earlier in 0..later { starts[earlier] < starts[later] }
   prove every id in 0..starts.size { id <= starts[id] }
-  prove every start in starts { start <= program.size }
   starts
 }
 
@@ -412,7 +396,6 @@ fn Graph.add_block(edit self, program: Program, starts: [u16], start: u16, end: 
   first_step = u16(@steps.size)
   code = program[start..end]
   (steps, exit, length) = translate(program, starts, start, end, proof_only(@blocks.size))
-  spec own = steps
   @steps.append(steps)
   var block = Block {
     start,
@@ -432,15 +415,9 @@ fn Graph.add_block(edit self, program: Program, starts: [u16], start: u16, end: 
   }
 
   @blocks.push(block)
-  prove @piece(@blocks.size - 1).steps == own
-  prove exit is :plain or code[..code.size - 1] == program[start..end - 1]
   prove every real: World, guess: World {
     exit is :plain or has_usage_for(@piece(@blocks.size - 1), real, guess)
   }
-
-  prove exit is :plain or has_usage(@piece(@blocks.size - 1))
-  prove @piece(@blocks.size - 1).is_right(@source, @blocks.size - 1)
-  prove every id in 0..@blocks.size - 1 { @piece(id) == (old self).piece(id) }
 }
 
 // Returns a block's steps, its exit and its length.
@@ -477,10 +454,6 @@ fn translate(
 
   code = program[start..end]
   if code.all(instruction => is_plain(program, instruction)) { return ([], :plain, 0) }
-  prove every at in start + 1..end { not starts.has(u16(at)) }
-  prove every at in start..end - 1 {
-    is_cut_for(starts, program, at) and is_straight(program[at].operation)
-  }
 
   last = program[end - 1]
   if is_straight(last.operation) {
@@ -488,16 +461,10 @@ fn translate(
     return (steps_of(code), :fall_through, end - start)
   }
 
-  prove is_cut_for(starts, program, end - 1) and not is_plain(program, last)
   var steps = steps_of(program[start..end - 1])
-  spec body = steps
   (exit, count) = ending_of(program, starts, start, end)
   if exit is :call(_) {
     steps.push(:sum(Operands { register: last.register, offset: end }))
-  }
-
-  prove every world: World {
-    after_steps(world, steps) == source.before_exit(end, exit, after_steps(world, body))
   }
 
   proof plays_to_its_exit(source, start, end, steps, exit, count)
@@ -524,19 +491,19 @@ fn ending_of(program: Program, starts: [u16], start: u16, end: u16) -> (Exit, u1
   }
 
   last = program[end - 1]
-  prove is_cut_for(starts, program, end - 1)
 
   // A loop that jumps back to a test at its top can make that test itself.
   if last is Instruction { operation: :jump, base: cartridge.zero_register, offset: top, .. }
       and top < start
       and is_test_for(program[top], end) {
-    prove is_cut_for(starts, program, top)
     (test, body) = (test_of(program[top]), block_at(starts, top + 1))
     proof tests_at_the_top(Source { program, starts }, start, end, top, test, body)
     return (:branch(Test { ..test, is_inverted: not test.is_inverted }, body), 2)
   }
 
   exit = exit_of(last, starts, end)
+
+  // Any other exit is just its one instruction.
   proof jumps_once(Source { program, starts }, start, end, exit)
   (exit, 1)
 }

@@ -187,7 +187,6 @@ fn Pass.bulk(self, test: Test, length: u16) -> Bulk? {
   found = try @updates()
   var updates = [source; max_updates]
   for at, update in found { updates[at] = update }
-  prove updates[..found.size] == found
   Bulk {
     count: try @count(test),
     width,

@@ -89,7 +89,6 @@ pub fn Engine.run(
   @frame = @frame +% 1
   var fuel: Fuel = instructions_per_frame
   loop {
-    invariant @is_for(program)
     invariant World.of(processor, memory, buttons).finish(program, processor.counter, fuel) == goal
     decreases fuel
 
@@ -193,7 +192,7 @@ fn Engine.run_loop(edit self, id: u16, edit state: State, edit memory: Memory) -
   edit wait = @waits[the_loop.head]
   test = if graph.blocks[the_loop.last].exit is :branch(found, _) { some(found) } else { none }
   loop {
-    invariant state.fuel <= old state.fuel
+    // The passes that have been run leave the frame's end as it was.
     invariant source.finish(the_loop.head, state.world(memory), state.fuel) == goal
     decreases state.fuel
 

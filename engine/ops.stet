@@ -89,9 +89,7 @@ pub fn Layout.of(graph: Graph) -> Layout {
   var places = List<u32>(), ops = List<Placed>()
   for id in 0..graph.blocks.size {
     invariant places.size == id and is_chain(ops, graph, [])
-    invariant if id == 0 { ops.is_empty() } else { ends_block(ops, id - 1) }
     invariant id == 0 or ops.size <= graph.blocks[id - 1].end + 2 * id
-    invariant every block, at in places { is_top_of(ops, at, block) }
 
     proof block_is_right(graph, id)
     proof if id > 0 { block_is_right(graph, id - 1) }
@@ -178,17 +176,6 @@ fn aim(edit ops: [Placed], graph: Graph, places: [u32]) {
   claim is_chain(ops, graph, places) and are_laid_out(ops, graph, places)
 
   for done in 0..ops.size {
-    invariant every at, placed in ops {
-      earlier = (old ops)[at]
-      if at < done {
-        placed.is_right(graph, places)
-          and placed.site == earlier.site
-          and placed.op.control() == earlier.op.control().aimed(places)
-      } else {
-        placed == earlier
-      }
-    }
-
     prove ops[done].is_right(graph, [])
     proof block_is_right(graph, ops[done].site.block)
     ops[done].op = ops[done].op.aimed(places)
@@ -240,7 +227,6 @@ fn landings_of(graph: Graph, places: [u32]) -> List<Landing> {
     invariant are_landings(landings, graph, places)
     invariant id == graph.blocks.size or landings.size == graph.source.starts[id]
 
-    proof block_is_right(graph, id)
     landings.push(Landing { op: places[id], run_length: block.run_length, block: u16(id) })
     for counter in Int(block.start) + 1..block.end {
       invariant are_landings(landings, graph, places) and landings.size == counter
@@ -261,7 +247,6 @@ fn exit_op(graph: Graph, id: BlockId) -> Op? {
     graph.blocks[id].exit is :fall_through
   }
 
-  proof block_is_right(graph, id)
   block = graph.blocks[id]
   is_repeat = block.backward_target(id) is some(head) and graph.blocks[head].loop_id is not none
   match block.exit {

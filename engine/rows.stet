@@ -114,11 +114,7 @@ pub inline fn total(row: Row, lanes: Lanes) -> u32 {
   claim result == sum_of(row, lanes, lane_count)
 
   var sum = u32(0)
-  for lane, value in blend(lanes, row, [0; lane_count]) {
-    invariant sum == sum_of(row, lanes, lane)
-
-    sum = sum +% u32(value)
-  }
+  for value in blend(lanes, row, [0; lane_count]) { sum = sum +% u32(value) }
 
   sum
 }

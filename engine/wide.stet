@@ -44,8 +44,6 @@ pub fn Forecast.still() -> Forecast { Forecast {} }
 pub fn Forecast.new(steps: [u16; cartridge.register_count], rate: Int) -> Forecast {
   var moving = RegisterSet(0)
   for register, step in steps {
-    invariant every done in 0..register { steps[done] == 0 or has_bit(moving, done) }
-
     if step != 0 { moving |= u16(1) << register }
   }
 
@@ -145,7 +143,6 @@ pub simd fn Wide.run(
     == graph.source.finish(the_loop.head, (old state).world(old memory), old state.fuel)
 
   simd512.enable()
-  proof block_is_right(graph, the_loop.head)
   var run = @begin(proof_only(graph.source), the_loop, forecast, passes, state, proof_only(memory))
   @run_lanes(graph, landings, forecast, state, memory, edit run)
   length = @keep_right_passes(the_loop.registers, forecast, edit run, edit state, edit memory)
@@ -208,7 +205,6 @@ inline fn Wide.begin(
   }
 
   prove every lane: Lane, start: World { @progress(run).real(lane, start) == start }
-  prove every lane: Lane { @progress(run).is_at(lane, head) }
   run
 }
 
@@ -239,9 +235,9 @@ inline fn Wide.run_lanes(
 
   var group = run.first_group()
   while group.lanes != 0 {
+    // Each lane has followed the program, and is in this group, in the queue or at its pass's end.
     invariant @is_tidy(memory) and @follows_program(run) and @is_ready(run, group)
     invariant run.may_keep(group.lanes) and (group.lanes != 0 or run.has_given_up(run.waiting))
-    invariant 0 <= run.instructions <= most_instructions
     decreases most_instructions - run.instructions + run.passes
 
     turn = group.turn
@@ -297,10 +293,6 @@ inline fn Wide.keep_right_passes(
   if (run.exposed | run.changed) & ~guessed != 0 {
     (run.passes, run.resume) = (0, run.head)
     return 0
-  }
-
-  prove every at in 0..cartridge.register_count {
-    has_bit(guessed, at) or not (has_bit(run.exposed, at) or has_bit(run.changed, at))
   }
 
   @check_guesses(forecast, state, proof_only(memory), edit run)
@@ -499,10 +491,6 @@ inline fn Wide.send_on(
     :fall_through => return run.go_to(id, id + 1, lanes, proof_only(0))
     :branch(test, target) => {
       taken = lanes & holding(test, @registers[test.register], @plus(test.base, test.offset))
-      prove every lane in 0..lane_count {
-        not has_bit(lanes, lane)
-          or run.places[lane] == if has_bit(taken, lane) { Int(target) } else { id + 1 }
-      }
 
       if taken == 0 { return run.go_to(id, id + 1, lanes, proof_only(0)) }
       jumping = run.go_to(id, target, taken, proof_only(lanes & ~taken))
@@ -774,9 +762,7 @@ inline fn Wide.run_passes(
     @log.store_spans(proof_only(memory), :fill, @total(bulk.to), @total(bulk.source), sizes, lanes)
   }
 
-  prove @is_tidy(memory) and @has_done(old self, :span(bulk, sizes), lanes, buttons) by {
-    cases bulk.is_copy
-  }
+  prove @is_tidy(memory) and @has_done(old self, :span(bulk, sizes), lanes, buttons)
 
   for done, update in bulk.updates[..bulk.update_count] {
     invariant @is_tidy(memory)
@@ -912,7 +898,6 @@ inline fn Wide.field_line(self, field: Field, lanes: Lanes) -> Line {
     lines_scale(source, field.before, field.factor, lane)
     line_steps_on(source.start, source.step, lane)
     line_steps_on(scaled.start, scaled.step, lane)
-    cases source.step == 0
   }
 
   Line {
@@ -1095,8 +1080,6 @@ inline fn Wide.next_group(edit self, ready: Group, edit run: Run) -> Group {
     top = @queue[run.queued - 1]
     if group.lanes != 0 and group.turn < top.turn { break }
     run.queued -= 1
-    prove run.has_placed(top)
-      and every lane in 0..lane_count { has_bit(run.waiting, lane) or not has_bit(top.lanes, lane) }
     run.waiting = proof_only(run.waiting & ~top.lanes)
     prove @has_queue(run)
     waiting = top.lanes & first_lanes(run.passes)
@@ -1147,12 +1130,9 @@ inline fn Wide.check_guesses(
     not has_bit(run.exposed, at)
       or has_bit(doubtful, at)
       or run.origin.guesses[at][lane] == run.origin.world.registers[at]
-  } by {
-    line_steps_on(run.origin.world.registers[at], forecast.steps[at], lane)
   }
 
   each_register(doubtful, (register, done) => {
-    invariant run.accounts_for(0) and run.passes <= old run.passes
     invariant every at in 0..done {
       not has_bit(doubtful, at) or progress.has_right_guesses_for(at, run.passes)
     }
@@ -1178,7 +1158,6 @@ inline fn Wide.check_guess(
   if line.covers(first_lanes(run.passes)) and line.start == start and line.step == step { return }
   expected = ramp(start, step)
   wrong = lanes_where(lane => @registers[register][lane] != expected[lane])
-  prove every lane in 1..lane_count { has_bit(wrong <<% 1, lane) == has_bit(wrong, lane - 1) }
   run.give_up(wrong <<% 1)
 }
 
@@ -1192,7 +1171,6 @@ inline fn Wide.fit_to_fuel(self, fuel: Fuel, edit run: Run) -> Fuel {
   proof sums_first_lanes(@lengths, run.passes, lane_count)
   var length = Int(rows.total(@lengths, first_lanes(run.passes)))
   while length > fuel {
-    invariant run.accounts_for(0) and run.passes <= old run.passes
     invariant length == sum_of(@lengths, ~u64(0), run.passes)
 
     (run.passes, run.resume) = (run.passes - 1, run.head)
@@ -1271,11 +1249,9 @@ inline fn Wide.summed(
     value = row[last_lane(setters)]
     adders &= ~first_lanes(last_lane(setters) + 1)
     spec from = last_lane(setters) + 1
-    prove progress.after(from) == progress.real(from - 1, progress.after(from - 1))
   }
 
   prove from <= run.passes and value == progress.after(from).registers[register]
-  prove every lane in 0..lane_count { has_bit(adders, lane) == (from <= lane < run.passes) }
   prove from == run.passes or has_bit(adders, from)
   if adders == 0 { return value }
   guesses = ramp(first, step)

@@ -20,9 +20,7 @@ proof fn ones_are_pages(pages: PageFlags, group: Int, bits: u64, end: Int) {
   decreases end
   claim pages_below(pages, group * 64 + end) == pages_below(pages, group * 64) + bits.count_ones()
 
-  if end == 0 {
-    prove bits == 0
-  } else {
+  if end > 0 {
     rest = bits & ~(u64(1) <<% (end - 1))
     prove bits.count_ones() == rest.count_ones() + Int(has_bit(bits, end - 1)) by bits
     ones_are_pages(pages, group, rest, end - 1)

@@ -199,8 +199,6 @@ proof fn none_is_forwarded(log: Log, load: Access) {
   claim every lane in 0..lane_count {
     forwarded_byte(log.stores[..log.store_count], load, lane) is none
   }
-
-  prove every index in 0..log.store_count { log.has_store(index) }
 }
 
 proof fn store_is_added(earlier: Log, log: Log, lanes: Lanes, memory: Memory) {
@@ -213,20 +211,6 @@ proof fn store_is_added(earlier: Log, log: Log, lanes: Lanes, memory: Memory) {
   }
 
   prove earlier.has_its_stores()
-  prove every index in 0..earlier.store_count {
-    log.stores[index] == earlier.stores[index] and earlier.has_store(index)
-  }
-
-  prove every index in 0..log.store_count { log.has_store(index) } by {
-    cases index < earlier.store_count
-  }
-
-  prove log.has_its_stores()
-  prove every load in log.loads {
-    earlier.has_load(load, memory) and log.stores[..load.earlier] == earlier.stores[..load.earlier]
-  }
-
-  prove every load in log.loads { log.has_load(load, memory) }
 }
 
 proof fn stays_on_line(line: Line, base: Int, first: Lane, lane: Lane, last: Lane) {
@@ -238,12 +222,7 @@ proof fn stays_on_line(line: Line, base: Int, first: Lane, lane: Lane, last: Lan
 
   claim address_at(base, stride, lane) == line.value(lane)
 
-  if lane > first {
-    stays_on_line(line, base, first, lane - 1, last)
-    lies_between(base, stride, first, lane, last)
-    prove line.value(lane) == line.value(lane - 1) +% line.step
-    prove address_at(base, stride, lane) == address_at(base, stride, lane - 1) + stride
-  }
+  if lane > first { stays_on_line(line, base, first, lane - 1, last) }
 }
 
 proof fn lies_between(base: Int, stride: Int, first: Int, lane: Int, last: Int) {
@@ -251,9 +230,7 @@ proof fn lies_between(base: Int, stride: Int, first: Int, lane: Int, last: Int) 
 
   spec one_end = address_at(base, stride, first)
   spec other_end = address_at(base, stride, last)
-  claim min(one_end, other_end) <= address_at(base, stride, lane) <= max(one_end, other_end) by {
-    cases stride < 0
-  }
+  claim min(one_end, other_end) <= address_at(base, stride, lane) <= max(one_end, other_end)
 }
 
 proof fn keeps_low_bits(base: Int, stride: i16, lane: Lane) {
@@ -266,7 +243,6 @@ proof fn keeps_low_bits(base: Int, stride: i16, lane: Lane) {
   if lane > 0 {
     keeps_low_bits(base, stride, lane - 1)
     before = u16.wrap(address_at(base, stride, lane - 1))
-    prove address_at(base, stride, lane) == address_at(base, stride, lane - 1) + stride
     step_keeps_low_bits(
       before,
       u16.wrap(stride),
@@ -333,13 +309,6 @@ proof fn meets_at_distance(first: Access, second: Access, lane: Lane, other: Lan
     == address_at(second.base, second.stride, other)
   claim lane_distance(first, second) == other - lane
     and (first.base == second.base) == (lane == other)
-
-  prove first.base - second.base == first.stride * (other - lane)
-}
-
-proof fn moves_up(lanes: Lanes, lane: Lane, other: Lane) {
-  require lane <= other
-  claim has_bit(lanes <<% (other - lane), other) == has_bit(lanes, lane)
 }
 
 // A store that comes before a load of the same byte was either forwarded, or makes its lane stale.
@@ -364,13 +333,7 @@ proof fn conflict_is_found(
   claim stored.has_addresses_of(loaded) and (storer == lane or has_bit(loaded.forwarded, lane))
 
   shares_a_byte(store.summary, load.summary, load.addresses[lane])
-  prove stale_lanes(stored, loaded, is_first) & ~stale == 0
-  prove not has_bit(stale_lanes(stored, loaded, is_first), lane)
-  prove first_lane(stored.lanes) <= storer
-  if lane_distance(stored, loaded) is not none {
-    meets_at_distance(stored, loaded, storer, lane)
-    moves_up(stored.lanes, storer, lane)
-  }
+  if lane_distance(stored, loaded) is not none { meets_at_distance(stored, loaded, storer, lane) }
 }
 
 proof fn own_stores_are_forwarded(stores: [Store], load: Load, lane: Lane, memory: Memory) {
@@ -390,10 +353,6 @@ proof fn own_stores_are_forwarded(stores: [Store], load: Load, lane: Lane, memor
 
   if stores.last() is some(last) {
     own_stores_are_forwarded(stores[..stores.size - 1], load, lane, memory)
-    prove last.is_right()
-    prove if last.summary.access.has_addresses_of(access) and has_bit(last.lanes, lane) {
-      last.kind is :byte and last.addresses[lane] == address
-    }
   }
 }
 
@@ -426,7 +385,6 @@ proof fn load_holds(log: Log, memory: Memory, stale: Lanes, load: Load, lane: La
     )
   }
 
-  prove every index in 0..log.store_count { log.has_store(index) }
   own_stores_are_forwarded(
     log.stores[..load.earlier],
     load,
@@ -443,7 +401,6 @@ pub proof fn fresh_lane_holds(log: Log, memory: Memory, stale: Lanes, lane: Lane
   require log.is_of(memory), log.is_checked(stale), not has_bit(stale, lane)
   claim log.loads_hold(lane, log.memory_after(lane, memory))
 
-  prove every load in log.loads { log.has_load(load, memory) }
   prove every load in log.loads { log.holds(load, lane, log.memory_after(lane, memory)) } by {
     if has_bit(load.summary.access.lanes, lane) { load_holds(log, memory, stale, load, lane) }
   }

@@ -245,7 +245,6 @@ proof fn all_passes(pass: Pass, bulk: Bulk, body: [Instruction], world: World, e
   prove now == before.after_code(body)
   one_pass(pass, bulk, body, before)
   many_passes(pass, bulk, body, world, extra)
-  moves_steadily(pass, body, world, bulk.count.left, extra)
   moves_steadily(pass, body, world, bulk.count.right, extra)
   test = bulk.count.test
   prove now.get(test.register) == bulk.count.left.value_in(world, extra)
@@ -274,7 +273,6 @@ proof fn bulk_is_sound(pass: Pass, bulk: Bulk, body: [Instruction]) {
   claim bulk.is_sound()
   claim every world: World { bulk.after(world, 0) == world.after_code(body) } by {
     all_passes(pass, bulk, body, world, 0)
-    unfold after_passes(world, body, 1) 2
   }
 
   prove every world: World, extra: u16 { bulk.is_sound_at(world, extra) } by {
@@ -282,7 +280,6 @@ proof fn bulk_is_sound(pass: Pass, bulk: Bulk, body: [Instruction]) {
     if extra > 0 {
       all_passes(pass, bulk, body, world, extra -% 1)
       all_passes(pass, bulk, body, bulk.after(world, extra -% 1), 0)
-      unfold after_passes(bulk.after(world, extra -% 1), body, 1) 2
     }
   }
 }
@@ -306,20 +303,7 @@ proof fn gap_stays_open(count: Count, left: u16, right: u16, extra: u16) {
 
   claim test.holds(count.left.moved(extra, left), count.right.moved(extra, right))
 
-  prove test.holds(left, right)
   gap = if count.direction == 1 { right -% left } else { left -% right }
   closed = extra *% speed
-  prove (right -% left) *% count.direction == gap
-  prove extra < (gap +% count.rounding) >> count.shift
-  prove closed < gap or (closed == gap and count.rounding == speed) by { cases count.shift }
-  prove extra *% (0 -% speed) == 0 -% closed by { cases count.shift }
-  change = if count.direction == 1 { closed } else { 0 -% closed }
-  if count.right.step == 0 {
-    prove count.left.moved(extra, left) == left +% change
-      and count.right.moved(extra, right) == right
-  } else {
-    prove count.right.step == if count.direction == 1 { 0 -% speed } else { speed }
-    prove count.left.moved(extra, left) == left
-      and count.right.moved(extra, right) == right -% change
-  }
+  prove closed < gap or (closed == gap and count.rounding == speed)
 }

@@ -138,7 +138,6 @@ proof fn bulk_goes_alike(
     prove are_alike(real_before, guess_before, piece.usage.read)
       and has_usage_for(piece, real_before, guess_before)
     prove bulk.count.is_never_over()
-    prove bulk.count.holds_after(guess, extra -% 1)
     prove cost_of(piece, extra) == cost_of(piece, extra -% 1) + piece.length
     prove fuel < cost_of(piece, extra)
       or source.finish(id, real, fuel)
@@ -173,12 +172,5 @@ pub proof fn goes_the_same_way(
     bulk_goes_alike(piece, source, id, bulk, real, guess, way.extra, fuel)
   } else {
     prove has_usage(piece) and has_usage_for(piece, real, guess)
-    prove source.finish(id, real, fuel) == source.leave(
-      piece.start,
-      piece.end,
-      piece.exit,
-      after_steps(real, piece.steps),
-      fuel - piece.length,
-    )
   }
 }

@@ -337,12 +337,6 @@ proof fn stays_from(
   claim after.leads_to(lane, block, start, fuel)
 
   if after.fits(lane, start) {
-    prove before.fits(lane, start) and after.guessed(lane, start) == before.guessed(lane, start)
-    prove every at in 0..cartridge.register_count {
-      column(after.registers, lane)[at] == column(before.registers, lane)[at]
-        and after.real_value(lane, start, at) == before.real_value(lane, start, at)
-    }
-
     prove after.real(lane, start) == before.real(lane, start)
     prove before.leads_to(lane, block, start, fuel)
   }
@@ -371,7 +365,6 @@ proof fn moves_from(
   if after.fits(lane, start) and after.lengths[lane] <= fuel {
     (real, guess, guess_after) =
       (before.real(lane, start), before.guessed(lane, start), after.guessed(lane, start))
-    prove before.fits(lane, start)
     prove is_move(
       piece,
       source,
@@ -503,7 +496,6 @@ proof fn passes_follow_on(progress: Progress, passes: LaneCount, resume: Int, fu
   prove every at in 0..cartridge.register_count {
     if has_bit(progress.marks.exposed, at) { start.registers[at] == origin.guesses[at][lane] }
   } by {
-    prove progress.has_right_guesses_for(at, passes)
     if lane > 0 and not has_bit(progress.marks.changed, at) {
       prove progress.leads_to(lane - 1, origin.head, progress.after(lane - 1), fuel)
     }
@@ -511,7 +503,6 @@ proof fn passes_follow_on(progress: Progress, passes: LaneCount, resume: Int, fu
 
   prove progress.is_at(lane, resume) and progress.fits(lane, start)
   prove progress.leads_to(lane, resume, start, fuel - earlier)
-  prove progress.after(passes) == progress.real(lane, start)
 }
 
 proof fn sums_first_lanes(row: Row, passes: LaneCount, count: LaneCount) {
@@ -547,8 +538,6 @@ proof fn passes_add_up(
 
   if from < count <= to {
     prove progress.after(count) == progress.real(count - 1, progress.after(count - 1))
-    prove progress.after(count).registers[at]
-      == progress.after(count - 1).registers[at] +% gains[count - 1]
   }
 }
 
@@ -571,8 +560,6 @@ proof fn lines_add(first: Line, second: Line, offset: u16, lane: Lane) {
     == first.value(lane) +% second.value(lane) +% offset
 
   line_steps_on(first.start +% second.start +% offset, first.step +% second.step, lane)
-  line_steps_on(first.start, first.step, lane)
-  line_steps_on(second.start, second.step, lane)
   if lane > 0 { lines_add(first, second, offset, lane - 1) }
 }
 
@@ -590,9 +577,4 @@ proof fn span_is_short(bulk: Bulk, extra: u16) {
   require extra < u16(255) / max(bulk.width, bulk.length / 128 + 1)
   claim 1 <= span_size(bulk, extra) <= 255 and (extra +% 1) *% bulk.width == span_size(bulk, extra)
   claim extra *% bulk.length == extra * bulk.length
-
-  most = max(bulk.width, bulk.length / 128 + 1)
-  prove (extra + 1) * most <= 255
-  prove (extra + 1) * bulk.width <= (extra + 1) * most
-  prove extra * bulk.length <= extra * (128 * most)
 }

@@ -274,27 +274,11 @@ proof fn top_is_right(layout: Layout, graph: Graph, at: Int, world: World, fuel:
   claim layout.finish(graph, at, world, fuel)
       == graph.source.finish(site.block, world, fuel + graph.blocks[site.block].run_length)
     or graph.blocks[site.block].run_length > instructions_per_frame
-
-  block_is_right(graph, site.block)
-  piece = graph.piece(site.block)
-  prove piece.steps[0..] == piece.steps
-  prove graph.source.is_played_by(piece.start, piece.end, piece.steps, piece.exit, piece.length)
-  run_length = graph.blocks[site.block].run_length
-  prove run_length < piece.length
-    or graph.source.finish(site.block, world, fuel + run_length) == graph.source.leave(
-      piece.start,
-      piece.end,
-      piece.exit,
-      after_steps(world, piece.steps),
-      fuel + run_length - piece.length,
-    )
 }
 
 proof fn place_is_right(layout: Layout, graph: Graph, id: Int, world: World, fuel: Int) {
   require layout.is_for(graph), 0 <= id < graph.blocks.size, fuel <= instructions_per_frame
   claim layout.lands(graph, place_of(layout.places, id), id, world, fuel)
-
-  prove is_top_of(layout.ops, layout.places[id], id)
 
   if fuel >= graph.blocks[id].run_length {
     top_is_right(layout, graph, layout.places[id], world, fuel - graph.blocks[id].run_length)
@@ -377,7 +361,7 @@ pub proof fn op_is_right(
   spec op = layout.ops[at].op
   spec after = after_steps(world, op.steps())
   claim op.is_well_paired() and if op.control() is :jump(jump, _) { jump.block < graph.blocks.size }
-  claim layout.goes_on(graph, at, op.control(), after, fuel, goal) by { cases op.control() }
+  claim layout.goes_on(graph, at, op.control(), after, fuel, goal)
 
   Site { block: id, from, to, is_last } = layout.ops[at].site
   prove graph.is_right() and layout.ops[at].is_right(graph, layout.places)
@@ -386,10 +370,7 @@ pub proof fn op_is_right(
   steps_in_parts(world, steps, from, to, steps.size)
   left = fuel + block.run_length - block.length
   prove block.length <= block.run_length <= layout.paid_at(graph, at)
-  prove goal
-    == graph.source.leave(block.start, block.end, block.exit, after_steps(after, steps[to..]), left)
   if is_last {
-    prove goal == graph.source.leave(block.start, block.end, block.exit, after, left)
     if block.exit is :branch(_, target) | :jump(target) | :call(target) {
       place_is_right(layout, graph, target, after, left)
     }
@@ -398,8 +379,6 @@ pub proof fn op_is_right(
       prove at + 1 < layout.ops.size and layout.ops[at].leads_to(layout.ops[at + 1])
       top_is_right(layout, graph, at + 1, after, fuel)
     }
-
-    prove layout.goes_on(graph, at, op.control(), after, fuel, goal) by { cases block.exit }
   } else {
     prove at + 1 < layout.ops.size and layout.ops[at].leads_to(layout.ops[at + 1])
     if from == 0 { top_is_right(layout, graph, at, world, fuel) }

@@ -128,7 +128,6 @@ proof fn runs_in_bulk(
     runs_in_bulk(piece, source, id, bulk, world, extra -% 1, fuel)
     prove bulk.is_sound_at(world, extra) and bulk.is_sound_at(world, extra -% 1)
     prove bulk.count.is_never_over()
-    prove bulk.count.holds_after(world, extra -% 1)
     prove source.finish(id, world, fuel)
       == source.finish(id, bulk.after(world, extra -% 1), fuel - extra * piece.length)
   }
@@ -144,13 +143,7 @@ pub proof fn runs_straight(program: Program, start: u16, end: u16) {
     }
   }
 
-  if start < end {
-    runs_straight(program, start, end - 1)
-    prove every world: World {
-      world.after_code(program[start..end])
-        == world.after_code(program[start..end - 1]).after_instruction(program[end - 1], end)
-    }
-  }
+  if start < end { runs_straight(program, start, end - 1) }
 }
 
 // A call's link is the last of its block's steps.
@@ -199,7 +192,7 @@ pub spec fn is_exit_for(exit: Exit, instruction: Instruction, starts: [u16], nex
 pub proof fn jumps_once(source: Source, start: u16, end: u16, exit: Exit) {
   require 0 < end <= source.program.size,
     is_exit_for(exit, source.program[end - 1], source.starts, end)
-  claim source.is_ended_by(start, end, exit, 1) by { cases exit }
+  claim source.is_ended_by(start, end, exit, 1)
 }
 
 pub proof fn tests_at_the_top(
@@ -250,7 +243,7 @@ pub proof fn plays_to_its_exit(
       == source.before_exit(end, exit, world.after_code(program[start..end - 1]))
   }
 
-  claim source.is_played_by(start, end, steps, exit, u16(end - 1 - start + count)) by { cases exit }
+  claim source.is_played_by(start, end, steps, exit, u16(end - 1 - start + count))
 
   runs_straight(program, start, end -% 1)
 }
@@ -284,7 +277,6 @@ pub proof fn bulk_is_right(
   }
 
   extra = extra_passes(bulk, world)
-  prove piece.fits(source, id) and piece.is_done_by(bulk, id)
   prove bulk.is_sound_at(world, extra)
   if (extra + 1) * piece.length <= fuel {
     runs_in_bulk(piece, source, id, bulk, world, extra, fuel)

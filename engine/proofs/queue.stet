@@ -82,8 +82,6 @@ proof fn queue_has_room(
 
   firsts =
     range_list(0, size + 1).map(at => if at < size { some_lane(queue[at].lanes) } else { spare })
-  prove every at in 0..size { has_bit(queue[at].lanes, firsts[at]) }
-  prove every at in 0..size + 1, earlier in 0..at { firsts[at] != firsts[earlier] }
   pigeonhole_in_range(firsts, lane => lane, 0, lane_count)
 }
 

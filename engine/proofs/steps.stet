@@ -42,7 +42,6 @@ proof fn pairs_are_a_copy(world: World, code: [Instruction], count: Int) {
   if count > 1 { pairs_are_a_copy(world, code, count - 1) }
   before = world.after_code(code[..2 * count - 2])
   loaded = before.after_instruction(code[2 * count - 2], 0)
-  prove world.after_code(code[..2 * count - 1]) == loaded
   prove world.after_code(code[..2 * count]) == loaded.after_instruction(code[2 * count - 1], 0)
   prove before.memory == world.memory.after_copy(from, to, count - 1)
   prove loaded == before.put(load.register, before.memory.load(u16.wrap(from + count - 1)))
@@ -62,6 +61,4 @@ pub proof fn few_steps(world: World, steps: [Step]) {
   claim steps.size != 1 or after_steps(world, steps) == after_step(world, steps[0])
   claim steps.size != 2
     or after_steps(world, steps) == after_step(after_step(world, steps[0]), steps[1])
-
-  unfold after_steps(world, steps) 3
 }

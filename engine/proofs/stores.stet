@@ -62,12 +62,6 @@ pub spec fn Log.loads_hold(self, lane: Lane, start: Memory) -> Bool {
   every load in @loads { @holds(load, lane, start) }
 }
 
-proof fn no_stores(count: LaneCount, memory: Memory) {
-  claim after_lanes([], count, memory) == memory
-
-  if count > 0 { no_stores(count - 1, memory) }
-}
-
 proof fn stores_leave_alone(stores: [Store], lane: Lane, memory: Memory, address: u16) {
   require every store in stores { not store.touches(lane, address) }
   claim after_stores(stores, lane, memory).load(address) == memory.load(address)
@@ -115,10 +109,7 @@ proof fn overlap_is_found(
     (one, other) = (first.summary.access, second.summary.access)
     shares_a_byte(first.summary, second.summary, address)
     prove not is_overtaken(one, other)
-    prove first_lane(other.lanes) <= lane and later <= last_lane(one.lanes)
     meets_at_distance(other, one, lane, later)
-    moves_up(other.lanes, lane, later)
-    prove has_bit((other.lanes <<% (later - lane)) & one.lanes, later)
   }
 }
 
@@ -135,8 +126,6 @@ proof fn is_a_fill(store: Store, lane: Lane, memory: Memory) {
 
   claim store.after(lane, memory)
     == memory.after_fill(store.addresses[lane], size, u8.wrap(store.values[lane]))
-
-  unfold memory.after_fill(store.addresses[lane], 1, u8.wrap(store.values[lane])) 2
 }
 
 proof fn checked_lanes_swap(
@@ -157,10 +146,7 @@ proof fn checked_lanes_swap(
   (one, other) = (first.addresses[later], second.addresses[lane])
   if first.touches(later, one) { overlap_is_found(first, second, stale, later, lane, one) }
   if first.touches(later, other) { overlap_is_found(first, second, stale, later, lane, other) }
-  is_a_fill(first, later, memory)
   is_a_fill(second, lane, memory)
-  is_a_fill(first, later, second.after(lane, memory))
-  is_a_fill(second, lane, first.after(later, memory))
 }
 
 proof fn checked_stores_swap(log: Log, stale: Lanes, index: Int) {
@@ -173,7 +159,6 @@ proof fn checked_stores_swap(log: Log, stale: Lanes, index: Int) {
       and log.has_store(index)
       and log.has_checked(log.stores[earlier].access, log.count, stale)
     (first, second) = (log.stores[earlier], log.stores[index])
-    prove is_checked(first.summary, second.summary, true, stale, false)
     prove every later: Lane, lane: Lane, memory: Memory {
       lane >= later
         or second.after(lane, first.after(later, memory))
@@ -191,7 +176,6 @@ proof fn lane_can_wait(stores: [Store], last: Store, later: Lane, lane: Lane, me
 
   if stores.size > 0 {
     lane_can_wait(stores[..stores.size - 1], last, later, lane, memory)
-    prove can_swap(stores[stores.size - 1], last)
   }
 }
 
@@ -220,7 +204,6 @@ proof fn store_can_wait(stores: [Store], last: Store, count: LaneCount, memory: 
   if count > 0 {
     store_can_wait(stores, last, count - 1, memory)
     lanes_can_wait(stores, last, count - 1, count - 1, after_lanes(stores, count - 1, memory))
-    prove (stores + [last])[..stores.size] == stores
   }
 }
 
@@ -236,15 +219,8 @@ proof fn stores_a_row(store: Store, stride: Int, count: LaneCount, memory: Memor
 
   require store.is_right(), store.kind is :byte, 1 <= stride <= 2, access.is_in_a_row(stride)
 
-  claim store.after_all(count, memory).has_stored_row(
-    memory,
-    access.base,
-    stride,
-    store.values,
-    store.lanes & first_lanes(count),
-  ) by {
-    cases stride
-  }
+  claim store.after_all(count, memory)
+    .has_stored_row(memory, access.base, stride, store.values, store.lanes & first_lanes(count))
 
   if count > 0 {
     stores_a_row(store, stride, count - 1, memory)
