@@ -205,7 +205,7 @@ spec fn SampleMoment.is_after(self, start: Machine, recording: [Buttons], played
 
 // Plays the recording. It has played `played` frames and found `found` moments, and its next one is
 // at `next`.
-type Scout { fork: Fork, played: Size = 0, next: Size = 0, found: Size = 0 }
+type Scout { fork: Fork, played: Size = 0, next: Size = 0, found: ProofOnly<Size> = proof_only(0) }
 
 spec fn Scout.is_on_course(self, start: Machine, recording: [Buttons], interval: Interval) -> Bool {
   @fork.tracks(start)
@@ -263,7 +263,7 @@ fn Scout.play_on(
     (moment.frame, moment.held) = (start.frames_played + @next, recording[@next])
     prove moment.is_after(start, recording, @found * interval)
     count += 1
-    @found += 1
+    @found = proof_only(@found + 1)
     @played = @next
     @next += min(interval, recording.size - @next)
   }

@@ -1,4 +1,4 @@
-// Counts of frames and pages. Filling one takes at least 2^55 frames, which is centuries even at
+// Counts of frames and pages. Filling one takes at least 2^55 frames, which is decades even at
 // full speed. That's the one way in which measuring or playing can panic.
 
 pub inline fn count_on(count: Int, more: Int) -> Int {
