@@ -9,9 +9,10 @@
 ## Rules that must always hold
 1. Running ahead never changes my game: its memory and its sound are exactly those of ordinary play.
 2. Nothing that was only guessed is ever saved. I get the saves of ordinary play, in the same frames.
-3. The lead is never more than the shortest delay that was measured, and it's zero if no reaction was found.
+3. The lead is the shortest delay that was measured, or my limit if that's less, and it's zero if no reaction was found. Each delay in the report is one that ordinary play would show.
 4. The picture that I see is the one that ordinary play would show after the lead, if I kept holding the same buttons. A wrong guess leaves no trace.
 5. While I hold the same buttons, a displayed frame costs at most two emulated frames. When I change them, only pages that changed are copied.
+6. No game that assembles can crash or hang my program.
 
 ## Other rules
 - Only a change in the picture is a reaction. A change in sound, memory or a save isn't.
@@ -19,4 +20,5 @@
 - A session keeps every probe, so once a reaction has been found, its lead can only get shorter. To measure afresh, start a new session from `session.machine`.
 - A new lead takes effect at the next `advance`.
 - Measuring holds 2 KiB for each frame of its horizon, which has no limit, for each of up to three moments at once. It uses other cores if there are any, and its report is the same without them.
+- Measuring or playing panics if a count of frames or pages is full, which takes at least 2^55 frames.
 - Star catcher's score is one byte, and starts again after 255.

@@ -99,16 +99,25 @@ games/star_catcher.asm is a whole game.
 
 ## What's proved
 
-These hold for every game and any buttons, in calls that return (session.stet and proved.stet):
-- Measuring doesn't change the true machine.
-- The lead is never more than any delay in the report, or than `max_lead`. It's zero if the report has no reaction.
-- If the buttons and the lead are the same as in the last frame, a frame costs two emulated frames, or one if there's no lead. It never costs more than the lead plus one, and never allocates.
+These hold for every game and any buttons:
+- **The engine is exact.** A frame leaves the registers, memory, tone and page marks that the plain interpreter would, and ends in the same way. Every page that it changes is marked (`Core.run_frame_on`).
+- **True play is exact.** After each frame, the true machine's memory, sound and save are those of ordinary play, whether it ran that frame or took it from the journal. So nothing that was only guessed is heard or saved (`plays_as_usual`).
+- **The picture is right.** After each frame, it's the one that ordinary play would show after the lead, with the same buttons held (`shows_the_future`).
+- **The report is the game's.** Measuring adds a probe for each button at each sample moment. Its delay is where ordinary play's pictures first differ, or none if they don't within the horizon. The true machine and the earlier probes stay as they were (`Session.measure`, `skips_no_reaction`).
+- **The lead is the shortest delay in the report,** or `max_lead` if that's less. It's zero if the report has no reaction (`Session`).
+- **A steady frame costs two.** If the buttons and the lead are the same as in the last frame, a frame costs two emulated frames, or one if there's no lead. It never costs more than the lead plus one, and never allocates (`Session.advance`).
+- **No game can crash or hang its caller.** Assembling, switching on, measuring and playing always end. They only panic if a count of frames or pages is full, which takes at least 2^55 frames, or if memory runs out, as it can with a huge horizon.
+
+The proofs stop at the plain interpreter, which is taken to say what each instruction means. console/world.stet restates it for proofs, and both it and the engine are proved to follow that. The lemmas are in console/proofs/ and engine/proofs/.
+
+`stet add` still lists three calls of `panic` and six loops, since it doesn't count what claims prove about those. The loops are proved to end. One `panic` is the full count, one is proved unreachable, and one is in `games.star_catcher`.
+
+Your own project's first `stet prove` or release proves much of this again, which takes two or three minutes on four cores. After changing a proof here, run slow/as-a-user.sh to see that it still passes that way.
 
 ## What's only tested
 
-- That the true machine's memory, sound and saves are exactly those of ordinary play, so nothing that was only guessed is saved.
-- That the picture is the one that ordinary play would show after the lead, with the same buttons held.
-- That the engine does just what the plain interpreter does. The two are compared on whole games and on random programs.
-- That the report's delays are right. They're compared with whole machines run side by side, on random games.
-- That a resync copies no page that's already equal.
-- What ordinary play does: the instructions, the sound, loading and giving out saves, and the assembler.
+- What ordinary play does: that the instructions are as described above, the sound's wave, which bytes make up a picture and a save, loading a save, and what the assembler makes of a source.
+- That a probe's changed buttons differ in just the one button, and the report's text.
+- That star catcher assembles, which is tried for all 256 delays.
+- That a resync spends no copy on a page that's already equal. The number that it reports is proved to be that of the pages which differed.
+- That the engine really does take its quicker ways. One that left everything to the plain interpreter would meet every claim.
