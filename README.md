@@ -112,7 +112,7 @@ The proofs stop at the plain interpreter, which is taken to say what each instru
 
 `stet add` still lists three calls of `panic` and six loops, since it doesn't count what claims prove about those. The loops are proved to end. One `panic` is the full count, one is proved unreachable, and one is in `games.star_catcher`.
 
-Your own project's first `stet prove` or release proves much of this again, which takes two or three minutes on four cores. After changing a proof here, run slow/as-a-user.sh to see that it still passes that way.
+The first `stet add` on a machine proves much of this again, and so does your own project's first `stet prove` or release. Each takes about three minutes on four cores. After changing a proof here, run slow/as-a-user.sh to see that it still passes that way.
 
 ## What's only tested
 
