@@ -44,6 +44,36 @@ test "a game that reads its buttons every third frame is sampled all through its
   expect report.summary(:start) == "0 to 2 frames late in 3 of 3 probes"
 }
 
+// It shows a press of A after one frame, and a release after five.
+const slow_to_let_go = """
+  up:
+    input r0
+    wait
+    jne r0, button_a, up
+    store r0, screen
+  down:
+    input r0
+    wait
+    jeq r0, button_a, down
+    wait
+    wait
+    wait
+    wait
+    store r0, screen
+    jump up
+  """
+
+test "a press isn't taken for a release, nor the reverse, where the recording makes it too" {
+  recording = List.filled(20, Buttons.of([:a])) + [Buttons {}]
+  machine = Machine.new(assemble(slow_to_let_go))
+  probes = probe_recording(machine, recording, Sampling { interval: 10 })
+  expect probes.filter(probe => probe.button == :a) == [
+    Probe { frame: 0, button: :a, is_release: false, delay: 1 },
+    Probe { frame: 10, button: :a, is_release: true, delay: 5 },
+    Probe { frame: 20, button: :a, is_release: true, delay: 5 },
+  ]
+}
+
 test "an empty recording measures nothing" {
   expect idle_report(Machine.new(games.star_catcher(3)), 0).probes.is_empty()
 }
