@@ -54,6 +54,11 @@ pub spec fn is_delay(
     }
 }
 
+// What was held in the frame before this one of the recording.
+spec fn buttons_before(start: Machine, recording: [Buttons], played: Int) -> Buttons {
+  recording.get(played - 1) else start.last_buttons
+}
+
 // Whether this is what changing the button shows, after so many frames of the recording.
 spec fn Probe.is_right(
   self,
@@ -68,7 +73,7 @@ spec fn Probe.is_right(
   core = after_recording(core_of(start), recording, played)
   @frame == start.frames_played + played
     and @button == button
-    and @is_release == held.has(button)
+    and @is_release == buttons_before(start, recording, played).has(button)
     and is_delay(@delay, core, held, held.toggled(button), horizon)
 }
 

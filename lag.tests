@@ -103,19 +103,24 @@ test "a long recording is probed at each moment, in order, just as each would be
   expect probes == expected
 }
 
-test "probes agree with ordinary play on whole copies" (seed: u32) {
+test "probes agree with ordinary play on whole copies" (seed: u32, before: Buttons) {
   recording = random_recording(seed, 15)
-  var machine = after_holding(random_game(seed), Buttons {}, 2), expected = List<Probe>()
+  var machine = after_holding(random_game(seed), before, 2), expected = List<Probe>()
+  var previous = before
   probes = probe_recording(machine, recording, Sampling { interval: 7, horizon: 6 })
   for number, held in recording {
     if number is 0 | 7 | 14 {
       for button in Button.all {
-        delay = plain_delay(machine, held, held.toggled(button), 6)
-        expected.push(Probe { frame: 2 + number, button, is_release: held.has(button), delay })
+        // In one future the button stays as it was, and in the other it changes.
+        is_release = previous.has(button)
+        steady = if held.has(button) == is_release { held } else { held.toggled(button) }
+        delay = plain_delay(machine, steady, steady.toggled(button), 6)
+        expected.push(Probe { frame: 2 + number, button, is_release, delay })
       }
     }
 
     machine.advance(held)
+    previous = held
   }
 
   expect probes == expected

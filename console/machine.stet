@@ -15,6 +15,9 @@ pub type Machine {
   speaker: Speaker,
   is_saving: Bool,
   pub readonly frames_played: Size,
+
+  // What was held in the latest frame, which is nothing if there hasn't been one.
+  pub readonly last_buttons: Buttons,
 }
   claim @engine.is_for(@core.program.value)
 
@@ -47,6 +50,7 @@ pub fn Machine.new(take cartridge: Cartridge) -> Machine {
     speaker: Speaker.new(),
     is_saving: false,
     frames_played: 0,
+    last_buttons: Buttons {},
   }
 }
 
@@ -66,6 +70,7 @@ pub spec fn Machine.has_played(self, earlier: Machine, buttons: Buttons) -> Bool
     and @speaker == earlier.speaker.after_playing(@core.processor.tone)
     and @is_saving == (ending_of(earlier.core, buttons) == :asked_to_save)
     and @frames_played == earlier.frames_played + 1
+    and @last_buttons == buttons
 }
 
 // Plays one frame with these buttons held.
@@ -75,7 +80,7 @@ pub fn Machine.advance(edit self, buttons: Buttons) {
   claim never panics except [count_is_full]
   claim terminates
 
-  @finish_frame(@core.run_frame_on(edit @engine, buttons))
+  @finish_frame(buttons, @core.run_frame_on(edit @engine, buttons))
 }
 
 // Does what `advance` does, by replaying the journal's oldest frame if it was kept. It isn't a
@@ -88,10 +93,11 @@ pub fn catch_up(edit machine: Machine, journal: Journal, buttons: Buttons) {
 
   ending = journal.replay_oldest(edit machine.core)
     else machine.core.run_frame_on(edit machine.engine, buttons)
-  machine.finish_frame(ending)
+  machine.finish_frame(buttons, ending)
 }
 
-fn Machine.finish_frame(edit self, ending: Ending) {
+fn Machine.finish_frame(edit self, buttons: Buttons, ending: Ending) {
+  @last_buttons = buttons
   @is_saving = ending == :asked_to_save
   @speaker.play(@core.processor.tone)
   @frames_played = frames_after(@frames_played, 1)
