@@ -32,7 +32,7 @@ For a fuller example, run `stet build demo/main.stet -o tmp/demo && tmp/demo`.
 | Call | What it does |
 |-|-|
 | `assemble(source)` | Makes a cartridge, or fails with the line and the problem. |
-| `Machine.new(cartridge)`, `Machine.with_save(cartridge, bytes)` | Switches a console on. Its own `advance` and `frame` are ordinary play, and `memory()` reads its memory. |
+| `Machine.new(cartridge)`, `Machine.with_save(cartridge, bytes)` | Switches a console on. Its own `advance` and `frame` are ordinary play, `memory()` reads its memory, and `last_buttons` is what its latest frame held. |
 | `Session.new(machine, max_lead)` | Wraps a machine. `max_lead` is optional. |
 | `session.measure(recording, sampling)` | Measures a recording of buttons at intervals. By default it samples every 29 frames, and compares 16 pictures. |
 | `session.measure_now(held, horizon)` | Measures just the present moment, as you might on entering a new scene. |
@@ -103,7 +103,7 @@ These hold for every game and any buttons:
 - **The engine is exact.** A frame leaves the registers, memory, tone and page marks that the plain interpreter would, and ends in the same way. Every page that it changes is marked (`Core.run_frame_on`).
 - **True play is exact.** After each frame, the true machine's memory, sound and save are those of ordinary play, whether it ran that frame or took it from the journal. So nothing that was only guessed is heard or saved (`plays_as_usual`).
 - **The picture is right.** After each frame, it's the one that ordinary play would show after the lead, with the same buttons held (`shows_the_future`).
-- **The report is the game's.** Measuring adds a probe for each button at each sample moment. Its delay is where ordinary play's pictures first differ, or none if they don't within the horizon. The true machine and the earlier probes stay as they were (`Session.measure`, `skips_no_reaction`).
+- **The report is the game's.** Measuring adds a probe for each button at each sample moment. Its delay is where ordinary play's pictures first differ, or none if they don't within the horizon. It's called a release just when the button was down in the frame before. The true machine and the earlier probes stay as they were (`Session.measure`, `skips_no_reaction`).
 - **The lead is the shortest delay in the report,** or `max_lead` if that's less. It's zero if the report has no reaction (`Session`).
 - **A steady frame costs two.** If the buttons and the lead are the same as in the last frame, a frame costs two emulated frames, or one if there's no lead. It never costs more than the lead plus one, and never allocates (`Session.advance`).
 - **No game can crash or hang its caller.** Assembling, switching on, measuring and playing always end. They only panic if a count of frames or pages is full, which takes at least 2^55 frames, or if memory runs out, as it can with a huge horizon.

@@ -26,6 +26,8 @@ pub data Sampling {
 pub data Probe {
   frame: Size,
   button: Button,
+
+  // Whether the button was down in the frame before.
   is_release: Bool,
 
   // How many pictures stayed the same, or none if they all did.
@@ -198,12 +200,18 @@ pub fn probe_moment(machine: Machine, held: Buttons, horizon: Size) -> List<Prob
   probe_recording(machine, [held], Sampling { horizon })
 }
 
-// The state before a frame, and the buttons that the recording holds in it.
-data SampleMoment { state: Snapshot = Snapshot.new(), frame: Size = 0, held: Buttons = Buttons {} }
+// The state before a frame, and the buttons that are held in it and in the frame before.
+data SampleMoment {
+  state: Snapshot = Snapshot.new(),
+  frame: Size = 0,
+  held: Buttons = Buttons {},
+  previous: Buttons = Buttons {},
+}
 
 spec fn SampleMoment.is_after(self, start: Machine, recording: [Buttons], played: Int) -> Bool {
   opaque
   recording.get(played) == @held
+    and @previous == buttons_before(start, recording, played)
     and @frame == start.frames_played + played
     and @state.holds(start, after_recording(core_of(start), recording, played))
 }
@@ -266,6 +274,7 @@ fn Scout.play_on(
     edit moment = moments[count]
     @fork.save_to(edit moment.state)
     (moment.frame, moment.held) = (start.frames_played + @next, recording[@next])
+    moment.previous = if @next == 0 { start.last_buttons } else { recording[@next - 1] }
     prove moment.is_after(start, recording, @found * interval)
     count += 1
     @found = proof_only(@found + 1)
@@ -296,7 +305,7 @@ spec fn Probe.is_of(
   opaque
   @frame == moment.frame
     and @button == button
-    and @is_release == moment.held.has(button)
+    and @is_release == moment.previous.has(button)
     and every core: Core {
       if moment.state.holds(start, core) {
         is_delay(@delay, core, moment.held, moment.held.toggled(button), horizon)
@@ -319,7 +328,7 @@ fn Prober.probe(edit self, start: Machine, moment: SampleMoment, horizon: Size) 
 
   claim @has_probed(start, moment, horizon)
 
-  SampleMoment { state, frame, held } = moment
+  SampleMoment { state, frame, held, previous } = moment
   @probes.clear()
   @fork.load(start, state)
   film(edit @fork, held, horizon, edit @undisturbed)
@@ -329,7 +338,7 @@ fn Prober.probe(edit self, start: Machine, moment: SampleMoment, horizon: Size) 
 
     @fork.load(start, state)
     delay = first_difference(edit @fork, held.toggled(button), @undisturbed)
-    @probes.push(Probe { frame, button, is_release: held.has(button), delay })
+    @probes.push(Probe { frame, button, is_release: previous.has(button), delay })
   }
 }
 
