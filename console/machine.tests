@@ -23,6 +23,11 @@ test "no pitch or no volume is silence" {
   expect one_second_of(each("", "tone r0, 440", "set r0, 9\ntone r0, 0")).all(sample => sample == 0)
 }
 
+test "a tone that's too high to hear isn't played as a low one, or as a steady level" {
+  hertz = each(24_001, 47_560, 48_000, 65_535)
+  expect one_second_of("set r0, 255\ntone r0, {hertz}").count(sample => sample != 0) == 0
+}
+
 const visit_counter = """
   load r0, save_page + 255
   add r0, 1
