@@ -28,6 +28,19 @@ test "a tone that's too high to hear isn't played as a low one, or as a steady l
   expect one_second_of("set r0, 255\ntone r0, {hertz}").count(sample => sample != 0) == 0
 }
 
+// A cycle takes at least two samples, so 48,000 a second can hold at most 24,000.
+test "any tone has its own pitch and volume, or is silent if samples can't hold it" (
+  drawn: u16,
+  volume: u8,
+) {
+  hertz = each(drawn, 24_000)
+  sound = one_second_of("set r0, {volume}\ntone r0, {hertz}")
+  is_heard = 1 <= hertz <= 24_000 and volume > 0
+  level = if is_heard { 128 * Int(volume) } else { 0 }
+  expect sound.count(sample => Int(sample).abs() != level) == 0
+  if is_heard { expect sound.chunks_by(sample => sample).size == 2 * Int(hertz) }
+}
+
 const visit_counter = """
   load r0, save_page + 255
   add r0, 1
