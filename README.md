@@ -89,7 +89,7 @@ Below, R is a register. X is a sum of numbers, names and at most one register, s
 | `jump X`, `call R, X` | Goes to instruction X. A call puts the place to return to in R. |
 | `jeq`, `jne`, `jlt` or `jge`, then `R, X, label` | Jumps if R is =, ≠, < or ≥ X, without a sign. |
 | `input R` | Reads the buttons. From the lowest bit, they're `button_left`, `_right`, `_up`, `_down`, `_a`, `_b`, `_select` and `_start`. |
-| `tone R, X` | Plays a square wave of X hertz from this frame on. R's low byte is the volume. |
+| `tone R, X` | Plays a square wave of X hertz from this frame on. R's low byte is the volume. It's silent if X is 0 or above 24,000. |
 | `wait` | Ends the frame. |
 | `save` | Ends the frame, and gives out the save page. |
 | `label:`, `name = X` | Names an instruction or a constant. A constant can only use the names above it. |

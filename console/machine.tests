@@ -38,7 +38,9 @@ test "any tone has its own pitch and volume, or is silent if samples can't hold 
   is_heard = 1 <= hertz <= 24_000 and volume > 0
   level = if is_heard { 128 * Int(volume) } else { 0 }
   expect sound.count(sample => Int(sample).abs() != level) == 0
-  if is_heard { expect sound.chunks_by(sample => sample).size == 2 * Int(hertz) }
+  if is_heard {
+    expect sound.chunks_by(sample => sample).size == 2 * Int(hertz)
+  }
 }
 
 const visit_counter = """

@@ -7,6 +7,10 @@ pub const sample_rate = 48_000
 
 const samples_per_frame = sample_rate / frames_per_second
 
+// A cycle takes at least two samples. A higher pitch is past hearing, but would come out as a lower
+// one that isn't.
+const highest_hertz = sample_rate / 2
+
 // Full volume comes just short of the largest sample.
 const level_per_volume = 128
 
@@ -23,7 +27,7 @@ pub fn Speaker.new() -> Speaker { Speaker {} }
 pub simd fn Speaker.play(edit self, tone: Tone) {
   simd512.enable()
   step = u32.wrap((Int(tone.hertz) << 32) / sample_rate)
-  level = if tone.hertz == 0 { i16(0) } else { i16(tone.volume) * level_per_volume }
+  level = if 1 <= tone.hertz <= highest_hertz { i16(tone.volume) * level_per_volume } else { 0 }
   var phase = @phase
   for edit sample in @samples {
     sample = if phase < 1 << 31 { level } else { -level }
