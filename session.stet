@@ -1,5 +1,6 @@
 // Play with the lag removed: a true machine gives the sound and the saves, and a fork that runs
 // ahead of it gives the picture.
+import cost
 import ./console/buttons { Buttons }
 import ./console/counts { count_is_full, count_on }
 import ./console/fork { Fork }
@@ -96,6 +97,9 @@ pub fn Session.measure_now(edit self, held: Buttons, horizon: Size = lag.default
 
 fn Session.add_probes(edit self, take probes: List<Probe>) {
   claim @report.probes == old @report.probes + old probes
+
+  // The work is that of the new probes and a new journal, however long the report has become.
+  claim cost.steps() <= 10 * old probes.size + 100_000
 
   // Taking over the first list, which is usually the long one, saves holding it twice.
   if @report.probes.is_empty() { @report.probes = probes } else { @report.probes.append(probes) }
