@@ -1,4 +1,5 @@
 // Measures how long a game takes to show that a button has changed.
+import cost
 import parallel
 import ./console/buttons { Button, Buttons }
 import ./console/core { Core, after_frames, after_recording }
@@ -106,7 +107,20 @@ pub spec fn are_probes_of(
 pub data LagReport { probes: List<Probe> = [] }
 
 // Returns none if no probe found a reaction.
-pub fn LagReport.shortest_delay(self) -> Size? { @probes.filter_map(probe => probe.delay).min() }
+pub fn LagReport.shortest_delay(self) -> Size? { shortest_delay(@probes) }
+
+pub fn shortest_delay(probes: [Probe]) -> Size? {
+  claim is_shortest_delay(result, probes)
+  claim cost.steps() <= 4 * probes.size
+
+  probes.filter_map(probe => probe.delay).min()
+}
+
+pub spec fn is_shortest_delay(shortest: Size?, probes: [Probe]) -> Bool {
+  least = shortest else return probes.all(probe => probe.delay is none)
+  probes.any(probe => probe.delay == least)
+    and probes.all(probe => (probe.delay else least) >= least)
+}
 
 LagReport is Shown {
   fn text(self) -> Text {

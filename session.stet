@@ -7,7 +7,7 @@ import ./console/fork { Fork }
 import ./console/core { right_guess }
 import ./console/journal { Journal, oldest_is_next }
 import ./console/machine { Frame, Machine, catch_up, core_of }
-import ./lag { LagReport, Probe, Sampling, are_probes_of }
+import ./lag { LagReport, Probe, Sampling, are_probes_of, is_shortest_delay }
 
 pub type Session {
   // The true machine, which is played just as it would be without a session.
@@ -18,6 +18,9 @@ pub type Session {
   pub readonly lead: Size = 0,
   pub readonly cost: Cost = Cost {},
   max_lead: Size?,
+
+  // The report's, which is kept so that adding to a long report doesn't go through all of it.
+  shortest_delay: Size? = none,
   ahead: Fork,
   guess: Guess? = none,
 
@@ -36,6 +39,7 @@ pub type Session {
     @max_lead == @lead or @report.probes.any(probe => probe.delay == @lead)
   }
   claim every method { @max_lead == old @max_lead }
+  claim is_shortest_delay(@shortest_delay, @report.probes)
 
   // There's only a guess if there was a lead.
   claim if @guess is some(guess) { guess.frames > 0 }
@@ -101,26 +105,19 @@ fn Session.add_probes(edit self, take probes: List<Probe>) {
   // The work is that of the new probes and a new journal, however long the report has become.
   claim cost.steps() <= 10 * old probes.size + 100_000
 
+  if lag.shortest_delay(probes) is some(delay) {
+    @shortest_delay = min(delay, @shortest_delay else delay)
+  }
+
   // Taking over the first list, which is usually the long one, saves holding it twice.
   if @report.probes.is_empty() { @report.probes = probes } else { @report.probes.append(probes) }
-  lead = choose_lead(@report, @max_lead)
+  lead = choose_lead(@shortest_delay, @max_lead)
   if lead != @lead { (@lead, @journal) = (lead, Journal.new(lead)) }
 }
 
 // Any longer lead would skip the start of the quickest reaction.
-fn choose_lead(report: LagReport, max_lead: Size?) -> Size {
-  claim every probe in report.probes {
-    if probe.delay is some(delay) { result <= delay }
-  }
-
-  claim if max_lead is some(limit) { result <= limit }
-  claim if report.probes.all(probe => probe.delay is none) {
-    result == 0
-  } else {
-    max_lead == result or report.probes.any(probe => probe.delay == result)
-  }
-
-  shortest = report.shortest_delay() else return 0
+fn choose_lead(shortest_delay: Size?, max_lead: Size?) -> Size {
+  shortest = shortest_delay else return 0
   min(shortest, max_lead else shortest)
 }
 
