@@ -139,6 +139,36 @@ test "a loop whose passes all depend on each other is soon left alone" {
   expect percent_saved("set r1, 0\n{body}\nadd r1, 1\njlt r1, 3000, 1\nwait\njump 0") >= -2
 }
 
+// Each pass needs the one before, and would call a long routine without it. So the game never makes
+// that call, but lanes do. `between` follows each loop.
+fn misleading_loops(count: Int, passes: Int, routine_size: Int, between: Str = "") -> Text {
+  loops = List.filled_by(count, at => """
+    set r1, 0
+    store r1, 5
+    top_{at}: load r0, 5
+    jeq r0, r1, skip_{at}
+    call r15, routine
+    skip_{at}: add r1, 1
+    store r1, 5
+    jeq r1, {passes}, end_{at}
+    jlt r1, 60, top_{at}
+    end_{at}: {between}
+    """)
+
+  loops.join("\n")
+    + "\nwait\njump 0\nroutine:\n"
+    + "bxor r2, r3\n".repeat(routine_size)
+    + "jump r15"
+}
+
+test "a thousand loops that each lose time don't stall a frame" {
+  cartridge = assemble(misleading_loops(count: 1000, passes: 2, routine_size: 2000))
+  var engine = Engine.new(Core.new(cartridge).program.value), memory = Memory.new()
+  var state = State { fuel: instructions_per_frame }
+  _ = engine.run_from(0, edit state, edit memory)
+  expect state.saved >= -2 * instructions_per_frame
+}
+
 test "a frame runs out at just the same instruction, wherever that falls" {
   padding = "add r5, 1\n".repeat(each(0..9))
   body = each(
