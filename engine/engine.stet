@@ -7,6 +7,7 @@ import ../console/core { Ending, Processor, instructions_per_frame }
 import ../console/memory { Memory }
 import ../console/world { Finish, World }
 import ./blocks { Block, BlockId, Graph, block_is_right }
+import ./effort { Effort }
 import ./narrow { Fuel, State }
 import ./ops { Layout }
 import ./pacing { Pacer }
@@ -32,6 +33,9 @@ pub type Engine {
 
   // It's only compared with an earlier value, so it may wrap.
   frame: Int = 0,
+
+  // What the quicker ways have saved in this frame so far. It's negative if they've lost time.
+  saved: Effort = 0,
 }
 
 // An engine only changes how soon a frame is done, so it's no part of a machine's value.
@@ -86,7 +90,7 @@ pub fn Engine.run(
     ending: result,
   } == goal
 
-  @frame = @frame +% 1
+  (@frame, @saved) = (@frame +% 1, 0)
   var fuel: Fuel = instructions_per_frame
   loop {
     invariant World.of(processor, memory, buttons).finish(program, processor.counter, fuel) == goal
@@ -122,12 +126,12 @@ fn Engine.run_translated(
     == World.of(old processor, old memory, buttons).finish(@program(), old processor.counter, fuel)
 
   if not @translation.covers(processor.counter, fuel) { return fuel }
-  var state = State { tone: processor.tone, buttons, fuel }
+  var state = State { tone: processor.tone, buttons, fuel, saved: @saved }
   for register in 0..register_count { state.registers[register] = processor.registers[register] }
   prove state.world(memory) == World.of(processor, memory, buttons)
   processor.counter = @run_from(processor.counter, edit state, edit memory)
   for register in 0..register_count { processor.registers[register] = state.get(u8(register)) }
-  processor.tone = state.tone
+  (processor.tone, @saved) = (state.tone, state.saved)
   prove state.world(memory) == World.of(processor, memory, state.buttons)
   state.fuel
 }

@@ -1,3 +1,4 @@
+import random
 import ../bench/sources
 import ../console/assembler { assemble }
 import ../console/core { Core }
@@ -140,8 +141,9 @@ test "a loop whose passes all depend on each other is soon left alone" {
 }
 
 // Each pass needs the one before, and would call a long routine without it. So the game never makes
-// that call, but lanes do. `between` follows each loop.
-fn misleading_loops(count: Int, passes: Int, routine_size: Int, between: Str = "") -> Text {
+// that call, but lanes do. A loop can be followed by a jump into the middle of a block, which
+// hands over to the plain interpreter.
+fn misleading_loops(count: Int, passes: Int, routine_size: Int, hands_over: Bool = false) -> Text {
   loops = List.filled_by(count, at => """
     set r1, 0
     store r1, 5
@@ -152,7 +154,8 @@ fn misleading_loops(count: Int, passes: Int, routine_size: Int, between: Str = "
     store r1, 5
     jeq r1, {passes}, end_{at}
     jlt r1, 60, top_{at}
-    end_{at}: {between}
+    end_{at}: jump r13 + end_{at} + {1 + Int(hands_over)}
+    add r4, 1
     """)
 
   loops.join("\n")
@@ -167,6 +170,21 @@ test "a thousand loops that each lose time don't stall a frame" {
   var state = State { fuel: instructions_per_frame }
   _ = engine.run_from(0, edit state, edit memory)
   expect state.saved >= -2 * instructions_per_frame
+}
+
+test "no frame loses more than two frames' time, however many loops it has" (seed: u32) {
+  var rng = random.new(seed)
+  source = match rng.below(4) {
+    0 => programs.jumble(seed)
+    1 => loops.program(seed)
+    else => misleading_loops(1 + rng.below(300), 2 + rng.below(10), rng.below(5000), seed % 2 == 0)
+  }
+
+  var core = Core.new(assemble(source)), engine = Engine.new(core.program.value)
+  for buttons in random_recording(seed, 3) {
+    _ = core.run_frame_on(edit engine, buttons)
+    expect engine.saved >= -2 * instructions_per_frame
+  }
 }
 
 test "a frame runs out at just the same instruction, wherever that falls" {
