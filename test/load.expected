@@ -17,7 +17,7 @@ a       4 to 6 frames late in 742 of 1,242 probes
 b       no reaction in 1,242 probes
 select  no reaction in 1,242 probes
 start   no reaction in 1,242 probes
-lead 4, Cost { displayed_frames: 216000, emulated_frames: 475728, resyncs: 14576, pages_copied: 208717 }, 3323155758708440792
+lead 4, Cost { displayed_frames: 216000, emulated_frames: 475728, resyncs: 14576, pages_copied: 208717 }, 13909992389655980760
 swarm
 left    2 to 15 frames late in 815 of 1,242 probes
 right   2 to 15 frames late in 1028 of 1,242 probes
