@@ -180,8 +180,16 @@ test "no frame loses more than two frames' time, however many loops it has" (see
     else => misleading_loops(1 + rng.below(300), 2 + rng.below(10), rng.below(5000), seed % 2 == 0)
   }
 
+  expect_little_loss(source, random_recording(seed, 3))
+}
+
+test "what an inner loop has lost doesn't let the outer one lose more" {
+  expect_little_loss(loops.program(181_527_107), random_recording(181_527_107, 1))
+}
+
+fn expect_little_loss(source: Str, recording: [Buttons]) {
   var core = Core.new(assemble(source)), engine = Engine.new(core.program.value)
-  for buttons in random_recording(seed, 3) {
+  for buttons in recording {
     _ = core.run_frame_on(edit engine, buttons)
     expect engine.saved >= -2 * instructions_per_frame
   }

@@ -1,6 +1,7 @@
 // Decides which loops to run side by side, by trying each and keeping count of what that gains.
 // These choices only change how long a frame takes.
 import ../console/cartridge { register_count }
+import ../console/core { instructions_per_frame }
 import ./blocks { Test }
 import ./effort { Effort }
 import ./narrow { Fuel, State }
@@ -9,6 +10,9 @@ import ./wide { Forecast }
 
 // A loop can lose this much of what it has gained before it's rested.
 const max_credit = 2000
+
+// Once all of a frame's loops have lost this much between them, no more are tried in that frame.
+const worst_frame_loss = instructions_per_frame
 
 // In passes. Each rest is longer than the last, so a loop that never gains soon costs little.
 const first_rest = 37
@@ -41,6 +45,7 @@ pub fn Pacer.new() -> Pacer { Pacer {} }
 
 // This is asked at the top of the loop. `test` is the one at its bottom, if it has one.
 pub inline fn Pacer.plan(edit self, frame: Int, state: State, test: Test?) -> Plan {
+  if state.saved < -worst_frame_loss { return :wait(lane_count) }
   if @stage is not :ready and @watch(frame, state) is some(wait) { return :wait(wait) }
   var passes = if test is some(found) { @passes_left(found, state) } else { lane_count }
   if passes * @pass_length > state.fuel { passes = state.fuel / @pass_length }
@@ -70,7 +75,9 @@ fn Pacer.watch(edit self, frame: Int, state: State) -> u16? {
   // A pass that takes in the end of a frame can't be run side by side.
   if mark.frame != frame { return @start_rest() }
   length = PassLength.of(mark.fuel - state.fuel) else return @start_rest()
-  taken = max(length -% (state.saved -% mark.saved), 0)
+
+  // What the pass's own loops lost isn't counted, or a hopeless try would seem to be keeping up.
+  taken = (length -% (state.saved -% mark.saved)).clamp(0, length)
   var steps = [u16(0); register_count]
   for register in 0..register_count {
     steps[register] = registers[register] -% mark.registers[register]
