@@ -4,7 +4,7 @@ import cost
 import ./console/buttons { Buttons }
 import ./console/counts { count_is_full, count_on }
 import ./console/fork { Fork }
-import ./console/core { right_guess }
+import ./console/core { Core, right_guess }
 import ./console/journal { Journal, oldest_is_next }
 import ./console/machine { Frame, Machine, catch_up, core_of }
 import ./lag { LagReport, Probe, Sampling, are_probes_of, is_shortest_delay }
@@ -131,6 +131,18 @@ pub fn Session.advance(edit self, buttons: Buttons) {
     @cost.emulated_frames == old @cost.emulated_frames + 1
   } else if @guess == old @guess {
     @cost.emulated_frames == old @cost.emulated_frames + 2
+  }
+
+  // No frame is run without being counted, and the other counts are true too.
+  claim Core.run_frame_on.calls.size <= @cost.emulated_frames - old @cost.emulated_frames
+  claim Core.run_frame never called
+  claim @cost.displayed_frames == old @cost.displayed_frames + 1
+  claim @cost.resyncs - old @cost.resyncs == Fork.resync.calls.size
+  claim if @lead == 0 or @guess == old @guess {
+    @cost.resyncs == old @cost.resyncs and @cost.pages_copied == old @cost.pages_copied
+  } else {
+    @cost.resyncs == old @cost.resyncs + 1
+      and @cost.pages_copied == old @cost.pages_copied + (old @ahead).pages_unlike(@machine)
   }
 
   claim never panics except [count_is_full]

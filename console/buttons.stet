@@ -24,4 +24,8 @@ pub fn Buttons.of(held: [Button]) -> Buttons {
 pub fn Buttons.has(self, button: Button) -> Bool { @bits & button.mask != 0 }
 
 // Returns these buttons with one of them pressed if it was up, or released if it was down.
-pub fn Buttons.toggled(self, button: Button) -> Buttons { Buttons { bits: @bits ^ button.mask } }
+pub fn Buttons.toggled(self, button: Button) -> Buttons {
+  claim every other: Button { (result.has(other) != @has(other)) == (other == button) }
+
+  Buttons { bits: @bits ^ button.mask }
+}

@@ -27,6 +27,10 @@ pub spec fn Fork.is_ahead_of(self, machine: Machine, buttons: Buttons, frames: I
   identical(@core, after_frames(machine.core, buttons, frames))
 }
 
+pub spec fn Fork.pages_unlike(self, machine: Machine) -> Int {
+  @core.memory.pages_unlike(machine.core.memory, page_count)
+}
+
 pub spec fn Fork.is_at(self, core: Core) -> Bool { @core.is_like(core) }
 
 pub fn Fork.of(machine: Machine) -> Fork { Fork { core: machine.core, engine: machine.engine } }
@@ -75,7 +79,7 @@ pub fn Fork.resync(edit self, machine: Machine) -> PageCount {
   proved require @tracks(machine)
 
   claim identical(@core, machine.core)
-  claim result == (old @core.memory).pages_unlike(machine.core.memory, page_count)
+  claim result == (old self).pages_unlike(machine)
 
   copied = @core.resync(machine.core, @suspect)
   @suspect = [false; page_count]
