@@ -5,6 +5,11 @@
 - **How is a delay counted?** As the number of pictures that don't yet show the change. A game that reacts in the very frame of the press has a delay of 0, so a lead equal to the delay removes all of the lag and skips none of the reaction.
 - **Who picks the sample moments?** The caller does, as an interval in a recording or by asking during play. Play never samples by itself, since a sample costs far more than two frames.
 - **Must the true machine run each frame's instructions itself?** The spec says "two emulated frames per displayed frame", which is taken as a limit. After a right guess the true machine takes that frame's result from the copy, and still makes the sound and gives out the save itself. `cost.emulated_frames` counts such a frame like any other.
+- **Should a probe try taps too?** It changes one button and keeps it that way. If a game is three frames late for a direction, but flashes for one frame as A is let go, an idle recording gives a lead of 3 and the flash is never shown. Probing a press and then its release would find that, at about twice the cost.
+- **Should one moment be enough for a lead?** `measure_now` gives a lead of 2 to a game that reads its buttons every third frame, if it's called at the slowest point, though that game sometimes reacts at once. It could probe the next few frames too.
+- **Should the horizon have a limit?** It has none, and a horizon of an hour takes 1.3 GB. A limit would turn running out of memory into a refusal, but the spec gives no number.
+- **Should a label on a `data` line be refused?** It names the next instruction, as any label does, so `table: data 0x100, 7` and `load r0, table` assemble and read the wrong byte. In most assemblers it would name the data.
+- **Should star catcher's score stop at 255?** It's one byte, and the next catch saves 0.
 
 ## Rules that must always hold
 1. Running ahead never changes my game: its memory and its sound are exactly those of ordinary play.
@@ -16,9 +21,8 @@
 
 ## Other rules
 - Only a change in the picture is a reaction. A change in sound, memory or a save isn't.
-- A probe changes one button and keeps it that way. A reaction that needs a tap or two buttons is only found if the recording holds the first part at a sample moment.
+- A reaction that needs a tap or two buttons is only found if the recording holds the first part at a sample moment, and for a tap, in the frame before that too.
 - A session keeps every probe, so once a reaction has been found, its lead can only get shorter. To measure afresh, start a new session from `session.machine`.
 - A new lead takes effect at the next `advance`.
 - Measuring holds 2 KiB for each frame of its horizon, which has no limit, for each of up to three moments at once. It uses other cores if there are any, and its report is the same without them.
 - Measuring or playing panics if a count of frames or pages is full, which takes at least 2^55 frames.
-- Star catcher's score is one byte, and starts again after 255.

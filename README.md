@@ -42,11 +42,11 @@ For a fuller example, run `stet build demo/main.stet -o tmp/demo && tmp/demo`.
 
 ## How it works
 
-**Measuring.** At a sample moment the console is forked, and run on with the buttons as they are. It's then run again with each button pressed or released. That probe's delay is the number of pictures that stay the same. The lead is the shortest delay of all, and only covers the scenes that you measured. Three moments of a recording are probed at once, on separate cores if there are any.
+**Measuring.** At a sample moment the console is forked, and run on with the buttons as they are. It's then run again with each button pressed or released. That probe's delay is the number of pictures that stay the same. The lead is the shortest delay of all, and only covers the scenes that you measured. A quicker reaction that no probe saw, such as to letting go of a button that the recording never holds, has its first frames skipped, and a short one may never be seen. So measure a recording of real play if you have one. Three moments of a recording are probed at once, on separate cores if there are any.
 
 **Playing.** The copy guesses that the buttons will stay as they are. While they do, each machine plays one frame. The copy has already played the true machine's, so the true machine takes the pages that it wrote from a journal, and runs no instructions. When the buttons change, the true machine runs its own frame, and the copy is resynchronized and runs the whole lead again. Both machines mark the pages that they write, and only the marked pages that really differ are copied. A wrong guess can be on the screen until the buttons change, but it's never heard or saved.
 
-**Running a frame.** console/core.stet has a plain interpreter, which says what each instruction means. Machines get the same results sooner from engine/, which translates the program when the console is switched on. It merges instructions, and does a loop that fills or copies in one go. It runs up to 64 passes of any other loop side by side in vector lanes, and keeps those that turn out not to depend on each other. It learns as it plays which loops are worth that.
+**Running a frame.** console/core.stet has a plain interpreter, which says what each instruction means. Machines get the same results sooner from engine/, which translates the program when the console is switched on. It merges instructions, and does a loop that fills or copies in one go. It runs up to 64 passes of any other loop side by side in vector lanes, and keeps those that turn out not to depend on each other. It learns as it plays which loops are worth that, and stops trying for the rest of a frame that has lost too much time.
 
 ## Speed
 
@@ -92,7 +92,7 @@ Below, R is a register. X is a sum of numbers, names and at most one register, s
 | `tone R, X` | Plays a square wave of X hertz from this frame on. R's low byte is the volume. It's silent if X is 0 or above 24,000. |
 | `wait` | Ends the frame. |
 | `save` | Ends the frame, and gives out the save page. |
-| `label:`, `name = X` | Names an instruction or a constant. A constant can only use the names above it. |
+| `label:`, `name = X` | Names the next instruction, or a constant. A constant can only use the names above it. A label never names data, so give data's address a constant. |
 | `data address, byte, …` | Sets what memory holds at the start. |
 
 games/star_catcher.asm is a whole game.
@@ -103,9 +103,9 @@ These hold for every game and any buttons:
 - **The engine is exact.** A frame leaves the registers, memory, tone and page marks that the plain interpreter would, and ends in the same way. Every page that it changes is marked (`Core.run_frame_on`).
 - **True play is exact.** After each frame, the true machine's memory, sound and save are those of ordinary play, whether it ran that frame or took it from the journal. So nothing that was only guessed is heard or saved (`plays_as_usual`).
 - **The picture is right.** After each frame, it's the one that ordinary play would show after the lead, with the same buttons held (`shows_the_future`).
-- **The report is the game's.** Measuring adds a probe for each button at each sample moment. Its delay is where ordinary play's pictures first differ, or none if they don't within the horizon. It's called a release just when the button was down in the frame before. The true machine and the earlier probes stay as they were (`Session.measure`, `skips_no_reaction`).
-- **The lead is the shortest delay in the report,** or `max_lead` if that's less. It's zero if the report has no reaction (`Session`).
-- **A steady frame costs two.** If the buttons and the lead are the same as in the last frame, a frame costs two emulated frames, or one if there's no lead. It never costs more than the lead plus one, and never allocates (`Session.advance`).
+- **The report is the game's.** Measuring adds a probe for each button at each sample moment, which changes just that button. Its delay is where ordinary play's pictures first differ, or none if they don't within the horizon. It's called a release just when the button was down in the frame before. The true machine and the earlier probes stay as they were (`Session.measure`, `skips_no_reaction`).
+- **The lead is the shortest delay in the report,** or `max_lead` if that's less. It's zero if the report has no reaction (`Session`). Choosing it takes no more steps as the report grows (`Session.add_probes`).
+- **A steady frame costs two.** If the buttons and the lead are the same as in the last frame, a frame costs two emulated frames, or one if there's no lead. It never costs more than the lead plus one, and never allocates. `cost` counts every frame that's run, each resync, and just the pages that differed (`Session.advance`).
 - **No game can crash or hang its caller.** Assembling, switching on, measuring and playing always end. They only panic if a count of frames or pages is full, which takes at least 2^55 frames, or if memory runs out, as it can with a huge horizon.
 
 The proofs stop at the plain interpreter, which is taken to say what each instruction means. console/world.stet restates it for proofs, and both it and the engine are proved to follow that. The lemmas are in console/proofs/ and engine/proofs/.
@@ -117,7 +117,7 @@ The first `stet add` on a machine proves much of this again, and so does your ow
 ## What's only tested
 
 - What ordinary play does: that the instructions are as described above, the sound's wave, which bytes make up a picture and a save, loading a save, and what the assembler makes of a source.
-- That a probe's changed buttons differ in just the one button, and the report's text.
+- The report's text.
 - That star catcher assembles, which is tried for all 256 delays.
-- That a resync spends no copy on a page that's already equal. The number that it reports is proved to be that of the pages which differed.
-- That the engine really does take its quicker ways. One that left everything to the plain interpreter would meet every claim.
+- That a resync spends no copy on a page that's already equal. Only its count of pages is proved.
+- That the engine really does take its quicker ways, and that trying them never stalls a frame. One that left everything to the plain interpreter would meet every claim.
