@@ -104,7 +104,7 @@ These hold for every game and any buttons:
 - **True play is exact.** After each frame, the true machine's memory, sound and save are those of ordinary play, whether it ran that frame or took it from the journal. So nothing that was only guessed is heard or saved (`plays_as_usual`).
 - **The picture is right.** After each frame, it's the one that ordinary play would show after the lead, with the same buttons held (`shows_the_future`).
 - **The report is the game's.** Measuring adds a probe for each button at each sample moment, which changes just that button. Its delay is where ordinary play's pictures first differ, or none if they don't within the horizon. It's called a release just when the button was down in the frame before. The true machine and the earlier probes stay as they were (`Session.measure`, `skips_no_reaction`).
-- **The lead is the shortest delay in the report,** or `max_lead` if that's less. It's zero if the report has no reaction (`Session`). Choosing it takes no more steps as the report grows (`Session.add_probes`).
+- **The lead is the shortest delay in the report,** or `max_lead` if that's less. It's zero if the report has no reaction (`Session`).
 - **A steady frame costs two.** If the buttons and the lead are the same as in the last frame, a frame costs two emulated frames, or one if there's no lead. It never costs more than the lead plus one, and never allocates. `cost` counts every frame that's run, each resync, and just the pages that differed (`Session.advance`).
 - **No game can crash or hang its caller.** Assembling, switching on, measuring and playing always end. They only panic if a count of frames or pages is full, which takes at least 2^55 frames, or if memory runs out, as it can with a huge horizon.
 
@@ -117,7 +117,7 @@ The first `stet add` on a machine proves much of this again, and so does your ow
 ## What's only tested
 
 - What ordinary play does: that the instructions are as described above, the sound's wave, which bytes make up a picture and a save, loading a save, and what the assembler makes of a source.
-- The report's text.
+- The report's text, and that a session doesn't slow down as its report grows.
 - That star catcher assembles, which is tried for all 256 delays.
 - That a resync spends no copy on a page that's already equal. Only its count of pages is proved.
 - That the engine really does take its quicker ways, and that trying them never stalls a frame. One that left everything to the plain interpreter would meet every claim.

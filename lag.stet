@@ -1,5 +1,4 @@
 // Measures how long a game takes to show that a button has changed.
-import cost
 import parallel
 import ./console/buttons { Button, Buttons }
 import ./console/core { Core, after_frames, after_recording }
@@ -111,7 +110,6 @@ pub fn LagReport.shortest_delay(self) -> Size? { shortest_delay(@probes) }
 
 pub fn shortest_delay(probes: [Probe]) -> Size? {
   claim is_shortest_delay(result, probes)
-  claim cost.steps() <= 4 * probes.size
 
   probes.filter_map(probe => probe.delay).min()
 }

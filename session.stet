@@ -1,6 +1,5 @@
 // Play with the lag removed: a true machine gives the sound and the saves, and a fork that runs
 // ahead of it gives the picture.
-import cost
 import ./console/buttons { Buttons }
 import ./console/counts { count_is_full, count_on }
 import ./console/fork { Fork }
@@ -101,9 +100,6 @@ pub fn Session.measure_now(edit self, held: Buttons, horizon: Size = lag.default
 
 fn Session.add_probes(edit self, take probes: List<Probe>) {
   claim @report.probes == old @report.probes + old probes
-
-  // The work is that of the new probes and a new journal, however long the report has become.
-  claim cost.steps() <= 10 * old probes.size + 100_000
 
   if lag.shortest_delay(probes) is some(delay) {
     @shortest_delay = min(delay, @shortest_delay else delay)

@@ -212,10 +212,17 @@ test "a lead that's too long for any journal still plays" {
   for _ in 0..2 { expect_same_frame(edit session, edit ordinary, Buttons {}) }
 }
 
-// If each call went through the whole report, this would read 4 billion probes.
-test "measuring the present moment doesn't slow down as the report grows" {
+// A call that went through the whole report would read 4 billion probes here, and run out of steps.
+test "neither measuring nor play slows down as the report grows" {
   var session = Session.new(Machine.new(assemble("")))
   session.add_probes(List.filled(1_000_000, probe_with(3)))
-  for _ in 0..4000 { session.measure_now(Buttons {}, horizon: 1) }
-  expect session.lead == 3 and session.report.probes.size == 1_032_000
+  for number in 0..4000 {
+    buttons = Buttons { bits: u8(number / 2 % 2) }
+    session.measure_now(buttons, horizon: 1)
+    session.measure([buttons], Sampling { horizon: 1 })
+    session.advance(buttons)
+    expect session.frame().save is none
+  }
+
+  expect session.lead == 3 and session.report.probes.size == 1_064_000
 }
