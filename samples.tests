@@ -34,6 +34,31 @@ pub fn random_game(seed: u32) -> Machine {
   Machine.new(assemble("{source}wait\njump 0"))
 }
 
+// It's three frames late for right, and its first pixel flashes for one frame when A is let go.
+// That's in the very frame, or in the next if it's late.
+pub fn flash_game(is_late: Bool) -> Machine {
+  flash = "store r6, screen"
+  Machine.new(assemble("""
+    top:
+      {if is_late { flash } else { "" }}
+      store r3, screen + 1
+      set r3, r2
+      set r2, r1
+      input r0
+      set r1, r0
+      band r1, button_right
+      band r0, button_a
+      set r6, 0
+      jge r0, r5, draw
+      set r6, 255
+    draw:
+      {if is_late { "" } else { flash }}
+      set r5, r0
+      wait
+      jump top
+    """))
+}
+
 // A player who presses or releases a button in about one frame of four.
 pub fn random_recording(seed: u32, frames: Size) -> List<Buttons> {
   var rng = random.new(seed), held = Buttons {}, recording = List<Buttons>()

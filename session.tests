@@ -1,6 +1,6 @@
 import ./games
 import ./runahead { assemble }
-import ./samples { after_holding, random_game, random_recording }
+import ./samples { after_holding, flash_game, random_game, random_recording }
 
 fn measured_session(take machine: Machine, max_lead: Size? = none) -> Session {
   var session = Session.new(machine, max_lead)
@@ -225,4 +225,31 @@ test "neither measuring nor play slows down as the report grows" {
   }
 
   expect session.lead == 3 and session.report.probes.size == 1_064_000
+}
+
+// Measures 300 idle frames, holds A for two frames and then nothing for four, and returns the first
+// pixel of each of those.
+fn flashes_after_a_tap(edit session: Session) -> List<u8> {
+  session.measure(List.filled(300, Buttons {}))
+  List.filled_by(6, number => {
+    session.advance(if number < 2 { Buttons.of([:a]) } else { Buttons {} })
+    session.frame().picture[0]
+  })
+}
+
+test "a flash on letting go of a button is shown, though the recording never held it" {
+  var session = Session.new(flash_game(is_late: false))
+  expect flashes_after_a_tap(edit session) == [0, 0, 255, 0, 0, 0]
+  expect session.lead == 0 and session.report.probes.size == 176
+  expect "{session.report}".contains("right   3 frames late in 22 of 22 probes\n")
+  expect "{session.report}".contains("a       0 frames late in 11 of 22 probes\n")
+}
+
+test "a flash that's a frame late is shown as the button is let go" {
+  var session = Session.new(flash_game(is_late: true))
+  expect flashes_after_a_tap(edit session) == [0, 0, 255, 0, 0, 0]
+  expect session.lead == 1
+
+  var ordinary = Session.new(flash_game(is_late: true), max_lead: 0)
+  expect flashes_after_a_tap(edit ordinary) == [0, 0, 0, 255, 0, 0]
 }
