@@ -2,7 +2,7 @@
 import ./console/core { after_frames }
 import ./console/machine { core_of }
 import ./lag { is_delay, picture_after }
-import ./runahead { Button, Buttons, Session }
+import ./runahead { Button, Buttons, Machine, Session }
 
 // Whatever a session has guessed so far, its next frame has the state, sound and save of ordinary
 // play.
@@ -45,18 +45,47 @@ pub fn skips_no_reaction(
   spec at = session.report.probes.size + Int(button)
   session.measure_now(held, horizon)
   changed = held.toggled(button)
-  spec core = core_of(session.machine)
-  prove is_delay(session.report.probes[at].delay, core, held, changed, horizon)
+  prove is_delay(session.report.probes[at].delay, core_of(session.machine), held, changed, horizon)
+  look_alike(session.machine, held, changed, min(session.lead, horizon))
+}
 
-  var steady = copy session.machine, disturbed = copy session.machine
-  for done in 0..min(session.lead, horizon) {
+// The same goes for the opposite change: pressing a button that was up and letting it go in the
+// next frame, or letting go of one that was down and pressing it again.
+pub fn skips_no_reaction_to_a_tap(
+  take session: Session,
+  held: Buttons,
+  button: Button,
+  horizon: Size,
+) -> Bool {
+  claim result
+
+  session.measure_now(held, horizon)
+  var ordinary = copy session.machine, tapped = held
+  if held.has(button) == ordinary.last_buttons.has(button) { tapped = held.toggled(button) }
+  ordinary.advance(tapped)
+  look_alike(ordinary, tapped, tapped.toggled(button), min(session.lead, horizon))
+}
+
+// Whether ordinary play shows the same pictures with either set of buttons, for so many frames.
+fn look_alike(machine: Machine, held: Buttons, changed: Buttons, frames: Size) -> Bool {
+  spec core = core_of(machine)
+
+  claim result == every done in 0..frames {
+    picture_after(core, changed, done) == picture_after(core, held, done)
+  }
+
+  var steady = copy machine, disturbed = copy machine
+  for done in 0..frames {
     invariant identical(core_of(steady), after_frames(core, held, done))
       and identical(core_of(disturbed), after_frames(core, changed, done))
-
-    prove picture_after(core, changed, done) == picture_after(core, held, done)
+    invariant every same in 0..done {
+      picture_after(core, changed, same) == picture_after(core, held, same)
+    }
 
     steady.advance(held)
     disturbed.advance(changed)
+    prove steady.frame().picture == picture_after(core, held, done)
+    prove disturbed.frame().picture == picture_after(core, changed, done)
     if steady.frame().picture != disturbed.frame().picture { return false }
   }
 

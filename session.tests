@@ -1,5 +1,6 @@
+import random
 import ./games
-import ./runahead { assemble }
+import ./runahead { Button, assemble }
 import ./samples { after_holding, flash_game, random_game, random_recording }
 
 fn measured_session(take machine: Machine, max_lead: Size? = none) -> Session {
@@ -252,4 +253,61 @@ test "a flash that's a frame late is shown as the button is let go" {
 
   var ordinary = Session.new(flash_game(is_late: true), max_lead: 0)
   expect flashes_after_a_tap(edit ordinary) == [0, 0, 0, 255, 0, 0]
+}
+
+type Delay = Int where 0 <= it <= 5
+
+// Its first pixel flashes for a frame after a press of the button, and its second after a release.
+fn edge_game(button: Button, press_delay: Delay, release_delay: Delay) -> Machine {
+  Machine.new(assemble("""
+    top:
+      input r0
+      band r0, {button.mask}
+      shr r0, {Int(button)}
+      shl r1, 1
+      bor r1, r0  ; A bit for each frame, with the latest lowest.
+      set r2, r1
+      bxor r2, 0xffff
+      set r3, r2
+      shr r3, 1
+      band r3, r1
+      shr r3, {press_delay}
+      band r3, 1
+      store r3, screen
+      set r3, r1
+      shr r3, 1
+      band r3, r2
+      shr r3, {release_delay}
+      band r3, 1
+      store r3, screen + 1
+      wait
+      jump top
+    """))
+}
+
+test "no flash is lost, whatever was held in measuring" (
+  button: Button,
+  press_delay: Delay,
+  release_delay: Delay,
+  before: Buttons,
+  held: Buttons,
+  is_from_recording: Bool,
+  seed: u32,
+) {
+  var ordinary = after_holding(edge_game(button, press_delay, release_delay), before, 1)
+  var session = Session.new(ordinary)
+  if is_from_recording { session.measure(List.filled(30, held)) } else { session.measure_now(held) }
+  expect session.lead == min(press_delay, release_delay)
+
+  // The player sees just what ordinary play shows, and sooner by the lead.
+  var rng = random.new(seed), seen = List<List<u8>>()
+  for number in 0..24 {
+    buttons = Buttons { bits: u8(rng.below(256)) }
+    session.advance(buttons)
+    ordinary.advance(buttons)
+    seen.push(session.frame().picture[..2])
+    if number >= session.lead {
+      expect ordinary.frame().picture[..2] == seen[number - session.lead]
+    }
+  }
 }
