@@ -5,7 +5,6 @@
 - **How is a delay counted?** As the number of pictures that don't yet show the change. A game that reacts in the very frame of the press has a delay of 0, so a lead equal to the delay removes all of the lag and skips none of the reaction.
 - **Who picks the sample moments?** The caller does, as an interval in a recording or by asking during play. Play never samples by itself, since a sample costs far more than two frames.
 - **Must the true machine run each frame's instructions itself?** The spec says "two emulated frames per displayed frame", which is taken as a limit. After a right guess the true machine takes that frame's result from the copy, and still makes the sound and gives out the save itself. `cost.emulated_frames` counts such a frame like any other.
-- **Should a probe try taps too?** It changes one button and keeps it that way. If a game is three frames late for a direction, but flashes for one frame as A is let go, an idle recording gives a lead of 3 and the flash is never shown. Probing a press and then its release would find that, at about twice the cost.
 - **Should one moment be enough for a lead?** `measure_now` gives a lead of 2 to a game that reads its buttons every third frame, if it's called at the slowest point, though that game sometimes reacts at once. It could probe the next few frames too.
 - **Should the horizon have a limit?** It has none, and a horizon of an hour takes 1.3 GB. A limit would turn running out of memory into a refusal, but the spec gives no number.
 - **Should a label on a `data` line be refused?** It names the next instruction, as any label does, so `table: data 0x100, 7` and `load r0, table` assemble and read the wrong byte. In most assemblers it would name the data.
@@ -14,14 +13,15 @@
 ## Rules that must always hold
 1. Running ahead never changes my game: its memory and its sound are exactly those of ordinary play.
 2. Nothing that was only guessed is ever saved. I get the saves of ordinary play, in the same frames.
-3. The lead is the shortest delay that was measured, or my limit if that's less, and it's zero if no reaction was found. Each delay in the report is one that ordinary play would show.
+3. The lead is the shortest delay that was measured, or my limit if that's less, and it's zero if no reaction was found. Each delay in the report, a tap's too, is one that ordinary play would show.
 4. The picture that I see is the one that ordinary play would show after the lead, if I kept holding the same buttons. A wrong guess leaves no trace.
 5. While I hold the same buttons, a displayed frame costs at most two emulated frames. When I change them, only pages that changed are copied.
 6. No game that assembles can crash or hang my program.
+7. Every sample moment has one press and one release of each button.
+8. Measuring never changes my game, its sound or its saves.
 
 ## Other rules
 - Only a change in the picture is a reaction. A change in sound, memory or a save isn't.
-- A reaction that needs a tap or two buttons is only found if the recording holds the first part at a sample moment, and for a tap, in the frame before that too.
 - A session keeps every probe, so once a reaction has been found, its lead can only get shorter. To measure afresh, start a new session from `session.machine`.
 - A new lead takes effect at the next `advance`.
 - Measuring holds 2 KiB for each frame of its horizon, which has no limit, for each of up to three moments at once. It uses other cores if there are any, and its report is the same without them.

@@ -42,7 +42,11 @@ For a fuller example, run `stet build demo/main.stet -o tmp/demo && tmp/demo`.
 
 ## How it works
 
-**Measuring.** At a sample moment the console is forked, and run on with the buttons as they are. It's then run again with each button pressed or released. That probe's delay is the number of pictures that stay the same. The lead is the shortest delay of all, and only covers the scenes that you measured. A quicker reaction that no probe saw, such as to letting go of a button that the recording never holds, has its first frames skipped, and a short one may never be seen. So measure a recording of real play if you have one. Three moments of a recording are probed at once, on separate cores if there are any.
+**Measuring.** At a sample moment the console is forked, and run on with the buttons as they are. It's then run again with each button pressed or released. That probe's delay is the number of pictures that stay the same.
+
+Those eight probes are followed by eight taps, in the same order, so that each button is both pressed and released. A tap plays one frame with its button the opposite of what it was in the frame before, and the others as they are at the moment. It then compares keeping those buttons with changing that one back, over the whole horizon. Its `is_tap` is true, and its `frame`, `is_release` and `delay` are those of the change back, a frame after the moment. Three moments of a recording are probed at once, on separate cores if there are any.
+
+The lead is the shortest delay of all, and only covers the scenes that you measured. A quicker reaction that no probe saw has its first frames skipped, and a short one may never be seen. A reaction that needs a longer hold than a tap's, or two buttons, still needs a recording that has it. So measure a recording of real play if you have one.
 
 **Playing.** The copy guesses that the buttons will stay as they are. While they do, each machine plays one frame. The copy has already played the true machine's, so the true machine takes the pages that it wrote from a journal, and runs no instructions. When the buttons change, the true machine runs its own frame, and the copy is resynchronized and runs the whole lead again. Both machines mark the pages that they write, and only the marked pages that really differ are copied. A wrong guess can be on the screen until the buttons change, but it's never heard or saved.
 
@@ -103,7 +107,7 @@ These hold for every game and any buttons:
 - **The engine is exact.** A frame leaves the registers, memory, tone and page marks that the plain interpreter would, and ends in the same way. Every page that it changes is marked (`Core.run_frame_on`).
 - **True play is exact.** After each frame, the true machine's memory, sound and save are those of ordinary play, whether it ran that frame or took it from the journal. So nothing that was only guessed is heard or saved (`plays_as_usual`).
 - **The picture is right.** After each frame, it's the one that ordinary play would show after the lead, with the same buttons held (`shows_the_future`).
-- **The report is the game's.** Measuring adds a probe for each button at each sample moment, which changes just that button. Its delay is where ordinary play's pictures first differ, or none if they don't within the horizon. It's called a release just when the button was down in the frame before. The true machine and the earlier probes stay as they were (`Session.measure`, `skips_no_reaction`).
+- **The report is the game's.** Measuring adds a probe and a tap for each button at each sample moment, which change just that button. Each delay is where ordinary play's pictures first differ, or none if they don't within the horizon. Each is called a release just when its button was down in the frame before its own. The true machine and the earlier probes stay as they were (`Session.measure`, `skips_no_reaction`, `skips_no_reaction_to_a_tap`).
 - **The lead is the shortest delay in the report,** or `max_lead` if that's less. It's zero if the report has no reaction (`Session`).
 - **A steady frame costs two.** If the buttons and the lead are the same as in the last frame, a frame costs two emulated frames, or one if there's no lead. It never costs more than the lead plus one, and never allocates. `cost` counts every frame that's run, each resync, and just the pages that differed (`Session.advance`).
 - **No game can crash or hang its caller.** Assembling, switching on, measuring and playing always end. They only panic if a count of frames or pages is full, which takes at least 2^55 frames, or if memory runs out, as it can with a huge horizon.

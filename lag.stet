@@ -1,7 +1,7 @@
 // Measures how long a game takes to show that a button has changed.
 import parallel
 import ./console/buttons { Button, Buttons }
-import ./console/core { Core, after_frames, after_recording }
+import ./console/core { Core, after_frame, after_frames, after_recording, right_guess }
 import ./console/counts { frames_after }
 import ./console/fork { Fork, Snapshot }
 import ./console/machine { Machine, core_of }
@@ -32,6 +32,21 @@ pub data Probe {
 
   // How many pictures stayed the same, or none if they all did.
   delay: Size?,
+
+  // Whether it's the second half of a tap: the button changed at the sample moment, which was the
+  // frame before, and here it changed back.
+  is_tap: Bool = false,
+}
+
+// A moment has a probe that changes each button, and then a tap of each.
+const probes_per_moment = 2 * Button.all.size
+
+// What's held in the one frame of a tap, given what was held before the moment and at it.
+pub fn tap_buttons(previous: Buttons, held: Buttons, button: Button) -> Buttons {
+  claim result.has(button) != previous.has(button)
+  claim every other: Button { other == button or result.has(other) == held.has(other) }
+
+  if held.has(button) == previous.has(button) { held.toggled(button) } else { held }
 }
 
 // What the plain interpreter would show next, after `earlier` other pictures with these buttons.
@@ -56,15 +71,27 @@ pub spec fn is_delay(
     }
 }
 
+// Whether it's the delay of changing the button back, after one frame with these buttons.
+pub spec fn is_tap_delay(
+  delay: Size?,
+  core: Core,
+  tapped: Buttons,
+  button: Button,
+  horizon: Size,
+) -> Bool {
+  is_delay(delay, after_frame(core, tapped), tapped, tapped.toggled(button), horizon)
+}
+
 // What was held in the frame before this one of the recording.
 spec fn buttons_before(start: Machine, recording: [Buttons], played: Int) -> Buttons {
   recording.get(played - 1) else start.last_buttons
 }
 
-// Whether this is what changing the button shows, after so many frames of the recording.
+// Whether this is what a sample moment's probe of that number shows, after so many frames of the
+// recording.
 spec fn Probe.is_right(
   self,
-  button: Button,
+  number: Int,
   start: Machine,
   recording: [Buttons],
   played: Int,
@@ -72,14 +99,39 @@ spec fn Probe.is_right(
 ) -> Bool {
   opaque
   held = recording.get(played) else return false
+  previous = buttons_before(start, recording, played)
   core = after_recording(core_of(start), recording, played)
-  @frame == start.frames_played + played
-    and @button == button
-    and @is_release == buttons_before(start, recording, played).has(button)
-    and is_delay(@delay, core, held, held.toggled(button), horizon)
+  @is_labeled(number, start.frames_played + played, previous)
+    and @has_right_delay(core, previous, held, horizon)
 }
 
-// Whether these are right for each button in turn, at each sample moment in turn.
+// Whether it says which experiment has that number, at a moment that follows `previous`.
+spec fn Probe.is_labeled(self, number: Int, frame: Int, previous: Buttons) -> Bool {
+  @button == Button.all[number % Button.all.size]
+    and @is_tap == (number >= Button.all.size)
+    and if @is_tap {
+      @frame == frame + 1 and @is_release == not previous.has(@button)
+    } else {
+      @frame == frame and @is_release == previous.has(@button)
+    }
+}
+
+// `core` is the state at the sample moment.
+spec fn Probe.has_right_delay(
+  self,
+  core: Core,
+  previous: Buttons,
+  held: Buttons,
+  horizon: Size,
+) -> Bool {
+  if @is_tap {
+    is_tap_delay(@delay, core, tap_buttons(previous, held, @button), @button, horizon)
+  } else {
+    is_delay(@delay, core, held, held.toggled(@button), horizon)
+  }
+}
+
+// Whether these are right for each probe in turn, at each sample moment in turn.
 spec fn are_right(
   probes: [Probe],
   start: Machine,
@@ -87,8 +139,8 @@ spec fn are_right(
   sampling: Sampling,
 ) -> Bool {
   every at, probe in probes {
-    played = at / Button.all.size * sampling.interval
-    probe.is_right(Button.all[at % Button.all.size], start, recording, played, sampling.horizon)
+    played = at / probes_per_moment * sampling.interval
+    probe.is_right(at % probes_per_moment, start, recording, played, sampling.horizon)
   }
 }
 
@@ -99,7 +151,7 @@ pub spec fn are_probes_of(
   recording: [Buttons],
   sampling: Sampling,
 ) -> Bool {
-  probes.size == recording.size.ceil_div(sampling.interval) * Button.all.size
+  probes.size == recording.size.ceil_div(sampling.interval) * probes_per_moment
     and are_right(probes, start, recording, sampling)
 }
 
@@ -147,13 +199,12 @@ pub fn probe_recording(start: Machine, recording: [Buttons], sampling: Sampling)
   claim terminates
 
   if recording.is_empty() { return [] }
-  _ = frames_after(start.frames_played, recording.size - 1)  // Each probe's frame has to fit.
+  _ = frames_after(start.frames_played, recording.size)  // Each probe's frame has to fit.
   probe_in_batches(start, recording, sampling)
 }
 
 fn probe_in_batches(start: Machine, recording: [Buttons], sampling: Sampling) -> List<Probe> {
-  proved require recording.size > 0
-    and Size.of(start.frames_played + recording.size - 1) is not none
+  proved require recording.size > 0 and Size.of(start.frames_played + recording.size) is not none
 
   claim are_probes_of(result, start, recording, sampling)
   claim never panics
@@ -164,15 +215,15 @@ fn probe_in_batches(start: Machine, recording: [Buttons], sampling: Sampling) ->
   var probers = List.filled_by(min(count, moments_at_once), _ => Prober.of(start))
   var scout = Scout { fork: Fork.of(start) }
   var moments = List<SampleMoment>(), coming = List<SampleMoment>(), probes = List<Probe>()
-  probes.reserve(count * Button.all.size)
+  probes.reserve(count * probes_per_moment)
   scout.play_on(start, recording, interval, edit moments)
   while not moments.is_empty() {
     invariant scout.is_on_course(start, recording, interval)
     invariant scout.has_just_found(moments, start, recording, interval)
-    invariant moments.size <= probers.size and every prober in probers { prober.fork.tracks(start) }
-    invariant probes.size == (scout.found - moments.size) * Button.all.size
+    invariant moments.size <= probers.size and every prober in probers { prober.tracks(start) }
+    invariant probes.size == (scout.found - moments.size) * probes_per_moment
     invariant are_right(probes, start, recording, sampling)
-    decreases count * Button.all.size - probes.size
+    decreases count * probes_per_moment - probes.size
 
     spec done = scout.found - moments.size
     probers.truncate(moments.size)
@@ -182,10 +233,10 @@ fn probe_in_batches(start: Machine, recording: [Buttons], sampling: Sampling) ->
     )
 
     for at, prober in probers {
-      invariant probes.size == (done + at) * Button.all.size
+      invariant probes.size == (done + at) * probes_per_moment
 
       prove every number, probe in prober.probes {
-        probe.is_right(Button.all[number], start, recording, (done + at) * interval, horizon)
+        probe.is_right(number, start, recording, (done + at) * interval, horizon)
       }
 
       probes.extend(prober.probes)
@@ -199,7 +250,8 @@ fn probe_in_batches(start: Machine, recording: [Buttons], sampling: Sampling) ->
 
 fn probe_each(edit probers: [Prober], start: Machine, moments: [SampleMoment], horizon: Size) {
   require probers.size == moments.size
-  proved require every prober in probers { prober.fork.tracks(start) }
+  proved require every prober in probers { prober.tracks(start) }
+  proved require every moment in moments { Size.of(moment.frame + 1) is not none }
 
   claim every at, prober in probers { prober.has_probed(start, moments[at], horizon) }
 
@@ -297,61 +349,76 @@ fn Scout.play_on(
   moments.truncate(count)
 }
 
-// It's kept from one moment to the next, so that its engine doesn't have to learn the game again.
-type Prober { fork: Fork, undisturbed: List<u8> = [], probes: List<Probe> = [] }
+// It's kept from one moment to the next, so that its engines don't have to learn the game again.
+type Prober { fork: Fork, tapper: Fork, undisturbed: List<u8> = [], probes: List<Probe> = [] }
 
-spec fn Prober.has_probed(self, start: Machine, moment: SampleMoment, horizon: Size) -> Bool {
-  @fork.tracks(start)
-    and @probes.size == Button.all.size
-    and every at, probe in @probes { probe.is_of(Button.all[at], start, moment, horizon) }
+spec fn Prober.tracks(self, start: Machine) -> Bool {
+  @fork.tracks(start) and @tapper.tracks(start)
 }
 
-// Whether this is what changing the button shows, in the state that the moment holds.
+spec fn Prober.has_probed(self, start: Machine, moment: SampleMoment, horizon: Size) -> Bool {
+  @tracks(start)
+    and @probes.size == probes_per_moment
+    and every number, probe in @probes { probe.is_of(number, start, moment, horizon) }
+}
+
+// Whether this is what the probe of that number shows, in the state that the moment holds.
 spec fn Probe.is_of(
   self,
-  button: Button,
+  number: Int,
   start: Machine,
   moment: SampleMoment,
   horizon: Size,
 ) -> Bool {
   opaque
-  @frame == moment.frame
-    and @button == button
-    and @is_release == moment.previous.has(button)
-    and every core: Core {
-      if moment.state.holds(start, core) {
-        is_delay(@delay, core, moment.held, moment.held.toggled(button), horizon)
-      }
+  @is_labeled(number, moment.frame, moment.previous) and every core: Core {
+    if moment.state.holds(start, core) {
+      @has_right_delay(core, moment.previous, moment.held, horizon)
     }
+  }
 }
 
 // Making room here, and not on each thread as it goes, leaves less memory in use.
 fn Prober.of(machine: Machine) -> Prober {
-  var prober = Prober { fork: Fork.of(machine) }
-  prober.undisturbed.reserve(default_horizon * screen_size)
-  prober.probes.reserve(Button.all.size)
+  var prober = Prober { fork: Fork.of(machine), tapper: Fork.of(machine) }
+  prober.undisturbed.reserve((default_horizon + 1) * screen_size)
+  prober.probes.reserve(probes_per_moment)
   prober
 }
 
 // Probes each button, by comparing a future in which it changes with one in which nothing does. So
 // whatever moves by itself is in both, and isn't mistaken for a reaction.
 fn Prober.probe(edit self, start: Machine, moment: SampleMoment, horizon: Size) {
-  proved require @fork.tracks(start)
+  proved require @tracks(start) and Size.of(moment.frame + 1) is not none
 
   claim @has_probed(start, moment, horizon)
 
   SampleMoment { state, frame, held, previous } = moment
+  var taps = List<Probe>()
   @probes.clear()
   @fork.load(start, state)
-  film(edit @fork, held, horizon, edit @undisturbed)
+  film(edit @fork, held, horizon + 1, edit @undisturbed)  // A tap's horizon starts a frame later.
   for done, button in Button.all {
-    invariant @fork.tracks(start) and @probes.size == done
-    invariant every at, probe in @probes { probe.is_of(Button.all[at], start, moment, horizon) }
+    invariant @tracks(start) and @probes.size == done and taps.size == done
+    invariant every at, probe in @probes { probe.is_of(at, start, moment, horizon) }
+    invariant every at, tap in taps { tap.is_of(Button.all.size + at, start, moment, horizon) }
 
     @fork.load(start, state)
-    delay = first_difference(edit @fork, held.toggled(button), @undisturbed)
-    @probes.push(Probe { frame, button, is_release: previous.has(button), delay })
+    @tapper.load(start, state)
+    (delay, tap_delay) =
+      first_differences(edit @fork, edit @tapper, previous, held, button, @undisturbed, horizon)
+    was_down = previous.has(button)
+    @probes.push(Probe { frame, button, is_release: was_down, delay })
+    taps.push(Probe {
+      frame: frame + 1,
+      button,
+      is_release: not was_down,
+      delay: tap_delay,
+      is_tap: true,
+    })
   }
+
+  @probes.append(taps)
 }
 
 // Whether these are the pictures that the core would show next, one after another.
@@ -361,7 +428,9 @@ spec fn is_film_of(pictures: [u8], core: Core, held: Buttons) -> Bool {
   }
 }
 
-fn film(edit fork: Fork, held: Buttons, frames: Size, edit pictures: List<u8>) {
+fn film(edit fork: Fork, held: Buttons, frames: Int, edit pictures: List<u8>) {
+  proved require frames >= 0
+
   claim pictures.size == frames * screen_size and fork.tracks_all_of(old fork)
   claim every core: Core {
     if (old fork).is_at(core) { is_film_of(pictures, core, held) }
@@ -381,26 +450,81 @@ fn film(edit fork: Fork, held: Buttons, frames: Size, edit pictures: List<u8>) {
   }
 }
 
-fn first_difference(edit fork: Fork, changed: Buttons, pictures: [u8]) -> Size? {
-  claim fork.tracks_all_of(old fork)
-  claim every core: Core, held: Buttons {
-    if (old fork).is_at(core) and is_film_of(pictures, core, held) {
-      is_delay(result, core, held, changed, pictures.size / screen_size)
+// Returns the delays of a button's change and of its tap, from forks that are both at the moment.
+//
+// They run side by side, since keeping a tap's buttons is a future that's played anyway: usually
+// the change's, or else the undisturbed one. Playing it again would take half as long again.
+fn first_differences(
+  edit fork: Fork,
+  edit tapper: Fork,
+  previous: Buttons,
+  held: Buttons,
+  button: Button,
+  undisturbed: [u8],
+  horizon: Size,
+) -> (Size?, Size?) {
+  proved require undisturbed.size == (horizon + 1) * screen_size
+
+  claim fork.tracks_all_of(old fork) and tapper.tracks_all_of(old tapper)
+  claim every core: Core {
+    if (old fork).is_at(core) and (old tapper).is_at(core) and is_film_of(undisturbed, core, held) {
+      is_delay(result.0, core, held, held.toggled(button), horizon)
+        and is_tap_delay(result.1, core, tap_buttons(previous, held, button), button, horizon)
     }
   }
 
-  for delay in 0..pictures.size / screen_size {
+  (changed, tapped) = (held.toggled(button), tap_buttons(previous, held, button))
+  back = tapped.toggled(button)
+  var delay: Size? = none, tap_delay: Size? = none
+  fork.advance(changed)
+  tapper.advance(tapped)
+  for same in 0..horizon {
+    invariant fork.tracks_all_of(old fork) and tapper.tracks_all_of(old tapper)
     invariant every core: Core {
-      if (old fork).is_at(core) {
-        fork.is_at(after_frames(core, changed, delay)) and every same in 0..delay {
-          picture_after(core, changed, same) == pictures.chunk(same, screen_size)
-        }
+      if (old fork).is_at(core) { fork.is_at(after_frames(core, changed, same + 1)) }
+    }
+
+    invariant every core: Core {
+      if (old tapper).is_at(core) and tap_delay is none {
+        tapper.is_at(after_frames(after_frame(core, tapped), back, same))
       }
     }
 
+    invariant every core: Core {
+      if (old fork).is_at(core)
+          and (old tapper).is_at(core)
+          and is_film_of(undisturbed, core, held) {
+        is_delay(delay, core, held, changed, same)
+          and is_tap_delay(tap_delay, core, tapped, button, same)
+      }
+    }
+
+    if delay is none and fork.picture() != undisturbed.chunk(same, screen_size) { delay = same }
+    if delay is not none and tap_delay is not none { break }
     fork.advance(changed)
-    if fork.picture() != pictures.chunk(delay, screen_size) { return delay }
+    if tap_delay is none {
+      tapper.advance(back)
+      kept = if tapped == held { undisturbed.chunk(same + 1, screen_size) } else { fork.picture() }
+      prove every core: Core {
+        if (old fork).is_at(core) and is_film_of(undisturbed, core, held) {
+          kept == picture_after(after_frame(core, tapped), tapped, same)
+        }
+      } by {
+        right_guess(core, tapped, same + 1)
+        prove if (old fork).is_at(core) and is_film_of(undisturbed, core, held) {
+          kept == picture_after(core, tapped, same + 1)
+        }
+      }
+
+      prove every core: Core {
+        if (old tapper).is_at(core) {
+          tapper.picture() == picture_after(after_frame(core, tapped), back, same)
+        }
+      }
+
+      if tapper.picture() != kept { tap_delay = same }
+    }
   }
 
-  none
+  (delay, tap_delay)
 }

@@ -1,6 +1,6 @@
 import ./games
 import ./runahead { assemble }
-import ./samples { after_holding, random_game, random_recording }
+import ./samples { after_holding, flash_game, random_game, random_recording }
 
 fn idle_report(machine: Machine, frames: Size, sampling: Sampling = Sampling {}) -> LagReport {
   LagReport { probes: probe_recording(machine, List.filled(frames, Buttons {}), sampling) }
@@ -21,14 +21,14 @@ test measured {
 
 test "a falling star isn't mistaken for a reaction" {
   expect "{idle_report(Machine.new(games.star_catcher(3)), 60)}" == """
-    left    3 frames late in 3 of 3 probes
-    right   3 frames late in 3 of 3 probes
-    up      no reaction in 3 probes
-    down    no reaction in 3 probes
-    a       no reaction in 3 probes
-    b       no reaction in 3 probes
-    select  no reaction in 3 probes
-    start   no reaction in 3 probes
+    left    3 frames late in 6 of 6 probes
+    right   3 frames late in 6 of 6 probes
+    up      no reaction in 6 probes
+    down    no reaction in 6 probes
+    a       no reaction in 6 probes
+    b       no reaction in 6 probes
+    select  no reaction in 6 probes
+    start   no reaction in 6 probes
     """
 }
 
@@ -41,7 +41,7 @@ test "a game that reads its buttons every third frame is sampled all through its
   game = assemble("wait\nwait\ninput r0\nstore r0, 0xffff\nwait\njump 0")
   report = idle_report(Machine.new(game), 60)
   expect report.shortest_delay() == 0
-  expect report.summary(:start) == "0 to 2 frames late in 3 of 3 probes"
+  expect report.summary(:start) == "0 to 2 frames late in 6 of 6 probes"
 }
 
 // It shows a press of A after one frame, and a release after five.
@@ -69,9 +69,35 @@ test "a press isn't taken for a release, nor the reverse, where the recording ma
   probes = probe_recording(machine, recording, Sampling { interval: 10 })
   expect probes.filter(probe => probe.button == :a) == [
     Probe { frame: 0, button: :a, is_release: false, delay: 1 },
+    Probe { frame: 1, button: :a, is_release: true, delay: 5, is_tap: true },
     Probe { frame: 10, button: :a, is_release: true, delay: 5 },
+    Probe { frame: 11, button: :a, is_release: false, delay: 5, is_tap: true },
     Probe { frame: 20, button: :a, is_release: true, delay: 5 },
+    Probe { frame: 21, button: :a, is_release: false, delay: 5, is_tap: true },
   ]
+}
+
+test "a moment's taps follow its other probes, and start from the frame before" {
+  held = each(Buttons {}, Buttons.of([:a]))
+  probes = probe_moment(flash_game(is_late: false), held, default_horizon)
+  expect probes.size == 16
+  expect probes[1] == Probe { frame: 0, button: :right, is_release: false, delay: 3 }
+  expect probes[4] == Probe { frame: 0, button: :a, is_release: false, delay: none }
+  expect probes[9] == Probe { frame: 1, button: :right, is_release: true, delay: 3, is_tap: true }
+  expect probes[12] == Probe { frame: 1, button: :a, is_release: true, delay: 0, is_tap: true }
+}
+
+test "the tap of a button that's down lets it go, and presses it again" {
+  held = Buttons.of([:a])
+  probes = probe_moment(after_holding(flash_game(is_late: false), held, 1), held, default_horizon)
+  expect probes[4] == Probe { frame: 1, button: :a, is_release: true, delay: 0 }
+  expect probes[12] == Probe { frame: 2, button: :a, is_release: false, delay: none, is_tap: true }
+}
+
+test "a tap is compared over the whole horizon, and no further" {
+  held = each(Buttons {}, Buttons.of([:right]))
+  (horizon, delay): (Size, Size?) = each((0, none), (3, none), (4, 3))
+  expect probe_moment(flash_game(is_late: false), held, horizon)[9].delay == delay
 }
 
 test "an empty recording measures nothing" {
@@ -116,6 +142,19 @@ test "probes agree with ordinary play on whole copies" (seed: u32, before: Butto
         steady = if held.has(button) == is_release { held } else { held.toggled(button) }
         delay = plain_delay(machine, steady, steady.toggled(button), 6)
         expected.push(Probe { frame: 2 + number, button, is_release, delay })
+      }
+
+      for button in Button.all {
+        // For one frame the button is the opposite of what it was, and then it stays or goes back.
+        is_release = not previous.has(button)
+        tapped = Buttons.of(Button.all.filter(other => if other == button {
+          is_release
+        } else {
+          held.has(other)
+        }))
+
+        delay = plain_delay(after_holding(machine, tapped, 1), tapped, tapped.toggled(button), 6)
+        expected.push(Probe { frame: 3 + number, button, is_release, delay, is_tap: true })
       }
     }
 

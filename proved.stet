@@ -1,7 +1,7 @@
 // Rules about several calls. This file is only here for its claims, and users can't import it.
 import ./console/core { after_frames }
 import ./console/machine { core_of }
-import ./lag { is_delay, picture_after }
+import ./lag { is_delay, is_tap_delay, picture_after }
 import ./runahead { Button, Buttons, Machine, Session }
 
 // Whatever a session has guessed so far, its next frame has the state, sound and save of ordinary
@@ -59,9 +59,11 @@ pub fn skips_no_reaction_to_a_tap(
 ) -> Bool {
   claim result
 
+  spec at = session.report.probes.size + Button.all.size + Int(button)
   session.measure_now(held, horizon)
   var ordinary = copy session.machine, tapped = held
   if held.has(button) == ordinary.last_buttons.has(button) { tapped = held.toggled(button) }
+  prove is_tap_delay(session.report.probes[at].delay, core_of(ordinary), tapped, button, horizon)
   ordinary.advance(tapped)
   look_alike(ordinary, tapped, tapped.toggled(button), min(session.lead, horizon))
 }

@@ -41,7 +41,7 @@ test "steady buttons cost two frames, and a change costs the lead and one more" 
   expect 0 < session.cost.pages_copied <= 4
 }
 
-// Holding A for three frames in a row wipes the save, with a beep and a flash.
+// Holding A for four frames in a row wipes the save, with a beep and a flash.
 const wipe_on_hold = """
   top:
     input r0
@@ -50,7 +50,7 @@ const wipe_on_hold = """
     jump rest
   held:
     add r1, 1
-    jeq r1, 3, wipe
+    jeq r1, 4, wipe
   rest:
     wait
     jump top
@@ -63,16 +63,17 @@ const wipe_on_hold = """
 test "a save that was only guessed is neither written nor heard" {
   var session = measured_session(Machine.new(assemble(wipe_on_hold)))
   expect session.lead == 2
-  for (buttons, pixel) in [(Buttons.of([:a]), 0x10), (Buttons.of([:a]), 0x10), (Buttons {}, 0)] {
+  held = Buttons.of([:a])
+  for (buttons, pixel) in [(held, 0), (held, 0x10), (held, 0x10), (Buttons {}, 0)] {
     session.advance(buttons)
     frame = session.frame()
     expect frame.picture[0] == pixel
     expect frame.save is none and frame.sound.all(sample => sample == 0)
   }
 
-  for count in 1..=4 {
-    session.advance(Buttons.of([:a]))
-    expect (session.frame().save is not none) == (count == 3)
+  for count in 1..=5 {
+    session.advance(held)
+    expect (session.frame().save is not none) == (count == 4)
   }
 }
 
@@ -154,7 +155,7 @@ test "measuring doesn't disturb play" (seed: u32) {
     expect_same_frame(edit session, edit ordinary, buttons)
   }
 
-  expect session.lead == 2 and session.report.probes.size == 16
+  expect session.lead == 2 and session.report.probes.size == 32
 }
 
 test "a game that never waits, and writes every page in each frame, still runs ahead" {
@@ -225,7 +226,7 @@ test "neither measuring nor play slows down as the report grows" {
     expect session.frame().save is none
   }
 
-  expect session.lead == 3 and session.report.probes.size == 1_064_000
+  expect session.lead == 3 and session.report.probes.size == 1_128_000
 }
 
 // Measures 300 idle frames, holds A for two frames and then nothing for four, and returns the first
