@@ -108,6 +108,7 @@ These hold for every game and any buttons:
 - **True play is exact.** After each frame, the true machine's memory, sound and save are those of ordinary play, whether it ran that frame or took it from the journal. So nothing that was only guessed is heard or saved (`plays_as_usual`).
 - **The picture is right.** After each frame, it's the one that ordinary play would show after the lead, with the same buttons held (`shows_the_future`).
 - **The report is the game's.** Measuring adds a probe and a tap for each button at each sample moment, which change just that button. Each delay is where ordinary play's pictures first differ, or none if they don't within the horizon. Each is called a release just when its button was down in the frame before its own. The true machine and the earlier probes stay as they were (`Session.measure`, `skips_no_reaction`, `skips_no_reaction_to_a_tap`).
+- **Each button is tried both ways.** Every sample moment has exactly one press and one release of each button (`tries_once`).
 - **The lead is the shortest delay in the report,** or `max_lead` if that's less. It's zero if the report has no reaction (`Session`).
 - **A steady frame costs two.** If the buttons and the lead are the same as in the last frame, a frame costs two emulated frames, or one if there's no lead. It never costs more than the lead plus one, and never allocates. `cost` counts every frame that's run, each resync, and just the pages that differed (`Session.advance`).
 - **No game can crash or hang its caller.** Assembling, switching on, measuring and playing always end. They only panic if a count of frames or pages is full, which takes at least 2^55 frames, or if memory runs out, as it can with a huge horizon.

@@ -2,7 +2,7 @@
 import ./console/core { after_frames }
 import ./console/machine { core_of }
 import ./lag { is_delay, is_tap_delay, picture_after }
-import ./runahead { Button, Buttons, Machine, Session }
+import ./runahead { Button, Buttons, Machine, Sampling, Session }
 
 // Whatever a session has guessed so far, its next frame has the state, sound and save of ordinary
 // play.
@@ -92,6 +92,25 @@ fn look_alike(machine: Machine, held: Buttons, changed: Buttons, frames: Size) -
   }
 
   true
+}
+
+// Whichever way a button can change, each sample moment tries that exactly once.
+pub fn tries_once(
+  take session: Session,
+  recording: [Buttons],
+  sampling: Sampling,
+  moment: Size,
+  button: Button,
+  is_release: Bool,
+) -> Bool {
+  require moment < recording.size.ceil_div(sampling.interval)
+
+  claim result
+
+  earlier = session.report.probes.size
+  session.measure(recording, sampling)
+  probes = session.report.probes[earlier..].chunk(moment, 2 * Button.all.size)
+  probes.count(probe => probe.button == button and probe.is_release == is_release) == 1
 }
 
 // Returns how many frames are emulated to display one whose buttons are the same as the last one's.
