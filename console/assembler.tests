@@ -54,3 +54,16 @@ test "a program can be as long as the counter allows, and no longer" {
   expect complaint("wait\n".repeat(65_536))
     == "line 65536: a program has at most 65535 instructions"
 }
+
+fn label_complaint(line: Int, name: Str) -> Text {
+  "line {line}: the label '{name}' can't name data, so give data's address a constant"
+}
+
+test "a label on data is refused, on the same line or an earlier one" {
+  expect complaint("table: data 0x100, 7\nload r0, table") == label_complaint(1, "table")
+  expect complaint("table: data 0x100, 7") == label_complaint(1, "table")
+  expect complaint("table:\n; A comment.\nsize = 1\ndata 0x100, 7") == label_complaint(1, "table")
+  expect complaint("wait\none:\ntwo:\ndata 0, 1") == label_complaint(2, "one")
+  expect complaint("top: wait\ndata 0, 1") == "accepted"
+  expect complaint("data 0, 1\nend:") == "accepted"
+}
