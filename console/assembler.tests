@@ -67,3 +67,36 @@ test "a label on data is refused, on the same line or an earlier one" {
   expect complaint("top: wait\ndata 0, 1") == "accepted"
   expect complaint("data 0, 1\nend:") == "accepted"
 }
+
+table Rest | code: Str    | is_statement: Bool {
+  nothing  | ""           | false
+  comment  | "; data 0"   | false
+  constant | "size_# = 1" | false
+  wait     | "wait"       | true
+  bytes    | "data 9, 7"  | true
+}
+
+data Line { has_label: Bool, rest: Rest }
+
+test "a label names the statement that follows it, or else is refused" (lines: List<Line>) {
+  var source = ""
+  for at, line in lines {
+    if line.has_label { source.add("label_{at}: ") }
+    source.add("{line.rest.code.replace("#", "{at}")}\n")
+  }
+
+  for at, line in lines {
+    next = lines[at..].first_where(later => later.rest.is_statement)
+    if line.has_label and next?.rest == :bytes {
+      expect complaint(source) == label_complaint(at + 1, "label_{at}")
+      return
+    }
+  }
+
+  expect complaint(source) == "accepted"
+  for at, line in lines {
+    if not line.has_label { continue }
+    jump = try assemble("{source}jump label_{at}").program.value.last()
+    expect jump.offset == lines[..at].count(earlier => earlier.rest == :wait)
+  }
+}
