@@ -7,7 +7,6 @@
 - **Must the true machine run each frame's instructions itself?** The spec says "two emulated frames per displayed frame", which is taken as a limit. After a right guess the true machine takes that frame's result from the copy, and still makes the sound and gives out the save itself. `cost.emulated_frames` counts such a frame like any other.
 - **Should one moment be enough for a lead?** `measure_now` gives a lead of 2 to a game that reads its buttons every third frame, if it's called at the slowest point, though that game sometimes reacts at once. It could probe the next few frames too.
 - **Should the horizon have a limit?** It has none, and a horizon of an hour takes 1.3 GB. A limit would turn running out of memory into a refusal, but the spec gives no number.
-- **Should a label on a `data` line be refused?** It names the next instruction, as any label does, so `table: data 0x100, 7` and `load r0, table` assemble and read the wrong byte. In most assemblers it would name the data.
 - **Should star catcher's score stop at 255?** It's one byte, and the next catch saves 0.
 
 ## Rules that must always hold

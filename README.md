@@ -96,7 +96,7 @@ Below, R is a register. X is a sum of numbers, names and at most one register, s
 | `tone R, X` | Plays a square wave of X hertz from this frame on. R's low byte is the volume. It's silent if X is 0 or above 24,000. |
 | `wait` | Ends the frame. |
 | `save` | Ends the frame, and gives out the save page. |
-| `label:`, `name = X` | Names the next instruction, or a constant. A constant can only use the names above it. A label never names data, so give data's address a constant. |
+| `label:`, `name = X` | Names the next instruction, or a constant. A constant can only use the names above it. A label is refused if its next statement is `data`, on the same line or a later one, so give data's address a constant. |
 | `data address, byte, …` | Sets what memory holds at the start. |
 
 games/star_catcher.asm is a whole game.

@@ -14,6 +14,7 @@ pub type Problem =
   | defined_twice(Text)
   | data_past_end
   | program_too_long
+  | label_on_data(Text)
 
 // Lines are counted from 1.
 pub data AssemblyError { line: Int, problem: Problem }
@@ -31,6 +32,8 @@ AssemblyError is Shown {
       :defined_twice(name) => "'{name}' is already defined"
       :data_past_end => "the data runs past the end of memory"
       :program_too_long => "a program has at most {cartridge.max_instructions} instructions"
+      :label_on_data(name) =>
+        "the label '{name}' can't name data, so give data's address a constant"
     }
 
     "line {@line}: {reason}"
@@ -43,14 +46,22 @@ pub fn assemble(source: Str) -> Cartridge fails AssemblyError {
 
   // Names are collected first, so that an instruction can use one that's defined below it.
   var names = Names.built_in(), statements = List<Statement>(), instruction_count = u16(0)
+  var first_label: Label? = none  // Of those since the last statement.
   for index, line in source.lines() {
     invariant instruction_count == statements.count(statement => not statement.is_data())
 
-    statement = names.read_line(index + 1, line, instruction_count) catch problem {
+    (label, statement) = names.read_line(index + 1, line, instruction_count) catch problem {
       fail AssemblyError { line: index + 1, problem }
     }
 
+    if first_label is none { first_label = label }
     if statement is some(found) {
+      // Data has no place in the program, so its label would silently name the next instruction.
+      if found.is_data() and first_label is some(first) {
+        fail AssemblyError { line: first.line, problem: :label_on_data(first.name) }
+      }
+
+      first_label = none
       statements.push(found)
       if not found.is_data() { instruction_count += 1 }
     }
@@ -73,6 +84,8 @@ pub fn assemble(source: Str) -> Cartridge fails AssemblyError {
 
   Cartridge { program: Frozen.of(program), memory: contents }
 }
+
+type Label { line: Int, name: Str }
 
 // An instruction or a `data` line.
 type Statement { line: Int, word: Str, arguments: List<Str> }
@@ -99,25 +112,27 @@ fn Names.built_in() -> Names {
   Names { values }
 }
 
-// Records the label or the constant that a line defines, and returns its statement if it has one.
-fn Names.read_line(edit self, number: Int, line: Str, position: u16) -> Statement? fails Problem {
+// Records the label or the constant that a line defines, and returns its label and its statement.
+fn Names.read_line(edit self, number: Int, line: Str, position: u16) -> (Label?, Statement?)
+    fails Problem {
   from line
 
-  var code = line.cut(';').0.trim()
-  if code.cut(':') is (label, some(rest)) {
-    @define(label.trim(), position)
+  var code = line.cut(';').0.trim(), label: Label? = none
+  if code.cut(':') is (name, some(rest)) {
+    @define(name.trim(), position)
+    label = Label { line: number, name: name.trim() }
     code = rest.trim()
   }
 
   if code.cut('=') is (name, some(sum)) {
     @define(name.trim(), @constant(sum.trim()))
-    return none
+    return (label, none)
   }
 
-  if code.is_empty() { return none }
+  if code.is_empty() { return (label, none) }
   statement = Statement.parse(number, code)
   if not statement.is_data() and position == cartridge.max_instructions { fail :program_too_long }
-  statement
+  (label, statement)
 }
 
 fn Names.define(edit self, name: Str, value: u16) fails Problem {

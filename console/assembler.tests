@@ -50,7 +50,7 @@ test complaint {
 }
 
 test "a program can be as long as the counter allows, and no longer" {
-  expect complaint("wait\n".repeat(65_535) + "end: data 0, 1") == "accepted"
+  expect complaint("wait\n".repeat(65_535) + "data 0, 1\nend:") == "accepted"
   expect complaint("wait\n".repeat(65_536))
     == "line 65536: a program has at most 65535 instructions"
 }
