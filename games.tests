@@ -40,3 +40,18 @@ test "a catch chimes and saves the score, and a miss does neither" {
     expect scores.is_empty() and not has_chimed
   }
 }
+
+fn with_score(score: u8) -> Machine {
+  Machine.with_save(star_catcher(0), List.filled_by(256, at => if at == 0 { score } else { 0 }))
+}
+
+test "a catch with a full score still chimes, and saves 255" {
+  var machine = with_score(each(254, 255))
+  for number in 0..60 {
+    machine.advance(if number < 10 { Buttons.of([:left]) } else { Buttons {} })
+  }
+
+  expect (try machine.frame().save)[0] == 255 and machine.frame().sound[0] == 0
+  machine.advance(Buttons {})
+  expect machine.frame().sound[0] != 0
+}
