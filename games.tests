@@ -55,3 +55,22 @@ test "a catch with a full score still chimes, and saves 255" {
   machine.advance(Buttons {})
   expect machine.frame().sound[0] != 0
 }
+
+// Steers the middle of the paddle toward the star.
+fn chase_star(machine: Machine) -> Buttons {
+  star = machine.frame().picture.find(0xfc) else return Buttons {}
+  paddle = paddle_column(machine) else return Buttons {}
+  Buttons.of([if star % 64 < paddle + 4 { :left } else { :right }])
+}
+
+test "from any score, each catch saves one more as far as a byte goes, and never less" {
+  for start in 0..=255 {
+    var machine = with_score(u8(start)), saved = List<Int>()
+    for _ in 0..180 {
+      machine.advance(chase_star(machine))
+      if machine.frame().save is some(save) { saved.push(save[0]) }
+    }
+
+    expect saved == [1, 2, 3].map(catches => min(start + catches, 255))
+  }
+}
