@@ -7,7 +7,6 @@
 - **Must the true machine run each frame's instructions itself?** The spec says "two emulated frames per displayed frame", which is taken as a limit. After a right guess the true machine takes that frame's result from the copy, and still makes the sound and gives out the save itself. `cost.emulated_frames` counts such a frame like any other.
 - **Should one moment be enough for a lead?** `measure_now` gives a lead of 2 to a game that reads its buttons every third frame, if it's called at the slowest point, though that game sometimes reacts at once. It could probe the next few frames too.
 - **Should the horizon have a limit?** It has none, and a horizon of an hour takes 1.3 GB. A limit would turn running out of memory into a refusal, but the spec gives no number.
-- **Should star catcher's score stop at 255?** It's one byte, and the next catch saves 0.
 
 ## Rules that must always hold
 1. Running ahead never changes my game: its memory and its sound are exactly those of ordinary play.
@@ -25,3 +24,4 @@
 - A new lead takes effect at the next `advance`.
 - Measuring holds 2 KiB for each frame of its horizon, which has no limit, for each of up to three moments at once. It uses other cores if there are any, and its report is the same without them.
 - Measuring or playing panics if a count of frames or pages is full, which takes at least 2^55 frames.
+- Star catcher's score stops at 255. A catch still chimes and saves then.

@@ -3,6 +3,7 @@
 
 queue = 0x0100             ; A ring of the last 256 frames' buttons.
 score = save_page
+full_score = 255           ; The score is one byte, and stays here.
 paddle_row = screen + 1984 ; The bottom row.
 paddle_width = 8
 paddle_limit = 56
@@ -83,8 +84,10 @@ landed:
   jge r0, paddle_width, end_frame
   set r12, 160
   load r0, score
+  jeq r0, full_score, save_score
   add r0, 1
   store r0, score
+save_score:
   save
   jump next_frame
 

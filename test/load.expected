@@ -7,7 +7,7 @@ a       no reaction in 2,484 probes
 b       no reaction in 2,484 probes
 select  no reaction in 2,484 probes
 start   no reaction in 2,484 probes
-lead 3, Cost { displayed_frames: 216000, emulated_frames: 461152, resyncs: 14576, pages_copied: 35334 }, 8436042273517248222
+lead 3, Cost { displayed_frames: 216000, emulated_frames: 461152, resyncs: 14576, pages_copied: 35305 }, 15446362564577829804
 caves
 left    4 to 15 frames late in 590 of 2,484 probes
 right   4 to 15 frames late in 733 of 2,484 probes
