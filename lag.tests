@@ -32,6 +32,22 @@ test "a falling star isn't mistaken for a reaction" {
     """
 }
 
+test "a long recording's counts have their thousands grouped" {
+  report = idle_report(Machine.new(games.star_catcher(3)), 500, Sampling { interval: 1 })
+  expect report.shortest_delay() == 3
+  expect "{report}".starts_with("left    3 frames late in 1,000 of 1,000 probes\n")
+}
+
+test "each number in a report has its thousands grouped" {
+  probe = Probe { frame: 0, button: :a, is_release: false, delay: none }
+  silent = List.filled(1000, probe)
+  quick = List.filled(1233, Probe { ..probe, delay: 1000 })
+  slow = [Probe { ..probe, delay: 1_234_567 }]
+  expect LagReport { probes: silent }.summary(:a) == "no reaction in 1,000 probes"
+  expect LagReport { probes: silent + quick + slow }.summary(:a)
+    == "1,000 to 1,234,567 frames late in 1,234 of 2,234 probes"
+}
+
 test "a change to memory, sound or a save isn't a reaction" {
   game = assemble("input r0\nstore r0, 5\nstore r0, save_page\ntone r0, 440\nsave\njump 0")
   expect idle_report(Machine.new(game), 30).shortest_delay() is none
