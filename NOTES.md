@@ -21,6 +21,7 @@
 ## Other rules
 - Only a change in the picture is a reaction. A change in sound, memory or a save isn't.
 - A session keeps every probe, so once a reaction has been found, its lead can only get shorter. To measure afresh, start a new session from `session.machine`.
+- Every number in the report's text has its thousands grouped.
 - A new lead takes effect at the next `advance`.
 - Measuring holds 2 KiB for each frame of its horizon, which has no limit, for each of up to three moments at once. It uses other cores if there are any, and its report is the same without them.
 - Measuring or playing panics if a count of frames or pages is full, which takes at least 2^55 frames.

@@ -184,8 +184,8 @@ fn LagReport.summary(self, button: Button) -> Text {
   tried = probes.size.with_noun("probe", "probes")
   (some(shortest), some(longest)) =
     (delays.min(), delays.max()) else return "no reaction in {tried}"
-  low = if shortest == longest { "" } else { "{shortest} to " }
-  "{low}{longest.with_noun("frame", "frames")} late in {delays.size} of {tried}"
+  low = if shortest == longest { "" } else { "{shortest.with_commas()} to " }
+  "{low}{longest.with_noun("frame", "frames")} late in {delays.size.with_commas()} of {tried}"
 }
 
 // The moments that are probed at once. Playing on to the next ones takes a core for nearly as long,
