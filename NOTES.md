@@ -1,12 +1,7 @@
 # Notes
 
 ## Open questions
-- **Which console?** The spec names none, so the package has a small one of its own, with an assembler for its games. It doesn't wrap other emulators.
-- **How is a delay counted?** As the number of pictures that don't yet show the change. A game that reacts in the very frame of the press has a delay of 0, so a lead equal to the delay removes all of the lag and skips none of the reaction.
-- **Who picks the sample moments?** The caller does, as an interval in a recording or by asking during play. Play never samples by itself, since a sample costs far more than two frames.
-- **Must the true machine run each frame's instructions itself?** The spec says "two emulated frames per displayed frame", which is taken as a limit. After a right guess the true machine takes that frame's result from the copy, and still makes the sound and gives out the save itself. `cost.emulated_frames` counts such a frame like any other.
-- **Should one moment be enough for a lead?** `measure_now` gives a lead of 2 to a game that reads its buttons every third frame, if it's called at the slowest point, though that game sometimes reacts at once. It could probe the next few frames too.
-- **Should the horizon have a limit?** It has none, and a horizon of an hour takes 1.3 GB. A limit would turn running out of memory into a refusal, but the spec gives no number.
+None.
 
 ## Rules that must always hold
 1. Running ahead never changes my game: its memory and its sound are exactly those of ordinary play.
@@ -19,10 +14,14 @@
 8. Measuring never changes my game, its sound or its saves.
 
 ## Other rules
+- The package has a small console of its own, with an assembler for its games. It doesn't wrap other emulators.
+- A delay is the number of pictures that don't yet show the change, so a reaction in the same frame is a delay of 0. A lead equal to the delay removes all of the lag and skips none of the reaction.
+- The caller picks the sample moments, as an interval in a recording or by asking during play. Play never samples by itself, and `measure_now` is one moment.
+- After a right guess the true machine may take that frame's result from the copy, and still makes the sound and gives out the save itself. `cost.emulated_frames` counts such a frame like any other.
 - Only a change in the picture is a reaction. A change in sound, memory or a save isn't.
 - A session keeps every probe, so once a reaction has been found, its lead can only get shorter. To measure afresh, start a new session from `session.machine`.
 - Every number in the report's text has its thousands grouped.
 - A new lead takes effect at the next `advance`.
-- Measuring holds 2 KiB for each frame of its horizon, which has no limit, for each of up to three moments at once. It uses other cores if there are any, and its report is the same without them.
+- The horizon has no limit. Measuring holds 2 KiB for each frame of it, for each of up to three moments at once, so an hour's takes 1.3 GB. Measuring uses other cores if there are any, and its report is the same without them.
 - Measuring or playing panics if a count of frames or pages is full, which takes at least 2^55 frames.
 - Star catcher's score stops at 255. A catch still chimes and saves then.

@@ -48,6 +48,12 @@ Those eight probes are followed by eight taps, in the same order, so that each b
 
 The lead is the shortest delay of all, and only covers the scenes that you measured. A quicker reaction that no probe saw has its first frames skipped, and a short one may never be seen. A reaction that needs a longer hold than a tap's, or two buttons, still needs a recording that has it. So measure a recording of real play if you have one.
 
+`measure_now` is just one moment, so it can overstate the delay of a game that doesn't read its buttons in every frame. For such a game, measure several frames in a row, at least as many as it takes from one reading to the next:
+
+```stet
+session.measure(List.filled(4, held), Sampling { interval: 1 })
+```
+
 **Playing.** The copy guesses that the buttons will stay as they are. While they do, each machine plays one frame. The copy has already played the true machine's, so the true machine takes the pages that it wrote from a journal, and runs no instructions. When the buttons change, the true machine runs its own frame, and the copy is resynchronized and runs the whole lead again. Both machines mark the pages that they write, and only the marked pages that really differ are copied. A wrong guess can be on the screen until the buttons change, but it's never heard or saved.
 
 **Running a frame.** console/core.stet has a plain interpreter, which says what each instruction means. Machines get the same results sooner from engine/, which translates the program when the console is switched on. It merges instructions, and does a loop that fills or copies in one go. It runs up to 64 passes of any other loop side by side in vector lanes, and keeps those that turn out not to depend on each other. It learns as it plays which loops are worth that, and stops trying for the rest of a frame that has lost too much time.

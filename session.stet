@@ -85,7 +85,8 @@ pub fn Session.measure(edit self, recording: [Buttons], sampling: Sampling = Sam
   @add_probes(lag.probe_recording(@machine, recording, sampling))
 }
 
-// Like `measure`, for just the present moment. It suits a new scene, which may react sooner.
+// Like `measure`, for just the present moment. It suits a new scene, which may react sooner. It
+// can overstate the delay of a game that doesn't read its buttons in every frame.
 pub fn Session.measure_now(edit self, held: Buttons, horizon: Size = lag.default_horizon) {
   claim identical(@machine, old @machine) and (old @report.probes).is_prefix_of(@report.probes)
   claim are_probes_of(@report.probes[old @report.probes.size..], @machine, [held], Sampling {

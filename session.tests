@@ -107,6 +107,14 @@ test "measuring during play starts a lead, and after that can only shorten it" {
   expect leads == [0, 2, 1, 0, 0]
 }
 
+test "one moment can overstate a delay that several frames in a row get right" {
+  game = assemble("wait\nwait\ninput r0\nstore r0, screen\nwait\njump 0")
+  var session = measured_session(Machine.new(game))
+  expect session.lead == 1
+  session.measure(List.filled(4, Buttons {}), Sampling { interval: 1 })
+  expect session.lead == 0
+}
+
 fn probe_with(delay: Size?) -> Probe { Probe { frame: 0, button: :a, is_release: false, delay } }
 
 test "the lead is the least of the delays, in any order" (delays: List<Size?>) {

@@ -1,5 +1,5 @@
 #!/bin/sh
-# Adds the package to an empty project, and proves and runs README's example there. A user's proof
+# Adds the package to an empty project, and proves and runs README's first example there. A user's proof
 # searches afresh, without proofs/found/, so a proof that only just passes here can fail for them.
 set -e
 package=$(cd "$(dirname "$0")/.." && pwd)
@@ -8,6 +8,6 @@ trap 'rm -rf "$project"' EXIT
 cd "$project"
 stet new . tool empty
 stet add "$package" local/runahead
-sed -n '/^```stet$/,/^```$/p' "$package/README.md" | sed '1d;$d' > src/main.stet
+sed -n '/^```stet$/,/^```$/{p;/^```$/q;}' "$package/README.md" | sed '1d;$d' > src/main.stet
 stet prove
 stet run src/main.stet | grep -x '60 frames cost 122'
