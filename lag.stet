@@ -479,7 +479,6 @@ fn first_differences(
   fork.advance(changed)
   tapper.advance(tapped)
   for same in 0..horizon {
-    invariant fork.tracks_all_of(old fork) and tapper.tracks_all_of(old tapper)
     invariant every core: Core {
       if (old fork).is_at(core) { fork.is_at(after_frames(core, changed, same + 1)) }
     }

@@ -86,6 +86,8 @@ fn look_alike(machine: Machine, held: Buttons, changed: Buttons, frames: Size) -
 
     steady.advance(held)
     disturbed.advance(changed)
+
+    // These are the two pictures that the claim compares next.
     prove steady.frame().picture == picture_after(core, held, done)
     prove disturbed.frame().picture == picture_after(core, changed, done)
     if steady.frame().picture != disturbed.frame().picture { return false }
