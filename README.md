@@ -60,14 +60,14 @@ session.measure(List.filled(4, held), Sampling { interval: 1 })
 
 ## Speed
 
-bench/load.stet measures a ten-minute recording and then plays an hour, with four changes of buttons a second. These times are from four cores with AVX-512, and are about a fifth longer with just AVX2. The whole run peaks at 3.2 MB.
+bench/load.stet measures a ten-minute recording and then plays an hour, with four changes of buttons a second. These times are from four cores with AVX-512, and are about a fifth longer with just AVX2. The whole run peaks at 4.2 MB.
 
 | Game | Lead | Measuring | A displayed frame |
 |-|-:|-:|-:|
-| Star catcher | 3 | 0.02 s | 0.4 µs |
-| A scrolling tile map | 4 | 0.17 s | 4 µs |
-| 48 colliding sprites | 2 | 0.41 s | 10 µs |
-| A board of Life | 6 | 0.28 s | 8 µs |
+| Star catcher | 3 | 0.08 s | 0.4 µs |
+| A scrolling tile map | 4 | 0.7 s | 7 µs |
+| 48 colliding sprites | 2 | 1.5 s | 14 µs |
+| A board of Life | 6 | 1.1 s | 12 µs |
 
 A game whose loops can't be run side by side, because each pass needs the one before, takes about 1 ns for each instruction. bench/styles.stet times some of those, and bench/main.stet compares a session with ordinary play and with making a new copy in each frame.
 
@@ -129,6 +129,6 @@ The first `stet add` on a machine proves much of this again, and so does your ow
 
 - What ordinary play does: that the instructions are as described above, the sound's wave, which bytes make up a picture and a save, loading a save, and what the assembler makes of a source.
 - The report's text, and that a session doesn't slow down as its report grows.
-- That star catcher assembles, which is tried for all 256 delays.
+- That star catcher assembles, which is tried for all 256 delays, and what its catches save, which is tried from all 256 scores.
 - That a resync spends no copy on a page that's already equal. Only its count of pages is proved.
 - That the engine really does take its quicker ways, and that trying them never stalls a frame. One that left everything to the plain interpreter would meet every claim.
