@@ -59,6 +59,41 @@ pub fn flash_game(is_late: Bool) -> Machine {
     """))
 }
 
+pub const mode_address: u16 = 0x100
+
+// Its mode is 0 in the level, which is three frames late, and 1 in the menu, which reacts at once
+// or is a frame late. Start opens the menu, select closes it, and right takes a step. Its first
+// pixel is a clock that counts frames, and its second counts steps.
+pub fn pause_game(is_menu_late: Bool = false) -> Machine {
+  Machine.new(assemble("""
+    mode = 0x100
+    top:
+      set r0, r3
+      set r3, r2
+      set r2, r1
+      input r1
+      jeq r4, 0, act
+      set r0, {if is_menu_late { "r2" } else { "r1" }}
+    act:
+      jne r0, button_right, open
+      add r5, 1
+    open:
+      jne r0, button_start, close
+      set r4, 1
+    close:
+      jne r0, button_select, draw
+      set r4, 0
+    draw:
+      add r7, 1
+      store r4, mode
+      store r7, screen
+      store r5, screen + 1
+      store r4, screen + 2
+      wait
+      jump top
+    """))
+}
+
 // A player who presses or releases a button in about one frame of four.
 pub fn random_recording(seed: u32, frames: Size) -> List<Buttons> {
   var rng = random.new(seed), held = Buttons {}, recording = List<Buttons>()

@@ -5,18 +5,22 @@ import ./console/counts { count_is_full, count_on }
 import ./console/fork { Fork }
 import ./console/core { Core, right_guess }
 import ./console/journal { Journal, oldest_is_next }
-import ./console/machine { Frame, Machine, catch_up, core_of }
+import ./console/machine { Frame, Machine, catch_up, core_of, scene_of }
 import ./lag { LagReport, Probe, Sampling, are_probes_of, is_shortest_delay }
 
 pub type Session {
   // The true machine, which is played just as it would be without a session.
   pub readonly machine: Machine,
+
+  // The true machine's byte at `scene_address`, or 0 if there's no address.
+  pub readonly scene: u8,
   pub readonly report: LagReport = LagReport {},
 
   // How many frames the picture is ahead of the true machine.
   pub readonly lead: Size = 0,
   pub readonly cost: Cost = Cost {},
   max_lead: Size?,
+  pub readonly scene_address: u16?,
 
   // The report's, which is kept so that adding to a long report doesn't go through all of it.
   shortest_delay: Size? = none,
@@ -37,7 +41,10 @@ pub type Session {
   claim if @report.probes.any(probe => probe.delay is not none) {
     @max_lead == @lead or @report.probes.any(probe => probe.delay == @lead)
   }
-  claim every method { @max_lead == old @max_lead }
+  claim every method {
+    @max_lead == old @max_lead and @scene_address == old @scene_address
+  }
+  claim @scene == scene_of(@machine, @scene_address)
   claim is_shortest_delay(@shortest_delay, @report.probes)
 
   // There's only a guess if there was a lead.
@@ -67,11 +74,18 @@ pub data Cost {
 
 // The lead is 0 until a reaction has been measured. A change of buttons costs a frame for each
 // frame of lead, and makes the picture skip as far, so a caller may want to limit it.
-pub fn Session.new(take machine: Machine, max_lead: Size? = none) -> Session {
+// `scene_address` is where the game keeps its mode.
+pub fn Session.new(
+  take machine: Machine,
+  max_lead: Size? = none,
+  scene_address: u16? = none,
+) -> Session {
   claim identical(result.machine, old machine)
-  claim result.max_lead == max_lead and result.report.probes.is_empty()
+  claim result.max_lead == max_lead and result.scene_address == scene_address
+  claim result.report.probes.is_empty()
 
-  Session { ahead: Fork.of(machine), machine, max_lead }
+  scene = scene_of(machine, scene_address)
+  Session { ahead: Fork.of(machine), machine, scene, max_lead, scene_address }
 }
 
 // Measures the lag in a recording of what a player might do from here, and sets the lead by all
@@ -158,6 +172,7 @@ pub fn Session.advance(edit self, buttons: Buttons) {
     proof right_guess(core_of(@machine), buttons, @lead - 1)
 
     catch_up(edit @machine, @journal, buttons)
+    @scene = scene_of(@machine, @scene_address)
     @ahead.note_frame(@machine)
     @ahead.advance_noting(buttons, edit @journal)
     @cost.emulated_frames = count_on(@cost.emulated_frames, 2)
@@ -165,6 +180,7 @@ pub fn Session.advance(edit self, buttons: Buttons) {
   }
 
   @machine.advance(buttons)
+  @scene = scene_of(@machine, @scene_address)
   @ahead.note_frame(@machine)
   @cost.emulated_frames = count_on(@cost.emulated_frames, 1 + @lead)
   if @lead == 0 {

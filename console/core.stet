@@ -33,6 +33,9 @@ pub fn Core.new(take cartridge: Cartridge) -> Core {
 
 pub fn Core.picture(self) -> [u8] { @memory.bytes.value[screen_start..] }
 
+// The byte in which the game keeps its mode. Without an address, the whole game is scene 0.
+pub fn Core.scene(self, address: u16?) -> u8 { @memory.load(address else return 0) }
+
 // Runs the game for one frame. Afterward `memory.written` has the pages that this frame wrote.
 pub fn Core.run_frame(edit self, buttons: Buttons) -> Ending {
   claim @memory.matches_outside(old @memory, @memory.written)

@@ -110,3 +110,6 @@ pub fn Machine.frame(self) -> Frame {
 }
 
 pub fn Machine.memory(self) -> [u8] { @core.memory.bytes.value }
+
+// It isn't a method, since the package's callers could call that.
+pub fn scene_of(machine: Machine, address: u16?) -> u8 { machine.core.scene(address) }
