@@ -17,7 +17,7 @@ pub data Sampling {
   // reads its buttons every few frames is sampled at each point of that cycle.
   interval: Interval = 29,
 
-  // How many pictures are compared before a probe gives up.
+  // How many pictures are compared before a probe gives up, unless its scene ends sooner.
   horizon: Size = default_horizon,
 }
 
@@ -36,6 +36,9 @@ pub data Probe {
   // Whether it's the second half of a tap: the button changed at the sample moment, which was the
   // frame before, and here it changed back.
   is_tap: Bool = false,
+
+  // The scene that the game was in at the sample moment.
+  scene: u8 = 0,
 }
 
 // A moment has a probe that changes each button, and then a tap of each.
@@ -54,13 +57,28 @@ pub spec fn picture_after(core: Core, held: Buttons, earlier: Int) -> [u8] {
   after_frames(core, held, earlier + 1).picture()
 }
 
+// How many of the next frames, up to a limit, are played before the game has left the core's scene.
+// So the frame that leaves is the last one that's counted.
+pub spec fn frames_in_scene(core: Core, address: u16?, held: Buttons, limit: Int) -> Int {
+  claim if limit > 0 { 0 < result <= limit } else { result == 0 }
+  claim every done in 0..result {
+    after_frames(core, held, done).scene(address) == core.scene(address)
+  }
+
+  claim result >= limit or after_frames(core, held, result).scene(address) != core.scene(address)
+
+  if limit <= 0 { return 0 }
+  earlier = frames_in_scene(core, address, held, limit - 1)
+  earlier + Int(after_frames(core, held, earlier).scene(address) == core.scene(address))
+}
+
 // Whether it's the number of pictures that are the same with either set of buttons.
 pub spec fn is_delay(
   delay: Size?,
   core: Core,
   held: Buttons,
   changed: Buttons,
-  horizon: Size,
+  horizon: Int,
 ) -> Bool {
   opaque
   (every same in 0..(delay else horizon) {
@@ -71,15 +89,31 @@ pub spec fn is_delay(
     }
 }
 
-// Whether it's the delay of changing the button back, after one frame with these buttons.
+// Whether it's the delay of changing the button from what it is in `kept`. Pictures are compared
+// until the future that keeps those buttons has left the scene.
+pub spec fn is_change_delay(
+  delay: Size?,
+  core: Core,
+  address: u16?,
+  kept: Buttons,
+  button: Button,
+  horizon: Size,
+) -> Bool {
+  is_delay(delay, core, kept, kept.toggled(button), frames_in_scene(core, address, kept, horizon))
+}
+
+// Whether it's the delay of changing the button back, after one frame with these buttons. That
+// frame may leave the scene too.
 pub spec fn is_tap_delay(
   delay: Size?,
   core: Core,
+  address: u16?,
   tapped: Buttons,
   button: Button,
   horizon: Size,
 ) -> Bool {
-  is_delay(delay, after_frame(core, tapped), tapped, tapped.toggled(button), horizon)
+  compared = frames_in_scene(core, address, tapped, horizon + 1) - 1
+  is_delay(delay, after_frame(core, tapped), tapped, tapped.toggled(button), compared)
 }
 
 // What was held in the frame before this one of the recording.
@@ -93,6 +127,7 @@ spec fn Probe.is_right(
   self,
   number: Int,
   start: Machine,
+  address: u16?,
   recording: [Buttons],
   played: Int,
   horizon: Size,
@@ -102,7 +137,7 @@ spec fn Probe.is_right(
   previous = buttons_before(start, recording, played)
   core = after_recording(core_of(start), recording, played)
   @is_labeled(number, start.frames_played + played, previous)
-    and @has_right_delay(core, previous, held, horizon)
+    and @is_found_in(core, address, previous, held, horizon)
 }
 
 // Whether it says which experiment has that number, at a moment that follows `previous`.
@@ -116,31 +151,35 @@ spec fn Probe.is_labeled(self, number: Int, frame: Int, previous: Buttons) -> Bo
     }
 }
 
-// `core` is the state at the sample moment.
-spec fn Probe.has_right_delay(
+// Whether it has the right scene and delay, where `core` is the state at the sample moment.
+spec fn Probe.is_found_in(
   self,
   core: Core,
+  address: u16?,
   previous: Buttons,
   held: Buttons,
   horizon: Size,
 ) -> Bool {
-  if @is_tap {
-    is_tap_delay(@delay, core, tap_buttons(previous, held, @button), @button, horizon)
-  } else {
-    is_delay(@delay, core, held, held.toggled(@button), horizon)
-  }
+  tapped = tap_buttons(previous, held, @button)
+  @scene == core.scene(address)
+    and if @is_tap {
+      is_tap_delay(@delay, core, address, tapped, @button, horizon)
+    } else {
+      is_change_delay(@delay, core, address, tapped.toggled(@button), @button, horizon)
+    }
 }
 
 // Whether these are right for each probe in turn, at each sample moment in turn.
 spec fn are_right(
   probes: [Probe],
   start: Machine,
+  address: u16?,
   recording: [Buttons],
   sampling: Sampling,
 ) -> Bool {
   every at, probe in probes {
     played = at / probes_per_moment * sampling.interval
-    probe.is_right(at % probes_per_moment, start, recording, played, sampling.horizon)
+    probe.is_right(at % probes_per_moment, start, address, recording, played, sampling.horizon)
   }
 }
 
@@ -148,11 +187,12 @@ spec fn are_right(
 pub spec fn are_probes_of(
   probes: [Probe],
   start: Machine,
+  address: u16?,
   recording: [Buttons],
   sampling: Sampling,
 ) -> Bool {
   probes.size == recording.size.ceil_div(sampling.interval) * probes_per_moment
-    and are_right(probes, start, recording, sampling)
+    and are_right(probes, start, address, recording, sampling)
 }
 
 pub data LagReport { probes: List<Probe> = [] }
@@ -194,19 +234,29 @@ const moments_at_once = 3
 
 // Plays a recording on a copy of the machine, and probes before its first frame and at each
 // interval.
-pub fn probe_recording(start: Machine, recording: [Buttons], sampling: Sampling) -> List<Probe> {
-  claim are_probes_of(result, start, recording, sampling)
+pub fn probe_recording(
+  start: Machine,
+  address: u16?,
+  recording: [Buttons],
+  sampling: Sampling,
+) -> List<Probe> {
+  claim are_probes_of(result, start, address, recording, sampling)
   claim terminates
 
   if recording.is_empty() { return [] }
   _ = frames_after(start.frames_played, recording.size)  // Each probe's frame has to fit.
-  probe_in_batches(start, recording, sampling)
+  probe_in_batches(start, address, recording, sampling)
 }
 
-fn probe_in_batches(start: Machine, recording: [Buttons], sampling: Sampling) -> List<Probe> {
+fn probe_in_batches(
+  start: Machine,
+  address: u16?,
+  recording: [Buttons],
+  sampling: Sampling,
+) -> List<Probe> {
   proved require recording.size > 0 and Size.of(start.frames_played + recording.size) is not none
 
-  claim are_probes_of(result, start, recording, sampling)
+  claim are_probes_of(result, start, address, recording, sampling)
   claim never panics
   claim terminates
 
@@ -222,21 +272,21 @@ fn probe_in_batches(start: Machine, recording: [Buttons], sampling: Sampling) ->
     invariant scout.has_just_found(moments, start, recording, interval)
     invariant moments.size <= probers.size and every prober in probers { prober.tracks(start) }
     invariant probes.size == (scout.found - moments.size) * probes_per_moment
-    invariant are_right(probes, start, recording, sampling)
+    invariant are_right(probes, start, address, recording, sampling)
     decreases count * probes_per_moment - probes.size
 
     spec done = scout.found - moments.size
     probers.truncate(moments.size)
     _ = parallel.both_complete(
       () => scout.play_on(start, recording, interval, edit coming),
-      () => probe_each(edit probers, start, moments, horizon),
+      () => probe_each(edit probers, start, address, moments, horizon),
     )
 
     for at, prober in probers {
       invariant probes.size == (done + at) * probes_per_moment
 
       prove every number, probe in prober.probes {
-        probe.is_right(number, start, recording, (done + at) * interval, horizon)
+        probe.is_right(number, start, address, recording, (done + at) * interval, horizon)
       }
 
       probes.extend(prober.probes)
@@ -248,20 +298,26 @@ fn probe_in_batches(start: Machine, recording: [Buttons], sampling: Sampling) ->
   probes
 }
 
-fn probe_each(edit probers: [Prober], start: Machine, moments: [SampleMoment], horizon: Size) {
+fn probe_each(
+  edit probers: [Prober],
+  start: Machine,
+  address: u16?,
+  moments: [SampleMoment],
+  horizon: Size,
+) {
   require probers.size == moments.size
   proved require every prober in probers { prober.tracks(start) }
   proved require every moment in moments { Size.of(moment.frame + 1) is not none }
 
-  claim every at, prober in probers { prober.has_probed(start, moments[at], horizon) }
+  claim every at, prober in probers { prober.has_probed(start, address, moments[at], horizon) }
 
-  probers.parallel_each((at, edit prober) => prober.probe(start, moments[at], horizon))
+  probers.parallel_each((at, edit prober) => prober.probe(start, address, moments[at], horizon))
 }
 
-pub fn probe_moment(machine: Machine, held: Buttons, horizon: Size) -> List<Probe> {
-  claim are_probes_of(result, machine, [held], Sampling { horizon })
+pub fn probe_moment(machine: Machine, address: u16?, held: Buttons, horizon: Size) -> List<Probe> {
+  claim are_probes_of(result, machine, address, [held], Sampling { horizon })
 
-  probe_recording(machine, [held], Sampling { horizon })
+  probe_recording(machine, address, [held], Sampling { horizon })
 }
 
 // The state before a frame, and the buttons that are held in it and in the frame before.
@@ -356,10 +412,16 @@ spec fn Prober.tracks(self, start: Machine) -> Bool {
   @fork.tracks(start) and @tapper.tracks(start)
 }
 
-spec fn Prober.has_probed(self, start: Machine, moment: SampleMoment, horizon: Size) -> Bool {
+spec fn Prober.has_probed(
+  self,
+  start: Machine,
+  address: u16?,
+  moment: SampleMoment,
+  horizon: Size,
+) -> Bool {
   @tracks(start)
     and @probes.size == probes_per_moment
-    and every number, probe in @probes { probe.is_of(number, start, moment, horizon) }
+    and every number, probe in @probes { probe.is_of(number, start, address, moment, horizon) }
 }
 
 // Whether this is what the probe of that number shows, in the state that the moment holds.
@@ -367,13 +429,14 @@ spec fn Probe.is_of(
   self,
   number: Int,
   start: Machine,
+  address: u16?,
   moment: SampleMoment,
   horizon: Size,
 ) -> Bool {
   opaque
   @is_labeled(number, moment.frame, moment.previous) and every core: Core {
     if moment.state.holds(start, core) {
-      @has_right_delay(core, moment.previous, moment.held, horizon)
+      @is_found_in(core, address, moment.previous, moment.held, horizon)
     }
   }
 }
@@ -388,33 +451,48 @@ fn Prober.of(machine: Machine) -> Prober {
 
 // Probes each button, by comparing a future in which it changes with one in which nothing does. So
 // whatever moves by itself is in both, and isn't mistaken for a reaction.
-fn Prober.probe(edit self, start: Machine, moment: SampleMoment, horizon: Size) {
+fn Prober.probe(edit self, start: Machine, address: u16?, moment: SampleMoment, horizon: Size) {
   proved require @tracks(start) and Size.of(moment.frame + 1) is not none
 
-  claim @has_probed(start, moment, horizon)
+  claim @has_probed(start, address, moment, horizon)
 
   SampleMoment { state, frame, held, previous } = moment
   var taps = List<Probe>()
   @probes.clear()
   @fork.load(start, state)
-  film(edit @fork, held, horizon + 1, edit @undisturbed)  // A tap's horizon starts a frame later.
+  scene = @fork.scene(address)
+
+  // A tap's horizon starts a frame later.
+  held_stay = film(edit @fork, address, held, horizon + 1, edit @undisturbed)
   for done, button in Button.all {
     invariant @tracks(start) and @probes.size == done and taps.size == done
-    invariant every at, probe in @probes { probe.is_of(at, start, moment, horizon) }
-    invariant every at, tap in taps { tap.is_of(Button.all.size + at, start, moment, horizon) }
+    invariant every at, probe in @probes { probe.is_of(at, start, address, moment, horizon) }
+    invariant every at, tap in taps {
+      tap.is_of(Button.all.size + at, start, address, moment, horizon)
+    }
 
     @fork.load(start, state)
     @tapper.load(start, state)
-    (delay, tap_delay) =
-      first_differences(edit @fork, edit @tapper, previous, held, button, @undisturbed, horizon)
+    (delay, tap_delay) = first_differences(
+      edit @fork,
+      edit @tapper,
+      address,
+      previous,
+      held,
+      button,
+      @undisturbed,
+      held_stay,
+      horizon,
+    )
     was_down = previous.has(button)
-    @probes.push(Probe { frame, button, is_release: was_down, delay })
+    @probes.push(Probe { frame, button, is_release: was_down, delay, scene })
     taps.push(Probe {
       frame: frame + 1,
       button,
       is_release: not was_down,
       delay: tap_delay,
       is_tap: true,
+      scene,
     })
   }
 
@@ -428,63 +506,92 @@ spec fn is_film_of(pictures: [u8], core: Core, held: Buttons) -> Bool {
   }
 }
 
-fn film(edit fork: Fork, held: Buttons, frames: Int, edit pictures: List<u8>) {
+// Returns how many of the frames were played before the game had left its scene.
+fn film(
+  edit fork: Fork,
+  address: u16?,
+  held: Buttons,
+  frames: Int,
+  edit pictures: List<u8>,
+) -> Int {
   proved require frames >= 0
 
   claim pictures.size == frames * screen_size and fork.tracks_all_of(old fork)
   claim every core: Core {
-    if (old fork).is_at(core) { is_film_of(pictures, core, held) }
+    if (old fork).is_at(core) {
+      is_film_of(pictures, core, held) and result == frames_in_scene(core, address, held, frames)
+    }
   }
 
+  scene = fork.scene(address)
+  var stay = 0
   pictures.clear()
   for done in 0..frames {
     invariant pictures.size == done * screen_size and fork.tracks_all_of(old fork)
     invariant every core: Core {
       if (old fork).is_at(core) {
-        fork.is_at(after_frames(core, held, done)) and is_film_of(pictures, core, held)
+        fork.is_at(after_frames(core, held, done))
+          and is_film_of(pictures, core, held)
+          and stay == frames_in_scene(core, address, held, done)
       }
     }
 
+    if stay == done and fork.scene(address) == scene { stay += 1 }
     fork.advance(held)
     pictures.extend(fork.picture())
   }
+
+  stay
 }
 
 // Returns the delays of a button's change and of its tap, from forks that are both at the moment.
+// A future's stay is how many of its frames are played before it has left the moment's scene.
 //
 // They run side by side, since keeping a tap's buttons is a future that's played anyway: usually
 // the change's, or else the undisturbed one. Playing it again would take half as long again.
 fn first_differences(
   edit fork: Fork,
   edit tapper: Fork,
+  address: u16?,
   previous: Buttons,
   held: Buttons,
   button: Button,
   undisturbed: [u8],
+  held_stay: Int,
   horizon: Size,
 ) -> (Size?, Size?) {
   proved require undisturbed.size == (horizon + 1) * screen_size
 
   claim fork.tracks_all_of(old fork) and tapper.tracks_all_of(old tapper)
   claim every core: Core {
-    if (old fork).is_at(core) and (old tapper).is_at(core) and is_film_of(undisturbed, core, held) {
-      is_delay(result.0, core, held, held.toggled(button), horizon)
-        and is_tap_delay(result.1, core, tap_buttons(previous, held, button), button, horizon)
+    tapped = tap_buttons(previous, held, button)
+    if (old fork).is_at(core)
+        and (old tapper).is_at(core)
+        and is_film_of(undisturbed, core, held)
+        and held_stay == frames_in_scene(core, address, held, horizon + 1) {
+      is_change_delay(result.0, core, address, tapped.toggled(button), button, horizon)
+        and is_tap_delay(result.1, core, address, tapped, button, horizon)
     }
   }
 
   (changed, tapped) = (held.toggled(button), tap_buttons(previous, held, button))
   back = tapped.toggled(button)
-  var delay: Size? = none, tap_delay: Size? = none
+  scene = fork.scene(address)
+  var delay: Size? = none, tap_delay: Size? = none, changed_stay = 1
   fork.advance(changed)
   tapper.advance(tapped)
   for same in 0..horizon {
     invariant every core: Core {
-      if (old fork).is_at(core) { fork.is_at(after_frames(core, changed, same + 1)) }
+      if (old fork).is_at(core) {
+        fork.is_at(after_frames(core, changed, same + 1))
+          and changed_stay == frames_in_scene(core, address, changed, same + 1)
+      }
     }
 
     invariant every core: Core {
-      if (old tapper).is_at(core) and tap_delay is none {
+      if (old tapper).is_at(core)
+          and tap_delay is none
+          and same < if tapped == held { held_stay } else { changed_stay } {
         tapper.is_at(after_frames(after_frame(core, tapped), back, same))
       }
     }
@@ -492,16 +599,32 @@ fn first_differences(
     invariant every core: Core {
       if (old fork).is_at(core)
           and (old tapper).is_at(core)
-          and is_film_of(undisturbed, core, held) {
-        is_delay(delay, core, held, changed, same)
-          and is_tap_delay(tap_delay, core, tapped, button, same)
+          and is_film_of(undisturbed, core, held)
+          and held_stay == frames_in_scene(core, address, held, horizon + 1) {
+        is_change_delay(delay, core, address, back, button, same)
+          and is_tap_delay(tap_delay, core, address, tapped, button, same)
       }
     }
 
-    if delay is none and fork.picture() != undisturbed.chunk(same, screen_size) { delay = same }
-    if delay is not none and tap_delay is not none { break }
+    if changed_stay == same + 1 and fork.scene(address) == scene { changed_stay += 1 }
+
+    // If the recording changes the button here too, it's the fork that keeps it as it was.
+    (kept_stay, tapped_stay) = if tapped == held {
+      (changed_stay, held_stay)
+    } else {
+      (held_stay, changed_stay)
+    }
+
+    if delay is none
+        and same < kept_stay
+        and fork.picture() != undisturbed.chunk(same, screen_size) {
+      delay = same
+    }
+
+    is_tapping = tap_delay is none and same + 1 < tapped_stay
+    if not is_tapping and (delay is not none or same + 1 >= kept_stay) { break }
     fork.advance(changed)
-    if tap_delay is none {
+    if is_tapping {
       tapper.advance(back)
       kept = if tapped == held { undisturbed.chunk(same + 1, screen_size) } else { fork.picture() }
       prove every core: Core {

@@ -1,9 +1,12 @@
 import ./games
 import ./runahead { assemble }
-import ./samples { after_holding, flash_game, random_game, random_recording }
+import ./samples {
+  after_holding, busy_recording, flash_game, mode_address, pause_game, random_game,
+  random_recording, scene_game,
+}
 
 fn idle_report(machine: Machine, frames: Size, sampling: Sampling = Sampling {}) -> LagReport {
-  LagReport { probes: probe_recording(machine, List.filled(frames, Buttons {}), sampling) }
+  LagReport { probes: probe_recording(machine, none, List.filled(frames, Buttons {}), sampling) }
 }
 
 fn measured(delay: u8, horizon: Size) -> Size? {
@@ -82,7 +85,7 @@ const slow_to_let_go = """
 test "a press isn't taken for a release, nor the reverse, where the recording makes it too" {
   recording = List.filled(20, Buttons.of([:a])) + [Buttons {}]
   machine = Machine.new(assemble(slow_to_let_go))
-  probes = probe_recording(machine, recording, Sampling { interval: 10 })
+  probes = probe_recording(machine, none, recording, Sampling { interval: 10 })
   expect probes.filter(probe => probe.button == :a) == [
     Probe { frame: 0, button: :a, is_release: false, delay: 1 },
     Probe { frame: 1, button: :a, is_release: true, delay: 5, is_tap: true },
@@ -95,7 +98,7 @@ test "a press isn't taken for a release, nor the reverse, where the recording ma
 
 test "a moment's taps follow its other probes, and start from the frame before" {
   held = each(Buttons {}, Buttons.of([:a]))
-  probes = probe_moment(flash_game(is_late: false), held, default_horizon)
+  probes = probe_moment(flash_game(is_late: false), none, held, default_horizon)
   expect probes.size == 16
   expect probes[1] == Probe { frame: 0, button: :right, is_release: false, delay: 3 }
   expect probes[4] == Probe { frame: 0, button: :a, is_release: false, delay: none }
@@ -105,7 +108,8 @@ test "a moment's taps follow its other probes, and start from the frame before" 
 
 test "the tap of a button that's down lets it go, and presses it again" {
   held = Buttons.of([:a])
-  probes = probe_moment(after_holding(flash_game(is_late: false), held, 1), held, default_horizon)
+  probes =
+    probe_moment(after_holding(flash_game(is_late: false), held, 1), none, held, default_horizon)
   expect probes[4] == Probe { frame: 1, button: :a, is_release: true, delay: 0 }
   expect probes[12] == Probe { frame: 2, button: :a, is_release: false, delay: none, is_tap: true }
 }
@@ -113,17 +117,87 @@ test "the tap of a button that's down lets it go, and presses it again" {
 test "a tap is compared over the whole horizon, and no further" {
   held = each(Buttons {}, Buttons.of([:right]))
   (horizon, delay): (Size, Size?) = each((0, none), (3, none), (4, 3))
-  expect probe_moment(flash_game(is_late: false), held, horizon)[9].delay == delay
+  expect probe_moment(flash_game(is_late: false), none, held, horizon)[9].delay == delay
 }
 
 test "an empty recording measures nothing" {
   expect idle_report(Machine.new(games.star_catcher(3)), 0).probes.is_empty()
 }
 
-// Runs two whole machines side by side.
-fn plain_delay(take first: Machine, held: Buttons, changed: Buttons, horizon: Size) -> Size? {
+// The delay of a button's probe and of its tap.
+fn delays_of(probes: [Probe], button: Button) -> (Size?, Size?) {
+  (probes[Int(button)].delay, probes[8 + Int(button)].delay)
+}
+
+test "a menu that's about to open isn't taken for a quick level" {
+  // The menu opens three frames after start, and would show a step in the frame after that.
+  (waited, delays): (Size, (Size?, Size?)) = each((0, (none, none)), (2, (none, none)), (3, (0, 0)))
+  machine = after_holding(after_holding(pause_game(), Buttons.of([:start]), 1), Buttons {}, waited)
+  probes = probe_moment(machine, mode_address, Buttons {}, default_horizon)
+  expect delays_of(probes, :right) == delays
+  expect probes.all(probe => probe.scene == u8(waited / 3))
+}
+
+// The game is two frames late, and is in another scene after just this one of its frames.
+fn delays_when_leaving_in(frame: u16) -> (Size?, Size?) {
+  game = assemble("""
+    top:
+      store r2, screen
+      set r2, r1
+      input r1
+      add r3, 1
+      set r4, 0
+      jne r3, {frame}, rest
+      set r4, 1
+    rest:
+      store r4, 0x100
+      wait
+      jump top
+    """)
+
+  delays_of(probe_moment(Machine.new(game), mode_address, Buttons {}, default_horizon), :a)
+}
+
+// The frame that leaves is the last one compared, even if the game comes straight back.
+test delays_when_leaving_in {
+  1 => (none, none)
+  2 => (none, none)
+  3 => (2, none)
+  4 => (2, 2)
+}
+
+// A is its mode at once, and is shown two frames later.
+const mode_first = """
+  store r2, screen
+  set r2, r1
+  input r1
+  band r1, button_a
+  store r1, 0x100
+  wait
+  jump 0
+  """
+
+test "a change may leave the scene, but a tap may not, even if the recording makes it too" {
+  held = each(Buttons {}, Buttons.of([:a]))
+  machine = Machine.new(assemble(mode_first))
+  expect delays_of(probe_moment(machine, mode_address, held, default_horizon), :a) == (2, none)
+  expect delays_of(probe_moment(machine, none, held, default_horizon), :a) == (2, 2)
+}
+
+fn plain_scene(machine: Machine, address: u16?) -> u8 { machine.memory()[address else return 0] }
+
+// Runs two whole machines side by side, while the one that keeps its buttons is in the scene.
+fn plain_delay(
+  take first: Machine,
+  address: u16?,
+  scene: u8,
+  held: Buttons,
+  changed: Buttons,
+  horizon: Size,
+) -> Size? {
   var second = copy first
   for delay in 0..horizon {
+    if plain_scene(first, address) != scene { break }
     first.advance(held)
     second.advance(changed)
     if first.frame().picture != second.frame().picture { return delay }
@@ -136,28 +210,28 @@ test "a long recording is probed at each moment, in order, just as each would be
   (frames, interval) = each((6, 1), (7, 1), (25, 2), (40, 3), (5, Int.max_value()))
   recording = random_recording(3, frames)
   var machine = after_holding(random_game(3), Buttons {}, 1), expected = List<Probe>()
-  probes = probe_recording(machine, recording, Sampling { interval, horizon: 4 })
+  probes = probe_recording(machine, none, recording, Sampling { interval, horizon: 4 })
   for number, held in recording {
-    if number % interval == 0 { expected.append(probe_moment(machine, held, 4)) }
+    if number % interval == 0 { expected.append(probe_moment(machine, none, held, 4)) }
     machine.advance(held)
   }
 
   expect probes == expected
 }
 
-test "probes agree with ordinary play on whole copies" (seed: u32, before: Buttons) {
-  recording = random_recording(seed, 15)
-  var machine = after_holding(random_game(seed), before, 2), expected = List<Probe>()
+fn expect_plain_probes(start: Machine, address: u16?, before: Buttons, recording: [Buttons]) {
+  var machine = after_holding(start, before, 2), expected = List<Probe>()
   var previous = before
-  probes = probe_recording(machine, recording, Sampling { interval: 7, horizon: 6 })
+  probes = probe_recording(machine, address, recording, Sampling { interval: 7, horizon: 6 })
   for number, held in recording {
     if number is 0 | 7 | 14 {
+      scene = plain_scene(machine, address)
       for button in Button.all {
         // In one future the button stays as it was, and in the other it changes.
         is_release = previous.has(button)
         steady = if held.has(button) == is_release { held } else { held.toggled(button) }
-        delay = plain_delay(machine, steady, steady.toggled(button), 6)
-        expected.push(Probe { frame: 2 + number, button, is_release, delay })
+        delay = plain_delay(machine, address, scene, steady, steady.toggled(button), 6)
+        expected.push(Probe { frame: 2 + number, button, is_release, delay, scene })
       }
 
       for button in Button.all {
@@ -169,8 +243,15 @@ test "probes agree with ordinary play on whole copies" (seed: u32, before: Butto
           held.has(other)
         }))
 
-        delay = plain_delay(after_holding(machine, tapped, 1), tapped, tapped.toggled(button), 6)
-        expected.push(Probe { frame: 3 + number, button, is_release, delay, is_tap: true })
+        delay = plain_delay(
+          after_holding(machine, tapped, 1),
+          address,
+          scene,
+          tapped,
+          tapped.toggled(button),
+          6,
+        )
+        expected.push(Probe { frame: 3 + number, button, is_release, delay, is_tap: true, scene })
       }
     }
 
@@ -179,4 +260,12 @@ test "probes agree with ordinary play on whole copies" (seed: u32, before: Butto
   }
 
   expect probes == expected
+}
+
+test "probes agree with ordinary play on whole copies" (seed: u32, before: Buttons) {
+  expect_plain_probes(random_game(seed), none, before, random_recording(seed, 15))
+}
+
+test "they agree in a game with scenes too" (seed: u32, before: Buttons) {
+  expect_plain_probes(scene_game(seed), mode_address, before, busy_recording(seed, 15))
 }

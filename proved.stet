@@ -1,7 +1,7 @@
 // Rules about several calls. This file is only here for its claims, and users can't import it.
 import ./console/core { after_frames }
 import ./console/machine { core_of }
-import ./lag { is_delay, is_tap_delay, picture_after }
+import ./lag { frames_in_scene, is_change_delay, is_tap_delay, picture_after, tap_buttons }
 import ./runahead { Button, Buttons, Machine, Sampling, Session }
 
 // Whatever a session has guessed so far, its next frame has the state, sound and save of ordinary
@@ -33,7 +33,7 @@ pub fn shows_the_future(take session: Session, buttons: Buttons) -> Bool {
 }
 
 // Where a session has just measured, no button changes any of the pictures that its lead skips, as
-// far as the horizon.
+// far as the horizon and the end of the scene.
 pub fn skips_no_reaction(
   take session: Session,
   held: Buttons,
@@ -44,9 +44,17 @@ pub fn skips_no_reaction(
 
   spec at = session.report.probes.size + Int(button)
   session.measure_now(held, horizon)
-  changed = held.toggled(button)
-  prove is_delay(session.report.probes[at].delay, core_of(session.machine), held, changed, horizon)
-  look_alike(session.machine, held, changed, min(session.lead, horizon))
+  changed = tap_buttons(session.machine.last_buttons, held, button)
+  kept = changed.toggled(button)
+  prove is_change_delay(
+    session.report.probes[at].delay,
+    core_of(session.machine),
+    session.scene_address,
+    kept,
+    button,
+    horizon,
+  )
+  look_alike(session, session.machine, kept, changed, min(session.lead, horizon))
 }
 
 // The same goes for the opposite change: pressing a button that was up and letting it go in the
@@ -63,16 +71,35 @@ pub fn skips_no_reaction_to_a_tap(
   session.measure_now(held, horizon)
   var ordinary = copy session.machine, tapped = held
   if held.has(button) == ordinary.last_buttons.has(button) { tapped = held.toggled(button) }
-  prove is_tap_delay(session.report.probes[at].delay, core_of(ordinary), tapped, button, horizon)
+  prove is_tap_delay(
+    session.report.probes[at].delay,
+    core_of(ordinary),
+    session.scene_address,
+    tapped,
+    button,
+    horizon,
+  )
   ordinary.advance(tapped)
-  look_alike(ordinary, tapped, tapped.toggled(button), min(session.lead, horizon))
+  look_alike(session, ordinary, tapped, tapped.toggled(button), min(session.lead, horizon))
 }
 
-// Whether ordinary play shows the same pictures with either set of buttons, for so many frames.
-fn look_alike(machine: Machine, held: Buttons, changed: Buttons, frames: Size) -> Bool {
+// Whether ordinary play shows the same pictures with either set of buttons, for so many frames or
+// until `held` has taken the game out of the session's scene.
+fn look_alike(
+  session: Session,
+  machine: Machine,
+  held: Buttons,
+  changed: Buttons,
+  frames: Size,
+) -> Bool {
   spec core = core_of(machine)
+  spec compared = if core.scene(session.scene_address) == session.scene {
+    frames_in_scene(core, session.scene_address, held, frames)
+  } else {
+    0
+  }
 
-  claim result == every done in 0..frames {
+  claim result == every done in 0..compared {
     picture_after(core, changed, done) == picture_after(core, held, done)
   }
 
@@ -80,10 +107,11 @@ fn look_alike(machine: Machine, held: Buttons, changed: Buttons, frames: Size) -
   for done in 0..frames {
     invariant identical(core_of(steady), after_frames(core, held, done))
       and identical(core_of(disturbed), after_frames(core, changed, done))
-    invariant every same in 0..done {
+    invariant done <= compared and every same in 0..done {
       picture_after(core, changed, same) == picture_after(core, held, same)
     }
 
+    if scene_on(steady, session.scene_address) != session.scene { break }
     steady.advance(held)
     disturbed.advance(changed)
 
@@ -94,6 +122,11 @@ fn look_alike(machine: Machine, held: Buttons, changed: Buttons, frames: Size) -
   }
 
   true
+}
+
+// The scene, as a caller would read it from ordinary play.
+fn scene_on(machine: Machine, scene_address: u16?) -> u8 {
+  if scene_address is some(address) { machine.memory()[address] } else { 0 }
 }
 
 // Whichever way a button can change, each sample moment tries that exactly once.

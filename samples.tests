@@ -94,6 +94,45 @@ pub fn pause_game(is_menu_late: Bool = false) -> Machine {
     """))
 }
 
+// A game with four scenes, each with a delay and a way out of its own. Time and the buttons both
+// move it between them, so its futures leave a scene at different frames, and may come back. It
+// draws, plays and saves a sum of all the buttons that it has acted on.
+pub fn scene_game(seed: u32) -> Machine {
+  var rng = random.new(seed)
+  var source = "set r5, r4\nset r4, r3\nset r3, r2\nset r2, r1\ninput r1\nadd r7, 1\n"
+  for scene in 0..4 {
+    source.add("""
+      jne r6, {scene}, after_{scene}
+        set r0, r{1 + rng.below(5)}
+        add r8, r0
+        jge r7, {1 + rng.below(12)}, leave_{scene}
+        set r0, r{1 + rng.below(5)}
+        band r0, {Button.all[rng.below(8)].mask}
+        jeq r0, 0, draw
+      leave_{scene}:
+        set r6, {rng.below(4)}
+        set r7, 0
+        jump draw
+      after_{scene}:
+
+      """)
+  }
+
+  source.add(
+    "draw: store r6, 0x100\nstore r8, screen\nstore r8, save_page\ntone r8, 440\nsave\njump 0"
+  )
+  Machine.new(assemble(source))
+}
+
+// A player who takes up any new set of buttons in about one frame of three.
+pub fn busy_recording(seed: u32, frames: Size) -> List<Buttons> {
+  var rng = random.new(seed), held = Buttons {}
+  List.filled_by(frames, _ => {
+    if rng.below(3) == 0 { held = Buttons { bits: u8(rng.below(256)) } }
+    held
+  })
+}
+
 // A player who presses or releases a button in about one frame of four.
 pub fn random_recording(seed: u32, frames: Size) -> List<Buttons> {
   var rng = random.new(seed), held = Buttons {}, recording = List<Buttons>()

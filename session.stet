@@ -94,23 +94,33 @@ pub fn Session.measure(edit self, recording: [Buttons], sampling: Sampling = Sam
   claim never panics except [count_is_full]
   claim terminates
   claim identical(@machine, old @machine) and (old @report.probes).is_prefix_of(@report.probes)
-  claim are_probes_of(@report.probes[old @report.probes.size..], @machine, recording, sampling)
+  claim are_probes_of(
+    @report.probes[old @report.probes.size..],
+    @machine,
+    @scene_address,
+    recording,
+    sampling,
+  )
 
-  @add_probes(lag.probe_recording(@machine, recording, sampling))
+  @add_probes(lag.probe_recording(@machine, @scene_address, recording, sampling))
 }
 
 // Like `measure`, for just the present moment. It suits a new scene, which may react sooner. It
 // can overstate the delay of a game that doesn't read its buttons in every frame.
 pub fn Session.measure_now(edit self, held: Buttons, horizon: Size = lag.default_horizon) {
   claim identical(@machine, old @machine) and (old @report.probes).is_prefix_of(@report.probes)
-  claim are_probes_of(@report.probes[old @report.probes.size..], @machine, [held], Sampling {
-    horizon,
-  })
+  claim are_probes_of(
+    @report.probes[old @report.probes.size..],
+    @machine,
+    @scene_address,
+    [held],
+    Sampling { horizon },
+  )
 
   claim never panics except [count_is_full]
   claim terminates
 
-  @add_probes(lag.probe_moment(@machine, held, horizon))
+  @add_probes(lag.probe_moment(@machine, @scene_address, held, horizon))
 }
 
 fn Session.add_probes(edit self, take probes: List<Probe>) {

@@ -37,6 +37,8 @@ pub fn Fork.of(machine: Machine) -> Fork { Fork { core: machine.core, engine: ma
 
 pub fn Fork.picture(self) -> [u8] { @core.picture() }
 
+pub fn Fork.scene(self, address: u16?) -> u8 { @core.scene(address) }
+
 pub fn Fork.advance(edit self, buttons: Buttons) {
   claim @tracks_all_of(old self)
   claim identical(@core, after_frame(old @core, buttons))
