@@ -4,7 +4,7 @@ import ./console/buttons { Buttons }
 import ./console/counts { count_is_full, count_on }
 import ./console/fork { Fork }
 import ./console/core { Core, right_guess }
-import ./console/journal { Journal, oldest_is_next }
+import ./console/journal { Journal, first_is_next }
 import ./console/machine { Frame, Machine, catch_up, core_of, scene_of }
 import ./lag { LagReport, Probe, Sampling, are_probes_of, is_shortest_delay }
 
@@ -178,10 +178,10 @@ pub fn Session.advance(edit self, buttons: Buttons) {
   // If the last guess was right, the fork has already played this frame, and needs just one more.
   guess = Guess { buttons, frames: @lead }
   if @guess == guess {
-    proof oldest_is_next(@journal, core_of(@machine), buttons, @lead)
+    proof first_is_next(@journal, core_of(@machine), buttons, @lead)
     proof right_guess(core_of(@machine), buttons, @lead - 1)
 
-    catch_up(edit @machine, @journal, buttons)
+    catch_up(edit @machine, @journal, @lead, buttons)
     @scene = scene_of(@machine, @scene_address)
     @ahead.note_frame(@machine)
     @ahead.advance_noting(buttons, edit @journal)

@@ -43,15 +43,16 @@ spec fn Journal.has_result(self, number: Int, core: Core, ending: Ending) -> Boo
 }
 
 // The same, for the frame that the plain interpreter would play from `start` with these buttons.
-pub spec fn Journal.has_frame(self, number: Int, start: Core, buttons: Buttons) -> Bool {
-  @has_result(number, after_frame(start, buttons), ending_of(start, buttons))
+// The newest entry's age is 1.
+pub spec fn Journal.has_frame(self, age: Int, start: Core, buttons: Buttons) -> Bool {
+  @has_result(@entries.size - age, after_frame(start, buttons), ending_of(start, buttons))
 }
 
 // Whether its newest entries are of the first frames that `start` would play with these buttons.
 pub spec fn Journal.ends_with(self, start: Core, buttons: Buttons, frames: Int) -> Bool {
   opaque
   every done in 0..frames {
-    @has_frame(@entries.size - frames + done, after_frames(start, buttons, done), buttons)
+    @has_frame(frames - done, after_frames(start, buttons, done), buttons)
   }
 }
 
@@ -59,15 +60,15 @@ pub spec fn Journal.is_sized_for(self, frames: Size) -> Bool {
   @entries.size == frames or @entries.is_empty()
 }
 
-// A full journal starts with the next frame, and the rest of it follows on from there.
-pub proof fn oldest_is_next(journal: Journal, start: Core, buttons: Buttons, frames: Size) {
-  require frames > 0, journal.is_sized_for(frames), journal.ends_with(start, buttons, frames)
-  claim journal.has_frame(0, start, buttons)
+// The first of those entries is the next frame, and the rest follow on from there.
+pub proof fn first_is_next(journal: Journal, start: Core, buttons: Buttons, frames: Size) {
+  require frames > 0, journal.ends_with(start, buttons, frames)
+  claim journal.has_frame(frames, start, buttons)
   claim journal.ends_with(after_frame(start, buttons), buttons, frames - 1)
 
   prove every done in 0..frames - 1 {
     journal.has_frame(
-      journal.entries.size - (frames - 1) + done,
+      frames - 1 - done,
       after_frames(after_frame(start, buttons), buttons, done),
       buttons,
     )
@@ -119,9 +120,11 @@ pub fn Journal.record(edit self, core: Core, ending: Ending) {
   @oldest = if @oldest + 1 == @entries.size { 0 } else { @oldest + 1 }
 }
 
-// Does to `core` what the oldest frame did, given that it's where that frame began. Returns none,
-// and does nothing, if that frame didn't fit.
-pub fn Journal.replay_oldest(self, edit core: Core) -> Ending? {
+// Does to `core` what the frame of that age did, given that it's where that frame began. Returns
+// none, and does nothing, if that frame wasn't kept.
+pub fn Journal.replay(self, age: Size, edit core: Core) -> Ending? {
+  proved require age > 0
+
   claim if result is none {
     identical(core, old core)
   } else {
@@ -129,13 +132,15 @@ pub fn Journal.replay_oldest(self, edit core: Core) -> Ending? {
   }
 
   claim every buttons: Buttons {
-    if result is some(ending) and @has_frame(0, old core, buttons) {
+    if result is some(ending) and @has_frame(age, old core, buttons) {
       identical(core, after_frame(old core, buttons)) and ending == ending_of(old core, buttons)
     }
   }
 
-  some(some(entry)) = @entries.get(@oldest) else return none
+  if age > @entries.size { return none }
+  slot = if age <= @oldest { @oldest - age } else { @oldest - age + @entries.size }
+  entry = try @entries[slot]
   share = @pages_per_frame * page_size
-  core.restore(entry.processor, entry.written, @pages.chunk(@oldest, share))
+  core.restore(entry.processor, entry.written, @pages.chunk(slot, share))
   entry.ending
 }

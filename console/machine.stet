@@ -83,15 +83,15 @@ pub fn Machine.advance(edit self, buttons: Buttons) {
   @finish_frame(buttons, @core.run_frame_on(edit @engine, buttons))
 }
 
-// Does what `advance` does, by replaying the journal's oldest frame if it was kept. It isn't a
+// Does what `advance` does, by replaying the journal's frame of that age if it was kept. It isn't a
 // method, since the package's callers could call that.
-pub fn catch_up(edit machine: Machine, journal: Journal, buttons: Buttons) {
-  proved require journal.has_frame(0, machine.core, buttons)
+pub fn catch_up(edit machine: Machine, journal: Journal, age: Size, buttons: Buttons) {
+  proved require age > 0 and journal.has_frame(age, machine.core, buttons)
 
   claim machine.core.is_near(old machine.core, machine.core.memory.written)
   claim machine.has_played(old machine, buttons)
 
-  ending = journal.replay_oldest(edit machine.core)
+  ending = journal.replay(age, edit machine.core)
     else machine.core.run_frame_on(edit machine.engine, buttons)
   machine.finish_frame(buttons, ending)
 }
