@@ -1,6 +1,6 @@
 // Sessions that are told where their game keeps its mode.
-import ./runahead { Buttons, Machine, Session, assemble }
-import ./samples { mode_address, pause_game }
+import ./runahead { Buttons, Machine, Sampling, Session, assemble }
+import ./samples { after_holding, mode_address, pause_game }
 
 // It opens the pause game's menu, takes a step there, and closes it.
 fn pause_play() -> List<Buttons> {
@@ -30,4 +30,85 @@ test "any byte can be the scene, from before the first frame" {
   expect session.scene == 255
   session.advance(Buttons {})
   expect session.scene == 7
+}
+
+// Nothing is held, except for start in the 57th frame.
+fn pause_recording() -> List<Buttons> {
+  List.filled_by(120, number => if number == 56 { Buttons.of([:start]) } else { Buttons {} })
+}
+
+fn measured(
+  take game: Machine,
+  scene_address: u16? = mode_address,
+  max_lead: Size? = none,
+) -> Session {
+  var session = Session.new(game, max_lead, scene_address)
+  session.measure(pause_recording())
+  session
+}
+
+// Each scene that has probes, with how many it has and its lead.
+fn findings(session: Session) -> List<(u8, Size, Size)> {
+  session.measured_scenes()
+    .map(scene => (scene, session.report_of(scene).probes.size, session.lead_of(scene)))
+}
+
+test "the level and the menu each have their own report and lead" {
+  session = measured(pause_game())
+  expect findings(session) == [(0, 48, 3), (1, 32, 0)]
+  expect "{session.report_of(0)}".contains("right   3 frames late in 4 of 6 probes\n")
+  expect session.report_of(0).probes[32..].all(probe => probe.delay is none)
+  expect "{session.report_of(1)}".contains("right   0 frames late in 4 of 4 probes\n")
+  expect session.report_of(2).probes.is_empty() and session.lead_of(2) == 0
+  expect session.report == session.report_of(0) and session.lead == 3
+}
+
+test "the session's report and lead follow the scene, and one that it comes back to has all it had" {
+  start = measured(pause_game())
+  var session = copy start, leads = List<Size>()
+  for buttons in pause_play() {
+    session.advance(buttons)
+    leads.push(session.lead)
+    expect session.report == start.report_of(session.scene)
+    for scene in u8(0)..=2 { expect session.report_of(scene) == start.report_of(scene) }
+  }
+
+  expect leads == [3, 3, 3, 3, 0, 0, 0, 0, 3, 3]
+}
+
+test "a scene has no probes until it's measured, and measuring it leaves the others alone" {
+  var session = Session.new(pause_game(), scene_address: mode_address)
+  session.measure(List.filled(120, Buttons {}))
+  for buttons in pause_play()[..7] { session.advance(buttons) }
+  expect findings(session) == [(0, 80, 3)]
+  expect session.report.probes.is_empty() and session.lead == 0
+
+  session.measure_now(Buttons {})
+  expect findings(session) == [(0, 80, 3), (1, 16, 0)]
+}
+
+test "the limit applies to every scene" {
+  expect findings(measured(pause_game(), max_lead: 2)) == [(0, 48, 2), (1, 32, 0)]
+  expect findings(measured(pause_game(is_menu_late: true))) == [(0, 48, 3), (1, 32, 1)]
+  expect findings(measured(pause_game(is_menu_late: true), max_lead: 0)) == [(0, 48, 0), (1, 32, 0)]
+}
+
+test "a scene that lasts one frame has one picture compared, and no tap" {
+  session = measured(pause_game(), 0xf800)
+  expect findings(session) == [(0, 16, 0), (29, 16, 0), (58, 16, 0), (87, 16, 0), (116, 16, 0)]
+  expect session.report_of(58).shortest_delay() is none
+  expect "{session.report_of(87)}".contains("right   0 frames late in 1 of 2 probes\n")
+  expect session.report_of(87).probes.all(probe => not probe.is_tap or probe.delay is none)
+}
+
+test "without an address, the menu takes away the level's lead" {
+  session = measured(pause_game(), none)
+  expect findings(session) == [(0, 80, 0)]
+  expect "{session.report}".contains("right   0 to 3 frames late in 10 of 10 probes\n")
+}
+
+test "all 256 scenes are listed in rising order, whichever was measured first" {
+  var session = Session.new(after_holding(pause_game(), Buttons {}, 200), scene_address: 0xf800)
+  session.measure(List.filled(512, Buttons {}), Sampling { interval: 1 })
+  expect findings(session) == List.filled_by(256, scene => (u8(scene), Size(32), Size(0)))
 }

@@ -7,6 +7,7 @@ import ./console/core { Core, right_guess }
 import ./console/journal { Journal, first_is_next }
 import ./console/machine { Frame, Machine, catch_up, core_of, scene_of }
 import ./lag { LagReport, Probe, Sampling, are_probes_of, is_shortest_delay }
+import ./leads { Leads, scene_count }
 
 pub type Session {
   // The true machine, which is played just as it would be without a session.
@@ -14,38 +15,32 @@ pub type Session {
 
   // The true machine's byte at `scene_address`, or 0 if there's no address.
   pub readonly scene: u8,
-  pub readonly report: LagReport = LagReport {},
 
-  // How many frames the picture is ahead of the true machine.
+  // The present scene's report and lead.
+  pub readonly report: LagReport = LagReport {},
   pub readonly lead: Size = 0,
   pub readonly cost: Cost = Cost {},
-  max_lead: Size?,
   pub readonly scene_address: u16?,
 
-  // The report's, which is kept so that adding to a long report doesn't go through all of it.
-  shortest_delay: Size? = none,
+  // By scene. The present scene's report is moved out to `report`, so its place here is unused.
+  other_reports: [LagReport; scene_count] = [LagReport {}; scene_count],
+  leads: Leads,
   ahead: Fork,
   guess: Guess? = none,
 
-  // The frames between the true machine and the fork, if the guess is for the present lead.
+  // The frames between the true machine and the fork, unless measuring has changed a lead since.
   journal: Journal = Journal.new(0),
 }
-  // The lead never skips part of a reaction that was measured, and there's none without a reaction.
-  claim every probe in @report.probes {
-    if probe.delay is some(delay) { @lead <= delay }
+  claim @scene == scene_of(@machine, @scene_address) and @lead == @lead_of(@scene)
+  claim every scene: u8 {
+    is_lead_for(@lead_of(scene), @report_of(scene).probes, @leads.limit)
   }
-  claim if @report.probes.all(probe => probe.delay is none) { @lead == 0 }
-  claim if @max_lead is some(limit) { @lead <= limit }
-
-  // It's as long as those rules allow, so it's either the limit or the shortest delay.
-  claim if @report.probes.any(probe => probe.delay is not none) {
-    @max_lead == @lead or @report.probes.any(probe => probe.delay == @lead)
+  claim every scene: u8 {
+    is_shortest_delay(@leads.shortest_delays[scene], @report_of(scene).probes)
   }
   claim every method {
-    @max_lead == old @max_lead and @scene_address == old @scene_address
+    @leads.limit == old @leads.limit and @scene_address == old @scene_address
   }
-  claim @scene == scene_of(@machine, @scene_address)
-  claim is_shortest_delay(@shortest_delay, @report.probes)
 
   // There's only a guess if there was a lead.
   claim if @guess is some(guess) { guess.frames > 0 }
@@ -54,11 +49,25 @@ pub type Session {
   claim @ahead.tracks(@machine)
 
   // The fork is where the guess says, and the journal has the frames that lead there.
-  claim @journal.is_sized_for(@lead)
+  claim @journal.is_sized_for(@leads.longest())
   claim if @guess is some(guess) {
     @ahead.is_ahead_of(@machine, guess.buttons, guess.frames)
       and @journal.ends_with(core_of(@machine), guess.buttons, guess.frames)
   }
+
+// A lead never skips part of a reaction that was measured, and there's none without a reaction.
+// It's as long as those rules and the limit allow, so it's either the limit or the shortest delay.
+spec fn is_lead_for(lead: Size, probes: [Probe], max_lead: Size?) -> Bool {
+  (every probe in probes {
+    if probe.delay is some(delay) { lead <= delay }
+  })
+    and lead <= (max_lead else lead)
+    and if probes.all(probe => probe.delay is none) {
+      lead == 0
+    } else {
+      max_lead == lead or probes.any(probe => probe.delay == lead)
+    }
+}
 
 // Where the fork is: at the true machine's state after `frames` more frames of these buttons.
 data Guess { buttons: Buttons, frames: Size }
@@ -72,7 +81,7 @@ pub data Cost {
   pages_copied: Int = 0,
 }
 
-// The lead is 0 until a reaction has been measured. A change of buttons costs a frame for each
+// A scene's lead is 0 until it has a measured reaction. A change of buttons costs a frame for each
 // frame of lead, and makes the picture skip as far, so a caller may want to limit it.
 // `scene_address` is where the game keeps its mode.
 pub fn Session.new(
@@ -81,41 +90,69 @@ pub fn Session.new(
   scene_address: u16? = none,
 ) -> Session {
   claim identical(result.machine, old machine)
-  claim result.max_lead == max_lead and result.scene_address == scene_address
-  claim result.report.probes.is_empty()
+  claim result.leads.limit == max_lead and result.scene_address == scene_address
+  claim every scene: u8 { result.report_of(scene).probes.is_empty() }
 
   scene = scene_of(machine, scene_address)
-  Session { ahead: Fork.of(machine), machine, scene, max_lead, scene_address }
+  Session {
+    ahead: Fork.of(machine),
+    machine,
+    scene,
+    scene_address,
+    leads: Leads { limit: max_lead },
+  }
 }
 
-// Measures the lag in a recording of what a player might do from here, and sets the lead by all
-// that has been measured so far. The game itself stays where it is.
+// The scenes that have probes, in rising order.
+pub fn Session.measured_scenes(self) -> List<u8> {
+  claim every scene: u8 { result.has(scene) == not @report_of(scene).probes.is_empty() }
+  claim every at in 1..result.size { result[at - 1] < result[at] }
+
+  List
+    .filled_by(scene_count, scene => u8(scene))
+    .filter(scene => not @report_of(scene).probes.is_empty())
+}
+
+pub fn Session.report_of(self, scene: u8) -> read LagReport {
+  if scene == @scene { @report } else { @other_reports[scene] }
+}
+
+pub fn Session.lead_of(self, scene: u8) -> Size { @leads.get(scene) }
+
+// Whether each scene's report is what it was, followed by those of these probes that are its own.
+pub spec fn Session.has_added(self, earlier: Session, probes: [Probe]) -> Bool {
+  every scene: u8 {
+    @report_of(scene).probes
+      == earlier.report_of(scene).probes + probes.filter(probe => probe.scene == scene)
+  }
+}
+
+// Measures the lag in a recording of what a player might do from here, and sets each scene's lead
+// by all that has been measured in it so far. The game itself stays where it is.
 pub fn Session.measure(edit self, recording: [Buttons], sampling: Sampling = Sampling {}) {
+  spec probes = lag.probe_recording(old @machine, old @scene_address, recording, sampling)
+
   claim never panics except [count_is_full]
   claim terminates
-  claim identical(@machine, old @machine) and (old @report.probes).is_prefix_of(@report.probes)
-  claim are_probes_of(
-    @report.probes[old @report.probes.size..],
-    @machine,
-    @scene_address,
-    recording,
-    sampling,
-  )
+  claim identical(@machine, old @machine) and @has_added(old self, probes)
+  claim are_probes_of(probes, @machine, @scene_address, recording, sampling)
 
   @add_probes(lag.probe_recording(@machine, @scene_address, recording, sampling))
 }
 
-// Like `measure`, for just the present moment. It suits a new scene, which may react sooner. It
-// can overstate the delay of a game that doesn't read its buttons in every frame.
+// Like `measure`, for just the present moment. It suits a scene that has no probes yet. It can
+// overstate the delay of a game that doesn't read its buttons in every frame.
 pub fn Session.measure_now(edit self, held: Buttons, horizon: Size = lag.default_horizon) {
-  claim identical(@machine, old @machine) and (old @report.probes).is_prefix_of(@report.probes)
-  claim are_probes_of(
-    @report.probes[old @report.probes.size..],
-    @machine,
-    @scene_address,
-    [held],
-    Sampling { horizon },
-  )
+  spec earlier = old @report.probes
+
+  claim identical(@machine, old @machine) and earlier.is_prefix_of(@report.probes)
+  claim are_probes_of(@report.probes[earlier.size..], @machine, @scene_address, [held], Sampling {
+    horizon,
+  })
+
+  claim every other: u8 {
+    other == @scene or @report_of(other) == (old self).report_of(other)
+  }
 
   claim never panics except [count_is_full]
   claim terminates
@@ -124,22 +161,32 @@ pub fn Session.measure_now(edit self, held: Buttons, horizon: Size = lag.default
 }
 
 fn Session.add_probes(edit self, take probes: List<Probe>) {
-  claim @report.probes == old @report.probes + old probes
+  claim identical(@machine, old @machine) and @has_added(old self, old probes)
 
-  if lag.shortest_delay(probes) is some(delay) {
-    @shortest_delay = min(delay, @shortest_delay else delay)
+  // Grouping copies the probes, which a game with one scene needn't pay for.
+  if probes.all(probe => probe.scene == @scene) {
+    @add_to_scene(@scene, probes)
+  } else {
+    for scene, group in take probes.group_by(probe => probe.scene) { @add_to_scene(scene, group) }
   }
-
-  // Taking over the first list, which is usually the long one, saves holding it twice.
-  if @report.probes.is_empty() { @report.probes = probes } else { @report.probes.append(probes) }
-  lead = choose_lead(@shortest_delay, @max_lead)
-  if lead != @lead { (@lead, @journal) = (lead, Journal.new(lead)) }
 }
 
-// Any longer lead would skip the start of the quickest reaction.
-fn choose_lead(shortest_delay: Size?, max_lead: Size?) -> Size {
-  shortest = shortest_delay else return 0
-  min(shortest, max_lead else shortest)
+fn Session.add_to_scene(edit self, scene: u8, take probes: List<Probe>) {
+  claim identical(@machine, old @machine)
+  claim @report_of(scene).probes == (old self).report_of(scene).probes + old probes
+  claim every other: u8 {
+    other == scene or @report_of(other) == (old self).report_of(other)
+  }
+
+  earlier_lead = @leads.get(scene)
+  if lag.shortest_delay(probes) is some(delay) { @leads.note(scene, delay) }
+
+  // Taking over the first list, which is usually the long one, saves holding it twice.
+  edit report = if scene == @scene { @report } else { @other_reports[scene] }
+  if report.probes.is_empty() { report.probes = probes } else { report.probes.append(probes) }
+  if @leads.get(scene) != earlier_lead {
+    (@lead, @journal) = (@leads.get(@scene), Journal.new(@leads.longest()))
+  }
 }
 
 // Plays one frame with these buttons held.
@@ -169,29 +216,41 @@ pub fn Session.advance(edit self, buttons: Buttons) {
   claim never panics except [count_is_full]
   claim terminates
 
-  claim @lead == old @lead and @report == old @report
+  claim every scene: u8 {
+    @lead_of(scene) == (old self).lead_of(scene)
+      and @report_of(scene) == (old self).report_of(scene)
+  }
+
   claim if @lead == 0 { @guess is none } else { @guess == Guess { buttons, frames: @lead } }
   claim never allocates
 
   @cost.displayed_frames = count_on(@cost.displayed_frames, 1)
 
-  // If the last guess was right, the fork has already played this frame, and needs just one more.
-  guess = Guess { buttons, frames: @lead }
-  if @guess == guess {
+  // If the last guess was right, the fork has already played this frame.
+  if @guess == (Guess { buttons, frames: @lead }) {
     proof first_is_next(@journal, core_of(@machine), buttons, @lead)
     proof right_guess(core_of(@machine), buttons, @lead - 1)
 
     catch_up(edit @machine, @journal, @lead, buttons)
-    @scene = scene_of(@machine, @scene_address)
-    @ahead.note_frame(@machine)
+  } else {
+    @machine.advance(buttons)
+  }
+
+  @ahead.note_frame(@machine)
+  scene = scene_of(@machine, @scene_address)
+  if scene != @scene {
+    swap(edit @report, edit @other_reports[@scene])
+    swap(edit @report, edit @other_reports[scene])
+    (@scene, @lead) = (scene, @leads.get(scene))
+  }
+
+  guess = Guess { buttons, frames: @lead }
+  if @guess == guess {
     @ahead.advance_noting(buttons, edit @journal)
     @cost.emulated_frames = count_on(@cost.emulated_frames, 2)
     return
   }
 
-  @machine.advance(buttons)
-  @scene = scene_of(@machine, @scene_address)
-  @ahead.note_frame(@machine)
   @cost.emulated_frames = count_on(@cost.emulated_frames, 1 + @lead)
   if @lead == 0 {
     @guess = none
@@ -202,7 +261,7 @@ pub fn Session.advance(edit self, buttons: Buttons) {
   @cost.resyncs = count_on(@cost.resyncs, 1)
   @guess = guess
   for done in 0..@lead {
-    invariant @ahead.tracks(@machine) and @journal.is_sized_for(@lead)
+    invariant @ahead.tracks(@machine) and @journal.is_sized_for(@leads.longest())
     invariant @ahead.is_ahead_of(@machine, buttons, done)
       and @journal.ends_with(core_of(@machine), buttons, done)
 
