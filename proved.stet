@@ -17,13 +17,14 @@ pub fn plays_as_usual(take session: Session, buttons: Buttons) -> Bool {
     and session.frame().save == ordinary.frame().save
 }
 
-// Its picture is the one that ordinary play would show after the lead, with the same buttons held.
+// Its picture is the one that ordinary play would show after `frames_ahead` frames, with the same
+// buttons held.
 pub fn shows_the_future(take session: Session, buttons: Buttons) -> Bool {
   claim result
 
   session.advance(buttons)
   var ordinary = copy session.machine
-  for done in 0..session.lead {
+  for done in 0..session.frames_ahead {
     invariant identical(core_of(ordinary), after_frames(core_of(session.machine), buttons, done))
 
     ordinary.advance(buttons)
@@ -148,8 +149,11 @@ pub fn tries_once(
   probes.count(probe => probe.button == button and probe.is_release == is_release) == 1
 }
 
-// Returns how many frames are emulated to display one whose buttons are the same as the last one's.
+// Returns how many frames are emulated to display one whose buttons are the same as the last one's,
+// in a game that's all one scene.
 pub fn cost_of_holding(take session: Session, buttons: Buttons) -> Int {
+  require session.scene_address is none
+
   claim result == if old session.lead == 0 { 1 } else { 2 }
 
   session.advance(buttons)

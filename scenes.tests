@@ -112,3 +112,69 @@ test "all 256 scenes are listed in rising order, whichever was measured first" {
   session.measure(List.filled(512, Buttons {}), Sampling { interval: 1 })
   expect findings(session) == List.filled_by(256, scene => (u8(scene), Size(32), Size(0)))
 }
+
+// What each frame of the play showed, and how many emulated frames it cost.
+data Seen {
+  ahead: List<Size> = [],
+  clock: List<u8> = [],
+  steps: List<u8> = [],
+  costs: List<Int> = [],
+}
+
+// Also checks each frame against ordinary play.
+fn play(edit session: Session, frames: [Buttons]) -> Seen {
+  var ordinary = copy session.machine, seen = Seen {}
+  for buttons in frames {
+    before = session.cost.emulated_frames
+    session.advance(buttons)
+    ordinary.advance(buttons)
+    frame = session.frame()
+    expect session.machine == ordinary
+    expect frame.sound == ordinary.frame().sound and frame.save == ordinary.frame().save
+    expect frame.picture == after_holding(ordinary, buttons, session.frames_ahead).frame().picture
+    seen.ahead.push(session.frames_ahead)
+    seen.clock.push(frame.picture[0])
+    seen.steps.push(frame.picture[1])
+    seen.costs.push(session.cost.emulated_frames - before)
+  }
+
+  seen
+}
+
+test "the picture waits for the true machine at the menu, and skips ahead back in the level" {
+  var session = measured(pause_game())
+  expect play(edit session, pause_play()) == Seen {
+    ahead: [3, 3, 2, 1, 0, 0, 0, 0, 3, 3],
+    clock: [4, 5, 5, 5, 5, 6, 7, 8, 12, 13],
+    steps: [0, 0, 0, 0, 0, 1, 1, 1, 1, 1],
+    costs: [4, 4, 3, 1, 1, 1, 1, 1, 4, 2],
+  }
+}
+
+test "it waits at a scene that hasn't been measured too" {
+  var session = Session.new(pause_game(), scene_address: mode_address)
+  session.measure(List.filled(120, Buttons {}))
+  seen = play(edit session, pause_play()[..7])
+  expect seen.ahead == [3, 3, 2, 1, 0, 0, 0] and seen.clock == [4, 5, 5, 5, 5, 6, 7]
+  expect seen.steps == [0, 0, 0, 0, 0, 1, 1]
+}
+
+test "it keeps to the limit on the way" {
+  var session = measured(pause_game(), max_lead: 2)
+  seen = play(edit session, pause_play())
+  expect seen.ahead == [2, 2, 2, 1, 0, 0, 0, 0, 2, 2]
+  expect seen.clock == [3, 4, 5, 5, 5, 6, 7, 8, 11, 12]
+}
+
+test "it runs into a menu that's a frame late by just that frame" {
+  var session = measured(pause_game(is_menu_late: true))
+  seen = play(edit session, pause_play())
+  expect seen.ahead == [3, 3, 3, 2, 1, 1, 1, 1, 1, 3]
+  expect seen.clock == [4, 5, 6, 6, 6, 7, 8, 9, 10, 13]
+  expect seen.costs == [4, 4, 4, 1, 1, 2, 2, 2, 2, 4]
+}
+
+test "with no lead anywhere, the picture is ordinary play's" {
+  var session = measured(pause_game(), each(u16(0xf800), none))
+  expect play(edit session, pause_play()).clock == [1, 2, 3, 4, 5, 6, 7, 8, 9, 10]
+}

@@ -8,6 +8,7 @@ import ./console/journal { Journal, first_is_next }
 import ./console/machine { Frame, Machine, catch_up, core_of, scene_of }
 import ./lag { LagReport, Probe, Sampling, are_probes_of, is_shortest_delay }
 import ./leads { Leads, scene_count }
+import ./route { Route, is_allowed }
 
 pub type Session {
   // The true machine, which is played just as it would be without a session.
@@ -19,6 +20,10 @@ pub type Session {
   // The present scene's report and lead.
   pub readonly report: LagReport = LagReport {},
   pub readonly lead: Size = 0,
+
+  // How far the latest picture is ahead of the true machine. It's less than the lead on the way
+  // into a quicker scene.
+  pub readonly frames_ahead: Size = 0,
   pub readonly cost: Cost = Cost {},
   pub readonly scene_address: u16?,
 
@@ -26,10 +31,14 @@ pub type Session {
   other_reports: [LagReport; scene_count] = [LagReport {}; scene_count],
   leads: Leads,
   ahead: Fork,
-  guess: Guess? = none,
 
-  // The frames between the true machine and the fork, unless measuring has changed a lead since.
+  // The buttons with which the fork can carry on. There are none if the picture isn't ahead, or if
+  // measuring has changed a lead since.
+  guess: Buttons? = none,
+
+  // The frames between the true machine and the fork, if there's a guess.
   journal: Journal = Journal.new(0),
+  route: Route,
 }
   claim @scene == scene_of(@machine, @scene_address) and @lead == @lead_of(@scene)
   claim every scene: u8 {
@@ -42,17 +51,22 @@ pub type Session {
     @leads.limit == old @leads.limit and @scene_address == old @scene_address
   }
 
-  // There's only a guess if there was a lead.
-  claim if @guess is some(guess) { guess.frames > 0 }
-
   // No write goes unnoticed, so a resync leaves no trace of a wrong guess.
   claim @ahead.tracks(@machine)
 
-  // The fork is where the guess says, and the journal has the frames that lead there.
-  claim @journal.is_sized_for(@leads.longest())
-  claim if @guess is some(guess) {
-    @ahead.is_ahead_of(@machine, guess.buttons, guess.frames)
-      and @journal.ends_with(core_of(@machine), guess.buttons, guess.frames)
+  // The fork is where the picture is said to be.
+  claim if @frames_ahead > 0 {
+    @ahead.is_ahead_of(@machine, @machine.last_buttons, @frames_ahead)
+  }
+
+  // A guess is within the limits, and the journal and the route have the frames that lead there.
+  claim @journal.is_sized_for(@leads.longest()) and @route.is_sized_for(@leads, @scene_address)
+  claim if @guess is some(buttons) {
+    @frames_ahead > 0
+      and buttons == @machine.last_buttons
+      and is_allowed(core_of(@machine), buttons, @frames_ahead, @leads, @scene_address)
+      and @journal.ends_with(core_of(@machine), buttons, @frames_ahead)
+      and @route.starts_with(core_of(@machine), buttons, @frames_ahead, @leads, @scene_address)
   }
 
 // A lead never skips part of a reaction that was measured, and there's none without a reaction.
@@ -68,9 +82,6 @@ spec fn is_lead_for(lead: Size, probes: [Probe], max_lead: Size?) -> Bool {
       max_lead == lead or probes.any(probe => probe.delay == lead)
     }
 }
-
-// Where the fork is: at the true machine's state after `frames` more frames of these buttons.
-data Guess { buttons: Buttons, frames: Size }
 
 // The work that play has taken so far. Measuring isn't counted. An emulated frame is one that
 // either machine has played, even if the true machine took its result from the fork.
@@ -94,13 +105,9 @@ pub fn Session.new(
   claim every scene: u8 { result.report_of(scene).probes.is_empty() }
 
   scene = scene_of(machine, scene_address)
-  Session {
-    ahead: Fork.of(machine),
-    machine,
-    scene,
-    scene_address,
-    leads: Leads { limit: max_lead },
-  }
+  leads = Leads { limit: max_lead }
+  route = Route.new(leads, scene_address)
+  Session { ahead: Fork.of(machine), machine, scene, scene_address, leads, route }
 }
 
 // The scenes that have probes, in rising order.
@@ -185,7 +192,8 @@ fn Session.add_to_scene(edit self, scene: u8, take probes: List<Probe>) {
   edit report = if scene == @scene { @report } else { @other_reports[scene] }
   if report.probes.is_empty() { report.probes = probes } else { report.probes.append(probes) }
   if @leads.get(scene) != earlier_lead {
-    (@lead, @journal) = (@leads.get(@scene), Journal.new(@leads.longest()))
+    (@lead, @guess) = (@leads.get(@scene), none)
+    (@journal, @route) = (Journal.new(@leads.longest()), Route.new(@leads, @scene_address))
   }
 }
 
@@ -194,19 +202,27 @@ pub fn Session.advance(edit self, buttons: Buttons) {
   claim @machine.has_played(old @machine, buttons)
   claim @cost.emulated_frames - old @cost.emulated_frames
     == Machine.advance.calls.size + catch_up.calls.size + Fork.advance_noting.calls.size
-  claim @cost.emulated_frames - old @cost.emulated_frames <= 1 + @lead
-  claim if @lead == 0 {
-    @cost.emulated_frames == old @cost.emulated_frames + 1
-  } else if @guess == old @guess {
-    @cost.emulated_frames == old @cost.emulated_frames + 2
+
+  // The picture is as far ahead as it may be. A right guess keeps all the frames that it has
+  // played.
+  claim is_allowed(core_of(@machine), buttons, @frames_ahead, @leads, @scene_address)
+  claim not is_allowed(core_of(@machine), buttons, @frames_ahead + 1, @leads, @scene_address)
+  claim @frames_ahead <= @lead and (@scene_address is not none or @frames_ahead == @lead)
+  claim if old @guess == buttons {
+    @frames_ahead >= old @frames_ahead - 1
+      and @cost.emulated_frames == old @cost.emulated_frames + 2 + @frames_ahead - old @frames_ahead
+  } else {
+    @cost.emulated_frames == old @cost.emulated_frames + 1 + @frames_ahead
   }
+
+  claim @cost.emulated_frames - old @cost.emulated_frames <= 1 + @frames_ahead
 
   // No frame is run without being counted, and the other counts are true too.
   claim Core.run_frame_on.calls.size <= @cost.emulated_frames - old @cost.emulated_frames
   claim Core.run_frame never called
   claim @cost.displayed_frames == old @cost.displayed_frames + 1
   claim @cost.resyncs - old @cost.resyncs == Fork.resync.calls.size
-  claim if @lead == 0 or @guess == old @guess {
+  claim if @lead == 0 or old @guess == buttons {
     @cost.resyncs == old @cost.resyncs and @cost.pages_copied == old @cost.pages_copied
   } else {
     @cost.resyncs == old @cost.resyncs + 1
@@ -221,17 +237,18 @@ pub fn Session.advance(edit self, buttons: Buttons) {
       and @report_of(scene) == (old self).report_of(scene)
   }
 
-  claim if @lead == 0 { @guess is none } else { @guess == Guess { buttons, frames: @lead } }
+  claim if @frames_ahead == 0 { @guess is none } else { @guess == buttons }
   claim never allocates
 
   @cost.displayed_frames = count_on(@cost.displayed_frames, 1)
 
   // If the last guess was right, the fork has already played this frame.
-  if @guess == (Guess { buttons, frames: @lead }) {
-    proof first_is_next(@journal, core_of(@machine), buttons, @lead)
-    proof right_guess(core_of(@machine), buttons, @lead - 1)
+  is_right_guess = @guess == buttons
+  if is_right_guess {
+    proof first_is_next(@journal, core_of(@machine), buttons, @frames_ahead)
+    proof right_guess(core_of(@machine), buttons, @frames_ahead - 1)
 
-    catch_up(edit @machine, @journal, @lead, buttons)
+    catch_up(edit @machine, @journal, @frames_ahead, buttons)
   } else {
     @machine.advance(buttons)
   }
@@ -244,33 +261,34 @@ pub fn Session.advance(edit self, buttons: Buttons) {
     (@scene, @lead) = (scene, @leads.get(scene))
   }
 
-  guess = Guess { buttons, frames: @lead }
-  if @guess == guess {
-    @ahead.advance_noting(buttons, edit @journal)
-    @cost.emulated_frames = count_on(@cost.emulated_frames, 2)
-    return
+  var frames: Size = 0, limit = @lead
+  if is_right_guess {
+    frames = @frames_ahead - 1
+    limit = @route.move_on(frames, @lead)
+  } else if @lead > 0 {
+    @cost.pages_copied = count_on(@cost.pages_copied, @ahead.resync(@machine))
+    @cost.resyncs = count_on(@cost.resyncs, 1)
   }
 
-  @cost.emulated_frames = count_on(@cost.emulated_frames, 1 + @lead)
-  if @lead == 0 {
-    @guess = none
-    return
-  }
-
-  @cost.pages_copied = count_on(@cost.pages_copied, @ahead.resync(@machine))
-  @cost.resyncs = count_on(@cost.resyncs, 1)
-  @guess = guess
-  for done in 0..@lead {
-    invariant @ahead.tracks(@machine) and @journal.is_sized_for(@leads.longest())
-    invariant @ahead.is_ahead_of(@machine, buttons, done)
-      and @journal.ends_with(core_of(@machine), buttons, done)
+  // A scene only holds the picture back beyond its own frame, so the fork never goes too far.
+  kept = frames
+  while frames < limit {
+    decreases limit - frames
 
     @ahead.advance_noting(buttons, edit @journal)
+    frames += 1
+    lead = @leads.get(@ahead.scene(@scene_address))
+    @route.note(frames, lead)
+    limit = min(limit, frames + lead)
   }
+
+  @cost.emulated_frames = count_on(@cost.emulated_frames, 1 + frames - kept)
+  @frames_ahead = frames
+  @guess = if frames > 0 { buttons } else { none }
 }
 
 // Returns the true machine's latest sound and save, with the picture from ahead.
 pub fn Session.frame(self) -> Frame {
   frame = @machine.frame()
-  if @guess is none { frame } else { Frame { ..frame, picture: @ahead.picture() } }
+  if @frames_ahead == 0 { frame } else { Frame { ..frame, picture: @ahead.picture() } }
 }
