@@ -1,7 +1,10 @@
 import random
 import ./games
 import ./runahead { Button, assemble }
-import ./samples { after_holding, flash_game, random_game, random_recording }
+import ./samples {
+  after_holding, busy_recording, flash_game, mode_address, random_game, random_recording,
+  scene_game,
+}
 
 fn measured_session(take machine: Machine, max_lead: Size? = none) -> Session {
   var session = Session.new(machine, max_lead)
@@ -126,11 +129,27 @@ test "the lead is the least of the delays, in any order" (delays: List<Size?>) {
   }
 }
 
+// The two limits, from a whole copy that's played as far as the present scene's lead.
+fn plain_frames_ahead(session: Session, take ordinary: Machine, buttons: Buttons) -> Int {
+  address = session.scene_address else return session.lead
+  present = ordinary.memory()[address]
+  expect session.scene == present and session.lead == session.lead_of(present)
+  var allowed: Int = session.lead
+  for later in 1..=session.lead {
+    ordinary.advance(buttons)
+    scene = ordinary.memory()[address]
+    if scene != present { allowed = min(allowed, later + session.lead_of(scene)) }
+  }
+
+  allowed
+}
+
 // Plays a frame on both, and compares the session with ordinary play and a whole copy run ahead.
 fn expect_same_frame(edit session: Session, edit ordinary: Machine, buttons: Buttons) {
   ordinary.advance(buttons)
-  future = after_holding(ordinary, buttons, session.lead)
   session.advance(buttons)
+  expect session.frames_ahead == plain_frames_ahead(session, ordinary, buttons)
+  future = after_holding(ordinary, buttons, session.frames_ahead)
   frame = session.frame()
   expect frame.picture == future.frame().picture
   expect frame.sound == ordinary.frame().sound and frame.save == ordinary.frame().save
@@ -152,6 +171,73 @@ test "any game plays as it ordinarily would, with the picture ahead" (seed: u32)
     expect session.cost.emulated_frames == before + 1 + extra
     previous = buttons
   }
+}
+
+// The made-up leads are long enough for the picture to be several scenes ahead.
+test "in any scenes the picture is as far ahead as it may be, and never goes back" (seed: u32) {
+  var rng = random.new(seed), ordinary = scene_game(seed), previous: Buttons? = none
+  var session = Session.new(ordinary, scene_address: mode_address)
+  for number, buttons in random_recording(seed, 60) {
+    if number % 12 == 0 {
+      session.add_probes(List.filled_by(3, _ => Probe {
+        ..probe_with(rng.below(14)),
+        scene: u8(rng.below(4)),
+      }))
+
+      previous = none
+    }
+
+    (before, was_ahead) = (session.cost.emulated_frames, session.frames_ahead)
+    expect_same_frame(edit session, edit ordinary, buttons)
+    cost = session.cost.emulated_frames - before
+    expect cost <= 1 + session.frames_ahead
+    if previous == buttons {
+      expect 1 + session.frames_ahead >= was_ahead
+      expect cost <= 2 or session.frames_ahead > was_ahead
+    }
+
+    previous = buttons
+  }
+}
+
+test "measuring during play files each probe under its scene" (seed: u32, is_limited: Bool) {
+  max_lead: Size? = if is_limited { 2 } else { none }
+  var ordinary = scene_game(seed), session = Session.new(ordinary, max_lead, mode_address)
+  var probes = List<Probe>()
+  recording = busy_recording(seed, 20)
+  for number, buttons in recording {
+    picture = copy session.frame().picture
+    if number == 5 {
+      sampling = Sampling { interval: 6, horizon: 5 }
+      probes.append(lag.probe_recording(ordinary, mode_address, recording, sampling))
+      session.measure(recording, sampling)
+    } else if session.report.probes.is_empty() {
+      probes.append(lag.probe_moment(ordinary, mode_address, buttons, 5))
+      session.measure_now(buttons, 5)
+    }
+
+    expect session.frame().picture == picture
+    expect_same_frame(edit session, edit ordinary, buttons)
+  }
+
+  expect session.measured_scenes() == Set.of(probes.map(probe => probe.scene)).keys().sorted()
+  for scene in u8(0)..=4 {
+    own = probes.filter(probe => probe.scene == scene)
+    shortest = own.filter_map(probe => probe.delay).min() else 0
+    expect session.report_of(scene).probes == own
+    expect session.lead_of(scene) == min(shortest, max_lead else shortest)
+  }
+}
+
+test "measuring that changes no lead keeps the guess" {
+  var session =
+    Session.new(Machine.new(games.star_catcher(3)), scene_address: each(u16(0x8000), none))
+  for _ in 0..3 {
+    session.measure_now(Buttons {})
+    session.advance(Buttons {})
+  }
+
+  expect session.cost is Cost { emulated_frames: 8, resyncs: 1, .. }
 }
 
 test "measuring doesn't disturb play" (seed: u32) {
@@ -222,6 +308,15 @@ test "a lead that's too long for any journal still plays" {
   for _ in 0..2 { expect_same_frame(edit session, edit ordinary, Buttons {}) }
 }
 
+test "so do the scenes around it" {
+  var ordinary = scene_game(1), session = Session.new(ordinary, scene_address: mode_address)
+  for scene in u8(0)..4 {
+    session.add_probes([Probe { ..probe_with(if scene == 0 { 1025 } else { 3 }), scene }])
+  }
+
+  for buttons in busy_recording(1, 20) { expect_same_frame(edit session, edit ordinary, buttons) }
+}
+
 // A call that went through the whole report would read 4 billion probes here, and run out of steps.
 test "neither measuring nor play slows down as the report grows" {
   var session = Session.new(Machine.new(assemble("")))
@@ -235,6 +330,18 @@ test "neither measuring nor play slows down as the report grows" {
   }
 
   expect session.lead == 3 and session.report.probes.size == 1_128_000
+}
+
+test "nor does a change of scene" {
+  game = assemble("bxor r0, 1\nstore r0, 0x100\nwait\njump 0")
+  var session = Session.new(Machine.new(game), scene_address: mode_address)
+  session.add_probes(List.filled_by(1_000_000, at => Probe { ..probe_with(3), scene: u8(at % 2) }))
+  for _ in 0..4000 {
+    session.measure([Buttons {}, Buttons {}], Sampling { interval: 1, horizon: 1 })
+    session.advance(Buttons {})
+  }
+
+  expect session.frames_ahead == 3 and session.report.probes.size == 564_000
 }
 
 // Measures 300 idle frames, holds A for two frames and then nothing for four, and returns the first
