@@ -72,6 +72,28 @@ pub spec fn frames_in_scene(core: Core, address: u16?, held: Buttons, limit: Int
   earlier + Int(after_frames(core, held, earlier).scene(address) == core.scene(address))
 }
 
+// A lower limit only cuts the count short.
+pub proof fn cut_short(core: Core, address: u16?, held: Buttons, limit: Size, longer: Int) {
+  require limit <= longer
+  claim frames_in_scene(core, address, held, limit)
+    == min(limit, frames_in_scene(core, address, held, longer))
+}
+
+// After a frame that stays in the scene, the count is one less.
+pub proof fn one_frame_on(core: Core, address: u16?, held: Buttons, limit: Size) {
+  spec next = after_frame(core, held)
+
+  claim if next.scene(address) == core.scene(address) {
+    frames_in_scene(next, address, held, limit)
+      == frames_in_scene(core, address, held, limit + 1) - 1
+  }
+
+  if limit > 0 {
+    one_frame_on(core, address, held, limit - 1)
+    right_guess(core, held, frames_in_scene(next, address, held, limit - 1))
+  }
+}
+
 // Whether it's the number of pictures that are the same with either set of buttons.
 pub spec fn is_delay(
   delay: Size?,
@@ -576,6 +598,8 @@ fn first_differences(
 
   (changed, tapped) = (held.toggled(button), tap_buttons(previous, held, button))
   back = tapped.toggled(button)
+  prove back.toggled(button) == tapped and changed.toggled(button) == held by bits
+  prove if tapped == held { back == changed } else { tapped == changed and back == held }
   scene = fork.scene(address)
   var delay: Size? = none, tap_delay: Size? = none, changed_stay = 1
   fork.advance(changed)
@@ -584,7 +608,7 @@ fn first_differences(
     invariant every core: Core {
       if (old fork).is_at(core) {
         fork.is_at(after_frames(core, changed, same + 1))
-          and changed_stay == frames_in_scene(core, address, changed, same + 1)
+          and changed_stay == min(same + 1, frames_in_scene(core, address, changed, horizon + 1))
       }
     }
 
@@ -601,12 +625,29 @@ fn first_differences(
           and (old tapper).is_at(core)
           and is_film_of(undisturbed, core, held)
           and held_stay == frames_in_scene(core, address, held, horizon + 1) {
-        is_change_delay(delay, core, address, back, button, same)
-          and is_tap_delay(tap_delay, core, address, tapped, button, same)
+        is_delay(
+          delay,
+          core,
+          back,
+          tapped,
+          min(same, frames_in_scene(core, address, back, horizon + 1)),
+        )
+          and is_delay(
+            tap_delay,
+            after_frame(core, tapped),
+            tapped,
+            back,
+            min(same, frames_in_scene(core, address, tapped, horizon + 1) - 1),
+          )
       }
     }
 
     if changed_stay == same + 1 and fork.scene(address) == scene { changed_stay += 1 }
+    prove every core: Core {
+      if (old fork).is_at(core) {
+        changed_stay == min(same + 2, frames_in_scene(core, address, changed, horizon + 1))
+      }
+    }
 
     // If the recording changes the button here too, it's the fork that keeps it as it was.
     (kept_stay, tapped_stay) = if tapped == held {
@@ -646,6 +687,13 @@ fn first_differences(
 
       if tapper.picture() != kept { tap_delay = same }
     }
+  }
+
+  prove every core: Core {
+    frames_in_scene(core, address, back, horizon)
+      == min(horizon, frames_in_scene(core, address, back, horizon + 1))
+  } by {
+    cut_short(core, address, back, horizon, horizon + 1)
   }
 
   (delay, tap_delay)

@@ -1,8 +1,12 @@
 // Rules about several calls. This file is only here for its claims, and users can't import it.
 import ./console/core { after_frames }
 import ./console/machine { core_of }
-import ./lag { frames_in_scene, is_change_delay, is_tap_delay, picture_after, tap_buttons }
-import ./runahead { Button, Buttons, Machine, Sampling, Session }
+import ./lag {
+  cut_short, frames_in_scene, one_frame_on, is_change_delay, is_tap_delay, picture_after,
+  tap_buttons,
+}
+import ./session { future_of }
+import ./runahead { Button, Buttons, Machine, Probe, Sampling, Session }
 
 // Whatever a session has guessed so far, its next frame has the state, sound and save of ordinary
 // play.
@@ -33,6 +37,27 @@ pub fn shows_the_future(take session: Session, buttons: Buttons) -> Bool {
   session.frame().picture == ordinary.frame().picture
 }
 
+// The picture is no further ahead than the present scene's lead, nor than N plus the lead of the
+// scene that ordinary play is in after N more frames. One of those limits is just how far it is.
+pub fn goes_as_far_as_it_may(take session: Session, buttons: Buttons) -> Bool {
+  claim result
+
+  session.advance(buttons)
+  spec future = future_of(session)
+  var ordinary = copy session.machine, limit: Int = session.lead
+  for done in 0..session.lead {
+    invariant identical(core_of(ordinary), after_frames(future.core, buttons, done))
+    invariant limit == future.limit(done)
+
+    ordinary.advance(buttons)
+    limit = min(limit, done + 1 + session.lead_of(scene_on(ordinary, session.scene_address)))
+  }
+
+  session.scene == scene_on(session.machine, session.scene_address)
+    and session.lead == session.lead_of(session.scene)
+    and session.frames_ahead == limit
+}
+
 // Where a session has just measured, no button changes any of the pictures that its lead skips, as
 // far as the horizon and the end of the scene.
 pub fn skips_no_reaction(
@@ -45,8 +70,7 @@ pub fn skips_no_reaction(
 
   spec at = session.report.probes.size + Int(button)
   session.measure_now(held, horizon)
-  changed = tap_buttons(session.machine.last_buttons, held, button)
-  kept = changed.toggled(button)
+  kept = tap_buttons(session.machine.last_buttons, held, button).toggled(button)
   prove is_change_delay(
     session.report.probes[at].delay,
     core_of(session.machine),
@@ -55,7 +79,15 @@ pub fn skips_no_reaction(
     button,
     horizon,
   )
-  look_alike(session, session.machine, kept, changed, min(session.lead, horizon))
+  prove session.lead <= (session.report.probes[at].delay else session.lead)
+  proof cut_short(
+    core_of(session.machine),
+    session.scene_address,
+    kept,
+    min(session.lead, horizon),
+    horizon,
+  )
+  look_alike(session, session.machine, kept, kept.toggled(button), min(session.lead, horizon))
 }
 
 // The same goes for the opposite change: pressing a button that was up and letting it go in the
@@ -80,7 +112,16 @@ pub fn skips_no_reaction_to_a_tap(
     button,
     horizon,
   )
+  prove session.lead <= (session.report.probes[at].delay else session.lead)
+  proof one_frame_on(core_of(ordinary), session.scene_address, tapped, horizon)
   ordinary.advance(tapped)
+  proof cut_short(
+    core_of(ordinary),
+    session.scene_address,
+    tapped,
+    min(session.lead, horizon),
+    horizon,
+  )
   look_alike(session, ordinary, tapped, tapped.toggled(button), min(session.lead, horizon))
 }
 
@@ -130,7 +171,8 @@ fn scene_on(machine: Machine, scene_address: u16?) -> u8 {
   if scene_address is some(address) { machine.memory()[address] } else { 0 }
 }
 
-// Whichever way a button can change, each sample moment tries that exactly once.
+// Whichever way a button can change, each sample moment tries that exactly once. All of the
+// moment's probes are of one scene, whose report gets them.
 pub fn tries_once(
   take session: Session,
   recording: [Buttons],
@@ -143,10 +185,34 @@ pub fn tries_once(
 
   claim result
 
-  earlier = session.report.probes.size
+  earlier = copy session
   session.measure(recording, sampling)
-  probes = session.report.probes[earlier..].chunk(moment, 2 * Button.all.size)
+  found = lag.probe_recording(earlier.machine, earlier.scene_address, recording, sampling)
+  probes = found.chunk(moment, 2 * Button.all.size)
+  scene = probes[0].scene
+  prove every number, probe in probes {
+    probe.scene == scene and probe.button == Button.all[number % Button.all.size]
+  }
+
+  prove every number in 0..Button.all.size {
+    probes[number].is_release != probes[Button.all.size + number].is_release
+  }
+
+  proof one_of_each(probes, button, is_release)
   probes.count(probe => probe.button == button and probe.is_release == is_release) == 1
+    and probes.all(probe => probe.scene == scene)
+    and session.report_of(scene).probes
+      == earlier.report_of(scene).probes + found.filter(probe => probe.scene == scene)
+}
+
+proof fn one_of_each(probes: [Probe], button: Button, is_release: Bool) {
+  require probes.size == 2 * Button.all.size
+  require every number, probe in probes { probe.button == Button.all[number % Button.all.size] }
+  require every number in 0..Button.all.size {
+    probes[number].is_release != probes[Button.all.size + number].is_release
+  }
+
+  claim probes.count(probe => probe.button == button and probe.is_release == is_release) == 1
 }
 
 // Returns how many frames are emulated to display one whose buttons are the same as the last one's,
@@ -160,4 +226,17 @@ pub fn cost_of_holding(take session: Session, buttons: Buttons) -> Int {
   before = session.cost.emulated_frames
   session.advance(buttons)
   session.cost.emulated_frames - before
+}
+
+// In any game, such a frame's picture is never of an earlier frame than the last one's, and it
+// costs at most two unless its picture is further ahead.
+pub fn holds_steadily(take session: Session, buttons: Buttons) -> Bool {
+  claim result
+
+  session.advance(buttons)
+  (before, was_ahead) = (session.cost.emulated_frames, session.frames_ahead)
+  shown = session.machine.frames_played + was_ahead
+  session.advance(buttons)
+  session.machine.frames_played + session.frames_ahead >= shown
+    and (session.cost.emulated_frames - before <= 2 or session.frames_ahead > was_ahead)
 }

@@ -1,12 +1,27 @@
 import ./games
 import ./runahead { Machine }
-import ./samples { random_recording }
+import ./samples { busy_recording, mode_address, random_recording, scene_game }
 
 test "the rules hold after any play" (seed: u32) {
   var session = Session.new(Machine.new(games.star_catcher(3)))
   session.measure_now(Buttons {}, horizon: 4)
   for buttons in random_recording(seed, 12) {
     expect plays_as_usual(session, buttons) and shows_the_future(session, buttons)
+    session.advance(buttons)
+  }
+}
+
+test "they hold in a game with scenes too" (seed: u32, button: Button) {
+  var session = Session.new(scene_game(seed), scene_address: mode_address)
+  for buttons in busy_recording(seed, 12) {
+    if session.report.probes.is_empty() {
+      expect skips_no_reaction(session, buttons, button, 5)
+      expect skips_no_reaction_to_a_tap(session, buttons, button, 5)
+      session.measure_now(buttons, horizon: 5)
+    }
+
+    expect plays_as_usual(session, buttons) and shows_the_future(session, buttons)
+    expect goes_as_far_as_it_may(session, buttons) and holds_steadily(session, buttons)
     session.advance(buttons)
   }
 }

@@ -1,31 +1,38 @@
 // How far ahead the picture may be. Each scene on its way holds it back, so that it doesn't run on
 // into a quicker one.
 import ./console/buttons { Buttons }
-import ./console/core { Core, after_frames }
+import ./console/core { Core, after_frame, after_frames, right_guess }
 import ./leads { Leads }
 
-// The lead of the scene that the game is in, once it has held these buttons for so many frames.
-pub spec fn lead_after(
-  core: Core,
-  buttons: Buttons,
-  frames: Int,
-  leads: Leads,
-  address: u16?,
-) -> Int {
-  leads.get(after_frames(core, buttons, frames).scene(address))
+// What a game would go on to do with the same buttons held, and the leads of its scenes.
+pub spec data Future { core: Core, buttons: Buttons, leads: Leads, address: u16? }
+
+// The lead of the scene that the game is in after so many frames.
+pub spec fn Future.lead_after(self, frames: Int) -> Int {
+  @leads.get(after_frames(@core, @buttons, frames).scene(@address))
 }
 
-// Whether the picture may be so many frames ahead. Where `later` is 0, that's the present scene.
-pub spec fn is_allowed(
-  core: Core,
-  buttons: Buttons,
-  frames: Int,
-  leads: Leads,
-  address: u16?,
-) -> Bool {
-  every later in 0..frames {
-    frames <= later + lead_after(core, buttons, later, leads, address)
+// How far ahead the picture may be, by the present scene and those of so many more frames.
+pub spec fn Future.limit(self, frames: Int) -> Int {
+  claim every later in 0..=frames { result <= later + @lead_after(later) }
+  claim frames < 0 or any later in 0..=frames { result == later + @lead_after(later) }
+  claim if @address is none { result == @leads.get(0) }
+
+  if frames <= 0 { @lead_after(0) } else { min(@limit(frames - 1), frames + @lead_after(frames)) }
+}
+
+pub spec fn Future.next(self) -> Future { Future { ..self, core: after_frame(@core, @buttons) } }
+
+// Playing a frame brings each scene a frame closer, so the picture can stay where it was.
+pub proof fn comes_closer(future: Future, frames: Size) {
+  claim every later in 0..=frames {
+    future.next().lead_after(later) == future.lead_after(later + 1)
   }
+
+  claim future.next().limit(frames) >= future.limit(frames + 1) - 1
+
+  right_guess(future.core, future.buttons, frames)
+  if frames > 0 { comes_closer(future, frames - 1) }
 }
 
 // The scene's lead after each frame that the fork is ahead by, with the nearest first. A game
@@ -46,36 +53,40 @@ pub spec fn Route.is_sized_for(self, leads: Leads, address: u16?) -> Bool {
   }
 }
 
-// Whether it has the first frames that the core would play with these buttons.
-pub spec fn Route.starts_with(
-  self,
-  core: Core,
-  buttons: Buttons,
-  frames: Int,
-  leads: Leads,
-  address: u16?,
-) -> Bool {
-  every at in 0..min(frames, @leads.size) {
-    @leads[at] == lead_after(core, buttons, at + 1, leads, address)
-  }
+// Whether it has the future's first frames.
+pub spec fn Route.starts_with(self, future: Future, frames: Int) -> Bool {
+  future.address is none
+    or (frames <= @leads.size and every at in 0..frames { @leads[at] == future.lead_after(at + 1) })
 }
 
 // Notes the lead of the scene that the fork is in, when it's so many frames ahead.
-pub fn Route.note(edit self, frames: Size, lead: Size) {
-  proved require frames > 0 and (@leads.is_empty() or frames <= @leads.size)
+pub fn Route.note(edit self, frames: Size, lead: Size, future: ProofOnly<Future>) {
+  proved require @is_sized_for(future.leads, future.address) and @starts_with(future, frames - 1)
+  proved require 0 < frames <= future.lead_after(0) and lead == future.lead_after(frames)
+
+  claim @is_sized_for(future.leads, future.address) and @starts_with(future, frames)
 
   if not @leads.is_empty() { @leads[frames - 1] = lead }
 }
 
-// Drops the frame that the true machine has just played, which leaves it in a scene with this lead
-// and so many frames behind the fork. Returns how far ahead the picture may be, as far as that
-// goes.
-pub fn Route.move_on(edit self, frames: Size, lead: Size) -> Size {
-  proved require @leads.is_empty() or frames < @leads.size
+// Drops the frame that the true machine has just played, which leaves it in a scene with this lead,
+// and so many frames behind the fork. Returns how far ahead those let the picture be.
+pub fn Route.move_on(edit self, frames: Size, lead: Size, earlier: ProofOnly<Future>) -> Size {
+  proved require @is_sized_for(earlier.leads, earlier.address) and @starts_with(earlier, frames + 1)
+  proved require lead == earlier.next().lead_after(0)
+
+  claim @is_sized_for(earlier.leads, earlier.address) and @starts_with(earlier.next(), frames)
+  claim result == earlier.next().limit(frames)
 
   if @leads.is_empty() { return lead }
+  proof comes_closer(earlier, frames)
   var limit = lead
   for at in 0..frames {
+    invariant @leads.size == old @leads.size and limit == earlier.next().limit(at)
+    invariant every slot in 0..@leads.size {
+      @leads[slot] == (old @leads)[if slot < at { slot + 1 } else { slot }]
+    }
+
     @leads[at] = @leads[at + 1]
     limit = min(limit, at + 1 + @leads[at])
   }

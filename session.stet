@@ -8,7 +8,7 @@ import ./console/journal { Journal, first_is_next }
 import ./console/machine { Frame, Machine, catch_up, core_of, scene_of }
 import ./lag { LagReport, Probe, Sampling, are_probes_of, is_shortest_delay }
 import ./leads { Leads, scene_count }
-import ./route { Route, is_allowed }
+import ./route { Future, Route, comes_closer }
 
 pub type Session {
   // The true machine, which is played just as it would be without a session.
@@ -64,10 +64,16 @@ pub type Session {
   claim if @guess is some(buttons) {
     @frames_ahead > 0
       and buttons == @machine.last_buttons
-      and is_allowed(core_of(@machine), buttons, @frames_ahead, @leads, @scene_address)
+      and @frames_ahead == future_of(self).limit(@frames_ahead)
       and @journal.ends_with(core_of(@machine), buttons, @frames_ahead)
-      and @route.starts_with(core_of(@machine), buttons, @frames_ahead, @leads, @scene_address)
+      and @route.starts_with(future_of(self), @frames_ahead)
   }
+
+// It isn't a method, since the package's callers could use that.
+pub spec fn future_of(session: Session) -> Future {
+  Session { machine, leads, scene_address, .. } = session
+  Future { core: core_of(machine), buttons: machine.last_buttons, leads, address: scene_address }
+}
 
 // A lead never skips part of a reaction that was measured, and there's none without a reaction.
 // It's as long as those rules and the limit allow, so it's either the limit or the shortest delay.
@@ -174,7 +180,21 @@ fn Session.add_probes(edit self, take probes: List<Probe>) {
   if probes.all(probe => probe.scene == @scene) {
     @add_to_scene(@scene, probes)
   } else {
-    for scene, group in take probes.group_by(probe => probe.scene) { @add_to_scene(scene, group) }
+    var groups = probes.group_by(probe => probe.scene)
+    for scene in 0..scene_count {
+      invariant identical(@machine, old @machine)
+      invariant every other: u8 {
+        earlier = (old self).report_of(other).probes
+        own = probes.filter(probe => probe.scene == other)
+        if other < scene {
+          @report_of(other).probes == earlier + own
+        } else {
+          @report_of(other).probes == earlier and (groups.get(other) else []) == own
+        }
+      }
+
+      if groups.swap_remove(u8(scene)) is some(group) { @add_to_scene(u8(scene), group) }
+    }
   }
 }
 
@@ -203,10 +223,9 @@ pub fn Session.advance(edit self, buttons: Buttons) {
   claim @cost.emulated_frames - old @cost.emulated_frames
     == Machine.advance.calls.size + catch_up.calls.size + Fork.advance_noting.calls.size
 
-  // The picture is as far ahead as it may be. A right guess keeps all the frames that it has
+  // The picture is just as far ahead as it may be, and a right guess keeps the frames that it
   // played.
-  claim is_allowed(core_of(@machine), buttons, @frames_ahead, @leads, @scene_address)
-  claim not is_allowed(core_of(@machine), buttons, @frames_ahead + 1, @leads, @scene_address)
+  claim @frames_ahead == future_of(self).limit(@frames_ahead)
   claim @frames_ahead <= @lead and (@scene_address is not none or @frames_ahead == @lead)
   claim if old @guess == buttons {
     @frames_ahead >= old @frames_ahead - 1
@@ -247,6 +266,7 @@ pub fn Session.advance(edit self, buttons: Buttons) {
   if is_right_guess {
     proof first_is_next(@journal, core_of(@machine), buttons, @frames_ahead)
     proof right_guess(core_of(@machine), buttons, @frames_ahead - 1)
+    proof comes_closer(future_of(old self), @frames_ahead - 1)
 
     catch_up(edit @machine, @journal, @frames_ahead, buttons)
   } else {
@@ -261,10 +281,11 @@ pub fn Session.advance(edit self, buttons: Buttons) {
     (@scene, @lead) = (scene, @leads.get(scene))
   }
 
+  spec future = Future { core: core_of(@machine), buttons, leads: @leads, address: @scene_address }
   var frames: Size = 0, limit = @lead
   if is_right_guess {
     frames = @frames_ahead - 1
-    limit = @route.move_on(frames, @lead)
+    limit = @route.move_on(frames, @lead, proof_only(future_of(old self)))
   } else if @lead > 0 {
     @cost.pages_copied = count_on(@cost.pages_copied, @ahead.resync(@machine))
     @cost.resyncs = count_on(@cost.resyncs, 1)
@@ -273,12 +294,20 @@ pub fn Session.advance(edit self, buttons: Buttons) {
   // A scene only holds the picture back beyond its own frame, so the fork never goes too far.
   kept = frames
   while frames < limit {
+    invariant kept <= frames <= limit and limit == future.limit(frames)
+    invariant Fork.advance_noting.calls.size == frames - kept
+    invariant Core.run_frame_on.calls.size <= 1 + frames - kept
+    invariant @ahead.tracks(@machine)
+      and (limit == 0 or @ahead.is_ahead_of(@machine, buttons, frames))
+    invariant @journal.is_sized_for(@leads.longest())
+      and @journal.ends_with(future.core, buttons, frames)
+    invariant @route.is_sized_for(@leads, @scene_address) and @route.starts_with(future, frames)
     decreases limit - frames
 
     @ahead.advance_noting(buttons, edit @journal)
     frames += 1
     lead = @leads.get(@ahead.scene(@scene_address))
-    @route.note(frames, lead)
+    @route.note(frames, lead, proof_only(future))
     limit = min(limit, frames + lead)
   }
 
