@@ -6,7 +6,7 @@ import ./lag {
   tap_buttons,
 }
 import ./session { future_of }
-import ./runahead { Button, Buttons, Machine, Probe, Sampling, Session }
+import ./runahead { Button, Buttons, Machine, Sampling, Session }
 
 // Whatever a session has guessed so far, its next frame has the state, sound and save of ordinary
 // play.
@@ -198,21 +198,10 @@ pub fn tries_once(
     probes[number].is_release != probes[Button.all.size + number].is_release
   }
 
-  proof one_of_each(probes, button, is_release)
   probes.count(probe => probe.button == button and probe.is_release == is_release) == 1
     and probes.all(probe => probe.scene == scene)
     and session.report_of(scene).probes
       == earlier.report_of(scene).probes + found.filter(probe => probe.scene == scene)
-}
-
-proof fn one_of_each(probes: [Probe], button: Button, is_release: Bool) {
-  require probes.size == 2 * Button.all.size
-  require every number, probe in probes { probe.button == Button.all[number % Button.all.size] }
-  require every number in 0..Button.all.size {
-    probes[number].is_release != probes[Button.all.size + number].is_release
-  }
-
-  claim probes.count(probe => probe.button == button and probe.is_release == is_release) == 1
 }
 
 // Returns how many frames are emulated to display one whose buttons are the same as the last one's,

@@ -82,11 +82,6 @@ pub fn Route.move_on(edit self, frames: Size, lead: Size, earlier: ProofOnly<Fut
   proof comes_closer(earlier, frames)
   var limit = lead
   for at in 0..frames {
-    invariant @leads.size == old @leads.size and limit == earlier.next().limit(at)
-    invariant every slot in 0..@leads.size {
-      @leads[slot] == (old @leads)[if slot < at { slot + 1 } else { slot }]
-    }
-
     @leads[at] = @leads[at + 1]
     limit = min(limit, at + 1 + @leads[at])
   }
