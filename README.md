@@ -27,18 +27,44 @@ fn main() {
 
 For a fuller example, run `stet build demo/main.stet -o tmp/demo && tmp/demo`.
 
+## Scenes
+
+A game's menu often reacts sooner than its level, and one lead can't serve both. Give the address of the byte in which the game keeps its mode, and each value of that byte is a scene with its own report and lead. Without an address, the whole game is scene 0.
+
+```stet
+fn play(game: Machine, recording: [Buttons], presses: [Buttons]) {
+  var session = Session.new(game, scene_address: 0x100)
+  session.measure(recording)
+  for scene in session.measured_scenes() {
+    Console.print("scene {scene}\n{session.report_of(scene)}\nlead    {session.lead_of(scene)}")
+  }
+
+  for buttons in presses {
+    // A scene with no probes has a lead of 0, and play never measures by itself.
+    if session.report.probes.is_empty() { session.measure_now(buttons) }
+
+    session.advance(buttons)
+    Console.print("scene {session.scene}, with the picture {session.frames_ahead} ahead")
+  }
+}
+```
+
+The picture is as far ahead as two limits allow. One is the present scene's lead. The other is N plus the lead of any scene that holding the same buttons would bring the game into after N more frames. So the picture waits for the true machine at a quicker scene, or at one that hasn't been measured, and skips ahead once the true machine is in a slower one.
+
 ## The calls
 
 | Call | What it does |
 |-|-|
 | `assemble(source)` | Makes a cartridge, or fails with the line and the problem. |
 | `Machine.new(cartridge)`, `Machine.with_save(cartridge, bytes)` | Switches a console on. Its own `advance` and `frame` are ordinary play, `memory()` reads its memory, and `last_buttons` is what its latest frame held. |
-| `Session.new(machine, max_lead)` | Wraps a machine. `max_lead` is optional. |
+| `Session.new(machine, max_lead, scene_address)` | Wraps a machine. The other two are optional, and `max_lead` applies to every scene. |
 | `session.measure(recording, sampling)` | Measures a recording of buttons at intervals. By default it samples every 29 frames, and compares 16 pictures. |
 | `session.measure_now(held, horizon)` | Measures just the present moment, as you might on entering a new scene. |
 | `session.advance(buttons)` | Plays a frame. |
 | `session.frame()` | Lends that frame's `picture` (64 by 32 bytes, RRRGGGBB), `sound` (800 samples at 48 kHz) and `save` (256 bytes, or none). |
-| `session.report`, `.lead`, `.cost`, `.machine` | Every probe so far, the lead in frames, the frames and resyncs that play has taken, and the true machine. |
+| `session.scene`, `.report`, `.lead` | The true machine's scene, every probe so far of that scene, and its lead in frames. |
+| `session.measured_scenes()`, `.report_of(scene)`, `.lead_of(scene)` | The scenes that have probes, in rising order, and any scene's report and lead. |
+| `session.frames_ahead`, `.cost`, `.machine` | How far ahead the latest picture is, the frames and resyncs that play has taken, and the true machine. |
 
 ## How it works
 
@@ -46,7 +72,9 @@ For a fuller example, run `stet build demo/main.stet -o tmp/demo && tmp/demo`.
 
 Those eight probes are followed by eight taps, in the same order, so that each button is both pressed and released. A tap plays one frame with its button the opposite of what it was in the frame before, and the others as they are at the moment. It then compares keeping those buttons with changing that one back, over the whole horizon. Its `is_tap` is true, and its `frame`, `is_release` and `delay` are those of the change back, a frame after the moment. Three moments of a recording are probed at once, on separate cores if there are any.
 
-The lead is the shortest delay of all, and only covers the scenes that you measured. A quicker reaction that no probe saw has its first frames skipped, and a short one may never be seen. A reaction that needs a longer hold than a tap's, or two buttons, still needs a recording that has it. So measure a recording of real play if you have one.
+All 16 probes go to the scene that the game is in at their moment, which is their `scene`. So that a menu that's about to open can't shorten the level's lead, a probe stops comparing once the future that keeps its buttons has left that scene. The frame that leaves is the last one compared, and a tap whose one frame leaves has no reaction. The scene of the future that changes the button doesn't matter, even if the recording makes that change too.
+
+A scene's lead is the shortest of its delays, and only covers the moments that you measured. A quicker reaction that no probe saw has its first frames skipped, and a short one may never be seen. A reaction that needs a longer hold than a tap's, or two buttons, still needs a recording that has it. So measure a recording of real play if you have one.
 
 `measure_now` is just one moment, so it can overstate the delay of a game that doesn't read its buttons in every frame. For such a game, measure several frames in a row, at least as many as it takes from one reading to the next:
 
@@ -54,7 +82,7 @@ The lead is the shortest delay of all, and only covers the scenes that you measu
 session.measure(List.filled(4, held), Sampling { interval: 1 })
 ```
 
-**Playing.** The copy guesses that the buttons will stay as they are. While they do, each machine plays one frame. The copy has already played the true machine's, so the true machine takes the pages that it wrote from a journal, and runs no instructions. When the buttons change, the true machine runs its own frame, and the copy is resynchronized and runs the whole lead again. Both machines mark the pages that they write, and only the marked pages that really differ are copied. A wrong guess can be on the screen until the buttons change, but it's never heard or saved.
+**Playing.** The copy guesses that the buttons will stay as they are. While they do, the true machine plays one frame, and the copy plays on as far as the limits allow, which is usually one frame too. The copy has already played the true machine's, so the true machine takes the pages that it wrote from a journal, and runs no instructions. When the buttons change, the true machine runs its own frame, and the copy is resynchronized and runs all the way ahead again. Both machines mark the pages that they write, and only the marked pages that really differ are copied. A wrong guess can be on the screen until the buttons change, but it's never heard or saved.
 
 **Running a frame.** console/core.stet has a plain interpreter, which says what each instruction means. Machines get the same results sooner from engine/, which translates the program when the console is switched on. It merges instructions, and does a loop that fills or copies in one go. It runs up to 64 passes of any other loop side by side in vector lanes, and keeps those that turn out not to depend on each other. It learns as it plays which loops are worth that, and stops trying for the rest of a frame that has lost too much time.
 
@@ -68,6 +96,8 @@ bench/load.stet measures a ten-minute recording and then plays an hour, with fou
 | A scrolling tile map | 4 | 0.7 s | 7 µs |
 | 48 colliding sprites | 2 | 1.5 s | 14 µs |
 | A board of Life | 6 | 1.1 s | 12 µs |
+
+With a scene address, a frame also goes through the scenes that the picture is ahead by, at under 1 ns for each frame of lead. A recording that has several scenes holds its probes twice while they're sorted into reports.
 
 A game whose loops can't be run side by side, because each pass needs the one before, takes about 1 ns for each instruction. bench/styles.stet times some of those, and bench/main.stet compares a session with ordinary play and with making a new copy in each frame.
 
@@ -109,14 +139,16 @@ games/star_catcher.asm is a whole game.
 
 ## What's proved
 
-These hold for every game and any buttons:
+These hold for every game, any buttons, and any scene address or none:
 - **The engine is exact.** A frame leaves the registers, memory, tone and page marks that the plain interpreter would, and ends in the same way. Every page that it changes is marked (`Core.run_frame_on`).
 - **True play is exact.** After each frame, the true machine's memory, sound and save are those of ordinary play, whether it ran that frame or took it from the journal. So nothing that was only guessed is heard or saved (`plays_as_usual`).
-- **The picture is right.** After each frame, it's the one that ordinary play would show after the lead, with the same buttons held (`shows_the_future`).
-- **The report is the game's.** Measuring adds a probe and a tap for each button at each sample moment, which change just that button. Each delay is where ordinary play's pictures first differ, or none if they don't within the horizon. Each is called a release just when its button was down in the frame before its own. The true machine and the earlier probes stay as they were (`Session.measure`, `skips_no_reaction`, `skips_no_reaction_to_a_tap`).
+- **The picture is right.** After each frame, it's the one that ordinary play would show after `frames_ahead` more frames, with the same buttons held (`shows_the_future`).
+- **It's as far ahead as the two limits allow,** after each frame, and no further. Without an address, that's the lead (`goes_as_far_as_it_may`, `Session.advance`).
+- **It never goes back** to an earlier frame of the game, while you hold the same buttons and measure nothing (`holds_steadily`).
+- **The report is the game's.** Measuring adds a probe and a tap for each button at each sample moment, which change just that button, to the report of that moment's scene. Each delay is where ordinary play's pictures first differ, or none if they don't within the horizon, or by the frame in which the future that keeps its buttons leaves the scene. Each is called a release just when its button was down in the frame before its own. The true machine and the earlier probes stay as they were (`Session.measure`, `skips_no_reaction`, `skips_no_reaction_to_a_tap`).
 - **Each button is tried both ways.** Every sample moment has exactly one press and one release of each button (`tries_once`).
-- **The lead is the shortest delay in the report,** or `max_lead` if that's less. It's zero if the report has no reaction (`Session`).
-- **A steady frame costs two.** If the buttons and the lead are the same as in the last frame, a frame costs two emulated frames, or one if there's no lead. It never costs more than the lead plus one, and never allocates. `cost` counts every frame that's run, each resync, and just the pages that differed (`Session.advance`).
+- **A scene's lead is the shortest delay in its report,** or `max_lead` if that's less. It's zero if that report has no reaction. Play changes no scene's report or lead, and `measured_scenes` lists just those that have probes, in rising order (`Session`).
+- **A steady frame costs two.** While you hold the same buttons and measure nothing, a frame costs at most two emulated frames, unless its picture is further ahead than the last one was. Without an address it costs just two, or one if there's no lead (`holds_steadily`, `cost_of_holding`). No frame costs more than one plus how far ahead its picture is, and none allocates. `cost` counts every frame that's run, each resync, and just the pages that differed (`Session.advance`).
 - **No game can crash or hang its caller.** Assembling, switching on, measuring and playing always end. They only panic if a count of frames or pages is full, which takes at least 2^55 frames, or if memory runs out, as it can with a huge horizon.
 
 The proofs stop at the plain interpreter, which is taken to say what each instruction means. console/world.stet restates it for proofs, and both it and the engine are proved to follow that. The lemmas are in console/proofs/ and engine/proofs/.
@@ -129,6 +161,7 @@ The first `stet add` on a machine proves much of this again, and so does your ow
 
 - What ordinary play does: that the instructions are as described above, the sound's wave, which bytes make up a picture and a save, loading a save, and what the assembler makes of a source.
 - The report's text, and that a session doesn't slow down as its report grows.
+- That measuring which changes no lead costs the next frame nothing.
 - That star catcher assembles, which is tried for all 256 delays, and what its catches save, which is tried from all 256 scores.
 - That a resync spends no copy on a page that's already equal. Only its count of pages is proved.
 - That the engine really does take its quicker ways, and that trying them never stalls a frame. One that left everything to the plain interpreter would meet every claim.
