@@ -12,7 +12,7 @@
 6. No game that assembles can crash or hang my program.
 7. Every sample moment has one press and one release of each button.
 8. Neither measuring nor scenes ever change my game, its sound or its saves.
-9. The picture is as far ahead as two limits allow, and never further. One is the present scene's lead. The other is N plus the lead of any scene that holding the same buttons would bring the game into after N more frames.
+9. After each frame, the picture is as far ahead as two limits allow, and never further. One is the present scene's lead. The other is N plus the lead of any scene that holding the same buttons would bring the game into after N more frames.
 10. While I hold the same buttons and measure nothing, the picture never goes back to an earlier frame of the game.
 11. All 16 probes of a moment go to the scene that the game is in at that moment. A probe stops comparing once the future that keeps its buttons has left that scene, and the frame that leaves is the last one compared. A tap whose one frame leaves the scene has no reaction.
 
