@@ -14,9 +14,15 @@ pub fn Leads.get(self, scene: u8) -> Size {
 
 pub fn Leads.longest(self) -> Size {
   claim every scene: u8 { @get(scene) <= result }
+  claim any scene: u8 { @get(scene) == result }
 
-  var longest: Size = 0
-  for scene in 0..scene_count { longest = max(longest, @get(u8(scene))) }
+  var longest = @get(0)
+  for scene in 1..scene_count {
+    invariant any earlier: u8 { @get(earlier) == longest }
+
+    longest = max(longest, @get(u8(scene)))
+  }
+
   longest
 }
 

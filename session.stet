@@ -208,6 +208,13 @@ fn Session.add_to_scene(edit self, scene: u8, take probes: List<Probe>) {
   earlier_lead = @leads.get(scene)
   if lag.shortest_delay(probes) is some(delay) { @leads.note(scene, delay) }
 
+  // So unless this scene's lead has changed, the journal and the route are still the right size.
+  prove every other: u8 {
+    other == scene or @leads.get(other) == (old @leads).get(other)
+  }
+
+  prove if @leads.get(scene) == earlier_lead { @leads.longest() == (old @leads).longest() }
+
   // Taking over the first list, which is usually the long one, saves holding it twice.
   edit report = if scene == @scene { @report } else { @other_reports[scene] }
   if report.probes.is_empty() { report.probes = probes } else { report.probes.append(probes) }
