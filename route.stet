@@ -7,10 +7,12 @@ import ./leads { Leads }
 // What a game would go on to do with the same buttons held, and the leads of its scenes.
 pub spec data Future { core: Core, buttons: Buttons, leads: Leads, address: u16? }
 
-// The lead of the scene that the game is in after so many frames.
-pub spec fn Future.lead_after(self, frames: Int) -> Int {
-  @leads.get(after_frames(@core, @buttons, frames).scene(@address))
+// The scene that the game is in after so many frames.
+pub spec fn Future.scene_after(self, frames: Int) -> u8 {
+  after_frames(@core, @buttons, frames).scene(@address)
 }
+
+pub spec fn Future.lead_after(self, frames: Int) -> Int { @leads.get(@scene_after(frames)) }
 
 // How far ahead the picture may be, by the present scene and those of so many more frames.
 pub spec fn Future.limit(self, frames: Int) -> Int {
@@ -26,7 +28,7 @@ pub spec fn Future.next(self) -> Future { Future { ..self, core: after_frame(@co
 // Playing a frame brings each scene a frame closer, so the picture can stay where it was.
 pub proof fn comes_closer(future: Future, frames: Size) {
   claim every later in 0..=frames {
-    future.next().lead_after(later) == future.lead_after(later + 1)
+    future.next().scene_after(later) == future.scene_after(later + 1)
   }
 
   claim future.next().limit(frames) >= future.limit(frames + 1) - 1
@@ -35,55 +37,63 @@ pub proof fn comes_closer(future: Future, frames: Size) {
   if frames > 0 { comes_closer(future, frames - 1) }
 }
 
-// The scene's lead after each frame that the fork is ahead by, with the nearest first. A game
-// that's all one scene has nothing to run into, so its route is empty and takes no time.
-pub type Route { leads: List<Size> }
+// The scene after each frame that the fork is ahead by, with the nearest first. A game that's all
+// one scene has nothing to run into, so its route is empty and takes no time.
+pub type Route { scenes: List<u8> }
 
-pub fn Route.new(leads: Leads, address: u16?) -> Route {
-  claim result.is_sized_for(leads, address)
+pub fn Route.new() -> Route { Route { scenes: [] } }
 
-  Route { leads: List.filled(if address is none { 0 } else { leads.longest() }, Size(0)) }
-}
-
-pub spec fn Route.is_sized_for(self, leads: Leads, address: u16?) -> Bool {
-  if address is none {
-    @leads.is_empty()
-  } else {
-    every scene: u8 { leads.get(scene) <= @leads.size }
-  }
+pub spec fn Route.has_room_for(self, frames: Int, address: u16?) -> Bool {
+  if address is none { @scenes.is_empty() } else { frames <= @scenes.size }
 }
 
 // Whether it has the future's first frames.
 pub spec fn Route.starts_with(self, future: Future, frames: Int) -> Bool {
-  future.address is none
-    or (frames <= @leads.size and every at in 0..frames { @leads[at] == future.lead_after(at + 1) })
+  @has_room_for(frames, future.address)
+    and (future.address is none
+      or every at in 0..frames { @scenes[at] == future.scene_after(at + 1) })
 }
 
-// Notes the lead of the scene that the fork is in, when it's so many frames ahead.
-pub fn Route.note(edit self, frames: Size, lead: Size, future: ProofOnly<Future>) {
-  proved require @is_sized_for(future.leads, future.address) and @starts_with(future, frames - 1)
-  proved require 0 < frames <= future.lead_after(0) and lead == future.lead_after(frames)
+// It keeps the scenes that it has.
+pub fn Route.make_room_for(edit self, frames: Size, address: u16?) {
+  if address is not none { @scenes.grow_to(frames, 0) }
+}
 
-  claim @is_sized_for(future.leads, future.address) and @starts_with(future, frames)
+// Notes the scene that the fork is in, when it's so many frames ahead.
+pub fn Route.note(edit self, frames: Size, scene: u8, future: ProofOnly<Future>) {
+  proved require @has_room_for(frames, future.address) and @starts_with(future, frames - 1)
+  proved require frames > 0 and scene == future.scene_after(frames)
 
-  if not @leads.is_empty() { @leads[frames - 1] = lead }
+  claim @scenes.size == old @scenes.size and @starts_with(future, frames)
+
+  if not @scenes.is_empty() { @scenes[frames - 1] = scene }
 }
 
 // Drops the frame that the true machine has just played, which leaves it in a scene with this lead,
 // and so many frames behind the fork. Returns how far ahead those let the picture be.
-pub fn Route.move_on(edit self, frames: Size, lead: Size, earlier: ProofOnly<Future>) -> Size {
-  proved require @is_sized_for(earlier.leads, earlier.address) and @starts_with(earlier, frames + 1)
-  proved require lead == earlier.next().lead_after(0)
+pub fn Route.move_on(
+  edit self,
+  frames: Size,
+  lead: Size,
+  leads: Leads,
+  earlier: ProofOnly<Future>,
+) -> Size {
+  proved require @starts_with(earlier, frames + 1)
+  proved require lead == earlier.next().lead_after(0) and leads == earlier.leads
 
-  claim @is_sized_for(earlier.leads, earlier.address) and @starts_with(earlier.next(), frames)
+  claim @scenes.size == old @scenes.size and @starts_with(earlier.next(), frames)
   claim result == earlier.next().limit(frames)
 
-  if @leads.is_empty() { return lead }
+  if @scenes.is_empty() { return lead }
   proof comes_closer(earlier, frames)
+
+  // Usually it's all one scene, and counting finds that far sooner than the loop below.
+  present = @scenes[0]
+  if @scenes[..frames + 1].count(scene => scene != present) == 0 { return lead }
   var limit = lead
   for at in 0..frames {
-    @leads[at] = @leads[at + 1]
-    limit = min(limit, at + 1 + @leads[at])
+    @scenes[at] = @scenes[at + 1]
+    limit = min(limit, at + 1 + leads.get(@scenes[at]))
   }
 
   limit

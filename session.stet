@@ -38,7 +38,7 @@ pub type Session {
 
   // The frames between the true machine and the fork, if there's a guess.
   journal: Journal = Journal.new(0),
-  route: Route,
+  route: Route = Route.new(),
 }
   claim @scene == scene_of(@machine, @scene_address) and @lead == @lead_of(@scene)
   claim every scene: u8 {
@@ -60,7 +60,8 @@ pub type Session {
   }
 
   // A guess is within the limits, and the journal and the route have the frames that lead there.
-  claim @journal.is_sized_for(@leads.longest()) and @route.is_sized_for(@leads, @scene_address)
+  claim @journal.is_sized_for(@leads.longest())
+    and @route.has_room_for(@leads.longest(), @scene_address)
   claim if @guess is some(buttons) {
     @frames_ahead > 0
       and buttons == @machine.last_buttons
@@ -112,8 +113,7 @@ pub fn Session.new(
 
   scene = scene_of(machine, scene_address)
   leads = Leads { limit: max_lead }
-  route = Route.new(leads, scene_address)
-  Session { ahead: Fork.of(machine), machine, scene, scene_address, leads, route }
+  Session { ahead: Fork.of(machine), machine, scene, scene_address, leads }
 }
 
 // The scenes that have probes, in rising order.
@@ -220,7 +220,9 @@ fn Session.add_to_scene(edit self, scene: u8, take probes: List<Probe>) {
   if report.probes.is_empty() { report.probes = probes } else { report.probes.append(probes) }
   if @leads.get(scene) != earlier_lead {
     (@lead, @guess) = (@leads.get(@scene), none)
-    (@journal, @route) = (Journal.new(@leads.longest()), Route.new(@leads, @scene_address))
+    longest = @leads.longest()
+    @journal = Journal.new(longest)
+    @route.make_room_for(longest, @scene_address)
   }
 }
 
@@ -292,7 +294,7 @@ pub fn Session.advance(edit self, buttons: Buttons) {
   var frames: Size = 0, limit = @lead
   if is_right_guess {
     frames = @frames_ahead - 1
-    limit = @route.move_on(frames, @lead, proof_only(future_of(old self)))
+    limit = @route.move_on(frames, @lead, @leads, proof_only(future_of(old self)))
   } else if @lead > 0 {
     @cost.pages_copied = count_on(@cost.pages_copied, @ahead.resync(@machine))
     @cost.resyncs = count_on(@cost.resyncs, 1)
@@ -308,14 +310,15 @@ pub fn Session.advance(edit self, buttons: Buttons) {
       and (limit == 0 or @ahead.is_ahead_of(@machine, buttons, frames))
     invariant @journal.is_sized_for(@leads.longest())
       and @journal.ends_with(future.core, buttons, frames)
-    invariant @route.is_sized_for(@leads, @scene_address) and @route.starts_with(future, frames)
+    invariant @route.has_room_for(@leads.longest(), @scene_address)
+      and @route.starts_with(future, frames)
     decreases limit - frames
 
     @ahead.advance_noting(buttons, edit @journal)
     frames += 1
-    lead = @leads.get(@ahead.scene(@scene_address))
-    @route.note(frames, lead, proof_only(future))
-    limit = min(limit, frames + lead)
+    scene_ahead = @ahead.scene(@scene_address)
+    @route.note(frames, scene_ahead, proof_only(future))
+    limit = min(limit, frames + @leads.get(scene_ahead))
   }
 
   @cost.emulated_frames = count_on(@cost.emulated_frames, 1 + frames - kept)
