@@ -6,21 +6,23 @@ pub const scene_count = 256
 // The delays are the reports', and are kept so that adding to a long one doesn't go through it all.
 pub data Leads { limit: Size?, shortest_delays: [Size?; scene_count] = [none; scene_count] }
 
+pub fn Leads.get(self, scene: u8) -> Size { @under(@limit, scene) }
+
 // Any longer lead would skip the start of the quickest reaction.
-pub fn Leads.get(self, scene: u8) -> Size {
+pub fn Leads.under(self, limit: Size?, scene: u8) -> Size {
   shortest = @shortest_delays[scene] else return 0
-  min(shortest, @limit else shortest)
+  min(shortest, limit else shortest)
 }
 
-pub fn Leads.longest(self) -> Size {
-  claim every scene: u8 { @get(scene) <= result }
-  claim any scene: u8 { @get(scene) == result }
+pub fn Leads.longest_under(self, limit: Size?) -> Size {
+  claim every scene: u8 { @under(limit, scene) <= result }
+  claim any scene: u8 { @under(limit, scene) == result }
 
-  var longest = @get(0)
+  var longest = @under(limit, 0)
   for scene in 1..scene_count {
-    invariant any earlier: u8 { @get(earlier) == longest }
+    invariant any earlier: u8 { @under(limit, earlier) == longest }
 
-    longest = max(longest, @get(u8(scene)))
+    longest = max(longest, @under(limit, u8(scene)))
   }
 
   longest

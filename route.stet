@@ -23,6 +23,11 @@ pub spec fn Future.limit(self, frames: Int) -> Int {
   if frames <= 0 { @lead_after(0) } else { min(@limit(frames - 1), frames + @lead_after(frames)) }
 }
 
+// Whether the scenes on the way would let the picture be so far ahead, if there were no limit.
+pub spec fn Future.allows(self, frames: Int) -> Bool {
+  every later in 0..=frames { frames <= later + @leads.under(none, @scene_after(later)) }
+}
+
 pub spec fn Future.next(self) -> Future { Future { ..self, core: after_frame(@core, @buttons) } }
 
 // Playing a frame brings each scene a frame closer, so the picture can stay where it was.
@@ -31,7 +36,7 @@ pub proof fn comes_closer(future: Future, frames: Size) {
     future.next().scene_after(later) == future.scene_after(later + 1)
   }
 
-  claim future.next().limit(frames) >= future.limit(frames + 1) - 1
+  claim if future.allows(frames + 1) { future.next().allows(frames) }
 
   right_guess(future.core, future.buttons, frames)
   if frames > 0 { comes_closer(future, frames - 1) }

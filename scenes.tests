@@ -37,7 +37,7 @@ fn pause_recording() -> List<Buttons> {
   List.filled_by(120, number => if number == 56 { Buttons.of([:start]) } else { Buttons {} })
 }
 
-fn measured(
+pub fn measured(
   take game: Machine,
   scene_address: u16? = mode_address,
   max_lead: Size? = none,
@@ -48,7 +48,7 @@ fn measured(
 }
 
 // Each scene that has probes, with how many it has and its lead.
-fn findings(session: Session) -> List<(u8, Size, Size)> {
+pub fn findings(session: Session) -> List<(u8, Size, Size)> {
   session.measured_scenes()
     .map(scene => (scene, session.report_of(scene).probes.size, session.lead_of(scene)))
 }
@@ -114,7 +114,7 @@ test "all 256 scenes are listed in rising order, whichever was measured first" {
 }
 
 // What each frame of the play showed, and how many emulated frames it cost.
-data Seen {
+pub data Seen {
   ahead: List<Size> = [],
   clock: List<u8> = [],
   steps: List<u8> = [],
@@ -122,7 +122,7 @@ data Seen {
 }
 
 // Also checks each frame against ordinary play.
-fn play(edit session: Session, frames: [Buttons]) -> Seen {
+pub fn play(edit session: Session, frames: [Buttons]) -> Seen {
   var ordinary = copy session.machine, seen = Seen {}
   for buttons in frames {
     before = session.cost.emulated_frames

@@ -27,8 +27,13 @@ pub type Session {
   pub readonly cost: Cost = Cost {},
   pub readonly scene_address: u16?,
 
+  // The limit that was last set, or else the one that the session started with.
+  pub readonly max_lead: Size?,
+
   // By scene. The present scene's report is moved out to `report`, so its place here is unused.
   other_reports: [LagReport; scene_count] = [LagReport {}; scene_count],
+
+  // Their limit is the one in force.
   leads: Leads,
   ahead: Fork,
 
@@ -47,9 +52,12 @@ pub type Session {
   claim every scene: u8 {
     is_shortest_delay(@leads.shortest_delays[scene], @report_of(scene).probes)
   }
-  claim every method {
-    @leads.limit == old @leads.limit and @scene_address == old @scene_address
-  }
+  claim every method { @scene_address == old @scene_address }
+  claim every method except [set_max_lead] { @max_lead == old @max_lead }
+
+  // The caller's limit only gives way to a picture that's still beyond it.
+  claim @leads.limit == @max_lead
+    or (@max_lead is some(wanted) and wanted < @frames_ahead and @leads.limit == @frames_ahead)
 
   // No write goes unnoticed, so a resync leaves no trace of a wrong guess.
   claim @ahead.tracks(@machine)
@@ -59,13 +67,13 @@ pub type Session {
     @ahead.is_ahead_of(@machine, @machine.last_buttons, @frames_ahead)
   }
 
-  // A guess is within the limits, and the journal and the route have the frames that lead there.
-  claim @journal.is_sized_for(@leads.longest())
-    and @route.has_room_for(@leads.longest(), @scene_address)
+  // A guess skips no reaction, and the journal and the route have the frames that lead there.
+  claim @journal.is_sized_for(@leads.longest_under(@max_lead))
+    and @route.has_room_for(@leads.longest_under(@max_lead), @scene_address)
   claim if @guess is some(buttons) {
     @frames_ahead > 0
       and buttons == @machine.last_buttons
-      and @frames_ahead == future_of(self).limit(@frames_ahead)
+      and future_of(self).allows(@frames_ahead)
       and @journal.ends_with(core_of(@machine), buttons, @frames_ahead)
       and @route.starts_with(future_of(self), @frames_ahead)
   }
@@ -108,12 +116,27 @@ pub fn Session.new(
   scene_address: u16? = none,
 ) -> Session {
   claim identical(result.machine, old machine)
-  claim result.leads.limit == max_lead and result.scene_address == scene_address
+  claim result.max_lead == max_lead and result.leads.limit == max_lead
+  claim result.scene_address == scene_address
   claim every scene: u8 { result.report_of(scene).probes.is_empty() }
 
   scene = scene_of(machine, scene_address)
   leads = Leads { limit: max_lead }
-  Session { ahead: Fork.of(machine), machine, scene, scene_address, leads }
+  Session { ahead: Fork.of(machine), machine, scene, scene_address, max_lead, leads }
+}
+
+// Replaces the limit on every scene's lead, without playing or measuring. Play follows it from the
+// next frame, but the picture never goes back while the same buttons are held. So one that's too
+// far ahead stands still until the true machine has caught up, or the buttons change.
+pub fn Session.set_max_lead(edit self, max_lead: Size?) {
+  longest = @leads.longest_under(max_lead)
+  if longest != @leads.longest_under(@max_lead) {
+    @journal = Journal.new(longest)
+    @route.make_room_for(longest, @scene_address)
+  }
+
+  (@max_lead, @leads.limit) = (max_lead, max_lead)
+  @lead = @leads.get(@scene)
 }
 
 // The scenes that have probes, in rising order.
@@ -206,6 +229,9 @@ fn Session.add_to_scene(edit self, scene: u8, take probes: List<Probe>) {
   }
 
   earlier_lead = @leads.get(scene)
+
+  // If the limit has just been lowered, the guess may rely on more of a delay than the lead does.
+  relied_on = @leads.under(@frames_ahead, scene)
   if lag.shortest_delay(probes) is some(delay) { @leads.note(scene, delay) }
 
   // So unless this scene's lead has changed, the journal and the route are still the right size.
@@ -213,14 +239,16 @@ fn Session.add_to_scene(edit self, scene: u8, take probes: List<Probe>) {
     other == scene or @leads.get(other) == (old @leads).get(other)
   }
 
-  prove if @leads.get(scene) == earlier_lead { @leads.longest() == (old @leads).longest() }
+  prove if @leads.get(scene) == earlier_lead {
+    @leads.longest_under(@max_lead) == (old @leads).longest_under(@max_lead)
+  }
 
   // Taking over the first list, which is usually the long one, saves holding it twice.
   edit report = if scene == @scene { @report } else { @other_reports[scene] }
   if report.probes.is_empty() { report.probes = probes } else { report.probes.append(probes) }
-  if @leads.get(scene) != earlier_lead {
+  if @leads.get(scene) != earlier_lead or @leads.under(none, scene) < relied_on {
     (@lead, @guess) = (@leads.get(@scene), none)
-    longest = @leads.longest()
+    longest = @leads.longest_under(@max_lead)
     @journal = Journal.new(longest)
     @route.make_room_for(longest, @scene_address)
   }
@@ -287,30 +315,38 @@ pub fn Session.advance(edit self, buttons: Buttons) {
   if scene != @scene {
     swap(edit @report, edit @other_reports[@scene])
     swap(edit @report, edit @other_reports[scene])
-    (@scene, @lead) = (scene, @leads.get(scene))
+    @scene = scene
   }
 
+  // The limit gives way to the frames that a right guess has kept, or the picture would go back.
+  kept: Size = if is_right_guess { @frames_ahead - 1 } else { 0 }
+  if @max_lead is some(wanted) { @leads.limit = max(wanted, kept) }
+  @lead = @leads.get(scene)
+
   spec future = Future { core: core_of(@machine), buttons, leads: @leads, address: @scene_address }
-  var frames: Size = 0, limit = @lead
+  var frames = kept, limit = @lead
   if is_right_guess {
-    frames = @frames_ahead - 1
-    limit = @route.move_on(frames, @lead, @leads, proof_only(future_of(old self)))
+    limit = @route.move_on(
+      kept,
+      @lead,
+      @leads,
+      proof_only(Future { ..future, core: core_of(old @machine) }),
+    )
   } else if @lead > 0 {
     @cost.pages_copied = count_on(@cost.pages_copied, @ahead.resync(@machine))
     @cost.resyncs = count_on(@cost.resyncs, 1)
   }
 
   // A scene only holds the picture back beyond its own frame, so the fork never goes too far.
-  kept = frames
   while frames < limit {
     invariant kept <= frames <= limit and limit == future.limit(frames)
     invariant Fork.advance_noting.calls.size == frames - kept
     invariant Core.run_frame_on.calls.size <= 1 + frames - kept
     invariant @ahead.tracks(@machine)
       and (limit == 0 or @ahead.is_ahead_of(@machine, buttons, frames))
-    invariant @journal.is_sized_for(@leads.longest())
+    invariant @journal.is_sized_for(@leads.longest_under(@max_lead))
       and @journal.ends_with(future.core, buttons, frames)
-    invariant @route.has_room_for(@leads.longest(), @scene_address)
+    invariant @route.has_room_for(@leads.longest_under(@max_lead), @scene_address)
       and @route.starts_with(future, frames)
     decreases limit - frames
 

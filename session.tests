@@ -240,6 +240,16 @@ test "measuring that changes no lead keeps the guess" {
   expect session.cost is Cost { emulated_frames: 8, resyncs: 1, .. }
 }
 
+test "a picture that's beyond a lower limit doesn't stay past a reaction that's measured then" {
+  var ordinary = random_game(1), session = Session.new(ordinary)
+  session.add_probes([probe_with(5)])
+  expect_same_frame(edit session, edit ordinary, Buttons {})
+  session.set_max_lead(1)
+  session.add_probes([probe_with(2)])
+  expect_same_frame(edit session, edit ordinary, Buttons {})
+  expect session.frames_ahead == 1
+}
+
 test "measuring doesn't disturb play" (seed: u32) {
   var ordinary = Machine.new(games.star_catcher(2)), session = Session.new(ordinary)
   recording = random_recording(seed, 20)
