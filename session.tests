@@ -200,6 +200,88 @@ test "in any scenes the picture is as far ahead as it may be, and never goes bac
   }
 }
 
+fn random_limit(edit rng: random.Rng) -> Size? {
+  if rng.below(4) == 0 { none } else { rng.below(10) }
+}
+
+fn expect_leads_under(session: Session, limit: Size?) {
+  for scene in u8(0)..=4 {
+    shortest = session.report_of(scene).probes.filter_map(probe => probe.delay).min() else 0
+    expect session.lead_of(scene) == min(shortest, limit else shortest)
+  }
+
+  expect session.lead == session.lead_of(session.scene)
+}
+
+// Sets the limit, and checks that nothing else changed but the leads.
+fn expect_only_new_leads(edit session: Session, limit: Size?) {
+  before = copy session
+  session.set_max_lead(limit)
+  expect session.frame() == before.frame() and session.machine == before.machine
+  expect session.frames_ahead == before.frames_ahead and session.cost == before.cost
+  for scene in u8(0)..=4 { expect session.report_of(scene) == before.report_of(scene) }
+  expect_leads_under(session, limit)
+}
+
+test "play follows any limits as soon as it can without the picture going back" (
+  seed: u32,
+  has_scenes: Bool,
+) {
+  var rng = random.new(seed), ordinary = scene_game(seed), previous: Buttons? = none
+  var limit = random_limit(edit rng)
+  var session = Session.new(ordinary, limit, if has_scenes { mode_address } else { none })
+  for number, buttons in random_recording(seed, 60) {
+    var has_measured = false
+    while rng.below(2) == 0 {
+      if rng.below(2) == 0 {
+        limit = random_limit(edit rng)
+        expect_only_new_leads(edit session, limit)
+      } else {
+        // The delays shrink as play goes on, so that measuring keeps finding shorter ones.
+        delay = (60 - number) / 6 + rng.below(4)
+        session.add_probes([Probe { ..probe_with(delay), scene: u8(rng.below(4)) }])
+        has_measured = true
+      }
+    }
+
+    (before, was_ahead) = (session.cost.emulated_frames, session.frames_ahead)
+    expect_same_frame(edit session, edit ordinary, buttons)
+    cost = session.cost.emulated_frames - before
+    expect session.max_lead == limit and cost <= 1 + session.frames_ahead
+    if limit is some(frames) and session.frames_ahead > frames {
+      expect previous == buttons and session.frames_ahead == was_ahead - 1 and cost == 1
+      expect_leads_under(session, session.frames_ahead)
+    } else {
+      expect_leads_under(session, limit)
+    }
+
+    if previous == buttons and not has_measured {
+      expect 1 + session.frames_ahead >= was_ahead
+      expect cost <= 2 or session.frames_ahead > was_ahead
+    }
+
+    previous = buttons
+  }
+}
+
+test "the limit may take a lead to and from one that's too long for any journal" {
+  var ordinary = scene_game(1), session = Session.new(ordinary, 2, each(mode_address, none))
+  session.add_probes(List.filled_by(4, scene => Probe { ..probe_with(1025), scene: u8(scene) }))
+  limits: List<(Size?, Size)> = [
+    (2, 2),
+    (none, 1025),
+    (1024, 1024),
+    (2, 1023),
+    (1024, 1024),
+    (0, 1023),
+  ]
+  for (limit, ahead) in limits {
+    expect_only_new_leads(edit session, limit)
+    expect_same_frame(edit session, edit ordinary, Buttons {})
+    expect session.frames_ahead == ahead
+  }
+}
+
 test "measuring during play files each probe under its scene" (seed: u32, is_limited: Bool) {
   max_lead: Size? = if is_limited { 2 } else { none }
   var ordinary = scene_game(seed), session = Session.new(ordinary, max_lead, mode_address)
