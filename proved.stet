@@ -209,7 +209,11 @@ pub fn tries_once(
 pub fn cost_of_holding(take session: Session, buttons: Buttons) -> Int {
   require session.scene_address is none
 
-  claim result == if old session.lead == 0 { 1 } else { 2 }
+  // A picture that's beyond a lowered limit may stand still, which only costs one.
+  spec is_beyond_limit =
+    old session.frames_ahead > (old session.max_lead else old session.frames_ahead)
+
+  claim result == (if old session.lead == 0 { 1 } else { 2 }) or (is_beyond_limit and result == 1)
 
   session.advance(buttons)
   before = session.cost.emulated_frames
@@ -218,14 +222,43 @@ pub fn cost_of_holding(take session: Session, buttons: Buttons) -> Int {
 }
 
 // In any game, such a frame's picture is never of an earlier frame than the last one's, and it
-// costs at most two unless its picture is further ahead.
-pub fn holds_steadily(take session: Session, buttons: Buttons) -> Bool {
+// costs at most two unless its picture is further ahead. That holds whatever limits are set between
+// the two.
+pub fn holds_steadily(take session: Session, buttons: Buttons, limits: [Size?]) -> Bool {
   claim result
 
   session.advance(buttons)
   (before, was_ahead) = (session.cost.emulated_frames, session.frames_ahead)
   shown = session.machine.frames_played + was_ahead
+  for limit in limits { session.set_max_lead(limit) }
   session.advance(buttons)
   session.machine.frames_played + session.frames_ahead >= shown
     and (session.cost.emulated_frames - before <= 2 or session.frames_ahead > was_ahead)
+}
+
+// After a frame, each lead is what setting the limit again would make it. The one exception is a
+// picture that's still beyond the limit, and then the buttons are the same and it has stood still.
+pub fn follows_the_limit(take session: Session, buttons: Buttons, scene: u8) -> Bool {
+  claim result
+
+  (was_held, was_ahead) = (session.machine.last_buttons, session.frames_ahead)
+  session.advance(buttons)
+  if session.max_lead is some(limit) and session.frames_ahead > limit {
+    return buttons == was_held and session.frames_ahead == was_ahead - 1
+  }
+
+  lead = session.lead_of(scene)
+  session.set_max_lead(session.max_lead)
+  session.lead_of(scene) == lead
+}
+
+// Whatever the limit, no lead skips a reaction that was measured, and there's none without one.
+pub fn no_limit_skips_a_reaction(take session: Session, limit: Size?, scene: u8) -> Bool {
+  claim result
+
+  session.set_max_lead(limit)
+  lead = session.lead_of(scene)
+  probes = session.report_of(scene).probes
+  probes.all(probe => lead <= (probe.delay else lead))
+    and (lead == 0 or probes.any(probe => probe.delay is not none))
 }

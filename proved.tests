@@ -21,7 +21,22 @@ test "they hold in a game with scenes too" (seed: u32, button: Button) {
     }
 
     expect plays_as_usual(session, buttons) and shows_the_future(session, buttons)
-    expect goes_as_far_as_it_may(session, buttons) and holds_steadily(session, buttons)
+    expect goes_as_far_as_it_may(session, buttons) and holds_steadily(session, buttons, [])
+    session.advance(buttons)
+  }
+}
+
+test "and as the limit changes" (seed: u32) {
+  var session = Session.new(scene_game(seed), scene_address: mode_address)
+  for number, buttons in busy_recording(seed, 12) {
+    limit = Size.of(3 - number % 5)
+    if session.report.probes.is_empty() { session.measure_now(buttons, horizon: 5) }
+    expect no_limit_skips_a_reaction(session, limit, session.scene)
+    expect holds_steadily(session, buttons, [0, limit])
+    session.set_max_lead(limit)
+    expect follows_the_limit(session, buttons, session.scene)
+    session.advance(buttons)
+    session.set_max_lead(none)
     session.advance(buttons)
   }
 }

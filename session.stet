@@ -54,6 +54,7 @@ pub type Session {
   }
   claim every method { @scene_address == old @scene_address }
   claim every method except [set_max_lead] { @max_lead == old @max_lead }
+  claim every method except [set_max_lead, advance] { @leads.limit == old @leads.limit }
 
   // The caller's limit only gives way to a picture that's still beyond it.
   claim @leads.limit == @max_lead
@@ -129,6 +130,18 @@ pub fn Session.new(
 // next frame, but the picture never goes back while the same buttons are held. So one that's too
 // far ahead stands still until the true machine has caught up, or the buttons change.
 pub fn Session.set_max_lead(edit self, max_lead: Size?) {
+  claim @max_lead == max_lead and @leads.limit == max_lead
+  claim every scene: u8 {
+    @report_of(scene) == (old self).report_of(scene)
+      and is_lead_for(@lead_of(scene), @report_of(scene).probes, max_lead)
+  }
+
+  claim identical(@machine, old @machine) and @frame() == (old self).frame()
+  claim @frames_ahead == old @frames_ahead and @cost == old @cost and @guess == old @guess
+  claim Core.run_frame_on never called and Core.run_frame never called
+  claim never panics
+  claim terminates
+
   longest = @leads.longest_under(max_lead)
   if longest != @leads.longest_under(@max_lead) {
     @journal = Journal.new(longest)
@@ -273,6 +286,10 @@ pub fn Session.advance(edit self, buttons: Buttons) {
 
   claim @cost.emulated_frames - old @cost.emulated_frames <= 1 + @frames_ahead
 
+  // The caller's limit is the one in force, unless the picture has stood still.
+  claim @leads.limit == @max_lead
+    or (old @guess == buttons and @frames_ahead == old @frames_ahead - 1)
+
   // No frame is run without being counted, and the other counts are true too.
   claim Core.run_frame_on.calls.size <= @cost.emulated_frames - old @cost.emulated_frames
   claim Core.run_frame never called
@@ -289,7 +306,7 @@ pub fn Session.advance(edit self, buttons: Buttons) {
   claim terminates
 
   claim every scene: u8 {
-    @lead_of(scene) == (old self).lead_of(scene)
+    (@lead_of(scene) == (old self).lead_of(scene) or @leads.limit != old @leads.limit)
       and @report_of(scene) == (old self).report_of(scene)
   }
 
