@@ -51,6 +51,21 @@ fn play(game: Machine, recording: [Buttons], presses: [Buttons]) {
 
 The picture is as far ahead as two limits allow. One is the present scene's lead. The other is N plus the lead of any scene that holding the same buttons would bring the game into after N more frames. So the picture waits for the true machine at a quicker scene, or at one that hasn't been measured, and skips ahead once the true machine is in a slower one.
 
+## Changing the limit
+
+A player can choose how far the console runs ahead, between any two frames or before the first. The leads come from the reports that the session already has, so nothing is measured again.
+
+```stet
+fn change_setting(edit session: Session) {
+  session.set_max_lead(0)  // Ordinary play.
+  session.set_max_lead(none)  // As far ahead as each scene's report allows.
+  session.set_max_lead(2)
+  if session.max_lead is some(frames) { Console.print("at most {frames} frames ahead") }
+}
+```
+
+The leads change at once, and play follows them from the next frame, with one exception. The picture never goes back while you hold the same buttons, so if it's two or more frames beyond the new limit, it stands still until the true machine has caught up or the buttons change. From 3 ahead, a limit of 0 gives 2, 1 and then 0. In those frames the *limit in force*, which the leads go by, is how far ahead the picture still is. `max_lead` is always what you set.
+
 ## The calls
 
 | Call | What it does |
@@ -60,6 +75,7 @@ The picture is as far ahead as two limits allow. One is the present scene's lead
 | `Session.new(machine, max_lead, scene_address)` | Wraps a machine. The other two are optional, and `max_lead` applies to every scene. |
 | `session.measure(recording, sampling)` | Measures a recording of buttons at intervals. By default it samples every 29 frames, and compares 16 pictures. |
 | `session.measure_now(held, horizon)` | Measures just the present moment, as you might on entering a new scene. |
+| `session.set_max_lead(limit)`, `session.max_lead` | Sets the limit for every scene, as a number of frames or none, and reads it back. |
 | `session.advance(buttons)` | Plays a frame. |
 | `session.frame()` | Lends that frame's `picture` (64 by 32 bytes, RRRGGGBB), `sound` (800 samples at 48 kHz) and `save` (256 bytes, or none). |
 | `session.scene`, `.report`, `.lead` | The true machine's scene, every probe so far of that scene, and its lead in frames. |
@@ -97,7 +113,7 @@ bench/load.stet measures a ten-minute recording and then plays an hour, with fou
 | 48 colliding sprites | 2 | 1.5 s | 14 µs |
 | A board of Life | 6 | 1.1 s | 12 µs |
 
-With a scene address, a frame also goes through the scenes that the picture is ahead by, at under 1 ns for each frame of lead. A recording that has several scenes holds its probes twice while they're sorted into reports.
+With a scene address, a frame also goes through the scenes that the picture is ahead by. That takes 0.05 ns for each frame of lead, or 2 ns if the scene changes on the way. A recording that has several scenes holds its probes twice while they're sorted into reports.
 
 A game whose loops can't be run side by side, because each pass needs the one before, takes about 1 ns for each instruction. bench/styles.stet times some of those, and bench/main.stet compares a session with ordinary play and with making a new copy in each frame.
 
@@ -144,12 +160,14 @@ These hold for every game, any buttons, and any scene address or none:
 - **True play is exact.** After each frame, the true machine's memory, sound and save are those of ordinary play, whether it ran that frame or took it from the journal. So nothing that was only guessed is heard or saved (`plays_as_usual`).
 - **The picture is right.** After each frame, it's the one that ordinary play would show after `frames_ahead` more frames, with the same buttons held (`shows_the_future`).
 - **It's as far ahead as the two limits allow,** after each frame, and no further. Without an address, that's the lead (`goes_as_far_as_it_may`, `Session.advance`).
-- **It never goes back** to an earlier frame of the game, while you hold the same buttons and measure nothing (`holds_steadily`).
+- **It never goes back** to an earlier frame of the game, while you hold the same buttons and measure nothing, whatever limits you set (`holds_steadily`).
 - **The report is the game's.** Measuring adds a probe and a tap for each button at each sample moment, which change just that button, to the report of that moment's scene. Each delay is where ordinary play's pictures first differ, or none if they don't within the horizon, or by the frame in which the future that keeps its buttons leaves the scene. Each is called a release just when its button was down in the frame before its own. The true machine and the earlier probes stay as they were (`Session.measure`, `skips_no_reaction`, `skips_no_reaction_to_a_tap`).
 - **Each button is tried both ways.** Every sample moment has exactly one press and one release of each button (`tries_once`).
-- **A scene's lead is the shortest delay in its report,** or `max_lead` if that's less. It's zero if that report has no reaction. Play changes no scene's report or lead, and `measured_scenes` lists just those that have probes, in rising order (`Session`).
-- **A steady frame costs two.** While you hold the same buttons and measure nothing, a frame costs at most two emulated frames, unless its picture is further ahead than the last one was. Without an address it costs just two, or one if there's no lead (`holds_steadily`, `cost_of_holding`). No frame costs more than one plus how far ahead its picture is, and none allocates. `cost` counts every frame that's run, each resync, and just the pages that differed (`Session.advance`).
-- **No game can crash or hang its caller.** Assembling, switching on, measuring and playing always end. They only panic if a count of frames or pages is full, which takes at least 2^55 frames, or if memory runs out, as it can with a huge horizon.
+- **A scene's lead is the shortest delay in its report,** or the limit in force if that's less. It's zero if that report has no reaction. Play changes no scene's report, and only changes a lead by way of the limit in force. `measured_scenes` lists just those that have probes, in rising order (`Session`, `no_limit_skips_a_reaction`).
+- **Setting the limit changes only the leads.** It runs no frame, and leaves the true machine, every report, the latest frame, `frames_ahead` and `cost` as they were. No other call changes `max_lead` (`Session.set_max_lead`).
+- **Your limit is the one in force** as soon as you set it, and after every frame but one whose picture is still beyond it. In that frame the buttons were the same as before, and the picture stood still (`follows_the_limit`).
+- **A steady frame costs two.** While you hold the same buttons and measure nothing, a frame costs at most two emulated frames, unless its picture is further ahead than the last one was. Without an address it costs just two, or one if there's no lead, and it may cost one while the picture is beyond a lowered limit (`holds_steadily`, `cost_of_holding`). No frame costs more than one plus how far ahead its picture is, and none allocates. `cost` counts every frame that's run, each resync, and just the pages that differed (`Session.advance`).
+- **No game can crash or hang its caller.** Assembling, switching on, measuring, setting the limit and playing always end. They only panic if a count of frames or pages is full, which takes at least 2^55 frames, or if memory runs out, as it can with a huge horizon.
 
 The proofs stop at the plain interpreter, which is taken to say what each instruction means. console/world.stet restates it for proofs, and both it and the engine are proved to follow that. The lemmas are in console/proofs/ and engine/proofs/.
 
@@ -161,7 +179,7 @@ The first `stet add` on a machine proves much of this again, and so does your ow
 
 - What ordinary play does: that the instructions are as described above, the sound's wave, which bytes make up a picture and a save, loading a save, and what the assembler makes of a source.
 - The report's text, and that a session doesn't slow down as its report grows.
-- That measuring which changes no lead costs the next frame nothing.
+- That measuring which changes no lead costs the next frame nothing, unless it finds a reaction that a picture beyond a lowered limit would skip.
 - That star catcher assembles, which is tried for all 256 delays, and what its catches save, which is tried from all 256 scores.
 - That a resync spends no copy on a page that's already equal. Only its count of pages is proved.
 - That the engine really does take its quicker ways, and that trying them never stalls a frame. One that left everything to the plain interpreter would meet every claim.
