@@ -332,13 +332,15 @@ pub fn Session.advance(edit self, buttons: Buttons) {
   if scene != @scene {
     swap(edit @report, edit @other_reports[@scene])
     swap(edit @report, edit @other_reports[scene])
-    @scene = scene
+    (@scene, @lead) = (scene, @leads.get(scene))
   }
 
   // The limit gives way to the frames that a right guess has kept, or the picture would go back.
   kept: Size = if is_right_guess { @frames_ahead - 1 } else { 0 }
-  if @max_lead is some(wanted) { @leads.limit = max(wanted, kept) }
-  @lead = @leads.get(scene)
+  if @max_lead is some(wanted) and @leads.limit != max(wanted, kept) {
+    @leads.limit = max(wanted, kept)
+    @lead = @leads.get(scene)
+  }
 
   spec future = Future { core: core_of(@machine), buttons, leads: @leads, address: @scene_address }
   var frames = kept, limit = @lead
