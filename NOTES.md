@@ -27,7 +27,7 @@
 - A session keeps every probe, so once a reaction has been found in a scene, measuring can only shorten that scene's lead. To measure afresh, start a new session from `session.machine`.
 - Every number in the report's text has its thousands grouped.
 - A new lead takes effect at the next `advance`. If measuring changed any scene's lead, that frame costs as much as a change of buttons. So it does if the limit was just lowered, and measuring cuts a scene's shortest delay to less than how far ahead the picture is. Either way, a lower limit is followed at once.
-- Setting the limit keeps the frames that the copy has already played, so it causes no resync unless the picture was 0 ahead. Like measuring, it may allocate.
+- Setting the limit keeps the frames that the copy has already played, so a next frame with the same buttons needs no resync for it, unless the picture was 0 ahead. Like measuring, it may allocate.
 - Before the first frame, the present scene is the byte that the machine starts with, and the picture is 0 frames ahead.
 - The horizon has no limit. Measuring holds 2 KiB for each frame of it, for each of up to three moments at once, so an hour's takes 1.3 GB. Measuring uses other cores if there are any, and its report is the same without them.
 - Measuring or playing panics if a count of frames or pages is full, which takes at least 2^55 frames.
