@@ -159,14 +159,15 @@ These hold for every game, any buttons, and any scene address or none:
 - **The engine is exact.** A frame leaves the registers, memory, tone and page marks that the plain interpreter would, and ends in the same way. Every page that it changes is marked (`Core.run_frame_on`).
 - **True play is exact.** After each frame, the true machine's memory, sound and save are those of ordinary play, whether it ran that frame or took it from the journal. So nothing that was only guessed is heard or saved (`plays_as_usual`).
 - **The picture is right.** After each frame, it's the one that ordinary play would show after `frames_ahead` more frames, with the same buttons held (`shows_the_future`).
-- **It's as far ahead as the two limits allow,** after each frame, and no further. Without an address, that's the lead (`goes_as_far_as_it_may`, `Session.advance`).
+- **It's as far ahead as the two limits under [Scenes](#scenes) allow,** after each frame, and no further. Without an address, that's the lead (`goes_as_far_as_it_may`, `Session.advance`).
 - **It never goes back** to an earlier frame of the game, while you hold the same buttons and measure nothing, whatever limits you set (`holds_steadily`).
-- **The report is the game's.** Measuring adds a probe and a tap for each button at each sample moment, which change just that button, to the report of that moment's scene. Each delay is where ordinary play's pictures first differ, or none if they don't within the horizon, or by the frame in which the future that keeps its buttons leaves the scene. Each is called a release just when its button was down in the frame before its own. The true machine and the earlier probes stay as they were (`Session.measure`, `skips_no_reaction`, `skips_no_reaction_to_a_tap`).
+- **The report is the game's.** At each sample moment, measuring adds a probe and a tap for each button to the report of that moment's scene. Each changes just its own button, and is called a release if that was down in the frame before. Its delay is where ordinary play's pictures first differ, with and without the change. It has none if they're the same until the horizon, or until the future without the change has left the scene. The true machine and the earlier probes stay as they were (`Session.measure`, `skips_no_reaction`, `skips_no_reaction_to_a_tap`).
 - **Each button is tried both ways.** Every sample moment has exactly one press and one release of each button (`tries_once`).
-- **A scene's lead is the shortest delay in its report,** or the limit in force if that's less. It's zero if that report has no reaction. Play changes no scene's report, and only changes a lead by way of the limit in force. `measured_scenes` lists just those that have probes, in rising order (`Session`, `no_limit_skips_a_reaction`).
+- **A scene's lead is the shortest delay in its report,** or the limit in force if that's less. It's zero if that report has no reaction. It may still skip a quicker reaction that no probe saw. Play changes no report, and `measured_scenes` lists just the scenes that have probes, in rising order (`Session`, `no_limit_skips_a_reaction`).
 - **Setting the limit changes only the leads.** It runs no frame, and leaves the true machine, every report, the latest frame, `frames_ahead` and `cost` as they were. No other call changes `max_lead` (`Session.set_max_lead`).
-- **Your limit is the one in force** as soon as you set it, and after every frame but one whose picture is still beyond it. In that frame the buttons were the same as before, and the picture stood still (`follows_the_limit`).
-- **A steady frame costs two.** While you hold the same buttons and measure nothing, a frame costs at most two emulated frames, unless its picture is further ahead than the last one was. Without an address it costs just two, or one if there's no lead, and it may cost one while the picture is beyond a lowered limit (`holds_steadily`, `cost_of_holding`). No frame costs more than one plus how far ahead its picture is, and none allocates. `cost` counts every frame that's run, each resync, and just the pages that differed (`Session.advance`).
+- **Your limit is in force as soon as you set it, but the picture may take several frames to come back within it.** A frame only leaves the picture beyond your limit if the buttons were the same as before and the picture stood still. After such a frame, any scene's lead may be above your limit too. After every other frame, the leads go by your limit (`follows_the_limit`).
+- **A steady frame costs two.** While you hold the same buttons and measure nothing, a frame costs at most two emulated frames. The exception is one whose picture is further ahead than the last one was, as after raising the limit or entering a slower scene. With no address and a limit that's never changed, it costs exactly two, or one if there's no lead (`holds_steadily`, `cost_of_holding`).
+- **No frame costs more than one plus how far ahead its picture is,** and none allocates. `cost` counts every frame that play runs, each resync, and just the pages that differed (`Session.advance`).
 - **No game can crash or hang its caller.** Assembling, switching on, measuring, setting the limit and playing always end. They only panic if a count of frames or pages is full, which takes at least 2^55 frames, or if memory runs out, as it can with a huge horizon.
 
 The proofs stop at the plain interpreter, which is taken to say what each instruction means. console/world.stet restates it for proofs, and both it and the engine are proved to follow that. The lemmas are in console/proofs/ and engine/proofs/.
@@ -178,8 +179,8 @@ The first `stet add` on a machine proves much of this again, and so does your ow
 ## What's only tested
 
 - What ordinary play does: that the instructions are as described above, the sound's wave, which bytes make up a picture and a save, loading a save, and what the assembler makes of a source.
-- The report's text, and that a session doesn't slow down as its report grows.
-- That measuring which changes no lead costs the next frame nothing, unless it finds a reaction that a picture beyond a lowered limit would skip.
+- `Buttons.of`, the report's text, and that a session doesn't slow down as its report grows.
+- That measuring only costs the next frame a resync if it changes a lead, or finds a new shortest delay that's less than how far ahead the picture is.
 - That star catcher assembles, which is tried for all 256 delays, and what its catches save, which is tried from all 256 scores.
 - That a resync spends no copy on a page that's already equal. Only its count of pages is proved.
 - That the engine really does take its quicker ways, and that trying them never stalls a frame. One that left everything to the plain interpreter would meet every claim.
