@@ -40,12 +40,16 @@ fn play(game: Machine, recording: [Buttons], presses: [Buttons]) {
   }
 
   for buttons in presses {
-    // A scene with no probes has a lead of 0, and play never measures by itself.
-    if session.report.probes.is_empty() { session.measure_now(buttons) }
-
-    session.advance(buttons)
+    play_frame(edit session, buttons)
     Console.print("scene {session.scene}, with the picture {session.frames_ahead} ahead")
   }
+}
+
+fn play_frame(edit session: Session, buttons: Buttons) {
+  // A scene with no probes has a lead of 0, and play never measures by itself.
+  if session.report.probes.is_empty() { session.measure_now(buttons) }
+
+  session.advance(buttons)
 }
 ```
 

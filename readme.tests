@@ -1,0 +1,78 @@
+// What happens to a caller who does as README.md says.
+import system { FakeStdout }
+import ./runahead { Buttons, Machine, Session, assemble }
+import ./samples { mode_address }
+
+const readme: Str = embed "README.md"
+const this_file: Str = embed "readme.tests"
+
+const nothing = Buttons {}
+const right = Buttons.of([:right])
+
+fn play(game: Machine, recording: [Buttons], presses: [Buttons]) {
+  var session = Session.new(game, scene_address: 0x100)
+  session.measure(recording)
+  for scene in session.measured_scenes() {
+    Console.print("scene {scene}\n{session.report_of(scene)}\nlead    {session.lead_of(scene)}")
+  }
+
+  for buttons in presses {
+    play_frame(edit session, buttons)
+    Console.print("scene {session.scene}, with the picture {session.frames_ahead} ahead")
+  }
+}
+
+fn play_frame(edit session: Session, buttons: Buttons) {
+  // A scene with no probes has a lead of 0, and play never measures by itself.
+  if session.report.probes.is_empty() { session.measure_now(buttons) }
+
+  session.advance(buttons)
+}
+
+test "the functions above are README's scene example" {
+  section = try readme.cut_text("## Scenes\n").1
+  example = (try section.cut_text("```stet\n").1).cut_text("```").0
+  expect example.contains("fn play_frame") and this_file.contains(example)
+}
+
+// After a title that lasts so many frames, its mode is 0. It then ignores its buttons as it fades
+// in, and from then on steps at once. Its first pixel is a clock, and its second counts steps.
+fn fade_game(title: Int, fade: Int) -> Machine {
+  Machine.new(assemble("""
+    data 0x100, {min(title, 1)}
+    top:
+      add r7, 1
+      jlt r7, {title}, draw
+      store r6, 0x100
+      jlt r7, {title + fade + 1}, draw
+      input r0
+      jne r0, button_right, draw
+      add r5, 1
+    draw:
+      store r7, screen
+      store r5, screen + 1
+      wait
+      jump top
+    """))
+}
+
+test "a fade-in is only taken for lag until the scene is measured again" {
+  game = fade_game(title: 0, fade: 12)
+  presses = List.filled_by(300, played => if played == 40 { right } else { nothing })
+  var session = Session.new(game, scene_address: mode_address), stdout = FakeStdout.new()
+  var clock = List<u8>(), steps = List<u8>()
+  for buttons in presses {
+    play_frame(edit session, buttons)
+    clock.push(session.frame().picture[0])
+    steps.push(session.frame().picture[1])
+  }
+
+  expect steps[39..42] == [0, 1, 1]
+  expect clock[28..30] == [40, 30]
+  expect session.report.probes.size == 128
+
+  with Console = edit stdout { play(game, [], presses) }
+  expect stdout.out.utf8_lossy()
+    == "scene 0, with the picture 11 ahead\n".repeat(29)
+      + "scene 0, with the picture 0 ahead\n".repeat(271)
+}
