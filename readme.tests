@@ -1,4 +1,5 @@
 // What happens to a caller who does as README.md says.
+import random
 import system { FakeStdout }
 import ./runahead { Buttons, Machine, Session, assemble }
 import ./samples { mode_address }
@@ -75,4 +76,26 @@ test "a fade-in is only taken for lag until the scene is measured again" {
   expect stdout.out.utf8_lossy()
     == "scene 0, with the picture 11 ahead\n".repeat(29)
       + "scene 0, with the picture 0 ahead\n".repeat(271)
+}
+
+type Title = Int where 0 <= it <= 60
+type Fade = Int where 0 <= it <= 175
+
+test "from 29 frames after a fade, the picture has just the steps that were taken" (
+  title: Title,
+  fade: Fade,
+  seed: u32,
+) {
+  var ordinary = fade_game(title, fade), rng = random.new(seed)
+  var session = Session.new(ordinary, scene_address: mode_address)
+  for frame in 1..=300 {
+    buttons = if rng.below(2) == 0 { right } else { nothing }
+    play_frame(edit session, buttons)
+    ordinary.advance(buttons)
+    if frame >= title + fade + 29 {
+      expect session.frame().picture[1] == ordinary.frame().picture[1]
+    }
+  }
+
+  expect session.machine == ordinary
 }
