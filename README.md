@@ -46,12 +46,20 @@ fn play(game: Machine, recording: [Buttons], presses: [Buttons]) {
 }
 
 fn play_frame(edit session: Session, buttons: Buttons) {
-  // A scene with no probes has a lead of 0, and play never measures by itself.
-  if session.report.probes.is_empty() { session.measure_now(buttons) }
+  // Play never measures by itself. A scene with no probes has a lead of 0, so measure it at once.
+  // It may still be fading in then, so measure it again about twice a second, for a while.
+  probes = session.report.probes.size
+  is_due = session.machine.frames_played % 29 == 0 and probes < 128
+  if probes == 0 or is_due { session.measure_now(buttons) }
 
   session.advance(buttons)
 }
 ```
+
+A scene that ignores its buttons as it fades in looks like one that's late, which is why the example measures again. That has its limits:
+- **The lead is too long until a moment after the fade is measured.** A level that starts the game, ignores its buttons for 12 frames and then has no lag is 11 ahead for its first 29 frames. A tap there can show 12 steps, and snap back to 1.
+- **The picture may jump back as the lead is corrected.** In that level, it goes from the game's 40th frame to its 30th.
+- **A longer fade still fools it.** It stops at 128 probes, which are eight moments, so a new scene's last one is 175 to 203 frames after its first. A fade that outlasts that leaves a lead that's too long, or none at all. A recording's probes count toward the 128 too.
 
 The picture is as far ahead as two limits allow. One is the present scene's lead. The other is N plus the lead of any scene that holding the same buttons would bring the game into after N more frames. So the picture waits for the true machine at a quicker scene, or at one that hasn't been measured, and skips ahead once the true machine is in a slower one.
 

@@ -24,8 +24,11 @@ fn play(game: Machine, recording: [Buttons], presses: [Buttons]) {
 }
 
 fn play_frame(edit session: Session, buttons: Buttons) {
-  // A scene with no probes has a lead of 0, and play never measures by itself.
-  if session.report.probes.is_empty() { session.measure_now(buttons) }
+  // Play never measures by itself. A scene with no probes has a lead of 0, so measure it at once.
+  // It may still be fading in then, so measure it again about twice a second, for a while.
+  probes = session.report.probes.size
+  is_due = session.machine.frames_played % 29 == 0 and probes < 128
+  if probes == 0 or is_due { session.measure_now(buttons) }
 
   session.advance(buttons)
 }
@@ -98,4 +101,19 @@ test "from 29 frames after a fade, the picture has just the steps that were take
   }
 
   expect session.machine == ordinary
+}
+
+// The moments at which the example measures the level in 300 idle frames, and its last lead.
+fn moments_and_lead(title: Int, fade: Int) -> (List<Size>, Size) {
+  var session = Session.new(fade_game(title, fade), scene_address: mode_address)
+  for _ in 0..300 { play_frame(edit session, nothing) }
+  (session.report.probes.chunks(16).map(probes => probes[0].frame), session.lead)
+}
+
+// A fade that outlasts the eighth moment still fools it.
+test moments_and_lead {
+  0, 12   => ([0, 29, 58, 87, 116, 145, 174, 203], 0)
+  28, 175 => ([28, 29, 58, 87, 116, 145, 174, 203], 0)
+  28, 187 => ([28, 29, 58, 87, 116, 145, 174, 203], 11)
+  29, 187 => ([29, 58, 87, 116, 145, 174, 203, 232], 0)
 }
