@@ -2,7 +2,7 @@
 import random
 import system { FakeStdout }
 import ./runahead { Buttons, Machine, Session, assemble }
-import ./samples { mode_address }
+import ./samples { mode_address, moments_of }
 
 const readme: Str = embed "README.md"
 const this_file: Str = embed "readme.tests"
@@ -107,7 +107,7 @@ test "from 29 frames after a fade, the picture has just the steps that were take
 fn moments_and_lead(title: Int, fade: Int) -> (List<Size>, Size) {
   var session = Session.new(fade_game(title, fade), scene_address: mode_address)
   for _ in 0..300 { play_frame(edit session, nothing) }
-  (session.report.probes.chunks(16).map(probes => probes[0].frame), session.lead)
+  (moments_of(session.report), session.lead)
 }
 
 // A fade that outlasts the eighth moment still fools it.

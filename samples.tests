@@ -1,6 +1,6 @@
 // Games and recordings for the other tests.
 import random
-import ./runahead { Button, Buttons, Machine, assemble }
+import ./runahead { Button, Buttons, LagReport, Machine, assemble }
 
 // A game of random instructions, which reads the buttons, draws, plays tones, saves, and loads and
 // stores all over memory. It only jumps forward until its end, which keeps its frames short.
@@ -142,6 +142,16 @@ pub fn random_recording(seed: u32, frames: Size) -> List<Buttons> {
   }
 
   recording
+}
+
+// The buttons are held from the first frame to the last, counted from 1, and else nothing is.
+pub fn holding(buttons: Buttons, first: Int, last: Int, frames: Size) -> List<Buttons> {
+  List.filled_by(frames, played => if first <= played + 1 <= last { buttons } else { Buttons {} })
+}
+
+// Each sample moment, as the frames that were played before it.
+pub fn moments_of(report: LagReport) -> List<Size> {
+  report.probes.chunks(16).map(probes => probes[0].frame)
 }
 
 // Returns a whole copy of the machine, after ordinary play with the same buttons in each frame.

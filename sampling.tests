@@ -1,0 +1,65 @@
+// Which moments of a recording are measured.
+import ./runahead { Buttons, Machine, Session, assemble }
+import ./samples { holding, moments_of }
+
+const nothing = Buttons {}
+const both = Buttons.of([:a, :b])
+
+// It steps three frames late. Its first pixel is a clock, and its second counts steps. Its third is
+// lit for one frame, `delay` frames after the whole chord has come to be held.
+fn chord_game(chord: Buttons, delay: Int) -> Machine {
+  Machine.new(assemble("""
+    top:
+      band r3, button_right
+      jeq r3, 0, read
+      add r5, 1
+    read:
+      set r3, r2
+      set r2, r1
+      input r1
+      shl r4, 1  ; A bit for each frame that held the chord, with the latest lowest.
+      set r0, r1
+      band r0, {chord.bits}
+      jne r0, {chord.bits}, draw
+      bor r4, 1
+    draw:
+      set r0, r4
+      shr r0, 1
+      bxor r0, 0xffff
+      band r0, r4
+      shr r0, {delay}
+      band r0, 1
+      add r7, 1
+      store r7, screen
+      store r5, screen + 1
+      store r0, screen + 2
+      wait
+      jump top
+    """))
+}
+
+// The frames, counted from 1, whose picture has its third pixel lit.
+fn lit_frames(take session: Session, presses: [Buttons]) -> List<Int> {
+  var lit = List<Int>()
+  for played, buttons in presses {
+    session.advance(buttons)
+    if session.frame().picture[2] != 0 { lit.push(played + 1) }
+  }
+
+  lit
+}
+
+test "a flash that's in the recording, between two of the interval's moments, is shown" {
+  var session = Session.new(chord_game(both, delay: 0))
+  session.measure(holding(both, 36, 45, frames: 120))
+  expect lit_frames(session, [nothing, both, both, nothing]) == [2]
+  expect moments_of(session.report) == [0, 29, 35, 45, 58, 87, 116]
+  expect session.report.probes.size == 112 and session.lead == 0
+}
+
+test "a change at one of the interval's moments is sampled once" {
+  var session = Session.new(chord_game(both, delay: 0))
+  session.measure(holding(both, 30, 58, frames: 120))
+  expect moments_of(session.report) == [0, 29, 58, 87, 116]
+  expect session.report.probes.size == 80 and session.lead == 0
+}
