@@ -1,5 +1,5 @@
 // Which moments of a recording are measured.
-import ./runahead { Buttons, Machine, Session, assemble }
+import ./runahead { Buttons, Interval, Machine, Sampling, Session, assemble }
 import ./samples { holding, moments_of }
 
 const nothing = Buttons {}
@@ -62,4 +62,23 @@ test "a change at one of the interval's moments is sampled once" {
   session.measure(holding(both, 30, 58, frames: 120))
   expect moments_of(session.report) == [0, 29, 58, 87, 116]
   expect session.report.probes.size == 80 and session.lead == 0
+}
+
+type Chord = u8 where it > 0
+type Delay = Int where 0 <= it <= 5
+type FrameCount = Int where 1 <= it <= 40
+
+test "any chord's flash is shown when the recording is played, wherever the interval falls" (
+  bits: Chord,
+  delay: Delay,
+  first: FrameCount,
+  length: FrameCount,
+  interval: Interval,
+) {
+  chord = Buttons { bits }
+  recording = holding(chord, first, first + length - 1, frames: 50)
+  var session = Session.new(chord_game(chord, delay))
+  session.measure(recording, Sampling { interval })
+  expect lit_frames(session, recording) == [first + max(delay - 3, 0)]
+  expect session.lead == min(delay, 3)
 }
