@@ -17,11 +17,12 @@
 11. All 16 probes of a moment go to the scene that the game is in at that moment. A probe stops comparing once the future that keeps its buttons has left that scene, and the frame that leaves is the last one compared. That future is the one in which the probe's button stays as it was in the frame before, even if the recording changes it. A tap whose one frame leaves the scene has no reaction.
 12. Setting the limit plays no frame and measures nothing. Every report, the latest frame's picture, sound and save, how far ahead it is, and the costs so far stay as they are.
 13. The limit that I last set, or else the one that the session started with, is the one that I read back. It's in force for every scene as soon as it's set, and in later measuring. It gives way only in a frame where it would break rule 10, and then the limit in force is just enough for the picture to stand still.
+14. Unless I switch it off, each change of buttons in a measured recording is sampled exactly once, just before the frame that changes them. So is each of the interval's moments, and nothing else is. Moments are reported in order of time.
 
 ## Other rules
 - The package has a small console of its own, with an assembler for its games. It doesn't wrap other emulators.
 - A delay is the number of pictures that don't yet show the change, so a reaction in the same frame is a delay of 0. A lead equal to the delay removes all of the lag and skips none of the reaction.
-- The caller picks the sample moments, as an interval in a recording or by asking during play. Play never samples by itself, and `measure_now` is one moment.
+- The caller picks the sample moments, by giving a recording (rule 14) or by asking during play. Play never samples by itself, and `measure_now` is one moment.
 - After a right guess the true machine may take that frame's result from the copy, and still makes the sound and gives out the save itself. `cost.emulated_frames` counts such a frame like any other.
 - Only a change in the picture is a reaction. A change in sound, memory or a save isn't.
 - A session keeps every probe, so once a reaction has been found in a scene, measuring can only shorten that scene's lead. To measure afresh, start a new session from `session.machine`.

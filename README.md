@@ -85,7 +85,7 @@ The leads change at once, and play follows them from the next frame, with one ex
 | `assemble(source)` | Makes a cartridge, or fails with the line and the problem. |
 | `Machine.new(cartridge)`, `Machine.with_save(cartridge, bytes)` | Switches a console on. Its own `advance` and `frame` are ordinary play, `memory()` reads its memory, and `last_buttons` is what its latest frame held. |
 | `Session.new(machine, max_lead, scene_address)` | Wraps a machine. The other two are optional, and `max_lead` applies to every scene. |
-| `session.measure(recording, sampling)` | Measures a recording of buttons at intervals. By default it samples every 29 frames, and compares 16 pictures. |
+| `session.measure(recording, sampling)` | Measures a recording of buttons. By default it samples every 29 frames (`interval`) and before each change of buttons (`at_changes`), and compares 16 pictures (`horizon`). |
 | `session.measure_now(held, horizon)` | Measures just the present moment, as you might on entering a new scene. |
 | `session.set_max_lead(limit)`, `session.max_lead` | Sets the limit for every scene, as a number of frames or none, and reads it back. |
 | `session.advance(buttons)` | Plays a frame. |
@@ -96,13 +96,15 @@ The leads change at once, and play follows them from the next frame, with one ex
 
 ## How it works
 
-**Measuring.** At a sample moment the console is forked, and run on with the buttons as they are. It's then run again with each button pressed or released. That probe's delay is the number of pictures that stay the same.
+**Measuring.** A recording is sampled before its first frame, at each interval from there, and before each frame whose buttons differ from the frame before's. No moment is sampled twice, and they're reported in order of time. `Sampling { at_changes: false }` samples just the interval's moments.
+
+At a sample moment the console is forked, and run on with the buttons as they are. It's then run again with each button pressed or released. That probe's delay is the number of pictures that stay the same.
 
 Those eight probes are followed by eight taps, in the same order, so that each button is both pressed and released. A tap plays one frame with its button the opposite of what it was in the frame before, and the others as they are at the moment. It then compares keeping those buttons with changing that one back, over the whole horizon. Its `is_tap` is true, and its `frame`, `is_release` and `delay` are those of the change back, a frame after the moment. Three moments of a recording are probed at once, on separate cores if there are any.
 
 All 16 probes go to the scene that the game is in at their moment, which is their `scene`. So that a menu that's about to open can't shorten the level's lead, a probe stops comparing once the future that keeps its buttons has left that scene. The frame that leaves is the last one compared, and a tap whose one frame leaves has no reaction. The scene of the future that changes the button doesn't matter, even if the recording makes that change too.
 
-A scene's lead is the shortest of its delays, and only covers the moments that you measured. A quicker reaction that no probe saw has its first frames skipped, and a short one may never be seen. A reaction that needs a longer hold than a tap's, or two buttons, still needs a recording that has it. So measure a recording of real play if you have one.
+A scene's lead is the shortest of its delays, and only covers the moments that you measured. A quicker reaction that no probe saw has its first frames skipped, and a short one may never be seen. A reaction that needs a longer hold than a tap's, or two buttons, still needs a recording that has it. So measure a recording of real play if you have one, and leave `at_changes` on.
 
 `measure_now` is just one moment, so it can overstate the delay of a game that doesn't read its buttons in every frame. For such a game, measure several frames in a row, at least as many as it takes from one reading to the next:
 

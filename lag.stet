@@ -13,12 +13,40 @@ pub const default_horizon = 16
 pub type Interval = Int where it >= 1
 
 pub data Sampling {
-  // The frames from one sample moment to the next. The default is prime, so that a game that only
-  // reads its buttons every few frames is sampled at each point of that cycle.
+  // The frames from one regular sample moment to the next. The default is prime, so that a game
+  // that only reads its buttons every few frames is sampled at each point of that cycle.
   interval: Interval = 29,
 
   // How many pictures are compared before a probe gives up, unless its scene ends sooner.
   horizon: Size = default_horizon,
+
+  // Whether to sample before each change of buttons in the recording too. A reaction that needs
+  // two buttons at once may only be found there.
+  at_changes: Bool = true,
+}
+
+// When a recording is sampled, as the number of its frames that come before each moment.
+pub fn schedule_of(recording: [Buttons], sampling: Sampling) -> List<Size> {
+  claim is_schedule_for(result, recording)
+  claim never panics
+  claim terminates
+
+  var schedule = List<Size>()
+  for played, held in recording {
+    is_change = played > 0 and held != recording[played - 1]
+    if played % sampling.interval == 0 or (sampling.at_changes and is_change) {
+      schedule.push(played)
+    }
+  }
+
+  schedule
+}
+
+// Whether the moments are all in the recording, in order of time and with none repeated.
+pub spec fn is_schedule_for(schedule: [Size], recording: [Buttons]) -> Bool {
+  every at, played in schedule {
+    played < recording.size and every earlier in 0..at { schedule[earlier] < played }
+  }
 }
 
 // One experiment: after `frame` frames of play, a button was pressed or released, and kept that
@@ -197,11 +225,12 @@ spec fn are_right(
   start: Machine,
   address: u16?,
   recording: [Buttons],
-  sampling: Sampling,
+  schedule: [Size],
+  horizon: Size,
 ) -> Bool {
   every at, probe in probes {
-    played = at / probes_per_moment * sampling.interval
-    probe.is_right(at % probes_per_moment, start, address, recording, played, sampling.horizon)
+    schedule.get(at / probes_per_moment) is some(played)
+      and probe.is_right(at % probes_per_moment, start, address, recording, played, horizon)
   }
 }
 
@@ -211,10 +240,11 @@ pub spec fn are_probes_of(
   start: Machine,
   address: u16?,
   recording: [Buttons],
-  sampling: Sampling,
+  schedule: [Size],
+  horizon: Size,
 ) -> Bool {
-  probes.size == recording.size.ceil_div(sampling.interval) * probes_per_moment
-    and are_right(probes, start, address, recording, sampling)
+  probes.size == schedule.size * probes_per_moment
+    and are_right(probes, start, address, recording, schedule, horizon)
 }
 
 pub data LagReport { probes: List<Probe> = [] }
@@ -254,53 +284,59 @@ fn LagReport.summary(self, button: Button) -> Text {
 // so this fills four cores, and more would gain little for their memory.
 const moments_at_once = 3
 
-// Plays a recording on a copy of the machine, and probes before its first frame and at each
-// interval.
+// Plays a recording on a copy of the machine, and probes at each of its sample moments.
 pub fn probe_recording(
   start: Machine,
   address: u16?,
   recording: [Buttons],
   sampling: Sampling,
 ) -> List<Probe> {
-  claim are_probes_of(result, start, address, recording, sampling)
+  claim are_probes_of(
+    result,
+    start,
+    address,
+    recording,
+    schedule_of(recording, sampling),
+    sampling.horizon,
+  )
   claim terminates
 
   if recording.is_empty() { return [] }
   _ = frames_after(start.frames_played, recording.size)  // Each probe's frame has to fit.
-  probe_in_batches(start, address, recording, sampling)
+  probe_in_batches(start, address, recording, schedule_of(recording, sampling), sampling.horizon)
 }
 
 fn probe_in_batches(
   start: Machine,
   address: u16?,
   recording: [Buttons],
-  sampling: Sampling,
+  schedule: [Size],
+  horizon: Size,
 ) -> List<Probe> {
-  proved require recording.size > 0 and Size.of(start.frames_played + recording.size) is not none
+  proved require is_schedule_for(schedule, recording)
+  proved require Size.of(start.frames_played + recording.size) is not none
 
-  claim are_probes_of(result, start, address, recording, sampling)
+  claim are_probes_of(result, start, address, recording, schedule, horizon)
   claim never panics
   claim terminates
 
-  Sampling { interval, horizon } = sampling
-  count = (recording.size - 1) / interval + 1
-  var probers = List.filled_by(min(count, moments_at_once), _ => Prober.of(start))
+  var probers = List.filled_by(min(schedule.size, moments_at_once), _ => Prober.of(start))
   var scout = Scout { fork: Fork.of(start) }
   var moments = List<SampleMoment>(), coming = List<SampleMoment>(), probes = List<Probe>()
-  probes.reserve(count * probes_per_moment)
-  scout.play_on(start, recording, interval, edit moments)
+  probes.reserve(schedule.size * probes_per_moment)
+  scout.play_on(start, recording, schedule, edit moments)
   while not moments.is_empty() {
-    invariant scout.is_on_course(start, recording, interval)
-    invariant scout.has_just_found(moments, start, recording, interval)
+    invariant scout.is_on_course(start, recording, schedule)
+    invariant scout.has_just_found(moments, start, recording, schedule)
     invariant moments.size <= probers.size and every prober in probers { prober.tracks(start) }
     invariant probes.size == (scout.found - moments.size) * probes_per_moment
-    invariant are_right(probes, start, address, recording, sampling)
-    decreases count * probes_per_moment - probes.size
+    invariant are_right(probes, start, address, recording, schedule, horizon)
+    decreases schedule.size * probes_per_moment - probes.size
 
     spec done = scout.found - moments.size
     probers.truncate(moments.size)
     _ = parallel.both_complete(
-      () => scout.play_on(start, recording, interval, edit coming),
+      () => scout.play_on(start, recording, schedule, edit coming),
       () => probe_each(edit probers, start, address, moments, horizon),
     )
 
@@ -308,7 +344,7 @@ fn probe_in_batches(
       invariant probes.size == (done + at) * probes_per_moment
 
       prove every number, probe in prober.probes {
-        probe.is_right(number, start, address, recording, (done + at) * interval, horizon)
+        probe.is_right(number, start, address, recording, schedule[done + at], horizon)
       }
 
       probes.extend(prober.probes)
@@ -337,7 +373,7 @@ fn probe_each(
 }
 
 pub fn probe_moment(machine: Machine, address: u16?, held: Buttons, horizon: Size) -> List<Probe> {
-  claim are_probes_of(result, machine, address, [held], Sampling { horizon })
+  claim are_probes_of(result, machine, address, [held], [0], horizon)
 
   probe_recording(machine, address, [held], Sampling { horizon })
 }
@@ -358,30 +394,30 @@ spec fn SampleMoment.is_after(self, start: Machine, recording: [Buttons], played
     and @state.holds(start, after_recording(core_of(start), recording, played))
 }
 
-// Plays the recording. It has played `played` frames and found `found` moments, and its next one is
-// at `next`.
-type Scout { fork: Fork, played: Size = 0, next: Size = 0, found: ProofOnly<Size> = proof_only(0) }
+// Plays the recording. It has played `played` frames, and found `found` of the schedule's moments.
+type Scout { fork: Fork, played: Size = 0, found: Size = 0 }
 
-spec fn Scout.is_on_course(self, start: Machine, recording: [Buttons], interval: Interval) -> Bool {
+spec fn Scout.is_on_course(self, start: Machine, recording: [Buttons], schedule: [Size]) -> Bool {
   @fork.tracks(start)
-    and @played <= @next
-    and @next == min(@found * interval, recording.size)
-    and (@found - 1) * interval < recording.size
+    and is_schedule_for(schedule, recording)
+    and @found <= schedule.size
+    and @played == (schedule.get(@found - 1) else 0)
     and @fork.is_at(after_recording(core_of(start), recording, @played))
 }
 
-// Whether these are its latest moments, and only the recording's end has made them fewer.
+// Whether these are its latest moments, and only the schedule's end has made them fewer.
 spec fn Scout.has_just_found(
   self,
   moments: [SampleMoment],
   start: Machine,
   recording: [Buttons],
-  interval: Interval,
+  schedule: [Size],
 ) -> Bool {
   moments.size <= min(@found, moments_at_once)
-    and (moments.size == moments_at_once or @next == recording.size)
+    and @found <= schedule.size
+    and (moments.size == moments_at_once or @found == schedule.size)
     and every at, moment in moments {
-      moment.is_after(start, recording, (@found - moments.size + at) * interval)
+      moment.is_after(start, recording, schedule[@found - moments.size + at])
     }
 }
 
@@ -390,22 +426,23 @@ fn Scout.play_on(
   edit self,
   start: Machine,
   recording: [Buttons],
-  interval: Interval,
+  schedule: [Size],
   edit moments: List<SampleMoment>,
 ) {
-  proved require @is_on_course(start, recording, interval)
+  proved require @is_on_course(start, recording, schedule)
 
-  claim @is_on_course(start, recording, interval) and @found == old @found + moments.size
-  claim @has_just_found(moments, start, recording, interval)
+  claim @is_on_course(start, recording, schedule) and @found == old @found + moments.size
+  claim @has_just_found(moments, start, recording, schedule)
 
   var count = 0
-  while count < moments_at_once and @next < recording.size {
-    invariant @is_on_course(start, recording, interval) and @found == old @found + count
+  while count < moments_at_once and @found < schedule.size {
+    invariant @is_on_course(start, recording, schedule) and @found == old @found + count
     invariant count <= moments.size and every at in 0..count {
-      moments[at].is_after(start, recording, (old @found + at) * interval)
+      moments[at].is_after(start, recording, schedule[old @found + at])
     }
 
-    for frame in @played..@next {
+    next = schedule[@found]
+    for frame in @played..next {
       invariant @fork.tracks(start)
       invariant @fork.is_at(after_recording(core_of(start), recording, frame))
 
@@ -415,13 +452,12 @@ fn Scout.play_on(
     if count == moments.size { moments.push(SampleMoment {}) }
     edit moment = moments[count]
     @fork.save_to(edit moment.state)
-    (moment.frame, moment.held) = (start.frames_played + @next, recording[@next])
-    moment.previous = if @next == 0 { start.last_buttons } else { recording[@next - 1] }
-    prove moment.is_after(start, recording, @found * interval)
+    (moment.frame, moment.held) = (start.frames_played + next, recording[next])
+    moment.previous = if next == 0 { start.last_buttons } else { recording[next - 1] }
+    prove moment.is_after(start, recording, next)
     count += 1
-    @found = proof_only(@found + 1)
-    @played = @next
-    @next += min(interval, recording.size - @next)
+    @found += 1
+    @played = next
   }
 
   moments.truncate(count)

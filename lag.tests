@@ -208,23 +208,34 @@ fn plain_delay(
 
 test "a long recording is probed at each moment, in order, just as each would be alone" {
   (frames, interval) = each((6, 1), (7, 1), (25, 2), (40, 3), (5, Int.max_value()))
+  at_changes = each(false, true)
   recording = random_recording(3, frames)
   var machine = after_holding(random_game(3), Buttons {}, 1), expected = List<Probe>()
-  probes = probe_recording(machine, none, recording, Sampling { interval, horizon: 4 })
+  probes = probe_recording(machine, none, recording, Sampling { interval, horizon: 4, at_changes })
   for number, held in recording {
-    if number % interval == 0 { expected.append(probe_moment(machine, none, held, 4)) }
+    if number % interval == 0 or (at_changes and held != machine.last_buttons) {
+      expected.append(probe_moment(machine, none, held, 4))
+    }
+
     machine.advance(held)
   }
 
   expect probes == expected
 }
 
-fn expect_plain_probes(start: Machine, address: u16?, before: Buttons, recording: [Buttons]) {
+fn expect_plain_probes(
+  start: Machine,
+  address: u16?,
+  before: Buttons,
+  recording: [Buttons],
+  at_changes: Bool,
+) {
   var machine = after_holding(start, before, 2), expected = List<Probe>()
   var previous = before
-  probes = probe_recording(machine, address, recording, Sampling { interval: 7, horizon: 6 })
+  sampling = Sampling { interval: 7, horizon: 6, at_changes }
+  probes = probe_recording(machine, address, recording, sampling)
   for number, held in recording {
-    if number is 0 | 7 | 14 {
+    if number is 0 | 7 | 14 or (at_changes and held != previous) {
       scene = plain_scene(machine, address)
       for button in Button.all {
         // In one future the button stays as it was, and in the other it changes.
@@ -262,10 +273,14 @@ fn expect_plain_probes(start: Machine, address: u16?, before: Buttons, recording
   expect probes == expected
 }
 
-test "probes agree with ordinary play on whole copies" (seed: u32, before: Buttons) {
-  expect_plain_probes(random_game(seed), none, before, random_recording(seed, 15))
+test "probes agree with ordinary play on whole copies" (
+  seed: u32,
+  before: Buttons,
+  at_changes: Bool,
+) {
+  expect_plain_probes(random_game(seed), none, before, random_recording(seed, 15), at_changes)
 }
 
-test "they agree in a game with scenes too" (seed: u32, before: Buttons) {
-  expect_plain_probes(scene_game(seed), mode_address, before, busy_recording(seed, 15))
+test "they agree in a game with scenes too" (seed: u32, before: Buttons, at_changes: Bool) {
+  expect_plain_probes(scene_game(seed), mode_address, before, busy_recording(seed, 15), at_changes)
 }

@@ -181,7 +181,7 @@ pub fn tries_once(
   button: Button,
   is_release: Bool,
 ) -> Bool {
-  require moment < recording.size.ceil_div(sampling.interval)
+  require moment < lag.schedule_of(recording, sampling).size
 
   claim result
 

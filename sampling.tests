@@ -57,11 +57,33 @@ test "a flash that's in the recording, between two of the interval's moments, is
   expect session.report.probes.size == 112 and session.lead == 0
 }
 
+test "with changes switched off, only the interval's moments are sampled" {
+  var session = Session.new(chord_game(both, delay: 0))
+  session.measure(holding(both, 36, 45, frames: 120), Sampling { at_changes: false })
+  expect moments_of(session.report) == [0, 29, 58, 87, 116]
+  expect session.report.probes.size == 80 and session.lead == 3
+}
+
 test "a change at one of the interval's moments is sampled once" {
   var session = Session.new(chord_game(both, delay: 0))
   session.measure(holding(both, 30, 58, frames: 120))
   expect moments_of(session.report) == [0, 29, 58, 87, 116]
   expect session.report.probes.size == 80 and session.lead == 0
+}
+
+fn moments_in(recording: [u8], interval: Interval) -> List<Size> {
+  var session = Session.new(Machine.new(assemble("")))
+  session.measure(recording.map(bits => Buttons { bits }), Sampling { interval })
+  moments_of(session.report)
+}
+
+test moments_in {
+  [], 1                         => []
+  [7], 29                       => [0]
+  [7, 7, 7, 7], 3               => [0, 3]
+  [0, 0, 0, 0x80], 2            => [0, 2, 3]
+  [1, 2, 1, 3, 2, 0, 4], 3      => [0, 1, 2, 3, 4, 5, 6]
+  [1, 1, 0, 0], Int.max_value() => [0, 2]
 }
 
 type Chord = u8 where it > 0

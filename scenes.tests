@@ -1,6 +1,6 @@
 // Sessions that are told where their game keeps its mode.
 import ./runahead { Buttons, Machine, Sampling, Session, assemble }
-import ./samples { after_holding, mode_address, pause_game }
+import ./samples { after_holding, mode_address, moments_of, pause_game }
 
 // It opens the pause game's menu, takes a step there, and closes it.
 fn pause_play() -> List<Buttons> {
@@ -37,13 +37,14 @@ fn pause_recording() -> List<Buttons> {
   List.filled_by(120, number => if number == 56 { Buttons.of([:start]) } else { Buttons {} })
 }
 
+// Only the interval's five moments are sampled.
 pub fn measured(
   take game: Machine,
   scene_address: u16? = mode_address,
   max_lead: Size? = none,
 ) -> Session {
   var session = Session.new(game, max_lead, scene_address)
-  session.measure(pause_recording())
+  session.measure(pause_recording(), Sampling { at_changes: false })
   session
 }
 
@@ -61,6 +62,14 @@ test "the level and the menu each have their own report and lead" {
   expect "{session.report_of(1)}".contains("right   0 frames late in 4 of 4 probes\n")
   expect session.report_of(2).probes.is_empty() and session.lead_of(2) == 0
   expect session.report == session.report_of(0) and session.lead == 3
+}
+
+test "a change of buttons is sampled in the scene that it's made in" {
+  var session = Session.new(pause_game(is_menu_late: true), scene_address: mode_address)
+  session.measure(pause_recording())
+  expect moments_of(session.report_of(0)) == [0, 29, 56, 57, 58]
+  expect moments_of(session.report_of(1)) == [87, 116]
+  expect findings(session) == [(0, 80, 3), (1, 32, 1)]
 }
 
 test "the session's report and lead follow the scene, and one that it comes back to has all it had" {

@@ -180,11 +180,12 @@ pub spec fn Session.has_added(self, earlier: Session, probes: [Probe]) -> Bool {
 // by all that has been measured in it so far. The game itself stays where it is.
 pub fn Session.measure(edit self, recording: [Buttons], sampling: Sampling = Sampling {}) {
   spec probes = lag.probe_recording(old @machine, old @scene_address, recording, sampling)
+  spec schedule = lag.schedule_of(recording, sampling)
 
   claim never panics except [count_is_full]
   claim terminates
   claim identical(@machine, old @machine) and @has_added(old self, probes)
-  claim are_probes_of(probes, @machine, @scene_address, recording, sampling)
+  claim are_probes_of(probes, @machine, @scene_address, recording, schedule, sampling.horizon)
 
   @add_probes(lag.probe_recording(@machine, @scene_address, recording, sampling))
 }
@@ -195,9 +196,14 @@ pub fn Session.measure_now(edit self, held: Buttons, horizon: Size = lag.default
   spec earlier = old @report.probes
 
   claim identical(@machine, old @machine) and earlier.is_prefix_of(@report.probes)
-  claim are_probes_of(@report.probes[earlier.size..], @machine, @scene_address, [held], Sampling {
+  claim are_probes_of(
+    @report.probes[earlier.size..],
+    @machine,
+    @scene_address,
+    [held],
+    [0],
     horizon,
-  })
+  )
 
   claim every other: u8 {
     other == @scene or @report_of(other) == (old self).report_of(other)

@@ -336,7 +336,10 @@ test "measuring doesn't disturb play" (seed: u32) {
   var ordinary = Machine.new(games.star_catcher(2)), session = Session.new(ordinary)
   recording = random_recording(seed, 20)
   for number, buttons in recording {
-    if number == 5 { session.measure(recording, Sampling { horizon: 4 }) }
+    if number == 5 {
+      session.measure(recording, Sampling { horizon: 4, at_changes: false })
+    }
+
     if number == 12 { session.measure_now(buttons, 4) }
     expect_same_frame(edit session, edit ordinary, buttons)
   }

@@ -1,17 +1,19 @@
 // Times a caller that measures ten minutes of a game, and then plays an hour through a session. The
 // answers go to standard output and the times to standard error, so two builds can be compared.
-// Name games as arguments to time only those.
+// Name games as arguments to time only those, and add --interval-only to sample no changes.
 import random
-import runahead { Button, Buttons, Cartridge, Frame, Machine, Session, assemble }
+import runahead { Button, Buttons, Cartridge, Frame, Machine, Sampling, Session, assemble }
 import runahead/games
 import ./sources
 
 fn main() {
   recording = player(seed: 1, frames: 36_000)
   play = player(seed: 2, frames: 216_000)
+  named = Env.args().filter(argument => argument != "--interval-only")
+  sampling = Sampling { at_changes: named.size == Env.args().size }
   for name in ["stars", "caves", "swarm", "garden"] {
-    if Env.args().is_empty() or Env.args().any(argument => argument == name) {
-      time_game(name, recording, play)
+    if named.is_empty() or named.any(argument => argument == name) {
+      time_game(name, recording, sampling, play)
     }
   }
 }
@@ -34,10 +36,10 @@ fn player(seed: Int, frames: Size) -> List<Buttons> {
   })
 }
 
-fn time_game(name: Str, recording: [Buttons], play: [Buttons]) {
+fn time_game(name: Str, recording: [Buttons], sampling: Sampling, play: [Buttons]) {
   began = Clock.monotonic()
   var session = Session.new(Machine.new(cartridge_of(name)))
-  session.measure(recording)
+  session.measure(recording, sampling)
   measured = Clock.monotonic()
 
   var checksum = u64(0)
