@@ -176,6 +176,7 @@ These hold for every game, any buttons, and any scene address or none:
 - **It's as far ahead as the two limits under [Scenes](#scenes) allow,** after each frame, and no further. Without an address, that's the lead (`goes_as_far_as_it_may`, `Session.advance`).
 - **It never goes back** to an earlier frame of the game, while you hold the same buttons and measure nothing, whatever limits you set (`holds_steadily`).
 - **The report is the game's.** At each sample moment, measuring adds a probe and a tap for each button to the report of that moment's scene. Each changes just its own button, and is called a release if that was down in the frame before. Its delay is where ordinary play's pictures first differ, with and without the change. It has none if they're the same until the horizon, or until the future without the change has left the scene. The true machine and the earlier probes stay as they were (`Session.measure`, `skips_no_reaction`, `skips_no_reaction_to_a_tap`).
+- **Each moment is sampled once.** A recording's moments are the interval's, and each change of its buttons unless you switch that off. There are no others, none is sampled twice, and they're in order of time (`samples_once`, `Session.measure`).
 - **Each button is tried both ways.** Every sample moment has exactly one press and one release of each button (`tries_once`).
 - **A scene's lead is the shortest delay in its report,** or the limit in force if that's less. It's zero if that report has no reaction. It may still skip a quicker reaction that no probe saw. Play changes no report, and `measured_scenes` lists just the scenes that have probes, in rising order (`Session`, `no_limit_skips_a_reaction`).
 - **Setting the limit changes only the leads.** It runs no frame, and leaves the true machine, every report, the latest frame, `frames_ahead` and `cost` as they were. No other call changes `max_lead` (`Session.set_max_lead`).

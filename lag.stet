@@ -28,18 +28,32 @@ pub data Sampling {
 // When a recording is sampled, as the number of its frames that come before each moment.
 pub fn schedule_of(recording: [Buttons], sampling: Sampling) -> List<Size> {
   claim is_schedule_for(result, recording)
+  claim every played in 0..recording.size {
+    result.has(played) == is_sampled(played, recording, sampling)
+  }
+
   claim never panics
   claim terminates
 
   var schedule = List<Size>()
-  for played, held in recording {
-    is_change = played > 0 and held != recording[played - 1]
-    if played % sampling.interval == 0 or (sampling.at_changes and is_change) {
-      schedule.push(played)
+  for played in 0..recording.size {
+    invariant is_schedule_for(schedule, recording[..played])
+    invariant every earlier in 0..played {
+      schedule.has(earlier) == is_sampled(earlier, recording, sampling)
     }
+
+    if is_sampled(played, recording, sampling) { schedule.push(played) }
   }
 
   schedule
+}
+
+// The first frame is always one of the interval's, so any other has a frame before it.
+fn is_sampled(played: Size, recording: [Buttons], sampling: Sampling) -> Bool {
+  require played < recording.size
+
+  played % sampling.interval == 0
+    or (sampling.at_changes and recording[played] != recording[played - 1])
 }
 
 // Whether the moments are all in the recording, in order of time and with none repeated.

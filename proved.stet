@@ -171,6 +171,30 @@ fn scene_on(machine: Machine, scene_address: u16?) -> u8 {
   if scene_address is some(address) { machine.memory()[address] } else { 0 }
 }
 
+// Measuring samples each of the interval's moments, each change of buttons unless that's switched
+// off, and nothing else. Each moment is later than the one before it, so none is sampled twice.
+pub fn samples_once(
+  machine: Machine,
+  address: u16?,
+  recording: [Buttons],
+  sampling: Sampling,
+  played: Int,
+) -> Bool {
+  claim result
+
+  probes = lag.probe_recording(machine, address, recording, sampling)
+  moments = List.filled_by(probes.size / 16, at => probes[16 * at].frame - machine.frames_played)
+  spec schedule = lag.schedule_of(recording, sampling)
+  prove moments.size == schedule.size
+  prove every at, moment in schedule { probes[16 * at].frame == machine.frames_played + moment }
+  prove every at, moment in schedule { moments[at] == moment }
+  is_regular = 0 <= played < recording.size and played % sampling.interval == 0
+  is_change = 0 < played < recording.size and recording[played] != recording[played - 1]
+  probes.size == 16 * moments.size
+    and moments.has(played) == (is_regular or (sampling.at_changes and is_change))
+    and every at in 1..moments.size { moments[at - 1] < moments[at] }
+}
+
 // Whichever way a button can change, each sample moment tries that exactly once. All of the
 // moment's probes are of one scene, whose report gets them.
 pub fn tries_once(

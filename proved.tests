@@ -40,3 +40,11 @@ test "and as the limit changes" (seed: u32) {
     session.advance(buttons)
   }
 }
+
+test "any recording is sampled where it should be" (seed: u32, at_changes: Bool) {
+  (game, recording) = (scene_game(seed), busy_recording(seed, 12))
+  sampling = Sampling { interval: 5, horizon: 1, at_changes }
+  for played in -1..=12 {
+    expect samples_once(game, mode_address, recording, sampling, played)
+  }
+}
