@@ -1,3 +1,6 @@
+import ./buttons { Buttons }
+import ./machine { Machine }
+
 test "a source with every part of the language" {
   game = assemble("""
     ; A comment may hold anything: even = and ,
@@ -99,4 +102,20 @@ test "a label names the statement that follows it, or else is refused" (lines: L
     jump = try assemble("{source}jump label_{at}").program.value.last()
     expect jump.offset == lines[..at].count(earlier => earlier.rest == :wait)
   }
+}
+
+test "a comment ends at CR, LF or CR LF" {
+  var source = ""
+  for line in ["; a game", "set r0, 9 ; nine", "store r0, screen", "wait"] {
+    source.add(line + each("\r", "\n", "\r\n"))
+  }
+
+  var machine = Machine.new(assemble(source))
+  machine.advance(Buttons {})
+  expect machine.frame().picture[0] == 9
+}
+
+test "each ending counts as one line" {
+  expect complaint("wait\rwait\r\nwait\noops") == "line 4: there's no operation called 'oops'"
+  expect complaint("\u{feff}wait\n\r\r\n\noops") == "line 5: there's no operation called 'oops'"
 }
