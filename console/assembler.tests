@@ -81,12 +81,14 @@ table Rest | code: Str    | is_statement: Bool {
 
 data Line { has_label: Bool, rest: Rest }
 
+fn Line.text_at(self, at: Int) -> Text {
+  label = if @has_label { "label_#: " } else { "" }
+  "{label}{@rest.code}".replace("#", "{at}")
+}
+
 test "a label names the statement that follows it, or else is refused" (lines: List<Line>) {
   var source = ""
-  for at, line in lines {
-    if line.has_label { source.add("label_{at}: ") }
-    source.add("{line.rest.code.replace("#", "{at}")}\n")
-  }
+  for at, line in lines { source.add("{line.text_at(at)}\n") }
 
   for at, line in lines {
     next = lines[at..].first_where(later => later.rest.is_statement)
@@ -118,4 +120,32 @@ test "a comment ends at CR, LF or CR LF" {
 test "each ending counts as one line" {
   expect complaint("wait\rwait\r\nwait\noops") == "line 4: there's no operation called 'oops'"
   expect complaint("\u{feff}wait\n\r\r\n\noops") == "line 5: there's no operation called 'oops'"
+}
+
+table Ending | characters: Str {
+  cr         | "\r"
+  lf         | "\n"
+  cr_lf      | "\r\n"
+}
+
+// The game's program and memory, or else the complaint.
+fn outcome(source: Str) -> (Text, List<Instruction>, List<u8>) {
+  game = assemble(source) catch error { return ("{error}", [], []) }
+  ("accepted", game.program.value, game.memory.bytes.value[..])
+}
+
+test "any mix of line endings gives the game or the error that LF does" (
+  lines: List<(Line, Ending)>,
+) {
+  var plain = "", mixed = ""
+  for at, (line, ending) in lines {
+    plain.add("{line.text_at(at)}\n")
+    mixed.add(line.text_at(at))
+
+    // Without this, an empty line's LF would join the CR before it as one ending.
+    if mixed.ends_with("\r") and ending == :lf { mixed.add(" ") }
+    mixed.add(ending.characters)
+  }
+
+  for last in ["", "save", "oops"] { expect outcome(mixed + last) == outcome(plain + last) }
 }
