@@ -18,6 +18,7 @@
 12. Setting the limit plays no frame and measures nothing. Every report, the latest frame's picture, sound and save, how far ahead it is, and the costs so far stay as they are.
 13. The limit that I last set, or else the one that the session started with, is the one that I read back. It's in force for every scene as soon as it's set, and in later measuring. It gives way only in a frame where it would break rule 10, and then the limit in force is just enough for the picture to stand still.
 14. Unless I switch it off, each change of buttons in a measured recording is sampled exactly once, just before the frame that changes them. So is each of the interval's moments, and nothing else is. Moments are reported in order of time.
+15. A source gives the same game or error whether its lines end in CR, LF or CR LF, in any mix.
 
 ## Other rules
 - The package has a small console of its own, with an assembler for its games. It doesn't wrap other emulators.

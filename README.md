@@ -150,7 +150,7 @@ rest:
 
 The console has sixteen 16-bit registers, `r0` to `r15`, and 64 KiB of memory in pages of 256 bytes. The save page is at `save_page` (0xf700), and the screen at `screen` (0xf800). A program is outside memory, and has up to 65,535 instructions. It halts if it runs past its end. A frame ends after 20,000 instructions at most, and the game carries on in the next.
 
-Below, R is a register. X is a sum of numbers, names and at most one register, such as `r2 + screen + 0x40`.
+A line ends with CR, LF or CR LF, in any mix. Below, R is a register. X is a sum of numbers, names and at most one register, such as `r2 + screen + 0x40`.
 
 | Line | What it does |
 |-|-|

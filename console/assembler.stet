@@ -44,10 +44,13 @@ pub fn assemble(source: Str) -> Cartridge fails AssemblyError {
   claim never panics
   claim terminates
 
+  // `lines` doesn't end a line at a CR that's alone.
+  text = source.replace("\r\n", "\n").replace("\r", "\n")
+
   // Names are collected first, so that an instruction can use one that's defined below it.
   var names = Names.built_in(), statements = List<Statement>(), instruction_count = u16(0)
   var first_label: Label? = none  // Of those since the last statement.
-  for index, line in source.lines() {
+  for index, line in text.lines() {
     invariant instruction_count == statements.count(statement => not statement.is_data())
 
     (label, statement) = names.read_line(index + 1, line, instruction_count) catch problem {
