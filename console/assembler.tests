@@ -149,3 +149,21 @@ test "any mix of line endings gives the game or the error that LF does" (
 
   for last in ["", "save", "oops"] { expect outcome(mixed + last) == outcome(plain + last) }
 }
+
+fn overlap_complaint(line: Int, address: Int, earlier: Int) -> Text {
+  "line {line}: address {address} already has data, from line {earlier}"
+}
+
+test "data for an address that an earlier line gave is refused" {
+  expect complaint("data 100, 1, 0, 3\nwait\ndata 101, 0, 7") == overlap_complaint(3, 101, 1)
+  expect complaint("data 101, 5\nwait\ndata 100, 1, 2") == overlap_complaint(3, 101, 1)
+  expect complaint("data 2, 0\rdata 1, 0\rdata 0, 0, 0, 0") == overlap_complaint(3, 1, 2)
+  expect complaint("data 0xffff, 1\ndata screen + 2047, 1") == overlap_complaint(2, 65_535, 1)
+  expect Machine.new(assemble("data 100, 1, 2\ndata 102, 7")).memory()[100..103] == [1, 2, 7]
+}
+
+test "a data line's own mistake comes before its overlap" {
+  expect complaint("data 0, 1\ndata 0, 1, 256") == "line 2: '256' is too large"
+  expect complaint("data 0xffff, 1\ndata 0xffff, 1, 2")
+    == "line 2: the data runs past the end of memory"
+}
