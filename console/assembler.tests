@@ -167,3 +167,29 @@ test "a data line's own mistake comes before its overlap" {
   expect complaint("data 0xffff, 1\ndata 0xffff, 1, 2")
     == "line 2: the data runs past the end of memory"
 }
+
+// These are small, so that lines often overlap or just touch.
+type Offset = Int where 0 <= it <= 20
+type FewBytes = List<u8> where it.size <= 4
+
+test "a game starts with every byte of its data, unless an address is given twice" (
+  lines: List<(Offset, FewBytes)>,
+) {
+  base = each(0, 0xf700 - 12, 0x10000 - 24)
+  var source = "", given = List<(Int, Int, u8)>()
+  for index, (offset, bytes) in lines {
+    source.add("data {base} + {offset}{bytes.map(byte => ", {byte}").join("")}\n")
+    for at, byte in bytes { given.push((index + 1, base + offset + at, byte)) }
+  }
+
+  for at, (line, address, _) in given {
+    if given[..at].first_where(other => other.1 == address) is some((earlier, _, _)) {
+      expect complaint(source) == overlap_complaint(line, address, earlier)
+      return
+    }
+  }
+
+  var expected = List.filled(0x10000, u8(0))
+  for (_, address, byte) in given { expected[address] = byte }
+  expect Machine.new(assemble(source)).memory() == expected
+}
