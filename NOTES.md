@@ -19,6 +19,7 @@
 13. The limit that I last set, or else the one that the session started with, is the one that I read back. It's in force for every scene as soon as it's set, and in later measuring. It gives way only in a frame where it would break rule 10, and then the limit in force is just enough for the picture to stand still.
 14. Unless I switch it off, each change of buttons in a measured recording is sampled exactly once, just before the frame that changes them. So is each of the interval's moments, and nothing else is. Moments are reported in order of time.
 15. A source gives the same game or error whether its lines end in CR, LF or CR LF, in any mix.
+16. A game starts with every byte that its data lines gave, except that a save which I load replaces the save page.
 
 ## Other rules
 - The package has a small console of its own, with an assembler for its games. It doesn't wrap other emulators.
@@ -33,4 +34,5 @@
 - Before the first frame, the present scene is the byte that the machine starts with, and the picture is 0 frames ahead.
 - The horizon has no limit. Measuring holds 2 KiB for each frame of it, for each of up to three moments at once, so an hour's takes 1.3 GB. Measuring uses other cores if there are any, and its report is the same without them.
 - Measuring or playing panics if a count of frames or pages is full, which takes at least 2^55 frames.
+- A data line that overlaps an earlier one and has another mistake too is refused for that other mistake.
 - Star catcher's score stops at 255. A catch still chimes and saves then.

@@ -163,7 +163,7 @@ A line ends with CR, LF or CR LF, in any mix. Below, R is a register. X is a sum
 | `wait` | Ends the frame. |
 | `save` | Ends the frame, and gives out the save page. |
 | `label:`, `name = X` | Names the next instruction, or a constant. A constant can only use the names above it. A label is refused if its next statement is `data`, on the same line or a later one, so give data's address a constant. |
-| `data address, byte, …` | Sets what memory holds at the start. |
+| `data address, byte, …` | Sets what memory holds at the start. A line is refused if an earlier one gave any of its addresses, even the same byte. The error names the lowest such address, and the line that gave it. |
 
 games/star_catcher.asm is a whole game.
 
@@ -193,7 +193,7 @@ The first `stet add` on a machine proves much of this again, and so does your ow
 
 ## What's only tested
 
-- What ordinary play does: that the instructions are as described above, the sound's wave, which bytes make up a picture and a save, loading a save, and what the assembler makes of a source.
+- What ordinary play does: that the instructions are as described above, the sound's wave, which bytes make up a picture and a save, loading a save, and what the assembler makes of a source, including its line endings and its data.
 - `Buttons.of`, the report's text, and that a session doesn't slow down as its report grows.
 - That measuring only costs the next frame a resync if it changes a lead, or finds a new shortest delay that's less than how far ahead the picture is.
 - That star catcher assembles, which is tried for all 256 delays, and what its catches save, which is tried from all 256 scores.

@@ -15,6 +15,7 @@ pub type Problem =
   | data_past_end
   | program_too_long
   | label_on_data(Text)
+  | data_given_twice(u16, Int)  // The address, and the line that gave it before.
 
 // Lines are counted from 1.
 pub data AssemblyError { line: Int, problem: Problem }
@@ -34,6 +35,7 @@ AssemblyError is Shown {
       :program_too_long => "a program has at most {cartridge.max_instructions} instructions"
       :label_on_data(name) =>
         "the label '{name}' can't name data, so give data's address a constant"
+      :data_given_twice(address, line) => "address {address} already has data, from line {line}"
     }
 
     "line {@line}: {reason}"
@@ -70,13 +72,13 @@ pub fn assemble(source: Str) -> Cartridge fails AssemblyError {
     }
   }
 
-  var program = List<Instruction>(), contents = Memory.new()
+  var program = List<Instruction>(), contents = Contents {}
   for done, statement in statements {
     invariant program.size == statements[..done].count(earlier => not earlier.is_data())
 
     {
       if statement.is_data() {
-        names.store_data(statement.arguments, edit contents)
+        contents.add(statement.line, names.data_bytes(statement.arguments))
       } else {
         program.push(names.instruction(statement.word, statement.arguments))
       }
@@ -85,7 +87,18 @@ pub fn assemble(source: Str) -> Cartridge fails AssemblyError {
     }
   }
 
-  Cartridge { program: Frozen.of(program), memory: contents }
+  Cartridge { program: Frozen.of(program), memory: contents.memory }
+}
+
+// What memory holds at the start, and the line that gave each address its byte.
+type Contents { memory: Memory = Memory.new(), lines: Map<u16, Int> = Map() }
+
+fn Contents.add(edit self, line: Int, bytes: [(u16, u8)]) fails Problem {
+  for (address, byte) in bytes {
+    if @lines.get(address) is some(earlier) { fail :data_given_twice(address, earlier) }
+    @lines[address] = line
+    @memory.store(address, byte)
+  }
 }
 
 type Label { line: Int, name: Str }
@@ -151,12 +164,17 @@ fn is_name(word: Str) -> Bool {
     and word.bytes.all(byte => byte.is_letter() or byte.is_digit() or byte == '_')
 }
 
-fn Names.store_data(self, arguments: [Str], edit contents: Memory) fails Problem {
+// Each byte of a `data` line with its address, from the lowest.
+fn Names.data_bytes(self, arguments: [Str]) -> List<(u16, u8)> fails Problem {
   start = @constant(arguments.first() else fail :not_a_value(""))
+  var bytes = List<(u16, u8)>()
   for offset, sum in arguments[1..] {
     address = u16.of(offset + start) else fail :data_past_end
-    contents.store(address, u8.of(@constant(sum)) else fail :too_large(sum))
+    byte = u8.of(@constant(sum)) else fail :too_large(sum)
+    bytes.push((address, byte))
   }
+
+  bytes
 }
 
 type Argument = register | operand | target

@@ -76,7 +76,7 @@ table Rest | code: Str    | is_statement: Bool {
   comment  | "; data 0"   | false
   constant | "size_# = 1" | false
   wait     | "wait"       | true
-  bytes    | "data 9, 7"  | true
+  bytes    | "data #, 7"  | true
 }
 
 data Line { has_label: Bool, rest: Rest }
