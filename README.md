@@ -25,6 +25,8 @@ fn main() {
 }
 ```
 
+**Only trust a save that's given out,** as `frame.save`. The picture is a guess that the buttons will stay as they are, so it can say "saved" when no save follows. Take a game that saves in the 30th frame that select is held. With a lead of 3, holding it for 29 frames shows "saved" three times, and saves nothing.
+
 For a fuller example, run `stet build demo/main.stet -o tmp/demo && tmp/demo`.
 
 ## Scenes

@@ -2,13 +2,14 @@
 import random
 import system { FakeStdout }
 import ./runahead { Buttons, Machine, Session, assemble }
-import ./samples { mode_address, moments_of }
+import ./samples { holding, mode_address, moments_of }
 
 const readme: Str = embed "README.md"
 const this_file: Str = embed "readme.tests"
 
 const nothing = Buttons {}
 const right = Buttons.of([:right])
+const select = Buttons.of([:select])
 
 fn play(game: Machine, recording: [Buttons], presses: [Buttons]) {
   var session = Session.new(game, scene_address: 0x100)
@@ -116,4 +117,55 @@ test moments_and_lead {
   28, 175 => ([28, 29, 58, 87, 116, 145, 174, 203], 0)
   28, 187 => ([28, 29, 58, 87, 116, 145, 174, 203], 11)
   29, 187 => ([29, 58, 87, 116, 145, 174, 203, 232], 0)
+}
+
+// It steps three frames late, with a clock in r7 and its first pixel, and its steps in the second.
+// Each frame also runs the given lines, which may jump to `rest`.
+fn late_game(lines: Str) -> Machine {
+  Machine.new(assemble("""
+    top:
+      jne r3, button_right, read
+      add r5, 1
+    read:
+      set r3, r2
+      set r2, r1
+      input r1
+      add r7, 1
+      store r7, screen
+      store r5, screen + 1
+      {lines}
+    rest:
+      wait
+      jump top
+    """))
+}
+
+// In the 30th frame in a row that select is held, it saves and lights its third pixel for good.
+const hold_to_save = """
+  add r8, 1
+  jeq r1, button_select, held
+  set r8, 0
+  held: jne r8, 30, rest
+  store r8, screen + 2
+  save
+  jump top
+  """
+
+// Which of 31 frames say "saved", and which give out a save, if select is held for the first few.
+fn shown_and_saved(held_for: Int) -> (List<Int>, List<Int>) {
+  var session = Session.new(late_game(hold_to_save)), shown = List<Int>(), saved = List<Int>()
+  session.measure(holding(select, 11, 50, frames: 300))
+  expect session.report.probes.size == 208 and session.lead == 3
+  for played, buttons in holding(select, 1, held_for, frames: 31) {
+    session.advance(buttons)
+    if session.frame().picture[2] != 0 { shown.push(played + 1) }
+    if session.frame().save is not none { saved.push(played + 1) }
+  }
+
+  (shown, saved)
+}
+
+test shown_and_saved {
+  29 => ([27, 28, 29], [])
+  30 => ([27, 28, 29, 30, 31], [30])
 }
