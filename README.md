@@ -33,6 +33,8 @@ For a fuller example, run `stet build demo/main.stet -o tmp/demo && tmp/demo`.
 
 A game's menu often reacts sooner than its level, and one lead can't serve both. Give the address of the byte in which the game keeps its mode, and each value of that byte is a scene with its own report and lead. Without an address, the whole game is scene 0.
 
+**Choose a byte whose every value lasts longer than the game's delay.** A briefer scene ends before it can show a reaction, so it keeps a lead of 0 however much you measure, and the picture freezes on the way into it. If a game is three frames late, and its byte is 1 for a single frame at each hit, a clock on the screen shows 7, 8, 8, 8, 8, 12. It's smooth without the address.
+
 ```stet
 fn play(game: Machine, recording: [Buttons], presses: [Buttons]) {
   var session = Session.new(game, scene_address: 0x100)

@@ -1,8 +1,9 @@
 // What happens to a caller who does as README.md says.
 import random
 import system { FakeStdout }
-import ./runahead { Buttons, Machine, Session, assemble }
+import ./runahead { Buttons, Machine, Sampling, Session, assemble }
 import ./samples { holding, mode_address, moments_of }
+import ./scenes { findings }
 
 const readme: Str = embed "README.md"
 const this_file: Str = embed "readme.tests"
@@ -168,4 +169,34 @@ fn shown_and_saved(held_for: Int) -> (List<Int>, List<Int>) {
 test shown_and_saved {
   29 => ([27, 28, 29], [])
   30 => ([27, 28, 29, 30, 31], [30])
+}
+
+// From every eighth frame, the game's mode is 1 for so many frames. All 120 moments are measured.
+fn measured_with_hits(length: Int, scene_address: u16?) -> Session {
+  game = late_game("""
+    jlt r7, 8, rest
+    set r0, r7
+    band r0, 7
+    set r4, 0
+    jge r0, {length}, mode
+    set r4, 1
+    mode: store r4, 0x100
+    """)
+
+  var session = Session.new(game, scene_address: scene_address)
+  session.measure(List.filled(120, nothing), Sampling { interval: 1 })
+  session
+}
+
+test "a scene of one frame freezes the picture, which is smooth without the address" {
+  var session = measured_with_hits(1, mode_address), whole = measured_with_hits(1, none)
+  idle = List.filled(9, nothing)
+  expect findings(session) == [(0, 1696, 3), (1, 224, 0)]
+  expect scenes.play(edit session, idle).clock == [4, 5, 6, 7, 8, 8, 8, 8, 12]
+  expect scenes.play(edit whole, idle).clock == [4, 5, 6, 7, 8, 9, 10, 11, 12]
+}
+
+test "a scene only gets a lead if it lasts longer than the game's delay" {
+  (length, lead) = each((3, 0), (4, 3))
+  expect measured_with_hits(length, mode_address).lead_of(1) == lead
 }
