@@ -1,7 +1,7 @@
 # Notes
 
 ## Open questions
-- What should happen when you lower the limit to two or more frames below how far ahead the picture is, and keep holding the same buttons? The ticket says that play follows the new limit from the next frame, but that would take the picture back, against rule 10. I kept rules 9 and 10, so the limit comes down by one a frame while the picture stands still (rule 13). From 3 ahead, a limit of 0 gives 2, 1, 0, and the lead reads the same after those frames. The other choice is to let the picture jump back. None of the ticket's cases does this.
+None.
 
 ## Rules that must always hold
 1. Running ahead never changes my game: its memory and its sound are exactly those of ordinary play.
@@ -16,7 +16,7 @@
 10. While I hold the same buttons and measure nothing, the picture never goes back to an earlier frame of the game.
 11. All 16 probes of a moment go to the scene that the game is in at that moment. A probe stops comparing once the future that keeps its buttons has left that scene, and the frame that leaves is the last one compared. That future is the one in which the probe's button stays as it was in the frame before, even if the recording changes it. A tap whose one frame leaves the scene has no reaction.
 12. Setting the limit plays no frame and measures nothing. Every report, the latest frame's picture, sound and save, how far ahead it is, and the costs so far stay as they are.
-13. The limit that I last set, or else the one that the session started with, is the one that I read back. It's in force for every scene as soon as it's set, and in later measuring. It gives way only in a frame where it would break rule 10, and then the limit in force is just enough for the picture to stand still.
+13. The limit that I last set, or else the one that the session started with, is the one that I read back. It's in force for every scene as soon as it's set, and in later measuring. It gives way only in a frame where it would break rule 10, and then the limit in force is just enough for the picture to stand still. So after I lower it, the picture waits and doesn't go back.
 14. Unless I switch it off, each change of buttons in a measured recording is sampled exactly once, just before the frame that changes them. So is each of the interval's moments, and nothing else is. Moments are reported in order of time.
 15. A source gives the same game or error whether its lines end in CR, LF or CR LF, in any mix.
 16. A game starts with every byte that its data lines gave, except that a save which I load replaces the save page.
