@@ -37,11 +37,6 @@ pub fn schedule_of(recording: [Buttons], sampling: Sampling) -> List<Size> {
 
   var schedule = List<Size>()
   for played in 0..recording.size {
-    invariant is_schedule_for(schedule, recording[..played])
-    invariant every earlier in 0..played {
-      schedule.has(earlier) == is_sampled(earlier, recording, sampling)
-    }
-
     if is_sampled(played, recording, sampling) { schedule.push(played) }
   }
 

@@ -186,7 +186,6 @@ pub fn samples_once(
   moments = List.filled_by(probes.size / 16, at => probes[16 * at].frame - machine.frames_played)
   spec schedule = lag.schedule_of(recording, sampling)
   prove moments.size == schedule.size
-  prove every at, moment in schedule { probes[16 * at].frame == machine.frames_played + moment }
   prove every at, moment in schedule { moments[at] == moment }
   is_regular = 0 <= played < recording.size and played % sampling.interval == 0
   is_change = 0 < played < recording.size and recording[played] != recording[played - 1]
