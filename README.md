@@ -33,7 +33,7 @@ For a fuller example, run `stet build demo/main.stet -o tmp/demo && tmp/demo`.
 
 A game's menu often reacts sooner than its level, and one lead can't serve both. Give the address of the byte in which the game keeps its mode, and each value of that byte is a scene with its own report and lead. Without an address, the whole game is scene 0.
 
-**Choose a byte whose every value lasts longer than the game's delay.** A briefer scene ends before it can show a reaction, so it keeps a lead of 0 however much you measure, and the picture freezes on the way into it. If a game is three frames late, and its byte is 1 for a single frame at each hit, a clock on the screen shows 7, 8, 8, 8, 8, 12. It's smooth without the address.
+**Choose a byte whose every value lasts longer than the game's delay.** A scene that doesn't is over before it can show a reaction, so it keeps a lead of 0 however much you measure, and the picture freezes on the way into it. If a game is three frames late, and its byte is 1 for a single frame at each hit, a clock on the screen shows 7, 8, 8, 8, 8, 12. It's smooth without the address.
 
 ```stet
 fn play(game: Machine, recording: [Buttons], presses: [Buttons]) {
@@ -122,14 +122,16 @@ session.measure(List.filled(4, held), Sampling { interval: 1 })
 
 ## Speed
 
-bench/load.stet measures a ten-minute recording and then plays an hour, with four changes of buttons a second. These times are from four cores with AVX-512, and are about a fifth longer with just AVX2. The whole run peaks at 4.2 MB.
+bench/load.stet measures a ten-minute recording and then plays an hour, with four changes of buttons a second. These times are from four cores with AVX-512, and are about a fifth longer with just AVX2. The whole run peaks at 4.8 MB.
 
-| Game | Lead | Measuring | A displayed frame |
-|-|-:|-:|-:|
-| Star catcher | 3 | 0.08 s | 0.4 µs |
-| A scrolling tile map | 4 | 0.7 s | 7 µs |
-| 48 colliding sprites | 2 | 1.5 s | 14 µs |
-| A board of Life | 6 | 1.1 s | 12 µs |
+| Game | Lead | Measuring | With `at_changes: false` | A displayed frame |
+|-|-:|-:|-:|-:|
+| Star catcher | 3 | 0.35 s | 0.12 s | 1 µs |
+| A scrolling tile map | 4 | 3.1 s | 1.1 s | 10 µs |
+| 48 colliding sprites | 2 | 5.8 s | 2.2 s | 23 µs |
+| A board of Life | 6 | 4.4 s | 1.7 s | 18 µs |
+
+Measuring takes about as long for each moment, and that recording has 3,512 of them, or 1,242 without its changes. One that changes its buttons in every frame costs as much as an interval of 1. An hour of that takes star catcher 27 s and about 110 MB.
 
 With a scene address, a frame also goes through the scenes that the picture is ahead by. That takes 0.05 ns for each frame of lead, or 2 ns if the scene changes on the way. A recording that has several scenes holds its probes twice while they're sorted into reports.
 
