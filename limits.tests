@@ -1,7 +1,7 @@
 // Sessions whose limit is changed after they've started.
 import ./runahead { Buttons, Session }
 import ./samples { mode_address, pause_game }
-import ./scenes { Seen, findings, measured, play }
+import ./scenes { Seen, findings, measured, pause_recording, play }
 
 const nothing = Buttons {}
 const right = Buttons.of([:right])
@@ -120,4 +120,16 @@ test "a limit that's put back before the next frame leaves no trace" {
   expect play(edit session, [nothing, nothing])
     is Seen { ahead: [3, 3], clock: [6, 7], costs: [2, 2], .. }
   expect session.cost.resyncs == 1
+}
+
+test "while the picture waits, the leads rise above the limit but max_lead doesn't" {
+  var session = Session.new(pause_game(is_menu_late: true), scene_address: mode_address)
+  session.measure(pause_recording())
+  _ = play(edit session, [nothing, nothing])
+  session.set_max_lead(0)
+  expect session.lead_of(0) == 0 and session.lead_of(1) == 0
+  for (level, menu) in [(2, 1), (1, 1), (0, 0)] {
+    expect play(edit session, [nothing]).clock == [5] and session.max_lead == 0
+    expect session.lead_of(0) == level and session.lead_of(1) == menu
+  }
 }

@@ -1,6 +1,7 @@
 // Which moments of a recording are measured.
 import ./runahead { Buttons, Interval, Machine, Sampling, Session, assemble }
-import ./samples { holding, moments_of }
+import ./samples { holding, moments_of, pause_game }
+import ./scenes { play }
 
 const nothing = Buttons {}
 const both = Buttons.of([:a, :b])
@@ -103,4 +104,16 @@ test "any chord's flash is shown when the recording is played, wherever the inte
   session.measure(recording, Sampling { interval })
   expect lit_frames(session, recording) == [first + max(delay - 3, 0)]
   expect session.lead == min(delay, 3)
+}
+
+test "a recording is sampled from the present frame, and again each time that it's measured" {
+  var session = Session.new(pause_game())
+  _ = play(edit session, List.filled(10, nothing))
+  for _ in 0..2 {
+    session.measure(holding(Buttons.of([:right]), 6, 6, frames: 40))
+  }
+
+  expect moments_of(session.report) == [10, 15, 16, 39, 10, 15, 16, 39]
+  expect session.report.probes.size == 128 and session.lead == 3
+  expect play(edit session, [nothing]).clock == [14]
 }

@@ -33,7 +33,7 @@ test "any byte can be the scene, from before the first frame" {
 }
 
 // Nothing is held, except for start in the 57th frame.
-fn pause_recording() -> List<Buttons> {
+pub fn pause_recording() -> List<Buttons> {
   List.filled_by(120, number => if number == 56 { Buttons.of([:start]) } else { Buttons {} })
 }
 
@@ -186,4 +186,12 @@ test "it runs into a menu that's a frame late by just that frame" {
 test "with no lead anywhere, the picture is ordinary play's" {
   var session = measured(pause_game(), each(u16(0xf800), none))
   expect play(edit session, pause_play()).clock == [1, 2, 3, 4, 5, 6, 7, 8, 9, 10]
+}
+
+test "a scene that's measured with a horizon of 0 is listed, and can be measured again" {
+  var session = Session.new(pause_game())
+  session.measure_now(Buttons {}, horizon: 0)
+  expect findings(session) == [(0, 16, 0)]
+  session.measure_now(Buttons {})
+  expect findings(session) == [(0, 32, 3)]
 }

@@ -2,9 +2,10 @@ import random
 import ./games
 import ./runahead { Button, assemble }
 import ./samples {
-  after_holding, busy_recording, flash_game, mode_address, random_game, random_recording,
-  scene_game,
+  after_holding, busy_recording, flash_game, mode_address, moments_of, pause_game, random_game,
+  random_recording, scene_game,
 }
+import ./scenes { Seen, pause_recording, play }
 
 fn measured_session(take machine: Machine, max_lead: Size? = none) -> Session {
   var session = Session.new(machine, max_lead)
@@ -521,4 +522,28 @@ test "no flash is lost, whatever was held in measuring" (
       expect ordinary.frame().picture[..2] == seen[number - session.lead]
     }
   }
+}
+
+test "a new session on another's machine has measured and cost nothing" {
+  var first = Session.new(pause_game())
+  first.measure(pause_recording())
+  expect first.lead == 0
+  _ = play(edit first, [Buttons {}, Buttons {}])
+
+  var second = Session.new(first.machine)
+  expect second.report.probes.is_empty() and second.lead == 0 and second.cost == Cost {}
+  second.measure_now(Buttons {})
+  expect second.report.probes.size == 16 and moments_of(second.report) == [2] and second.lead == 3
+  expect play(edit second, [Buttons {}]) is Seen { clock: [6], costs: [4], .. }
+}
+
+test "a copy of a session plays on by itself" {
+  var original = measured_session(pause_game())
+  _ = play(edit original, [Buttons {}, Buttons {}])
+  var copied = copy original
+  right = Buttons.of([:right])
+  expect play(edit original, [right, right]) is Seen { clock: [6, 7], steps: [1, 2], .. }
+  expect play(edit copied, [Buttons {}, Buttons {}]) is Seen { clock: [6, 7], steps: [0, 0], .. }
+  expect original.cost is Cost { emulated_frames: 12, resyncs: 2, .. }
+  expect copied.cost is Cost { emulated_frames: 10, resyncs: 1, .. }
 }

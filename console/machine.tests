@@ -69,3 +69,11 @@ test "a save of the wrong size is refused" {
   size = each(0, 255, 257)
   expect Machine.with_save(assemble(""), List.filled(size, u8(0))) fails WrongSaveSize { .. }
 }
+
+test "a loaded save replaces the data in the save page, and none beside it" {
+  game = assemble("data 0xf6ff, 1, 2\ndata 0xf7ff, 3, 4")
+  edges = [0xf6ff, 0xf700, 0xf7ff, 0xf800]
+  (fresh, loaded) = (Machine.new(game), Machine.with_save(game, List.filled(256, u8(9))))
+  expect edges.map(address => fresh.memory()[address]) == [1, 2, 3, 4]
+  expect edges.map(address => loaded.memory()[address]) == [1, 9, 9, 4]
+}
