@@ -1,10 +1,12 @@
 // Rules about several calls. This file is only here for its claims, and users can't import it.
 import ./console/core { after_frames }
 import ./console/machine { core_of }
-import ./lag {
+import ./lag/lag { probe_recording }
+import ./lag/meaning {
   cut_short, frames_in_scene, one_frame_on, is_change_delay, is_tap_delay, picture_after,
   tap_buttons,
 }
+import ./lag/sampling { schedule_of }
 import ./session { future_of }
 import ./runahead { Button, Buttons, Machine, Sampling, Session }
 
@@ -182,9 +184,9 @@ pub fn samples_once(
 ) -> Bool {
   claim result
 
-  probes = lag.probe_recording(machine, address, recording, sampling)
+  probes = probe_recording(machine, address, recording, sampling)
   moments = List.filled_by(probes.size / 16, at => probes[16 * at].frame - machine.frames_played)
-  spec schedule = lag.schedule_of(recording, sampling)
+  spec schedule = schedule_of(recording, sampling)
   prove moments.size == schedule.size
   prove every at, moment in schedule { moments[at] == moment }
   is_regular = 0 <= played < recording.size and played % sampling.interval == 0
@@ -204,13 +206,13 @@ pub fn tries_once(
   button: Button,
   is_release: Bool,
 ) -> Bool {
-  require moment < lag.schedule_of(recording, sampling).size
+  require moment < schedule_of(recording, sampling).size
 
   claim result
 
   earlier = copy session
   session.measure(recording, sampling)
-  found = lag.probe_recording(earlier.machine, earlier.scene_address, recording, sampling)
+  found = probe_recording(earlier.machine, earlier.scene_address, recording, sampling)
   probes = found.chunk(moment, 2 * Button.all.size)
   scene = probes[0].scene
   prove every number, probe in probes {

@@ -13,10 +13,11 @@ import ./console/cartridge
 import ./console/machine
 import ./console/memory
 import ./console/speaker
-import ./lag
+import ./lag/report
+import ./lag/sampling
 import ./session
 
-pub type Interval = lag.Interval
+pub type Interval = sampling.Interval
 
 pub const screen_width = memory.screen_width
 pub const screen_height = memory.screen_height
@@ -36,9 +37,9 @@ pub type WrongSaveSize = machine.WrongSaveSize
 
 pub type Session = session.Session
 pub type Cost = session.Cost
-pub type Sampling = lag.Sampling
-pub type LagReport = lag.LagReport
-pub type Probe = lag.Probe
+pub type Sampling = sampling.Sampling
+pub type LagReport = report.LagReport
+pub type Probe = report.Probe
 
 // Makes a cartridge from a game's source, in the language that README.md describes.
 pub fn assemble(source: Str) -> Cartridge fails AssemblyError { assembler.assemble(source) }

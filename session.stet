@@ -6,7 +6,10 @@ import ./console/fork { Fork }
 import ./console/core { Core, right_guess }
 import ./console/journal { Journal, first_is_next }
 import ./console/machine { Frame, Machine, catch_up, core_of, scene_of }
-import ./lag { LagReport, Probe, Sampling, are_probes_of, is_shortest_delay }
+import ./lag/lag { probe_moment, probe_recording }
+import ./lag/meaning { are_probes_of }
+import ./lag/report { LagReport, Probe, is_shortest_delay, shortest_delay_of }
+import ./lag/sampling { Sampling, default_horizon, schedule_of }
 import ./leads { Leads, scene_count }
 import ./route { Future, Route, comes_closer }
 
@@ -179,20 +182,20 @@ pub spec fn Session.has_added(self, earlier: Session, probes: [Probe]) -> Bool {
 // Measures the lag in a recording of what a player might do from here, and sets each scene's lead
 // by all that has been measured in it so far. The game itself stays where it is.
 pub fn Session.measure(edit self, recording: [Buttons], sampling: Sampling = Sampling {}) {
-  spec probes = lag.probe_recording(old @machine, old @scene_address, recording, sampling)
-  spec schedule = lag.schedule_of(recording, sampling)
+  spec probes = probe_recording(old @machine, old @scene_address, recording, sampling)
+  spec schedule = schedule_of(recording, sampling)
 
   claim never panics except [count_is_full]
   claim terminates
   claim identical(@machine, old @machine) and @has_added(old self, probes)
   claim are_probes_of(probes, @machine, @scene_address, recording, schedule, sampling.horizon)
 
-  @add_probes(lag.probe_recording(@machine, @scene_address, recording, sampling))
+  @add_probes(probe_recording(@machine, @scene_address, recording, sampling))
 }
 
 // Like `measure`, for just the present moment. It suits a scene that has no probes yet. It can
 // overstate the delay of a game that doesn't read its buttons in every frame.
-pub fn Session.measure_now(edit self, held: Buttons, horizon: Size = lag.default_horizon) {
+pub fn Session.measure_now(edit self, held: Buttons, horizon: Size = default_horizon) {
   spec earlier = old @report.probes
 
   claim identical(@machine, old @machine) and earlier.is_prefix_of(@report.probes)
@@ -212,7 +215,7 @@ pub fn Session.measure_now(edit self, held: Buttons, horizon: Size = lag.default
   claim never panics except [count_is_full]
   claim terminates
 
-  @add_probes(lag.probe_moment(@machine, @scene_address, held, horizon))
+  @add_probes(probe_moment(@machine, @scene_address, held, horizon))
 }
 
 fn Session.add_probes(edit self, take probes: List<Probe>) {
@@ -251,7 +254,7 @@ fn Session.add_to_scene(edit self, scene: u8, take probes: List<Probe>) {
 
   // If the limit has just been lowered, the guess may rely on more of a delay than the lead does.
   relied_on = @leads.under(@frames_ahead, scene)
-  if lag.shortest_delay(probes) is some(delay) { @leads.note(scene, delay) }
+  if shortest_delay_of(probes) is some(delay) { @leads.note(scene, delay) }
 
   // So unless this scene's lead has changed, the journal and the route are still the right size.
   prove every other: u8 {

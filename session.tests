@@ -292,10 +292,10 @@ test "measuring during play files each probe under its scene" (seed: u32, is_lim
     picture = copy session.frame().picture
     if number == 5 {
       sampling = Sampling { interval: 6, horizon: 5 }
-      probes.append(lag.probe_recording(ordinary, mode_address, recording, sampling))
+      probes.append(probe_recording(ordinary, mode_address, recording, sampling))
       session.measure(recording, sampling)
     } else if session.report.probes.is_empty() {
-      probes.append(lag.probe_moment(ordinary, mode_address, buttons, 5))
+      probes.append(probe_moment(ordinary, mode_address, buttons, 5))
       session.measure_now(buttons, 5)
     }
 

@@ -1,9 +1,10 @@
-import ./games
-import ./runahead { assemble }
-import ./samples {
+import ../games
+import ../runahead { Button, LagReport, assemble }
+import ../samples {
   after_holding, busy_recording, flash_game, mode_address, pause_game, random_game,
   random_recording, scene_game,
 }
+import ./sampling { default_horizon }
 
 fn idle_report(machine: Machine, frames: Size, sampling: Sampling = Sampling {}) -> LagReport {
   LagReport { probes: probe_recording(machine, none, List.filled(frames, Buttons {}), sampling) }
@@ -41,16 +42,6 @@ test "a long recording's counts have their thousands grouped" {
   expect "{report}".starts_with("left    3 frames late in 1,000 of 1,000 probes\n")
 }
 
-test "each number in a report has its thousands grouped" {
-  probe = Probe { frame: 0, button: :a, is_release: false, delay: none }
-  silent = List.filled(1000, probe)
-  quick = List.filled(1233, Probe { ..probe, delay: 1000 })
-  slow = [Probe { ..probe, delay: 1_234_567 }]
-  expect LagReport { probes: silent }.summary(:a) == "no reaction in 1,000 probes"
-  expect LagReport { probes: silent + quick + slow }.summary(:a)
-    == "1,000 to 1,234,567 frames late in 1,234 of 2,234 probes"
-}
-
 test "a change to memory, sound or a save isn't a reaction" {
   game = assemble("input r0\nstore r0, 5\nstore r0, save_page\ntone r0, 440\nsave\njump 0")
   expect idle_report(Machine.new(game), 30).shortest_delay() is none
@@ -60,7 +51,7 @@ test "a game that reads its buttons every third frame is sampled all through its
   game = assemble("wait\nwait\ninput r0\nstore r0, 0xffff\nwait\njump 0")
   report = idle_report(Machine.new(game), 60)
   expect report.shortest_delay() == 0
-  expect report.summary(:start) == "0 to 2 frames late in 6 of 6 probes"
+  expect "{report}".ends_with("\nstart   0 to 2 frames late in 6 of 6 probes")
 }
 
 // It shows a press of A after one frame, and a release after five.
