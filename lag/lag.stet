@@ -102,7 +102,7 @@ fn probe_each(
 ) {
   require probers.size == moments.size
   proved require every prober in probers { prober.tracks(start) }
-  proved require every moment in moments { Size.of(moment.frame + 1) is not none }
+  proved require every moment in moments { moment.is_ready_for(start) }
 
   claim every at, prober in probers { prober.has_probed(start, address, moments[at], horizon) }
 
@@ -114,7 +114,8 @@ spec fn is_after(moment: SampleMoment, start: Machine, recording: [Buttons], pla
   recording.get(played) == moment.held
     and moment.previous == buttons_before(start, recording, played)
     and moment.frame == start.frames_played + played
-    and moment.state.holds(start, after_recording(core_of(start), recording, played))
+    and identical(moment.core, after_recording(core_of(start), recording, played))
+    and moment.state.holds(start, moment.core)
 }
 
 // Plays the recording. It has played `played` frames, and found `found` of the schedule's moments.
@@ -172,11 +173,15 @@ fn Scout.play_on(
       @fork.advance(recording[frame])
     }
 
-    if count == moments.size { moments.push(SampleMoment {}) }
+    if count == moments.size {
+      moments.push(SampleMoment { core: proof_only(core_of(start)) })
+    }
+
     edit moment = moments[count]
     @fork.save_to(edit moment.state)
     (moment.frame, moment.held) = (start.frames_played + next, recording[next])
     moment.previous = if next == 0 { start.last_buttons } else { recording[next - 1] }
+    moment.core = proof_only(after_recording(core_of(start), recording, next))
     prove is_after(moment, start, recording, next)
     count += 1
     @found += 1
