@@ -3,26 +3,34 @@
 // A scene is the value of a byte.
 pub const scene_count = 256
 
-// The delays are the reports', and are kept so that adding to a long one doesn't go through it all.
-pub data Leads { limit: Size?, shortest_delays: [Size?; scene_count] = [none; scene_count] }
+pub data Leads {
+  // No lead is longer than this. It's the session's `max_lead`, except as `cap_for` says.
+  cap: Size?,
 
-pub fn Leads.get(self, scene: u8) -> Size { @under(@limit, scene) }
-
-// Any longer lead would skip the start of the quickest reaction.
-pub fn Leads.under(self, limit: Size?, scene: u8) -> Size {
-  shortest = @shortest_delays[scene] else return 0
-  min(shortest, limit else shortest)
+  // These are the reports', and are kept so that adding to a long one doesn't go through it all.
+  shortest_delays: [Size?; scene_count] = [none; scene_count],
 }
 
-pub fn Leads.longest_under(self, limit: Size?) -> Size {
-  claim every scene: u8 { @under(limit, scene) <= result }
-  claim any scene: u8 { @under(limit, scene) == result }
+// The cap gives way to the frames that a right guess has kept, or the picture would go back.
+pub fn cap_for(max_lead: Size?, frames_kept: Size) -> Size? { max(try max_lead, frames_kept) }
 
-  var longest = @under(limit, 0)
+pub fn Leads.get(self, scene: u8) -> Size { @under(@cap, scene) }
+
+// Any longer lead would skip the start of the quickest reaction.
+pub fn Leads.under(self, cap: Size?, scene: u8) -> Size {
+  shortest = @shortest_delays[scene] else return 0
+  min(shortest, cap else shortest)
+}
+
+pub fn Leads.longest_under(self, cap: Size?) -> Size {
+  claim every scene: u8 { @under(cap, scene) <= result }
+  claim any scene: u8 { @under(cap, scene) == result }
+
+  var longest = @under(cap, 0)
   for scene in 1..scene_count {
-    invariant any earlier: u8 { @under(limit, earlier) == longest }
+    invariant any earlier: u8 { @under(cap, earlier) == longest }
 
-    longest = max(longest, @under(limit, u8(scene)))
+    longest = max(longest, @under(cap, u8(scene)))
   }
 
   longest

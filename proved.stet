@@ -40,24 +40,24 @@ pub fn shows_the_future(take session: Session, buttons: Buttons) -> Bool {
 }
 
 // The picture is no further ahead than the present scene's lead, nor than N plus the lead of the
-// scene that ordinary play is in after N more frames. One of those limits is just how far it is.
+// scene that ordinary play is in after N more frames. One of those is just how far it is.
 pub fn goes_as_far_as_it_may(take session: Session, buttons: Buttons) -> Bool {
   claim result
 
   session.advance(buttons)
   spec future = future_of(session)
-  var ordinary = copy session.machine, limit: Int = session.lead
+  var ordinary = copy session.machine, reach: Int = session.lead
   for done in 0..session.lead {
     invariant identical(core_of(ordinary), after_frames(future.core, buttons, done))
-    invariant limit == future.limit(done)
+    invariant reach == future.reach(done)
 
     ordinary.advance(buttons)
-    limit = min(limit, done + 1 + session.lead_of(scene_on(ordinary, session.scene_address)))
+    reach = min(reach, done + 1 + session.lead_of(scene_on(ordinary, session.scene_address)))
   }
 
   session.scene == scene_on(session.machine, session.scene_address)
     and session.lead == session.lead_of(session.scene)
-    and session.frames_ahead == limit
+    and session.frames_ahead == reach
 }
 
 // Where a session has just measured, no button changes any of the pictures that its lead skips, as

@@ -1,5 +1,5 @@
-// How far ahead the picture may be. Each scene on its way holds it back, so that it doesn't run on
-// into a quicker one.
+// The picture's reach, which is how far ahead the scenes let it be. Each scene on its way holds it
+// back, so that it doesn't run on into a quicker one.
 import ./console/buttons { Buttons }
 import ./console/core { Core, after_frame, after_frames, right_guess }
 import ./leads { Leads }
@@ -14,16 +14,16 @@ pub spec fn Future.scene_after(self, frames: Int) -> u8 {
 
 pub spec fn Future.lead_after(self, frames: Int) -> Int { @leads.get(@scene_after(frames)) }
 
-// How far ahead the picture may be, by the present scene and those of so many more frames.
-pub spec fn Future.limit(self, frames: Int) -> Int {
+// The reach, by the present scene and those of so many more frames.
+pub spec fn Future.reach(self, frames: Int) -> Int {
   claim every later in 0..=frames { result <= later + @lead_after(later) }
   claim frames < 0 or any later in 0..=frames { result == later + @lead_after(later) }
   claim if @address is none { result == @leads.get(0) }
 
-  if frames <= 0 { @lead_after(0) } else { min(@limit(frames - 1), frames + @lead_after(frames)) }
+  if frames <= 0 { @lead_after(0) } else { min(@reach(frames - 1), frames + @lead_after(frames)) }
 }
 
-// Whether the scenes on the way would let the picture be so far ahead, if there were no limit.
+// Whether the scenes on the way would let the picture be so far ahead, if there were no cap.
 pub spec fn Future.allows(self, frames: Int) -> Bool {
   every later in 0..=frames { frames <= later + @leads.under(none, @scene_after(later)) }
 }
@@ -75,7 +75,7 @@ pub fn Route.note(edit self, frames: Size, scene: u8, future: ProofOnly<Future>)
 }
 
 // Drops the frame that the true machine has just played, which leaves it in a scene with this lead,
-// and so many frames behind the fork. Returns how far ahead those let the picture be.
+// and so many frames behind the fork. Returns the reach that those allow.
 pub fn Route.move_on(
   edit self,
   frames: Size,
@@ -87,7 +87,7 @@ pub fn Route.move_on(
   proved require lead == earlier.next().lead_after(0) and leads == earlier.leads
 
   claim @scenes.size == old @scenes.size and @starts_with(earlier.next(), frames)
-  claim result == earlier.next().limit(frames)
+  claim result == earlier.next().reach(frames)
 
   if @scenes.is_empty() { return lead }
   proof comes_closer(earlier, frames)
@@ -95,11 +95,11 @@ pub fn Route.move_on(
   // Usually it's all one scene, and counting finds that far sooner than the loop below.
   present = @scenes[0]
   if @scenes[..frames + 1].count(scene => scene != present) == 0 { return lead }
-  var limit = lead
+  var reach = lead
   for at in 0..frames {
     @scenes[at] = @scenes[at + 1]
-    limit = min(limit, at + 1 + leads.get(@scenes[at]))
+    reach = min(reach, at + 1 + leads.get(@scenes[at]))
   }
 
-  limit
+  reach
 }

@@ -10,7 +10,7 @@ import ./lag/lag { probe_moment, probe_recording }
 import ./lag/meaning { are_probes_of }
 import ./lag/report { LagReport, Probe, is_shortest_delay, shortest_delay_of }
 import ./lag/sampling { Sampling, default_horizon, schedule_of }
-import ./leads { Leads, scene_count }
+import ./leads { Leads, cap_for, scene_count }
 import ./route { Future, Route, comes_closer }
 
 pub type Session {
@@ -36,7 +36,6 @@ pub type Session {
   // By scene. The present scene's report is moved out to `report`, so its place here is unused.
   other_reports: [LagReport; scene_count] = [LagReport {}; scene_count],
 
-  // Their limit is the one in force.
   leads: Leads,
   ahead: Fork,
 
@@ -50,18 +49,18 @@ pub type Session {
 }
   claim @scene == scene_of(@machine, @scene_address) and @lead == @lead_of(@scene)
   claim every scene: u8 {
-    is_lead_for(@lead_of(scene), @report_of(scene).probes, @leads.limit)
+    is_lead_for(@lead_of(scene), @report_of(scene).probes, @leads.cap)
   }
   claim every scene: u8 {
     is_shortest_delay(@leads.shortest_delays[scene], @report_of(scene).probes)
   }
   claim every method { @scene_address == old @scene_address }
   claim every method except [set_max_lead] { @max_lead == old @max_lead }
-  claim every method except [set_max_lead, advance] { @leads.limit == old @leads.limit }
+  claim every method except [set_max_lead, advance] { @leads.cap == old @leads.cap }
 
-  // The caller's limit only gives way to a picture that's still beyond it.
-  claim @leads.limit == @max_lead
-    or (@max_lead is some(wanted) and wanted < @frames_ahead and @leads.limit == @frames_ahead)
+  // The cap is the caller's limit, unless the picture is still beyond that.
+  claim @leads.cap == @max_lead
+    or (@max_lead is some(wanted) and wanted < @frames_ahead and @leads.cap == @frames_ahead)
 
   // No write goes unnoticed, so a resync leaves no trace of a wrong guess.
   claim @ahead.tracks(@machine)
@@ -89,16 +88,16 @@ pub spec fn future_of(session: Session) -> Future {
 }
 
 // A lead never skips part of a reaction that was measured, and there's none without a reaction.
-// It's as long as those rules and the limit allow, so it's either the limit or the shortest delay.
-spec fn is_lead_for(lead: Size, probes: [Probe], max_lead: Size?) -> Bool {
+// It's as long as those rules and the cap allow, so it's either the cap or the shortest delay.
+spec fn is_lead_for(lead: Size, probes: [Probe], cap: Size?) -> Bool {
   (every probe in probes {
     if probe.delay is some(delay) { lead <= delay }
   })
-    and lead <= (max_lead else lead)
+    and lead <= (cap else lead)
     and if probes.all(probe => probe.delay is none) {
       lead == 0
     } else {
-      max_lead == lead or probes.any(probe => probe.delay == lead)
+      cap == lead or probes.any(probe => probe.delay == lead)
     }
 }
 
@@ -120,12 +119,12 @@ pub fn Session.new(
   scene_address: u16? = none,
 ) -> Session {
   claim identical(result.machine, old machine)
-  claim result.max_lead == max_lead and result.leads.limit == max_lead
+  claim result.max_lead == max_lead and result.leads.cap == max_lead
   claim result.scene_address == scene_address
   claim every scene: u8 { result.report_of(scene).probes.is_empty() }
 
   scene = scene_of(machine, scene_address)
-  leads = Leads { limit: max_lead }
+  leads = Leads { cap: max_lead }
   Session { ahead: Fork.of(machine), machine, scene, scene_address, max_lead, leads }
 }
 
@@ -133,7 +132,7 @@ pub fn Session.new(
 // next frame, but the picture never goes back while the same buttons are held. So one that's too
 // far ahead stands still until the true machine has caught up, or the buttons change.
 pub fn Session.set_max_lead(edit self, max_lead: Size?) {
-  claim @max_lead == max_lead and @leads.limit == max_lead
+  claim @max_lead == max_lead and @leads.cap == max_lead
   claim every scene: u8 {
     @report_of(scene) == (old self).report_of(scene)
       and is_lead_for(@lead_of(scene), @report_of(scene).probes, max_lead)
@@ -151,7 +150,7 @@ pub fn Session.set_max_lead(edit self, max_lead: Size?) {
     @route.make_room_for(longest, @scene_address)
   }
 
-  (@max_lead, @leads.limit) = (max_lead, max_lead)
+  (@max_lead, @leads.cap) = (max_lead, max_lead)
   @lead = @leads.get(@scene)
 }
 
@@ -284,7 +283,7 @@ pub fn Session.advance(edit self, buttons: Buttons) {
 
   // The picture is just as far ahead as it may be, and a right guess keeps the frames that it
   // played.
-  claim @frames_ahead == future_of(self).limit(@frames_ahead)
+  claim @frames_ahead == future_of(self).reach(@frames_ahead)
   claim @frames_ahead <= @lead and (@scene_address is not none or @frames_ahead == @lead)
   claim if old @guess == buttons {
     @frames_ahead >= old @frames_ahead - 1
@@ -295,8 +294,8 @@ pub fn Session.advance(edit self, buttons: Buttons) {
 
   claim @cost.emulated_frames - old @cost.emulated_frames <= 1 + @frames_ahead
 
-  // The caller's limit is the one in force, unless the picture has stood still.
-  claim @leads.limit == @max_lead
+  // The cap is the caller's limit, unless the picture has stood still.
+  claim @leads.cap == @max_lead
     or (old @guess == buttons and @frames_ahead == old @frames_ahead - 1)
 
   // No frame is run without being counted, and the other counts are true too.
@@ -315,7 +314,7 @@ pub fn Session.advance(edit self, buttons: Buttons) {
   claim terminates
 
   claim every scene: u8 {
-    (@lead_of(scene) == (old self).lead_of(scene) or @leads.limit != old @leads.limit)
+    (@lead_of(scene) == (old self).lead_of(scene) or @leads.cap != old @leads.cap)
       and @report_of(scene) == (old self).report_of(scene)
   }
 
@@ -341,20 +340,17 @@ pub fn Session.advance(edit self, buttons: Buttons) {
   if scene != @scene {
     swap(edit @report, edit @other_reports[@scene])
     swap(edit @report, edit @other_reports[scene])
-    (@scene, @lead) = (scene, @leads.get(scene))
+    @scene = scene
   }
 
-  // The limit gives way to the frames that a right guess has kept, or the picture would go back.
   kept: Size = if is_right_guess { @frames_ahead - 1 } else { 0 }
-  if @max_lead is some(wanted) and @leads.limit != max(wanted, kept) {
-    @leads.limit = max(wanted, kept)
-    @lead = @leads.get(scene)
-  }
+  @leads.cap = cap_for(@max_lead, kept)
+  @lead = @leads.get(scene)
 
   spec future = Future { core: core_of(@machine), buttons, leads: @leads, address: @scene_address }
-  var frames = kept, limit = @lead
+  var frames = kept, reach = @lead
   if is_right_guess {
-    limit = @route.move_on(
+    reach = @route.move_on(
       kept,
       @lead,
       @leads,
@@ -366,23 +362,23 @@ pub fn Session.advance(edit self, buttons: Buttons) {
   }
 
   // A scene only holds the picture back beyond its own frame, so the fork never goes too far.
-  while frames < limit {
-    invariant kept <= frames <= limit and limit == future.limit(frames)
+  while frames < reach {
+    invariant kept <= frames <= reach and reach == future.reach(frames)
     invariant Fork.advance_noting.calls.size == frames - kept
     invariant Core.run_frame_on.calls.size <= 1 + frames - kept
     invariant @ahead.tracks(@machine)
-      and (limit == 0 or @ahead.is_ahead_of(@machine, buttons, frames))
+      and (reach == 0 or @ahead.is_ahead_of(@machine, buttons, frames))
     invariant @journal.is_sized_for(@leads.longest_under(@max_lead))
       and @journal.ends_with(future.core, buttons, frames)
     invariant @route.has_room_for(@leads.longest_under(@max_lead), @scene_address)
       and @route.starts_with(future, frames)
-    decreases limit - frames
+    decreases reach - frames
 
     @ahead.advance_noting(buttons, edit @journal)
     frames += 1
     scene_ahead = @ahead.scene(@scene_address)
     @route.note(frames, scene_ahead, proof_only(future))
-    limit = min(limit, frames + @leads.get(scene_ahead))
+    reach = min(reach, frames + @leads.get(scene_ahead))
   }
 
   @cost.emulated_frames = count_on(@cost.emulated_frames, 1 + frames - kept)

@@ -130,7 +130,7 @@ test "the lead is the least of the delays, in any order" (delays: List<Size?>) {
   }
 }
 
-// The two limits, from a whole copy that's played as far as the present scene's lead.
+// The reach, from a whole copy that's played as far as the present scene's lead.
 fn plain_frames_ahead(session: Session, take ordinary: Machine, buttons: Buttons) -> Int {
   address = session.scene_address else return session.lead
   present = ordinary.memory()[address]
