@@ -30,8 +30,8 @@ pub spec fn Future.allows(self, frames: Int) -> Bool {
 
 pub spec fn Future.next(self) -> Future { Future { ..self, core: after_frame(@core, @buttons) } }
 
-// Playing a frame brings each scene a frame closer, so the picture can stay where it was.
-pub proof fn comes_closer(future: Future, frames: Size) {
+// Playing a frame brings each scene a frame closer.
+proof fn comes_closer(future: Future, frames: Size) {
   claim every later in 0..=frames {
     future.next().scene_after(later) == future.scene_after(later + 1)
   }
@@ -40,6 +40,14 @@ pub proof fn comes_closer(future: Future, frames: Size) {
 
   right_guess(future.core, future.buttons, frames)
   if frames > 0 { comes_closer(future, frames - 1) }
+}
+
+// So the picture can stay where it was, if the cap lets it.
+pub proof fn stays_in_reach(future: Future, frames: Size) {
+  require future.allows(frames + 1), (future.leads.cap else frames) >= frames
+  claim frames <= future.next().reach(frames)
+
+  comes_closer(future, frames)
 }
 
 // The scene after each frame that the fork is ahead by, with the nearest first. A game that's all

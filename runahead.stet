@@ -13,6 +13,7 @@ import ./console/cartridge
 import ./console/machine
 import ./console/memory
 import ./console/speaker
+import ./cost
 import ./lag/report
 import ./lag/sampling
 import ./session
@@ -36,7 +37,7 @@ pub type Frame = machine.Frame
 pub type WrongSaveSize = machine.WrongSaveSize
 
 pub type Session = session.Session
-pub type Cost = session.Cost
+pub type Cost = cost.Cost
 pub type Sampling = sampling.Sampling
 pub type LagReport = report.LagReport
 pub type Probe = report.Probe

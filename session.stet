@@ -1,17 +1,18 @@
 // Play with the lag removed: a true machine gives the sound and the saves, and a fork that runs
 // ahead of it gives the picture.
 import ./console/buttons { Buttons }
-import ./console/counts { count_is_full, count_on }
+import ./console/core { Core }
+import ./console/counts { count_is_full }
 import ./console/fork { Fork }
-import ./console/core { Core, right_guess }
-import ./console/journal { Journal, first_is_next }
-import ./console/machine { Frame, Machine, catch_up, core_of, scene_of }
+import ./console/machine { Frame, Machine, catch_up, scene_of }
+import ./cost { Cost, count_frame }
 import ./lag/lag { probe_moment, probe_recording }
-import ./lag/meaning { are_probes_of }
+import ./lag/meaning { are_probes_of, are_probes_of_now }
 import ./lag/report { LagReport, Probe, is_shortest_delay, shortest_delay_of }
 import ./lag/sampling { Sampling, default_horizon, schedule_of }
 import ./leads { Leads, cap_for, scene_count }
-import ./route { Future, Route, comes_closer }
+import ./lookahead { Lookahead }
+import ./route { Future }
 
 pub type Session {
   // The true machine, which is played just as it would be without a session.
@@ -34,18 +35,14 @@ pub type Session {
   pub readonly max_lead: Size?,
 
   // By scene. The present scene's report is moved out to `report`, so its place here is unused.
-  other_reports: [LagReport; scene_count] = [LagReport {}; scene_count],
+  other_reports: [LagReport; scene_count],
 
   leads: Leads,
-  ahead: Fork,
+  ahead: Lookahead,
 
   // The buttons with which the fork can carry on. There are none if the picture isn't ahead, or if
   // measuring has changed a lead since.
   guess: Buttons? = none,
-
-  // The frames between the true machine and the fork, if there's a guess.
-  journal: Journal = Journal.new(0),
-  route: Route = Route.new(),
 }
   claim @scene == scene_of(@machine, @scene_address) and @lead == @lead_of(@scene)
   claim every scene: u8 {
@@ -63,28 +60,27 @@ pub type Session {
     or (@max_lead is some(wanted) and wanted < @frames_ahead and @leads.cap == @frames_ahead)
 
   // No write goes unnoticed, so a resync leaves no trace of a wrong guess.
-  claim @ahead.tracks(@machine)
+  claim @ahead.fork.tracks(@machine)
 
   // The fork is where the picture is said to be.
   claim if @frames_ahead > 0 {
-    @ahead.is_ahead_of(@machine, @machine.last_buttons, @frames_ahead)
+    @ahead.fork.is_ahead_of(@machine, @machine.last_buttons, @frames_ahead)
   }
 
-  // A guess skips no reaction, and the journal and the route have the frames that lead there.
-  claim @journal.is_sized_for(@leads.longest_under(@max_lead))
-    and @route.has_room_for(@leads.longest_under(@max_lead), @scene_address)
+  // There's room for any scene's lead, so play never has to allocate.
+  claim @ahead.room == @leads.longest_under(@max_lead) and @ahead.scene_address == @scene_address
+
+  // A guess skips no reaction, and the frames that lead there have been noted.
   claim if @guess is some(buttons) {
     @frames_ahead > 0
       and buttons == @machine.last_buttons
       and future_of(self).allows(@frames_ahead)
-      and @journal.ends_with(core_of(@machine), buttons, @frames_ahead)
-      and @route.starts_with(future_of(self), @frames_ahead)
+      and @ahead.has_noted(future_of(self), @frames_ahead)
   }
 
 // It isn't a method, since the package's callers could use that.
 pub spec fn future_of(session: Session) -> Future {
-  Session { machine, leads, scene_address, .. } = session
-  Future { core: core_of(machine), buttons: machine.last_buttons, leads, address: scene_address }
+  session.ahead.future(session.machine, session.leads)
 }
 
 // A lead never skips part of a reaction that was measured, and there's none without a reaction.
@@ -99,15 +95,6 @@ spec fn is_lead_for(lead: Size, probes: [Probe], cap: Size?) -> Bool {
     } else {
       cap == lead or probes.any(probe => probe.delay == lead)
     }
-}
-
-// The work that play has taken so far. Measuring isn't counted. An emulated frame is one that
-// either machine has played, even if the true machine took its result from the fork.
-pub data Cost {
-  displayed_frames: Int = 0,
-  emulated_frames: Int = 0,
-  resyncs: Int = 0,
-  pages_copied: Int = 0,
 }
 
 // A scene's lead is 0 until it has a measured reaction. A change of buttons costs a frame for each
@@ -125,7 +112,13 @@ pub fn Session.new(
 
   scene = scene_of(machine, scene_address)
   leads = Leads { cap: max_lead }
-  Session { ahead: Fork.of(machine), machine, scene, scene_address, max_lead, leads }
+  ahead = Lookahead.of(machine, scene_address)
+  other_reports = [LagReport {}; scene_count]
+
+  // Without these, the proof takes more than a minute.
+  prove every at in 0..scene_count { other_reports[at].probes.is_empty() }
+  prove every at in 0..scene_count { leads.shortest_delays[at] is none }
+  Session { ahead, machine, scene, scene_address, max_lead, other_reports, leads }
 }
 
 // Replaces the limit on every scene's lead, without playing or measuring. Play follows it from the
@@ -144,14 +137,9 @@ pub fn Session.set_max_lead(edit self, max_lead: Size?) {
   claim never panics
   claim terminates
 
-  longest = @leads.longest_under(max_lead)
-  if longest != @leads.longest_under(@max_lead) {
-    @journal = Journal.new(longest)
-    @route.make_room_for(longest, @scene_address)
-  }
-
   (@max_lead, @leads.cap) = (max_lead, max_lead)
   @lead = @leads.get(@scene)
+  @ahead.make_room_for(@leads.longest_under(max_lead))
 }
 
 // The scenes that have probes, in rising order.
@@ -198,14 +186,7 @@ pub fn Session.measure_now(edit self, held: Buttons, horizon: Size = default_hor
   spec earlier = old @report.probes
 
   claim identical(@machine, old @machine) and earlier.is_prefix_of(@report.probes)
-  claim are_probes_of(
-    @report.probes[earlier.size..],
-    @machine,
-    @scene_address,
-    [held],
-    [0],
-    horizon,
-  )
+  claim are_probes_of_now(@report.probes[earlier.size..], @machine, @scene_address, held, horizon)
 
   claim every other: u8 {
     other == @scene or @report_of(other) == (old self).report_of(other)
@@ -255,7 +236,7 @@ fn Session.add_to_scene(edit self, scene: u8, take probes: List<Probe>) {
   relied_on = @leads.under(@frames_ahead, scene)
   if shortest_delay_of(probes) is some(delay) { @leads.note(scene, delay) }
 
-  // So unless this scene's lead has changed, the journal and the route are still the right size.
+  // So unless this scene's lead has changed, there's still the right amount of room.
   prove every other: u8 {
     other == scene or @leads.get(other) == (old @leads).get(other)
   }
@@ -269,9 +250,7 @@ fn Session.add_to_scene(edit self, scene: u8, take probes: List<Probe>) {
   if report.probes.is_empty() { report.probes = probes } else { report.probes.append(probes) }
   if @leads.get(scene) != earlier_lead or @leads.under(none, scene) < relied_on {
     (@lead, @guess) = (@leads.get(@scene), none)
-    longest = @leads.longest_under(@max_lead)
-    @journal = Journal.new(longest)
-    @route.make_room_for(longest, @scene_address)
+    @ahead.make_room_for(@leads.longest_under(@max_lead))
   }
 }
 
@@ -307,7 +286,7 @@ pub fn Session.advance(edit self, buttons: Buttons) {
     @cost.resyncs == old @cost.resyncs and @cost.pages_copied == old @cost.pages_copied
   } else {
     @cost.resyncs == old @cost.resyncs + 1
-      and @cost.pages_copied == old @cost.pages_copied + (old @ahead).pages_unlike(@machine)
+      and @cost.pages_copied == old @cost.pages_copied + (old @ahead.fork).pages_unlike(@machine)
   }
 
   claim never panics except [count_is_full]
@@ -321,73 +300,39 @@ pub fn Session.advance(edit self, buttons: Buttons) {
   claim if @frames_ahead == 0 { @guess is none } else { @guess == buttons }
   claim never allocates
 
-  @cost.displayed_frames = count_on(@cost.displayed_frames, 1)
-
-  // If the last guess was right, the fork has already played this frame.
+  // After a right guess, the fork keeps all but the first of the frames that it has played.
   is_right_guess = @guess == buttons
-  if is_right_guess {
-    proof first_is_next(@journal, core_of(@machine), buttons, @frames_ahead)
-    proof right_guess(core_of(@machine), buttons, @frames_ahead - 1)
-    proof comes_closer(future_of(old self), @frames_ahead - 1)
-
-    catch_up(edit @machine, @journal, @frames_ahead, buttons)
-  } else {
-    @machine.advance(buttons)
-  }
-
-  @ahead.note_frame(@machine)
-  scene = scene_of(@machine, @scene_address)
-  if scene != @scene {
-    swap(edit @report, edit @other_reports[@scene])
-    swap(edit @report, edit @other_reports[scene])
-    @scene = scene
-  }
-
   kept: Size = if is_right_guess { @frames_ahead - 1 } else { 0 }
   @leads.cap = cap_for(@max_lead, kept)
-  @lead = @leads.get(scene)
-
-  spec future = Future { core: core_of(@machine), buttons, leads: @leads, address: @scene_address }
-  var frames = kept, reach = @lead
-  if is_right_guess {
-    reach = @route.move_on(
-      kept,
-      @lead,
-      @leads,
-      proof_only(Future { ..future, core: core_of(old @machine) }),
-    )
-  } else if @lead > 0 {
-    @cost.pages_copied = count_on(@cost.pages_copied, @ahead.resync(@machine))
-    @cost.resyncs = count_on(@cost.resyncs, 1)
+  reach = if is_right_guess {
+    @ahead.hand_over(edit @machine, kept, @leads)
+  } else {
+    @ahead.start_over(edit @machine, buttons, @leads, edit @cost)
   }
 
-  // A scene only holds the picture back beyond its own frame, so the fork never goes too far.
-  while frames < reach {
-    invariant kept <= frames <= reach and reach == future.reach(frames)
-    invariant Fork.advance_noting.calls.size == frames - kept
-    invariant Core.run_frame_on.calls.size <= 1 + frames - kept
-    invariant @ahead.tracks(@machine)
-      and (reach == 0 or @ahead.is_ahead_of(@machine, buttons, frames))
-    invariant @journal.is_sized_for(@leads.longest_under(@max_lead))
-      and @journal.ends_with(future.core, buttons, frames)
-    invariant @route.has_room_for(@leads.longest_under(@max_lead), @scene_address)
-      and @route.starts_with(future, frames)
-    decreases reach - frames
+  @frames_ahead = @ahead.run_on(@machine, @leads, kept, reach)
+  @guess = if @frames_ahead > 0 { buttons } else { none }
+  count_frame(edit @cost, 1 + @frames_ahead - kept)
 
-    @ahead.advance_noting(buttons, edit @journal)
-    frames += 1
-    scene_ahead = @ahead.scene(@scene_address)
-    @route.note(frames, scene_ahead, proof_only(future))
-    reach = min(reach, frames + @leads.get(scene_ahead))
-  }
+  scene = scene_of(@machine, @scene_address)
+  switch_report(edit @report, edit @other_reports, from: @scene, to: scene)
+  (@scene, @lead) = (scene, @leads.get(scene))
+}
 
-  @cost.emulated_frames = count_on(@cost.emulated_frames, 1 + frames - kept)
-  @frames_ahead = frames
-  @guess = if frames > 0 { buttons } else { none }
+// Puts one scene's report back in its place, and moves the other's out.
+inline fn switch_report(
+  edit present: LagReport,
+  edit others: [LagReport; scene_count],
+  from: u8,
+  to: u8,
+) {
+  if from == to { return }
+  swap(edit present, edit others[from])
+  swap(edit present, edit others[to])
 }
 
 // Returns the true machine's latest sound and save, with the picture from ahead.
 pub fn Session.frame(self) -> Frame {
   frame = @machine.frame()
-  if @frames_ahead == 0 { frame } else { Frame { ..frame, picture: @ahead.picture() } }
+  if @frames_ahead == 0 { frame } else { Frame { ..frame, picture: @ahead.fork.picture() } }
 }

@@ -6,7 +6,9 @@ import ../console/core { after_recording }
 import ../console/counts { frames_after }
 import ../console/fork { Fork }
 import ../console/machine { Machine, core_of }
-import ./meaning { are_probes_of, are_right, buttons_before, is_right, probes_per_moment }
+import ./meaning {
+  are_probes_of, are_probes_of_now, are_right, buttons_before, is_right, probes_per_moment,
+}
 import ./prober { Prober, SampleMoment }
 import ./report { Probe }
 import ./sampling { Sampling, is_schedule_for, schedule_of }
@@ -38,7 +40,7 @@ pub fn probe_recording(
 }
 
 pub fn probe_moment(machine: Machine, address: u16?, held: Buttons, horizon: Size) -> List<Probe> {
-  claim are_probes_of(result, machine, address, [held], [0], horizon)
+  claim are_probes_of_now(result, machine, address, held, horizon)
 
   probe_recording(machine, address, [held], Sampling { horizon })
 }

@@ -168,6 +168,18 @@ pub spec fn are_probes_of(
     and are_right(probes, start, address, recording, schedule, horizon)
 }
 
+// The same for just the present moment. That's like a recording of one frame, whose schedule has
+// one moment, with none of the recording played before it.
+pub spec fn are_probes_of_now(
+  probes: [Probe],
+  machine: Machine,
+  address: u16?,
+  held: Buttons,
+  horizon: Size,
+) -> Bool {
+  are_probes_of(probes, machine, address, recording: [held], schedule: [0], horizon: horizon)
+}
+
 // A lower limit only cuts the count short.
 pub proof fn cut_short(core: Core, address: u16?, held: Buttons, limit: Size, longer: Int) {
   require limit <= longer
