@@ -1,15 +1,12 @@
 // Sessions whose limit is changed after they've started.
 import ./runahead { Buttons, Session }
-import ./samples { mode_address, pause_game }
-import ./scenes { Seen, findings, measured, pause_recording, play }
-
-const nothing = Buttons {}
-const right = Buttons.of([:right])
-const start = Buttons.of([:start])
-const select = Buttons.of([:select])
+import ./samples {
+  Seen, findings, mode_address, nothing, pause_game, pause_recording, pause_session, play, right,
+  select, start,
+}
 
 test "each new limit replaces the last in every scene, and reads back" {
-  var session = measured(pause_game(is_menu_late: true))
+  var session = pause_session(pause_game(is_menu_late: true))
   expect session.max_lead is none and findings(session) == [(0, 48, 3), (1, 32, 1)]
   limits: List<(Size?, Size, Size)> = [
     (2, 2, 1),
@@ -27,7 +24,7 @@ test "each new limit replaces the last in every scene, and reads back" {
 }
 
 test "a higher limit leaves the latest frame alone, and the next one follows it" {
-  var session = measured(pause_game(), max_lead: 1)
+  var session = pause_session(pause_game(), max_lead: 1)
   expect session.max_lead == 1
   expect play(edit session, [nothing, nothing]).clock == [2, 3]
   cost = session.cost
@@ -38,14 +35,14 @@ test "a higher limit leaves the latest frame alone, and the next one follows it"
 }
 
 test "removing a limit of 0 needs no measuring" {
-  var session = measured(pause_game(), max_lead: 0)
+  var session = pause_session(pause_game(), max_lead: 0)
   expect play(edit session, [nothing, nothing]).clock == [1, 2]
   session.set_max_lead(none)
   expect play(edit session, [nothing]) is Seen { ahead: [3], clock: [6], .. }
 }
 
 test "a lower limit is followed from the next frame" {
-  var session = measured(pause_game())
+  var session = pause_session(pause_game())
   expect play(edit session, [nothing, nothing])
     is Seen { ahead: [3, 3], clock: [4, 5], steps: [0, 0], .. }
   session.set_max_lead(2)
@@ -59,7 +56,7 @@ test "a lower limit is followed from the next frame" {
 }
 
 test "removing the limit doesn't let the picture run on into the menu" {
-  var session = measured(pause_game(), max_lead: 1)
+  var session = pause_session(pause_game(), max_lead: 1)
   expect play(edit session, [nothing, start, nothing]).clock == [2, 3, 4]
   session.set_max_lead(none)
   seen = play(edit session, [nothing, nothing, right, nothing, nothing, select, select])
@@ -124,7 +121,7 @@ test "a limit that's put back before the next frame leaves no trace" {
 
 test "while the picture waits, the leads rise above the limit but max_lead doesn't" {
   var session = Session.new(pause_game(is_menu_late: true), scene_address: mode_address)
-  session.measure(pause_recording())
+  session.measure(pause_recording)
   _ = play(edit session, [nothing, nothing])
   session.set_max_lead(0)
   expect session.lead_of(0) == 0 and session.lead_of(1) == 0

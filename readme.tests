@@ -2,15 +2,11 @@
 import random
 import system { FakeStdout }
 import ./runahead { Buttons, Machine, Sampling, Session, assemble }
-import ./samples { holding, mode_address, moments_of }
-import ./scenes { findings }
+import ./samples { findings, holding, late_game, mode_address, moments_of, nothing, right, select }
 
 const readme: Str = embed "README.md"
-const this_file: Str = embed "readme.tests"
 
-const nothing = Buttons {}
-const right = Buttons.of([:right])
-const select = Buttons.of([:select])
+const this_file: Str = embed "readme.tests"
 
 fn play(game: Machine, recording: [Buttons], presses: [Buttons]) {
   var session = Session.new(game, scene_address: 0x100)
@@ -84,6 +80,7 @@ test "a fade-in is only taken for lag until the scene is measured again" {
 }
 
 type Title = Int where 0 <= it <= 60
+
 type Fade = Int where 0 <= it <= 175
 
 test "from 29 frames after a fade, the picture has just the steps that were taken" (
@@ -120,27 +117,6 @@ test moments_and_lead {
   29, 187 => ([29, 58, 87, 116, 145, 174, 203, 232], 0)
 }
 
-// It steps three frames late, with a clock in r7 and its first pixel, and its steps in the second.
-// Each frame also runs the given lines, which may jump to `rest`.
-fn late_game(lines: Str) -> Machine {
-  Machine.new(assemble("""
-    top:
-      jne r3, button_right, read
-      add r5, 1
-    read:
-      set r3, r2
-      set r2, r1
-      input r1
-      add r7, 1
-      store r7, screen
-      store r5, screen + 1
-      {lines}
-    rest:
-      wait
-      jump top
-    """))
-}
-
 // In the 30th frame in a row that select is held, it saves and lights its third pixel for good.
 const hold_to_save = """
   add r8, 1
@@ -154,7 +130,9 @@ const hold_to_save = """
 
 // Which of 31 frames say "saved", and which give out a save, if select is held for the first few.
 fn shown_and_saved(held_for: Int) -> (List<Int>, List<Int>) {
-  var session = Session.new(late_game(hold_to_save)), shown = List<Int>(), saved = List<Int>()
+  var session = Session.new(late_game(after_step: hold_to_save))
+  var shown = List<Int>()
+  var saved = List<Int>()
   session.measure(holding(select, 11, 50, frames: 300))
   expect session.report.probes.size == 208 and session.lead == 3
   for played, buttons in holding(select, 1, held_for, frames: 31) {
@@ -173,7 +151,7 @@ test shown_and_saved {
 
 // From every eighth frame, the game's mode is 1 for so many frames. All 120 moments are measured.
 fn measured_with_hits(length: Int, scene_address: u16?) -> Session {
-  game = late_game("""
+  game = late_game(after_step: """
     jlt r7, 8, rest
     set r0, r7
     band r0, 7
@@ -192,8 +170,8 @@ test "a scene of one frame freezes the picture, which is smooth without the addr
   var session = measured_with_hits(1, mode_address), whole = measured_with_hits(1, none)
   idle = List.filled(9, nothing)
   expect findings(session) == [(0, 1696, 3), (1, 224, 0)]
-  expect scenes.play(edit session, idle).clock == [4, 5, 6, 7, 8, 8, 8, 8, 12]
-  expect scenes.play(edit whole, idle).clock == [4, 5, 6, 7, 8, 9, 10, 11, 12]
+  expect samples.play(edit session, idle).clock == [4, 5, 6, 7, 8, 8, 8, 8, 12]
+  expect samples.play(edit whole, idle).clock == [4, 5, 6, 7, 8, 9, 10, 11, 12]
 }
 
 test "a scene only gets a lead if it lasts longer than the game's delay" {

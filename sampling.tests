@@ -1,42 +1,26 @@
 // Which moments of a recording are measured.
 import ./runahead { Buttons, Interval, Machine, Sampling, Session, assemble }
-import ./samples { holding, moments_of, pause_game }
-import ./scenes { play }
+import ./samples { Delay, holding, late_game, moments_of, nothing, pause_game, play, right }
 
-const nothing = Buttons {}
 const both = Buttons.of([:a, :b])
 
-// It steps three frames late. Its first pixel is a clock, and its second counts steps. Its third is
-// lit for one frame, `delay` frames after the whole chord has come to be held.
+// A late game that steps on right, whatever else is held. Its third pixel is lit for one frame,
+// `delay` frames after the whole chord has come to be held.
 fn chord_game(chord: Buttons, delay: Int) -> Machine {
-  Machine.new(assemble("""
-    top:
-      band r3, button_right
-      jeq r3, 0, read
-      add r5, 1
-    read:
-      set r3, r2
-      set r2, r1
-      input r1
-      shl r4, 1  ; A bit for each frame that held the chord, with the latest lowest.
-      set r0, r1
-      band r0, {chord.bits}
-      jne r0, {chord.bits}, draw
-      bor r4, 1
-    draw:
-      set r0, r4
-      shr r0, 1
-      bxor r0, 0xffff
-      band r0, r4
-      shr r0, {delay}
-      band r0, 1
-      add r7, 1
-      store r7, screen
-      store r5, screen + 1
-      store r0, screen + 2
-      wait
-      jump top
-    """))
+  late_game(before_step: "band r0, button_right", after_step: """
+    shl r4, 1  ; A bit for each frame that held the chord, with the latest lowest.
+    set r0, r1
+    band r0, {chord.bits}
+    jne r0, {chord.bits}, flash
+    bor r4, 1
+    flash: set r0, r4
+    shr r0, 1
+    bxor r0, 0xffff
+    band r0, r4
+    shr r0, {delay}
+    band r0, 1
+    store r0, screen + 2
+    """)
 }
 
 // The frames, counted from 1, whose picture has its third pixel lit.
@@ -88,7 +72,7 @@ test moments_in {
 }
 
 type Chord = u8 where it > 0
-type Delay = Int where 0 <= it <= 5
+
 type FrameCount = Int where 1 <= it <= 40
 
 test "any chord's flash is shown when the recording is played, wherever the interval falls" (
@@ -109,9 +93,7 @@ test "any chord's flash is shown when the recording is played, wherever the inte
 test "a recording is sampled from the present frame, and again each time that it's measured" {
   var session = Session.new(pause_game())
   _ = play(edit session, List.filled(10, nothing))
-  for _ in 0..2 {
-    session.measure(holding(Buttons.of([:right]), 6, 6, frames: 40))
-  }
+  for _ in 0..2 { session.measure(holding(right, 6, 6, frames: 40)) }
 
   expect moments_of(session.report) == [10, 15, 16, 39, 10, 15, 16, 39]
   expect session.report.probes.size == 128 and session.lead == 3

@@ -1,17 +1,13 @@
 // Sessions that are told where their game keeps its mode.
 import ./runahead { Buttons, Machine, Sampling, Session, assemble }
-import ./samples { after_holding, mode_address, moments_of, pause_game }
-
-// It opens the pause game's menu, takes a step there, and closes it.
-fn pause_play() -> List<Buttons> {
-  (nothing, select) = (Buttons {}, Buttons.of([:select]))
-  (start, right) = (Buttons.of([:start]), Buttons.of([:right]))
-  [nothing, start, nothing, nothing, nothing, right, nothing, nothing, select, select]
+import ./samples {
+  Seen, after_holding, findings, mode_address, moments_of, nothing, pause_game, pause_play,
+  pause_recording, pause_session, play,
 }
 
 fn scenes_in_play(scene_address: u16?) -> List<u8> {
   var session = Session.new(pause_game(), scene_address: scene_address)
-  pause_play().map(buttons => {
+  pause_play.map(buttons => {
     session.advance(buttons)
     session.scene
   })
@@ -28,34 +24,12 @@ test "any byte can be the scene, from before the first frame" {
   game = assemble("data {address}, 255\nset r0, 7\nstore r0, {address}")
   var session = Session.new(Machine.new(game), scene_address: address)
   expect session.scene == 255
-  session.advance(Buttons {})
+  session.advance(nothing)
   expect session.scene == 7
 }
 
-// Nothing is held, except for start in the 57th frame.
-pub fn pause_recording() -> List<Buttons> {
-  List.filled_by(120, number => if number == 56 { Buttons.of([:start]) } else { Buttons {} })
-}
-
-// Only the interval's five moments are sampled.
-pub fn measured(
-  take game: Machine,
-  scene_address: u16? = mode_address,
-  max_lead: Size? = none,
-) -> Session {
-  var session = Session.new(game, max_lead, scene_address)
-  session.measure(pause_recording(), Sampling { at_changes: false })
-  session
-}
-
-// Each scene that has probes, with how many it has and its lead.
-pub fn findings(session: Session) -> List<(u8, Size, Size)> {
-  session.measured_scenes()
-    .map(scene => (scene, session.report_of(scene).probes.size, session.lead_of(scene)))
-}
-
 test "the level and the menu each have their own report and lead" {
-  session = measured(pause_game())
+  session = pause_session(pause_game())
   expect findings(session) == [(0, 48, 3), (1, 32, 0)]
   expect "{session.report_of(0)}".contains("right   3 frames late in 4 of 6 probes\n")
   expect session.report_of(0).probes[32..].all(probe => probe.delay is none)
@@ -66,20 +40,20 @@ test "the level and the menu each have their own report and lead" {
 
 test "a change of buttons is sampled in the scene that it's made in" {
   var session = Session.new(pause_game(is_menu_late: true), scene_address: mode_address)
-  session.measure(pause_recording())
+  session.measure(pause_recording)
   expect moments_of(session.report_of(0)) == [0, 29, 56, 57, 58]
   expect moments_of(session.report_of(1)) == [87, 116]
   expect findings(session) == [(0, 80, 3), (1, 32, 1)]
 }
 
 test "the session's report and lead follow the scene, and one that it comes back to has all it had" {
-  start = measured(pause_game())
-  var session = copy start, leads = List<Size>()
-  for buttons in pause_play() {
+  first = pause_session(pause_game())
+  var session = copy first, leads = List<Size>()
+  for buttons in pause_play {
     session.advance(buttons)
     leads.push(session.lead)
-    expect session.report == start.report_of(session.scene)
-    for scene in u8(0)..=2 { expect session.report_of(scene) == start.report_of(scene) }
+    expect session.report == first.report_of(session.scene)
+    for scene in u8(0)..=2 { expect session.report_of(scene) == first.report_of(scene) }
   }
 
   expect leads == [3, 3, 3, 3, 0, 0, 0, 0, 3, 3]
@@ -87,23 +61,24 @@ test "the session's report and lead follow the scene, and one that it comes back
 
 test "a scene has no probes until it's measured, and measuring it leaves the others alone" {
   var session = Session.new(pause_game(), scene_address: mode_address)
-  session.measure(List.filled(120, Buttons {}))
-  for buttons in pause_play()[..7] { session.advance(buttons) }
+  session.measure(List.filled(120, nothing))
+  for buttons in pause_play[..7] { session.advance(buttons) }
   expect findings(session) == [(0, 80, 3)]
   expect session.report.probes.is_empty() and session.lead == 0
 
-  session.measure_now(Buttons {})
+  session.measure_now(nothing)
   expect findings(session) == [(0, 80, 3), (1, 16, 0)]
 }
 
 test "the limit applies to every scene" {
-  expect findings(measured(pause_game(), max_lead: 2)) == [(0, 48, 2), (1, 32, 0)]
-  expect findings(measured(pause_game(is_menu_late: true))) == [(0, 48, 3), (1, 32, 1)]
-  expect findings(measured(pause_game(is_menu_late: true), max_lead: 0)) == [(0, 48, 0), (1, 32, 0)]
+  expect findings(pause_session(pause_game(), max_lead: 2)) == [(0, 48, 2), (1, 32, 0)]
+  expect findings(pause_session(pause_game(is_menu_late: true))) == [(0, 48, 3), (1, 32, 1)]
+  expect findings(pause_session(pause_game(is_menu_late: true), max_lead: 0))
+    == [(0, 48, 0), (1, 32, 0)]
 }
 
 test "a scene that lasts one frame has one picture compared, and no tap" {
-  session = measured(pause_game(), 0xf800)
+  session = pause_session(pause_game(), 0xf800)
   expect findings(session) == [(0, 16, 0), (29, 16, 0), (58, 16, 0), (87, 16, 0), (116, 16, 0)]
   expect session.report_of(58).shortest_delay() is none
   expect "{session.report_of(87)}".contains("right   0 frames late in 1 of 2 probes\n")
@@ -111,48 +86,20 @@ test "a scene that lasts one frame has one picture compared, and no tap" {
 }
 
 test "without an address, the menu takes away the level's lead" {
-  session = measured(pause_game(), none)
+  session = pause_session(pause_game(), none)
   expect findings(session) == [(0, 80, 0)]
   expect "{session.report}".contains("right   0 to 3 frames late in 10 of 10 probes\n")
 }
 
 test "all 256 scenes are listed in rising order, whichever was measured first" {
-  var session = Session.new(after_holding(pause_game(), Buttons {}, 200), scene_address: 0xf800)
-  session.measure(List.filled(512, Buttons {}), Sampling { interval: 1 })
+  var session = Session.new(after_holding(pause_game(), nothing, 200), scene_address: 0xf800)
+  session.measure(List.filled(512, nothing), Sampling { interval: 1 })
   expect findings(session) == List.filled_by(256, scene => (u8(scene), Size(32), Size(0)))
 }
 
-// What each frame of the play showed, and how many emulated frames it cost.
-pub data Seen {
-  ahead: List<Size> = [],
-  clock: List<u8> = [],
-  steps: List<u8> = [],
-  costs: List<Int> = [],
-}
-
-// Also checks each frame against ordinary play.
-pub fn play(edit session: Session, frames: [Buttons]) -> Seen {
-  var ordinary = copy session.machine, seen = Seen {}
-  for buttons in frames {
-    before = session.cost.emulated_frames
-    session.advance(buttons)
-    ordinary.advance(buttons)
-    frame = session.frame()
-    expect session.machine == ordinary
-    expect frame.sound == ordinary.frame().sound and frame.save == ordinary.frame().save
-    expect frame.picture == after_holding(ordinary, buttons, session.frames_ahead).frame().picture
-    seen.ahead.push(session.frames_ahead)
-    seen.clock.push(frame.picture[0])
-    seen.steps.push(frame.picture[1])
-    seen.costs.push(session.cost.emulated_frames - before)
-  }
-
-  seen
-}
-
 test "the picture waits for the true machine at the menu, and skips ahead back in the level" {
-  var session = measured(pause_game())
-  expect play(edit session, pause_play()) == Seen {
+  var session = pause_session(pause_game())
+  expect play(edit session, pause_play) == Seen {
     ahead: [3, 3, 2, 1, 0, 0, 0, 0, 3, 3],
     clock: [4, 5, 5, 5, 5, 6, 7, 8, 12, 13],
     steps: [0, 0, 0, 0, 0, 1, 1, 1, 1, 1],
@@ -162,36 +109,36 @@ test "the picture waits for the true machine at the menu, and skips ahead back i
 
 test "it waits at a scene that hasn't been measured too" {
   var session = Session.new(pause_game(), scene_address: mode_address)
-  session.measure(List.filled(120, Buttons {}))
-  seen = play(edit session, pause_play()[..7])
+  session.measure(List.filled(120, nothing))
+  seen = play(edit session, pause_play[..7])
   expect seen.ahead == [3, 3, 2, 1, 0, 0, 0] and seen.clock == [4, 5, 5, 5, 5, 6, 7]
   expect seen.steps == [0, 0, 0, 0, 0, 1, 1]
 }
 
 test "it keeps to the limit on the way" {
-  var session = measured(pause_game(), max_lead: 2)
-  seen = play(edit session, pause_play())
+  var session = pause_session(pause_game(), max_lead: 2)
+  seen = play(edit session, pause_play)
   expect seen.ahead == [2, 2, 2, 1, 0, 0, 0, 0, 2, 2]
   expect seen.clock == [3, 4, 5, 5, 5, 6, 7, 8, 11, 12]
 }
 
 test "it runs into a menu that's a frame late by just that frame" {
-  var session = measured(pause_game(is_menu_late: true))
-  seen = play(edit session, pause_play())
+  var session = pause_session(pause_game(is_menu_late: true))
+  seen = play(edit session, pause_play)
   expect seen.ahead == [3, 3, 3, 2, 1, 1, 1, 1, 1, 3]
   expect seen.clock == [4, 5, 6, 6, 6, 7, 8, 9, 10, 13]
   expect seen.costs == [4, 4, 4, 1, 1, 2, 2, 2, 2, 4]
 }
 
 test "with no lead anywhere, the picture is ordinary play's" {
-  var session = measured(pause_game(), each(u16(0xf800), none))
-  expect play(edit session, pause_play()).clock == [1, 2, 3, 4, 5, 6, 7, 8, 9, 10]
+  var session = pause_session(pause_game(), each(u16(0xf800), none))
+  expect play(edit session, pause_play).clock == [1, 2, 3, 4, 5, 6, 7, 8, 9, 10]
 }
 
 test "a scene that's measured with a horizon of 0 is listed, and can be measured again" {
   var session = Session.new(pause_game())
-  session.measure_now(Buttons {}, horizon: 0)
+  session.measure_now(nothing, horizon: 0)
   expect findings(session) == [(0, 16, 0)]
-  session.measure_now(Buttons {})
+  session.measure_now(nothing)
   expect findings(session) == [(0, 32, 3)]
 }

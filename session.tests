@@ -2,19 +2,13 @@ import random
 import ./games
 import ./runahead { Button, assemble }
 import ./samples {
-  after_holding, busy_recording, flash_game, mode_address, moments_of, pause_game, random_game,
-  random_recording, scene_game,
-}
-import ./scenes { Seen, pause_recording, play }
-
-fn measured_session(take machine: Machine, max_lead: Size? = none) -> Session {
-  var session = Session.new(machine, max_lead)
-  session.measure_now(Buttons {})
-  session
+  Delay, Seen, after_holding, busy_recording, expect_same_frame, flash_game, idle_session,
+  mode_address, moments_of, nothing, pause_game, pause_recording, play, probe_with, random_game,
+  random_recording, right, scene_game,
 }
 
 fn lead_for(delay: u8, max_lead: Size?) -> Size {
-  measured_session(Machine.new(games.star_catcher(delay)), max_lead).lead
+  idle_session(Machine.new(games.star_catcher(delay)), max_lead).lead
 }
 
 test lead_for {
@@ -27,17 +21,21 @@ test lead_for {
 }
 
 test "a game that's three frames late shows a press at once" {
-  var session = measured_session(Machine.new(games.star_catcher(3)))
-  idle = Buttons {}
-  for (buttons, column) in [(idle, 28), (idle, 28), (Buttons.of([:left]), 27), (idle, 27)] {
+  var session = idle_session(Machine.new(games.star_catcher(3)))
+  for (buttons, column) in [
+    (nothing, 28),
+    (nothing, 28),
+    (Buttons.of([:left]), 27),
+    (nothing, 27),
+  ] {
     session.advance(buttons)
     expect session.frame().picture[31 * 64..].find(0x1f) == column
   }
 }
 
 test "steady buttons cost two frames, and a change costs the lead and one more" {
-  var session = measured_session(Machine.new(games.star_catcher(3)))
-  for buttons in [Buttons {}, Buttons.of([:left])] {
+  var session = idle_session(Machine.new(games.star_catcher(3)))
+  for buttons in [nothing, Buttons.of([:left])] {
     for _ in 0..50 { session.advance(buttons) }
   }
 
@@ -65,10 +63,10 @@ const wipe_on_hold = """
   """
 
 test "a save that was only guessed is neither written nor heard" {
-  var session = measured_session(Machine.new(assemble(wipe_on_hold)))
+  var session = idle_session(Machine.new(assemble(wipe_on_hold)))
   expect session.lead == 2
   held = Buttons.of([:a])
-  for (buttons, pixel) in [(held, 0), (held, 0x10), (held, 0x10), (Buttons {}, 0)] {
+  for (buttons, pixel) in [(held, 0), (held, 0x10), (held, 0x10), (nothing, 0)] {
     session.advance(buttons)
     frame = session.frame()
     expect frame.picture[0] == pixel
@@ -103,8 +101,8 @@ const quickening = """
 test "measuring during play starts a lead, and after that can only shorten it" {
   var session = Session.new(Machine.new(assemble(quickening))), leads = List<Size>()
   for frames in [0, 20, 3, 2, 1] {
-    for _ in 0..frames { session.advance(Buttons {}) }
-    session.measure_now(Buttons {})
+    for _ in 0..frames { session.advance(nothing) }
+    session.measure_now(nothing)
     leads.push(session.lead)
   }
 
@@ -113,13 +111,11 @@ test "measuring during play starts a lead, and after that can only shorten it" {
 
 test "one moment can overstate a delay that several frames in a row get right" {
   game = assemble("wait\nwait\ninput r0\nstore r0, screen\nwait\njump 0")
-  var session = measured_session(Machine.new(game))
+  var session = idle_session(Machine.new(game))
   expect session.lead == 1
-  session.measure(List.filled(4, Buttons {}), Sampling { interval: 1 })
+  session.measure(List.filled(4, nothing), Sampling { interval: 1 })
   expect session.lead == 0
 }
-
-fn probe_with(delay: Size?) -> Probe { Probe { frame: 0, button: :a, is_release: false, delay } }
 
 test "the lead is the least of the delays, in any order" (delays: List<Size?>) {
   var session = Session.new(Machine.new(assemble(""))), found = List<Size>()
@@ -128,33 +124,6 @@ test "the lead is the least of the delays, in any order" (delays: List<Size?>) {
     if delay is some(frames) { found.push(frames) }
     expect session.lead == (found.sorted().first() else 0)
   }
-}
-
-// The reach, from a whole copy that's played as far as the present scene's lead.
-fn plain_frames_ahead(session: Session, take ordinary: Machine, buttons: Buttons) -> Int {
-  address = session.scene_address else return session.lead
-  present = ordinary.memory()[address]
-  expect session.scene == present and session.lead == session.lead_of(present)
-  var allowed: Int = session.lead
-  for later in 1..=session.lead {
-    ordinary.advance(buttons)
-    scene = ordinary.memory()[address]
-    if scene != present { allowed = min(allowed, later + session.lead_of(scene)) }
-  }
-
-  allowed
-}
-
-// Plays a frame on both, and compares the session with ordinary play and a whole copy run ahead.
-fn expect_same_frame(edit session: Session, edit ordinary: Machine, buttons: Buttons) {
-  ordinary.advance(buttons)
-  session.advance(buttons)
-  expect session.frames_ahead == plain_frames_ahead(session, ordinary, buttons)
-  future = after_holding(ordinary, buttons, session.frames_ahead)
-  frame = session.frame()
-  expect frame.picture == future.frame().picture
-  expect frame.sound == ordinary.frame().sound and frame.save == ordinary.frame().save
-  expect session.machine == ordinary
 }
 
 // Random games mostly react at once, so this makes up its delays, to try each lead and each change.
@@ -180,10 +149,7 @@ test "in any scenes the picture is as far ahead as it may be, and never goes bac
   var session = Session.new(ordinary, scene_address: mode_address)
   for number, buttons in random_recording(seed, 60) {
     if number % 12 == 0 {
-      session.add_probes(List.filled_by(3, _ => Probe {
-        ..probe_with(rng.below(14)),
-        scene: u8(rng.below(4)),
-      }))
+      session.add_probes(List.filled_by(3, _ => probe_with(rng.below(14), scene: u8(rng.below(4)))))
 
       previous = none
     }
@@ -240,7 +206,7 @@ test "play follows any limits as soon as it can without the picture going back" 
       } else {
         // The delays shrink as play goes on, so that measuring keeps finding shorter ones.
         delay = (60 - number) / 6 + rng.below(4)
-        session.add_probes([Probe { ..probe_with(delay), scene: u8(rng.below(4)) }])
+        session.add_probes([probe_with(delay, scene: u8(rng.below(4)))])
         has_measured = true
       }
     }
@@ -267,7 +233,7 @@ test "play follows any limits as soon as it can without the picture going back" 
 
 test "the limit may take a lead to and from one that's too long for any journal" {
   var ordinary = scene_game(1), session = Session.new(ordinary, 2, each(mode_address, none))
-  session.add_probes(List.filled_by(4, scene => Probe { ..probe_with(1025), scene: u8(scene) }))
+  session.add_probes(List.filled_by(4, scene => probe_with(1025, scene: u8(scene))))
   limits: List<(Size?, Size)> = [
     (2, 2),
     (none, 1025),
@@ -278,7 +244,7 @@ test "the limit may take a lead to and from one that's too long for any journal"
   ]
   for (limit, ahead) in limits {
     expect_only_new_leads(edit session, limit)
-    expect_same_frame(edit session, edit ordinary, Buttons {})
+    expect_same_frame(edit session, edit ordinary, nothing)
     expect session.frames_ahead == ahead
   }
 }
@@ -316,8 +282,8 @@ test "measuring that changes no lead keeps the guess" {
   var session =
     Session.new(Machine.new(games.star_catcher(3)), scene_address: each(u16(0x8000), none))
   for _ in 0..3 {
-    session.measure_now(Buttons {})
-    session.advance(Buttons {})
+    session.measure_now(nothing)
+    session.advance(nothing)
   }
 
   expect session.cost is Cost { emulated_frames: 8, resyncs: 1, .. }
@@ -326,10 +292,10 @@ test "measuring that changes no lead keeps the guess" {
 test "a picture that's beyond a lower limit doesn't stay past a reaction that's measured then" {
   var ordinary = random_game(1), session = Session.new(ordinary)
   session.add_probes([probe_with(5)])
-  expect_same_frame(edit session, edit ordinary, Buttons {})
+  expect_same_frame(edit session, edit ordinary, nothing)
   session.set_max_lead(1)
   session.add_probes([probe_with(2)])
-  expect_same_frame(edit session, edit ordinary, Buttons {})
+  expect_same_frame(edit session, edit ordinary, nothing)
   expect session.frames_ahead == 1
 }
 
@@ -401,13 +367,13 @@ test "each save that's taken from the journal is the one of its own frame" {
 test "a lead that's too long for any journal still plays" {
   var ordinary = random_game(1), session = Session.new(ordinary)
   session.add_probes([probe_with(1025)])
-  for _ in 0..2 { expect_same_frame(edit session, edit ordinary, Buttons {}) }
+  for _ in 0..2 { expect_same_frame(edit session, edit ordinary, nothing) }
 }
 
 test "so do the scenes around it" {
   var ordinary = scene_game(1), session = Session.new(ordinary, scene_address: mode_address)
   for scene in u8(0)..4 {
-    session.add_probes([Probe { ..probe_with(if scene == 0 { 1025 } else { 3 }), scene }])
+    session.add_probes([probe_with(if scene == 0 { 1025 } else { 3 }, scene)])
   }
 
   for buttons in busy_recording(1, 20) { expect_same_frame(edit session, edit ordinary, buttons) }
@@ -431,10 +397,10 @@ test "neither measuring nor play slows down as the report grows" {
 test "nor does a change of scene" {
   game = assemble("bxor r0, 1\nstore r0, 0x100\nwait\njump 0")
   var session = Session.new(Machine.new(game), scene_address: mode_address)
-  session.add_probes(List.filled_by(1_000_000, at => Probe { ..probe_with(3), scene: u8(at % 2) }))
+  session.add_probes(List.filled_by(1_000_000, at => probe_with(3, scene: u8(at % 2))))
   for _ in 0..4000 {
-    session.measure([Buttons {}, Buttons {}], Sampling { interval: 1, horizon: 1 })
-    session.advance(Buttons {})
+    session.measure([nothing, nothing], Sampling { interval: 1, horizon: 1 })
+    session.advance(nothing)
   }
 
   expect session.frames_ahead == 3 and session.report.probes.size == 564_000
@@ -443,9 +409,9 @@ test "nor does a change of scene" {
 // Measures 300 idle frames, holds A for two frames and then nothing for four, and returns the first
 // pixel of each of those.
 fn flashes_after_a_tap(edit session: Session) -> List<u8> {
-  session.measure(List.filled(300, Buttons {}))
+  session.measure(List.filled(300, nothing))
   List.filled_by(6, number => {
-    session.advance(if number < 2 { Buttons.of([:a]) } else { Buttons {} })
+    session.advance(if number < 2 { Buttons.of([:a]) } else { nothing })
     session.frame().picture[0]
   })
 }
@@ -466,8 +432,6 @@ test "a flash that's a frame late is shown as the button is let go" {
   var ordinary = Session.new(flash_game(is_late: true), max_lead: 0)
   expect flashes_after_a_tap(edit ordinary) == [0, 0, 0, 255, 0, 0]
 }
-
-type Delay = Int where 0 <= it <= 5
 
 // Its first pixel flashes for a frame after a press of the button, and its second after a release.
 fn edge_game(button: Button, press_delay: Delay, release_delay: Delay) -> Machine {
@@ -526,24 +490,23 @@ test "no flash is lost, whatever was held in measuring" (
 
 test "a new session on another's machine has measured and cost nothing" {
   var first = Session.new(pause_game())
-  first.measure(pause_recording())
+  first.measure(pause_recording)
   expect first.lead == 0
-  _ = play(edit first, [Buttons {}, Buttons {}])
+  _ = play(edit first, [nothing, nothing])
 
   var second = Session.new(first.machine)
   expect second.report.probes.is_empty() and second.lead == 0 and second.cost == Cost {}
-  second.measure_now(Buttons {})
+  second.measure_now(nothing)
   expect second.report.probes.size == 16 and moments_of(second.report) == [2] and second.lead == 3
-  expect play(edit second, [Buttons {}]) is Seen { clock: [6], costs: [4], .. }
+  expect play(edit second, [nothing]) is Seen { clock: [6], costs: [4], .. }
 }
 
 test "a copy of a session plays on by itself" {
-  var original = measured_session(pause_game())
-  _ = play(edit original, [Buttons {}, Buttons {}])
+  var original = idle_session(pause_game())
+  _ = play(edit original, [nothing, nothing])
   var copied = copy original
-  right = Buttons.of([:right])
   expect play(edit original, [right, right]) is Seen { clock: [6, 7], steps: [1, 2], .. }
-  expect play(edit copied, [Buttons {}, Buttons {}]) is Seen { clock: [6, 7], steps: [0, 0], .. }
+  expect play(edit copied, [nothing, nothing]) is Seen { clock: [6, 7], steps: [0, 0], .. }
   expect original.cost is Cost { emulated_frames: 12, resyncs: 2, .. }
   expect copied.cost is Cost { emulated_frames: 10, resyncs: 1, .. }
 }

@@ -10,11 +10,11 @@ fn idle_report(machine: Machine, frames: Size, sampling: Sampling = Sampling {})
   LagReport { probes: probe_recording(machine, none, List.filled(frames, Buttons {}), sampling) }
 }
 
-fn measured(delay: u8, horizon: Size) -> Size? {
+fn shortest_delay_found(delay: u8, horizon: Size) -> Size? {
   idle_report(Machine.new(games.star_catcher(delay)), 30, Sampling { horizon }).shortest_delay()
 }
 
-test measured {
+test shortest_delay_found {
   0, 0     => none
   0, 1     => 0
   3, 16    => 3
