@@ -1,8 +1,11 @@
 // Sessions that are told where their game keeps its mode.
-import ./runahead { Buttons, Machine, Sampling, Session, assemble }
+import random
+import ./lag/lag { probe_moment, probe_recording }
+import ./runahead { Buttons, Machine, Probe, Sampling, Session, assemble }
 import ./samples {
-  Seen, after_holding, findings, mode_address, moments_of, nothing, pause_game, pause_play,
-  pause_recording, pause_session, play,
+  Seen, after_holding, busy_recording, expect_same_frame, findings, mode_address, moments_of,
+  nothing, pause_game, pause_play, pause_recording, pause_session, play, probe_with,
+  random_recording, scene_game,
 }
 
 fn scenes_in_play(scene_address: u16?) -> List<u8> {
@@ -70,13 +73,6 @@ test "a scene has no probes until it's measured, and measuring it leaves the oth
   expect findings(session) == [(0, 80, 3), (1, 16, 0)]
 }
 
-test "the limit applies to every scene" {
-  expect findings(pause_session(pause_game(), max_lead: 2)) == [(0, 48, 2), (1, 32, 0)]
-  expect findings(pause_session(pause_game(is_menu_late: true))) == [(0, 48, 3), (1, 32, 1)]
-  expect findings(pause_session(pause_game(is_menu_late: true), max_lead: 0))
-    == [(0, 48, 0), (1, 32, 0)]
-}
-
 test "a scene that lasts one frame has one picture compared, and no tap" {
   session = pause_session(pause_game(), 0xf800)
   expect findings(session) == [(0, 16, 0), (29, 16, 0), (58, 16, 0), (87, 16, 0), (116, 16, 0)]
@@ -115,13 +111,6 @@ test "it waits at a scene that hasn't been measured too" {
   expect seen.steps == [0, 0, 0, 0, 0, 1, 1]
 }
 
-test "it keeps to the limit on the way" {
-  var session = pause_session(pause_game(), max_lead: 2)
-  seen = play(edit session, pause_play)
-  expect seen.ahead == [2, 2, 2, 1, 0, 0, 0, 0, 2, 2]
-  expect seen.clock == [3, 4, 5, 5, 5, 6, 7, 8, 11, 12]
-}
-
 test "it runs into a menu that's a frame late by just that frame" {
   var session = pause_session(pause_game(is_menu_late: true))
   seen = play(edit session, pause_play)
@@ -141,4 +130,78 @@ test "a scene that's measured with a horizon of 0 is listed, and can be measured
   expect findings(session) == [(0, 16, 0)]
   session.measure_now(nothing)
   expect findings(session) == [(0, 32, 3)]
+}
+
+// The made-up leads are long enough for the picture to be several scenes ahead.
+test "in any scenes the picture is as far ahead as it may be, and never goes back" (seed: u32) {
+  var rng = random.new(seed), ordinary = scene_game(seed), previous: Buttons? = none
+  var session = Session.new(ordinary, scene_address: mode_address)
+  for number, buttons in random_recording(seed, 60) {
+    if number % 12 == 0 {
+      session.add_probes(List.filled_by(3, _ => probe_with(rng.below(14), scene: u8(rng.below(4)))))
+
+      previous = none
+    }
+
+    (before, was_ahead) = (session.cost.emulated_frames, session.frames_ahead)
+    expect_same_frame(edit session, edit ordinary, buttons)
+    cost = session.cost.emulated_frames - before
+    expect cost <= 1 + session.frames_ahead
+    if previous == buttons {
+      expect 1 + session.frames_ahead >= was_ahead
+      expect cost <= 2 or session.frames_ahead > was_ahead
+    }
+
+    previous = buttons
+  }
+}
+
+test "measuring during play files each probe under its scene" (seed: u32, is_limited: Bool) {
+  max_lead: Size? = if is_limited { 2 } else { none }
+  var ordinary = scene_game(seed), session = Session.new(ordinary, max_lead, mode_address)
+  var probes = List<Probe>()
+  recording = busy_recording(seed, 20)
+  for number, buttons in recording {
+    picture = copy session.frame().picture
+    if number == 5 {
+      sampling = Sampling { interval: 6, horizon: 5 }
+      probes.append(probe_recording(ordinary, mode_address, recording, sampling))
+      session.measure(recording, sampling)
+    } else if session.report.probes.is_empty() {
+      probes.append(probe_moment(ordinary, mode_address, buttons, 5))
+      session.measure_now(buttons, 5)
+    }
+
+    expect session.frame().picture == picture
+    expect_same_frame(edit session, edit ordinary, buttons)
+  }
+
+  expect session.measured_scenes() == Set.of(probes.map(probe => probe.scene)).keys().sorted()
+  for scene in u8(0)..=4 {
+    own = probes.filter(probe => probe.scene == scene)
+    shortest = own.filter_map(probe => probe.delay).min() else 0
+    expect session.report_of(scene).probes == own
+    expect session.lead_of(scene) == min(shortest, max_lead else shortest)
+  }
+}
+
+test "so do the scenes around it" {
+  var ordinary = scene_game(1), session = Session.new(ordinary, scene_address: mode_address)
+  for scene in u8(0)..4 {
+    session.add_probes([probe_with(if scene == 0 { 1025 } else { 3 }, scene)])
+  }
+
+  for buttons in busy_recording(1, 20) { expect_same_frame(edit session, edit ordinary, buttons) }
+}
+
+test "nor does a change of scene" {
+  game = assemble("bxor r0, 1\nstore r0, 0x100\nwait\njump 0")
+  var session = Session.new(Machine.new(game), scene_address: mode_address)
+  session.add_probes(List.filled_by(1_000_000, at => probe_with(3, scene: u8(at % 2))))
+  for _ in 0..4000 {
+    session.measure([nothing, nothing], Sampling { interval: 1, horizon: 1 })
+    session.advance(nothing)
+  }
+
+  expect session.frames_ahead == 3 and session.report.probes.size == 564_000
 }

@@ -198,7 +198,8 @@ pub fn Session.measure_now(edit self, held: Buttons, horizon: Size = default_hor
   @add_probes(probe_moment(@machine, @scene_address, held, horizon))
 }
 
-fn Session.add_probes(edit self, take probes: List<Probe>) {
+// Files each probe under its scene. The tests also use this to give a session made-up delays.
+internal fn Session.add_probes(edit self, take probes: List<Probe>) {
   claim identical(@machine, old @machine) and @has_added(old self, old probes)
 
   // Grouping copies the probes, which a game with one scene needn't pay for.

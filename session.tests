@@ -1,23 +1,10 @@
+// Measuring and playing through a session. Scenes and limits have files of their own.
 import random
 import ./games
 import ./runahead { Button, assemble }
 import ./samples {
-  Delay, Seen, after_holding, busy_recording, expect_same_frame, flash_game, idle_session,
-  mode_address, moments_of, nothing, pause_game, pause_recording, play, probe_with, random_game,
-  random_recording, right, scene_game,
-}
-
-fn lead_for(delay: u8, max_lead: Size?) -> Size {
-  idle_session(Machine.new(games.star_catcher(delay)), max_lead).lead
-}
-
-test lead_for {
-  0, none => 0
-  3, none => 3
-  3, 2    => 2
-  3, 0    => 0
-  3, 9    => 3
-  200, 9  => 0
+  Delay, Seen, after_holding, expect_same_frame, flash_game, idle_session, moments_of, nothing,
+  pause_game, pause_recording, play, probe_with, random_game, random_recording, right,
 }
 
 test "a game that's three frames late shows a press at once" {
@@ -143,141 +130,6 @@ test "any game plays as it ordinarily would, with the picture ahead" (seed: u32)
   }
 }
 
-// The made-up leads are long enough for the picture to be several scenes ahead.
-test "in any scenes the picture is as far ahead as it may be, and never goes back" (seed: u32) {
-  var rng = random.new(seed), ordinary = scene_game(seed), previous: Buttons? = none
-  var session = Session.new(ordinary, scene_address: mode_address)
-  for number, buttons in random_recording(seed, 60) {
-    if number % 12 == 0 {
-      session.add_probes(List.filled_by(3, _ => probe_with(rng.below(14), scene: u8(rng.below(4)))))
-
-      previous = none
-    }
-
-    (before, was_ahead) = (session.cost.emulated_frames, session.frames_ahead)
-    expect_same_frame(edit session, edit ordinary, buttons)
-    cost = session.cost.emulated_frames - before
-    expect cost <= 1 + session.frames_ahead
-    if previous == buttons {
-      expect 1 + session.frames_ahead >= was_ahead
-      expect cost <= 2 or session.frames_ahead > was_ahead
-    }
-
-    previous = buttons
-  }
-}
-
-fn random_limit(edit rng: random.Rng) -> Size? {
-  if rng.below(4) == 0 { none } else { rng.below(10) }
-}
-
-fn expect_leads_under(session: Session, limit: Size?) {
-  for scene in u8(0)..=4 {
-    shortest = session.report_of(scene).probes.filter_map(probe => probe.delay).min() else 0
-    expect session.lead_of(scene) == min(shortest, limit else shortest)
-  }
-
-  expect session.lead == session.lead_of(session.scene)
-}
-
-// Sets the limit, and checks that nothing else changed but the leads.
-fn expect_only_new_leads(edit session: Session, limit: Size?) {
-  before = copy session
-  session.set_max_lead(limit)
-  expect session.frame() == before.frame() and session.machine == before.machine
-  expect session.frames_ahead == before.frames_ahead and session.cost == before.cost
-  for scene in u8(0)..=4 { expect session.report_of(scene) == before.report_of(scene) }
-  expect_leads_under(session, limit)
-}
-
-test "play follows any limits as soon as it can without the picture going back" (
-  seed: u32,
-  has_scenes: Bool,
-) {
-  var rng = random.new(seed), ordinary = scene_game(seed), previous: Buttons? = none
-  var limit = random_limit(edit rng)
-  var session = Session.new(ordinary, limit, if has_scenes { mode_address } else { none })
-  for number, buttons in random_recording(seed, 60) {
-    var has_measured = false
-    while rng.below(2) == 0 {
-      if rng.below(2) == 0 {
-        limit = random_limit(edit rng)
-        expect_only_new_leads(edit session, limit)
-      } else {
-        // The delays shrink as play goes on, so that measuring keeps finding shorter ones.
-        delay = (60 - number) / 6 + rng.below(4)
-        session.add_probes([probe_with(delay, scene: u8(rng.below(4)))])
-        has_measured = true
-      }
-    }
-
-    (before, was_ahead) = (session.cost.emulated_frames, session.frames_ahead)
-    expect_same_frame(edit session, edit ordinary, buttons)
-    cost = session.cost.emulated_frames - before
-    expect session.max_lead == limit and cost <= 1 + session.frames_ahead
-    if limit is some(frames) and session.frames_ahead > frames {
-      expect previous == buttons and session.frames_ahead == was_ahead - 1 and cost == 1
-      expect_leads_under(session, session.frames_ahead)
-    } else {
-      expect_leads_under(session, limit)
-    }
-
-    if previous == buttons and not has_measured {
-      expect 1 + session.frames_ahead >= was_ahead
-      expect cost <= 2 or session.frames_ahead > was_ahead
-    }
-
-    previous = buttons
-  }
-}
-
-test "the limit may take a lead to and from one that's too long for any journal" {
-  var ordinary = scene_game(1), session = Session.new(ordinary, 2, each(mode_address, none))
-  session.add_probes(List.filled_by(4, scene => probe_with(1025, scene: u8(scene))))
-  limits: List<(Size?, Size)> = [
-    (2, 2),
-    (none, 1025),
-    (1024, 1024),
-    (2, 1023),
-    (1024, 1024),
-    (0, 1023),
-  ]
-  for (limit, ahead) in limits {
-    expect_only_new_leads(edit session, limit)
-    expect_same_frame(edit session, edit ordinary, nothing)
-    expect session.frames_ahead == ahead
-  }
-}
-
-test "measuring during play files each probe under its scene" (seed: u32, is_limited: Bool) {
-  max_lead: Size? = if is_limited { 2 } else { none }
-  var ordinary = scene_game(seed), session = Session.new(ordinary, max_lead, mode_address)
-  var probes = List<Probe>()
-  recording = busy_recording(seed, 20)
-  for number, buttons in recording {
-    picture = copy session.frame().picture
-    if number == 5 {
-      sampling = Sampling { interval: 6, horizon: 5 }
-      probes.append(probe_recording(ordinary, mode_address, recording, sampling))
-      session.measure(recording, sampling)
-    } else if session.report.probes.is_empty() {
-      probes.append(probe_moment(ordinary, mode_address, buttons, 5))
-      session.measure_now(buttons, 5)
-    }
-
-    expect session.frame().picture == picture
-    expect_same_frame(edit session, edit ordinary, buttons)
-  }
-
-  expect session.measured_scenes() == Set.of(probes.map(probe => probe.scene)).keys().sorted()
-  for scene in u8(0)..=4 {
-    own = probes.filter(probe => probe.scene == scene)
-    shortest = own.filter_map(probe => probe.delay).min() else 0
-    expect session.report_of(scene).probes == own
-    expect session.lead_of(scene) == min(shortest, max_lead else shortest)
-  }
-}
-
 test "measuring that changes no lead keeps the guess" {
   var session =
     Session.new(Machine.new(games.star_catcher(3)), scene_address: each(u16(0x8000), none))
@@ -287,16 +139,6 @@ test "measuring that changes no lead keeps the guess" {
   }
 
   expect session.cost is Cost { emulated_frames: 8, resyncs: 1, .. }
-}
-
-test "a picture that's beyond a lower limit doesn't stay past a reaction that's measured then" {
-  var ordinary = random_game(1), session = Session.new(ordinary)
-  session.add_probes([probe_with(5)])
-  expect_same_frame(edit session, edit ordinary, nothing)
-  session.set_max_lead(1)
-  session.add_probes([probe_with(2)])
-  expect_same_frame(edit session, edit ordinary, nothing)
-  expect session.frames_ahead == 1
 }
 
 test "measuring doesn't disturb play" (seed: u32) {
@@ -370,15 +212,6 @@ test "a lead that's too long for any journal still plays" {
   for _ in 0..2 { expect_same_frame(edit session, edit ordinary, nothing) }
 }
 
-test "so do the scenes around it" {
-  var ordinary = scene_game(1), session = Session.new(ordinary, scene_address: mode_address)
-  for scene in u8(0)..4 {
-    session.add_probes([probe_with(if scene == 0 { 1025 } else { 3 }, scene)])
-  }
-
-  for buttons in busy_recording(1, 20) { expect_same_frame(edit session, edit ordinary, buttons) }
-}
-
 // A call that went through the whole report would read 4 billion probes here, and run out of steps.
 test "neither measuring nor play slows down as the report grows" {
   var session = Session.new(Machine.new(assemble("")))
@@ -392,18 +225,6 @@ test "neither measuring nor play slows down as the report grows" {
   }
 
   expect session.lead == 3 and session.report.probes.size == 1_128_000
-}
-
-test "nor does a change of scene" {
-  game = assemble("bxor r0, 1\nstore r0, 0x100\nwait\njump 0")
-  var session = Session.new(Machine.new(game), scene_address: mode_address)
-  session.add_probes(List.filled_by(1_000_000, at => probe_with(3, scene: u8(at % 2))))
-  for _ in 0..4000 {
-    session.measure([nothing, nothing], Sampling { interval: 1, horizon: 1 })
-    session.advance(nothing)
-  }
-
-  expect session.frames_ahead == 3 and session.report.probes.size == 564_000
 }
 
 // Measures 300 idle frames, holds A for two frames and then nothing for four, and returns the first

@@ -1,6 +1,5 @@
-// Which moments of a recording are measured.
-import ./runahead { Buttons, Interval, Machine, Sampling, Session, assemble }
-import ./samples { Delay, holding, late_game, moments_of, nothing, pause_game, play, right }
+import ../runahead { Machine, Session, assemble }
+import ../samples { Delay, holding, late_game, moments_of, nothing, pause_game, play, right }
 
 const both = Buttons.of([:a, :b])
 
