@@ -17,7 +17,7 @@ test "the paddle starts to move once the delay is over, and stops at the wall" {
   expect paddle_column(machine) == wall
 }
 
-test "it assembles with every delay" {
+test "star catcher assembles with every delay" {
   for delay in 0..=255 {
     expect Machine.new(star_catcher(u8(delay))).frames_played == 0
   }

@@ -28,7 +28,7 @@ test "the limit applies to every scene" {
     == [(0, 48, 0), (1, 32, 0)]
 }
 
-test "it keeps to the limit on the way" {
+test "the picture keeps to the limit on its way into the menu and out again" {
   var session = pause_session(pause_game(), max_lead: 2)
   seen = play(edit session, pause_play)
   expect seen.ahead == [2, 2, 2, 1, 0, 0, 0, 0, 2, 2]
@@ -121,7 +121,7 @@ test "a limit that's one lower costs no resync while the buttons are held" {
   expect session.cost.resyncs == 1
 }
 
-test "under a much lower one, the picture stands still until the true machine has caught up" {
+test "under a much lower limit, the picture stands still until the true machine has caught up" {
   var session = three_ahead()
   session.set_max_lead(0)
   expect session.lead == 0 and session.frames_ahead == 3
@@ -132,7 +132,7 @@ test "under a much lower one, the picture stands still until the true machine ha
   }
 }
 
-test "a change of buttons ends that wait" {
+test "a change of buttons ends the picture's wait under a lowered limit" {
   var session = three_ahead()
   session.set_max_lead(0)
   _ = play(edit session, List.filled(each(0, 1), nothing))

@@ -2,7 +2,7 @@ import ./games
 import ./runahead { Machine }
 import ./samples { busy_recording, mode_address, random_recording, scene_game }
 
-test "the rules hold after any play" (seed: u32) {
+test "the proved rules of true play and the picture hold after any play" (seed: u32) {
   var session = Session.new(Machine.new(games.star_catcher(3)))
   session.measure_now(Buttons {}, horizon: 4)
   for buttons in random_recording(seed, 12) {
@@ -11,7 +11,10 @@ test "the rules hold after any play" (seed: u32) {
   }
 }
 
-test "they hold in a game with scenes too" (seed: u32, button: Button) {
+test "the proved rules of play and measuring hold in a game with scenes" (
+  seed: u32,
+  button: Button,
+) {
   var session = Session.new(scene_game(seed), scene_address: mode_address)
   for buttons in busy_recording(seed, 12) {
     if session.report.probes.is_empty() {
@@ -26,7 +29,7 @@ test "they hold in a game with scenes too" (seed: u32, button: Button) {
   }
 }
 
-test "and as the limit changes" (seed: u32) {
+test "the proved rules of the limit hold as it changes during play" (seed: u32) {
   var session = Session.new(scene_game(seed), scene_address: mode_address)
   for number, buttons in busy_recording(seed, 12) {
     limit = Size.of(3 - number % 5)

@@ -31,7 +31,7 @@ fn play_frame(edit session: Session, buttons: Buttons) {
   session.advance(buttons)
 }
 
-test "the functions above are README's scene example" {
+test "README's scene example is the one that's tested here" {
   section = try readme.cut_text("## Scenes\n").1
   example = (try section.cut_text("```stet\n").1).cut_text("```").0
   expect example.contains("fn play_frame") and this_file.contains(example)

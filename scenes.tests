@@ -103,7 +103,7 @@ test "the picture waits for the true machine at the menu, and skips ahead back i
   }
 }
 
-test "it waits at a scene that hasn't been measured too" {
+test "the picture waits at a scene that hasn't been measured" {
   var session = Session.new(pause_game(), scene_address: mode_address)
   session.measure(List.filled(120, nothing))
   seen = play(edit session, pause_play[..7])
@@ -111,7 +111,7 @@ test "it waits at a scene that hasn't been measured too" {
   expect seen.steps == [0, 0, 0, 0, 0, 1, 1]
 }
 
-test "it runs into a menu that's a frame late by just that frame" {
+test "the picture runs into a menu that's a frame late by just that frame" {
   var session = pause_session(pause_game(is_menu_late: true))
   seen = play(edit session, pause_play)
   expect seen.ahead == [3, 3, 3, 2, 1, 1, 1, 1, 1, 3]
@@ -185,7 +185,7 @@ test "measuring during play files each probe under its scene" (seed: u32, is_lim
   }
 }
 
-test "so do the scenes around it" {
+test "quick scenes still play around one whose lead is too long for any journal" {
   var ordinary = scene_game(1), session = Session.new(ordinary, scene_address: mode_address)
   for scene in u8(0)..4 {
     session.add_probes([probe_with(if scene == 0 { 1025 } else { 3 }, scene)])
@@ -194,7 +194,8 @@ test "so do the scenes around it" {
   for buttons in busy_recording(1, 20) { expect_same_frame(edit session, edit ordinary, buttons) }
 }
 
-test "nor does a change of scene" {
+// A change that went through or copied a report would run out of steps here.
+test "a change of scene doesn't slow down as the reports grow" {
   game = assemble("bxor r0, 1\nstore r0, 0x100\nwait\njump 0")
   var session = Session.new(Machine.new(game), scene_address: mode_address)
   session.add_probes(List.filled_by(1_000_000, at => probe_with(3, scene: u8(at % 2))))

@@ -1,7 +1,7 @@
 import ./buttons { Buttons }
 import ./machine { Machine }
 
-test "a source with every part of the language" {
+test "a source with every part of the language assembles to its instructions and data" {
   game = assemble("""
     ; A comment may hold anything: even = and ,
     row = 0x40
@@ -117,7 +117,7 @@ test "a comment ends at CR, LF or CR LF" {
   expect machine.frame().picture[0] == 9
 }
 
-test "each ending counts as one line" {
+test "CR, LF and CR LF each count as one line in an error" {
   expect complaint("wait\rwait\r\nwait\noops") == "line 4: there's no operation called 'oops'"
   expect complaint("\u{feff}wait\n\r\r\n\noops") == "line 5: there's no operation called 'oops'"
 }

@@ -56,7 +56,7 @@ test "whole games play as they do on the plain interpreter" {
 
 const styles = embed "../bench/styles/"
 
-test "programs in other styles do too" {
+test "programs in other styles play as they do on the plain interpreter" {
   (_, source) = styles[each(0..styles.size)]
   expect_plain_results(assemble(source.utf8_lossy()), random_recording(1, 30))
 }
@@ -97,7 +97,7 @@ test "a loop that only looks like a fill is run as it is" {
   expect_plain_results(cartridge, random_recording(1, 3))
 }
 
-test "a loop of many blocks, and a pass with more loads or stores than the log holds" {
+test "a loop of many blocks, or of more accesses than the log holds, does what it plainly does" {
   kind = each(0..3)
   lines = List.filled_by(300, at => match kind {
     0 => "jeq r1, {at % 20}, {2 * at + 2}\nadd r2, r1"

@@ -272,6 +272,10 @@ test "probes agree with ordinary play on whole copies" (
   expect_plain_probes(random_game(seed), none, before, random_recording(seed, 15), at_changes)
 }
 
-test "they agree in a game with scenes too" (seed: u32, before: Buttons, at_changes: Bool) {
+test "probes agree with ordinary play in a game with scenes" (
+  seed: u32,
+  before: Buttons,
+  at_changes: Bool,
+) {
   expect_plain_probes(scene_game(seed), mode_address, before, busy_recording(seed, 15), at_changes)
 }
