@@ -4,9 +4,10 @@ import ../console/cartridge { register_count }
 import ../console/core { instructions_per_frame }
 import ./blocks { Test }
 import ./effort { Effort }
+import ./forecast { Forecast }
 import ./narrow { Fuel, State }
 import ./rows { LaneCount, lane_count }
-import ./wide { Forecast }
+import ./wide
 
 // A loop can lose this much of what it has gained before it's rested.
 const max_credit = 2000

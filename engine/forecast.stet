@@ -1,0 +1,35 @@
+// What one pass of a loop was seen to do, from which the lanes guess at the passes to come.
+import ../console/cartridge
+import ./blocks { RegisterSet }
+import ./effort { Effort }
+import ./steps { Register }
+
+// What a pass is expected to add to each register, and what its instructions cost one at a time.
+pub type Forecast {
+  pub readonly steps: [u16; cartridge.register_count] = [0; cartridge.register_count],
+  pub readonly moving: RegisterSet = 0,
+
+  // In 256ths of an ordinary instruction's time. It's less if the pass has fills or loops of its
+  // own that are already quick.
+  pub readonly rate: Int = 256,
+}
+  // A wrong step is only caught if its register is listed as moving.
+  claim every register, step in @steps { step == 0 or has_bit(@moving, register) }
+
+pub fn Forecast.still() -> Forecast { Forecast {} }
+
+pub fn Forecast.new(steps: [u16; cartridge.register_count], rate: Int) -> Forecast {
+  var moving = RegisterSet(0)
+  for register, step in steps {
+    if step != 0 { moving |= u16(1) << register }
+  }
+
+  Forecast { steps, moving, rate }
+}
+
+pub inline fn Forecast.step(self, register: Register) -> u16 { @steps.get(register) else 0 }
+
+// How long so many of the loop's instructions take, one pass at a time.
+pub inline fn Forecast.effort_of(self, instructions: Int) -> Effort {
+  (instructions *% @rate) / 256
+}
