@@ -6,7 +6,11 @@ part proofs/accesses, proofs/stores
 import masks
 import cpu/simd512
 import ../console/memory { Memory, is_in_span, memory_size }
-import ./effort { Effort, add_effort }
+import ./effort {
+  Effort, add_effort, bounds_effort, check_access_effort, check_pair_effort, check_store_effort,
+  close_load_effort, lane_span_effort, picked_lanes_per_effort, row_store_effort,
+  scattered_load_effort, scattered_store_effort, unpicked_lanes_per_effort,
+}
 import ./rows {
   Lane, LaneCount, Lanes, Line, Row, each_lane, first_lane, first_lanes, has_lane, lane_count,
   lanes_where, last_lane, merge, row_of,
@@ -15,6 +19,17 @@ import ./rows {
 // A pass that needs more room than this isn't run side by side.
 const max_accesses = 256
 const max_stores = 64
+pub const longest_span = 255
+
+// A load's addresses are close together if they're spread over fewer bytes than this for each lane.
+// Its bytes are then picked out of windows of memory, each of which fills a vector.
+const close_bytes_per_lane = 12
+const window_size = 64
+
+// Any other load only skips the lanes that aren't in use if few are: at most this many, plus one in
+// every so many up to its last.
+const few_lanes = 8
+const few_lanes_share = 4
 
 type AccessCount = Int where 0 <= it <= max_accesses
 type StoreCount = Int where 0 <= it <= max_stores
@@ -184,10 +199,10 @@ simd fn Log.gather(edit self, memory: Memory, line: Line, lanes: Lanes, edit tar
   last = last_lane(lanes)
   bytes = memory.bytes.value
   prove every lane in 0..lane_count { not has_bit(lanes, lane) or low <= @addresses[lane] <= high }
-  if high - low < 12 * count {
+  if high - low < close_bytes_per_lane * count {
     merge(edit target, lanes, look_up(bytes, @addresses, low, high))
-    add_effort(edit @effort, 2 + (high - low) / 64)
-  } else if count > 8 + last / 4 {
+    add_effort(edit @effort, close_load_effort + (high - low) / window_size)
+  } else if count > few_lanes + last / few_lanes_share {
     // Any address can be read, so it's quicker not to skip the other lanes.
     if last < lane_count / 2 {
       merge(edit target, lanes, bytes_at(bytes, @addresses, lane_count / 2))
@@ -195,7 +210,7 @@ simd fn Log.gather(edit self, memory: Memory, line: Line, lanes: Lanes, edit tar
       merge(edit target, lanes, bytes_at(bytes, @addresses, lane_count))
     }
 
-    add_effort(edit @effort, 6 + count / 4)
+    add_effort(edit @effort, scattered_load_effort + count / unpicked_lanes_per_effort)
   } else {
     each_lane(lanes, (lane, done) => {
       invariant every other in 0..lane_count {
@@ -206,7 +221,7 @@ simd fn Log.gather(edit self, memory: Memory, line: Line, lanes: Lanes, edit tar
       target[lane] = bytes[@addresses[lane]]
     })
 
-    add_effort(edit @effort, 6 + count / 2)
+    add_effort(edit @effort, scattered_load_effort + count / picked_lanes_per_effort)
   }
 
   prove rows.matches_outside(target, old target, lanes) and every lane in 0..lane_count {
@@ -233,7 +248,7 @@ inline fn bytes_at(bytes: [u8; memory_size], addresses: Row, count: LaneCount) -
   row_of(lane => found[lane])
 }
 
-// Picks the bytes out of each 64 in turn, which is quicker than loading each if they're close.
+// Picks the bytes out of each window in turn, which is quicker than loading each if they're close.
 inline fn look_up(bytes: [u8; memory_size], addresses: Row, low: u16, high: u16) -> Row {
   claim every lane in 0..lane_count {
     not (low <= addresses[lane] <= high) or result[lane] == bytes[addresses[lane]]
@@ -241,15 +256,15 @@ inline fn look_up(bytes: [u8; memory_size], addresses: Row, low: u16, high: u16)
 
   var places = [u8(0); lane_count], found = [u8(0); lane_count]
   for lane in 0..lane_count { places[lane] = u8.wrap(addresses[lane]) }
-  for part in Int(low) / 64..Int(high) / 64 + 1 {
+  for part in Int(low) / window_size..Int(high) / window_size + 1 {
     invariant every lane in 0..lane_count {
-      not (low <= addresses[lane] < part * 64) or found[lane] == bytes[addresses[lane]]
+      not (low <= addresses[lane] < part * window_size) or found[lane] == bytes[addresses[lane]]
     }
 
-    var window = [u8(0); 64], picked = [u8(0); lane_count]
-    for at in 0..64 { window[at] = bytes[part * 64 + at] }
-    for lane in 0..lane_count { picked[lane] = window[Int(places[lane] & 63)] }
-    inside = lanes_where(lane => addresses[lane] >= u16(part * 64))
+    var window = [u8(0); window_size], picked = [u8(0); lane_count]
+    for at in 0..window_size { window[at] = bytes[part * window_size + at] }
+    for lane in 0..lane_count { picked[lane] = window[Int(places[lane] & (window_size - 1))] }
+    inside = lanes_where(lane => addresses[lane] >= u16(part * window_size))
     for lane in 0..lane_count {
       found[lane] = if has_lane(inside, lane) { picked[lane] } else { found[lane] }
     }
@@ -338,7 +353,9 @@ pub simd fn Log.store_spans(
 ) {
   require @has_room()
   proved require @is_of(memory) and lanes != 0 and kind is not :byte
-  proved require every lane in 0..lane_count { not has_bit(lanes, lane) or 1 <= sizes[lane] <= 255 }
+  proved require every lane in 0..lane_count {
+    not has_bit(lanes, lane) or 1 <= sizes[lane] <= longest_span
+  }
 
   claim @is_of(memory) and @count < max_accesses
   claim every lane: Lane, start: Memory {
@@ -404,7 +421,7 @@ inline fn Log.note(edit self, line: Line, lanes: Lanes, is_store: Bool) {
   } else {
     (low, high) = (rows.lowest(@addresses, lanes), rows.highest(@addresses, lanes))
     @add(Access { lanes, is_store }, low, high, 0)
-    add_effort(edit @effort, 6)
+    add_effort(edit @effort, bounds_effort)
   }
 }
 
@@ -493,7 +510,7 @@ pub simd fn Log.find_stale_lanes(edit self, memory: ProofOnly<Memory>) -> Lanes 
 
   prove every index in 0..@store_count { @has_store(index) }
   simd512.enable()
-  add_effort(edit @effort, 3 * @count + 3 * @store_count)
+  add_effort(edit @effort, check_access_effort * @count + check_store_effort * @store_count)
   var stale = Lanes(0)
   for index in 0..@store_count {
     invariant every done in 0..index { @has_checked(@stores[done].access, @count, stale) }
@@ -545,7 +562,7 @@ inline fn Log.check_pair(edit self, at: u8, other: u8, edit stale: Lanes) {
     @is_order_needed = is_overtaken(@accesses[at], @accesses[other])
   }
 
-  add_effort(edit @effort, 1)
+  add_effort(edit @effort, check_pair_effort)
 }
 
 // Which of the 64 accesses from `start` might share a byte with this one.
@@ -620,7 +637,7 @@ pub simd fn Log.commit(edit self, count: LaneCount, stale: ProofOnly<Lanes>, edi
     }
 
     for store in stores {
-      add_effort(edit effort, if store.kind is :byte { count } else { 3 * count })
+      add_effort(edit effort, if store.kind is :byte { count } else { lane_span_effort * count })
     }
   } else {
     for done, store in stores {
@@ -680,7 +697,7 @@ inline fn Store.make_all(self, access: Access, count: LaneCount, edit memory: Me
       left = masks.clear_first_set_bit(left)
     }
 
-    return 3 * lanes.count_ones()
+    return lane_span_effort * lanes.count_ones()
   }
 
   if access.is_in_a_row(1) {
@@ -697,8 +714,8 @@ inline fn Store.make_all(self, access: Access, count: LaneCount, edit memory: Me
       memory.store(@addresses[lane], u8.wrap(@values[lane]))
     })
 
-    return 2 + lanes.count_ones() / 2
+    return scattered_store_effort + lanes.count_ones() / picked_lanes_per_effort
   }
 
-  4
+  row_store_effort
 }

@@ -211,10 +211,14 @@ fn Graph.find_loops(edit self) {
   }
 }
 
+// In blocks.
+const longest_scanned_loop = 100
+
 // All that a loop may use. A long one is taken to use them all, so that a program with thousands of
 // loops inside each other doesn't take long to translate.
 fn registers_in(blocks: [Block]) -> RegisterSet {
-  if blocks.size > 100 or blocks.any(block => block.exit is :call(_) | :computed(_)) {
+  if blocks.size > longest_scanned_loop
+      or blocks.any(block => block.exit is :call(_) | :computed(_)) {
     return 0xffff
   }
 

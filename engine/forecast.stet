@@ -4,14 +4,16 @@ import ./blocks { RegisterSet }
 import ./effort { Effort }
 import ./steps { Register }
 
+// The rate of instructions that take their ordinary time.
+pub const full_rate = 256
+
 // What a pass is expected to add to each register, and what its instructions cost one at a time.
 pub type Forecast {
   pub readonly steps: [u16; cartridge.register_count] = [0; cartridge.register_count],
   pub readonly moving: RegisterSet = 0,
 
-  // In 256ths of an ordinary instruction's time. It's less if the pass has fills or loops of its
-  // own that are already quick.
-  pub readonly rate: Int = 256,
+  // It's less than the full rate if the pass has fills or loops of its own that are already quick.
+  pub readonly rate: Int = full_rate,
 }
   // A wrong step is only caught if its register is listed as moving.
   claim every register, step in @steps { step == 0 or has_bit(@moving, register) }
@@ -31,5 +33,5 @@ pub inline fn Forecast.step(self, register: Register) -> u16 { @steps.get(regist
 
 // How long so many of the loop's instructions take, one pass at a time.
 pub inline fn Forecast.effort_of(self, instructions: Int) -> Effort {
-  (instructions *% @rate) / 256
+  (instructions *% @rate) / full_rate
 }

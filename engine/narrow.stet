@@ -6,7 +6,9 @@ import ../console/memory { Memory, SpanSize }
 import ../console/world { World }
 import ./blocks { BlockId, Graph, Link }
 import ./bulk { Bulk, Count, after_updates }
-import ./effort { Effort, add_effort }
+import ./effort {
+  Effort, add_effort, narrow_bulk_effort, unrolled_copy_effort, unrolled_fill_effort,
+}
 import ./ops { Branch, Comparison, Jump, Landing, Layout, Op, landing_is_right, op_is_right }
 import ./proofs/pieces { bulk_cost, extra_passes }
 import ./steps {
@@ -395,7 +397,7 @@ fn State.fill(edit self, to: Operands, count: RunSize, edit memory: Memory) {
   claim @world(memory) == after_step((old self).world(old memory), :fill(to, count))
 
   memory.fill(@total(to), count, u8.wrap(@get(to.register)))
-  add_effort(edit @saved, Int(count) - 3)
+  add_effort(edit @saved, Int(count) - unrolled_fill_effort)
 }
 
 fn State.copy_span(edit self, from: Operands, to: Operands, count: RunSize, edit memory: Memory) {
@@ -404,7 +406,7 @@ fn State.copy_span(edit self, from: Operands, to: Operands, count: RunSize, edit
   start = @total(from)
   memory.copy_span(start, @total(to), count)
   @put(from.register, memory.load(start +% u16(count - 1)))
-  add_effort(edit @saved, 2 * Int(count) - 4)
+  add_effort(edit @saved, 2 * Int(count) - unrolled_copy_effort)
 }
 
 // Does all of a loop's passes, and returns what those after the first cost. Returns none, and does
@@ -454,6 +456,6 @@ fn State.bulk(edit self, bulk: Bulk, fuel: Fuel, edit memory: Memory) -> Int? {
     @put(update.first_pass.register, update.after(extra, @total(update.first_pass)))
   }
 
-  add_effort(edit @saved, cost + bulk.length - 10)
+  add_effort(edit @saved, cost + bulk.length - narrow_bulk_effort)
   cost
 }

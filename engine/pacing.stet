@@ -3,11 +3,15 @@
 import ../console/cartridge { register_count }
 import ../console/core { instructions_per_frame }
 import ./blocks { Test }
-import ./effort { Effort }
-import ./forecast { Forecast }
+import ./effort { Effort, wasted_plan_effort }
+import ./forecast { Forecast, full_rate }
 import ./narrow { Fuel, State }
 import ./rows { LaneCount, lane_count }
 import ./wide
+
+// It isn't worth running fewer passes side by side, or ones that take less than this one at a time.
+const fewest_passes = 4
+const least_effort = 100
 
 // A loop can lose this much of what it has gained before it's rested.
 const max_credit = 2000
@@ -50,8 +54,11 @@ pub inline fn Pacer.plan(edit self, frame: Int, state: State, test: Test?) -> Pl
   if @stage is not :ready and @watch(frame, state) is some(wait) { return :wait(wait) }
   var passes = if test is some(found) { @passes_left(found, state) } else { lane_count }
   if passes * @pass_length > state.fuel { passes = state.fuel / @pass_length }
-  if passes >= 4 and @forecast.effort_of(passes * @pass_length) >= 100 { return :run(passes) }
-  :wait(max(@score(-15), u16(max(passes - 1, 0))))
+  if passes >= fewest_passes and @forecast.effort_of(passes * @pass_length) >= least_effort {
+    return :run(passes)
+  }
+
+  :wait(max(@score(-wasted_plan_effort), u16(max(passes - 1, 0))))
 }
 
 // An inner loop mostly has as far to go as it did last time.
@@ -84,7 +91,7 @@ fn Pacer.watch(edit self, frame: Int, state: State) -> u16? {
     steps[register] = registers[register] -% mark.registers[register]
   }
 
-  @forecast = Forecast.new(steps, rate: (taken *% 256) / length)
+  @forecast = Forecast.new(steps, rate: (taken *% full_rate) / length)
   (@pass_length, @stage, @last_gap) = (length, :ready, none)
   none
 }

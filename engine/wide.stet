@@ -14,10 +14,13 @@ import ../console/cartridge
 import ../console/core { instructions_per_frame }
 import ../console/memory { Memory }
 import ../console/world { World }
-import ./accesses { Log, fresh_lane_holds }
+import ./accesses { Log, fresh_lane_holds, longest_span }
 import ./blocks { Block, BlockId, Graph, Link, Loop, RegisterSet, Test, Usage, block_is_right }
 import ./bulk { Bulk, Moving, after_updates }
-import ./effort { Effort, add_effort }
+import ./effort {
+  Effort, add_effort, jump_target_effort, wide_block_effort, wide_bulk_effort, wide_run_effort,
+  wide_step_effort,
+}
 import ./forecast { Forecast }
 import ./narrow { Fuel, State }
 import ./ops { Landing }
@@ -70,7 +73,7 @@ data Run {
   partly_defined: RegisterSet = 0,
   exposed: RegisterSet = 0,
   instructions: Int = 0,
-  effort: Effort = 40,
+  effort: Effort = wide_run_effort,
   origin: ProofOnly<Origin>,
 
   // Where each lane is, and which are in the queue.

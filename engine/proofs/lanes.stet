@@ -574,7 +574,8 @@ proof fn lines_scale(line: Line, before: u16, factor: u16, lane: Lane) {
 }
 
 proof fn span_is_short(bulk: Bulk, extra: u16) {
-  require extra < u16(255) / max(bulk.width, bulk.length / 128 + 1)
-  claim 1 <= span_size(bulk, extra) <= 255 and (extra +% 1) *% bulk.width == span_size(bulk, extra)
+  require extra < u16(longest_span) / max(bulk.width, bulk.length / 128 + 1)
+  claim 1 <= span_size(bulk, extra) <= longest_span
+    and (extra +% 1) *% bulk.width == span_size(bulk, extra)
   claim extra *% bulk.length == extra * bulk.length
 }

@@ -112,7 +112,7 @@ inline fn Wide.run_body(
   if block.bulk is some(bulk) {
     more = @run_bulk(graph.bulks[bulk], lanes, memory, proof_only(state.buttons)) else return false
     instructions += more
-    add_effort(edit effort, 25)
+    add_effort(edit effort, wide_bulk_effort)
     return true
   }
 
@@ -140,7 +140,10 @@ inline fn Wide.count(edit self, block: Block, lanes: Lanes, edit run: Run) {
   @note_reads(block.usage.read, lanes, edit run)
   @note_defined(block.usage.defined, lanes, edit run)
   run.changed |= block.usage.changed
-  add_effort(edit run.effort, 5 + 2 * (block.end_step - block.first_step))
+  add_effort(
+    edit run.effort,
+    wide_block_effort + wide_step_effort * (block.end_step - block.first_step),
+  )
 }
 
 inline fn Wide.note_reads(self, registers: RegisterSet, lanes: Lanes, edit run: Run) {

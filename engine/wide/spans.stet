@@ -37,7 +37,7 @@ simd fn Wide.run_bulk(
 spec fn has_short_spans(bulk: Bulk, extra: Row, lanes: Lanes) -> Bool {
   every lane, passes in extra {
     not has_bit(lanes, lane)
-      or (1 <= span_size(bulk, passes) <= 255
+      or (1 <= span_size(bulk, passes) <= longest_span
         and (passes +% 1) *% bulk.width == span_size(bulk, passes))
   }
 }
@@ -65,7 +65,9 @@ inline fn Wide.count_passes(self, bulk: Bulk, lanes: Lanes) -> Row? {
 
   last_left = row_of(lane => count.left.after(extra[lane], left[lane]))
   last_right = row_of(lane => count.right.after(extra[lane], right[lane]))
-  most_passes = u16(255) / max(bulk.width, bulk.length / 128 + 1)
+
+  // A span has to fit in the log, and the instructions that it stands for in 16 bits.
+  most_passes = u16(longest_span) / max(bulk.width, bulk.length / 128 + 1)
   too_long = lanes_where(lane => extra[lane] >= most_passes)
   if (holding(count.test, last_left, last_right) | too_long) & lanes != 0 { return none }
   prove every lane in 0..lane_count {
@@ -81,7 +83,7 @@ inline fn Wide.count_passes(self, bulk: Bulk, lanes: Lanes) -> Row? {
 
   prove every lane, passes in extra {
     if has_bit(lanes, lane) {
-      1 <= span_size(bulk, passes) <= 255
+      1 <= span_size(bulk, passes) <= longest_span
         and (passes +% 1) *% bulk.width == span_size(bulk, passes)
         and passes *% bulk.length == passes * bulk.length
     }
@@ -159,7 +161,7 @@ inline fn Wide.copy_spans(
   memory: Memory,
 ) {
   proved require @is_tidy(memory) and @log.has_room() and lanes != 0
-  proved require every lane, size in sizes { not has_bit(lanes, lane) or 1 <= size <= 255 }
+  proved require every lane, size in sizes { not has_bit(lanes, lane) or 1 <= size <= longest_span }
 
   claim @is_tidy(memory)
   claim every buttons: Buttons {

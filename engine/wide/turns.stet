@@ -68,7 +68,7 @@ inline fn Wide.jump_apart(edit self, landings: [Landing], lanes: Lanes, edit run
 
     prove has_bit(alike, first_lane(left)) and left & ~alike < left
     left &= ~alike
-    add_effort(edit run.effort, 6)
+    add_effort(edit run.effort, jump_target_effort)
     if landings.get(target) is some(landing) and landing.run_length > 0 {
       @enqueue(run.group_at(landing.block, alike), edit run)
     } else {
