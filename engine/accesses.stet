@@ -35,7 +35,7 @@ type AccessCount = Int where 0 <= it <= max_accesses
 type StoreCount = Int where 0 <= it <= max_stores
 
 // Where lane 0 would be, which can be outside memory if that lane isn't in use.
-type Origin = i32 where -0x40_0000 <= it <= 0x40_0000
+type BaseAddress = i32 where -0x40_0000 <= it <= 0x40_0000
 
 pub type Log {
   stores: [Store; max_stores] = [Store {}; max_stores],
@@ -68,7 +68,7 @@ data Access {
   lanes: Lanes = 0,
   is_regular: Bool = false,
   is_store: Bool = false,
-  base: Origin = 0,
+  base: BaseAddress = 0,
   stride: i16 = 0,
 
   // The lanes of a load that took their byte from a store of their own with the same addresses.

@@ -1,5 +1,5 @@
 // Cuts a program into blocks, which are only entered at the top and left at the bottom.
-import ../console/cartridge { Base, Instruction, Program, zero_register }
+import ../console/cartridge { Base, Instruction, Program, Register, zero_register }
 import ../console/core { instructions_per_frame }
 import ../console/world { World }
 import ./bulk { Bulk }
@@ -11,7 +11,7 @@ import ./proofs/guesses {
   after_link, are_alike, carries, goes_alike, has_usage, has_usage_for, keeps,
 }
 import ./steps {
-  Operands, Register, Step, after_steps, are_straight, is_straight, spare_register, steps_of,
+  Operands, Slot, Step, after_steps, are_straight, is_straight, spare_register, steps_of,
 }
 
 // The last block is an empty one just past the program's end, so there are at most 65,536.
@@ -19,7 +19,7 @@ pub type BlockId = u16
 
 // Compares `register` with base + offset.
 pub data Test {
-  register: cartridge.Register,
+  register: Register,
   base: Base,
   offset: u16,
 
@@ -39,7 +39,7 @@ pub spec fn Test.holds_in(self, world: World) -> Bool {
 // Goes to base + offset, and puts the place to return to in `link`.
 pub data ComputedJump { link: Link, base: Base, offset: u16, return_to: u16 }
 
-pub type Link = Register where it != zero_register
+pub type Link = Slot where it != zero_register
 
 pub type Exit =
   | fall_through
@@ -312,7 +312,7 @@ fn Usage.note(edit self, instruction: Instruction) {
   }
 }
 
-fn Usage.note_read(edit self, register: Register) {
+fn Usage.note_read(edit self, register: Slot) {
   claim every at in 0..zero_register {
     has_bit(@read, at) == (has_bit(old @read, at) or (at == register and not has_bit(@defined, at)))
   }
@@ -466,7 +466,7 @@ fn translate(
   }
 
   var steps = steps_of(program[start..end - 1])
-  (exit, count) = ending_of(program, starts, start, end)
+  (exit, count) = exit_of_block(program, starts, start, end)
   if exit is :call(_) {
     steps.push(:sum(Operands { register: last.register, offset: end }))
   }
@@ -476,7 +476,7 @@ fn translate(
 }
 
 // Returns the exit of a block that ends in a jump, and how many instructions that stands for.
-fn ending_of(program: Program, starts: [u16], start: u16, end: u16) -> (Exit, u16) {
+fn exit_of_block(program: Program, starts: [u16], start: u16, end: u16) -> (Exit, u16) {
   proved require are_starts_of(starts, program) and start < end <= program.size
   proved require not is_straight(program[end - 1].operation)
     and not is_plain(program, program[end - 1])
@@ -505,14 +505,14 @@ fn ending_of(program: Program, starts: [u16], start: u16, end: u16) -> (Exit, u1
     return (:branch(Test { ..test, is_inverted: not test.is_inverted }, body), 2)
   }
 
-  exit = exit_of(last, starts, end)
+  exit = exit_of_jump(last, starts, end)
 
   // Any other exit is just its one instruction.
   proof jumps_once(Source { program, starts }, start, end, exit)
   (exit, 1)
 }
 
-fn exit_of(instruction: Instruction, starts: [u16], next: u16) -> Exit {
+fn exit_of_jump(instruction: Instruction, starts: [u16], next: u16) -> Exit {
   proved require starts.size <= 0x1_0000
   proved require every later in 0..starts.size, earlier in 0..later {
     starts[earlier] < starts[later]

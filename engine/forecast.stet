@@ -1,15 +1,15 @@
 // What one pass of a loop was seen to do, from which the lanes guess at the passes to come.
-import ../console/cartridge
+import ../console/cartridge { register_count }
 import ./blocks { RegisterSet }
 import ./effort { Effort }
-import ./steps { Register }
+import ./steps { Slot }
 
 // The rate of instructions that take their ordinary time.
 pub const full_rate = 256
 
 // What a pass is expected to add to each register, and what its instructions cost one at a time.
 pub type Forecast {
-  pub readonly steps: [u16; cartridge.register_count] = [0; cartridge.register_count],
+  pub readonly steps: [u16; register_count] = [0; register_count],
   pub readonly moving: RegisterSet = 0,
 
   // It's less than the full rate if the pass has fills or loops of its own that are already quick.
@@ -20,7 +20,7 @@ pub type Forecast {
 
 pub fn Forecast.still() -> Forecast { Forecast {} }
 
-pub fn Forecast.new(steps: [u16; cartridge.register_count], rate: Int) -> Forecast {
+pub fn Forecast.new(steps: [u16; register_count], rate: Int) -> Forecast {
   var moving = RegisterSet(0)
   for register, step in steps {
     if step != 0 { moving |= u16(1) << register }
@@ -29,7 +29,7 @@ pub fn Forecast.new(steps: [u16; cartridge.register_count], rate: Int) -> Foreca
   Forecast { steps, moving, rate }
 }
 
-pub inline fn Forecast.step(self, register: Register) -> u16 { @steps.get(register) else 0 }
+pub inline fn Forecast.step(self, register: Slot) -> u16 { @steps.get(register) else 0 }
 
 // How long so many of the loop's instructions take, one pass at a time.
 pub inline fn Forecast.effort_of(self, instructions: Int) -> Effort {

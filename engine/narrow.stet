@@ -1,6 +1,6 @@
 // Runs operations one at a time.
 import ../console/buttons { Buttons }
-import ../console/cartridge { zero_register }
+import ../console/cartridge { register_count, zero_register }
 import ../console/core { Tone, instructions_per_frame }
 import ../console/memory { Memory, SpanSize }
 import ../console/world { World }
@@ -11,17 +11,15 @@ import ./effort {
 }
 import ./ops { Branch, Comparison, Jump, Landing, Layout, Op, landing_is_right, op_is_right }
 import ./proofs/pieces { bulk_cost, extra_passes }
-import ./steps {
-  Field, Operands, Register, RunSize, after_step, after_steps, few_steps, register_count,
-}
+import ./steps { Field, Operands, RunSize, Slot, after_step, after_steps, few_steps, slot_count }
 
 // Each holds 16 bits, but a processor reads back a word that it has just stored sooner than a half.
-pub type Registers = [u32; register_count]
+pub type Slots = [u32; slot_count]
 
 pub type Fuel = Int where 0 <= it <= instructions_per_frame
 
 pub data State {
-  registers: Registers = [0; register_count],
+  registers: Slots = [0; slot_count],
   tone: Tone = Tone {},
   buttons: Buttons = Buttons {},
 
@@ -36,17 +34,17 @@ pub spec fn State.world(self, memory: Memory) -> World {
   World { registers: narrowed(@registers), tone: @tone, memory, buttons: @buttons }
 }
 
-spec fn narrowed(words: Registers) -> [u16; cartridge.register_count] {
+spec fn narrowed(words: Slots) -> [u16; register_count] {
   opaque
 
   claim every at, value in result { value == u16.wrap(words[at]) }
 
-  var registers = [u16(0); cartridge.register_count]
-  for at in 0..cartridge.register_count { registers[at] = u16.wrap(words[at]) }
+  var registers = [u16(0); register_count]
+  for at in 0..register_count { registers[at] = u16.wrap(words[at]) }
   registers
 }
 
-pub inline fn State.get(self, register: Register) -> u16 { u16.wrap(@registers[register]) }
+pub inline fn State.get(self, register: Slot) -> u16 { u16.wrap(@registers[register]) }
 
 pub inline fn State.put(edit self, register: Link, value: u16) {
   claim every memory: Memory {
@@ -382,7 +380,7 @@ inline fn State.load(edit self, operands: Operands, memory: Memory) -> u16 {
   @keep(operands.register, memory.load(@get(operands.first) +% operands.offset))
 }
 
-inline fn State.keep(edit self, register: Register, value: u16) -> u16 {
+inline fn State.keep(edit self, register: Slot, value: u16) -> u16 {
   @put(register, value)
   value
 }

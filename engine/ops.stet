@@ -2,7 +2,7 @@
 // than most steps do, so the commonest steps go in pairs.
 part proofs/ops
 
-import ../console/cartridge { zero_register }
+import ../console/cartridge { Base, Register, zero_register }
 import ../console/core { instructions_per_frame }
 import ../console/world { Finish, World }
 import ./blocks { Block, BlockId, ComputedJump, Exit, Graph, RunLength, Test, block_is_right }
@@ -14,17 +14,10 @@ pub data Jump { target: u32, cost: i16, block: BlockId }
 
 // Jumps if `register - low`, modulo 2^16, is at most `span`. Any test against a constant is one of
 // these, unless it never holds.
-pub data Branch { jump: Jump, register: cartridge.Register, low: u16, span: u16 }
+pub data Branch { jump: Jump, register: Register, low: u16, span: u16 }
 
 // The same for the difference between `register` and base + offset, modulo 2^32.
-pub data Comparison {
-  jump: Jump,
-  register: cartridge.Register,
-  base: cartridge.Base,
-  offset: u16,
-  low: u32,
-  span: u32,
-}
+pub data Comparison { jump: Jump, register: Register, base: Base, offset: u16, low: u32, span: u32 }
 
 pub type Op =
   | sum(Operands)
@@ -35,7 +28,7 @@ pub type Op =
   | binary(Binary, Operands)
   | fill(Operands, RunSize)
   | copy_run(Operands, Operands, RunSize)
-  | input(cartridge.Register)
+  | input(Register)
   | tone(Operands)
   | branch(Branch)
   | compare(Comparison)

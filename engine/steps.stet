@@ -1,19 +1,20 @@
 // Rewrites straight-line code as steps, each of which does the work of one or more instructions.
 part proofs/steps
 
-import ../console/cartridge { Base, Instruction, Operation, zero_register }
+import ../console/cartridge { Base, Instruction, Operation, Register, zero_register }
 import ../console/core { Tone }
 import ../console/world { World }
 
-// The game's registers are followed by the one that's always 0, and then one that nothing reads.
-pub const register_count = 32
+// The engine keeps each register in a slot. The game's own are followed by the one that's always 0,
+// and then one that nothing reads. The rest are unused.
+pub const slot_count = 32
 pub const spare_register = zero_register + 1
 
-pub type Register = u8 where it < register_count
+pub type Slot = u8 where it < slot_count
 
 // Most steps work out something from `first`, `second` and `offset`, and put it in `register`.
 pub data Operands {
-  register: cartridge.Register,
+  register: Register,
   first: Base = zero_register,
   second: Base = zero_register,
   offset: u16 = 0,
@@ -24,7 +25,7 @@ pub type Shift = u8 where it < 16
 // Stands for (((source + before) >> shift) & mask) * factor + plus + after. That covers most of the
 // arithmetic that finds a tile or a pixel.
 pub data Field {
-  register: cartridge.Register,
+  register: Register,
   source: Base,
   plus: Base = zero_register,
   shift: Shift = 0,
@@ -55,7 +56,7 @@ pub type Step =
   | fill(Operands, RunSize)
   // So many pairs of a load and a store of the same register, at rising addresses.
   | copy_run(Operands, Operands, RunSize)
-  | input(cartridge.Register)
+  | input(Register)
   // Plays first + offset hertz, with the volume in `register`.
   | tone(Operands)
 
@@ -333,15 +334,15 @@ fn Field.then(self, more: Field) -> Field? {
 }
 
 // Whether this replaces the register, and reads it just once, as its first operand.
-fn Operands.continues(self, register: Register) -> Bool {
+fn Operands.continues(self, register: Slot) -> Bool {
   @register == register and @first == register and @second != register
 }
 
-fn Field.continues(self, register: Register) -> Bool {
+fn Field.continues(self, register: Slot) -> Bool {
   @register == register and @source == register and @plus == zero_register
 }
 
-fn Field.subtracts_from(self, register: Register) -> Bool {
+fn Field.subtracts_from(self, register: Slot) -> Bool {
   @register == register and @plus == register and @source != register
 }
 

@@ -10,7 +10,7 @@ part proofs/lanes, proofs/queue
 
 import cpu/simd512
 import ../console/buttons { Buttons }
-import ../console/cartridge
+import ../console/cartridge { Register, register_count, zero_register }
 import ../console/core { instructions_per_frame }
 import ../console/memory { Memory }
 import ../console/world { World }
@@ -32,21 +32,21 @@ import ./rows {
   Lane, LaneCount, Lanes, Line, Row, along, blend, first_lane, first_lanes, lane_count, lanes_where,
   last_lane, merge, ramp, row_of, sum_of,
 }
-import ./steps { Binary, Field, Operands, Register, Step, after_step, after_steps }
+import ./steps { Binary, Field, Operands, Slot, Step, after_step, after_steps, slot_count }
 
 // `gain` is the time that it saved, and may be negative.
 pub data Outcome { passes: LaneCount, resume: BlockId, gain: Effort }
 
 // Room to work in. Nothing in it matters from one run to the next.
 pub type Wide {
-  registers: [Row; steps.register_count] = [[0; lane_count]; steps.register_count],
+  registers: [Row; slot_count] = [[0; lane_count]; slot_count],
 
   // The number of instructions that each lane has run.
   lengths: Row = [0; lane_count],
-  lines: [Line; steps.register_count] = [Line {}; steps.register_count],
+  lines: [Line; slot_count] = [Line {}; slot_count],
 
   // For each register that's in a run's `partly_defined`, the lanes that have set it.
-  setters: [Lanes; cartridge.register_count] = [0; cartridge.register_count],
+  setters: [Lanes; register_count] = [0; register_count],
   log: Log = Log.new(),
 
   // The instruction that each lane's computed jump goes to.
@@ -148,9 +148,9 @@ inline fn Wide.begin(
   claim @is_tidy(memory) and @follows_program(result) and result.instructions == 0
   claim @is_ready(result, result.first_group())
 
-  @lines = [Line {}; steps.register_count]
-  @lines[cartridge.zero_register] = Line { lanes: ~u64(0) }
-  @registers[cartridge.zero_register] = [0; lane_count]
+  @lines = [Line {}; slot_count]
+  @lines[zero_register] = Line { lanes: ~u64(0) }
+  @registers[zero_register] = [0; lane_count]
   each_register(the_loop.registers, (register, done) => {
     invariant are_tidy(@registers, @lines)
     invariant every at in 0..done, lane in 0..lane_count {
@@ -239,11 +239,11 @@ inline fn Run.give_up(edit self, lanes: Lanes) {
 }
 
 // `visit` also gets the register after the last one that it was given, for its invariant to use.
-inline fn each_register(registers: RegisterSet, visit: fn(cartridge.Register, Int)) {
+inline fn each_register(registers: RegisterSet, visit: fn(Register, Int)) {
   var left = registers, done = 0
   while left != 0 {
-    invariant 0 <= done <= cartridge.register_count
-    invariant every at in 0..cartridge.register_count {
+    invariant 0 <= done <= register_count
+    invariant every at in 0..register_count {
       has_bit(left, at) == (at >= done and has_bit(registers, at))
     }
 
@@ -254,9 +254,9 @@ inline fn each_register(registers: RegisterSet, visit: fn(cartridge.Register, In
   }
 }
 
-inline fn first_register(registers: RegisterSet) -> cartridge.Register {
+inline fn first_register(registers: RegisterSet) -> Register {
   require registers != 0
-  claim has_bit(registers, result) and every at in 0..cartridge.register_count {
+  claim has_bit(registers, result) and every at in 0..register_count {
     (at >= result or not has_bit(registers, at))
       and has_bit(registers & (registers -% 1), at) == (at != result and has_bit(registers, at))
   }

@@ -3,15 +3,15 @@
 part of wide
 
 // How a run began, and what each lane guessed that its registers were.
-spec data Origin { source: Source, head: Int, world: World, guesses: [Row; steps.register_count] }
+spec data Origin { source: Source, head: Int, world: World, guesses: [Row; slot_count] }
 
-spec fn column(rows: [Row; steps.register_count], lane: Lane) -> [u16; cartridge.register_count] {
+spec fn column(rows: [Row; slot_count], lane: Lane) -> [u16; register_count] {
   opaque
 
   claim every at, value in result { value == rows[at][lane] }
 
-  var registers = [u16(0); cartridge.register_count]
-  for at in 0..cartridge.register_count { registers[at] = rows[at][lane] }
+  var registers = [u16(0); register_count]
+  for at in 0..register_count { registers[at] = rows[at][lane] }
   registers
 }
 
@@ -24,11 +24,8 @@ spec fn Wide.world(self, lane: Lane, start: World) -> World {
   }
 }
 
-spec fn are_tidy(
-  registers: [Row; steps.register_count],
-  lines: [Line; steps.register_count],
-) -> Bool {
-  (every value in registers[cartridge.zero_register] { value == 0 })
+spec fn are_tidy(registers: [Row; slot_count], lines: [Line; slot_count]) -> Bool {
+  (every value in registers[zero_register] { value == 0 })
     and every at, line in lines { line.describes(registers[at]) }
 }
 
@@ -85,7 +82,7 @@ spec fn Wide.has_done(self, earlier: Wide, work: Work, lanes: Lanes, buttons: Bu
 // All of a run but its queue.
 spec data Progress {
   origin: Origin,
-  registers: [Row; steps.register_count],
+  registers: [Row; slot_count],
   lengths: Row,
   log: Log,
   marks: Marks,
@@ -96,7 +93,7 @@ spec data Marks {
   defined: RegisterSet,
   partly_defined: RegisterSet,
   exposed: RegisterSet,
-  setters: [Lanes; cartridge.register_count],
+  setters: [Lanes; register_count],
 }
 
 spec fn Wide.marks(self, run: Run) -> Marks {
@@ -115,7 +112,7 @@ spec fn Wide.progress(self, run: Run) -> Progress {
 }
 
 spec fn Marks.is_set(self, lane: Int, register: Int) -> Bool {
-  require 0 <= register < cartridge.register_count
+  require 0 <= register < register_count
 
   has_bit(@defined, register)
     or (has_bit(@partly_defined, register) and has_bit(@setters[register], lane))
@@ -123,7 +120,7 @@ spec fn Marks.is_set(self, lane: Int, register: Int) -> Bool {
 
 // Whether these are the earlier marks, and those of a block that these lanes have run.
 spec fn Marks.have_counted(self, earlier: Marks, usage: Usage, lanes: Lanes, lane: Lane) -> Bool {
-  every at in 0..cartridge.register_count {
+  every at in 0..register_count {
     (has_bit(@exposed, at) or not has_bit(earlier.exposed, at))
       and has_bit(@changed, at) == (has_bit(earlier.changed, at) or has_bit(usage.changed, at))
       and @is_set(lane, at)
@@ -144,7 +141,7 @@ spec fn Progress.guessed(self, lane: Lane, start: World) -> World {
 
 // A register that the lane hasn't set is out by as much as its guess was.
 spec fn Progress.real_value(self, lane: Lane, start: World, at: Int) -> u16 {
-  require 0 <= at < cartridge.register_count
+  require 0 <= at < register_count
 
   error = if @marks.is_set(lane, at) {
     u16(0)
@@ -163,7 +160,7 @@ spec fn Progress.real(self, lane: Lane, start: World) -> World {
   claim every at, value in result.registers { value == @real_value(lane, start, at) }
 
   var registers = start.registers
-  for at in 0..cartridge.register_count { registers[at] = @real_value(lane, start, at) }
+  for at in 0..register_count { registers[at] = @real_value(lane, start, at) }
   World { ..@guessed(lane, start), registers }
 }
 
@@ -443,7 +440,7 @@ spec fn Progress.after(self, passes: LaneCount) -> World {
 }
 
 spec fn Progress.has_right_guesses_for(self, at: Int, passes: LaneCount) -> Bool {
-  require 0 <= at < cartridge.register_count
+  require 0 <= at < register_count
 
   guesses = @origin.guesses[at]
   every lane in 0..passes {
@@ -458,7 +455,7 @@ spec fn Progress.has_right_guesses_for(self, at: Int, passes: LaneCount) -> Bool
 
 // Whether the first lanes have each finished a pass, with the right guesses and the right loads.
 spec fn Progress.can_keep(self, passes: LaneCount, resume: Int) -> Bool {
-  (every at in 0..cartridge.register_count {
+  (every at in 0..register_count {
     not has_bit(@marks.exposed, at) or @has_right_guesses_for(at, passes)
   })
     and every lane in 0..passes {
@@ -493,7 +490,7 @@ proof fn passes_follow_on(progress: Progress, passes: LaneCount, resume: Int, fu
   earlier = sum_of(progress.lengths, ~u64(0), lane)
   prove length == earlier + progress.lengths[lane]
   if lane > 0 { passes_follow_on(progress, lane, origin.head, fuel) }
-  prove every at in 0..cartridge.register_count {
+  prove every at in 0..register_count {
     if has_bit(progress.marks.exposed, at) { start.registers[at] == origin.guesses[at][lane] }
   } by {
     if lane > 0 and not has_bit(progress.marks.changed, at) {
@@ -515,7 +512,7 @@ proof fn sums_first_lanes(row: Row, passes: LaneCount, count: LaneCount) {
 // The passes from..to, which don't set a register, add to it what they added to their guesses.
 proof fn passes_add_up(
   progress: Progress,
-  at: cartridge.Register,
+  at: Register,
   gains: Row,
   adders: Lanes,
   from: LaneCount,

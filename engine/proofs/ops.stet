@@ -4,10 +4,7 @@ part of ops
 // An operation does the steps from..to of a block, and the block's exit if it's the last.
 pub spec data Site { block: Int, from: Int, to: Int, is_last: Bool }
 
-pub spec type Condition =
-  | always
-  | within(cartridge.Register, u16, u16)
-  | apart(cartridge.Register, cartridge.Base, u16, u32, u32)
+pub spec type Condition = always | within(Register, u16, u16) | apart(Register, Base, u16, u32, u32)
 
 pub spec fn Condition.holds_in(self, world: World) -> Bool {
   match self {

@@ -65,12 +65,12 @@ inline fn Wide.check_guesses(
   spec progress = @progress(old run)
 
   claim run.accounts_for(0) and run.passes <= old run.passes
-  claim every at in 0..cartridge.register_count {
+  claim every at in 0..register_count {
     not has_bit(run.exposed, at) or progress.has_right_guesses_for(at, run.passes)
   }
 
   doubtful = run.exposed & (run.changed | forecast.moving)
-  prove every at in 0..cartridge.register_count, lane in 0..lane_count {
+  prove every at in 0..register_count, lane in 0..lane_count {
     not has_bit(run.exposed, at)
       or has_bit(doubtful, at)
       or run.origin.guesses[at][lane] == run.origin.world.registers[at]
@@ -85,13 +85,7 @@ inline fn Wide.check_guesses(
   })
 }
 
-inline fn Wide.check_guess(
-  self,
-  register: cartridge.Register,
-  first: u16,
-  step: u16,
-  edit run: Run,
-) {
+inline fn Wide.check_guess(self, register: Register, first: u16, step: u16, edit run: Run) {
   proved require @lines[register].describes(@registers[register]) and run.accounts_for(0)
 
   claim run.accounts_for(0) and run.passes <= old run.passes and along(first, step, 0) == first
@@ -143,7 +137,7 @@ inline fn Wide.keep_registers(
   last = run.passes - 1
   settled = run.changed & (run.exposed | run.defined)
   each_register(settled, (register, done) => {
-    invariant every at in 0..cartridge.register_count {
+    invariant every at in 0..register_count {
       state.get(u8(at)) == if at < done and has_bit(settled, at) { goal[at] } else { first[at] }
     }
 
@@ -152,7 +146,7 @@ inline fn Wide.keep_registers(
 
   summed = run.changed & ~settled
   each_register(summed, (register, done) => {
-    invariant every at in 0..cartridge.register_count {
+    invariant every at in 0..register_count {
       state.get(u8(at)) == if at >= done and has_bit(summed, at) { first[at] } else { goal[at] }
     }
 
@@ -166,7 +160,7 @@ inline fn Wide.keep_registers(
 // What the last pass to set a register left, plus what each later pass added to its guess.
 inline fn Wide.summed(
   self,
-  register: cartridge.Register,
+  register: Register,
   first: u16,
   step: u16,
   run: Run,

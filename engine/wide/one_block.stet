@@ -147,11 +147,11 @@ inline fn Wide.count(edit self, block: Block, lanes: Lanes, edit run: Run) {
 }
 
 inline fn Wide.note_reads(self, registers: RegisterSet, lanes: Lanes, edit run: Run) {
-  claim every at in 0..cartridge.register_count {
+  claim every at in 0..register_count {
     has_bit(run.exposed, at) or not has_bit(old run.exposed, at)
   }
 
-  claim every at in 0..cartridge.register_count, lane in 0..lane_count {
+  claim every at in 0..register_count, lane in 0..lane_count {
     if has_bit(lanes, lane) and has_bit(registers, at) {
       @marks(run).is_set(lane, at) or has_bit(run.exposed, at)
     }
@@ -161,7 +161,7 @@ inline fn Wide.note_reads(self, registers: RegisterSet, lanes: Lanes, edit run: 
   known = run.exposed | (unsure & ~run.partly_defined)
   run.exposed = known
   each_register(unsure & ~known, (register, done) => {
-    invariant every at in 0..cartridge.register_count {
+    invariant every at in 0..register_count {
       has_bit(run.exposed, at)
         or (not has_bit(known, at)
           and (at >= done or not has_bit(unsure, at) or lanes & ~@setters[at] == 0))
@@ -172,7 +172,7 @@ inline fn Wide.note_reads(self, registers: RegisterSet, lanes: Lanes, edit run: 
 }
 
 inline fn Wide.note_defined(edit self, registers: RegisterSet, lanes: Lanes, edit run: Run) {
-  claim every at in 0..cartridge.register_count, lane in 0..run.passes {
+  claim every at in 0..register_count, lane in 0..run.passes {
     @marks(run).is_set(lane, at)
       == ((old self).marks(old run).is_set(lane, at)
         or (has_bit(lanes, lane) and has_bit(registers, at)))
@@ -200,7 +200,7 @@ inline fn Wide.note_defined(edit self, registers: RegisterSet, lanes: Lanes, edi
   run.partly_defined |= partly
 }
 
-inline fn Wide.setters_of(self, register: cartridge.Register, run: Run) -> Lanes {
+inline fn Wide.setters_of(self, register: Register, run: Run) -> Lanes {
   claim result == if has_bit(run.partly_defined, register) { @setters[register] } else { 0 }
 
   if run.partly_defined & (u16(1) << register) != 0 { @setters[register] } else { 0 }

@@ -112,13 +112,13 @@ inline fn Wide.put_constant(edit self, register: Link, value: u16, lanes: Lanes)
   @put(register, [value; lane_count], Line { lanes, start: value }, lanes)
 }
 
-inline fn Wide.plus(self, register: Register, offset: u16) -> Row {
+inline fn Wide.plus(self, register: Slot, offset: u16) -> Row {
   claim every lane, value in result { value == @registers[register][lane] +% offset }
 
   row_of(lane => @registers[register][lane] +% offset)
 }
 
-inline fn Wide.plus_line(self, register: Register, offset: u16) -> Line {
+inline fn Wide.plus_line(self, register: Slot, offset: u16) -> Line {
   claim result.lanes == @lines[register].lanes
   claim every lane: Lane { result.value(lane) == @lines[register].value(lane) +% offset }
 
