@@ -1,6 +1,6 @@
 // Runs a game's frames with just the results of the plain interpreter in console/core.stet, but
 // from a translation of its program. Whatever the translation doesn't cover is left to that
-// interpreter.
+// interpreter. README.md in this folder follows a program through the other files.
 import ../console/buttons { Buttons }
 import ../console/cartridge { Program, register_count }
 import ../console/core { Ending, Processor, instructions_per_frame }
