@@ -223,6 +223,13 @@ pub fn tries_once(
     probes[number].is_release != probes[Button.all.size + number].is_release
   }
 
+  // So this is the one. Without this step, the proof takes a long search.
+  spec own = Int(button)
+    + if probes[Int(button)].is_release == is_release { 0 } else { Button.all.size }
+  prove every number, probe in probes {
+    (probe.button == button and probe.is_release == is_release) == (number == own)
+  }
+
   probes.count(probe => probe.button == button and probe.is_release == is_release) == 1
     and probes.all(probe => probe.scene == scene)
     and session.report_of(scene).probes

@@ -195,7 +195,16 @@ pub fn Session.measure_now(edit self, held: Buttons, horizon: Size = default_hor
   claim never panics except [count_is_full]
   claim terminates
 
-  @add_probes(probe_moment(@machine, @scene_address, held, horizon))
+  probes = probe_moment(@machine, @scene_address, held, horizon)
+
+  // They're all the present scene's. Without these steps, the proof takes a long search.
+  prove every probe in probes { probe.scene == @scene }
+  prove every other: u8 {
+    other == @scene or probes.filter(probe => probe.scene == other).is_empty()
+  }
+
+  prove probes.filter(probe => probe.scene == @scene) == probes
+  @add_probes(probes)
 }
 
 // Files each probe under its scene. The tests also use this to give a session made-up delays.
