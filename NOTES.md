@@ -19,9 +19,7 @@ None.
 13. A game starts with every byte that its data lines gave, except that a save which I load replaces the save page.
 
 ## Other rules
-- The package has a small console of its own, with an assembler for its games. It doesn't wrap other emulators.
-- A delay is the number of pictures that don't yet show the change, so a reaction in the same frame is a delay of 0. A lead equal to the delay removes all of the lag and skips none of the reaction.
-- Only a change in the picture is a reaction. A change in sound, memory or a save isn't.
+- A probe's button changes from what it was in the frame before the moment, which is what `is_release` goes by. The other buttons are as they are at the moment. A moment's probes are in the order of `Button.all`, and so are its taps, which are compared over the whole horizon.
 - `cost.emulated_frames` counts a frame whose result the true machine took from the copy like any other.
 - A session keeps every probe, so once a reaction has been found in a scene, measuring can only shorten that scene's lead. To measure afresh, start a new session from `session.machine`.
 - Every number in the report's text has its thousands grouped.

@@ -42,5 +42,5 @@ pub type Sampling = sampling.Sampling
 pub type LagReport = report.LagReport
 pub type Probe = report.Probe
 
-// Makes a cartridge from a game's source, in the language that README.md describes.
+// Makes a cartridge from a game's source, in the language that GAMES.md describes.
 pub fn assemble(source: Str) -> Cartridge fails AssemblyError { assembler.assemble(source) }

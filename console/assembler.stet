@@ -1,4 +1,4 @@
-// Turns a game's source text into a cartridge. README.md describes the language.
+// Turns a game's source text into a cartridge. GAMES.md describes the language.
 import ./buttons { Button }
 import ./cartridge { Base, Cartridge, Instruction, Operation, Register }
 import ./memory { Memory }

@@ -13,7 +13,7 @@ pub const max_instructions = 0xffff
 pub type Register = u8 where it < register_count
 pub type Base = u8 where it <= zero_register
 
-// README.md says what each of these does.
+// GAMES.md says what each of these does.
 pub type Operation =
   | set
   | add

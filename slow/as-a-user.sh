@@ -10,4 +10,6 @@ stet new . tool empty
 stet add "$package" local/runahead
 sed -n '/^```stet$/,/^```$/{p;/^```$/q;}' "$package/README.md" | sed '1d;$d' > src/main.stet
 stet prove
-stet run src/main.stet | grep -x '60 frames cost 122'
+stet run > printed
+grep -x '60 frames cost 122' printed
+sed -n '/^```text$/,/^```$/{p;/^```$/q;}' "$package/README.md" | sed '1d;$d' | diff - printed
