@@ -27,6 +27,6 @@ None.
 - Setting the limit keeps the frames that the copy has already played, so a next frame with the same buttons needs no resync for it, unless the picture was 0 ahead. Like measuring, it may allocate.
 - Before the first frame, the present scene is the byte that the machine starts with, and the picture is 0 frames ahead.
 - The horizon has no limit. Measuring holds 2 KiB for each frame of it, for each of up to three moments at once, so an hour's takes 1.3 GB. That's so even if the scene ends at once.
-- A report is the same however many cores measured it.
+- Measuring uses other cores if there are any, and its report is the same without them.
 - A data line that overlaps an earlier one and has another mistake too is refused for that other mistake.
 - Star catcher's score stops at 255. A catch still chimes and saves then.
