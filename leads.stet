@@ -27,11 +27,7 @@ pub fn Leads.longest_under(self, cap: Size?) -> Size {
   claim any scene: u8 { @under(cap, scene) == result }
 
   var longest = @under(cap, 0)
-  for scene in 1..scene_count {
-    invariant any earlier: u8 { @under(cap, earlier) == longest }
-
-    longest = max(longest, @under(cap, u8(scene)))
-  }
+  for scene in 1..scene_count { longest = max(longest, @under(cap, u8(scene))) }
 
   longest
 }

@@ -106,8 +106,7 @@ pub fn Lookahead.start_over(
   lead
 }
 
-// Runs the fork on from `kept` frames ahead as far as the scenes let it, and returns how far that
-// is.
+// Runs the fork on from `kept` frames ahead until it's at the picture's reach, and returns that.
 pub fn Lookahead.run_on(
   edit self,
   machine: Machine,
@@ -132,13 +131,8 @@ pub fn Lookahead.run_on(
   var frames = kept, reach = reach_so_far
   while frames < reach {
     invariant kept <= frames <= reach <= reach_so_far and reach == future.reach(frames)
-    invariant Fork.advance_noting.calls.size == frames - kept
-    invariant Core.run_frame_on.calls.size <= frames - kept
     invariant @fork.tracks(machine)
       and (reach == 0 or @fork.is_ahead_of(machine, future.buttons, frames))
-    invariant @journal.is_sized_for(@room)
-      and @journal.ends_with(future.core, future.buttons, frames)
-    invariant @route.has_room_for(@room, @scene_address) and @route.starts_with(future, frames)
     decreases reach - frames
 
     @fork.advance_noting(machine.last_buttons, edit @journal)

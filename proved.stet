@@ -8,7 +8,7 @@ import ./lag/meaning {
 }
 import ./lag/sampling { schedule_of }
 import ./session { future_of }
-import ./runahead { Button, Buttons, Machine, Sampling, Session }
+import ./runahead { Button, Buttons, Machine, Probe, Sampling, Session }
 
 // Whatever a session has guessed so far, its next frame has the state, sound and save of ordinary
 // play.
@@ -161,7 +161,7 @@ fn look_alike(
 
     // These are the two pictures that the claim compares next.
     prove steady.frame().picture == picture_after(core, held, done)
-    prove disturbed.frame().picture == picture_after(core, changed, done)
+      and disturbed.frame().picture == picture_after(core, changed, done)
     if steady.frame().picture != disturbed.frame().picture { return false }
   }
 
@@ -223,17 +223,17 @@ pub fn tries_once(
     probes[number].is_release != probes[Button.all.size + number].is_release
   }
 
-  // So this is the one. Without this step, the proof takes a long search.
-  spec own = Int(button)
-    + if probes[Int(button)].is_release == is_release { 0 } else { Button.all.size }
-  prove every number, probe in probes {
-    (probe.button == button and probe.is_release == is_release) == (number == own)
-  }
-
   probes.count(probe => probe.button == button and probe.is_release == is_release) == 1
     and probes.all(probe => probe.scene == scene)
-    and session.report_of(scene).probes
-      == earlier.report_of(scene).probes + found.filter(probe => probe.scene == scene)
+    and has_filed(session, earlier, found, scene)
+}
+
+// Whether the scene's report is what it was, followed by those of the probes that are its own.
+fn has_filed(session: Session, earlier: Session, found: [Probe], scene: u8) -> Bool {
+  claim result or not session.has_added(earlier, found)
+
+  session.report_of(scene).probes
+    == earlier.report_of(scene).probes + found.filter(probe => probe.scene == scene)
 }
 
 // Returns how many frames are emulated to display one whose buttons are the same as the last one's,

@@ -115,9 +115,8 @@ pub fn Session.new(
   ahead = Lookahead.of(machine, scene_address)
   other_reports = [LagReport {}; scene_count]
 
-  // Without these, the proof takes more than a minute.
+  // Without this step, the proof takes more than a minute.
   prove every at in 0..scene_count { other_reports[at].probes.is_empty() }
-  prove every at in 0..scene_count { leads.shortest_delays[at] is none }
   Session { ahead, machine, scene, scene_address, max_lead, other_reports, leads }
 }
 
@@ -217,7 +216,6 @@ internal fn Session.add_probes(edit self, take probes: List<Probe>) {
   } else {
     var groups = probes.group_by(probe => probe.scene)
     for scene in 0..scene_count {
-      invariant identical(@machine, old @machine)
       invariant every other: u8 {
         earlier = (old self).report_of(other).probes
         own = probes.filter(probe => probe.scene == other)

@@ -152,7 +152,6 @@ inline fn Wide.begin(
   @lines[zero_register] = Line { lanes: ~u64(0) }
   @registers[zero_register] = [0; lane_count]
   each_register(the_loop.registers, (register, done) => {
-    invariant are_tidy(@registers, @lines)
     invariant every at in 0..done, lane in 0..lane_count {
       not has_bit(the_loop.registers, at)
         or @registers[at][lane] == along(state.get(u8(at)), forecast.steps[at], lane)

@@ -10,7 +10,7 @@ import ../console/buttons { Buttons }
 import ../console/core { Core, after_frame, after_frames, right_guess }
 import ../console/fork { Fork }
 import ../console/memory { screen_size }
-import ./meaning { cut_short, frames_in_scene, is_delay, picture_after }
+import ./meaning { frames_in_scene, is_delay, picture_after }
 import ./sampling { default_horizon }
 
 // What all of a moment's futures have in common. `core` is the state that they start from.
@@ -59,6 +59,8 @@ pub fn Film.record(edit self, edit fork: Fork, setting: Setting, held: Buttons) 
     invariant @pictures.size == done * screen_size and fork.tracks_all_of(old fork)
     invariant fork.is_at(after_frames(setting.core, held, done))
     invariant are_pictures_of(@pictures, setting.core, held)
+
+    // The stay stops growing for good once a frame has left the scene.
     invariant @stay == frames_in_scene(setting.core, setting.address, held, done)
 
     if @stay == done and fork.scene(setting.address) == scene { @stay += 1 }
@@ -81,8 +83,8 @@ pub spec fn Trial.has_tap_delay(self, delay: Size?) -> Bool {
 }
 
 // Returns the delays of the change and of the tap, when the film is of the kept future. Both need
-// the changed future, so they're found side by side. Playing it twice would take half as long
-// again.
+// the changed future, so they're found side by side. Playing that future a second time would
+// make measuring take half as long again.
 pub fn Trial.both_delays(
   self,
   kept_film: Film,
@@ -99,7 +101,6 @@ pub fn Trial.both_delays(
   Setting { address, horizon, .. } = @setting
   spec next = after_frame(core, @changed)
   spec tap_stay = @setting.stay_with(@changed) - 1
-  proof cut_short(core, address, @kept, horizon, horizon + 1)
 
   scene = changed_fork.scene(address)
   var delay: Size? = none, tap_delay: Size? = none, is_tapping = true
@@ -150,7 +151,6 @@ pub fn Trial.change_delay(self, changed_film: Film, edit kept_fork: Fork) -> Siz
 
     if kept_fork.scene(address) != scene { break }
     kept_fork.advance(@kept)
-    prove kept_fork.picture() == picture_after(core, @kept, same)
     if kept_fork.picture() != changed_film.picture(same) { return same }
   }
 
@@ -167,6 +167,8 @@ pub fn Trial.tap_delay(self, changed_film: Film, edit tap_fork: Fork) -> Size? {
   tap_fork.advance(@changed)
   for same in 0..changed_film.stay - 1 {
     invariant tap_fork.is_at(after_frames(next, @kept, same))
+
+    // All the pictures so far have been the same.
     invariant is_delay(none, next, @changed, @kept, same)
 
     tap_fork.advance(@kept)

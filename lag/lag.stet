@@ -65,7 +65,6 @@ fn probe_in_batches(
   probes.reserve(schedule.size * probes_per_moment)
   scout.play_on(start, recording, schedule, edit moments)
   while not moments.is_empty() {
-    invariant scout.is_on_course(start, recording, schedule)
     invariant scout.has_just_found(moments, start, recording, schedule)
     invariant moments.size <= probers.size and every prober in probers { prober.tracks(start) }
     invariant probes.size == (scout.found - moments.size) * probes_per_moment

@@ -226,10 +226,5 @@ proof fn stores_a_row(store: Store, stride: Int, count: LaneCount, memory: Memor
     stores_a_row(store, stride, count - 1, memory)
     prove not has_bit(store.lanes, count - 1)
       or store.addresses[count - 1] == access.base + stride * (count - 1)
-    prove every lane in 0..lane_count {
-      has_bit(store.lanes & first_lanes(count), lane)
-        == (has_bit(store.lanes & first_lanes(count - 1), lane)
-          or (lane == count - 1 and has_bit(store.lanes, lane)))
-    }
   }
 }
